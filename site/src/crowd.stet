@@ -1,0 +1,72 @@
+// Counts the people who fit a set of details. This file knows nothing about stories or words.
+
+// What a detail is about: gender, or one of the columns of the reporter's head counts.
+pub type Topic = gender | column(Int)
+
+// People whom the head counts can't tell apart. A topic that's missing from `kinds` is one that
+// the reporter doesn't know for them.
+pub data Group { size: u32, kinds: Map<Topic, Text> }
+
+// Says that the source is one of these kinds, as "a boss" says manager or director.
+pub data Detail { topic: Topic, kinds: List<Text> }
+
+// The people who are known to fit, and the further ones who might if the gaps were filled in.
+pub data Crowd { count: Int, unsure: Int }
+
+fn Group.fits(self, detail: Detail) -> Bool {
+  @kinds.get(detail.topic) is some(kind) and detail.kinds.has(kind)
+}
+
+fn Group.might_fit(self, detail: Detail) -> Bool { not @kinds.has(detail.topic) or @fits(detail) }
+
+fn Group.fitting(self, details: [Detail]) -> Int {
+  if details.all(detail => @fits(detail)) { @size } else { 0 }
+}
+
+// A gap in the head counts never adds to this, since a guess mustn't make a source look hidden.
+pub fn count(groups: [Group], details: [Detail]) -> Int {
+  claim result == groups.sum(group => if is_described(group, details) { group.size } else { 0 })
+  claim 0 <= result <= groups.sum(group => group.size)
+
+  groups.sum(group => group.fitting(details))
+}
+
+spec fn is_described(group: Group, details: [Detail]) -> Bool {
+  every detail in details {
+    any kind in detail.kinds { group.kinds.get(detail.topic) == kind }
+  }
+}
+
+pub fn of(groups: [Group], details: [Detail]) -> Crowd {
+  claim result.count == count(groups, details)
+
+  known = count(groups, details)
+  possible = groups.filter(group => details.all(detail => group.might_fit(detail)))
+  Crowd { count: known, unsure: possible.sum(group => Int(group.size)) - known }
+}
+
+// The count after the first detail, after the first two, and so on.
+pub fn narrowing(groups: [Group], details: [Detail]) -> List<Int> {
+  claim result.size == details.size
+  claim every i in 0..details.size { result[i] == count(groups, details[..i + 1]) }
+  claim every i in 1..result.size { result[i] <= result[i - 1] }
+
+  List.filled_by(details.size, i => count(groups, details[..i + 1]))
+}
+
+// This holds wherever the new details go, and in whatever order the old ones then stand.
+pub proof fn more_details_never_add_people(
+  groups: [Group],
+  some_details: [Detail],
+  more: [Detail],
+) {
+  require every detail in some_details { more.has(detail) }
+  claim count(groups, more) <= count(groups, some_details)
+}
+
+// Saying a thing twice, or in another order, tells a reader nothing new.
+pub proof fn only_the_set_of_details_matters(groups: [Group], first: [Detail], second: [Detail]) {
+  require every detail in first { second.has(detail) }
+  require every detail in second { first.has(detail) }
+  claim count(groups, first) == count(groups, second)
+}
