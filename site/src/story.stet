@@ -1,0 +1,127 @@
+// A story's text, and the links that say whom its passages are about.
+import json { Json }
+
+// A stretch of text, by byte offsets. `end` is just past its last byte.
+pub data Span is Json { start: Size, end: Size } where start <= end
+
+pub fn Span.overlaps(self, other: Span) -> Bool { @start < other.end and other.start < @end }
+
+pub fn Span.has(self, at: Int) -> Bool { @start <= at < @end }
+
+pub fn Span.lies_in(self, text: Str) -> Bool {
+  @end <= text.size and text.is_boundary(@start) and text.is_boundary(@end)
+}
+
+pub fn Span.of(self, text: Str) -> Str { text[@start..@end] }
+
+// A source is known only by a letter, so that the page never holds a name. 0 is Source A.
+pub type SourceId = Int where 0 <= it < 26
+
+pub type Subject is Json = source(SourceId) | someone_else
+
+pub data Link is Json { span: Span, subject: Subject }
+
+// Puts `text` in the place of a span.
+pub data Splice { span: Span, text: Text }
+
+pub type Story { pub readonly text: Text, pub readonly links: List<Link> }
+  claim every link in @links { link.span.start < link.span.end }
+  claim every link in @links { link.span.lies_in(@text) }
+
+pub Story is Json
+
+pub fn Story.new(text: Str) -> Story { Story { text, links: [] } }
+
+pub fn Story.is_about(self, at: Int, subject: Subject) -> Bool {
+  @links.any(link => link.subject == subject and link.span.has(at))
+}
+
+// Says whom a passage is about. It can be about several sources, so linking it to one never takes
+// it from another. Only saying that it's about someone else does that.
+pub fn Story.link(edit self, span: Span, subject: Subject) {
+  require span.lies_in(@text)
+  claim @text == old @text
+  claim every at in span.start..span.end { @is_about(at, subject) }
+
+  if span.start == span.end { return }
+  @cut_links(span, other => other == subject or other == :someone_else or subject == :someone_else)
+  @links.push(Link { span, subject })
+}
+
+pub fn Story.unlink(edit self, span: Span, subject: Subject) {
+  require span.lies_in(@text)
+  claim @text == old @text
+  claim every at in span.start..span.end { not @is_about(at, subject) }
+
+  @cut_links(span, other => other == subject)
+}
+
+fn Story.cut_links(edit self, hole: Span, is_cut: fn(Subject) -> Bool) {
+  @links = @links.flat_map(link => if is_cut(link.subject) { link.around(hole) } else { [link] })
+}
+
+// The parts of a link that lie before and after a hole.
+fn Link.around(self, hole: Span) -> List<Link> {
+  if not @span.overlaps(hole) { return [self] }
+  var parts = List<Link>()
+  if @span.start < hole.start { parts.push(@moved_to(@span.start, hole.start)) }
+  if hole.end < @span.end { parts.push(@moved_to(hole.end, @span.end)) }
+  parts
+}
+
+fn Link.moved_to(self, start: Size, end: Size) -> Link {
+  Link { span: Span { start, end }, subject: @subject }
+}
+
+// Changes the text, and moves the links with their words.
+pub fn Story.apply(edit self, splice: Splice) {
+  require splice.span.lies_in(@text)
+  claim @text == old @text[..splice.span.start] + splice.text + old @text[splice.span.end..]
+
+  // An edit never costs a link any of the text that the edit leaves standing.
+  claim every link in old @links {
+    every at in link.span.start..link.span.end {
+      splice.span.has(at) or @is_about(place_after(at, splice), link.subject)
+    }
+  }
+
+  text = @text[..splice.span.start] + splice.text + @text[splice.span.end..]
+  self = Story { text, links: @links.filter_map(link => link.after(splice)) }
+}
+
+spec fn place_after(at: Int, splice: Splice) -> Int {
+  if at < splice.span.start {
+    at
+  } else {
+    at - splice.span.end + splice.span.start + splice.text.size
+  }
+}
+
+// New text joins any source's passage that it touches, so that a detail which is typed at the edge
+// is counted. A line break stops that. Someone else's passage hides details, so it doesn't spread.
+fn Link.after(self, splice: Splice) -> Link? {
+  (from, to) = (splice.span.start, splice.span.end)
+  new_end = from + splice.text.size
+  if @span.end < from { return self }
+  if to < @span.start {
+    return @moved_to(@span.start - to + new_end, @span.end - to + new_end)
+  }
+
+  spreads = @subject != :someone_else
+  var start = min(@span.start, from), end = max(@span.end, to) - to + new_end
+  if to == @span.start {
+    start = new_end - (if spreads { last_line_size(splice.text) } else { 0 })
+  }
+
+  if from == @span.end {
+    end = from + (if spreads { first_line_size(splice.text) } else { 0 })
+  }
+
+  if start < end { @moved_to(start, end) } else { none }
+}
+
+fn first_line_size(text: Str) -> Size { text.find('\n') else text.size }
+
+fn last_line_size(text: Str) -> Size {
+  if text.find_last('\n') is some(at) { text.size - at - 1 } else { text.size }
+}
