@@ -1,0 +1,84 @@
+// Splits English text into words, in a form that ignores case, accents, hyphens and plurals.
+import unicode
+import ./story { Span }
+
+pub data Word {
+  span: Span,
+  lower: Text,
+  stem: Text,          // `lower` without its plural ending.
+  follows_stop: Bool,  // Whether a sentence or a paragraph may end just before it.
+}
+
+pub fn split(text: Str) -> List<Word> {
+  var words = List<Word>(), start: Size? = none
+  for (at, c) in unicode.char_indices(text) {
+    if is_letter(c) {
+      if start is none { start = at }
+    } else if start.take() is some(from) {
+      add_word(edit words, text, Span { start: from, end: at })
+    }
+  }
+
+  if start is some(from) {
+    add_word(edit words, text, Span { start: from, end: text.size })
+  }
+
+  words
+}
+
+fn is_letter(c: Char) -> Bool {
+  if Int(c) < 128 { c is 'a'..='z' | 'A'..='Z' | '0'..='9' } else { unicode.is_word_char(c) }
+}
+
+fn add_word(edit words: List<Word>, text: Str, span: Span) {
+  gap = text[(words.last()?.span.end else 0)..span.start]
+  follows_stop = gap.size > 1 and (gap.bytes.any(c => c is '.' | '!' | '?') or gap.contains("\n\n"))
+  lower = fold(span.of(text))
+  words.push(Word { span, stem: singular(lower), lower, follows_stop })
+}
+
+fn fold(word: Str) -> Text {
+  if word.bytes.all(c => c < 128) { return word.lower_ascii() }
+  var plain = ""
+  for c in unicode.nfd(unicode.lower(word)).chars {
+    if not (0x300 <= Int(c) <= 0x36f) { plain.push_char(c) }
+  }
+
+  plain
+}
+
+const endings_that_take_es: List<Text> = ["ss", "sh", "ch", "x"]
+
+// This needn't be good English. It only has to give a word and its plural the same answer.
+fn singular(word: Str) -> Text {
+  if word.size <= 3 or word.ends_with("ss") { return word }
+  if word.strip_suffix("ies") is some(root) { return "{root}y" }
+  if word.strip_suffix("ie") is some(root) { return "{root}y" }
+  if word.strip_suffix("men") is some(root) { return "{root}man" }
+  if word.strip_suffix("es") is some(root) and takes_es(root) { return root }
+  word.trim_suffix("s")
+}
+
+fn takes_es(word: Str) -> Bool { endings_that_take_es.any(ending => word.ends_with(ending)) }
+
+pub fn plural(phrase: Str) -> Text {
+  if phrase.strip_suffix("person") is some(start) { return "{start}people" }
+  if takes_es(phrase) { return "{phrase}es" }
+  if phrase.strip_suffix("y") is some(root) and not "aeiou".has(root.bytes.last() else 'a') {
+    return "{root}ies"
+  }
+
+  if phrase.ends_with("s") { phrase } else { "{phrase}s" }
+}
+
+// Two phrases with the same key are the same phrase. The key is empty if there are no words.
+pub fn key(phrase: Str) -> Text { split(phrase).map(word => word.stem).join(" ") }
+
+// A story says "a manager" in one place and "the manager" in another, so phrases have no article.
+pub fn without_article(phrase: Str) -> Text {
+  trimmed = unicode.trim(phrase)
+  (first, some(rest)) = trimmed.cut(' ') else return trimmed
+
+  // A capital A may be a name, as in "A wing".
+  if first == "a" or first.lower_ascii() is "an" | "the" { rest.trim() } else { trimmed }
+}

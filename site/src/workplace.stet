@@ -1,0 +1,146 @@
+// The reporter's head counts, and the ways that a story might word each kind of staff.
+import json { Json }
+import ./crowd { Group, Topic }
+import ./words
+
+pub type HeadCount = Int where 0 <= it <= 1_000_000, "Enter a whole number from 0 to 1,000,000."
+
+pub type Gender = woman | man
+
+// One line of the head counts. `kinds` has what was typed under each column, by the column's id.
+pub data Row is Json {
+  kinds: Map<Int, Text> = Map(),
+  women: HeadCount = 0,
+  men: HeadCount = 0,
+  others: HeadCount = 0,  // Those of another gender, or whose gender she doesn't know.
+}
+
+// A phrase that stands for one or more kinds, which are given by their `words.key`.
+pub data Wording is Json { phrase: Text, kinds: List<Text> }
+
+pub data Column is Json {
+  name: Text,
+  catch_all: Text = "",  // Words that are true of everyone there, such as "employee".
+  wordings: List<Wording> = [],
+}
+
+pub data Workplace is Json { columns: Map<Int, Column> = Map(), rows: Map<Int, Row> = Map() }
+
+pub data Kind { key key: Text, label: Text }
+
+pub fn Row.total(self) -> Int { @women + @men + @others }
+
+pub fn Row.label(self, column: Int) -> Text { @kinds.get(column) else "" }
+
+fn Row.group(self, size: HeadCount, gender: Gender?) -> Group {
+  var kinds = Map<Topic, Text>()
+  if gender is some(known) { kinds[:gender] = known.name }
+  for column, label in @kinds {
+    key = words.key(label)
+    if not key.is_empty() { kinds[:column(column)] = key }
+  }
+
+  Group { size: u32(size), kinds }
+}
+
+pub fn Workplace.groups(self) -> List<Group> {
+  // Nobody is counted twice, or left out.
+  claim result.sum(group => group.size) == @rows.values().sum(row => row.total())
+
+  var groups = List<Group>()
+  for row in @rows.values() {
+    groups.push(row.group(row.women, :woman))
+    groups.push(row.group(row.men, :man))
+    groups.push(row.group(row.others, none))
+  }
+
+  groups
+}
+
+// The different kinds under a column, each as it's first spelled.
+pub fn Workplace.kinds(self, column: Int) -> List<Kind> {
+  var kinds = List<Kind>()
+  for _, row in @rows {
+    label = row.label(column)
+    key = words.key(label)
+    if not key.is_empty() and not kinds.any(kind => kind.key == key) {
+      kinds.push(Kind { key, label })
+    }
+  }
+
+  kinds
+}
+
+// Every phrase to look for under a column. A kind's own name counts, unless a wording redefines it.
+pub fn Workplace.phrases(self, column: Int) -> List<Wording> {
+  var phrases = copy (@columns.get(column) else return []).wordings
+  taken = phrases.map(wording => words.key(wording.phrase))
+  for kind in @kinds(column) {
+    if not taken.has(kind.key) {
+      phrases.push(Wording { phrase: kind.label, kinds: [kind.key] })
+    }
+  }
+
+  phrases
+}
+
+pub fn Workplace.topic_name(self, topic: Topic) -> Text {
+  :column(id) = topic else return "Gender"
+  @columns.get(id)?.name else ""
+}
+
+fn unused_id(ids: [Int]) -> Int { (ids.max() else 0) + 1 }
+
+pub fn Workplace.add_row(edit self, row: Row) -> Int {
+  id = unused_id(@rows.keys())
+  @rows[id] = row
+  id
+}
+
+pub fn Workplace.remove_row(edit self, id: Int) { @rows.retain((other, _) => other != id) }
+
+pub fn Workplace.add_column(edit self, column: Column) -> Int {
+  id = unused_id(@columns.keys())
+  @columns[id] = column
+  id
+}
+
+pub fn Workplace.remove_column(edit self, id: Int) {
+  @columns.retain((other, _) => other != id)
+  for _, edit row in @rows { row.kinds.retain((column, _) => column != id) }
+}
+
+// If this renames a kind, as when a typo is mended, its wordings follow it.
+pub fn Workplace.set_kind(edit self, row_id: Int, column: Int, typed: Str) {
+  label = words.without_article(typed)
+  new_key = words.key(label)
+  is_new = not new_key.is_empty() and not @kinds(column).any(kind => kind.key == new_key)
+  edit row = @rows.get(row_id) else return
+  old_key = words.key(row.label(column))
+  row.kinds[column] = label
+
+  is_gone = not @kinds(column).any(kind => kind.key == old_key)
+  if is_new and is_gone and edit @columns.get(column) is some(found) {
+    for edit wording in found.wordings { wording.rename(old_key, new_key) }
+  }
+}
+
+fn Wording.rename(edit self, old_key: Str, new_key: Str) {
+  if not @kinds.has(old_key) { return }
+  @kinds.retain(key => key != old_key and key != new_key)
+  @kinds.push(new_key)
+}
+
+// A phrase has one meaning under a column, so this replaces any wording that has the same one.
+pub fn Column.set_wording(edit self, wording: Wording) {
+  key = words.key(wording.phrase)
+  if @wordings.find_where(other => words.key(other.phrase) == key) is some(at) {
+    @wordings[at] = wording
+  } else {
+    @wordings.push(wording)
+  }
+}
+
+pub fn Column.remove_wording(edit self, phrase: Str) {
+  @wordings.retain(wording => wording.phrase != phrase)
+}
