@@ -1,4 +1,5 @@
 import ./story { Span, Story, Subject }
+import ./workplace { Column, Row, Wording, Workplace }
 
 // Where `part` first comes in a text.
 pub fn span_of(text: Str, part: Str) -> Span {
@@ -20,3 +21,26 @@ pub fn passages(story: Story, subject: Subject) -> List<Text> {
 
 pub const source_a = Subject.source(0)
 pub const source_b = Subject.source(1)
+
+// 61 people. There are 7 managers, of whom 2 are women, and 1 of those joined last spring.
+pub fn hospital() -> Workplace {
+  var place = Workplace {}
+  boss = Wording { phrase: "administrator", kinds: ["manager", "assistant manager"] }
+  role = place.add_column(Column { name: "Role", catch_all: "employee", wordings: [boss] })
+  recent = Wording { phrase: "last year", kinds: ["last spring", "last fall"] }
+  joined = place.add_column(Column { name: "Joined", wordings: [recent] })
+  for (job, date, women, men) in [
+    ("manager", "last spring", 1, 2),
+    ("manager", "long ago", 1, 3),
+    ("assistant manager", "last fall", 3, 1),
+    ("nurse", "last spring", 8, 2),
+    ("nurse", "long ago", 30, 5),
+    ("IT", "long ago", 1, 4),
+  ] {
+    id = place.add_row(Row { women, men })
+    place.set_kind(id, role, job)
+    place.set_kind(id, joined, date)
+  }
+
+  place
+}

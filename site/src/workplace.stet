@@ -33,6 +33,8 @@ pub fn Row.total(self) -> Int { @women + @men + @others }
 pub fn Row.label(self, column: Int) -> Text { @kinds.get(column) else "" }
 
 fn Row.group(self, size: HeadCount, gender: Gender?) -> Group {
+  claim result.size == size
+
   var kinds = Map<Topic, Text>()
   if gender is some(known) { kinds[:gender] = known.name }
   for column, label in @kinds {
@@ -48,7 +50,10 @@ pub fn Workplace.groups(self) -> List<Group> {
   claim result.sum(group => group.size) == @rows.values().sum(row => row.total())
 
   var groups = List<Group>()
-  for row in @rows.values() {
+  rows = @rows.values()
+  for at, row in rows {
+    invariant groups.sum(group => group.size) == rows[..at].sum(it => it.total())
+
     groups.push(row.group(row.women, :woman))
     groups.push(row.group(row.men, :man))
     groups.push(row.group(row.others, none))

@@ -1,0 +1,102 @@
+// Decides which of a story's mentions are about which source, and adds them up.
+import ./crowd { Detail }
+import ./mentions { Mention }
+import ./prose
+import ./story { Link, SourceId, Story }
+import ./workplace { Workplace }
+
+// Every mention of a source, from anywhere in the story.
+pub fn about(story: Story, found: [Mention], source: SourceId) -> List<Mention> {
+  // Nothing that's in one of the source's passages is missed, even if only part of it is.
+  claim every mention in found {
+    every link in story.links {
+      if link.subject == :source(source) and link.span.overlaps(mention.span) {
+        result.has(mention)
+      }
+    }
+  }
+
+  // Nor is a pronoun that's in nobody's passage, if this source was the last to be spoken of.
+  claim every mention in found {
+    if mention.is_pronoun() and not is_linked(story, mention) and was_last(story, source, mention) {
+      result.has(mention)
+    }
+  }
+
+  // Outside the source's passages, only a pronoun that's in nobody's can count.
+  claim every mention in result {
+    found.has(mention)
+      and (is_linked_to(story, mention, source)
+        or (mention.is_pronoun() and not is_linked(story, mention)))
+  }
+
+  found.filter(
+    mention => is_linked_to(story, mention, source) or is_carried_to(story, mention, source)
+  )
+}
+
+spec fn was_last(story: Story, source: SourceId, mention: Mention) -> Bool {
+  any link in story.links {
+    link.subject == :source(source)
+      and link.span.end <= mention.span.start
+      and every other in story.links {
+        other.subject == :someone_else
+          or other.span.end <= link.span.end
+          or other.span.end > mention.span.start
+      }
+  }
+}
+
+pub fn is_linked(story: Story, mention: Mention) -> Bool {
+  story.links.any(link => link.span.overlaps(mention.span))
+}
+
+fn is_linked_to(story: Story, mention: Mention, source: SourceId) -> Bool {
+  story.links.any(link => link.subject == :source(source) and link.span.overlaps(mention.span))
+}
+
+// Readers tie a pronoun to the last person described, or to one later in its own sentence. Someone
+// else's passage in between doesn't stop that, since a wrong guess here would hide a detail.
+fn is_carried_to(story: Story, pronoun: Mention, source: SourceId) -> Bool {
+  if not pronoun.is_pronoun() or is_linked(story, pronoun) { return false }
+  sentence = prose.sentence_at(story.text, pronoun.span.start)
+  story.links.any(
+    link => link.subject == :source(source)
+      and (link.span.overlaps(sentence) or is_last_before(story, link, pronoun.span.start))
+  )
+}
+
+fn is_last_before(story: Story, link: Link, at: Int) -> Bool {
+  link.span.end <= at
+    and not story.links.any(
+      other => other.subject != :someone_else and link.span.end < other.span.end <= at
+    )
+}
+
+// The mentions that count toward no source, and that she hasn't said are about someone else.
+pub fn loose(story: Story, found: [Mention], sources: [SourceId]) -> List<Mention> {
+  found.filter(
+    mention => not is_linked(story, mention)
+      and not sources.any(source => is_carried_to(story, mention, source))
+  )
+}
+
+// The different details that some mentions give, in the order that a reader learns them.
+pub fn details(mentioned: [Mention]) -> List<Detail> {
+  claim every mention in mentioned { result.has(mention.detail) }
+  claim every detail in result {
+    any mention in mentioned { mention.detail == detail }
+  }
+
+  var distinct = List<Detail>()
+  for mention in mentioned {
+    if not distinct.has(mention.detail) { distinct.push(mention.detail) }
+  }
+
+  distinct
+}
+
+// Reads a story from scratch, and gives all that it says about a source.
+pub fn details_about(story: Story, workplace: Workplace, source: SourceId) -> List<Detail> {
+  details(about(story, mentions.find(story.text, workplace), source))
+}

@@ -1,0 +1,88 @@
+// Finds every place where a text gives a detail, whomever it's about.
+import ./crowd { Detail }
+import ./gendered { GenderedWord }
+import ./story { Span }
+import ./words { Word }
+import ./workplace { Workplace }
+
+pub type Form = gendered(GenderedWord) | phrase(is_plural: Bool)
+
+pub data Mention { span: Span, detail: Detail, form: Form }
+
+pub fn Mention.is_pronoun(self) -> Bool { @form is :gendered(word) and word.is_pronoun }
+
+// They come in the text's order. Those of different topics may overlap.
+pub fn find(text: Str, workplace: Workplace) -> List<Mention> {
+  all_words = words.split(text)
+  var found = all_words.filter_map(gender_mention)
+  for column, _ in workplace.columns {
+    found.append(phrase_mentions(text, all_words, patterns(workplace, column)))
+  }
+
+  found.sort_by(mention => mention.span.start)
+  found
+}
+
+fn gender_mention(word: Word) -> Mention? {
+  known = try GenderedWord.from_name(word.lower)
+  detail = Detail { topic: :gender, kinds: [known.gender.name] }
+  Mention { span: word.span, detail, form: :gendered(known) }
+}
+
+data Pattern { phrase: Text, words: List<Word>, detail: Detail }
+
+// A column's phrases by their first word, with the longest first, so that "assistant manager"
+// isn't read as "assistant".
+fn patterns(workplace: Workplace, column: Int) -> Map<Text, List<Pattern>> {
+  var by_first_word = Map<Text, List<Pattern>>()
+  for wording in workplace.phrases(column) {
+    parts = words.split(wording.phrase)
+    first = parts.first() else continue
+    detail = Detail { topic: :column(column), kinds: wording.kinds.sorted() }
+    pattern = Pattern { phrase: wording.phrase, words: parts, detail }
+    by_first_word.get_or_insert(first.stem, []).push(pattern)
+  }
+
+  for _, edit list in by_first_word { list.sort_by(pattern => -pattern.words.size) }
+  by_first_word
+}
+
+fn phrase_mentions(
+  text: Str,
+  all_words: [Word],
+  by_first_word: Map<Text, List<Pattern>>,
+) -> List<Mention> {
+  var found = List<Mention>(), covered_to = 0
+  for at, word in all_words {
+    candidates = by_first_word.get(word.stem) else continue
+    pattern = candidates.first_where(it => it.begins(text, all_words[at..])) else continue
+    last = all_words[at + pattern.words.size - 1]
+
+    // Phrases that only overlap both count, but one that's inside a longer one doesn't.
+    if last.span.end <= covered_to { continue }
+    covered_to = last.span.end
+    is_plural = last.lower.size > pattern.words[pattern.words.size - 1].lower.size
+    span = Span { start: word.span.start, end: last.span.end }
+    found.push(Mention { span, detail: pattern.detail, form: :phrase(is_plural) })
+  }
+
+  found
+}
+
+fn Pattern.begins(self, text: Str, rest: [Word]) -> Bool {
+  if rest.size < @words.size { return false }
+  for i, wanted in @words {
+    word = rest[i]
+    if word.stem != wanted.stem { return false }
+    if i > 0 and word.follows_stop and not wanted.follows_stop { return false }
+    if is_also_a_common_word(wanted.span.of(@phrase))
+        and word.span.of(text) != wanted.span.of(@phrase) {
+      return false
+    }
+  }
+
+  true
+}
+
+// Without this, a department called IT would be found all through a story.
+fn is_also_a_common_word(initials: Str) -> Bool { initials is "IT" | "OR" | "US" | "AM" | "A" }

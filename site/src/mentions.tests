@@ -1,0 +1,25 @@
+import ./helpers { hospital }
+
+fn found_in(text: Str) -> List<Text> {
+  find(text, hospital()).map(mention => "{mention.span.of(text)}={mention.detail.kinds.join("+")}")
+}
+
+test "kinds, wordings and gendered words are found in order" {
+  expect found_in("Last year, one of the Managers’ aides said he’d quit.")
+    == ["Last year=last fall+last spring", "Managers=manager", "he=man"]
+}
+
+test "only whole words count" {
+  expect found_in("The shed had other nurseries, and management.").is_empty()
+}
+
+test "the longest phrase wins" {
+  expect found_in("an assistant-manager") == ["assistant-manager=assistant manager"]
+}
+
+test "a phrase can cross a line, but not the end of a sentence" {
+  expect found_in("last\nspring") == ["last\nspring=last spring"]
+  expect found_in("It came last. Spring was over.").is_empty()
+}
+
+test "IT isn't it" { expect found_in("It is in IT, isn't it?") == ["IT=it"] }

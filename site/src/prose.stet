@@ -1,0 +1,56 @@
+// Finds the paragraph, the sentence or the quotation round a place in a text.
+import ./story { Span }
+
+pub fn paragraph_at(text: Str, at: Size) -> Span {
+  start = if text.bytes[..at].find_last('\n') is some(found) { found + 1 } else { 0 }
+  end = if text.bytes[at..].find('\n') is some(found) { at + found } else { text.size }
+  Span { start, end }
+}
+
+// A caret just after a sentence, or in the spaces that follow, is still in it.
+pub fn sentence_at(text: Str, at: Size) -> Span {
+  paragraph = paragraph_at(text, at)
+  var start = paragraph.start
+  loop {
+    length = first_sentence_size(text[start..paragraph.end])
+    next = paragraph.end - text[start + length..paragraph.end].trim_start().size
+    if at < next or next == paragraph.end { return Span { start, end: start + length } }
+    start = next
+  }
+}
+
+fn first_sentence_size(text: Str) -> Size {
+  for at, byte in text.bytes {
+    if byte == ' ' and ends_sentence(text[..at]) and not starts_in_lower_case(text[at..]) {
+      return at
+    }
+  }
+
+  text.trim_end().size
+}
+
+fn ends_sentence(text: Str) -> Bool {
+  bare = text.trim_suffix(")").trim_suffix("”").trim_suffix("\"").trim_suffix("’")
+  if bare.ends_with("!") or bare.ends_with("?") { return true }
+  before_stop = bare.strip_suffix(".") else return false
+  (start, end) = before_stop.cut_last(' ')
+  last_word = end else start
+  not (last_word is "Mr" | "Ms" | "Mrs" | "Mx" | "Dr" | "St" | "U.S")
+}
+
+fn starts_in_lower_case(text: Str) -> Bool { text.trim_start().get(0) is some('a'..='z') }
+
+// A quotation that runs over several paragraphs opens again in each, so one paragraph is enough.
+pub fn is_in_quotation(text: Str, at: Size) -> Bool {
+  var is_open = false
+  for c in text[paragraph_at(text, at).start..at].chars {
+    match c {
+      '“' => is_open = true
+      '”' => is_open = false
+      '"' => is_open = not is_open
+      else => {}
+    }
+  }
+
+  is_open
+}

@@ -1,0 +1,23 @@
+fn sentence_with(text: Str, part: Str) -> Text {
+  sentence_at(text, text.find_bytes(part) else panic("no such part")).of(text)
+}
+
+test "sentences end at a stop, but not at a title or before a quotation's speaker" {
+  text = "Dr. Hale left.  “Why?” she asked. “No.” It was 3.5 hours. \nNext one"
+  expect sentence_with(text, "Hale") == "Dr. Hale left."
+  expect sentence_with(text, "  “") == "Dr. Hale left."
+  expect sentence_with(text, "she") == "“Why?” she asked."
+  expect sentence_with(text, "No") == "“No.”"
+  expect sentence_with(text, "\n") == "It was 3.5 hours."
+  expect sentence_at(text, text.size).of(text) == "Next one"
+}
+
+test "every place in a text has a sentence" (pieces: List<Text>) {
+  text = pieces.join(". ")
+  for at in 0..=text.size {
+    if text.is_boundary(at) { expect sentence_at(text, at).lies_in(text) }
+  }
+}
+
+expect is_in_quotation("“I am", 3) and is_in_quotation("x \"I am", 4)
+expect not is_in_quotation("\"I\" x", 4) and not is_in_quotation("“I\nx", 5)
