@@ -1,0 +1,103 @@
+// Puts one phrase in the place of another, and mends the English round it.
+import unicode
+import ./gendered { GenderedWord }
+import ./prose
+import ./story { Span, Splice }
+import ./words
+
+// An empty phrase cuts the words. In a quotation, the change goes in square brackets, since a
+// reporter mustn't put words in someone's mouth.
+pub fn replace(text: Str, span: Span, phrase: Str) -> Splice {
+  needs_brackets = prose.is_in_quotation(text, span.start) and not is_in_brackets(text, span.start)
+  if phrase.is_empty() {
+    return if needs_brackets { Splice { span, text: "[…]" } } else { cut(text, span) }
+  }
+
+  splice = with_article_and_capital(text, span, phrase)
+  if needs_brackets { Splice { ..splice, text: "[{splice.text}]" } } else { splice }
+}
+
+fn cut(text: Str, span: Span) -> Splice {
+  // The next word takes the cut one's place, so that it gets the right article or capital.
+  if word_after(text, span) is some(next)
+      and (article_before(text, span.start) is not none or starts_sentence(text, span.start)) {
+    return with_article_and_capital(text, Span { start: span.start, end: next.end }, next.of(text))
+  }
+
+  start = if text[..span.start].ends_with(" ") { span.start - 1 } else { span.start }
+  Splice { span: Span { start, end: span.end }, text: "" }
+}
+
+fn with_article_and_capital(text: Str, span: Span, phrase: Str) -> Splice {
+  var splice = Splice { span, text: phrase }
+  if article_before(text, span.start) is some(start) {
+    splice = Splice { span: Span { start, end: span.end }, text: "{article_for(phrase)} {phrase}" }
+  }
+
+  if starts_sentence(text, splice.span.start) { splice.text = capitalized(splice.text) }
+  splice
+}
+
+// Where the "a" or "an" that's just before a place begins.
+fn article_before(text: Str, at: Size) -> Size? {
+  for article in ["a ", "an ", "A ", "An "] {
+    var before = text[..at].strip_suffix(article) else continue
+    start = before.size
+    if before.next_back() is some(c) and unicode.is_word_char(c) { continue }
+    if article != "A " or starts_sentence(text, start) { return start }
+  }
+
+  none
+}
+
+fn article_for(phrase: Str) -> Str {
+  lower = phrase.lower_ascii()
+  if ["uni", "use", "uti", "eu", "one"].any(start => lower.starts_with(start)) { return "a" }
+  if ["hour", "honest", "honor"].any(start => lower.starts_with(start)) { return "an" }
+  first = phrase.get(0) else return "a"
+
+  // Initials are said letter by letter, as in "an HR officer".
+  is_initials = phrase.get(1) is some('A'..='Z')
+  vowel_sounds = if is_initials { "AEFHILMNORSX" } else { "aeiouAEIOU" }
+  if vowel_sounds.has(first) { "an" } else { "a" }
+}
+
+fn starts_sentence(text: Str, at: Size) -> Bool {
+  words.split(text[prose.sentence_at(text, at).start..at]).is_empty()
+}
+
+fn capitalized(phrase: Str) -> Text {
+  first = phrase.first_chars(1)
+  unicode.upper(first) + phrase[first.size..]
+}
+
+fn is_in_brackets(text: Str, at: Size) -> Bool {
+  before = text[prose.paragraph_at(text, at).start..at]
+  before.count("[") > before.count("]")
+}
+
+// The word that comes after a span and one space.
+fn word_after(text: Str, span: Span) -> Span? {
+  rest = try text[span.end..].strip_prefix(" ")
+  (word, _) = unicode.split_prefix_where(rest, unicode.is_word_char)
+  if word.is_empty() { none } else { Span { start: span.end + 1, end: span.end + 1 + word.size } }
+}
+
+// What can stand in for a gendered word at this place in a text.
+pub fn neutral(text: Str, span: Span, word: GenderedWord) -> Str {
+  rest = text[span.end..]
+  if word is :she | :he and ["’d", "'d", "’ll", "'ll"].any(ending => rest.starts_with(ending)) {
+    return "they"
+  }
+
+  if word == :her and word_after(text, span) is some(next) and can_be_owned(next.of(text)) {
+    return "the source’s"
+  }
+
+  word.neutral
+}
+
+// This tells "her badge" from "told her to leave".
+fn can_be_owned(word: Str) -> Bool { not words_after_an_object.words().list().has(word) }
+
+const words_after_an_object = "a about after again an and as at because before but by for from how if in into it not of off on or out over so that the this to twice up what when where whether why with"

@@ -1,0 +1,82 @@
+// Broadens what a story says about a source, one topic at a time.
+import ./crowd { Detail, Topic }
+import ./grammar
+import ./mentions { Mention }
+import ./story { Story }
+import ./words
+import ./workplace { Workplace }
+
+// A broader phrase for a topic. If `kinds` is none, it's true of everyone.
+pub data Broadening { topic: Topic, phrase: Text, kinds: List<Text>? }
+
+// Words that were replaced, and how many times. `after` is empty for a cut.
+pub data Change { before: Text, after: Text, times: Int = 1 }
+
+pub data Reworded { story: Story, changes: List<Change> }
+
+pub fn Broadening.broadens(self, detail: Detail) -> Bool {
+  // The new phrase is true of whoever the old one was, so it doesn't make the story false.
+  claim if result and @kinds is some(kinds) {
+    every kind in detail.kinds { kinds.has(kind) }
+  }
+
+  if @topic != detail.topic { return false }
+  kinds = @kinds else return true
+  detail.kinds.all(kind => kinds.has(kind)) and kinds.any(kind => not detail.kinds.has(kind))
+}
+
+// What's left of a detail after some broadenings.
+pub fn broadened(detail: Detail, plan: [Broadening]) -> Detail? {
+  step = plan.first_where(it => it.broadens(detail)) else return detail
+  Detail { topic: detail.topic, kinds: try step.kinds }
+}
+
+// The ways to broaden a topic. The last says nothing about it.
+pub fn options(workplace: Workplace, topic: Topic) -> List<Broadening> {
+  :column(id) = topic else return [Broadening { topic, phrase: "", kinds: none }]
+  column = workplace.columns.get(id) else return []
+  var found = column.wordings.map(it => Broadening { topic, phrase: it.phrase, kinds: it.kinds })
+  is_telling = not mentions.find(column.catch_all, workplace).is_empty()
+  found.push(Broadening {
+    topic,
+    phrase: if is_telling { "" } else { column.catch_all },
+    kinds: none,
+  })
+
+  found
+}
+
+pub fn apply(story: Story, mentioned: [Mention], plan: [Broadening]) -> Reworded {
+  var reworded = story, changes = List<Change>(), untouched = story.text.size
+
+  // Going from the end keeps the earlier mentions' places right.
+  for mention in reverse mentioned {
+    step = plan.first_where(it => it.broadens(mention.detail)) else continue
+    if mention.span.end > untouched { continue }
+    phrase = phrase_for(reworded.text, mention, step)
+    splice = grammar.replace(reworded.text, mention.span, phrase)
+    changes.push(Change { before: splice.span.of(reworded.text).trim(), after: splice.text })
+    reworded.apply(splice)
+    untouched = splice.span.start
+  }
+
+  Reworded { story: reworded, changes: without_repeats(changes.reversed()) }
+}
+
+fn phrase_for(text: Str, mention: Mention, step: Broadening) -> Text {
+  match mention.form {
+    :gendered(word) => grammar.neutral(text, mention.span, word)
+    :phrase(true) if not step.phrase.is_empty() => words.plural(step.phrase)
+    :phrase(_) => step.phrase
+  }
+}
+
+fn without_repeats(changes: [Change]) -> List<Change> {
+  var by_words = Map<(Text, Text), Change>()
+  for change in changes {
+    key = (change.before.lower_ascii(), change.after.lower_ascii())
+    by_words.get_or_insert(key, Change { ..change, times: 0 }).times += 1
+  }
+
+  by_words.values()
+}
