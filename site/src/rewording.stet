@@ -25,6 +25,12 @@ pub fn Broadening.broadens(self, detail: Detail) -> Bool {
   detail.kinds.all(kind => kinds.has(kind)) and kinds.any(kind => not detail.kinds.has(kind))
 }
 
+pub fn Broadening.is_within(self, other: Broadening) -> Bool {
+  if @topic != other.topic { return false }
+  theirs = other.kinds else return true
+  @kinds is some(kinds) and kinds.all(kind => theirs.has(kind))
+}
+
 // What's left of a detail after some broadenings.
 pub fn broadened(detail: Detail, plan: [Broadening]) -> Detail? {
   step = plan.first_where(it => it.broadens(detail)) else return detail

@@ -1,0 +1,91 @@
+// Searches for the gentlest rewordings that bring a source's crowd back above its limit.
+import ./clues
+import ./crowd { Detail, Group }
+import ./mentions
+import ./rewording { Broadening, Change }
+import ./story { SourceId, Story }
+import ./verdict { Limit }
+import ./workplace { Workplace }
+
+const max_suggestions = 5
+
+// The search runs at each keystroke, so it only builds on this many plans that still fall short.
+const max_open_plans = 60
+
+// `story` is the whole story as it would be afterward.
+pub data Suggestion { story: Story, changes: List<Change>, count: Int }
+
+data Plan { steps: List<Broadening>, count: Int }
+
+// The search only proposes. Each count comes from rewording the story and reading it again, so it
+// allows for a new phrase that happens to form a detail with the words beside it.
+pub fn find(
+  story: Story,
+  workplace: Workplace,
+  source: SourceId,
+  limit: Limit,
+) -> List<Suggestion> {
+  claim every suggestion in result {
+    suggestion.count
+      == crowd.count(workplace.groups(), clues.details_about(suggestion.story, workplace, source))
+  }
+
+  claim every suggestion in result { suggestion.count > limit }
+
+  groups = workplace.groups()
+  mentioned = clues.about(story, mentions.find(story.text, workplace), source)
+  var found = List<Suggestion>(), used = List<Plan>()
+  for plan in plans(workplace, clues.details(mentioned), limit) {
+    if used.any(other => other.is_as_gentle_as(plan)) { continue }
+    reworded = rewording.apply(story, mentioned, plan.steps)
+    count = crowd.count(groups, clues.details_about(reworded.story, workplace, source))
+    if count <= limit { continue }
+    found.push(Suggestion { story: reworded.story, changes: reworded.changes, count })
+    used.push(plan)
+    if found.size == max_suggestions { break }
+  }
+
+  found.sorted_by(suggestion => -suggestion.count)
+}
+
+// The plans that look as if they'd work, with the gentlest first.
+fn plans(workplace: Workplace, details: [Detail], limit: Limit) -> List<Plan> {
+  groups = workplace.groups()
+  unchanged = Plan([], groups, details)
+  if unchanged.count > limit { return [] }
+
+  var open: List<Plan> = [unchanged], working = List<Plan>(), vaguest = List<Broadening>()
+  for topic in Set.of(details.map(detail => detail.topic)) {
+    options = rewording.options(workplace, topic)
+      .filter(option => details.any(detail => option.broadens(detail)))
+    vaguest.extend(options.filter(option => option.kinds is none))
+    longer = open.flat_map(
+      plan => options.map(option => Plan(copy plan.steps + [option], groups, details))
+    )
+    working.append(longer.filter(plan => plan.count > limit))
+    open.append(longer.filter(plan => plan.count <= limit))
+    open.sort_by(plan => (-plan.count, plan.steps.size))
+    open.truncate(max_open_plans)
+  }
+
+  // Dropping every detail is the last resort, in case the search has cut off all that would work.
+  working.push(Plan(vaguest, groups, details))
+  working.retain(plan => plan.count > limit)
+  working.sorted_by(plan => (plan.steps.size, plan.breadth()))
+}
+
+fn Plan.new(steps: List<Broadening>, groups: [Group], details: [Detail]) -> Plan {
+  Plan {
+    steps,
+    count: crowd.count(groups, details.filter_map(it => rewording.broadened(it, steps))),
+  }
+}
+
+// How many topics the plan drops, and then how many kinds its other phrases take in.
+fn Plan.breadth(self) -> (Int, Int) {
+  (@steps.count(step => step.kinds is none), @steps.sum(step => step.kinds?.size else 0))
+}
+
+fn Plan.is_as_gentle_as(self, other: Plan) -> Bool {
+  @steps.all(step => other.steps.any(theirs => step.is_within(theirs)))
+}

@@ -1,0 +1,100 @@
+import ./helpers { hospital, linked, source_a }
+import ./workplace { Column, Row, Wording }
+
+fn suggested(text: Str, place: Workplace, limit: Limit) -> List<(Text, Int)> {
+  find(linked(text, [(text, source_a)]), place, 0, limit).map(it => (it.story.text, it.count))
+}
+
+const telling = "A manager said she joined last spring."
+
+test "each suggestion is as gentle as it can be, and the largest crowd comes first" {
+  expect suggested(telling, hospital(), 3) == [
+    ("An employee said she joined last spring.", 9),
+    ("A manager said the source joined.", 7),
+    ("An administrator said she joined last year.", 4),
+  ]
+}
+
+test "a count that only equals the limit isn't enough" {
+  expect not suggested(telling, hospital(), 9).any(((_, count)) => count == 9)
+}
+
+test "there's nothing to suggest above the limit, or if the whole staff is too few" {
+  expect suggested("A manager spoke.", hospital(), 6).is_empty()
+  expect suggested(telling, hospital(), 61).is_empty()
+  expect suggested(telling, hospital(), 60) == [("An employee said the source joined.", 61)]
+}
+
+test "the count allows for a detail that the new words form by accident" {
+  var place = hospital()
+  senior = Wording { phrase: "senior employee", kinds: ["long ago"] }
+  if edit place.columns.get(2) is some(joined) { joined.set_wording(senior) }
+  expect suggested("A senior manager spoke.", place, 20) == [("A senior employee spoke.", 44)]
+}
+
+test "a story with a detail under each of many columns still gets a suggestion" {
+  var place = Workplace {}, text = ""
+  (alone, rest) = (place.add_row(Row { women: 1 }), place.add_row(Row { men: 50 }))
+  for i in 0..12 {
+    column = place.add_column(Column { name: "Column {i}" })
+    place.set_kind(alone, column, "rare{i}")
+    place.set_kind(rest, column, "usual{i}")
+    text.add("It's rare{i}. ")
+  }
+
+  expect suggested(text, place, 5).map(((_, count)) => count) == [51]
+}
+
+// The rest compares the count with a slow model, which asks each of the hospital's staff in turn.
+table Piece     | text: Str {
+  manager       | "a manager"
+  assistant     | "an assistant manager"
+  administrator | "administrators"
+  nurse         | "the nurse"
+  spring        | "last spring"
+  year          | "last year"
+  long_ago      | "long ago"
+  she           | "she"
+  his           | "his badge"
+  quote         | "\""
+  stop          | "so.\n"
+}
+
+fn is_true_of(piece: Piece, row: Row, is_woman: Bool) -> Bool {
+  (job, date) = (row.label(1), row.label(2))
+  match piece {
+    :manager => job == "manager"
+    :assistant => job == "assistant manager"
+    :administrator => job.ends_with("manager")
+    :nurse => job == "nurse"
+    :spring => date == "last spring"
+    :year => date.starts_with("last")
+    :long_ago => date == "long ago"
+    :she => is_woman
+    :his => not is_woman
+    :quote | :stop => true
+  }
+}
+
+fn model_count(pieces: [Piece]) -> Int {
+  var count = 0
+  for _, row in hospital().rows {
+    if pieces.all(piece => is_true_of(piece, row, true)) { count += row.women }
+    if pieces.all(piece => is_true_of(piece, row, false)) { count += row.men }
+  }
+
+  count
+}
+
+type SmallLimit = Int where 1 <= it <= 60
+
+test "any story's count matches the model, and one that's too low has a way out" (
+  pieces: List<Piece>,
+  limit: SmallLimit,
+) {
+  text = "Then {pieces.map(piece => piece.text).join(" ")}"
+  story = linked(text, [(text, source_a)])
+  count = crowd.count(hospital().groups(), clues.details_about(story, hospital(), 0))
+  expect count == model_count(pieces)
+  expect find(story, hospital(), 0, limit).is_empty() == (count > limit)
+}
