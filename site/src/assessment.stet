@@ -1,0 +1,50 @@
+// Works out every figure that the page shows about a source.
+import ./clues
+import ./crowd { Crowd, Detail }
+import ./mentions { Mention }
+import ./notebook { Notebook }
+import ./story { SourceId }
+import ./verdict { Limit, Verdict }
+
+// A detail, each place that gives it, and how many fit once a reader knows it and those before it.
+pub data Step { detail: Detail, mentions: List<Mention>, count: Int }
+
+pub data Assessment {
+  key source: SourceId,
+  limit: Limit,
+  staff: Int,
+  crowd: Crowd,
+  verdict: Verdict,
+  steps: List<Step>,
+}
+
+// `found` has all of the story's mentions, which are looked for just once for all the sources.
+pub fn assess(notebook: Notebook, found: [Mention], source: SourceId) -> Assessment {
+  spec groups = notebook.workplace.groups()
+  spec mentioned = clues.about(notebook.story, found, source)
+  claim result.crowd.count == crowd.count(groups, clues.details(mentioned))
+  claim if result.crowd.count <= notebook.limit(source) { result.verdict.is_warning }
+  claim every i in 1..result.steps.size { result.steps[i].count <= result.steps[i - 1].count }
+  claim if result.steps.last() is some(last) { last.count == result.crowd.count }
+
+  staff_groups = notebook.workplace.groups()
+  own = clues.about(notebook.story, found, source)
+  details = clues.details(own)
+  counts = crowd.narrowing(staff_groups, details)
+  steps = List.filled_by(details.size, i => Step {
+    detail: details[i],
+    mentions: own.filter(mention => mention.detail == details[i]),
+    count: counts[i],
+  })
+
+  (staff, fitting, limit) =
+    (crowd.count(staff_groups, []), crowd.of(staff_groups, details), notebook.limit(source))
+  Assessment {
+    source,
+    limit,
+    staff,
+    crowd: fitting,
+    verdict: verdict.judge(fitting.count, staff, limit),
+    steps,
+  }
+}

@@ -1,0 +1,62 @@
+// All of a reporter's work on one story.
+import json { Json }
+import ./story { SourceId, Span, Story }
+import ./verdict { Limit }
+import ./workplace { Column, Workplace }
+
+const usual_limit: Limit = 5
+
+pub data Notebook is Json {
+  story: Story,
+  workplace: Workplace,
+  limits: Map<SourceId, Limit>,
+  is_example: Bool = false,
+}
+
+pub fn blank() -> Notebook {
+  var workplace = Workplace {}
+  _ = workplace.add_column(Column { name: "Role", catch_all: "employee" })
+  _ = workplace.add_column(Column { name: "Department" })
+  _ = workplace.add_column(Column { name: "Joined" })
+  var limits = Map<SourceId, Limit>()
+  limits[0] = usual_limit
+  Notebook { story: Story(""), workplace, limits }
+}
+
+pub fn source_name(source: SourceId) -> Text { "Source {Char(u8(65 + source))}" }
+
+pub fn Notebook.has_source(self, source: SourceId) -> Bool {
+  @limits.has(source) or @story.links.any(link => link.subject == :source(source))
+}
+
+pub fn Notebook.sources(self) -> List<SourceId> {
+  // No passage belongs to a source who isn't shown, even in a file that was changed by hand.
+  claim every link in @story.links { if link.subject is :source(id) { result.has(id) } }
+
+  var sources = List<SourceId>()
+  for id in 0..26 {
+    invariant every earlier in 0..id { if @has_source(earlier) { sources.has(earlier) } }
+    if @has_source(id) { sources.push(id) }
+  }
+
+  sources
+}
+
+pub fn Notebook.limit(self, source: SourceId) -> Limit { @limits.get(source) else usual_limit }
+
+// Gives none if every letter is taken.
+pub fn Notebook.add_source(edit self) -> SourceId? {
+  for id in 0..26 {
+    if not @has_source(id) {
+      @limits[id] = usual_limit
+      return id
+    }
+  }
+
+  none
+}
+
+pub fn Notebook.remove_source(edit self, source: SourceId) {
+  @story.unlink(Span { start: 0, end: @story.text.size }, :source(source))
+  @limits.retain((id, _) => id != source)
+}
