@@ -1,0 +1,75 @@
+// Shows how many people fit what the story says about one source, and how it came to that.
+import icons { Icon }
+import ./assessment { Assessment, Step }
+import ./crowd_picture { CrowdPicture }
+import ./desk
+import ./notebook { source_name }
+
+pub view CrowdPanel(shown: Assessment) {
+  <section class="crowd" aria-label="The crowd">
+    <p class="headline" role="status">
+      <strong>{shown.crowd.count.with_commas()}</strong>
+      " "
+      <span>"of {shown.staff.with_commas()} {if shown.crowd.count == 1 { "fits" } else { "fit" }} {source_name(shown.source)}"</span>
+    </p>
+    if shown.staff > 0 {
+      <CrowdPicture staff={shown.staff} counts={shown.steps.map(step => step.count)} limit={shown.limit}/>
+    }
+    <VerdictNote shown={shown}/>
+    <label class="limit">
+      "Warn me at"
+      <input inputmode="numeric" aria-label="Limit" key={shown.source} value={shown.limit} on.change={desk.set_limit(shown.source, value)}/>
+      "people or fewer"
+    </label>
+    <Narrowing shown={shown}/>
+  </section>
+}
+
+view VerdictNote(shown: Assessment) {
+  <div class="verdict" class.is-warning={shown.verdict.is_warning}>
+    <Icon name={if shown.verdict.is_warning { icons.triangle_alert } else { icons.info }}/>
+    <div>
+      <h2>{shown.verdict.title}</h2>
+      <p>{shown.verdict.advice}</p>
+      if shown.crowd.unsure > 0 {
+        <p class="unsure">
+          "Up to {shown.crowd.unsure.with_commas()} more might fit, but your head counts don’t say."
+        </p>
+      }
+    </div>
+  </div>
+}
+
+view Narrowing(shown: Assessment) {
+  <h3 class="eyebrow">"What a reader learns"</h3>
+  <ol class="steps">
+    <Bar count={shown.staff} shown={shown}>"Everyone there"</Bar>
+    for i, step in shown.steps key i {
+      <Bar count={step.count} shown={shown}><StepLabel step={step}/></Bar>
+    }
+  </ol>
+  if shown.steps.is_empty() {
+    <p class="hint">
+      "No details yet. The page looks for pronouns, and for the kinds of staff in your head counts, in the passages that you link to {source_name(shown.source)}."
+    </p>
+  }
+}
+
+view StepLabel(step: Step) {
+  first = step.mentions.first() else return
+  <q>{first.span.of(desk.notebook.story.text)}</q>
+  " "
+  <small>
+    {desk.notebook.workplace.topic_name(step.detail.topic)}
+    if step.mentions.size > 1 { ", {step.mentions.size} times" }
+  </small>
+}
+
+view Bar(count: Int, shown: Assessment, children: view()) {
+  <li class.is-low={count <= shown.limit}>
+    <span>children()</span>
+    " "
+    <b>{count.with_commas()}</b>
+    <i style.width="{F64(count) * 100.0 / F64(max(shown.staff, 1))}%"></i>
+  </li>
+}
