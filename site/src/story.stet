@@ -6,6 +6,8 @@ pub data Span is Json { start: Size, end: Size } where start <= end
 
 pub fn Span.overlaps(self, other: Span) -> Bool { @start < other.end and other.start < @end }
 
+pub fn Span.size(self) -> Size { @end - @start }
+
 pub fn Span.has(self, at: Int) -> Bool { @start <= at < @end }
 
 pub fn Span.lies_in(self, text: Str) -> Bool {
