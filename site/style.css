@@ -19,8 +19,9 @@
 .tint-3 { --source: light-dark(#0a6f8c, #6fd0ec); }
 .tint-4 { --source: light-dark(#b02a78, #f79bcd); }
 .tint-5 { --source: light-dark(#54508f, #b7b3f0); }
+.tint-other { --source: var(--muted-foreground); }
 
-body { background: var(--desk); }
+html, body { background: var(--desk); }
 
 .app { max-width: 96rem; margin-inline: auto; padding: 0 1.5rem; }
 

@@ -1,6 +1,8 @@
 import icons { Icon }
 import ./crowd_panel { CrowdPanel }
 import ./desk
+import ./editor { Editor }
+import ./link_bar { LinkBar }
 import ./source_list { SourceList }
 
 view Page() {
@@ -10,7 +12,7 @@ view Page() {
       <p>"How many people could your source be?"</p>
     </header>
     <main class="desk">
-      <div class="work"><article class="sheet">{desk.notebook.story.text}</article></div>
+      <div class="work"><LinkBar/><Editor/></div>
       <aside class="side tint-{(desk.shown?.source else 0) % 6}">
         <SourceList/>
         if desk.shown is some(shown) { <CrowdPanel shown={shown}/> }

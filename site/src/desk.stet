@@ -1,19 +1,41 @@
 // The page's state: the open notebook, and what follows from it.
 import ./assessment { Assessment }
+import ./clues
 import ./example
 import ./mentions
-import ./story { SourceId }
+import ./prose
+import ./story { SourceId, Span, Subject }
+import ./typing { Clipping }
 import ./verdict { Limit }
 
 pub var notebook = example.open()
 var chosen_source: SourceId = 0
+var selection: Span? = none
+var clipping = Clipping {}
 
 pub live found = mentions.find(@notebook.story.text, @notebook.workplace)
 pub live sources = @notebook.sources()
 pub live assessments = @sources.map(source => assessment.assess(@notebook, @found, source))
+pub live loose = clues.loose(@notebook.story, @found, @sources)
 
 // The source whose crowd is on show. It's none only if there are no sources.
 pub live shown: Assessment? = @assessments.first_where(it => it.source == @chosen_source) else @assessments.first()
+
+// The passage that the link buttons would act on.
+pub live target: Span? = if @selection is some(span) { prose.passage_at(@notebook.story.text, span) } else { none }
+pub live has_selected_words = @selection is some(span) and span.size() > 0
+
+pub fn select(start: Size, end: Size) { @selection = Span { start, end } }
+
+pub fn type_story(text: Str, caret: Size) {
+  @notebook.story = typing.follow(@notebook.story, text, caret, edit @clipping)
+  select(caret, caret)
+}
+
+pub fn set_link(span: Span, subject: Subject, is_linked: Bool) {
+  if is_linked { @notebook.story.link(span, subject) } else { @notebook.story.unlink(span, subject) }
+  if is_linked and subject is :source(source) { show_source(source) }
+}
 
 pub fn show_source(source: SourceId) { @chosen_source = source }
 

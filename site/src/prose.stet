@@ -19,6 +19,15 @@ pub fn sentence_at(text: Str, at: Size) -> Span {
   }
 }
 
+// The selected words, or the caret's sentence if nothing is selected. It's none if that's blank.
+pub fn passage_at(text: Str, selection: Span) -> Span? {
+  if not selection.lies_in(text) { return none }
+  span = if selection.size() == 0 { sentence_at(text, selection.start) } else { selection }
+  chosen = span.of(text)
+  if chosen.is_blank() { return none }
+  Span { start: span.end - chosen.trim_start().size, end: span.start + chosen.trim_end().size }
+}
+
 fn first_sentence_size(text: Str) -> Size {
   for at, byte in text.bytes {
     if byte == ' ' and ends_sentence(text[..at]) and not starts_in_lower_case(text[at..]) {

@@ -38,6 +38,16 @@ pub fn Story.is_about(self, at: Int, subject: Subject) -> Bool {
   @links.any(link => link.subject == subject and link.span.has(at))
 }
 
+pub fn Story.is_all_about(self, span: Span, subject: Subject) -> Bool {
+  var at = span.start
+  while at < span.end {
+    link = @links.first_where(it => it.subject == subject and it.span.has(at)) else return false
+    at = link.span.end
+  }
+
+  true
+}
+
 // Says whom a passage is about. It can be about several sources, so linking it to one never takes
 // it from another. Only saying that it's about someone else does that.
 pub fn Story.link(edit self, span: Span, subject: Subject) {

@@ -1,0 +1,59 @@
+// The story is typed in a plain text field. A copy of its text lies behind that, to hold the
+// highlights.
+import browser
+import ./desk
+import ./highlights { Run }
+
+pub view Editor() {
+  live shown_first = desk.assessments.sorted_by(it => it.source != desk.shown?.source)
+  live runs = highlights.runs(desk.notebook.story, @shown_first, desk.loose, desk.target)
+
+  <div class="sheet page">
+    <div class="highlights" aria-hidden="true">
+      for i, run in @runs key i { <Highlight run={run}/> }
+    </div>
+    // Some browsers' spelling checks send the text to a server.
+    <textarea
+      id="story"
+      aria-label="Story"
+      placeholder="Write or paste your story here."
+      spellcheck="false"
+      autocomplete="off"
+      value={desk.notebook.story.text}
+      on.input={desk.type_story(value, event.selection?.1 else value.size)}
+      on.mount={follow_selection(element)}
+    ></textarea>
+  </div>
+  <p class="hint legend">
+    <span><mark class="tint-0 linked">"Linked passage"</mark></span>
+    <span><mark class="tint-0 detail">"Counted detail"</mark></span>
+    <span><mark class="loose">"Not counted yet"</mark></span>
+    <span><mark class="someone-else">"Someone else"</mark></span>
+  </p>
+}
+
+view Highlight(run: Run) {
+  <mark
+    class="tint-{(run.source else 0) % 6}"
+    class.linked={run.is_linked}
+    class.someone-else={run.is_someone_else}
+    class.detail={run.mark == :detail}
+    class.loose={run.mark == :loose}
+    class.target={run.is_target}
+  >
+    {run.text}
+  </mark>
+}
+
+fn follow_selection(field: HTMLTextAreaElement) {
+  document.on_selectionchange(_ => {
+    if not field.matches(":focus") { return }
+    text = desk.notebook.story.text
+
+    // The browser counts in UTF-16 units, and the story in bytes.
+    desk.select(
+      String.slice(text, 0, field.selection_start).size,
+      String.slice(text, 0, field.selection_end).size,
+    )
+  })
+}

@@ -1,0 +1,49 @@
+import test_tabs { css, open_tab }
+import ./page_helpers { headline, put_caret_before, select_words }
+
+with test_tabs
+
+test "the highlights hold the story's text, and mark what's counted and what isn't" {
+  tab = open_tab("/")
+  expect tab.texts(css(".highlights")) == [tab.value("Story").replace("\n\n", " ")]
+  expect tab.texts(css(".highlights .detail.tint-0"))
+    == ["manager", "She", "manager", "last spring"]
+  expect tab.texts(css(".highlights .detail.tint-1")) == ["driver", "he"]
+  expect tab.texts(css(".highlights .loose")) == ["driver", "years ago"]
+  expect tab.is_disabled("About Source A")
+}
+
+test "the crowd shrinks as she writes, with a pronoun in a new paragraph too" {
+  tab = open_tab("/")
+  tab.type("Story", "A packer spoke")
+  expect headline(tab) == "159 of 159 fit Source A"
+  tab.click("About Source A")
+  expect headline(tab) == "92 of 159 fit Source A"
+  tab.paste("Story", " in cold storage.")
+  expect headline(tab) == "45 of 159 fit Source A"
+  tab.paste("Story", "\n\nShe left.")
+  expect headline(tab) == "21 of 159 fit Source A"
+  expect tab.texts(css(".unsure")) == ["Up to 1 more might fit, but your head counts don’t say."]
+}
+
+test "a second press unlinks the sentence" {
+  tab = open_tab("/")
+  put_caret_before(tab, "other work")
+  tab.click("About Source B")
+  expect headline(tab) == "13 of 159 fit Source B"
+  expect tab.attribute("About Source B", "aria-pressed") == "true"
+  tab.click("About Source B")
+  expect headline(tab) == "29 of 159 fit Source B"
+}
+
+test "selected words can be said to be about someone else, after text that isn't ASCII" {
+  tab = open_tab("/")
+  tab.type("Story", "“Café,” a packer told the manager.")
+  tab.click("About Source A")
+  expect tab.is_visible("Nobody is known to fit")
+  select_words(tab, "manager")
+  expect tab.is_visible("These words are about")
+  tab.click("About Someone else")
+  expect tab.texts(css(".highlights .someone-else")) == ["manager"]
+  expect headline(tab) == "92 of 159 fit Source A"
+}

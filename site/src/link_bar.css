@@ -1,0 +1,14 @@
+.link-bar {
+  position: sticky;
+  top: 0;
+  z-index: 1;
+  display: flex;
+  flex-wrap: wrap;
+  gap: 0.4rem;
+  align-items: center;
+  padding-block: 0.6rem;
+  background: var(--desk);
+}
+
+/* The width is fixed so that the buttons don't move when the words change. */
+.prompt { width: 11rem; color: var(--muted-foreground); }

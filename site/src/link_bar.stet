@@ -1,0 +1,37 @@
+// The buttons that say whom the selected words, or the caret's sentence, are about.
+import ./desk
+import ./notebook { source_name }
+import ./story { Subject }
+
+pub view LinkBar() {
+  <div class="link-bar" role="group" aria-label="Link a passage">
+    <span class="prompt">
+      if desk.target is none {
+        "Click a sentence to link it"
+      } else if desk.has_selected_words {
+        "These words are about"
+      } else {
+        "This sentence is about"
+      }
+    </span>
+    for source in desk.sources {
+      <LinkButton subject={:source(source)} label={source_name(source)} class="source tint-{source % 6}"/>
+    }
+    <LinkButton subject={:someone_else} label="Someone else" class="source tint-other"/>
+  </div>
+}
+
+view LinkButton(subject: Subject, label: Str, ...button) {
+  live is_linked = desk.target is some(span) and desk.notebook.story.is_all_about(span, subject)
+
+  // A press leaves the focus in the story, so that she can go on typing.
+  <button
+    class="small"
+    aria-label="About {label}"
+    aria-pressed={@is_linked}
+    disabled={desk.target is none}
+    on.mousedown.prevent={}
+    on.click={if desk.target is some(span) { desk.set_link(span, subject, not @is_linked) }}
+    ...
+  >{label}</button>
+}
