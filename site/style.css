@@ -49,7 +49,7 @@ html, body { background: var(--desk); }
   position: sticky;
   top: 0;
   display: grid;
-  grid-template-columns: 18.5rem;
+  grid-template-columns: 17.5rem;
   gap: 0.75rem 1.5rem;
   align-items: start;
   max-height: 100dvh;
@@ -58,6 +58,9 @@ html, body { background: var(--desk); }
 }
 
 .side > :first-child { grid-column: 1 / -1; }
+
+.side:has(.advice) { grid-template-columns: 17.5rem 19rem; }
+.advice { display: grid; gap: 1.25rem; }
 
 .sheet { background: var(--paper); border: 1px solid var(--border); border-radius: var(--radius); }
 

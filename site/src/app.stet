@@ -3,7 +3,9 @@ import ./crowd_panel { CrowdPanel }
 import ./desk
 import ./editor { Editor }
 import ./link_bar { LinkBar }
+import ./loose_list { LooseList }
 import ./source_list { SourceList }
+import ./suggestion_list { SuggestionList }
 
 view Page() {
   <div class="app">
@@ -16,6 +18,10 @@ view Page() {
       <aside class="side tint-{(desk.shown?.source else 0) % 6}">
         <SourceList/>
         if desk.shown is some(shown) { <CrowdPanel shown={shown}/> }
+        <div class="advice">
+          if desk.shown is some(shown) { <SuggestionList shown={shown}/> }
+          <LooseList/>
+        </div>
       </aside>
     </main>
   </div>

@@ -13,7 +13,7 @@ pub view CrowdPanel(shown: Assessment) {
       <span>"of {shown.staff.with_commas()} {if shown.crowd.count == 1 { "fits" } else { "fit" }} {source_name(shown.source)}"</span>
     </p>
     if shown.staff > 0 {
-      <CrowdPicture staff={shown.staff} counts={shown.steps.map(step => step.count)} limit={shown.limit}/>
+      <CrowdPicture staff={shown.staff} counts={shown.steps.map(step => step.count)} limit={shown.limit} preview={desk.previewed_count}/>
     }
     <VerdictNote shown={shown}/>
     <label class="limit">
@@ -31,6 +31,11 @@ view VerdictNote(shown: Assessment) {
     <div>
       <h2>{shown.verdict.title}</h2>
       <p>{shown.verdict.advice}</p>
+      if not shown.verdict.is_warning and not desk.loose.is_empty() {
+        <p class="uncounted">
+          <b>"It leaves out {desk.loose.size.with_noun("detail", "details")} that you haven’t linked to anyone."</b>
+        </p>
+      }
       if shown.crowd.unsure > 0 {
         <p class="unsure">
           "Up to {shown.crowd.unsure.with_commas()} more might fit, but your head counts don’t say."

@@ -3,11 +3,12 @@ import ./spiral
 // A head and shoulders, about one unit high.
 const person = "M0 -.58a.27 .27 0 1 0 .001 0zM-.48 .58a.48 .5 0 0 1 .96 0z"
 
-pub view CrowdPicture(staff: Int, counts: List<Int>, limit: Int) {
-  live picture = spiral.lay_out(staff, counts, limit)
+pub view CrowdPicture(staff: Int, counts: List<Int>, limit: Int, preview: Int?) {
+  live shown_counts = if preview is some(count) { [count] } else { counts }
+  live picture = spiral.lay_out(staff, @shown_counts, limit)
 
   <figure>
-    <svg viewBox="-100 -100 200 200" role="img" aria-label="{counts.last() else staff} of {staff} people fit">
+    <svg viewBox="-100 -100 200 200" role="img" aria-label="{@shown_counts.last() else staff} of {staff} people fit">
       if @picture.ring is some(ring) { <circle class="ring" r={ring}/> }
       for i, figure in @picture.figures key i {
         <path
@@ -21,8 +22,12 @@ pub view CrowdPicture(staff: Int, counts: List<Int>, limit: Int) {
       }
     </svg>
     <figcaption>
-      "Each figure is one person."
-      if @picture.ring is not none { " The ring is your limit." }
+      if preview is some(count) {
+        <b>"With that wording, {count.with_commas()} would fit."</b>
+      } else {
+        "Each figure is one person."
+        if @picture.ring is not none { " The ring is your limit." }
+      }
       if @picture.left_out > 0 { " {@picture.left_out.with_commas()} more are out of view." }
     </figcaption>
   </figure>

@@ -80,9 +80,11 @@ fn phrase_for(text: Str, mention: Mention, step: Broadening) -> Text {
 fn without_repeats(changes: [Change]) -> List<Change> {
   var by_words = Map<(Text, Text), Change>()
   for change in changes {
-    key = (change.before.lower_ascii(), change.after.lower_ascii())
+    key = (gist(change.before), gist(change.after))
     by_words.get_or_insert(key, Change { ..change, times: 0 }).times += 1
   }
 
   by_words.values()
 }
+
+fn gist(phrase: Str) -> Text { words.without_article(phrase.lower_ascii()) }

@@ -1,0 +1,75 @@
+// Offers broader wording for the source on show, or says why there's none.
+import icons { Icon }
+import ./assessment { Assessment }
+import ./desk
+import ./rewording { Change }
+import ./suggestions { Suggestion }
+
+pub view SuggestionList(shown: Assessment) {
+  <section class="suggestions" aria-labelledby="suggestions-title" tabindex="-1">
+    <h3 class="eyebrow" id="suggestions-title">"Broader wording"</h3>
+    if desk.offered.is_empty() {
+      <p class="hint">{why_none(shown)}</p>
+    } else {
+      <ul>
+        for i, suggestion in desk.offered key i { <Card place={i} suggestion={suggestion}/> }
+      </ul>
+      <p class="hint">
+        "Each count is exact for your head counts. Reread the sentences afterward."
+      </p>
+    }
+  </section>
+}
+
+fn why_none(shown: Assessment) -> Text {
+  if shown.staff == 0 {
+    return "Once you’ve entered head counts, ways to widen the crowd will show here."
+  }
+
+  if not shown.verdict.is_warning {
+    return "If the crowd falls to {shown.limit.with_commas()} or fewer, ways to widen it will show here."
+  }
+
+  if shown.staff <= shown.limit {
+    return "No wording can help, since the whole staff is only {shown.staff.with_commas()}. Think about not naming the workplace."
+  }
+
+  "The page found no rewording that’s enough. Try rewriting the passages without these details."
+}
+
+view Card(place: Int, suggestion: Suggestion) {
+  <li on.pointerenter={desk.preview(place)} on.pointerleave={desk.preview(none)}>
+    <div class="changes">
+      for i, change in suggestion.changes key i { <ChangeLine change={change}/> }
+    </div>
+    <footer>
+      <span class="count"><b>{suggestion.count.with_commas()}</b>" would fit"</span>
+      <button
+        class="small"
+        aria-label="Use this: {suggestion.changes.map(spoken).join(", ")}"
+        on.focus={desk.preview(place)}
+        on.blur={desk.preview(none)}
+        on.click={desk.reword(place)}
+      >
+        "Use this"
+      </button>
+    </footer>
+  </li>
+}
+
+view ChangeLine(change: Change) {
+  <p>
+    <del>{change.before}</del>
+    " "
+    if change.after.is_empty() {
+      <small>"cut"</small>
+    } else {
+      <Icon name={icons.arrow_right}/>" "<ins>{change.after}</ins>
+    }
+    if change.times > 1 { " " <small>"×{change.times}"</small> }
+  </p>
+}
+
+fn spoken(change: Change) -> Text {
+  if change.after.is_empty() { "cut {change.before}" } else { change.after }
+}
