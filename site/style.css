@@ -35,6 +35,7 @@ html, body { background: var(--desk); }
 
 .masthead h1 { display: flex; gap: 0.5rem; align-items: center; margin: 0; font-size: 1.6rem; }
 .masthead > p { margin: 0; font: italic 1rem var(--font-heading); color: var(--muted-foreground); }
+.tools { display: flex; gap: 0.25rem; margin-inline-start: auto; }
 
 .desk {
   display: grid;

@@ -62,10 +62,10 @@ view Narrowing(shown: Assessment) {
 
 view StepLabel(step: Step) {
   first = step.mentions.first() else return
-  <q>{first.span.of(desk.notebook.story.text)}</q>
+  <q>{first.span.of(desk.story.text)}</q>
   " "
   <small>
-    {desk.notebook.workplace.topic_name(step.detail.topic)}
+    {desk.workplace.topic_name(step.detail.topic)}
     if step.mentions.size > 1 { ", {step.mentions.size} times" }
   </small>
 }

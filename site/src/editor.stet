@@ -3,10 +3,11 @@
 import browser
 import ./desk
 import ./highlights { Run }
+import ./undo_buttons
 
 pub view Editor() {
   live shown_first = desk.assessments.sorted_by(it => it.source != desk.shown?.source)
-  live runs = highlights.runs(desk.notebook.story, @shown_first, desk.loose, desk.target)
+  live runs = highlights.runs(desk.story, @shown_first, desk.loose, desk.target)
 
   <div class="sheet page">
     <div class="highlights" aria-hidden="true">
@@ -19,8 +20,9 @@ pub view Editor() {
       placeholder="Write or paste your story here."
       spellcheck="false"
       autocomplete="off"
-      value={desk.notebook.story.text}
+      value={desk.story.text}
       on.input={desk.type_story(value, event.selection?.1 else value.size)}
+      on.keydown={undo_in_place(event)}
       on.mount={follow_selection(element)}
     ></textarea>
   </div>
@@ -45,10 +47,20 @@ view Highlight(run: Run) {
   </mark>
 }
 
+// A field whose text is replaced sends its caret to the end, so this brings it to the change.
+fn undo_in_place(key: KeyEvent) {
+  before = copy desk.story.text
+  if not undo_buttons.press(key) or desk.story.text == before { return }
+  after = desk.story.text
+  head = after.common_prefix(before).size
+  tail = after[head..].common_suffix(before[head..]).size
+  Window.place_caret("story", after[..after.size - tail])
+}
+
 fn follow_selection(field: HTMLTextAreaElement) {
   document.on_selectionchange(_ => {
     if not field.matches(":focus") { return }
-    text = desk.notebook.story.text
+    text = desk.story.text
 
     // The browser counts in UTF-16 units, and the story in bytes.
     desk.select(

@@ -22,7 +22,7 @@ pub view LinkBar() {
 }
 
 view LinkButton(subject: Subject, label: Str, ...button) {
-  live is_linked = desk.target is some(span) and desk.notebook.story.is_all_about(span, subject)
+  live is_linked = desk.target is some(span) and desk.story.is_all_about(span, subject)
 
   // A press leaves the focus in the story, so that she can go on typing.
   <button

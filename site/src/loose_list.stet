@@ -8,7 +8,7 @@ import ./story { Span }
 const max_shown = 3
 
 pub view LooseList() {
-  live text = desk.notebook.story.text
+  live text = desk.story.text
   live sentences = Set.of(desk.loose.map(it => prose.sentence_at(@text, it.span.start))).keys()
 
   if not @sentences.is_empty() {
@@ -25,7 +25,7 @@ pub view LooseList() {
 }
 
 view Question(sentence: Span) {
-  words = sentence.of(desk.notebook.story.text)
+  words = sentence.of(desk.story.text)
 
   <div class="question" role="group" aria-label={words}>
     <p>{words}</p>

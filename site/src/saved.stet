@@ -1,0 +1,47 @@
+// Keeps the open notebook in this browser, and its earlier versions in memory.
+import storage
+import extra/undo
+import ./example
+import ./notebook { Notebook }
+
+// Typing is undone as one step, back to the last pause of this length.
+const pause = 1s
+
+// Undo would otherwise wipe out what another tab has written.
+live slot = storage.slot("notebook", example.open(), on.outside_change: forget_history())
+var history = undo.History<Notebook>.new(max_steps: 200)
+var last_typed: Moment? = none
+
+pub live current = @slot.value
+pub live can_undo = @history.can_undo()
+pub live can_redo = @history.can_redo()
+
+pub fn change(make_change: fn(edit Notebook), is_typing: Bool = false) {
+  var next = copy @current
+  make_change(edit next)
+  if next == @current { return }
+
+  now = Clock.now()
+  is_same_burst = is_typing and @last_typed is some(then) and now - then < pause
+  if not is_same_burst { @history.record(@current) }
+  @last_typed = if is_typing { now } else { none }
+  @slot.set(next)
+}
+
+pub type Direction = back | forward
+
+pub fn step(direction: Direction) {
+  var next = copy @current
+  has_moved = match direction {
+    :back => @history.undo(edit next)
+    :forward => @history.redo(edit next)
+  }
+
+  @last_typed = none
+  if has_moved { @slot.set(next) }
+}
+
+fn forget_history() {
+  @history.clear()
+  @last_typed = none
+}
