@@ -1,8 +1,10 @@
 import icons { Icon }
+import widgets/tabs
 import widgets/tooltips
 import ./crowd_panel { CrowdPanel }
-import ./desk
+import ./desk { Pane }
 import ./editor { Editor }
+import ./head_counts { HeadCounts }
 import ./link_bar { LinkBar }
 import ./loose_list { LooseList }
 import ./source_list { SourceList }
@@ -16,17 +18,31 @@ view Page() {
       <p>"How many people could your source be?"</p>
       <div class="tools"><UndoButtons/></div>
     </header>
-    <main class="desk">
-      <div class="work"><LinkBar/><Editor/></div>
-      <aside class="side tint-{(desk.shown?.source else 0) % 6}">
-        <SourceList/>
-        if desk.shown is some(shown) { <CrowdPanel shown={shown}/> }
-        <div class="advice">
-          if desk.shown is some(shown) { <SuggestionList shown={shown}/> }
-          <LooseList/>
-        </div>
-      </aside>
-    </main>
+    <main class="desk tint-{(desk.shown?.source else 0) % 6}"><Work/><Side/></main>
     <tooltips.Tooltips/>
   </div>
+}
+
+view Work() {
+  <div class="work">
+    <tabs.Tabs id="panes" aria-label="Notebook" items={Pane.all} selected={desk.pane} on.select={desk.open_pane(value)}>
+      view label(pane) { {pane.label} }
+    </tabs.Tabs>
+    <tabs.Panel id="panes">
+      match desk.pane {
+        :story => { <LinkBar/><Editor/> }
+        :head_counts => <HeadCounts/>
+      }
+    </tabs.Panel>
+  </div>
+}
+
+view Side() {
+  <aside class="side">
+    <SourceList/>
+    if desk.shown is some(shown) {
+      <CrowdPanel shown={shown}/>
+      if desk.pane == :story { <div class="advice"><SuggestionList shown={shown}/><LooseList/></div> }
+    }
+  </aside>
 }

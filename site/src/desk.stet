@@ -9,6 +9,12 @@ import ./suggestions { Suggestion }
 import ./typing { Clipping }
 import ./verdict { Limit }
 
+pub table Pane | label: Str {
+  story | "Your story"
+  head_counts | "Head counts"
+}
+
+pub var pane = Pane.story
 var chosen_source: SourceId = 0
 var selection: Span? = none
 var previewed_place: Int? = none
@@ -42,6 +48,11 @@ pub live target: Span? = match @selection {
 }
 
 pub live has_selected_words = @selection is some(span) and span.size() > 0
+
+pub fn open_pane(next: Pane) {
+  @pane = next
+  forget_place()
+}
 
 pub fn select(start: Size, end: Size) { @selection = Span { start, end } }
 

@@ -30,19 +30,41 @@ pub data Kind { key key: Text, label: Text }
 
 pub fn Row.total(self) -> Int { @women + @men + @others }
 
+pub table Tally | label: Str     | gender: Gender? {
+  women         | "Women"        | :woman
+  men           | "Men"          | :man
+  others        | "Other/unsure" | none
+}
+
+pub fn Row.count(self, tally: Tally) -> HeadCount {
+  match tally {
+    :women => @women
+    :men => @men
+    :others => @others
+  }
+}
+
+pub fn Row.set_count(edit self, tally: Tally, count: HeadCount) {
+  match tally {
+    :women => @women = count
+    :men => @men = count
+    :others => @others = count
+  }
+}
+
 pub fn Row.label(self, column: Int) -> Text { @kinds.get(column) else "" }
 
-fn Row.group(self, size: HeadCount, gender: Gender?) -> Group {
-  claim result.size == size
+pub fn Row.group(self, tally: Tally) -> Group {
+  claim result.size == @count(tally)
 
   var kinds = Map<Topic, Text>()
-  if gender is some(known) { kinds[:gender] = known.name }
+  if tally.gender is some(known) { kinds[:gender] = known.name }
   for column, label in @kinds {
     key = words.key(label)
     if not key.is_empty() { kinds[:column(column)] = key }
   }
 
-  Group { size: u32(size), kinds }
+  Group { size: u32(@count(tally)), kinds }
 }
 
 pub fn Workplace.groups(self) -> List<Group> {
@@ -54,9 +76,9 @@ pub fn Workplace.groups(self) -> List<Group> {
   for at, row in rows {
     invariant groups.sum(group => group.size) == rows[..at].sum(it => it.total())
 
-    groups.push(row.group(row.women, :woman))
-    groups.push(row.group(row.men, :man))
-    groups.push(row.group(row.others, none))
+    groups.push(row.group(:women))
+    groups.push(row.group(:men))
+    groups.push(row.group(:others))
   }
 
   groups

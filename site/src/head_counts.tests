@@ -1,0 +1,69 @@
+import test_tabs { BrowserTab, css, open_tab, role }
+import ./page_helpers { headline }
+
+with test_tabs
+
+fn open_table() -> BrowserTab {
+  tab = open_tab("/")
+  tab.click("Head counts")
+  tab
+}
+
+fn enter(tab: BrowserTab, field: Str, text: Str) {
+  tab.type(field, text)
+  tab.press("tab")
+}
+
+test "each of a row's counts changes the crowd in its own way" {
+  tab = open_table()
+  expect tab.value("Joined, row 4") == "last fall" and tab.value("Men, row 4") == "1"
+  enter(tab, "Women, row 1", "7")
+  enter(tab, "Men, row 1", "20")
+  enter(tab, "Other/unsure, row 1", "3")
+  expect headline(tab) == "7 of 188 fit Source A"
+  expect tab.name_of(css(".tally.fits")) == "Women, row 1"
+  expect tab.texts(css(".total")) == ["188 people in all"]
+  expect tab.has_text(css(".unsure"), "Up to 3 more")
+}
+
+test "a count that isn't one is refused" {
+  tab = open_table()
+  for text in ["-4", "lots", "2.5"] {
+    enter(tab, "Women, row 1", text)
+    expect headline(tab) == "1 of 159 fits Source A"
+  }
+}
+
+test "a row that's like another starts with nobody in it" {
+  tab = open_table()
+  tab.click("Add a row like row 1")
+  expect tab.is_focused("Role, row 14") and headline(tab) == "1 of 159 fits Source A"
+  enter(tab, "Women, row 14", "2")
+  expect headline(tab) == "3 of 161 fit Source A"
+}
+
+test "a new row is unknown until it's filled in, by typing or by picking" {
+  tab = open_table()
+  tab.click("Add a row")
+  enter(tab, "Women, row 14", "4")
+  expect headline(tab) == "1 of 163 fits Source A"
+  enter(tab, "Role, row 14", "Managers")
+  tab.type("Joined, row 14", "spr")
+  tab.click(role(:option, "last spring"))
+  expect tab.value("Joined, row 14") == "last spring" and headline(tab) == "5 of 163 fit Source A"
+}
+
+test "a kind that's half typed when she leaves the table is kept" {
+  tab = open_table()
+  tab.type("Joined, row 2", "last spring")
+  tab.click("Your story")
+  expect headline(tab) == "2 of 159 fit Source A"
+}
+
+test "removing the source's row leaves nobody, until that's undone" {
+  tab = open_table()
+  tab.click("Remove row 1")
+  expect headline(tab) == "0 of 158 fit Source A" and tab.is_visible("Nobody is known to fit")
+  tab.click("Undo")
+  expect headline(tab) == "1 of 159 fits Source A"
+}
