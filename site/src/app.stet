@@ -1,6 +1,7 @@
 import icons { Icon }
 import widgets/tabs
 import widgets/tooltips
+import ./columns { Columns }
 import ./crowd_panel { CrowdPanel }
 import ./desk { Pane }
 import ./editor { Editor }
@@ -10,6 +11,7 @@ import ./loose_list { LooseList }
 import ./source_list { SourceList }
 import ./suggestion_list { SuggestionList }
 import ./undo_buttons { UndoButtons }
+import ./wording_dialog { WordingDialog }
 
 view Page() {
   <div class="app" on.keydown={if not event.in_text_field { _ = undo_buttons.press(event) }}>
@@ -19,6 +21,7 @@ view Page() {
       <div class="tools"><UndoButtons/></div>
     </header>
     <main class="desk tint-{(desk.shown?.source else 0) % 6}"><Work/><Side/></main>
+    <WordingDialog/>
     <tooltips.Tooltips/>
   </div>
 }
@@ -32,6 +35,7 @@ view Work() {
       match desk.pane {
         :story => { <LinkBar/><Editor/> }
         :head_counts => <HeadCounts/>
+        :wording => <Columns/>
       }
     </tabs.Panel>
   </div>

@@ -12,6 +12,7 @@ import ./verdict { Limit }
 pub table Pane | label: Str {
   story | "Your story"
   head_counts | "Head counts"
+  wording | "Wording"
 }
 
 pub var pane = Pane.story

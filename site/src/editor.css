@@ -49,3 +49,5 @@ mark { padding: 0.12em 0; border-radius: 0; background: none; color: inherit; }
 
 .legend { display: flex; flex-wrap: wrap; gap: 0.4rem 1rem; margin-top: 0.6rem; }
 .legend mark { padding-inline: 0.3em; color: var(--foreground); }
+.missed { margin-top: 0.5rem; }
+.missed button { font-size: inherit; }

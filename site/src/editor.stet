@@ -4,6 +4,7 @@ import browser
 import ./desk
 import ./highlights { Run }
 import ./undo_buttons
+import ./wording_dialog
 
 pub view Editor() {
   live shown_first = desk.assessments.sorted_by(it => it.source != desk.shown?.source)
@@ -32,6 +33,21 @@ pub view Editor() {
     <span><mark class="loose">"Not counted yet"</mark></span>
     <span><mark class="someone-else">"Someone else"</mark></span>
   </p>
+  <p class="hint missed">
+    "Only highlighted words are counted. If the page has missed a detail, select it and "
+    <AddSelection/>
+  </p>
+}
+
+view AddSelection() {
+  fn add() {
+    column = desk.workplace.columns.keys().first() else return desk.open_pane(:wording)
+    phrase = if desk.has_selected_words and desk.target is some(span) { span.of(desk.story.text) } else { "" }
+    wording_dialog.add(column, phrase)
+  }
+
+  <button class="link" on.click={add()}>"say what it means"</button>
+  "."
 }
 
 view Highlight(run: Run) {

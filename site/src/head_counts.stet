@@ -4,6 +4,7 @@ import icons { Icon }
 import text_search
 import extra/data_table
 import widgets/combobox
+import ./columns { AddColumn }
 import ./crowd
 import ./desk
 import ./saved
@@ -46,6 +47,7 @@ pub view HeadCounts() {
       <button class="primary" on.click={add_row(Row {})}>
         <Icon name={icons.plus}/>"Add a row"
       </button>
+      <AddColumn/>
       <p class="total">
         "{desk.workplace.rows.values().sum(row => row.total()).with_noun("person", "people")} in all"
       </p>

@@ -1,0 +1,1 @@
+.picker { display: grid; gap: 0.4rem; }
