@@ -1,4 +1,5 @@
 import icons { Icon }
+import widgets/dialog
 import widgets/tabs
 import widgets/tooltips
 import ./columns { Columns }
@@ -22,13 +23,20 @@ view Page() {
     </header>
     <main class="desk tint-{(desk.shown?.source else 0) % 6}"><Work/><Side/></main>
     <WordingDialog/>
+    <dialog.ConfirmDialog/>
     <tooltips.Tooltips/>
   </div>
 }
 
 view Work() {
   <div class="work">
-    <tabs.Tabs id="panes" aria-label="Notebook" items={Pane.all} selected={desk.pane} on.select={desk.open_pane(value)}>
+    <tabs.Tabs
+      id="panes"
+      aria-label="Notebook"
+      items={Pane.all}
+      selected={desk.pane}
+      on.select={desk.open_pane(value)}
+    >
       view label(pane) { {pane.label} }
     </tabs.Tabs>
     <tabs.Panel id="panes">
@@ -46,7 +54,9 @@ view Side() {
     <SourceList/>
     if desk.shown is some(shown) {
       <CrowdPanel shown={shown}/>
-      if desk.pane == :story { <div class="advice"><SuggestionList shown={shown}/><LooseList/></div> }
+      if desk.pane == :story {
+        <div class="advice"><SuggestionList shown={shown}/><LooseList/></div>
+      }
     }
   </aside>
 }

@@ -1,4 +1,5 @@
 import test_tabs { css, open_tab, role }
+import ./page_helpers { headline }
 
 with test_tabs
 
@@ -31,4 +32,36 @@ test "a limit of zero is refused, so the warning can't be turned off" {
   tab.type("Limit", "0")
   tab.click(role(:heading, "Unnamed"))
   expect tab.value("Limit") == "5" and tab.is_visible("This points to one person")
+}
+
+test "a new source starts with everyone, and takes nothing from the others" {
+  tab = open_tab("/")
+  tab.click("Add a source")
+  expect headline(tab) == "159 of 159 fit Source C"
+  tab.click(css(".question button", text: "Source C"))
+  expect tab.texts(css(".sources .source")) == ["Source A 1", "Source B 29", "Source C 15"]
+}
+
+test "a removed source's details are asked about again" {
+  tab = open_tab("/")
+  tab.click("Remove Source A")
+  tab.click("Cancel")
+  expect headline(tab) == "1 of 159 fits Source A"
+  tab.click("Remove Source A")
+  tab.click("Remove")
+  expect tab.texts(css(".sources .source")) == ["Source B 29"]
+  expect tab.count(css(".question")) == 3 and tab.is_visible("And 1 more.")
+}
+
+test "a detail leads to each of its places in the story, from any pane" {
+  tab = open_tab("/")
+  tab.click("Head counts")
+  tab.click("Find She in the story")
+  expect tab.is_focused("Story") and tab.texts(css(".highlights .target")) == ["She"]
+  tab.click("About Someone else")
+  expect headline(tab) == "3 of 159 fit Source A"
+
+  for _ in 0..2 { tab.click("Find manager in the story") }
+  tab.paste("Story", "employee")
+  expect tab.value("Story").contains("The employee, who joined")
 }

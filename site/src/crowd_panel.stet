@@ -3,6 +3,7 @@ import icons { Icon }
 import ./assessment { Assessment, Step }
 import ./crowd_picture { CrowdPicture }
 import ./desk
+import ./editor
 import ./notebook { source_name }
 
 pub view CrowdPanel(shown: Assessment) {
@@ -61,8 +62,16 @@ view Narrowing(shown: Assessment) {
 }
 
 view StepLabel(step: Step) {
+  var presses = 0
+
+  fn show_next() {
+    editor.select_words(step.mentions[@presses % step.mentions.size].span)
+    @presses += 1
+  }
+
   first = step.mentions.first() else return
-  <q>{first.span.of(desk.story.text)}</q>
+  words = first.span.of(desk.story.text)
+  <button class="plain" aria-label="Find {words} in the story" on.click={show_next()}><q>{words}</q></button>
   " "
   <small>
     {desk.workplace.topic_name(step.detail.topic)}

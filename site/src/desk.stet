@@ -88,6 +88,14 @@ pub fn reword(place: Int) {
 
 pub fn set_limit(source: SourceId, limit: Limit) { saved.change(it => it.limits[source] = limit) }
 
+pub fn add_source() {
+  var added: SourceId? = none
+  saved.change(it => added = it.add_source())
+  if added is some(source) { show_source(source) }
+}
+
+pub fn remove_source(source: SourceId) { saved.change(it => it.remove_source(source)) }
+
 pub fn step(direction: Direction) {
   saved.step(direction)
   forget_place()

@@ -3,6 +3,7 @@
 import browser
 import ./desk
 import ./highlights { Run }
+import ./story { Span }
 import ./undo_buttons
 import ./wording_dialog
 
@@ -61,6 +62,21 @@ view Highlight(run: Run) {
   >
     {run.text}
   </mark>
+}
+
+// Selects some of the story, which leaves it one press from being linked to someone else.
+pub action select_words(span: Span) {
+  restart if running
+
+  desk.open_pane(:story)
+  await next_draw()
+  field = document.get_element_by_id("story")?.as<HTMLTextAreaElement>() else return
+  text = desk.story.text
+  field.focus(prevent_scroll: true)
+  field.set_selection_range(text.first_bytes(span.start).utf16_size(), text.first_bytes(span.end).utf16_size())
+  desk.select(span.start, span.end)
+  await next_draw()
+  if document.query_selector(".highlights .target") is some(mark) { mark.scroll_into_view(block: :center) }
 }
 
 // A field whose text is replaced sends its caret to the end, so this brings it to the change.

@@ -1,6 +1,6 @@
 // All of a reporter's work on one story.
 import json { Json }
-import ./story { SourceId, Span, Story }
+import ./story { SourceId, Span, Story, max_sources }
 import ./verdict { Limit }
 import ./workplace { Column, Workplace }
 
@@ -34,7 +34,7 @@ pub fn Notebook.sources(self) -> List<SourceId> {
   claim every link in @story.links { if link.subject is :source(id) { result.has(id) } }
 
   var sources = List<SourceId>()
-  for id in 0..26 {
+  for id in 0..max_sources {
     invariant every earlier in 0..id { if @has_source(earlier) { sources.has(earlier) } }
     if @has_source(id) { sources.push(id) }
   }
@@ -46,7 +46,7 @@ pub fn Notebook.limit(self, source: SourceId) -> Limit { @limits.get(source) els
 
 // Gives none if every letter is taken.
 pub fn Notebook.add_source(edit self) -> SourceId? {
-  for id in 0..26 {
+  for id in 0..max_sources {
     if not @has_source(id) {
       @limits[id] = usual_limit
       return id

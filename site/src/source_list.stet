@@ -1,7 +1,9 @@
 // Every source's count, so that a warning shows even while another source is on show.
 import icons { Icon }
+import widgets/dialog
 import ./desk
 import ./notebook { source_name }
+import ./story { SourceId, max_sources }
 
 pub view SourceList() {
   <div class="sources" role="group" aria-label="Sources">
@@ -19,5 +21,22 @@ pub view SourceList() {
         </b>
       </button>
     }
+    <button class="ghost icon" aria-label="Add a source" data-tip="Add a source" disabled={desk.sources.size == max_sources} on.click={desk.add_source()}>
+      <Icon name={icons.user_plus}/>
+    </button>
+    if desk.sources.size > 1 and desk.shown is some(shown) {
+      <button class="ghost icon" aria-label="Remove {source_name(shown.source)}" data-tip="Remove {source_name(shown.source)}" on.click={remove(shown.source)}>
+        <Icon name={icons.user_minus}/>
+      </button>
+    }
   </div>
+}
+
+action remove(source: SourceId) {
+  skip if running
+
+  detail = "Their passages stay in the story, and are no longer counted."
+  if await dialog.confirm("Remove {source_name(source)}?", detail: detail, accept: "Remove", is_destructive: true) {
+    desk.remove_source(source)
+  }
 }

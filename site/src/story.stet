@@ -16,8 +16,10 @@ pub fn Span.lies_in(self, text: Str) -> Bool {
 
 pub fn Span.of(self, text: Str) -> Str { text[@start..@end] }
 
+pub const max_sources = 26
+
 // A source is known only by a letter, so that the page never holds a name. 0 is Source A.
-pub type SourceId = Int where 0 <= it < 26
+pub type SourceId = Int where 0 <= it < max_sources
 
 pub type Subject is Json = source(SourceId) | someone_else
 
