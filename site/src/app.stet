@@ -1,29 +1,38 @@
 import icons { Icon }
 import widgets/dialog
 import widgets/tabs
+import widgets/toasts
 import widgets/tooltips
 import ./columns { Columns }
 import ./crowd_panel { CrowdPanel }
 import ./desk { Pane }
 import ./editor { Editor }
+import ./file_menu { FileMenu }
+import ./guidance { NextStep, SmallPrint }
 import ./head_counts { HeadCounts }
 import ./link_bar { LinkBar }
 import ./loose_list { LooseList }
+import ./saved
 import ./source_list { SourceList }
 import ./suggestion_list { SuggestionList }
 import ./undo_buttons { UndoButtons }
 import ./wording_dialog { WordingDialog }
+
+// Erasing is the one step that Undo can't take back.
+claim before saved.erase() { dialog.confirm returned true }
 
 view Page() {
   <div class="app" on.keydown={if not event.in_text_field { _ = undo_buttons.press(event) }}>
     <header class="masthead">
       <h1><Icon name={icons.venetian_mask}/>"Unnamed"</h1>
       <p>"How many people could your source be?"</p>
-      <div class="tools"><UndoButtons/></div>
+      <div class="tools"><UndoButtons/><FileMenu/></div>
     </header>
     <main class="desk tint-{(desk.shown?.source else 0) % 6}"><Work/><Side/></main>
+    <SmallPrint/>
     <WordingDialog/>
     <dialog.ConfirmDialog/>
+    <toasts.ToastList/>
     <tooltips.Tooltips/>
   </div>
 }
@@ -41,7 +50,7 @@ view Work() {
     </tabs.Tabs>
     <tabs.Panel id="panes">
       match desk.pane {
-        :story => { <LinkBar/><Editor/> }
+        :story => { <NextStep/><LinkBar/><Editor/> }
         :head_counts => <HeadCounts/>
         :wording => <Columns/>
       }

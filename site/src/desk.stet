@@ -2,6 +2,7 @@
 import ./assessment { Assessment }
 import ./clues
 import ./mentions
+import ./notebook { Notebook }
 import ./prose
 import ./saved { Direction }
 import ./story { SourceId, Span, Subject }
@@ -95,6 +96,22 @@ pub fn add_source() {
 }
 
 pub fn remove_source(source: SourceId) { saved.change(it => it.remove_source(source)) }
+
+pub fn open_notebook(next: Notebook) {
+  saved.change(it => it = next)
+  start_over()
+}
+
+pub fn erase() {
+  saved.erase()
+  start_over()
+}
+
+fn start_over() {
+  @clipping = Clipping {}
+  show_source(0)
+  open_pane(:story)
+}
 
 pub fn step(direction: Direction) {
   saved.step(direction)

@@ -4,11 +4,13 @@ import extra/undo
 import ./example
 import ./notebook { Notebook }
 
+const storage_key = "notebook"
+
 // Typing is undone as one step, back to the last pause of this length.
 const pause = 1s
 
 // Undo would otherwise wipe out what another tab has written.
-live slot = storage.slot("notebook", example.open(), on.outside_change: forget_history())
+live slot = storage.slot(storage_key, example.open(), on.outside_change: forget_history())
 var history = undo.History<Notebook>.new(max_steps: 200)
 var last_typed: Moment? = none
 
@@ -39,6 +41,16 @@ pub fn step(direction: Direction) {
 
   @last_typed = none
   if has_moved { @slot.set(next) }
+}
+
+// The slot may have set damaged or older text aside, under keys that start with its own.
+pub fn erase() {
+  @slot.set(example.open())
+  for key in Storage.keys(:local) {
+    if key.starts_with(storage_key) { _ = Storage.set(:local, key, none) }
+  }
+
+  forget_history()
 }
 
 fn forget_history() {
