@@ -12,6 +12,7 @@ import ./guidance { NextStep, SmallPrint }
 import ./head_counts { HeadCounts }
 import ./link_bar { LinkBar }
 import ./loose_list { LooseList }
+import ./notebook
 import ./saved
 import ./source_list { SourceList }
 import ./suggestion_list { SuggestionList }
@@ -28,7 +29,7 @@ view Page() {
       <p>"How many people could your source be?"</p>
       <div class="tools"><UndoButtons/><FileMenu/></div>
     </header>
-    <main class="desk tint-{(desk.shown?.source else 0) % 6}"><Work/><Side/></main>
+    <main class="desk tint-{notebook.tint(desk.shown?.source else 0)}"><Work/><Side/></main>
     <SmallPrint/>
     <WordingDialog/>
     <dialog.ConfirmDialog/>

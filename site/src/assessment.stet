@@ -44,7 +44,7 @@ pub fn assess(notebook: Notebook, found: [Mention], source: SourceId) -> Assessm
     limit,
     staff,
     crowd: fitting,
-    verdict: verdict.judge(fitting.count, staff, limit),
+    verdict: verdict.judge(fitting.count, staff, limit, has_details: not details.is_empty()),
     steps,
   }
 }

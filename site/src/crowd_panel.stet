@@ -8,22 +8,39 @@ import ./notebook { source_name }
 
 pub view CrowdPanel(shown: Assessment) {
   <section class="crowd" aria-label="The crowd">
-    <p class="headline" role="status">
-      <strong>{shown.crowd.count.with_commas()}</strong>
-      " "
-      <span>"of {shown.staff.with_commas()} {if shown.crowd.count == 1 { "fits" } else { "fit" }} {source_name(shown.source)}"</span>
-    </p>
     if shown.staff > 0 {
-      <CrowdPicture staff={shown.staff} counts={shown.steps.map(step => step.count)} limit={shown.limit} preview={desk.previewed_count}/>
+      <p class="headline" role="status">
+        <strong>{shown.crowd.count.with_commas()}</strong>
+        " "
+        <span>{after_count(shown)}</span>
+      </p>
+      <CrowdPicture
+        staff={shown.staff}
+        counts={shown.steps.map(step => step.count)}
+        limit={shown.limit}
+        preview={desk.previewed_count}
+      />
     }
     <VerdictNote shown={shown}/>
     <label class="limit">
       "Warn me at"
-      <input inputmode="numeric" aria-label="Limit" key={shown.source} value={shown.limit} on.change={desk.set_limit(shown.source, value)}/>
+      <input
+        inputmode="numeric"
+        aria-label="Limit"
+        key={shown.source}
+        value={shown.limit}
+        on.change={desk.set_limit(shown.source, value)}
+      />
       "people or fewer"
     </label>
-    <Narrowing shown={shown}/>
+    if shown.staff > 0 { <Narrowing shown={shown}/> }
   </section>
+}
+
+// The rest of a line such as "1 of 159 fits Source A".
+pub fn after_count(shown: Assessment) -> Text {
+  verb = if shown.crowd.count == 1 { "fits" } else { "fit" }
+  "of {shown.staff.with_commas()} {verb} {source_name(shown.source)}"
 }
 
 view VerdictNote(shown: Assessment) {
@@ -34,7 +51,9 @@ view VerdictNote(shown: Assessment) {
       <p>{shown.verdict.advice}</p>
       if not shown.verdict.is_warning and not desk.loose.is_empty() {
         <p class="uncounted">
-          <b>"It leaves out {desk.loose.size.with_noun("detail", "details")} that you haven’t linked to anyone."</b>
+          <b>
+            "This leaves out {desk.loose.size.with_noun("detail", "details")} that you haven’t linked to anyone."
+          </b>
         </p>
       }
       if shown.crowd.unsure > 0 {
@@ -54,11 +73,6 @@ view Narrowing(shown: Assessment) {
       <Bar count={step.count} shown={shown}><StepLabel step={step}/></Bar>
     }
   </ol>
-  if shown.steps.is_empty() {
-    <p class="hint">
-      "No details yet. The page looks for pronouns, and for the kinds of staff in your head counts, in the passages that you link to {source_name(shown.source)}."
-    </p>
-  }
 }
 
 view StepLabel(step: Step) {
@@ -71,7 +85,10 @@ view StepLabel(step: Step) {
 
   first = step.mentions.first() else return
   words = first.span.of(desk.story.text)
-  <button class="plain" aria-label="Find {words} in the story" on.click={show_next()}><q>{words}</q></button>
+
+  <button class="plain" aria-label="Find {words} in the story" on.click={show_next()}>
+    <q>{words}</q>
+  </button>
   " "
   <small>
     {desk.workplace.topic_name(step.detail.topic)}

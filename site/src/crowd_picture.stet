@@ -8,7 +8,11 @@ pub view CrowdPicture(staff: Int, counts: List<Int>, limit: Int, preview: Int?) 
   live picture = spiral.lay_out(staff, @shown_counts, limit)
 
   <figure>
-    <svg viewBox="-100 -100 200 200" role="img" aria-label="{@shown_counts.last() else staff} of {staff} people fit">
+    <svg
+      viewBox="-100 -100 200 200"
+      role="img"
+      aria-label="{@shown_counts.last() else staff} of {staff} people fit"
+    >
       if @picture.ring is some(ring) { <circle class="ring" r={ring}/> }
       for i, figure in @picture.figures key i {
         <path
@@ -16,7 +20,9 @@ pub view CrowdPicture(staff: Int, counts: List<Int>, limit: Int, preview: Int?) 
           class="person"
           class.fits={figure.fits}
           class.partly-fits={not figure.fits and figure.strength > 0.0}
-          opacity={if figure.fits or figure.strength == 0.0 { 1.0 } else { 0.2 + figure.strength * 0.4 }}
+          opacity={
+            if figure.fits or figure.strength == 0.0 { 1.0 } else { 0.2 + figure.strength * 0.4 }
+          }
           transform="translate({figure.x.to_fixed(1)} {figure.y.to_fixed(1)}) scale({(@picture.spacing * 1.15).to_fixed(2)})"
         />
       }

@@ -11,9 +11,9 @@ import ./typing { Clipping }
 import ./verdict { Limit }
 
 pub table Pane | label: Str {
-  story | "Your story"
-  head_counts | "Head counts"
-  wording | "Wording"
+  story        | "Your story"
+  head_counts  | "Head counts"
+  wording      | "Wording"
 }
 
 pub var pane = Pane.story
@@ -30,8 +30,8 @@ pub live assessments = @sources.map(source => assessment.assess(saved.current, @
 pub live loose = clues.loose(@story, @found, @sources)
 
 // The source whose crowd is on show. It's none only if there are no sources.
-pub live shown: Assessment? = @assessments.first_where(it => it.source == @chosen_source)
-  else @assessments.first()
+pub live shown: Assessment? =
+  @assessments.first_where(it => it.source == @chosen_source) else @assessments.first()
 
 pub live offered: List<Suggestion> = match @shown {
   some(it) if it.verdict.is_warning => suggestions.find(@story, @workplace, it.source, it.limit)
@@ -69,7 +69,12 @@ pub fn type_story(text: Str, caret: Size) {
 }
 
 pub fn set_link(span: Span, subject: Subject, is_linked: Bool) {
-  saved.change(it => if is_linked { it.story.link(span, subject) } else { it.story.unlink(span, subject) })
+  saved.change(it => if is_linked {
+    it.story.link(span, subject)
+  } else {
+    it.story.unlink(span, subject)
+  })
+
   if is_linked and subject is :source(source) { show_source(source) }
 }
 

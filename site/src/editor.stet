@@ -3,6 +3,7 @@
 import browser
 import ./desk
 import ./highlights { Run }
+import ./notebook
 import ./story { Span }
 import ./undo_buttons
 import ./wording_dialog
@@ -35,7 +36,7 @@ pub view Editor() {
     <span><mark class="someone-else">"Someone else"</mark></span>
   </p>
   <p class="hint missed">
-    "Only highlighted words are counted. If the page has missed a detail, select it and "
+    "The page only knows the words that it underlines. If it has missed a detail, select it and "
     <AddSelection/>
   </p>
 }
@@ -43,7 +44,12 @@ pub view Editor() {
 view AddSelection() {
   fn add() {
     column = desk.workplace.columns.keys().first() else return desk.open_pane(:wording)
-    phrase = if desk.has_selected_words and desk.target is some(span) { span.of(desk.story.text) } else { "" }
+    phrase = if desk.has_selected_words and desk.target is some(span) {
+      span.of(desk.story.text)
+    } else {
+      ""
+    }
+
     wording_dialog.add(column, phrase)
   }
 
@@ -53,7 +59,7 @@ view AddSelection() {
 
 view Highlight(run: Run) {
   <mark
-    class="tint-{(run.source else 0) % 6}"
+    class="tint-{notebook.tint(run.source else 0)}"
     class.linked={run.is_linked}
     class.someone-else={run.is_someone_else}
     class.detail={run.mark == :detail}
@@ -73,10 +79,15 @@ pub action select_words(span: Span) {
   field = document.get_element_by_id("story")?.as<HTMLTextAreaElement>() else return
   text = desk.story.text
   field.focus(prevent_scroll: true)
-  field.set_selection_range(text.first_bytes(span.start).utf16_size(), text.first_bytes(span.end).utf16_size())
+  field.set_selection_range(
+    text.first_bytes(span.start).utf16_size(),
+    text.first_bytes(span.end).utf16_size(),
+  )
   desk.select(span.start, span.end)
   await next_draw()
-  if document.query_selector(".highlights .target") is some(mark) { mark.scroll_into_view(block: :center) }
+  if document.query_selector(".highlights .target") is some(mark) {
+    mark.scroll_into_view(block: :center)
+  }
 }
 
 // A field whose text is replaced sends its caret to the end, so this brings it to the change.

@@ -16,7 +16,8 @@ test "the highlights hold the story's text, and mark what's counted and what isn
 test "the crowd shrinks as she writes, with a pronoun in a new paragraph too" {
   tab = open_tab("/")
   tab.type("Story", "A packer spoke")
-  expect headline(tab) == "159 of 159 fit Source A"
+  expect headline(tab) == "159 of 159 fit Source A" and tab.is_visible("Nothing counted yet")
+  expect tab.is_visible("The head counts are still the example’s.")
   tab.click("About Source A")
   expect headline(tab) == "92 of 159 fit Source A"
   tab.paste("Story", " in cold storage.")

@@ -4,12 +4,27 @@ import ./story { Span, Story, Subject }
 import ./workplace { Column, Row, Wording, Workplace }
 
 const paragraphs: List<(Text, Subject?)> = [
-  ("Workers at Harborline Foods were told to rewrite temperature logs in the weeks before a nationwide recall, according to two people who saw the records.", none),
-  ("“We were handed blank sheets and a list of the right numbers,” said a manager, who asked not to be named for fear of being fired.", :source(0)),
-  ("She kept copies of the original logs, which show that shipments sat for up to nine hours above the legal temperature.", none),
-  ("A driver said he twice refused loads that felt warm to the touch. Both went out the next morning on other trucks.", :source(1)),
+  (
+    "Workers at Harborline Foods were told to rewrite temperature logs in the weeks before a nationwide recall, according to two people who saw the records.",
+    none,
+  ),
+  (
+    "“We were handed blank sheets and a list of the right numbers,” said a manager, who asked not to be named for fear of being fired.",
+    :source(0),
+  ),
+  (
+    "She kept copies of the original logs, which show that shipments sat for up to nine hours above the legal temperature.",
+    none,
+  ),
+  (
+    "A driver said he twice refused loads that felt warm to the touch. Both went out the next morning on other trucks.",
+    :source(1),
+  ),
   ("A company spokesman said he was “not aware of any altered records.”", :someone_else),
-  ("The manager, who joined last spring, raised the matter twice in writing and got no reply.", :source(0)),
+  (
+    "The manager, who joined last spring, raised the matter twice in writing and got no reply.",
+    :source(0),
+  ),
   ("The driver, who was hired years ago, is now looking for other work.", none),
 ]
 
@@ -31,10 +46,12 @@ const staff: List<(Text, Text, Text, u8, u8, u8)> = [
 ]
 
 pub fn open() -> Notebook {
-  var example = Notebook { ..notebook.blank(), story: linked_story(), workplace: warehouse(), is_example: true }
+  var example = Notebook { ..notebook.blank(), story: linked_story(), workplace: warehouse() }
   example.limits[1] = 10
   example
 }
+
+pub fn is_its_story(text: Str) -> Bool { text.contains("Harborline Foods") }
 
 fn linked_story() -> Story {
   var linked = Story(paragraphs.map(((text, _)) => text).join("\n\n")), start = 0
@@ -46,17 +63,24 @@ fn linked_story() -> Story {
   linked
 }
 
-fn warehouse() -> Workplace {
+pub fn warehouse() -> Workplace {
   var place = Workplace {}
-  role = place.add_column(Column { name: "Role", catch_all: "employee", wordings: [
-    Wording { phrase: "supervisor", kinds: ["manager", "shift lead"] },
-    Wording { phrase: "hourly worker", kinds: ["packer", "driver"] },
-    Wording { phrase: "trucker", kinds: ["driver"] },
-  ] })
+  role = place.add_column(Column {
+    name: "Role",
+    catch_all: "employee",
+    wordings: [
+      Wording { phrase: "supervisor", kinds: ["manager", "shift lead"] },
+      Wording { phrase: "hourly worker", kinds: ["packer", "driver"] },
+      Wording { phrase: "trucker", kinds: ["driver"] },
+    ],
+  })
+
   department = place.add_column(Column { name: "Department", catch_all: "operations" })
-  joined = place.add_column(Column { name: "Joined", catch_all: "some time ago", wordings: [
-    Wording { phrase: "last year", kinds: ["last spring", "last fall"] },
-  ] })
+  joined = place.add_column(Column {
+    name: "Joined",
+    catch_all: "some time ago",
+    wordings: [Wording { phrase: "last year", kinds: ["last spring", "last fall"] }],
+  })
 
   for (job, team, date, women, men, others) in staff {
     id = place.add_row(Row { women, men, others })

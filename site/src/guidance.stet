@@ -1,18 +1,28 @@
 // What the page says to someone who's new to it.
 import ./desk
+import ./example
 import ./file_menu
-import ./saved
+
+const example_rows = example.warehouse().rows
 
 pub view NextStep() {
-  if saved.current.is_example {
+  if example.is_its_story(desk.story.text) {
     <p class="next-step">
       <span>"This story is made up. Each detail looks harmless alone."</span>
       <button class="primary small" on.click={file_menu.start_afresh()}>"Start your own"</button>
     </p>
-  } else if desk.workplace.rows.is_empty() {
+  } else if desk.workplace.rows.is_empty() or desk.workplace.rows == example_rows {
     <p class="next-step">
-      <span>"First, say roughly who works there."</span>
-      <button class="primary small" on.click={desk.open_pane(:head_counts)}>"Enter head counts"</button>
+      <span>
+        if desk.workplace.rows.is_empty() {
+          "First, say roughly who works there."
+        } else {
+          "The head counts are still the example’s."
+        }
+      </span>
+      <button class="primary small" on.click={desk.open_pane(:head_counts)}>
+        "Enter head counts"
+      </button>
     </p>
   }
 }

@@ -15,7 +15,11 @@ pub view LinkBar() {
       }
     </span>
     for source in desk.sources {
-      <LinkButton subject={:source(source)} label={source_name(source)} class="source tint-{source % 6}"/>
+      <LinkButton
+        subject={:source(source)}
+        label={source_name(source)}
+        class="source tint-{notebook.tint(source)}"
+      />
     }
     <LinkButton subject={:someone_else} label="Someone else" class="source tint-other"/>
   </div>
@@ -33,5 +37,7 @@ view LinkButton(subject: Subject, label: Str, ...button) {
     on.mousedown.prevent={}
     on.click={if desk.target is some(span) { desk.set_link(span, subject, not @is_linked) }}
     ...
-  >{label}</button>
+  >
+    {label}
+  </button>
 }

@@ -32,7 +32,7 @@ view Question(sentence: Span) {
     <div>
       for source in desk.sources {
         <button
-          class="small source tint-{source % 6}"
+          class="small source tint-{notebook.tint(source)}"
           on.click={desk.set_link(sentence, :source(source), true)}
         >
           {source_name(source)}

@@ -9,7 +9,7 @@ test "a sentence with uncounted details is linked in one press" {
     == ["The driver, who was hired years ago, is now looking for other work."]
   tab.click("Show Source B, crowd of 29")
   expect tab.texts(css(".uncounted"))
-    == ["It leaves out 2 details that you haven’t linked to anyone."]
+    == ["This leaves out 2 details that you haven’t linked to anyone."]
   tab.click(css(".question button", text: "Source B"))
   expect tab.count(css(".uncounted")) == 0
   expect headline(tab) == "13 of 159 fit Source B" and tab.count(css(".question")) == 0

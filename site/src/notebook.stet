@@ -6,12 +6,7 @@ import ./workplace { Column, Workplace }
 
 const usual_limit: Limit = 5
 
-pub data Notebook is Json {
-  story: Story,
-  workplace: Workplace,
-  limits: Map<SourceId, Limit>,
-  is_example: Bool = false,
-}
+pub data Notebook is Json { story: Story, workplace: Workplace, limits: Map<SourceId, Limit> }
 
 pub fn blank() -> Notebook {
   var workplace = Workplace {}
@@ -25,17 +20,25 @@ pub fn blank() -> Notebook {
 
 pub fn source_name(source: SourceId) -> Text { "Source {Char(u8(65 + source))}" }
 
+// Which of the style sheet's six colors a source has.
+pub fn tint(source: SourceId) -> Int { source % 6 }
+
 pub fn Notebook.has_source(self, source: SourceId) -> Bool {
   @limits.has(source) or @story.links.any(link => link.subject == :source(source))
 }
 
 pub fn Notebook.sources(self) -> List<SourceId> {
   // No passage belongs to a source who isn't shown, even in a file that was changed by hand.
-  claim every link in @story.links { if link.subject is :source(id) { result.has(id) } }
+  claim every link in @story.links {
+    if link.subject is :source(id) { result.has(id) }
+  }
 
   var sources = List<SourceId>()
   for id in 0..max_sources {
-    invariant every earlier in 0..id { if @has_source(earlier) { sources.has(earlier) } }
+    invariant every earlier in 0..id {
+      if @has_source(earlier) { sources.has(earlier) }
+    }
+
     if @has_source(id) { sources.push(id) }
   }
 

@@ -5,7 +5,8 @@ pub fn headline(tab: BrowserTab) -> Text { tab.texts(css(".headline")).join("") 
 // Puts the caret just before some words, as a person would with the arrow keys. They have to be
 // near the story's end, or this is slow.
 pub fn put_caret_before(tab: BrowserTab, words: Str) {
-  (_, some(rest)) = tab.value("Story").cut_last_text(words) else panic("the story doesn't have {words}")
+  (_, some(rest)) =
+    tab.value("Story").cut_last_text(words) else panic("the story doesn't have {words}")
   tab.press_in("Story", "ctrl+end")
   for _ in 0..words.char_count() + rest.char_count() { tab.press("left") }
 }

@@ -9,7 +9,7 @@ pub view SourceList() {
   <div class="sources" role="group" aria-label="Sources">
     for it in desk.assessments {
       <button
-        class="source tint-{it.source % 6}"
+        class="source tint-{notebook.tint(it.source)}"
         aria-label="Show {source_name(it.source)}, crowd of {it.crowd.count}"
         aria-pressed={desk.shown?.source == it.source}
         on.click={desk.show_source(it.source)}
@@ -21,22 +21,42 @@ pub view SourceList() {
         </b>
       </button>
     }
-    <button class="ghost icon" aria-label="Add a source" data-tip="Add a source" disabled={desk.sources.size == max_sources} on.click={desk.add_source()}>
-      <Icon name={icons.user_plus}/>
-    </button>
-    if desk.sources.size > 1 and desk.shown is some(shown) {
-      <button class="ghost icon" aria-label="Remove {source_name(shown.source)}" data-tip="Remove {source_name(shown.source)}" on.click={remove(shown.source)}>
-        <Icon name={icons.user_minus}/>
-      </button>
-    }
+    if desk.pane == :story { <AddAndRemove/> }
   </div>
+}
+
+view AddAndRemove() {
+  <button
+    class="ghost icon"
+    aria-label="Add a source"
+    data-tip="Add a source"
+    disabled={desk.sources.size == max_sources}
+    on.click={desk.add_source()}
+  >
+    <Icon name={icons.user_plus}/>
+  </button>
+  if desk.sources.size > 1 and desk.shown is some(shown) {
+    <button
+      class="ghost icon"
+      aria-label="Remove {source_name(shown.source)}"
+      data-tip="Remove {source_name(shown.source)}"
+      on.click={remove(shown.source)}
+    >
+      <Icon name={icons.user_minus}/>
+    </button>
+  }
 }
 
 action remove(source: SourceId) {
   skip if running
 
   detail = "Their passages stay in the story, and are no longer counted."
-  if await dialog.confirm("Remove {source_name(source)}?", detail: detail, accept: "Remove", is_destructive: true) {
+  if await dialog.confirm(
+    "Remove {source_name(source)}?",
+    detail: detail,
+    accept: "Remove",
+    is_destructive: true,
+  ) {
     desk.remove_source(source)
   }
 }

@@ -5,10 +5,22 @@ import ./desk
 import ./saved { Direction }
 
 pub view UndoButtons() {
-  <button class="ghost icon" aria-label="Undo" data-tip="Undo" disabled={not saved.can_undo} on.click={desk.step(:back)}>
+  <button
+    class="ghost icon"
+    aria-label="Undo"
+    data-tip="Undo"
+    disabled={not saved.can_undo}
+    on.click={desk.step(:back)}
+  >
     <Icon name={icons.undo_2}/>
   </button>
-  <button class="ghost icon" aria-label="Redo" data-tip="Redo" disabled={not saved.can_redo} on.click={desk.step(:forward)}>
+  <button
+    class="ghost icon"
+    aria-label="Redo"
+    data-tip="Redo"
+    disabled={not saved.can_redo}
+    on.click={desk.step(:forward)}
+  >
     <Icon name={icons.redo_2}/>
   </button>
 }

@@ -23,7 +23,9 @@ pub view WordingDialog() {
     <dialog.Dialog aria-labelledby="wording-title" on.close={@draft = none}>
       <form on.submit={save()}>
         <h2 id="wording-title">"Who does this phrase describe?"</h2>
-        <label>"Phrase" <input autocomplete="off" spellcheck="false" value={edit draft.phrase}/></label>
+        <label>
+          "Phrase" <input autocomplete="off" spellcheck="false" value={edit draft.phrase}/>
+        </label>
         if draft.replaces is none {
           <label>
             "Column"
@@ -44,7 +46,8 @@ pub view WordingDialog() {
 
 view KindPicker(column: Int, edit chosen: List<Text>) {
   var search = ""
-  live kinds = desk.workplace.kinds(column).map(kind => combobox.Option { value: kind.key, label: kind.label })
+  live kinds =
+    desk.workplace.kinds(column).map(kind => combobox.Option { value: kind.key, label: kind.label })
 
   <div class="picker">
     <label for="kinds">"Kinds of staff that it’s true of"</label>
