@@ -6,6 +6,7 @@
 :root {
   --font-heading: "Iowan Old Style", Charter, Georgia, "Liberation Serif", serif;
   --desk: light-dark(#f4f0e8, #171513);
+  --secondary: light-dark(#ebe6db, #38332e);
   --paper: light-dark(#fffefb, #221f1c);
   --bystander: light-dark(#d8d1c4, #453f39);
   --alarm: light-dark(#ad2317, #ff9d90);
@@ -90,4 +91,21 @@ button.source[aria-pressed="true"] {
   border-color: var(--source);
   box-shadow: inset 0 0 0 1px var(--source);
   background: color-mix(in srgb, var(--source) 14%, var(--paper));
+}
+
+@media (width < 72rem) {
+  .side:has(.advice) { grid-template-columns: 18rem; }
+}
+
+@media (width < 50rem) {
+  .app { padding-inline: 0.75rem; }
+  .masthead > p { display: none; }
+  .desk { grid-template-columns: minmax(0, 1fr); gap: 0; }
+  .work { padding-bottom: 0.5rem; }
+
+  .side, .side:has(.advice) {
+    position: static;
+    grid-template-columns: minmax(0, 1fr);
+    max-height: none;
+  }
 }

@@ -10,7 +10,7 @@
   gap: 0.6rem;
   padding: 0.7rem 0.8rem;
   border-radius: var(--radius);
-  background: var(--muted);
+  background: var(--paper);
   font-size: 0.8125rem;
   line-height: 1.4;
 }

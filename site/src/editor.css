@@ -35,6 +35,11 @@ textarea {
   outline: none;
 }
 
+textarea::selection {
+  background: color-mix(in srgb, var(--source) 35%, transparent);
+  color: var(--foreground);
+}
+
 mark { padding: 0.12em 0; border-radius: 0; background: none; color: inherit; }
 .linked { background: color-mix(in srgb, var(--source) 10%, transparent); }
 .someone-else { background: color-mix(in srgb, var(--foreground) 7%, transparent); }

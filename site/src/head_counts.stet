@@ -35,10 +35,12 @@ pub view HeadCounts() {
   <div class="head-counts">
     <p class="hint">
       "Give each kind of staff a row, and put each person in just one. Use the words that your story would, and no names. Rough numbers will do, but guess low. Leave a cell blank if you don’t know it. The tinted counts are the people who fit."
+      <b class="narrow-only">" Scroll the table sideways for the counts."</b>
     </p>
     <data_table.Table
       table={@table}
       label="Head counts"
+      cards={false}
       empty="No rows yet. Start with your source’s own kind of job."
     >
       view cell(line, field) { <Cell line={line} field={field}/> }

@@ -12,3 +12,12 @@
 
 /* The width is fixed so that the buttons don't move when the words change. */
 .prompt { width: 11rem; color: var(--muted-foreground); }
+
+.tally-line { display: none; gap: 0.25rem; align-items: center; font-weight: 700; }
+.tally-line.is-warning { color: var(--alarm); }
+
+@media (width < 50rem) {
+  .link-bar { font-size: 0.8125rem; }
+  .prompt { width: 45%; }
+  .tally-line { display: flex; justify-content: end; width: 52%; }
+}

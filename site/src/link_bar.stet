@@ -1,4 +1,6 @@
 // The buttons that say whom the selected words, or the caret's sentence, are about.
+import icons { Icon }
+import ./crowd_panel
 import ./desk
 import ./notebook { source_name }
 import ./story { Subject }
@@ -14,6 +16,13 @@ pub view LinkBar() {
         "This sentence is about"
       }
     </span>
+    // On a phone the crowd is below the story, so its count is repeated where she's writing.
+    if desk.shown is some(shown) and shown.staff > 0 {
+      <span class="tally-line" class.is-warning={shown.verdict.is_warning}>
+        if shown.verdict.is_warning { <Icon name={icons.triangle_alert}/> }
+        "{shown.crowd.count.with_commas()} {crowd_panel.after_count(shown)}"
+      </span>
+    }
     for source in desk.sources {
       <LinkButton
         subject={:source(source)}
