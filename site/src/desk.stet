@@ -10,6 +10,8 @@ import ./suggestions { Suggestion }
 import ./typing { Clipping }
 import ./verdict { Limit }
 
+const long_story_bytes = 6000
+
 pub table Pane | label: Str {
   story        | "Your story"
   head_counts  | "Head counts"
@@ -33,8 +35,18 @@ pub live loose = clues.loose(@story, @found, @sources)
 pub live shown: Assessment? =
   @assessments.first_where(it => it.source == @chosen_source) else @assessments.first()
 
+// Each suggestion is counted by reading the whole story again, which would slow typing in a long
+// one. Meanwhile none is offered, since an earlier one's count could be out of date.
+pub live is_waiting_for_pause = wait_for_pause.running
+
+action wait_for_pause() {
+  restart if running
+
+  await sleep(400ms)
+}
+
 pub live offered: List<Suggestion> = match @shown {
-  some(it) if it.verdict.is_warning => suggestions.find(@story, @workplace, it.source, it.limit)
+  some(it) if it.verdict.is_warning and not @is_waiting_for_pause => suggestions.find(@story, @workplace, it.source, it.limit)
   else => []
 }
 
@@ -66,6 +78,7 @@ pub fn type_story(text: Str, caret: Size) {
   edited = typing.follow(@story, text, caret, edit @clipping)
   saved.change(it => it.story = edited, is_typing: true)
   select(caret, caret)
+  if text.size > long_story_bytes { wait_for_pause() }
 }
 
 pub fn set_link(span: Span, subject: Subject, is_linked: Bool) {

@@ -34,6 +34,7 @@ fn why_none(shown: Assessment) -> Text {
     return "No wording can help, since the whole staff is only {shown.staff.with_commas()}. Think about not naming the workplace."
   }
 
+  if desk.is_waiting_for_pause { return "Looking for wording as soon as you pause…" }
   "The page found no rewording that’s enough. Try rewriting the passages without these details."
 }
 

@@ -12,6 +12,9 @@ const max_suggestions = 5
 // The search runs at each keystroke, so it only builds on this many plans that still fall short.
 const max_open_plans = 60
 
+// After this many plans have fallen short on being read back, only the last resort is tried.
+const max_misses = 10
+
 // `story` is the whole story as it would be afterward.
 pub data Suggestion { story: Story, changes: List<Change>, count: Int }
 
@@ -34,12 +37,18 @@ pub fn find(
 
   groups = workplace.groups()
   mentioned = clues.about(story, mentions.find(story.text, workplace), source)
-  var found = List<Suggestion>(), used = List<Plan>()
-  for plan in plans(workplace, clues.details(mentioned), limit) {
+  var found = List<Suggestion>(), used = List<Plan>(), misses = 0
+  proposed = plans(workplace, clues.details(mentioned), limit)
+  for at, plan in proposed {
+    if misses >= max_misses and at < proposed.size - 1 { continue }
     if used.any(other => other.is_as_gentle_as(plan)) { continue }
     reworded = rewording.apply(story, mentioned, plan.steps)
     count = crowd.count(groups, clues.details_about(reworded.story, workplace, source))
-    if count <= limit { continue }
+    if count <= limit {
+      misses += 1
+      continue
+    }
+
     found.push(Suggestion { story: reworded.story, changes: reworded.changes, count })
     used.push(plan)
     if found.size == max_suggestions { break }

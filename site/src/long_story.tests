@@ -1,0 +1,52 @@
+// A story and a workplace that are larger than most. `stet profile` on this file times a keystroke.
+import json
+import test_tabs { css, open_blank_tab, wait }
+import ./notebook { Notebook }
+import ./page_helpers { headline }
+import ./story { Span, Story }
+import ./workplace { Column, Row, Wording, Workplace }
+
+const paragraph = "“Workers at the plant were told to rewrite temperature logs in the weeks before a nationwide recall, according to people who saw the records,” said a role0 in the team0 unit. She joined in year0, and works the shift0 hours.\n\n"
+
+// There's a row for each mix of kinds, which makes 120 rows and 600 people.
+fn large_workplace() -> Workplace {
+  var place = Workplace {}, period = 1
+  for _ in 0..120 { _ = place.add_row(Row { women: 2, men: 3 }) }
+  for (name, kinds) in [("role", 5), ("team", 4), ("year", 3), ("shift", 2)] {
+    broad = Wording { phrase: "broad {name}", kinds: ["{name}0", "{name}1"] }
+    column = place.add_column(Column { name, wordings: [broad] })
+    for id, edit row in place.rows { row.kinds[column] = "{name}{id / period % kinds}" }
+    period *= kinds
+  }
+
+  place
+}
+
+fn long_notebook() -> Notebook {
+  var story = Story(paragraph.repeat(120))
+  for i in 0..120 by 2 {
+    span = Span { start: i * paragraph.size, end: (i + 1) * paragraph.size - 2 }
+    story.link(span, :source(i % 3))
+  }
+
+  Notebook { ..notebook.blank(), story, workplace: large_workplace() }
+}
+
+test "a story of 5,000 words can be edited" with test_tabs {
+  set_time_limit(120s)
+  tab = open_blank_tab()
+  tab.store(:local, "notebook", json.encode(long_notebook()))
+  tab.visit("/")
+  expect headline(tab) == "2 of 600 fit Source A"
+  expect tab.count(css(".person")) == 300
+    and tab.has_text(css("figcaption"), "300 more are out of view")
+  counts = tab.texts(css(".suggestions .count b"))
+
+  // Dropping the role, the team or the year gives 10, 8 or 6, and any two broad phrases give 8.
+  expect counts == ["10", "8", "8", "8", "6"]
+  tab.press_in("Story", "ctrl+home")
+  for key in ["a", "b", "c"] { tab.press(key) }
+  expect tab.count(css(".suggestions li")) == 0
+  wait(1s)
+  expect tab.texts(css(".suggestions .count b")) == counts
+}
