@@ -6,7 +6,7 @@
 :root {
   --font-heading: "Iowan Old Style", Charter, Georgia, "Liberation Serif", serif;
   --desk: light-dark(#f4f0e8, #171513);
-  --secondary: light-dark(#ede8dd, #38332e);
+  --secondary: light-dark(#ede8dd, #2f2b27);
   --paper: light-dark(#fffefb, #221f1c);
   --bystander: light-dark(#d8d1c4, #453f39);
   --alarm: light-dark(#ad2317, #ff9d90);

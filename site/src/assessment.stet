@@ -23,6 +23,12 @@ pub fn assess(notebook: Notebook, found: [Mention], source: SourceId) -> Assessm
   spec groups = notebook.workplace.groups()
   spec mentioned = clues.about(notebook.story, found, source)
   claim result.crowd.count == crowd.count(groups, clues.details(mentioned))
+
+  // Every mention of the source counts against the crowd, wherever in the story it is.
+  claim every mention in mentioned {
+    result.crowd.count <= crowd.fitting_alone(groups, mention.detail)
+  }
+
   claim if result.crowd.count <= notebook.limit(source) { result.verdict.is_warning }
   claim every i in 1..result.steps.size { result.steps[i].count <= result.steps[i - 1].count }
   claim if result.steps.last() is some(last) { last.count == result.crowd.count }

@@ -47,7 +47,9 @@ spec fn was_last(story: Story, source: SourceId, mention: Mention) -> Bool {
   }
 }
 
-pub fn is_linked(story: Story, mention: Mention) -> Bool {
+fn is_linked(story: Story, mention: Mention) -> Bool {
+  claim result == any link in story.links { link.span.overlaps(mention.span) }
+
   story.links.any(link => link.span.overlaps(mention.span))
 }
 

@@ -1,4 +1,5 @@
 import ./helpers { hospital, linked, source_a, source_b }
+import ./story { Span, Splice }
 
 fn words_about(story: Story, source: SourceId) -> List<Text> {
   about(story, mentions.find(story.text, hospital()), source)
@@ -44,4 +45,41 @@ test "someone else's passage is left out, and pronouns carry on past it" {
 
 test "a phrase that's only partly linked counts" {
   expect words_about(linked("joined last spring", [("joined la", source_a)]), 0) == ["last spring"]
+}
+
+table Sentence  | text: Str {
+  manager       | "A manager spoke. "
+  administrator | "So did the administrator. "
+  nurse         | "“Nurses knew.” "
+  spring        | "That was last spring. "
+  she           | "She left. "
+  he            | "They took his badge. "
+  new_paragraph | "\n\n"
+}
+
+fn count_for_a(story: Story) -> Int {
+  crowd.count(hospital().groups(), details_about(story, hospital(), 0))
+}
+
+test "writing on, and then linking more to a source, never adds to its crowd" (
+  sentences: List<(Sentence, Bool?)>,
+) {
+  var story = Story(""), spans = List<Span>(), count = 61
+  for (sentence, is_about_a) in sentences {
+    end = story.text.size
+    story.apply(Splice { span: Span { start: end, end }, text: sentence.text })
+    spans.push(Span { start: end, end: story.text.size })
+    expect count_for_a(story) <= count
+    if is_about_a is some(is_a) {
+      story.link(spans[spans.size - 1], if is_a { source_a } else { source_b })
+    }
+
+    count = count_for_a(story)
+  }
+
+  for span in spans {
+    story.link(span, source_a)
+    expect count_for_a(story) <= count
+    count = count_for_a(story)
+  }
 }

@@ -26,6 +26,7 @@ fn Group.fitting(self, details: [Detail]) -> Int {
 // A gap in the head counts never adds to this, since a guess mustn't make a source look hidden.
 pub fn count(groups: [Group], details: [Detail]) -> Int {
   claim result == groups.sum(group => if is_described(group, details) { group.size } else { 0 })
+  claim every detail in details { result <= fitting_alone(groups, detail) }
   claim 0 <= result <= groups.sum(group => group.size)
 
   groups.sum(group => group.fitting(details))
@@ -35,6 +36,11 @@ spec fn is_described(group: Group, details: [Detail]) -> Bool {
   every detail in details {
     any kind in detail.kinds { group.kinds.get(detail.topic) == kind }
   }
+}
+
+// How many would fit if this were the only detail.
+pub spec fn fitting_alone(groups: [Group], detail: Detail) -> Int {
+  groups.sum(group => if group.fits(detail) { group.size } else { 0 })
 }
 
 pub fn of(groups: [Group], details: [Detail]) -> Crowd {

@@ -46,7 +46,8 @@ action wait_for_pause() {
 }
 
 pub live offered: List<Suggestion> = match @shown {
-  some(it) if it.verdict.is_warning and not @is_waiting_for_pause => suggestions.find(@story, @workplace, it.source, it.limit)
+  some(it) if it.verdict.is_warning and not @is_waiting_for_pause =>
+    suggestions.find(@story, @workplace, it.source, it.limit)
   else => []
 }
 

@@ -4,7 +4,13 @@ import json { Json }
 // A stretch of text, by byte offsets. `end` is just past its last byte.
 pub data Span is Json { start: Size, end: Size } where start <= end
 
-pub fn Span.overlaps(self, other: Span) -> Bool { @start < other.end and other.start < @end }
+pub fn Span.overlaps(self, other: Span) -> Bool {
+  claim every at in @start..@end {
+    if other.has(at) { result }
+  }
+
+  @start < other.end and other.start < @end
+}
 
 pub fn Span.size(self) -> Size { @end - @start }
 
