@@ -65,3 +65,22 @@ test "a detail leads to each of its places in the story, from any pane" {
   tab.paste("Story", "employee")
   expect tab.value("Story").contains("The employee, who joined")
 }
+
+test "the bars, the ring and the warning signs follow the counts and the limit" {
+  tab = open_tab("/")
+  widths = tab.bounding_boxes(css(".steps i")).map(bar => bar.width)
+  expect widths.map(width => (width / widths[0] * 159.0).round()) == [159.0, 14.0, 6.0, 1.0]
+  expect tab.texts(css(".sources .is-warning")) == ["1"]
+
+  small_ring = tab.attribute(css(".ring"), "r")?.to_float() else panic("the ring has a radius")
+  tab.type("Limit", "20")
+  tab.press("enter")
+  large_ring = tab.attribute(css(".ring"), "r")?.to_float() else panic("the ring has a radius")
+
+  // Four times the people need twice the radius.
+  expect (large_ring / small_ring).to_fixed(2) == "2.00"
+
+  tab.type("Limit", "6")
+  tab.press("enter")
+  expect tab.texts(css(".steps .is-low b")) == ["6", "1"]
+}

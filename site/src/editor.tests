@@ -46,5 +46,6 @@ test "selected words can be said to be about someone else, after text that isn't
   expect tab.is_visible("These words are about")
   tab.click("About Someone else")
   expect tab.texts(css(".highlights .someone-else")) == ["manager"]
+  expect tab.texts(css(".highlights .linked")) == ["“Café,” a", "packer", "told the", "."]
   expect headline(tab) == "92 of 159 fit Source A"
 }

@@ -44,3 +44,15 @@ test "a limit that the whole staff can't pass gets no suggestions, and a reason"
     "No wording can help, since the whole staff is only 159.",
   )
 }
+
+test "suggestions are for the source on show, and leave the other's passages alone" {
+  tab = open_tab("/")
+  tab.click("Show Source B, crowd of 29")
+  tab.type("Limit", "29")
+  tab.press("enter")
+  expect tab.texts(css(".suggestions .count b")) == ["76", "34"]
+  tab.click("Use this: the source")
+  expect tab.texts(css(".sources .source")) == ["Source A 1", "Source B 34"]
+  expect tab.value("Story").contains("A driver said the source twice")
+  expect tab.value("Story").contains("spokesman said he was")
+}
