@@ -24,8 +24,8 @@ It opens on a made-up story. Press **Start your own**, and then:
 4. Under **Wording**, add synonyms ("trucker" for driver) and broader phrases ("supervisor" for
    manager or shift lead). The page only knows those, your kinds of staff, and gendered words.
 
-Your work is kept in the browser, unencrypted, until you erase it from the menu. The build refuses
-any code that makes a request (package.stet).
+Your work is kept in the browser, unencrypted, until you erase it from the menu. The page makes no
+requests, and package.stet bars its code from the network's ports.
 
 ## Its rules
 

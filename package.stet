@@ -4,6 +4,6 @@ stet 56 sha384:658c0ceddce032c2ec93ad0d6c2df790ca35b82e3f3ce2910de0543e517042ed5
 limits site
   may connect to self
   // A story about a confidential source must never leave the device.
-  nobody may use Http, Nav, Dom.load, Dom.link
+  nobody may use Http, Network, Nav, Dom.load, Dom.link
 
 ui site/
