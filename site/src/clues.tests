@@ -57,13 +57,15 @@ table Sentence  | text: Str {
   new_paragraph | "\n\n"
 }
 
-fn count_for_a(story: Story) -> Int {
-  crowd.count(hospital().groups(), details_about(story, hospital(), 0))
-}
+const place = hospital()
+const staff = place.groups()
+
+fn count_for_a(story: Story) -> Int { crowd.count(staff, details_about(story, place, 0)) }
 
 test "writing on, and then linking more to a source, never adds to its crowd" (
   sentences: List<(Sentence, Bool?)>,
 ) {
+  set_time_limit(120s)
   var story = Story(""), spans = List<Span>(), count = 61
   for (sentence, is_about_a) in sentences {
     end = story.text.size

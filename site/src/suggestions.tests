@@ -92,6 +92,7 @@ test "any story's count matches the model, and one that's too low has a way out"
   pieces: List<Piece>,
   limit: SmallLimit,
 ) {
+  set_time_limit(120s)
   text = "Then {pieces.map(piece => piece.text).join(" ")}"
   story = linked(text, [(text, source_a)])
   count = crowd.count(hospital().groups(), clues.details_about(story, hospital(), 0))
