@@ -49,3 +49,22 @@ test "selected words can be said to be about someone else, after text that isn't
   expect tab.texts(css(".highlights .linked")) == ["“Café,” a", "packer", "told the", "."]
   expect headline(tab) == "92 of 159 fit Source A"
 }
+
+test "a draft with its paragraphs in another order keeps its links, and is undone at once" {
+  for order in [[1, 6, 2, 3, 4, 5, 7], [1, 4, 2, 3, 5, 6, 7], [1, 2, 3, 4, 6, 5, 7]] {
+    tab = open_tab("/", browser: "browser {order[1]}")
+    original = tab.value("Story")
+    paragraphs = original.split_text("\n\n")
+    marks = tab.texts(css(".highlights .linked"))
+    tab.press_in("Story", "ctrl+a")
+    tab.paste("Story", order.map(number => paragraphs[number - 1]).join("\n\n"))
+    expect tab.texts(css(".sources .source")) == ["Source A 1", "Source B 29"]
+    expect tab.is_visible("This points to one person")
+    expect tab.texts(css(".highlights .linked")).sorted() == marks.sorted()
+    expect tab.texts(css(".highlights .someone-else")) == [paragraphs[4]]
+
+    tab.click("Undo")
+    expect tab.value("Story") == original and tab.texts(css(".highlights .linked")) == marks
+    expect tab.texts(css(".highlights .someone-else")) == [paragraphs[4]]
+  }
+}
