@@ -1,7 +1,7 @@
 // What becomes of links when some or all of a story is selected and pasted over.
 import ./example
-import ./helpers { passages, source_a, source_b }
-import ./story { Span, Story }
+import ./helpers { passages, source_a, source_b, span_of }
+import ./story { Span, Story, Subject }
 import ./typing { Clipping }
 
 fn pasted(story: Story, selected: Span, text: Str) -> Story {
@@ -50,4 +50,94 @@ test "a draft can have both moved paragraphs and edited ones" {
   order = [1, 2, 3, 4, 6, 5, 7]
   draft = in_order(order).replace("nationwide", "national").replace("twice refused", "once refused")
   expect_example_links(draft, order)
+}
+
+test "a paragraph that's edited keeps its link while any other is moved" {
+  (from, to, edited) = (each(0..7), each(0..7), each(1..=7))
+  if edited == from + 1 { return }
+  order = with_one_moved(from, to)
+  draft = in_order(order).replace(paragraph(edited), paragraph(edited).replace_first(" ", " new "))
+  expect_example_links(draft, order)
+}
+
+// The rest draws whole stories. Some sentences share words, and some run into their neighbors.
+table Sentence | text: Str {
+  manager      | "The manager spoke."
+  aide         | "The manager’s aide spoke."
+  driver       | "The driver refused two loads."
+  title        | "Ms. Hale joined last spring."
+  question     | "“Why?” she asked."
+  answer       | "“Who knows?” she asked."
+  country      | "He left the U.S."
+  lower_case   | "iPhones were banned."
+  unfinished   | "The café was just…"
+  short        | "Not so."
+}
+
+type Linking = unlinked | to_a | to_b | to_both | to_someone_else | split | first_word | run_on
+
+data Line {
+  sentence: Sentence,
+  linking: Linking,
+  new_place: u8,
+  ended_paragraph: Bool,
+  ends_paragraph: Bool,
+}
+
+fn written(lines: [Line], ends_paragraph: fn(Line) -> Bool) -> Text {
+  lines
+    .map(it => it.sentence.text + (if ends_paragraph(it) { "\n\n" } else { " " }))
+    .join("")
+    .trim()
+}
+
+fn story_of(lines: [Line]) -> Story {
+  var story = Story(written(lines, it => it.ended_paragraph))
+  for line in lines {
+    whole = span_of(story.text, line.sentence.text)
+    opening = Span { ..whole, end: whole.start + line.sentence.text.cut(' ').0.size }
+    links: List<(Span, Subject)> = match line.linking {
+      :unlinked => []
+      :to_a => [(whole, source_a)]
+      :to_b => [(whole, source_b)]
+      :to_both => [(whole, source_a), (whole, source_b)]
+      :to_someone_else => [(whole, :someone_else)]
+      :split => [(whole, source_a), (opening, :someone_else)]
+      :first_word => [(opening, source_b)]
+      :run_on => [(Span { start: 0, end: whole.end }, source_a)]
+    }
+
+    for (span, subject) in links { story.link(span, subject) }
+  }
+
+  story
+}
+
+// Whom each byte of some words is about.
+fn subjects(story: Story, words: Str) -> List<List<Subject>> {
+  span = span_of(story.text, words)
+  everyone: List<Subject> = [source_a, source_b, :someone_else]
+  List.filled_by(span.size(), i => everyone.filter(it => story.is_about(span.start + i, it)))
+}
+
+test "pasting any run of sentences back in any order changes nobody's links" (
+  drawn: List<Line>,
+  left_before: u8,
+  left_after: u8,
+) {
+  lines = Map.of(drawn, line => (line.sentence, line)).values()
+  (from, to) = (Int(left_before) % 3, lines.size - left_after % 3)
+  if from >= to { return }
+  story = story_of(lines)
+  selected = span_of(story.text, written(lines[from..to], it => it.ended_paragraph))
+  shuffled = lines[from..to].sorted_by(line => line.new_place)
+  revised = pasted(story, selected, written(shuffled, it => it.ends_paragraph))
+  for line in lines {
+    expect subjects(revised, line.sentence.text) == subjects(story, line.sentence.text)
+  }
+
+  // Each sentence has a word in any link that it has, so a link without one is a stray.
+  for link in revised.links {
+    expect link.span.of(revised.text).lower_ascii().bytes.any(byte => byte is 'a'..='z')
+  }
 }
