@@ -55,6 +55,17 @@ limit, the page says what the count leaves out.
 It's also proved that erasing needs a yes. All that's drawn, along with Undo, saving and backups, is
 only tested.
 
+## Pasting over text
+
+A sentence that stands word for word, once in the replaced text and once in the pasted text, keeps
+exactly the links that it had, wherever it now is. One that was edited but not moved keeps them
+too, unless most of what you pasted is new. No link is left on only a stray full stop or space.
+That's all only tested, and it has two limits:
+
+- **A sentence that was both edited and moved is new text,** so you may have to link it again.
+- **Copies of a repeated sentence are matched in order,** unless they're in paragraphs that haven't
+  changed. If a copy was added or deleted, they're only followed where they haven't moved.
+
 ## Where the brief was silent
 
 - The crowd has to be *more* than the limit, and each source has a limit of their own.
@@ -75,7 +86,7 @@ It's all in site/src, where each file's tests are beside it.
 |-|-|
 | Counting | crowd, verdict, workplace, assessment |
 | Reading a story | words, gendered, prose, mentions, clues |
-| Editing | story, typing, highlights |
+| Editing | story, typing, drafts, highlights |
 | Rewording | grammar, rewording, suggestions |
 | State | notebook, example, saved, desk |
 | Views | app and the rest, with the crowd's layout in spiral |

@@ -24,6 +24,7 @@ pub view Editor() {
       spellcheck="false"
       autocomplete="off"
       value={desk.story.text}
+      on.beforeinput={if event.selection is some((start, end)) { desk.select(start, end) }}
       on.input={desk.type_story(value, event.selection?.1 else value.size)}
       on.keydown={undo_in_place(event)}
       on.mount={follow_selection(element)}

@@ -1,13 +1,13 @@
 // What becomes of links when some or all of a story is selected and pasted over.
 import ./example
-import ./helpers { passages, source_a, source_b, span_of }
+import ./helpers { linked, passages, source_a, source_b, span_of }
 import ./story { Span, Story, Subject }
 import ./typing { Clipping }
 
 fn pasted(story: Story, selected: Span, text: Str) -> Story {
   var clipping = Clipping {}
   whole = story.text[..selected.start] + text + story.text[selected.end..]
-  typing.follow(story, whole, selected.start + text.size, edit clipping)
+  typing.follow(story, whole, selected, selected.start + text.size, edit clipping)
 }
 
 fn redrafted(story: Story, text: Str) -> Story {
@@ -58,6 +58,60 @@ test "a paragraph that's edited keeps its link while any other is moved" {
   order = with_one_moved(from, to)
   draft = in_order(order).replace(paragraph(edited), paragraph(edited).replace_first(" ", " new "))
   expect_example_links(draft, order)
+}
+
+test "a paragraph that's edited keeps its link while those on each side of it swap" {
+  order = [3, 2, 1, 6, 5, 4, 7]
+  draft = in_order(order).replace("blank sheets", "empty forms").replace("altered", "changed")
+  expect_example_links(draft, order)
+}
+
+test "a sentence that's both edited and moved is new text" {
+  revised = redrafted(sample, in_order([1, 6, 2, 3, 4, 5, 7]).replace("no reply", "no answer"))
+  expect passages(revised, source_a) == [paragraph(2)]
+}
+
+test "new text doesn't take the link of the sentences that have moved from its place" {
+  story = linked("We saw. We told.\nOne.\nTwo.\nThree.", [("We saw. We told.", source_a)])
+  revised = redrafted(story, "A nurse left.\nOne.\nTwo.\nThree.\nWe told. We saw.")
+  expect passages(revised, source_a).join(" ") == "We told. We saw."
+}
+
+test "a repeated sentence goes with its paragraph, and otherwise its copies are matched in order" {
+  story = linked("A nurse came. She left.\nA cook came. She left.", [
+    ("A nurse came. She left.", source_a),
+    ("A cook came. She left.", :someone_else),
+  ])
+  swapped = redrafted(story, "A cook came. She left.\nA nurse came. She left.")
+  expect passages(swapped, source_a) == ["A nurse came. She left."]
+  expect passages(swapped, :someone_else) == ["A cook came. She left."]
+
+  regrouped = redrafted(story, "She left.\nShe left.\nA nurse came. A cook came.")
+  expect regrouped.is_about(0, source_a) and regrouped.is_about(10, :someone_else)
+}
+
+test "if one copy of a sentence is deleted, the other doesn't take its link" {
+  var story = linked("She left.\nA nurse came in.\nShe left.", [("She left.", :someone_else)])
+  story.link(span_of(story.text, "A nurse came in.\nShe left."), source_a)
+  revised = redrafted(story, "A nurse came in.\nShe left.")
+  expect passages(revised, source_a) == [revised.text] and revised.links.size == 1
+}
+
+test "a link that's lost its words doesn't stay on their full stop" {
+  story = linked("The plant was shut, a nurse said.", [("a nurse said.", source_a)])
+  expect redrafted(story, "The plant was shut, .").links.is_empty()
+}
+
+test "a link that she put on a full stop moves with its sentence" {
+  story = linked("Go.\nOne more!\nAnd another!", [(".", source_a)])
+  expect passages(redrafted(story, "One more!\nAnd another!\nGo."), source_a) == ["."]
+}
+
+test "a new order is followed even if the selection isn't known" {
+  var clipping = Clipping {}
+  draft = in_order([1, 2, 3, 4, 5, 7, 6])
+  revised = typing.follow(sample, draft, none, draft.size, edit clipping)
+  expect passages(revised, source_a) == [paragraph(2), paragraph(6)]
 }
 
 // The rest draws whole stories. Some sentences share words, and some run into their neighbors.

@@ -1,4 +1,5 @@
 // Finds the paragraph, the sentence or the quotation round a place in a text.
+import unicode
 import ./story { Span }
 
 pub fn paragraph_at(text: Str, at: Size) -> Span {
@@ -26,6 +27,40 @@ pub fn passage_at(text: Str, selection: Span) -> Span? {
   chosen = span.of(text)
   if chosen.is_blank() { return none }
   Span { start: span.end - chosen.trim_start().size, end: span.start + chosen.trim_end().size }
+}
+
+// Ways to divide a text, from the coarsest. A sentence runs on past "U.S.", or into lower case,
+// though it may really have ended there. A piece ends wherever a sentence could.
+pub type Unit = paragraph | sentence | piece
+
+// Divides a span as if it were the whole text, and leaves out the blanks between the parts.
+pub fn divide(text: Str, span: Span, unit: Unit) -> List<Span> {
+  var parts = List<Span>(), rest = span.of(text).trim_start()
+  while not rest.is_empty() {
+    size = match unit {
+      :paragraph => rest.cut('\n').0.trim_end().size
+      :sentence => first_sentence_size(rest)
+      :piece => first_piece_size(rest)
+    }
+
+    start = span.end - rest.size
+    parts.push(Span { start, end: start + size })
+    rest = rest[size..].trim_start()
+  }
+
+  parts
+}
+
+// A title alone isn't a piece, and nor is the "she asked" after a quotation.
+fn first_piece_size(text: Str) -> Size {
+  for at, byte in text.bytes {
+    if byte != ' ' { continue }
+    (bare, closing) = unicode.split_suffix_where(text[..at], c => c is ')' | ']' | '”' | '"' | '’')
+    is_stopped = [".", "!", "?", "…"].any(stop => bare.ends_with(stop)) and bare.has(' ')
+    if is_stopped and (closing.is_empty() or not starts_in_lower_case(text[at..])) { return at }
+  }
+
+  text.size
 }
 
 fn first_sentence_size(text: Str) -> Size {

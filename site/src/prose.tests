@@ -19,5 +19,15 @@ test "every place in a text has a sentence" (pieces: List<Text>) {
   }
 }
 
+test "a text is divided into paragraphs, sentences or pieces, without their blanks" {
+  text = " Dr. Hale left the U.S. “Why?” she asked. \n\nNo.  Never. "
+  whole = Span { start: 0, end: text.size }
+  expect Unit.all.map(unit => divide(text, whole, unit).map(it => it.of(text)).join("|")) == [
+    "Dr. Hale left the U.S. “Why?” she asked.|No.  Never.",
+    "Dr. Hale left the U.S. “Why?” she asked.|No.|Never.",
+    "Dr. Hale left the U.S.|“Why?” she asked.|No.  Never.",
+  ]
+}
+
 expect is_in_quotation("“I am", 3) and is_in_quotation("x \"I am", 4)
 expect not is_in_quotation("\"I\" x", 4) and not is_in_quotation("“I\nx", 5)

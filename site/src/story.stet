@@ -34,6 +34,9 @@ pub data Link is Json { span: Span, subject: Subject }
 // Puts `text` in the place of a span.
 pub data Splice { span: Span, text: Text }
 
+// Where the new text stands afterward.
+pub fn Splice.new_span(self) -> Span { Span { start: @span.start, end: @span.start + @text.size } }
+
 pub type Story { pub readonly text: Text, pub readonly links: List<Link> }
   claim every link in @links { link.span.start < link.span.end }
   claim every link in @links { link.span.lies_in(@text) }
@@ -76,6 +79,25 @@ pub fn Story.unlink(edit self, span: Span, subject: Subject) {
   @cut_links(span, other => other == subject)
 }
 
+// Gives a span these links, in place of all that it has.
+pub fn Story.relink(edit self, span: Span, links: [Link]) {
+  require span.lies_in(@text)
+  require every link in links { link.span.start < link.span.end and link.span.lies_in(@text) }
+  claim @text == old @text
+  claim every at in span.start..span.end {
+    every subject: Subject {
+      @is_about(at, subject) == any link in links { link.subject == subject and link.span.has(at) }
+    }
+  }
+
+  @cut_links(span, _ => true)
+  @links.extend(links)
+}
+
+pub fn Story.drop_links(edit self, is_dropped: fn(Link) -> Bool) {
+  @links.retain(link => not is_dropped(link))
+}
+
 fn Story.cut_links(edit self, hole: Span, is_cut: fn(Subject) -> Bool) {
   @links = @links.flat_map(link => if is_cut(link.subject) { link.around(hole) } else { [link] })
 }
@@ -92,6 +114,8 @@ fn Link.around(self, hole: Span) -> List<Link> {
 fn Link.moved_to(self, start: Size, end: Size) -> Link {
   Link { span: Span { start, end }, subject: @subject }
 }
+
+pub fn Link.shifted(self, by: Size) -> Link { @moved_to(@span.start + by, @span.end + by) }
 
 // Changes the text, and moves the links with their words.
 pub fn Story.apply(edit self, splice: Splice) {

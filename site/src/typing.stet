@@ -1,6 +1,9 @@
 // A text field only reports its whole new text. This works out what changed, so that links follow.
 import diff
+import ./drafts { Match }
+import ./prose
 import ./story { Link, Span, Splice, Story }
+import ./words
 
 // Text that was cut, with its links, which are measured from its own start.
 pub data Clipping { text: Text = "", links: List<Link> = [] }
@@ -8,26 +11,50 @@ pub data Clipping { text: Text = "", links: List<Link> = [] }
 // Shorter text than this is typed and not moved, so a match with the clipping would be chance.
 const min_passage_size = 8
 
-// The caret settles where an edit was made when the text alone can't, as with a doubled letter.
-pub fn follow(story: Story, text: Str, caret: Int, edit clipping: Clipping) -> Story {
+// `selected` is what was selected before the edit. The caret settles where an edit was made when
+// the text alone can't, as with a doubled letter.
+pub fn follow(
+  story: Story,
+  text: Str,
+  selected: Span?,
+  caret: Int,
+  edit clipping: Clipping,
+) -> Story {
   claim result.text == text
 
-  splice = difference(story.text, text, caret)
-  if as_revision(story, splice) is some(revised) and revised.text == text { return revised }
+  if text == story.text { return story }
+  splice = replacement(story.text, text, selected, caret)
+  tracing = drafts.trace(story.text, splice.span, text, splice.new_span())
+  var edited = around_moves(story, splice, tracing.moved)
+  if edited.text != text { panic("putting the moved sentences back gives the new text") }
 
-  var edited = story
-  for link in story.links {
-    if swallows(splice.span, link.span) { edited.unlink(link.span, link.subject) }
+  if splice.text == clipping.text { restore(edit edited, clipping, splice.span.start) }
+  keep_links(edit edited, story, tracing.kept)
+  if splice.span.size() > 0 and words.has_any(splice.text) {
+    drop_strays(edit edited, splice.new_span(), tracing.kept)
   }
 
-  edited.apply(splice)
-  if splice.text == clipping.text { restore(edit edited, clipping, splice.span.start) }
   if splice.text.is_empty() and splice.span.size() >= min_passage_size {
     clipping = clip(story, splice.span)
   }
 
   edited
 }
+
+// All that was replaced, even if the new text begins as the old did. Some edits don't replace the
+// selection, such as the browser's own Undo, and a long one is taken to begin with a sentence.
+fn replacement(before: Str, after: Str, selected: Span?, caret: Int) -> Splice {
+  least = difference(before, after, caret)
+  start = match selected {
+    some(span) if span.start <= least.span.start and span.end == least.span.end => span.start
+    _ if is_short(least) => least.span.start
+    _ => prose.sentence_at(before, least.span.start).start
+  }
+
+  Splice { span: Span { ..least.span, start }, text: after[start..least.new_span().end] }
+}
+
+fn is_short(splice: Splice) -> Bool { min(splice.span.size(), splice.text.size) < min_passage_size }
 
 fn difference(before: Str, after: Str, caret: Int) -> Splice {
   claim before[..result.span.start] + result.text + before[result.span.end..] == after
@@ -38,6 +65,50 @@ fn difference(before: Str, after: Str, caret: Int) -> Splice {
   Splice { span: Span { start: head, end: old_rest.size }, text: new_rest[head..] }
 }
 
+// Comparing words can't follow a move, so what has moved is taken out of both texts meanwhile.
+fn around_moves(story: Story, splice: Splice, moved: [Match]) -> Story {
+  var edited = story, rest = splice
+  for it in reverse moved.sorted_by(it => it.before.start) {
+    edited.apply(Splice { span: it.before, text: "" })
+    rest.span = Span { ..rest.span, end: rest.span.end - it.before.size() }
+  }
+
+  for it in reverse moved {
+    at = it.after.start - splice.span.start
+    rest.text = rest.text[..at] + rest.text[at + it.after.size()..]
+  }
+
+  // A link that has lost all of its words mustn't pass to new text in their place.
+  if not moved.is_empty() { drop_strays(edit edited, rest.span, []) }
+  edited = replaced(edited, without_same_start(edited.text, rest))
+  for it in moved {
+    place = Span { start: it.after.start, end: it.after.start }
+    edited.apply(Splice { span: place, text: it.before.of(story.text) })
+  }
+
+  edited
+}
+
+fn without_same_start(text: Str, splice: Splice) -> Splice {
+  head = splice.span.of(text).common_prefix(splice.text).size
+  Splice {
+    span: Span { ..splice.span, start: splice.span.start + head },
+    text: splice.text[head..],
+  }
+}
+
+fn replaced(story: Story, splice: Splice) -> Story {
+  if as_revision(story, splice) is some(revised) { return revised }
+
+  var edited = story
+  for link in story.links {
+    if swallows(splice.span, link.span) { edited.unlink(link.span, link.subject) }
+  }
+
+  edited.apply(splice)
+  edited
+}
+
 // Without this, a story that's typed over would be linked to everyone who was in the old one.
 fn swallows(replaced: Span, passage: Span) -> Bool {
   replaced.start <= passage.start and passage.end <= replaced.end and replaced != passage
@@ -46,7 +117,7 @@ fn swallows(replaced: Span, passage: Span) -> Bool {
 // If an edited draft is pasted over the old one, links follow the words that the two have in
 // common.
 fn as_revision(story: Story, splice: Splice) -> Story? {
-  if min(splice.span.size(), splice.text.size) < min_passage_size { return none }
+  if is_short(splice) { return none }
   segments = diff.words(splice.span.of(story.text), splice.text)
   kept = segments.sum(it => if it.kind == :same { it.text.size } else { 0 })
   if kept * 2 < min(splice.span.size(), splice.text.size) { return none }
@@ -71,6 +142,37 @@ fn as_revision(story: Story, splice: Splice) -> Story? {
   revised
 }
 
+// Links that are right already are left whole. Others go from the blanks on each side too, or
+// they'd spread to what's typed at the sentence's edge.
+fn keep_links(edit story: Story, original: Story, kept: [Match]) {
+  claim story.text == old story.text
+
+  text = copy story.text
+  for it in kept {
+    links = clip(original, it.before).links
+    if Set.of(clip(story, it.after).links).same_as(Set.of(links)) { continue }
+    with_blanks = Span {
+      start: text[..it.after.start].trim_end().size,
+      end: text.size - text[it.after.end..].trim_start().size,
+    }
+
+    story.relink(with_blanks, links.map(link => link.shifted(it.after.start)))
+  }
+}
+
+// Drops the links in or beside a place that have been left on only punctuation or spaces.
+fn drop_strays(edit story: Story, place: Span, kept: [Match]) {
+  claim story.text == old story.text
+
+  text = copy story.text
+  story.drop_links(
+    link => link.span.start <= place.end
+      and place.start <= link.span.end
+      and not words.has_any(link.span.of(text))
+      and not kept.any(it => it.after.overlaps(link.span))
+  )
+}
+
 fn clip(story: Story, cut: Span) -> Clipping {
   var links = List<Link>()
   for link in story.links {
@@ -85,7 +187,5 @@ fn clip(story: Story, cut: Span) -> Clipping {
 fn restore(edit story: Story, clipping: Clipping, at: Size) {
   claim story.text == old story.text
 
-  for link in clipping.links {
-    story.link(Span { start: at + link.span.start, end: at + link.span.end }, link.subject)
-  }
+  for link in clipping.links { story.link(link.shifted(at).span, link.subject) }
 }

@@ -12,6 +12,7 @@ fn typed(story: Story, marked: Str, edit clipping: Clipping) -> Story {
   follow(
     story,
     marked.replace("|", ""),
+    none,
     marked.find('|') else panic("there's no caret"),
     edit clipping,
   )
@@ -48,11 +49,11 @@ test "a different story starts with no links" {
     .is_empty()
 }
 
-test "any run of edits leaves the text that was typed" (edits: List<(List<Text>, Int)>) {
+test "any run of edits leaves the text that was typed" (edits: List<(List<Text>, Span?, Int)>) {
   var story = two_sources(), clipping = Clipping {}
-  for (parts, caret) in edits {
+  for (parts, selected, caret) in edits {
     text = parts.join(story.text.first_bytes(24))
-    story = follow(story, text, caret, edit clipping)
+    story = follow(story, text, selected, caret, edit clipping)
     expect story.text == text and story.links.all(link => link.span.lies_in(text))
   }
 }

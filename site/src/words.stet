@@ -26,6 +26,10 @@ pub fn split(text: Str) -> List<Word> {
   words
 }
 
+pub fn has_any(text: Str) -> Bool {
+  not unicode.split_prefix_where(text, c => not is_letter(c)).1.is_empty()
+}
+
 fn is_letter(c: Char) -> Bool {
   if Int(c) < 128 { c is 'a'..='z' | 'A'..='Z' | '0'..='9' } else { unicode.is_word_char(c) }
 }
