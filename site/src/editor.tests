@@ -1,5 +1,5 @@
 import test_tabs { css, open_tab }
-import ./page_helpers { headline, put_caret_before, select_words }
+import ./page_helpers { headline, put_caret_before, select_paragraph, select_words }
 
 with test_tabs
 
@@ -67,4 +67,33 @@ test "a draft with its paragraphs in another order keeps its links, and is undon
     expect tab.value("Story") == original and tab.texts(css(".highlights .linked")) == marks
     expect tab.texts(css(".highlights .someone-else")) == [paragraphs[4]]
   }
+}
+
+test "a sentence that's pasted over someone else's passage is asked about" {
+  tab = open_tab("/")
+  paragraphs = tab.value("Story").split_text("\n\n")
+  select_paragraph(tab, 6)
+  tab.press("backspace")
+  select_paragraph(tab, 5)
+  tab.paste("Story", "The manager started last spring.")
+  expect tab.value("Story").split_text("\n\n")[4..6] == ["The manager started last spring.", ""]
+  expect tab.count(css(".highlights .someone-else")) == 0
+  expect tab.texts(css(".question p")) == ["The manager started last spring.", paragraphs[6]]
+  expect headline(tab) == "6 of 159 fit Source A"
+  tab.click(css(".question:first-of-type button", text: "Source A"))
+  expect headline(tab) == "1 of 159 fits Source A"
+}
+
+test "what's put over someone else's passage isn't marked, even if it begins the same way" {
+  tab = open_tab("/")
+  tab.type("Story", "A man spoke.")
+  tab.click("About Someone else")
+  expect tab.texts(css(".highlights .someone-else")) == ["A man spoke."]
+  tab.press_in("Story", "ctrl+a")
+  tab.paste("Story", "A manager spoke.")
+  expect tab.texts(css(".highlights .loose")) == ["manager"]
+
+  tab.click("About Someone else")
+  tab.type("Story", "A driver spoke.")
+  expect tab.count(css(".highlights .someone-else")) == 0
 }

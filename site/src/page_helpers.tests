@@ -15,3 +15,11 @@ pub fn select_words(tab: BrowserTab, words: Str) {
   put_caret_before(tab, words)
   for _ in 0..words.char_count() { tab.press("shift+right") }
 }
+
+// Selects the text of one of the example's paragraphs, which are numbered from 1.
+pub fn select_paragraph(tab: BrowserTab, number: Int) {
+  tab.press_in("Story", "ctrl+home")
+  for _ in 0..2 * (number - 1) { tab.press("ctrl+down") }
+  tab.press("ctrl+shift+down")
+  tab.press("shift+left")
+}
