@@ -3,6 +3,7 @@ import ./example
 import ./helpers { linked, passages, source_a, source_b, span_of }
 import ./story { Span, Story, Subject }
 import ./typing { Clipping }
+import ./words
 
 fn pasted(story: Story, selected: Span, text: Str) -> Story {
   var clipping = Clipping {}
@@ -114,7 +115,7 @@ test "a new order is followed even if the selection isn't known" {
   expect passages(revised, source_a) == [paragraph(2), paragraph(6)]
 }
 
-// The rest draws whole stories. Some sentences share words, and some run into their neighbors.
+// These draw whole stories. Some sentences share words, and some run into their neighbors.
 table Sentence | text: Str {
   manager      | "The manager spoke."
   aide         | "The manager’s aide spoke."
@@ -193,5 +194,64 @@ test "pasting any run of sentences back in any order changes nobody's links" (
   // Each sentence has a word in any link that it has, so a link without one is a stray.
   for link in revised.links {
     expect link.span.of(revised.text).lower_ascii().bytes.any(byte => byte is 'a'..='z')
+  }
+}
+
+// These draw new text for someone else's passage. Some of the words begin as others do.
+type Word = a | an | he | her | man | manager | machinist | said | last | spring
+
+data Phrase { first: Word, rest: List<Word> }
+
+fn Phrase.words(self) -> List<Text> { ([@first] + @rest).map(word => Text(word.name)) }
+
+type Selection = exact | with_blanks | without_quotes | with_next_word | whole_story
+type Entry = paste | type_over | delete_and_type
+
+fn entered(story: Story, selected: Span, text: Str, entry: Entry) -> Story {
+  if entry == :paste { return pasted(story, selected, text) }
+  var edited = story, span = selected
+  keys = text.char_list().map(key => "{key}")
+  for key in (if entry == :delete_and_type { [""] + keys } else { keys }) {
+    edited = pasted(edited, span, key)
+    span = Span { start: span.start + key.size, end: span.start + key.size }
+  }
+
+  edited
+}
+
+test "however a passage is replaced, no word is someone else's unless it was before" (
+  old_words: Phrase,
+  new_words: Phrase,
+  is_own_paragraph: Bool,
+  selection: Selection,
+  entry: Entry,
+) {
+  (was, now) = (old_words.words().join(" "), new_words.words().join(" "))
+  gap = if is_own_paragraph { "\n" } else { " " }
+  (lead, tail) = ("We were told by one of the staff that", "Nobody would say any more.")
+  story = linked("{lead}{gap}“{was}”{gap}{tail}", [("“{was}”", :someone_else)])
+
+  // In a longer draft, a whole sentence that keeps most of its words has been edited, not replaced.
+  (olds, news) = (Set.of(old_words.words()), Set.of(new_words.words()))
+  is_edit = olds.intersection(news).size * 2 > max(olds.size, news.size)
+  if is_edit and is_own_paragraph and selection is :with_next_word | :whole_story { return }
+
+  (selected, text) = match selection {
+    :exact => ("“{was}”", now)
+    :with_blanks => ("{gap}“{was}”{gap}", "{gap}“{now}”{gap}")
+    :without_quotes => ("“{was}”", now)
+    :with_next_word => ("“{was}”{gap}Nobody", "“{now}”{gap}Nobody")
+    :whole_story => (story.text, "{lead}{gap}“{now}”{gap}{tail}")
+  }
+
+  var span = span_of(story.text, selected)
+  if selection == :without_quotes {
+    span = Span { start: span.start + "“".size, end: span.end - "”".size }
+  }
+
+  revised = entered(story, span, text, entry)
+  for word in words.split(revised.text) {
+    is_marked = revised.links.any(link => link.span.overlaps(word.span))
+    expect not is_marked or olds.has(word.lower)
   }
 }
