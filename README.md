@@ -66,6 +66,11 @@ That's all only tested, and it has two limits:
 - **Copies of a repeated sentence are matched in order,** unless they're in paragraphs that haven't
   changed. If a copy was added or deleted, they're only followed where they haven't moved.
 
+New text that replaces the whole of a "Someone else" passage, typed or pasted, doesn't take that
+mark. Only words that are kept in an edited sentence do. What's typed inside such a passage is
+marked, and so is an edit to a sentence of it in a longer draft, if most of the sentence's words
+are the same. That's only tested too.
+
 ## Where the brief was silent
 
 - The crowd has to be *more* than the limit, and each source has a limit of their own.
@@ -86,7 +91,7 @@ It's all in site/src, where each file's tests are beside it.
 |-|-|
 | Counting | crowd, verdict, workplace, assessment |
 | Reading a story | words, gendered, prose, mentions, clues |
-| Editing | story, typing, drafts, highlights |
+| Editing | story, typing, drafts, someone_else, highlights |
 | Rewording | grammar, rewording, suggestions |
 | State | notebook, example, saved, desk |
 | Views | app and the rest, with the crowd's layout in spiral |

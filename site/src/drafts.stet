@@ -7,10 +7,11 @@ import ./words
 // Where a sentence or a paragraph was in the old text, and where it is in the new.
 pub data Match { before: Span, after: Span }
 
-// Each list is in the new text's order.
 pub data Tracing {
-  kept: List<Match>,   // All that stands word for word.
-  moved: List<Match>,  // Those of `kept` that have changed places with the rest.
+  kept: List<Match>,    // All that stands word for word.
+  moved: List<Match>,   // Those of `kept` that have changed places, in the new text's order.
+  edited: List<Match>,  // Sentences that have most of their old words, and haven't moved.
+  added: List<Span>,    // The rest of the new text's sentences.
 }
 
 // A text, and the parts of it that have no match yet.
@@ -29,8 +30,15 @@ pub fn trace(before: Str, replaced: Span, after: Str, pasted: Span) -> Tracing {
   }
 
   kept.sort_by(it => it.after.start)
-  staying = in_place(kept, edited(earlier, later))
-  Tracing { kept, moved: kept.filter(it => not staying.has(it)) }
+  similar = alike(earlier, later)
+  staying = in_place(kept, similar)
+  edited = similar.filter(it => staying.has(it))
+  Tracing {
+    kept,
+    moved: kept.filter(it => not staying.has(it)),
+    edited,
+    added: later.unmatched.filter(span => not edited.any(it => it.after == span)),
+  }
 }
 
 fn Side.divide(edit self, unit: prose.Unit) {
@@ -43,13 +51,14 @@ fn Side.copies(self) -> Map<Text, List<Span>> {
   by_text
 }
 
-// Copies are matched in order, unless one has come or gone, since nothing would say which.
+// Copies are matched in order, unless one has come or gone, since nothing would say which. A lone
+// letter isn't matched, since it may be the first of a word that's being typed.
 fn take_same(edit earlier: Side, edit later: Side) -> List<Match> {
   var matches = List<Match>()
   new_copies = later.copies()
   for text, olds in earlier.copies() {
     news = new_copies.get(text) else continue
-    if news.size != olds.size { continue }
+    if news.size != olds.size or text.size == 1 { continue }
     for i, before in olds { matches.push(Match { before, after: news[i] }) }
   }
 
@@ -60,7 +69,7 @@ fn take_same(edit earlier: Side, edit later: Side) -> List<Match> {
 }
 
 // Sentences that have most of their words in common, with the most alike matched first.
-fn edited(earlier: Side, later: Side) -> List<Match> {
+fn alike(earlier: Side, later: Side) -> List<Match> {
   var candidates = List<(Int, Match)>()
   news = later.vocabularies(except: earlier)
   for (before, old_words) in earlier.vocabularies(except: later) {
@@ -92,8 +101,8 @@ fn Side.vocabularies(self, except: Side) -> List<(Span, Set<Text>)> {
 
 // The most matches that are in the same order in both texts. If two have swapped, either could be
 // the one that moved. An edited one counts double, since it's only followed if it stays.
-fn in_place(kept: [Match], changed: [Match]) -> Set<Match> {
-  votes = (kept + changed).map(it => (it, 1)) + changed.map(it => (it, 2))
+fn in_place(kept: [Match], similar: [Match]) -> Set<Match> {
+  votes = (kept + similar).map(it => (it, 1)) + similar.map(it => (it, 2))
   old_order = votes.sorted_by(((it, _)) => it.before.start)
   new_order = votes.sorted_by(((it, _)) => it.after.start)
   var staying = Set<Match>()

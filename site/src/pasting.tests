@@ -115,6 +115,44 @@ test "a new order is followed even if the selection isn't known" {
   expect passages(revised, source_a) == [paragraph(2), paragraph(6)]
 }
 
+fn replaced(part: Str, text: Str) -> Story { pasted(sample, span_of(sample.text, part), text) }
+
+test "only the words that are kept from someone else's passage stay marked" {
+  text = paragraph(5).replace("spokesman said he", "manager said she")
+  expect passages(replaced(paragraph(5), text), :someone_else)
+    == ["A company ", " said ", " was “not aware of any altered records.”"]
+}
+
+test "a new sentence in a draft isn't someone else's, in their passage's place or beside it" {
+  added = "A manager said he was hired last spring."
+  instead = redrafted(sample, sample.text.replace(paragraph(5), added))
+  expect passages(instead, :someone_else).is_empty()
+  beside = redrafted(sample, sample.text.replace(paragraph(5), "{added}\n\n{paragraph(5)}"))
+  expect passages(beside, :someone_else) == [paragraph(5)]
+}
+
+test "someone else's passage doesn't spread over a paste that begins inside it" {
+  revised = replaced("altered records.”\n\n{paragraph(6)}", "logs.”\n\nA manager left.")
+  expect passages(revised, :someone_else) == ["A company spokesman said he was “not aware of any"]
+}
+
+test "what's typed inside someone else's passage is theirs, even at either end" {
+  for (part, text) in [("spokesman", "lawyer"), ("A company", "Its"), ("records.”", "logs”")] {
+    expect passages(replaced(part, text), :someone_else) == [paragraph(5).replace(part, text)]
+  }
+}
+
+test "a word that's typed over a marked letter isn't marked, even if it begins with that letter" {
+  story = linked("So I said.", [("I", :someone_else)])
+  expect entered(story, span_of(story.text, "I"), "IT", :type_over).links.is_empty()
+}
+
+test "what replaces a source's passage is theirs" {
+  for text in ["“", "T", "A packer agreed.", "The manager left."] {
+    expect passages(replaced(paragraph(6), text), source_a) == [paragraph(2), text]
+  }
+}
+
 // These draw whole stories. Some sentences share words, and some run into their neighbors.
 table Sentence | text: Str {
   manager      | "The manager spoke."

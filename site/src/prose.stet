@@ -29,6 +29,14 @@ pub fn passage_at(text: Str, selection: Span) -> Span? {
   Span { start: span.end - chosen.trim_start().size, end: span.start + chosen.trim_end().size }
 }
 
+// Widens a span over the spaces and line breaks on each side.
+pub fn with_blanks(text: Str, span: Span) -> Span {
+  Span {
+    start: text[..span.start].trim_end().size,
+    end: text.size - text[span.end..].trim_start().size,
+  }
+}
+
 // Ways to divide a text, from the coarsest. A sentence runs on past "U.S.", or into lower case,
 // though it may really have ended there. A piece ends wherever a sentence could.
 pub type Unit = paragraph | sentence | piece

@@ -22,6 +22,8 @@ pub fn Span.lies_in(self, text: Str) -> Bool {
 
 pub fn Span.of(self, text: Str) -> Str { text[@start..@end] }
 
+pub fn Span.shifted(self, by: Size) -> Span { Span { start: @start + by, end: @end + by } }
+
 pub const max_sources = 26
 
 // A source is known only by a letter, so that the page never holds a name. 0 is Source A.
@@ -114,8 +116,6 @@ fn Link.around(self, hole: Span) -> List<Link> {
 fn Link.moved_to(self, start: Size, end: Size) -> Link {
   Link { span: Span { start, end }, subject: @subject }
 }
-
-pub fn Link.shifted(self, by: Size) -> Link { @moved_to(@span.start + by, @span.end + by) }
 
 // Changes the text, and moves the links with their words.
 pub fn Story.apply(edit self, splice: Splice) {

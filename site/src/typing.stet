@@ -2,6 +2,7 @@
 import diff
 import ./drafts { Match }
 import ./prose
+import ./someone_else
 import ./story { Link, Span, Splice, Story }
 import ./words
 
@@ -22,15 +23,19 @@ pub fn follow(
 ) -> Story {
   claim result.text == text
 
-  if text == story.text { return story }
   splice = replacement(story.text, text, selected, caret)
   tracing = drafts.trace(story.text, splice.span, text, splice.new_span())
   var edited = around_moves(story, splice, tracing.moved)
   if edited.text != text { panic("putting the moved sentences back gives the new text") }
 
+  replaces_mark = someone_else.is_replaced(story, splice.span)
+  if replaces_mark {
+    someone_else.unmark_new_words(edit edited, story, splice.span, tracing)
+  }
+
   if splice.text == clipping.text { restore(edit edited, clipping, splice.span.start) }
   keep_links(edit edited, story, tracing.kept)
-  if splice.span.size() > 0 and words.has_any(splice.text) {
+  if replaces_mark or (splice.span.size() > 0 and words.has_any(splice.text)) {
     drop_strays(edit edited, splice.new_span(), tracing.kept)
   }
 
@@ -151,12 +156,8 @@ fn keep_links(edit story: Story, original: Story, kept: [Match]) {
   for it in kept {
     links = clip(original, it.before).links
     if Set.of(clip(story, it.after).links).same_as(Set.of(links)) { continue }
-    with_blanks = Span {
-      start: text[..it.after.start].trim_end().size,
-      end: text.size - text[it.after.end..].trim_start().size,
-    }
-
-    story.relink(with_blanks, links.map(link => link.shifted(it.after.start)))
+    placed = links.map(link => Link { ..link, span: link.span.shifted(it.after.start) })
+    story.relink(prose.with_blanks(text, it.after), placed)
   }
 }
 
@@ -187,5 +188,5 @@ fn clip(story: Story, cut: Span) -> Clipping {
 fn restore(edit story: Story, clipping: Clipping, at: Size) {
   claim story.text == old story.text
 
-  for link in clipping.links { story.link(link.shifted(at).span, link.subject) }
+  for link in clipping.links { story.link(link.span.shifted(at), link.subject) }
 }
