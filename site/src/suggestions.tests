@@ -32,6 +32,12 @@ test "the count allows for a detail that the new words form by accident" {
   expect suggested("A senior manager spoke.", place, 20) == [("A senior employee spoke.", 44)]
 }
 
+test "nothing is suggested if it would turn a second person into the source" {
+  expect suggested("A nurse said she told her manager, and he laughed.", hospital(), 5).is_empty()
+  expect suggested("“He lied,” she said.", hospital(), 5).is_empty()
+  expect suggested("A nurse told a manager.", hospital(), 5).is_empty()
+}
+
 test "a story with a detail under each of many columns still gets a suggestion" {
   var place = Workplace {}, text = ""
   (alone, rest) = (place.add_row(Row { women: 1 }), place.add_row(Row { men: 50 }))
