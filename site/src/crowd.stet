@@ -43,6 +43,15 @@ pub spec fn fitting_alone(groups: [Group], detail: Detail) -> Int {
   groups.sum(group => if group.fits(detail) { group.size } else { 0 })
 }
 
+// Whether anyone at all could fit, on the staff or not. A person is of one kind under each topic.
+pub spec fn could_be_one_person(details: [Detail]) -> Bool {
+  every detail in details {
+    any kind in detail.kinds {
+      every other in details { other.topic != detail.topic or other.kinds.has(kind) }
+    }
+  }
+}
+
 pub fn of(groups: [Group], details: [Detail]) -> Crowd {
   claim result.count == count(groups, details)
 

@@ -35,6 +35,10 @@ pub fn find(
 
   claim every suggestion in result { suggestion.count > limit }
 
+  // A rewording takes every mention for the source, so it would give them another person's deeds.
+  claim result.is_empty()
+    or crowd.could_be_one_person(clues.details_about(story, workplace, source))
+
   groups = workplace.groups()
   mentioned = clues.about(story, mentions.find(story.text, workplace), source)
   var found = List<Suggestion>(), used = List<Plan>(), misses = 0

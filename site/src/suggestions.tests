@@ -92,9 +92,23 @@ fn model_count(pieces: [Piece]) -> Int {
   count
 }
 
+// Tries each job with each date, whether or not the hospital has such a person.
+fn is_possible(pieces: [Piece]) -> Bool {
+  for job in ["manager", "assistant manager", "nurse"] {
+    for date in ["last spring", "last fall", "long ago"] {
+      row = Row { kinds: Map.of_pairs([(1, Text(job)), (2, Text(date))]) }
+      for is_woman in [true, false] {
+        if pieces.all(piece => is_true_of(piece, row, is_woman)) { return true }
+      }
+    }
+  }
+
+  false
+}
+
 type SmallLimit = Int where 1 <= it <= 60
 
-test "any story's count matches the model, and one that's too low has a way out" (
+test "any story's count matches the model, and a low one has a way out if it could be one person's" (
   pieces: List<Piece>,
   limit: SmallLimit,
 ) {
@@ -103,5 +117,5 @@ test "any story's count matches the model, and one that's too low has a way out"
   story = linked(text, [(text, source_a)])
   count = crowd.count(hospital().groups(), clues.details_about(story, hospital(), 0))
   expect count == model_count(pieces)
-  expect find(story, hospital(), 0, limit).is_empty() == (count > limit)
+  expect find(story, hospital(), 0, limit).is_empty() == (count > limit or not is_possible(pieces))
 }
