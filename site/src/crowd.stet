@@ -52,6 +52,20 @@ pub spec fn could_be_one_person(details: [Detail]) -> Bool {
   }
 }
 
+// The details of each topic under which no kind suits them all.
+pub fn clashing(details: [Detail]) -> List<Detail> {
+  claim result.is_empty() == could_be_one_person(details)
+
+  // Details that really are somebody's are never said to clash.
+  claim every person: Group {
+    if is_described(person, details) { result.is_empty() }
+  }
+
+  details.filter(detail => not detail.kinds.any(kind => details.all(it => it.allows(detail.topic, kind))))
+}
+
+fn Detail.allows(self, topic: Topic, kind: Text) -> Bool { @topic != topic or @kinds.has(kind) }
+
 pub fn of(groups: [Group], details: [Detail]) -> Crowd {
   claim result.count == count(groups, details)
 

@@ -41,8 +41,11 @@ pub fn find(
 
   groups = workplace.groups()
   mentioned = clues.about(story, mentions.find(story.text, workplace), source)
+  details = clues.details(mentioned)
+  if not crowd.clashing(details).is_empty() { return [] }
+
   var found = List<Suggestion>(), used = List<Plan>(), misses = 0
-  proposed = plans(workplace, clues.details(mentioned), limit)
+  proposed = plans(workplace, details, limit)
   for at, plan in proposed {
     if misses >= max_misses and at < proposed.size - 1 { continue }
     if used.any(other => other.is_as_gentle_as(plan)) { continue }

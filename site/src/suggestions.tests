@@ -38,6 +38,17 @@ test "nothing is suggested if it would turn a second person into the source" {
   expect suggested("A nurse told a manager.", hospital(), 5).is_empty()
 }
 
+test "phrases clash if they have no kind in common, though each two of them do" {
+  var place = hospital()
+  if edit place.columns.get(1) is some(role) {
+    role.set_wording(Wording { phrase: "veteran", kinds: ["manager", "nurse"] })
+    role.set_wording(Wording { phrase: "junior", kinds: ["assistant manager", "nurse"] })
+  }
+
+  expect not suggested("An administrator, a veteran.", place, 10).is_empty()
+  expect suggested("An administrator, a veteran, a junior.", place, 10).is_empty()
+}
+
 test "a story with a detail under each of many columns still gets a suggestion" {
   var place = Workplace {}, text = ""
   (alone, rest) = (place.add_row(Row { women: 1 }), place.add_row(Row { men: 50 }))
