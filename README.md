@@ -48,6 +48,13 @@ holds because each candidate is read back, and dropped if it falls short. It's o
 suggestion is found when one exists, and that its English is right. The search is bounded, so it may
 miss the gentlest one, and a cut can leave a sentence for you to mend.
 
+**No rewording is offered for a source whose details clash,** by giving both genders, or phrases
+under one column that have no kind in common. It's proved that there's then no suggestion, and that
+details which do fit somebody never clash. In place of suggestions the page quotes the words, for
+you to mark as someone else's, which is only tested. Another person of the same gender or kind isn't
+noticed, and nor is one whose details are under other topics than your source's. A rewording would
+take them for your source, so mark them yourself.
+
 **The page never declares a source safe.** It's proved that a count at or under your limit is a
 warning, that a count of 0 or 1 always is, and that no verdict's wording has "safe" in it. Above the
 limit, the page says what the count leaves out.

@@ -1,6 +1,6 @@
 // Works out every figure that the page shows about a source.
 import ./clues
-import ./crowd { Crowd, Detail }
+import ./crowd { Crowd, Detail, Topic }
 import ./mentions { Mention }
 import ./notebook { Notebook }
 import ./story { SourceId }
@@ -9,6 +9,9 @@ import ./verdict { Limit, Verdict }
 // A detail, each place that gives it, and how many fit once a reader knows it and those before it.
 pub data Step { detail: Detail, mentions: List<Mention>, count: Int }
 
+// Mentions under one topic that can't all be about one person.
+pub data Clash { key topic: Topic, mentions: List<Mention> }
+
 pub data Assessment {
   key source: SourceId,
   limit: Limit,
@@ -16,6 +19,7 @@ pub data Assessment {
   crowd: Crowd,
   verdict: Verdict,
   steps: List<Step>,
+  clashes: List<Clash>,
 }
 
 // `found` has all of the story's mentions, which are looked for just once for all the sources.
@@ -52,5 +56,16 @@ pub fn assess(notebook: Notebook, found: [Mention], source: SourceId) -> Assessm
     crowd: fitting,
     verdict: verdict.judge(fitting.count, staff, limit, has_details: not details.is_empty()),
     steps,
+    clashes: clashes(own, crowd.clashing(details)),
   }
+}
+
+// A broad phrase that suits each of the others is left out, unless it takes them all to clash.
+fn clashes(mentioned: [Mention], clashing: [Detail]) -> List<Clash> {
+  Set.of(clashing.map(detail => detail.topic)).keys().map(topic => {
+    details = clashing.filter(detail => detail.topic == topic)
+    opposed = details.filter(one => details.any(other => not one.kinds.any(kind => other.kinds.has(kind))))
+    quoted = if opposed.is_empty() { details } else { opposed }
+    Clash { topic, mentions: mentioned.filter(mention => quoted.has(mention.detail)) }
+  })
 }

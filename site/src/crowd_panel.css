@@ -25,9 +25,6 @@
 
 .steps { display: grid; gap: 0.5rem; padding: 0; list-style: none; }
 .steps li { display: grid; grid-template-columns: 1fr auto; gap: 0.15rem 0.5rem; margin: 0; }
-.steps q { font-family: var(--font-heading); font-size: 1rem; overflow-wrap: anywhere; }
-.steps button { display: inline; width: auto; }
-.steps button:hover { text-decoration: underline; }
 .steps small { color: var(--muted-foreground); }
 .steps b { font-variant-numeric: tabular-nums; }
 .steps .is-low b { color: var(--alarm); }

@@ -3,8 +3,8 @@ import icons { Icon }
 import ./assessment { Assessment, Step }
 import ./crowd_picture { CrowdPicture }
 import ./desk
-import ./editor
 import ./notebook { source_name }
+import ./quoted_words { QuotedWords }
 
 pub view CrowdPanel(shown: Assessment) {
   <section class="crowd" aria-label="The crowd">
@@ -76,19 +76,7 @@ view Narrowing(shown: Assessment) {
 }
 
 view StepLabel(step: Step) {
-  var presses = 0
-
-  fn show_next() {
-    editor.select_words(step.mentions[@presses % step.mentions.size].span)
-    @presses += 1
-  }
-
-  first = step.mentions.first() else return
-  words = first.span.of(desk.story.text)
-
-  <button class="plain" aria-label="Find {words} in the story" on.click={show_next()}>
-    <q>{words}</q>
-  </button>
+  <QuotedWords mentions={step.mentions} verb="Find"/>
   " "
   <small>
     {desk.workplace.topic_name(step.detail.topic)}

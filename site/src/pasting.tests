@@ -153,6 +153,17 @@ test "what replaces a source's passage is theirs" {
   }
 }
 
+test "what replaces some words of a source's passage is theirs" {
+  (part, text) = each(
+    ("We were handed", "He handed us"),
+    ("raised the matter", "told a packer"),
+    ("The manager, who", "The supervisor, who"),
+    ("last spring", "last fall in cold storage"),
+  )
+  expect passages(replaced(part, text), source_a)
+    == [2, 6].map(it => paragraph(it).replace(part, text))
+}
+
 // These draw whole stories. Some sentences share words, and some run into their neighbors.
 table Sentence | text: Str {
   manager      | "The manager spoke."

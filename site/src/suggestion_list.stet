@@ -1,14 +1,21 @@
 // Offers broader wording for the source on show, or says why there's none.
 import icons { Icon }
-import ./assessment { Assessment }
+import ./assessment { Assessment, Clash }
 import ./desk
+import ./mentions { Mention }
+import ./quoted_words { QuotedWords }
 import ./rewording { Change }
 import ./suggestions { Suggestion }
 
 pub view SuggestionList(shown: Assessment) {
   <section class="suggestions" aria-labelledby="suggestions-title" tabindex="-1">
     <h3 class="eyebrow" id="suggestions-title">"Broader wording"</h3>
-    if desk.offered.is_empty() {
+    if not shown.clashes.is_empty() {
+      for clash in shown.clashes { <ClashNote clash={clash}/> }
+      <p class="hint">
+        "A rewording could turn another person into your source, so none is offered. To mark words as someone else’s, press them here, and then press “Someone else” above the story."
+      </p>
+    } else if desk.offered.is_empty() {
       <p class="hint">{why_none(shown)}</p>
     } else {
       <ul>
@@ -19,6 +26,29 @@ pub view SuggestionList(shown: Assessment) {
       </p>
     }
   </section>
+}
+
+view ClashNote(clash: Clash) {
+  <div class="clash">
+    <p>"These words can’t all be about one person:"</p>
+    <p class="words">
+      for _, mentions in by_words(clash.mentions, desk.story.text) {
+        <span>
+          <QuotedWords mentions={mentions} verb="Select"/>
+          if mentions.size > 1 { " " <small>"×{mentions.size}"</small> }
+        </span>
+      }
+    </p>
+  </div>
+}
+
+fn by_words(mentions: [Mention], text: Str) -> Map<Text, List<Mention>> {
+  var groups = Map<Text, List<Mention>>()
+  for mention in mentions {
+    groups.get_or_insert(mention.span.of(text), []).push(mention)
+  }
+
+  groups
 }
 
 fn why_none(shown: Assessment) -> Text {

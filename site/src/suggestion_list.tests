@@ -1,5 +1,9 @@
-import test_tabs { css, open_tab }
+import json
+import test_tabs { BrowserTab, css, open_blank_tab, open_tab }
+import ./example
+import ./helpers { span_of }
 import ./page_helpers { headline }
+import ./story { Splice }
 
 with test_tabs
 
@@ -55,4 +59,63 @@ test "suggestions are for the source on show, and leave the other's passages alo
   expect tab.texts(css(".sources .source")) == ["Source A 1", "Source B 34"]
   expect tab.value("Story").contains("A driver said the source twice")
   expect tab.value("Story").contains("spokesman said he was")
+}
+
+// Opens the example with some of its words replaced.
+fn open_with(part: Str, text: Str) -> BrowserTab {
+  var book = example.open()
+  book.story.apply(Splice { span: span_of(book.story.text, part), text })
+  tab = open_blank_tab()
+  tab.store(:local, "notebook", json.encode(book))
+  tab.visit("/")
+  tab
+}
+
+test "words that clash are quoted in place of suggestions, until one is marked someone else's" {
+  tab = open_with("We were handed", "He handed us")
+  expect headline(tab) == "0 of 159 fit Source A" and tab.is_visible("Nobody is known to fit")
+  expect tab.count(css(".suggestions li")) == 0 and tab.texts(css(".clash q")) == ["He", "She"]
+  expect tab.is_visible("These words can’t all be about one person:")
+  expect tab.has_text(css(".suggestions"), "press “Someone else” above the story")
+
+  tab.click("Select He in the story")
+  expect tab.is_focused("Story") and tab.texts(css(".highlights .target")) == ["He"]
+  tab.click("About Someone else")
+  expect headline(tab) == "1 of 159 fits Source A" and tab.count(css(".clash")) == 0
+  expect tab.texts(css(".suggestions .count b")) == ["13", "10", "8", "6", "6"]
+  for place in 1..=5 {
+    tab.click(css(".suggestions li:nth-of-type({place}) button"))
+    expect tab.value("Story").contains("“He handed us blank sheets")
+    tab.click("Undo")
+  }
+}
+
+test "two kinds under one column clash, and other sources keep their suggestions" {
+  tab = open_with("raised the matter", "told a packer")
+  expect tab.texts(css(".sources .source")) == ["Source A 0", "Source B 29"]
+  expect tab.count(css(".suggestions li")) == 0
+  expect tab.texts(css(".clash span")) == ["manager ×2", "packer"]
+
+  tab.click("Show Source B, crowd of 29")
+  tab.type("Limit", "29")
+  tab.press("enter")
+  expect tab.texts(css(".suggestions .count b")) == ["76", "34"] and tab.count(css(".clash")) == 0
+}
+
+test "each clash is quoted by itself, without a broad phrase that suits both sides" {
+  tab = open_with("raised the matter", "is a supervisor and told his shift lead")
+  expect tab.count(css(".clash")) == 2
+  expect tab.texts(css(".clash q")) == ["manager", "shift lead", "She", "his"]
+}
+
+test "a broader phrase for the same kind doesn't clash" {
+  tab = open_with("The manager, who", "The supervisor, who")
+  expect headline(tab) == "1 of 159 fits Source A" and tab.count(css(".clash")) == 0
+  expect tab.texts(css(".suggestions .count b")) == ["13", "10", "8", "6", "6"]
+}
+
+test "a count of 0 without a clash keeps its suggestions" {
+  tab = open_with("last spring", "last fall in cold storage")
+  expect headline(tab) == "0 of 159 fit Source A" and tab.count(css(".clash")) == 0
+  expect tab.count(css(".suggestions li")) == 5
 }
