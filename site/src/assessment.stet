@@ -64,7 +64,8 @@ pub fn assess(notebook: Notebook, found: [Mention], source: SourceId) -> Assessm
 fn clashes(mentioned: [Mention], clashing: [Detail]) -> List<Clash> {
   Set.of(clashing.map(detail => detail.topic)).keys().map(topic => {
     details = clashing.filter(detail => detail.topic == topic)
-    opposed = details.filter(one => details.any(other => not one.kinds.any(kind => other.kinds.has(kind))))
+    opposed =
+      details.filter(one => details.any(other => not one.kinds.any(kind => other.kinds.has(kind))))
     quoted = if opposed.is_empty() { details } else { opposed }
     Clash { topic, mentions: mentioned.filter(mention => quoted.has(mention.detail)) }
   })

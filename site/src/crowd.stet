@@ -61,7 +61,9 @@ pub fn clashing(details: [Detail]) -> List<Detail> {
     if is_described(person, details) { result.is_empty() }
   }
 
-  details.filter(detail => not detail.kinds.any(kind => details.all(it => it.allows(detail.topic, kind))))
+  details.filter(
+    detail => not detail.kinds.any(kind => details.all(it => it.allows(detail.topic, kind)))
+  )
 }
 
 fn Detail.allows(self, topic: Topic, kind: Text) -> Bool { @topic != topic or @kinds.has(kind) }

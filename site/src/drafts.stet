@@ -72,11 +72,20 @@ fn take_same(edit earlier: Side, edit later: Side) -> List<Match> {
 fn alike(earlier: Side, later: Side) -> List<Match> {
   var candidates = List<(Int, Match)>()
   news = later.vocabularies(except: earlier)
+  var places = Map<Text, List<Int>>()
+  for i, (_, new_words) in news {
+    for word in new_words { places.get_or_insert(word, []).push(i) }
+  }
+
   for (before, old_words) in earlier.vocabularies(except: later) {
-    for (after, new_words) in news {
-      shared = old_words.intersection(new_words).size
-      differing = max(old_words.size, new_words.size) - shared
-      if shared > differing { candidates.push((differing, Match { before, after })) }
+    var shared = List.filled(news.size, 0)
+    for word in old_words {
+      for i in places.get(word) else [] { shared[i] += 1 }
+    }
+
+    for i, (after, new_words) in news {
+      differing = max(old_words.size, new_words.size) - shared[i]
+      if shared[i] > differing { candidates.push((differing, Match { before, after })) }
     }
   }
 

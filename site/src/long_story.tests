@@ -1,6 +1,7 @@
 // A story and a workplace that are larger than most. `stet profile` on this file times a keystroke.
 import json
 import test_tabs { css, open_blank_tab, wait }
+import ./helpers { span_of }
 import ./notebook { Notebook }
 import ./page_helpers { headline }
 import ./story { Span, Story }
@@ -49,4 +50,18 @@ test "a story of 5,000 words can be edited" with test_tabs {
   expect tab.count(css(".suggestions li")) == 0
   wait(1s)
   expect tab.texts(css(".suggestions .count b")) == counts
+}
+
+test "a story of 5,000 words keeps its links when it's pasted back in reverse" with test_tabs {
+  set_time_limit(120s)
+  paragraphs = List.filled_by(120, i => paragraph.trim().replace("Workers", "{i} workers"))
+  var story = Story(paragraphs.join("\n\n"))
+  story.link(span_of(story.text, paragraphs[100]), :source(0))
+  tab = open_blank_tab()
+  tab.store(:local, "notebook", json.encode(Notebook { ..long_notebook(), story }))
+  tab.visit("/")
+  tab.press_in("Story", "ctrl+a")
+  tab.paste("Story", paragraphs.reversed().join("\n\n"))
+  expect tab.texts(css(".highlights .linked")).first()?.starts_with("“100 workers") == true
+  expect headline(tab) == "2 of 600 fit Source A"
 }
