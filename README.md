@@ -65,18 +65,18 @@ only tested.
 ## Pasting over text
 
 A sentence that stands word for word, once in the replaced text and once in the pasted text, keeps
-exactly the links that it had, wherever it now is. One that was edited but not moved keeps them
-too, unless most of what you pasted is new. No link is left on only a stray full stop or space.
-That's all only tested, and it has two limits:
+exactly the links that it had, wherever it now is. In one that was edited but not moved, links
+follow the words that are left, unless most of what you pasted is new. No link is left on only a
+stray full stop or space. That's all only tested, and it has two limits:
 
-- **A sentence that was both edited and moved is new text,** so you may have to link it again.
+- **A sentence that was both edited and moved isn't traced,** so check its link afterward.
 - **Copies of a repeated sentence are matched in order,** unless they're in paragraphs that haven't
-  changed. If a copy was added or deleted, they're only followed where they haven't moved.
+  changed. If a copy was added or deleted, they aren't traced.
 
-New text that replaces the whole of a "Someone else" passage, typed or pasted, doesn't take that
-mark. Only words that are kept in an edited sentence do. What's typed inside such a passage is
-marked, and so is an edit to a sentence of it in a longer draft, if most of the sentence's words
-are the same. That's only tested too.
+New text that replaces the whole of a "Someone else" passage, or runs past its edge, doesn't take
+that mark, whether it's typed or pasted. If a sentence keeps most of its words, those stay marked.
+What's typed inside such a passage is marked, and so is a light edit to one of its sentences in a
+longer draft, meaning that most of the sentence's words are the same. That's only tested too.
 
 ## Where the brief was silent
 
