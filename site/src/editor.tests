@@ -97,3 +97,11 @@ test "what's put over someone else's passage isn't marked, even if it begins the
   tab.type("Story", "A driver spoke.")
   expect tab.count(css(".highlights .someone-else")) == 0
 }
+
+test "typing over someone else's paragraph starts afresh, after text that isn't ASCII" {
+  tab = open_tab("/")
+  select_paragraph(tab, 5)
+  for key in ["A", "s"] { tab.press(key) }
+  expect tab.value("Story").split_text("\n\n")[4] == "As"
+  expect tab.count(css(".highlights .someone-else")) == 0
+}
