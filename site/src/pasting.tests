@@ -1,26 +1,9 @@
 // What becomes of links when some or all of a story is selected and pasted over.
-import ./example
 import ./helpers { linked, passages, source_a, source_b, span_of }
+import ./pasting_helpers { in_order, paragraph, pasted, redrafted, replaced, sample }
 import ./story { Span, Story, Subject }
 import ./typing { Clipping }
 import ./words
-
-fn pasted(story: Story, selected: Span, text: Str) -> Story {
-  var clipping = Clipping {}
-  whole = story.text[..selected.start] + text + story.text[selected.end..]
-  typing.follow(story, whole, selected, selected.start + text.size, edit clipping)
-}
-
-fn redrafted(story: Story, text: Str) -> Story {
-  pasted(story, Span { start: 0, end: story.text.size }, text)
-}
-
-const sample = example.open().story
-
-// The example's paragraphs are numbered from 1.
-fn paragraph(number: Int) -> Text { sample.text.split_text("\n\n")[number - 1] }
-
-fn in_order(numbers: [Int]) -> Text { numbers.map(paragraph).join("\n\n") }
 
 fn with_one_moved(from: Int, to: Int) -> List<Int> {
   var order: List<Int> = [1, 2, 3, 4, 5, 6, 7]
@@ -114,8 +97,6 @@ test "a new order is followed even if the selection isn't known" {
   revised = typing.follow(sample, draft, none, draft.size, edit clipping)
   expect passages(revised, source_a) == [paragraph(2), paragraph(6)]
 }
-
-fn replaced(part: Str, text: Str) -> Story { pasted(sample, span_of(sample.text, part), text) }
 
 test "only the words that are kept from someone else's passage stay marked" {
   text = paragraph(5).replace("spokesman said he", "manager said she")
