@@ -23,3 +23,13 @@ pub fn select_paragraph(tab: BrowserTab, number: Int) {
   tab.press("ctrl+shift+down")
   tab.press("shift+left")
 }
+
+pub fn paste_draft(tab: BrowserTab, draft: Str) {
+  tab.press_in("Story", "ctrl+a")
+  tab.paste("Story", draft)
+}
+
+pub fn counts(tab: BrowserTab) -> List<Text> { tab.texts(css(".sources .source")) }
+
+// The sentences under "Not counted yet".
+pub fn questions(tab: BrowserTab) -> List<Text> { tab.texts(css(".question p")) }
