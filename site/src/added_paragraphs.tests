@@ -1,5 +1,6 @@
 // What becomes of a paragraph that a pasted draft adds.
 import test_tabs { css, open_tab }
+import ./drawn_stories { Paragraph, pasted_between, places, story_of, subjects }
 import ./helpers { passages, source_a, source_b }
 import ./page_helpers { counts, paste_draft, questions }
 import ./pasting_helpers { in_order, paragraph, redrafted, sample }
@@ -68,5 +69,66 @@ test "a source's sentence that's split, or rewritten where it stands, stays thei
     tab = open_tab("/", browser: "browser {i}")
     paste_draft(tab, draft)
     expect counts(tab) == ["Source A 1", "Source B 29"] and questions(tab) == [paragraph(7)]
+  }
+}
+
+test "an added copy of a paragraph has no link, and the paragraph keeps its own" {
+  (copied, place) = (each(1..=7), each(0..8))
+  var order: List<Int> = [1, 2, 3, 4, 5, 6, 7]
+  order.insert(place, copied)
+  paragraphs = order.map(paragraph)
+  revised = redrafted(sample, in_order(order))
+  old_places = places([1, 2, 3, 4, 5, 6, 7].map(paragraph))
+
+  // Of two copies that stand side by side, the second is the new one.
+  added = if place == copied - 1 { copied } else { place }
+  for i, span in places(paragraphs) {
+    if i == added {
+      expect subjects(revised, span).all(it => it.is_empty())
+    } else {
+      expect subjects(revised, span) == subjects(sample, old_places[order[i] - 1])
+    }
+  }
+}
+
+test "a paragraph that's added has no link while any other is moved" {
+  var order: List<Int> = [1, 2, 3, 4, 5, 6, 7]
+  order.insert(each(0..7), order.remove(each(0..7)))
+  order.insert(each(0..8), 0)
+  expect_example_links(redrafted(sample, with_added(order, inspector)))
+}
+
+data Entry { paragraph: Paragraph, is_added: Bool }
+type Entries = List<Entry> where it.size <= 8
+
+test "whatever paragraphs are added, and whatever is selected, only the old ones have links" (
+  drawn: Entries,
+  head: u8,
+  tail: u8,
+) {
+  entries = Map.of(drawn, it => (it.paragraph.text(), it)).values()
+  olds = entries.filter(it => not it.is_added).map(it => it.paragraph)
+  first_added = entries.find_where(it => it.is_added) else return
+  last_added = entries.find_last_where(it => it.is_added) else return
+  (old_texts, new_texts) = (olds.map(it => it.text()), entries.map(it => it.paragraph.text()))
+  story = story_of(old_texts, olds.map(it => it.linking))
+
+  // The selection takes in each place where a paragraph is added, and any amount more.
+  same_head = new_texts[..first_added].join("\n\n").size
+  same_tail = new_texts[last_added + 1..].join("\n\n").size
+  revised = pasted_between(
+    story,
+    new_texts.join("\n\n"),
+    max(same_head - 1 - head, 0),
+    max(same_tail - 1 - tail, 0),
+  )
+
+  old_places = Map.of(places(old_texts), span => (Text(span.of(story.text)), span))
+  for span in places(new_texts) {
+    if old_places.get(span.of(revised.text)) is some(was) {
+      expect subjects(revised, span) == subjects(story, was)
+    } else {
+      expect subjects(revised, span).all(it => it.is_empty())
+    }
   }
 }
