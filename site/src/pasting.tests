@@ -128,6 +128,11 @@ test "a word that's typed over a marked letter isn't marked, even if it begins w
   expect entered(story, span_of(story.text, "I"), "IT", :type_over).links.is_empty()
 }
 
+test "nor is one that's typed over a marked letter in quotation marks" {
+  story = linked("So “I” said.", [("“I”", :someone_else)])
+  expect entered(story, span_of(story.text, "“I”"), "IT", :type_over).links.is_empty()
+}
+
 test "what replaces a source's passage is theirs" {
   for text in ["“", "T", "A packer agreed.", "The manager left."] {
     expect passages(replaced(paragraph(6), text), source_a) == [paragraph(2), text]
