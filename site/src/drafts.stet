@@ -8,16 +8,19 @@ import ./words
 pub data Match { before: Span, after: Span }
 
 pub data Tracing {
-  kept: List<Match>,    // All that stands word for word.
-  moved: List<Match>,   // Those of `kept` that have changed places, in the new text's order.
-  edited: List<Match>,  // Sentences that have most of their old words, and haven't moved.
-  added: List<Span>,    // The rest of the new text's sentences.
+  kept: List<Match> = [],    // All that stands word for word.
+  moved: List<Match> = [],   // Those of `kept` that have changed places, in the new text's order.
+  edited: List<Match> = [],  // Sentences that have most of their old words, and haven't moved.
+  added: List<Span> = [],    // The rest of the new text's sentences.
 }
 
 // A text, and the parts of it that have no match yet.
 data Side { text: Str, unmatched: List<Span> }
 
 pub fn trace(before: Str, replaced: Span, after: Str, pasted: Span) -> Tracing {
+  // A lone letter isn't matched, since it may be the first of a word that's being typed.
+  if pasted.size() == 1 { return Tracing { added: prose.divide(after, pasted, :piece) } }
+
   var earlier = Side { text: before, unmatched: [replaced] }
   var later = Side { text: after, unmatched: [pasted] }
   var kept = List<Match>()
@@ -51,14 +54,13 @@ fn Side.copies(self) -> Map<Text, List<Span>> {
   by_text
 }
 
-// Copies are matched in order, unless one has come or gone, since nothing would say which. A lone
-// letter isn't matched, since it may be the first of a word that's being typed.
+// Copies are matched in order, unless one has come or gone, since nothing would say which.
 fn take_same(edit earlier: Side, edit later: Side) -> List<Match> {
   var matches = List<Match>()
   new_copies = later.copies()
   for text, olds in earlier.copies() {
     news = new_copies.get(text) else continue
-    if news.size != olds.size or text.size == 1 { continue }
+    if news.size != olds.size { continue }
     for i, before in olds { matches.push(Match { before, after: news[i] }) }
   }
 
