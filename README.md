@@ -71,7 +71,8 @@ stray full stop or space. That's all only tested, and it has two limits:
 
 - **A sentence that was both edited and moved isn't traced,** so check its link afterward.
 - **Copies of a repeated sentence are matched in order,** unless they're in paragraphs that haven't
-  changed. If a copy was added or deleted, they aren't traced.
+  changed. If a copy was added or deleted, they go by their places among the other sentences, and
+  where that doesn't settle it, the last copy is taken to be the one that came or went.
 
 New text that replaces the whole of a "Someone else" passage, or runs past its edge, doesn't take
 that mark, whether it's typed or pasted. If a sentence keeps most of its words, those stay marked.
@@ -98,7 +99,7 @@ It's all in site/src, where each file's tests are beside it.
 |-|-|
 | Counting | crowd, verdict, workplace, assessment |
 | Reading a story | words, gendered, prose, mentions, clues |
-| Editing | story, typing, drafts, someone_else, highlights |
+| Editing | story, typing, drafts, alignment, someone_else, highlights |
 | Rewording | grammar, rewording, suggestions |
 | State | notebook, example, saved, desk |
 | Views | app and the rest, with the crowd's layout in spiral |

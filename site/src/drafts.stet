@@ -1,16 +1,16 @@
 // Finds where the sentences of some text stand in a draft that's pasted over it.
-import diff
+import ./alignment { Candidate, Match }
 import ./prose
 import ./story { Span }
 import ./words
 
-// Where a sentence or a paragraph was in the old text, and where it is in the new.
-pub data Match { before: Span, after: Span }
+// What a match that stands word for word counts for, in deciding which have moved.
+const kept_weight = 1000
 
 pub data Tracing {
-  kept: List<Match> = [],    // All that stands word for word.
+  kept: List<Match> = [],    // All that stands word for word, and as many times as it did.
   moved: List<Match> = [],   // Those of `kept` that have changed places, in the new text's order.
-  edited: List<Match> = [],  // Sentences that have most of their old words, and haven't moved.
+  edited: List<Match> = [],  // Other sentences that have most of their old words, and haven't moved.
   added: List<Span> = [],    // The rest of the new text's sentences.
 }
 
@@ -34,11 +34,12 @@ pub fn trace(before: Str, replaced: Span, after: Str, pasted: Span) -> Tracing {
 
   kept.sort_by(it => it.after.start)
   similar = alike(earlier, later)
-  staying = in_place(kept, similar)
-  edited = similar.filter(it => staying.has(it))
+  staying = alignment.heaviest(kept.map(pair => Candidate { pair, weight: kept_weight }) + similar)
+  (is_kept, is_staying) = (Set.of(kept), Set.of(staying))
+  edited = staying.filter(it => not is_kept.has(it))
   Tracing {
     kept,
-    moved: kept.filter(it => not staying.has(it)),
+    moved: kept.filter(it => not is_staying.has(it)),
     edited,
     added: later.unmatched.filter(span => not edited.any(it => it.after == span)),
   }
@@ -54,7 +55,7 @@ fn Side.copies(self) -> Map<Text, List<Span>> {
   by_text
 }
 
-// Copies are matched in order, unless one has come or gone, since nothing would say which.
+// Copies are matched in order, unless one has come or gone, since then only its place says which.
 fn take_same(edit earlier: Side, edit later: Side) -> List<Match> {
   var matches = List<Match>()
   new_copies = later.copies()
@@ -70,56 +71,38 @@ fn take_same(edit earlier: Side, edit later: Side) -> List<Match> {
   matches
 }
 
-// Sentences that have most of their words in common, with the most alike matched first.
-fn alike(earlier: Side, later: Side) -> List<Match> {
-  var candidates = List<(Int, Match)>()
-  news = later.vocabularies(except: earlier)
+// Each pair of sentences that have most of their words in common. One counts for more than a kept
+// sentence, since it's only followed if it stays, and for nearly two if they're very alike.
+fn alike(earlier: Side, later: Side) -> List<Candidate> {
+  var candidates = List<Candidate>()
+  news = later.vocabularies()
   var places = Map<Text, List<Int>>()
   for i, (_, new_words) in news {
     for word in new_words { places.get_or_insert(word, []).push(i) }
   }
 
-  for (before, old_words) in earlier.vocabularies(except: later) {
+  for (before, old_words) in earlier.vocabularies() {
     var shared = List.filled(news.size, 0)
     for word in old_words {
       for i in places.get(word) else [] { shared[i] += 1 }
     }
 
     for i, (after, new_words) in news {
-      differing = max(old_words.size, new_words.size) - shared[i]
-      if shared[i] > differing { candidates.push((differing, Match { before, after })) }
+      size = max(old_words.size, new_words.size)
+      if shared[i] * 2 <= size { continue }
+      weight = (2 * kept_weight - 1) * shared[i] / size
+      candidates.push(Candidate { pair: Match { before, after }, weight })
     }
   }
 
-  var matches = List<Match>(), befores = Set<Span>(), afters = Set<Span>()
-  for (_, it) in candidates.sorted_by(((differing, _)) => differing) {
-    if befores.has(it.before) or afters.has(it.after) { continue }
-    befores.add(it.before)
-    afters.add(it.after)
-    matches.push(it)
-  }
-
-  matches
+  candidates
 }
 
-// The words of each unmatched sentence, apart from those that the other side has copies of.
-fn Side.vocabularies(self, except: Side) -> List<(Span, Set<Text>)> {
-  repeated = except.copies()
-  @unmatched
-    .filter(span => not repeated.has(span.of(@text)))
-    .map(span => (span, Set.of(words.split(span.of(@text)).map(word => word.lower))))
+fn Side.vocabularies(self) -> List<(Span, Set<Text>)> {
+  @unmatched.map(span => (span, vocabulary(span.of(@text))))
 }
 
-// The most matches that are in the same order in both texts. If two have swapped, either could be
-// the one that moved. An edited one counts double, since it's only followed if it stays.
-fn in_place(kept: [Match], similar: [Match]) -> Set<Match> {
-  votes = (kept + similar).map(it => (it, 1)) + similar.map(it => (it, 2))
-  old_order = votes.sorted_by(((it, _)) => it.before.start)
-  new_order = votes.sorted_by(((it, _)) => it.after.start)
-  var staying = Set<Match>()
-  for change in diff.items(old_order, new_order) {
-    if change is :same(at, _) { staying.add(old_order[at].0) }
-  }
-
-  staying
+// A line without words, such as a row of stars, is only like its own copies.
+fn vocabulary(text: Str) -> Set<Text> {
+  Set.of(if words.has_any(text) { words.split(text).map(word => word.lower) } else { [Text(text)] })
 }

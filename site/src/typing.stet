@@ -1,6 +1,7 @@
 // A text field only reports its whole new text. This works out what changed, so that links follow.
 import diff
-import ./drafts { Match }
+import ./alignment { Match }
+import ./drafts
 import ./prose
 import ./someone_else
 import ./story { Link, Span, Splice, Story }
