@@ -74,6 +74,16 @@ stray full stop or space. That's all only tested, and it has two limits:
   changed. If a copy was added or deleted, they go by their places among the other sentences, and
   where that doesn't settle it, the last copy is taken to be the one that came or went.
 
+**A paragraph that a draft adds between unchanged neighbors is linked to nobody,** whatever its
+words. So is one before an unchanged first paragraph or after an unchanged last one, and so are
+several together. A source's sentence that's split in two, or rewritten where it stands, stays
+theirs. That's only tested, and it has two limits:
+
+- **Beside a paragraph that was edited or cut, a new one is read as part of that edit.** It may have
+  been split from it or written in its place, so it can take its link. Check it afterward.
+- **A paragraph isn't new if its sentences are old.** A moved sentence brings its links. So does a
+  lightly edited one that has swapped places with its neighbor, since either could have moved.
+
 New text that replaces the whole of a "Someone else" passage, or runs past its edge, doesn't take
 that mark, whether it's typed or pasted. If a sentence keeps most of its words, those stay marked.
 What's typed inside such a passage is marked, and so is a light edit to one of its sentences in a
@@ -99,7 +109,7 @@ It's all in site/src, where each file's tests are beside it.
 |-|-|
 | Counting | crowd, verdict, workplace, assessment |
 | Reading a story | words, gendered, prose, mentions, clues |
-| Editing | story, typing, drafts, alignment, someone_else, highlights |
+| Editing | story, typing, drafts, alignment, revision, someone_else, highlights |
 | Rewording | grammar, rewording, suggestions |
 | State | notebook, example, saved, desk |
 | Views | app and the rest, with the crowd's layout in spiral |

@@ -17,9 +17,9 @@ pub data Tracing {
 // A text, and the parts of it that have no match yet.
 data Side { text: Str, unmatched: List<Span> }
 
-pub fn trace(before: Str, replaced: Span, after: Str, pasted: Span) -> Tracing {
+pub fn trace(before: Str, replaced: Span, after: Str, pasted: Span, finest: prose.Unit = :piece) -> Tracing {
   // A lone letter isn't matched, since it may be the first of a word that's being typed.
-  if pasted.size() == 1 { return Tracing { added: prose.divide(after, pasted, :piece) } }
+  if pasted.size() == 1 { return Tracing { added: prose.divide(after, pasted, finest) } }
 
   var earlier = Side { text: before, unmatched: [replaced] }
   var later = Side { text: after, unmatched: [pasted] }
@@ -30,6 +30,7 @@ pub fn trace(before: Str, replaced: Span, after: Str, pasted: Span) -> Tracing {
     earlier.divide(unit)
     later.divide(unit)
     kept.append(take_same(edit earlier, edit later))
+    if unit == finest { break }
   }
 
   kept.sort_by(it => it.after.start)

@@ -3,6 +3,7 @@ import diff
 import ./alignment { Match }
 import ./drafts
 import ./prose
+import ./revision
 import ./someone_else
 import ./story { Link, Span, Splice, Story }
 import ./words
@@ -26,6 +27,7 @@ pub fn follow(
 
   splice = replacement(story.text, text, selected, caret)
   tracing = drafts.trace(story.text, splice.span, text, splice.new_span())
+  changes = revision.of(story.text, splice, text)
   var edited = around_moves(story, splice, tracing.moved)
   if edited.text != text { panic("putting the moved sentences back gives the new text") }
 
@@ -34,8 +36,9 @@ pub fn follow(
     someone_else.unmark_new_words(edit edited, story, splice.span, tracing)
   }
 
+  for span in changes.new_paragraphs { unlink_new(edit edited, span, tracing.moved) }
   if splice.text == clipping.text { restore(edit edited, clipping, splice.span.start) }
-  keep_links(edit edited, story, tracing.kept)
+  keep_links(edit edited, story, changes.unchanged + tracing.kept)
   if replaces_mark or (splice.span.size() > 0 and words.has_any(splice.text)) {
     drop_strays(edit edited, splice.new_span(), tracing.kept)
   }
@@ -146,6 +149,23 @@ fn as_revision(story: Story, splice: Splice) -> Story? {
 
   revised.apply(Splice { span: Span { start, end }, text: "" })
   revised
+}
+
+// The link that new paragraphs took also covers the blanks round whatever has moved in beside them,
+// so that's unlinked too, until it gets its own links back.
+fn unlink_new(edit story: Story, paragraphs: Span, moved: [Match]) {
+  claim story.text == old story.text
+
+  text = copy story.text
+  var span = prose.with_blanks(text, paragraphs)
+  for it in moved + moved.reversed() {
+    if it.after.start == span.end or it.after.end == span.start {
+      (start, end) = (min(span.start, it.after.start), max(span.end, it.after.end))
+      span = prose.with_blanks(text, Span { start, end })
+    }
+  }
+
+  story.relink(span, [])
 }
 
 // Links that are right already are left whole. Others go from the blanks on each side too, or
