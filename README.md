@@ -65,14 +65,21 @@ only tested.
 ## Pasting over text
 
 A sentence that stands word for word, once in the replaced text and once in the pasted text, keeps
-exactly the links that it had, wherever it now is. In one that was edited but not moved, links
-follow the words that are left, unless most of what you pasted is new. No link is left on only a
-stray full stop or space. That's all only tested, and it has two limits:
+exactly the links that it had, wherever it now is. In one that was lightly edited and not moved, the
+words that are left keep exactly their links, whatever was cut or added around it. "Lightly" means
+that most of its words are the same. Its new words join the passage that they're in. In a heavier
+rewrite, links follow the words that are left, unless most of what you pasted is new. No link is
+left on only a stray full stop or space. That's all only tested, and it has these limits:
 
 - **A sentence that was both edited and moved isn't traced,** so check its link afterward.
 - **Copies of a repeated sentence are matched in order,** unless they're in paragraphs that haven't
   changed. If a copy was added or deleted, they go by their places among the other sentences, and
   where that doesn't settle it, the last copy is taken to be the one that came or went.
+- **Sentences side by side that share most of their words can be mistaken** for each other. If one is
+  cut, the page takes the edited one to be the closer in wording, or in a tie the first.
+- **A sentence that's split or heavily rewritten beside a cut** can take the cut text's links on the
+  words that they share.
+- **A single pasted character is taken to be typed.**
 
 **A paragraph that a draft adds between unchanged neighbors is linked to nobody,** whatever its
 words. So is one before an unchanged first paragraph or after an unchanged last one, and so are
@@ -87,7 +94,7 @@ theirs. That's only tested, and it has two limits:
 New text that replaces the whole of a "Someone else" passage, or runs past its edge, doesn't take
 that mark, whether it's typed or pasted. If a sentence keeps most of its words, those stay marked.
 What's typed inside such a passage is marked, and so is a light edit to one of its sentences in a
-longer draft, meaning that most of the sentence's words are the same. That's only tested too.
+longer draft. That's only tested too.
 
 ## Where the brief was silent
 

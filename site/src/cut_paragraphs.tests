@@ -184,11 +184,15 @@ test "whatever is cut or added around a lightly edited sentence, its words keep 
   }
 
   // The selection takes in each paragraph that differs, and any amount more.
-  same_head = olds.common_prefix(news).join("\n\n").size
-  same_tail = olds.reversed().common_prefix(news.reversed()).join("\n\n").size
-  if olds == news { return }
-  revised =
-    pasted_between(story, news.join("\n\n"), max(same_head - head, 0), max(same_tail - tail, 0))
+  first = olds.common_prefix(news).size
+  last_ones = olds[first..].reversed().common_prefix(news[first..].reversed()).join("\n\n")
+  same_head = max(olds[..first].join("\n\n").size - head, 0)
+  same_tail = max(last_ones.size - tail, 0)
+  text = news.join("\n\n")
+
+  // To put a single letter over a selection is to type.
+  if olds == news or text.size - same_head - same_tail == 1 { return }
+  revised = pasted_between(story, text, same_head, same_tail)
   start = span_of(revised.text, now).start
   for i, word in new_words {
     old_index = old_words.find(word) else continue

@@ -10,14 +10,21 @@ const kept_weight = 1000
 pub data Tracing {
   kept: List<Match> = [],    // All that stands word for word, and as many times as it did.
   moved: List<Match> = [],   // Those of `kept` that have changed places, in the new text's order.
-  edited: List<Match> = [],  // Other sentences that have most of their old words, and haven't moved.
+  edited: List<Match> = [],  // Other sentences that have most of their words, and haven't moved.
   added: List<Span> = [],    // The rest of the new text's sentences.
+  removed: List<Span> = [],  // The rest of the old text's.
 }
 
 // A text, and the parts of it that have no match yet.
 data Side { text: Str, unmatched: List<Span> }
 
-pub fn trace(before: Str, replaced: Span, after: Str, pasted: Span, finest: prose.Unit = :piece) -> Tracing {
+pub fn trace(
+  before: Str,
+  replaced: Span,
+  after: Str,
+  pasted: Span,
+  finest: prose.Unit = :piece,
+) -> Tracing {
   // A lone letter isn't matched, since it may be the first of a word that's being typed.
   if pasted.size() == 1 { return Tracing { added: prose.divide(after, pasted, finest) } }
 
@@ -34,15 +41,17 @@ pub fn trace(before: Str, replaced: Span, after: Str, pasted: Span, finest: pros
   }
 
   kept.sort_by(it => it.after.start)
-  similar = alike(earlier, later)
+  similar = alike(earlier, later, kept)
   staying = alignment.heaviest(kept.map(pair => Candidate { pair, weight: kept_weight }) + similar)
   (is_kept, is_staying) = (Set.of(kept), Set.of(staying))
   edited = staying.filter(it => not is_kept.has(it))
+  set_aside(edit earlier, edit later, edited)
   Tracing {
     kept,
     moved: kept.filter(it => not is_staying.has(it)),
     edited,
-    added: later.unmatched.filter(span => not edited.any(it => it.after == span)),
+    added: later.unmatched,
+    removed: earlier.unmatched,
   }
 }
 
@@ -66,16 +75,23 @@ fn take_same(edit earlier: Side, edit later: Side) -> List<Match> {
     for i, before in olds { matches.push(Match { before, after: news[i] }) }
   }
 
-  (befores, afters) = (Set.of(matches.map(it => it.before)), Set.of(matches.map(it => it.after)))
-  earlier.unmatched.retain(span => not befores.has(span))
-  later.unmatched.retain(span => not afters.has(span))
+  set_aside(edit earlier, edit later, matches)
   matches
 }
 
+fn set_aside(edit earlier: Side, edit later: Side, matches: [Match]) {
+  (befores, afters) = (Set.of(matches.map(it => it.before)), Set.of(matches.map(it => it.after)))
+  earlier.unmatched.retain(span => not befores.has(span))
+  later.unmatched.retain(span => not afters.has(span))
+}
+
 // Each pair of sentences that have most of their words in common. One counts for more than a kept
-// sentence, since it's only followed if it stays, and for nearly two if they're very alike.
-fn alike(earlier: Side, later: Side) -> List<Candidate> {
+// sentence, since it's only followed if it stays, and for nearly two if they're very alike. It
+// counts for one more if their paragraphs have a kept sentence in common.
+fn alike(earlier: Side, later: Side, kept: [Match]) -> List<Candidate> {
   var candidates = List<Candidate>()
+  related = Set.of(kept.map(it => (earlier.paragraph(it.before), later.paragraph(it.after))))
+  new_paragraphs = later.unmatched.map(span => later.paragraph(span))
   news = later.vocabularies()
   var places = Map<Text, List<Int>>()
   for i, (_, new_words) in news {
@@ -88,10 +104,12 @@ fn alike(earlier: Side, later: Side) -> List<Candidate> {
       for i in places.get(word) else [] { shared[i] += 1 }
     }
 
+    old_paragraph = earlier.paragraph(before)
     for i, (after, new_words) in news {
       size = max(old_words.size, new_words.size)
       if shared[i] * 2 <= size { continue }
-      weight = (2 * kept_weight - 1) * shared[i] / size
+      bonus = if related.has((old_paragraph, new_paragraphs[i])) { kept_weight } else { 0 }
+      weight = (2 * kept_weight - 1) * shared[i] / size + bonus
       candidates.push(Candidate { pair: Match { before, after }, weight })
     }
   }
@@ -99,11 +117,14 @@ fn alike(earlier: Side, later: Side) -> List<Candidate> {
   candidates
 }
 
+// Where the paragraph that a sentence is in begins.
+fn Side.paragraph(self, sentence: Span) -> Size { prose.paragraph_at(@text, sentence.start).start }
+
 fn Side.vocabularies(self) -> List<(Span, Set<Text>)> {
   @unmatched.map(span => (span, vocabulary(span.of(@text))))
 }
 
 // A line without words, such as a row of stars, is only like its own copies.
-fn vocabulary(text: Str) -> Set<Text> {
+pub fn vocabulary(text: Str) -> Set<Text> {
   Set.of(if words.has_any(text) { words.split(text).map(word => word.lower) } else { [Text(text)] })
 }

@@ -3,7 +3,7 @@ import json
 import test_tabs { css, open_blank_tab, wait }
 import ./helpers { span_of }
 import ./notebook { Notebook }
-import ./page_helpers { headline }
+import ./page_helpers { headline, paste_draft }
 import ./story { Span, Story }
 import ./workplace { Column, Row, Wording, Workplace }
 
@@ -63,5 +63,26 @@ test "a story of 5,000 words keeps its links when it's pasted back in reverse" w
   tab.press_in("Story", "ctrl+a")
   tab.paste("Story", paragraphs.reversed().join("\n\n"))
   expect tab.texts(css(".highlights .linked")).first()?.starts_with("“100 workers") == true
+  expect headline(tab) == "2 of 600 fit Source A"
+}
+
+test "a story of 5,000 words keeps its links when every paragraph is edited or cut" with test_tabs {
+  set_time_limit(120s)
+  paragraphs = List.filled_by(
+    120,
+    i => paragraph.trim().replace("Workers", "{i} workers").replace("hours", "hours on day {i}"),
+  )
+  var story = Story(paragraphs.join("\n\n"))
+  story.link(span_of(story.text, paragraphs[100]), :source(0))
+  story.link(span_of(story.text, paragraphs[99]), :source(1))
+  tab = open_blank_tab()
+  tab.store(:local, "notebook", json.encode(Notebook { ..long_notebook(), story }))
+  tab.visit("/")
+  draft = (paragraphs[..99] + paragraphs[100..]).join("\n\n")
+  paste_draft(tab, draft.replace("nationwide", "national").replace("works", "covers"))
+  linked = tab.texts(css(".highlights .linked"))
+  expect linked.first()?.starts_with("“100 workers") == true
+    and linked.last() == "hours on day 100."
+  expect tab.count(css(".highlights .linked.tint-1")) == 0
   expect headline(tab) == "2 of 600 fit Source A"
 }

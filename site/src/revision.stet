@@ -1,12 +1,18 @@
-// Says what a paste did to the paragraphs that it touches. They're compared whole, since a selection
-// can begin or end in the middle of a sentence.
+// Says what a paste did to the paragraphs that it touches. They're compared whole, since a
+// selection can begin or end in the middle of a sentence.
+import diff
 import ./alignment { Match }
 import ./drafts
 import ./prose
 import ./story { Span, Splice }
+import ./words
+
+// A sentence that was lightly edited and not moved, or as much of it as was selected.
+pub data Edit { sentence: Match, words_left: List<Match>, is_beside_cut: Bool }
 
 pub data Revision {
   unchanged: List<Match> = [],
+  edits: List<Edit> = [],
   new_paragraphs: List<Span> = [],  // Those that take no old text's place.
 }
 
@@ -19,21 +25,24 @@ pub fn of(before: Str, splice: Splice, after: Str) -> Revision {
   is_same = Set.of(tracing.edited.filter(it => it.before.of(before) == it.after.of(after)))
   unchanged = tracing.kept + is_same.keys()
   edited = tracing.edited.filter(it => not is_same.has(it))
-  olds = prose.divide(before, replaced, :paragraph)
-  news = prose.divide(after, pasted, :paragraph)
+  edits = edited.filter_map(it => {
+    sentence = Match {
+      before: try it.before.intersection(splice.span),
+      after: try it.after.intersection(splice.new_span()),
+    }
 
-  old_numbers = Map.of(List.filled_by(olds.size, i => i), i => (olds[i].start, i))
-  old_starts = Map.of(unchanged, it => (it.after.start, it.before.start))
-  origins = news.map(span => {
-    number = try old_numbers.get(try old_starts.get(span.start))
-    if olds[number].of(before) == span.of(after) { some(number) } else { none }
+    some(Edit {
+      sentence,
+      words_left: words_left(before, after, sentence),
+      is_beside_cut: is_beside_cut(before, after, it, tracing.removed),
+    })
   })
 
-  Revision {
-    unchanged,
-    new_paragraphs: insertions(news, origins, olds.size)
-      .filter(span => not edited.any(it => it.after.overlaps(span))),
-  }
+  olds = prose.divide(before, replaced, :paragraph)
+  news = prose.divide(after, pasted, :paragraph)
+  new_paragraphs = insertions(news, origins(before, olds, after, news, unchanged), olds.size)
+    .filter(span => not edited.any(it => it.after.overlaps(span)))
+  Revision { unchanged, edits, new_paragraphs }
 }
 
 fn widened(text: Str, span: Span) -> Span {
@@ -43,14 +52,55 @@ fn widened(text: Str, span: Span) -> Span {
   }
 }
 
-// The runs of changed paragraphs that can't be a rewrite, since the unchanged paragraph on each side
-// has lost no neighbor there. `origins` has the old number of each paragraph that's unchanged.
-fn insertions(paragraphs: [Span], origins: [Int?], old_count: Int) -> List<Span> {
+// The words that are still in order, and any that's once in each version, wherever it has gone.
+fn words_left(before: Str, after: Str, sentence: Match) -> List<Match> {
+  (olds, news) = (words.within(before, sentence.before), words.within(after, sentence.after))
+
+  // A word is the same if it has only gained or lost a capital, which leaves its size as it was.
+  old_keys = olds.map(word => word.span.of(before).lower_ascii())
+  new_keys = news.map(word => word.span.of(after).lower_ascii())
+  diff.items(old_keys, new_keys).filter_map(change => {
+    (i, j) = match change {
+      :same(was, now) => (was, now)
+      :added(now) if is_once(old_keys, new_keys[now]) and is_once(new_keys, new_keys[now]) =>
+        (try old_keys.find(new_keys[now]), now)
+      else => return none
+    }
+
+    some(Match { before: olds[i].span, after: news[j].span })
+  })
+}
+
+fn is_once(keys: [Text], key: Str) -> Bool { keys.count(it => it == key) == 1 }
+
+// A neighbor was merged and not cut, if the sentence has gained most of the words it had to give.
+fn is_beside_cut(before: Str, after: Str, sentence: Match, removed: [Span]) -> Bool {
+  around = prose.with_blanks(before, sentence.before)
+  removed.filter(span => span.end == around.start or span.start == around.end).any(neighbor => {
+    had = drafts.vocabulary(sentence.before.of(before))
+    to_give = drafts.vocabulary(neighbor.of(before)).difference(had)
+    to_give.intersection(drafts.vocabulary(sentence.after.of(after))).size * 2 <= to_give.size
+  })
+}
+
+// For each new paragraph, which of the old ones it is, if it's unchanged.
+fn origins(before: Str, olds: [Span], after: Str, news: [Span], unchanged: [Match]) -> List<Int?> {
+  old_starts = Map.of(unchanged, it => (it.after.start, it.before.start))
+  news.map(span => {
+    start = try old_starts.get(span.start)
+    number = olds.partition_point(it => it.end <= start)
+    if olds[number].of(before) == span.of(after) { some(number) } else { none }
+  })
+}
+
+// The runs of changed paragraphs that can't be a rewrite, since the unchanged paragraph on each
+// side has lost no neighbor there.
+fn insertions(paragraphs: [Span], numbers: [Int?], old_count: Int) -> List<Span> {
   // What lies beyond either end counts as an unchanged paragraph.
-  standing = Set.of(origins.filter_map(it => it) + [-1, old_count])
+  standing = Set.of(numbers.filter_map(it => it) + [-1, old_count])
   var runs = List<Span>(), first = 0, previous = -1
-  for i, origin in origins + [some(old_count)] {
-    next = origin else continue
+  for i, number in numbers + [some(old_count)] {
+    next = number else continue
     if first < i and standing.has(previous + 1) and standing.has(next - 1) {
       runs.push(Span { start: paragraphs[first].start, end: paragraphs[i - 1].end })
     }

@@ -2,7 +2,7 @@
 import ./drafts { Tracing }
 import ./prose
 import ./story { Span, Story }
-import ./words { Word }
+import ./words
 
 // Whether an edit takes in words of someone else's passage, and isn't just typing inside it.
 pub fn is_replaced(story: Story, replaced: Span) -> Bool {
@@ -27,9 +27,9 @@ pub fn unmark_new_words(edit story: Story, original: Story, replaced: Span, trac
   is_longer_draft = not is_all_marked(original, replaced)
   for it in tracing.edited {
     if is_longer_draft and is_all_marked(original, it.before) { continue }
-    marked = words_in(original.text, it.before)
+    marked = words.within(original.text, it.before)
       .filter(word => original.is_all_about(word.span, :someone_else))
-    for word in words_in(text, it.after) {
+    for word in words.within(text, it.after) {
       if not marked.any(other => other.lower == word.lower) {
         story.unlink(word.span, :someone_else)
       }
@@ -38,9 +38,5 @@ pub fn unmark_new_words(edit story: Story, original: Story, replaced: Span, trac
 }
 
 fn is_all_marked(story: Story, span: Span) -> Bool {
-  words_in(story.text, span).all(word => story.is_all_about(word.span, :someone_else))
-}
-
-fn words_in(text: Str, span: Span) -> List<Word> {
-  words.split(span.of(text)).map(word => Word { ..word, span: word.span.shifted(span.start) })
+  words.within(story.text, span).all(word => story.is_all_about(word.span, :someone_else))
 }

@@ -16,6 +16,11 @@ pub fn Span.size(self) -> Size { @end - @start }
 
 pub fn Span.has(self, at: Int) -> Bool { @start <= at < @end }
 
+pub fn Span.intersection(self, other: Span) -> Span? {
+  if not @overlaps(other) { return none }
+  Span { start: max(@start, other.start), end: min(@end, other.end) }
+}
+
 pub fn Span.lies_in(self, text: Str) -> Bool {
   @end <= text.size and text.is_boundary(@start) and text.is_boundary(@end)
 }

@@ -3,7 +3,7 @@ import diff
 import ./alignment { Match }
 import ./drafts
 import ./prose
-import ./revision
+import ./revision { Edit }
 import ./someone_else
 import ./story { Link, Span, Splice, Story }
 import ./words
@@ -31,11 +31,14 @@ pub fn follow(
   var edited = around_moves(story, splice, tracing.moved)
   if edited.text != text { panic("putting the moved sentences back gives the new text") }
 
+  // Each step from here on overrules those before it.
+  for it in changes.edits { follow_alone(edit edited, story, it) }
   replaces_mark = someone_else.is_replaced(story, splice.span)
   if replaces_mark {
     someone_else.unmark_new_words(edit edited, story, splice.span, tracing)
   }
 
+  keep_links(edit edited, story, changes.edits.flat_map(it => it.words_left))
   for span in changes.new_paragraphs { unlink_new(edit edited, span, tracing.moved) }
   if splice.text == clipping.text { restore(edit edited, clipping, splice.span.start) }
   keep_links(edit edited, story, changes.unchanged + tracing.kept)
@@ -130,8 +133,11 @@ fn as_revision(story: Story, splice: Splice) -> Story? {
   segments = diff.words(splice.span.of(story.text), splice.text)
   kept = segments.sum(it => if it.kind == :same { it.text.size } else { 0 })
   if kept * 2 < min(splice.span.size(), splice.text.size) { return none }
+  word_by_word(story, splice.span.start, segments)
+}
 
-  var revised = story, start = splice.span.start, end = splice.span.start
+fn word_by_word(story: Story, from: Size, segments: [diff.Segment]) -> Story {
+  var revised = story, start = from, end = from
   for segment in segments {
     if segment.kind == :removed {
       end += segment.text.size
@@ -151,8 +157,38 @@ fn as_revision(story: Story, splice: Splice) -> Story? {
   revised
 }
 
-// The link that new paragraphs took also covers the blanks round whatever has moved in beside them,
-// so that's unlinked too, until it gets its own links back.
+// Comparing a whole draft can take a sentence's words for like ones that were cut or added beside
+// it. It then gets the links that it would have if nothing else had changed.
+fn follow_alone(edit story: Story, original: Story, change: Edit) {
+  claim story.text == old story.text
+
+  if not change.is_beside_cut and change.words_left.all(it => is_kept(story, original, it)) {
+    return
+  }
+
+  (before, after) = (change.sentence.before, change.sentence.after)
+  segments = diff.words(before.of(original.text), after.of(story.text))
+  alone = word_by_word(original, before.start, segments)
+  links = links_in(alone, Span { ..before, end: before.start + after.size() }, after.start)
+  if has_links(story, after, links) { return }
+  story.relink(after, links)
+  for at in [after.start, after.end] { join_links(edit story, at) }
+}
+
+// A passage has to be one link for text that replaces it to be theirs.
+fn join_links(edit story: Story, at: Size) {
+  claim story.text == old story.text
+
+  for left in story.links.filter(link => link.span.end == at) {
+    right = story.links.first_where(it => it.span.start == at and it.subject == left.subject)
+    if right is some(link) {
+      story.link(Span { ..left.span, end: link.span.end }, left.subject)
+    }
+  }
+}
+
+// The link that new paragraphs took also covers the blanks round whatever has moved in beside
+// them, so that's unlinked too, until it gets its own links back.
 fn unlink_new(edit story: Story, paragraphs: Span, moved: [Match]) {
   claim story.text == old story.text
 
@@ -175,11 +211,22 @@ fn keep_links(edit story: Story, original: Story, kept: [Match]) {
 
   text = copy story.text
   for it in kept {
-    links = clip(original, it.before).links
-    if Set.of(clip(story, it.after).links).same_as(Set.of(links)) { continue }
-    placed = links.map(link => Link { ..link, span: link.span.shifted(it.after.start) })
-    story.relink(prose.with_blanks(text, it.after), placed)
+    if is_kept(story, original, it) { continue }
+    story.relink(prose.with_blanks(text, it.after), links_in(original, it.before, it.after.start))
   }
+}
+
+fn is_kept(story: Story, original: Story, it: Match) -> Bool {
+  has_links(story, it.after, links_in(original, it.before, it.after.start))
+}
+
+fn has_links(story: Story, span: Span, links: [Link]) -> Bool {
+  Set.of(links_in(story, span, span.start)).same_as(Set.of(links))
+}
+
+// The links in a span, as they'd be if it began in another place.
+fn links_in(story: Story, span: Span, at: Size) -> List<Link> {
+  clip(story, span).links.map(link => Link { ..link, span: link.span.shifted(at) })
 }
 
 // Drops the links in or beside a place that have been left on only punctuation or spaces.

@@ -26,6 +26,11 @@ pub fn split(text: Str) -> List<Word> {
   words
 }
 
+// The words in part of a text, with their places in the whole of it.
+pub fn within(text: Str, span: Span) -> List<Word> {
+  split(span.of(text)).map(word => Word { ..word, span: word.span.shifted(span.start) })
+}
+
 pub fn has_any(text: Str) -> Bool {
   not unicode.split_prefix_where(text, c => not is_letter(c)).1.is_empty()
 }
