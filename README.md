@@ -75,8 +75,8 @@ left on only a stray full stop or space. That's all only tested, and it has thes
 - **Copies of a repeated sentence are matched in order,** unless they're in paragraphs that haven't
   changed. If a copy was added or deleted, they go by their places among the other sentences, and
   where that doesn't settle it, the last copy is taken to be the one that came or went.
-- **Sentences side by side that share most of their words can be mistaken** for each other. If one is
-  cut, the page takes the edited one to be the closer in wording, or in a tie the first.
+- **Sentences side by side that share most of their words can be mistaken** for each other. If one
+  is cut, the page takes the edited one to be the closer in wording, or in a tie the first.
 - **A sentence that's split or heavily rewritten beside a cut** can take the cut text's links on the
   words that they share.
 - **A single pasted character is taken to be typed.**
@@ -89,7 +89,8 @@ theirs. That's only tested, and it has two limits:
 - **Beside a paragraph that was edited or cut, a new one is read as part of that edit.** It may have
   been split from it or written in its place, so it can take its link. Check it afterward.
 - **A paragraph isn't new if its sentences are old.** A moved sentence brings its links. So does a
-  lightly edited one that has swapped places with its neighbor, since either could have moved.
+  lightly edited one that has swapped places with its neighbor, since either could have moved. A
+  paragraph with several sentences may be followed a little further.
 
 New text that replaces the whole of a "Someone else" passage, or runs past its edge, doesn't take
 that mark, whether it's typed or pasted. If a sentence keeps most of its words, those stay marked.
