@@ -26,7 +26,9 @@ pub fn trace(
   finest: prose.Unit = :piece,
 ) -> Tracing {
   // A lone letter isn't matched, since it may be the first of a word that's being typed.
-  if pasted.size() == 1 { return Tracing { added: prose.divide(after, pasted, finest) } }
+  if pasted.size() == 1 {
+    return Tracing { added: prose.divide(after, pasted, finest) }
+  }
 
   var earlier = Side { text: before, unmatched: [replaced] }
   var later = Side { text: after, unmatched: [pasted] }
