@@ -57,3 +57,8 @@ test "any run of edits leaves the text that was typed" (edits: List<(List<Text>,
     expect story.text == text and story.links.all(link => link.span.lies_in(text))
   }
 }
+
+test "a selection that begins inside a character is ignored" {
+  var clipping = Clipping {}
+  expect follow(Story("é"), "éa", Span { start: 1, end: 2 }, 0, edit clipping).text == "éa"
+}
