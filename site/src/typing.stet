@@ -58,7 +58,9 @@ pub fn follow(
 fn replacement(before: Str, after: Str, selected: Span?, caret: Int) -> Splice {
   least = difference(before, after, caret)
   start = match selected {
-    some(span) if span.start <= least.span.start and span.end == least.span.end => span.start
+    some(span)
+      if span.lies_in(before) and span.start <= least.span.start and span.end == least.span.end =>
+        span.start
     _ if is_short(least) => least.span.start
     _ => prose.sentence_at(before, least.span.start).start
   }
