@@ -12,9 +12,14 @@ pub fn Span.overlaps(self, other: Span) -> Bool {
   @start < other.end and other.start < @end
 }
 
+// Whether they overlap or meet.
+pub fn Span.touches(self, other: Span) -> Bool { @start <= other.end and other.start <= @end }
+
 pub fn Span.size(self) -> Size { @end - @start }
 
 pub fn Span.has(self, at: Int) -> Bool { @start <= at < @end }
+
+pub fn Span.contains(self, other: Span) -> Bool { @start <= other.start and other.end <= @end }
 
 pub fn Span.intersection(self, other: Span) -> Span? {
   if not @overlaps(other) { return none }
@@ -73,6 +78,17 @@ pub fn Story.link(edit self, span: Span, subject: Subject) {
   claim @text == old @text
   claim every at in span.start..span.end { @is_about(at, subject) }
 
+  // No other link changes, except that the passage can't be both a source's and someone else's.
+  claim every at: Int {
+    every other: Subject {
+      if not span.has(at) or other != subject {
+        @is_about(at, other)
+          == ((old self).is_about(at, other)
+            and not (span.has(at) and (subject == :someone_else or other == :someone_else)))
+      }
+    }
+  }
+
   if span.start == span.end { return }
   @cut_links(span, other => other == subject or other == :someone_else or subject == :someone_else)
   @links.push(Link { span, subject })
@@ -83,6 +99,15 @@ pub fn Story.unlink(edit self, span: Span, subject: Subject) {
   claim @text == old @text
   claim every at in span.start..span.end { not @is_about(at, subject) }
 
+  // No other link changes.
+  claim every at: Int {
+    every other: Subject {
+      if not span.has(at) or other != subject {
+        @is_about(at, other) == (old self).is_about(at, other)
+      }
+    }
+  }
+
   @cut_links(span, other => other == subject)
 }
 
@@ -90,10 +115,18 @@ pub fn Story.unlink(edit self, span: Span, subject: Subject) {
 pub fn Story.relink(edit self, span: Span, links: [Link]) {
   require span.lies_in(@text)
   require every link in links { link.span.start < link.span.end and link.span.lies_in(@text) }
+  require every link in links { span.contains(link.span) }
   claim @text == old @text
   claim every at in span.start..span.end {
     every subject: Subject {
       @is_about(at, subject) == any link in links { link.subject == subject and link.span.has(at) }
+    }
+  }
+
+  // Nothing outside the span changes.
+  claim every at: Int {
+    every subject: Subject {
+      if not span.has(at) { @is_about(at, subject) == (old self).is_about(at, subject) }
     }
   }
 
@@ -102,10 +135,22 @@ pub fn Story.relink(edit self, span: Span, links: [Link]) {
 }
 
 pub fn Story.drop_links(edit self, is_dropped: fn(Link) -> Bool) {
+  claim @text == old @text
+  claim @links == (old @links).filter(link => not is_dropped(link))
+
   @links.retain(link => not is_dropped(link))
 }
 
 fn Story.cut_links(edit self, hole: Span, is_cut: fn(Subject) -> Bool) {
+  require hole.lies_in(@text)
+  claim @text == old @text
+  claim every at: Int {
+    every subject: Subject {
+      @is_about(at, subject)
+        == ((old self).is_about(at, subject) and not (hole.has(at) and is_cut(subject)))
+    }
+  }
+
   @links = @links.flat_map(link => if is_cut(link.subject) { link.around(hole) } else { [link] })
 }
 
@@ -134,11 +179,52 @@ pub fn Story.apply(edit self, splice: Splice) {
     }
   }
 
+  // Nor does it give that text a link that it didn't have.
+  claim every at in 0..old @text.size {
+    every subject: Subject {
+      if not splice.span.has(at) {
+        @is_about(place_after(at, splice), subject) == (old self).is_about(at, subject)
+      }
+    }
+  }
+
+  // The new text is about whoever's passage it replaces any of, or is typed into.
+  claim every link in old @links {
+    every at in splice.span.start..splice.span.start + splice.text.size {
+      if link.span.overlaps(splice.span) { @is_about(at, link.subject) }
+    }
+  }
+
+  // A line that's typed at the edge of a source's passage is theirs too.
+  claim every link in old @links {
+    every at in splice.span.start..splice.span.start + splice.text.size {
+      if link.subject != :someone_else
+          and link.span.touches(splice.span)
+          and not splice.text.has('\n') {
+        @is_about(at, link.subject)
+      }
+    }
+  }
+
+  // It's about nobody else, and "someone else" doesn't spread past its passage's edge.
+  claim every at in splice.span.start..splice.span.start + splice.text.size {
+    every subject: Subject {
+      if @is_about(at, subject) {
+        any link in old @links {
+          link.subject == subject
+            and (link.span.overlaps(splice.span)
+              or (subject != :someone_else and link.span.touches(splice.span)))
+        }
+      }
+    }
+  }
+
   text = @text[..splice.span.start] + splice.text + @text[splice.span.end..]
   self = Story { text, links: @links.filter_map(link => link.after(splice)) }
 }
 
-spec fn place_after(at: Int, splice: Splice) -> Int {
+// Where a byte that a splice leaves standing is afterward.
+pub spec fn place_after(at: Int, splice: Splice) -> Int {
   if at < splice.span.start {
     at
   } else {
