@@ -61,6 +61,10 @@ pub fn Story.is_about(self, at: Int, subject: Subject) -> Bool {
   @links.any(link => link.subject == subject and link.span.has(at))
 }
 
+pub spec fn covers(links: [Link], at: Int, subject: Subject) -> Bool {
+  any link in links { link.subject == subject and link.span.has(at) }
+}
+
 pub fn Story.is_all_about(self, span: Span, subject: Subject) -> Bool {
   var at = span.start
   while at < span.end {
@@ -69,6 +73,34 @@ pub fn Story.is_all_about(self, span: Span, subject: Subject) -> Bool {
   }
 
   true
+}
+
+// The links in a span, as they'd be if it began in another place.
+pub fn Story.links_in(self, span: Span, start: Size) -> List<Link> {
+  claim every link in result {
+    start <= link.span.start and link.span.end <= start + span.size()
+  }
+
+  claim every at in span.start..span.end {
+    every subject: Subject {
+      covers(result, at - span.start + start, subject) == @is_about(at, subject)
+    }
+  }
+
+  @links.filter_map(link => {
+    part = try link.span.intersection(span)
+    some(link.moved_to(part.start - span.start + start, part.end - span.start + start))
+  })
+}
+
+pub fn Story.has_links(self, span: Span, links: [Link]) -> Bool {
+  claim every at in span.start..span.end {
+    every subject: Subject {
+      if result { @is_about(at, subject) == covers(links, at, subject) }
+    }
+  }
+
+  Set.of(@links_in(span, span.start)).same_as(Set.of(links))
 }
 
 // Says whom a passage is about. It can be about several sources, so linking it to one never takes
@@ -118,9 +150,7 @@ pub fn Story.relink(edit self, span: Span, links: [Link]) {
   require every link in links { span.contains(link.span) }
   claim @text == old @text
   claim every at in span.start..span.end {
-    every subject: Subject {
-      @is_about(at, subject) == any link in links { link.subject == subject and link.span.has(at) }
-    }
+    every subject: Subject { @is_about(at, subject) == covers(links, at, subject) }
   }
 
   // Nothing outside the span changes.
@@ -132,6 +162,27 @@ pub fn Story.relink(edit self, span: Span, links: [Link]) {
 
   @cut_links(span, _ => true)
   @links.extend(links)
+}
+
+// Makes one link of two that meet at a place. A passage has to be one link for text that replaces
+// it to be theirs.
+pub fn Story.join_links(edit self, place: Size) {
+  claim @text == old @text
+  claim every at: Int {
+    every subject: Subject { @is_about(at, subject) == (old self).is_about(at, subject) }
+  }
+
+  for left in @links.filter(link => link.span.end == place) {
+    invariant @text == old @text
+    invariant every at: Int {
+      every subject: Subject { @is_about(at, subject) == (old self).is_about(at, subject) }
+    }
+
+    right = @links.first_where(it => it.span.start == place and it.subject == left.subject)
+    joined = left.moved_to(left.span.start, (right else continue).span.end)
+    @cut_links(joined.span, other => other == left.subject)
+    @links.push(joined)
+  }
 }
 
 pub fn Story.drop_links(edit self, is_dropped: fn(Link) -> Bool) {

@@ -171,22 +171,10 @@ fn follow_alone(edit story: Story, original: Story, change: Edit) {
   (before, after) = (change.sentence.before, change.sentence.after)
   segments = diff.words(before.of(original.text), after.of(story.text))
   alone = word_by_word(original, before.start, segments)
-  links = links_in(alone, Span { ..before, end: before.start + after.size() }, after.start)
-  if has_links(story, after, links) { return }
+  links = alone.links_in(Span { ..before, end: before.start + after.size() }, after.start)
+  if story.has_links(after, links) { return }
   story.relink(after, links)
-  for at in [after.start, after.end] { join_links(edit story, at) }
-}
-
-// A passage has to be one link for text that replaces it to be theirs.
-fn join_links(edit story: Story, at: Size) {
-  claim story.text == old story.text
-
-  for left in story.links.filter(link => link.span.end == at) {
-    right = story.links.first_where(it => it.span.start == at and it.subject == left.subject)
-    if right is some(link) {
-      story.link(Span { ..left.span, end: link.span.end }, left.subject)
-    }
-  }
+  for at in [after.start, after.end] { story.join_links(at) }
 }
 
 // The link that new paragraphs took also covers the blanks round whatever has moved in beside
@@ -214,21 +202,12 @@ fn keep_links(edit story: Story, original: Story, kept: [Match]) {
   text = copy story.text
   for it in kept {
     if is_kept(story, original, it) { continue }
-    story.relink(prose.with_blanks(text, it.after), links_in(original, it.before, it.after.start))
+    story.relink(prose.with_blanks(text, it.after), original.links_in(it.before, it.after.start))
   }
 }
 
 fn is_kept(story: Story, original: Story, it: Match) -> Bool {
-  has_links(story, it.after, links_in(original, it.before, it.after.start))
-}
-
-fn has_links(story: Story, span: Span, links: [Link]) -> Bool {
-  Set.of(links_in(story, span, span.start)).same_as(Set.of(links))
-}
-
-// The links in a span, as they'd be if it began in another place.
-fn links_in(story: Story, span: Span, at: Size) -> List<Link> {
-  clip(story, span).links.map(link => Link { ..link, span: link.span.shifted(at) })
+  story.has_links(it.after, original.links_in(it.before, it.after.start))
 }
 
 // Drops the links in or beside a place that have been left on only punctuation or spaces.
@@ -245,14 +224,7 @@ fn drop_strays(edit story: Story, place: Span, kept: [Match]) {
 }
 
 fn clip(story: Story, cut: Span) -> Clipping {
-  var links = List<Link>()
-  for link in story.links {
-    if not link.span.overlaps(cut) { continue }
-    (start, end) = (max(link.span.start, cut.start), min(link.span.end, cut.end))
-    links.push(Link { ..link, span: Span { start: start - cut.start, end: end - cut.start } })
-  }
-
-  Clipping { text: cut.of(story.text), links }
+  Clipping { text: cut.of(story.text), links: story.links_in(cut, 0) }
 }
 
 fn restore(edit story: Story, clipping: Clipping, at: Size) {
