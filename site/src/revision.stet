@@ -16,9 +16,11 @@ pub data Revision {
   new_paragraphs: List<Span> = [],  // Those that take no old text's place.
 }
 
+// To type over a selection or delete it, or to paste with none, isn't to revise.
+pub fn is_one(splice: Splice) -> Bool { splice.span.size() > 0 and splice.text.char_count() > 1 }
+
 pub fn of(before: Str, splice: Splice, after: Str) -> Revision {
-  // To type over a selection or delete it, or to paste with none, isn't to revise.
-  if splice.span.size() == 0 or splice.text.char_count() <= 1 { return Revision {} }
+  if not is_one(splice) { return Revision {} }
 
   (replaced, pasted) = (widened(before, splice.span), widened(after, splice.new_span()))
   tracing = drafts.trace(before, replaced, after, pasted, finest: :sentence)

@@ -5,6 +5,7 @@ import ./drafts
 import ./prose
 import ./revision { Edit }
 import ./someone_else
+import ./standing_text
 import ./story { Link, Span, Splice, Story }
 import ./words
 
@@ -42,6 +43,7 @@ pub fn follow(
   for span in changes.new_paragraphs { unlink_new(edit edited, span, tracing.moved) }
   if splice.text == clipping.text { restore(edit edited, clipping, splice.span.start) }
   keep_links(edit edited, story, changes.unchanged + tracing.kept)
+  standing_text.keep_links(edit edited, story, standing_text.reach(story.text, splice))
   if replaces_mark or (splice.span.size() > 0 and words.has_any(splice.text)) {
     drop_strays(edit edited, splice.new_span(), tracing.kept)
   }
