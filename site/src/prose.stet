@@ -3,6 +3,9 @@ import unicode
 import ./story { Span }
 
 pub fn paragraph_at(text: Str, at: Size) -> Span {
+  claim result.start <= at <= result.end <= text.size
+  claim every i in result.start..result.end { text[i] != '\n' }
+
   start = if text.bytes[..at].find_last('\n') is some(found) { found + 1 } else { 0 }
   end = if text.bytes[at..].find('\n') is some(found) { at + found } else { text.size }
   Span { start, end }
@@ -10,6 +13,8 @@ pub fn paragraph_at(text: Str, at: Size) -> Span {
 
 // A caret just after a sentence, or in the spaces that follow, is still in it.
 pub fn sentence_at(text: Str, at: Size) -> Span {
+  claim paragraph_at(text, at).contains(result)
+
   paragraph = paragraph_at(text, at)
   var start = paragraph.start
   loop {
@@ -31,6 +36,9 @@ pub fn passage_at(text: Str, selection: Span) -> Span? {
 
 // Widens a span over the spaces and line breaks on each side.
 pub fn with_blanks(text: Str, span: Span) -> Span {
+  claim result.contains(span) and result.end <= text.size
+  claim every at in result.start..result.end { span.has(at) or text[at] <= ' ' }
+
   Span {
     start: text[..span.start].trim_end().size,
     end: text.size - text[span.end..].trim_start().size,

@@ -6,7 +6,7 @@ import ./prose
 import ./revision { Edit }
 import ./someone_else
 import ./standing_text
-import ./story { Link, Span, Splice, Story }
+import ./story { Link, Span, Splice, Story, Subject }
 import ./words
 
 // Text that was cut, with its links, which are measured from its own start.
@@ -24,7 +24,9 @@ pub fn follow(
   caret: Int,
   edit clipping: Clipping,
 ) -> Story {
+  spec change = replacement(story.text, text, selected, caret)
   claim result.text == text
+  claim standing_text.keeps_words_linked(story, change, result)
 
   splice = replacement(story.text, text, selected, caret)
   tracing = drafts.trace(story.text, splice.span, text, splice.new_span())
@@ -43,7 +45,7 @@ pub fn follow(
   for span in changes.new_paragraphs { unlink_new(edit edited, span, tracing.moved) }
   if splice.text == clipping.text { restore(edit edited, clipping, splice.span.start) }
   keep_links(edit edited, story, changes.unchanged + tracing.kept)
-  standing_text.keep_links(edit edited, story, standing_text.reach(story.text, splice))
+  standing_text.keep_links(edit edited, story, splice)
   if replaces_mark or (splice.span.size() > 0 and words.has_any(splice.text)) {
     drop_strays(edit edited, splice.new_span(), tracing.kept)
   }
@@ -58,6 +60,23 @@ pub fn follow(
 // All that was replaced, even if the new text begins as the old did. Some edits don't replace the
 // selection, such as the browser's own Undo, and a long one is taken to begin with a sentence.
 fn replacement(before: Str, after: Str, selected: Span?, caret: Int) -> Splice {
+  claim result.span.end <= before.size
+  claim before[..result.span.start] + result.text + before[result.span.end..] == after
+
+  // If the selection was replaced and the caret is after the new text, that's the edit it finds.
+  claim every splice: Splice {
+    if is_made(splice, before, after, caret) and selected == splice.span { result == splice }
+  }
+
+  // So it is for text that's only added or only deleted, with nothing selected.
+  claim every splice: Splice {
+    if is_made(splice, before, after, caret)
+        and (selected?.size() else 0) == 0
+        and (splice.span.size() == 0 or splice.text.is_empty()) {
+      result == splice
+    }
+  }
+
   least = difference(before, after, caret)
   start = match selected {
     some(span)
@@ -70,10 +89,21 @@ fn replacement(before: Str, after: Str, selected: Span?, caret: Int) -> Splice {
   Splice { span: Span { ..least.span, start }, text: after[start..least.new_span().end] }
 }
 
+spec fn is_made(splice: Splice, before: Str, after: Str, caret: Int) -> Bool {
+  splice.span.lies_in(before)
+    and after == before[..splice.span.start] + splice.text + before[splice.span.end..]
+    and caret == splice.span.start + splice.text.size
+}
+
 fn is_short(splice: Splice) -> Bool { min(splice.span.size(), splice.text.size) < min_passage_size }
 
 fn difference(before: Str, after: Str, caret: Int) -> Splice {
   claim before[..result.span.start] + result.text + before[result.span.end..] == after
+  claim every splice: Splice {
+    if is_made(splice, before, after, caret) {
+      splice.span.start <= result.span.start and splice.span.end == result.span.end
+    }
+  }
 
   tail = before.common_suffix(after.slice(caret, after.size) else after).size
   (old_rest, new_rest) = (before[..before.size - tail], after[..after.size - tail])
@@ -215,6 +245,13 @@ fn is_kept(story: Story, original: Story, it: Match) -> Bool {
 // Drops the links in or beside a place that have been left on only punctuation or spaces.
 fn drop_strays(edit story: Story, place: Span, kept: [Match]) {
   claim story.text == old story.text
+  claim every at in 0..story.text.size {
+    every subject: Subject {
+      if words.is_plain_letter(story.text[at]) {
+        story.is_about(at, subject) == (old story).is_about(at, subject)
+      }
+    }
+  }
 
   text = copy story.text
   story.drop_links(

@@ -31,7 +31,13 @@ pub fn within(text: Str, span: Span) -> List<Word> {
   split(span.of(text)).map(word => Word { ..word, span: word.span.shifted(span.start) })
 }
 
+pub spec fn is_plain_letter(byte: u8) -> Bool { byte is 'a'..='z' | 'A'..='Z' | '0'..='9' }
+
 pub fn has_any(text: Str) -> Bool {
+  claim every byte in text.bytes {
+    if is_plain_letter(byte) { result }
+  }
+
   not unicode.split_prefix_where(text, c => not is_letter(c)).1.is_empty()
 }
 
