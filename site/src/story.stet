@@ -274,6 +274,12 @@ pub fn Story.apply(edit self, splice: Splice) {
   self = Story { text, links: @links.filter_map(link => link.after(splice)) }
 }
 
+pub fn Story.spliced(self, splice: Splice) -> Story {
+  var edited = self
+  edited.apply(splice)
+  edited
+}
+
 // Where a byte that a splice leaves standing is afterward.
 pub spec fn place_after(at: Int, splice: Splice) -> Int {
   if at < splice.span.start {

@@ -6,11 +6,12 @@ import ./prose
 import ./revision { Edit }
 import ./someone_else
 import ./standing_text
-import ./story { Link, Span, Splice, Story, Subject }
+import ./story { Link, Span, Splice, Story, Subject, covers, place_after }
 import ./words
 
 // Text that was cut, with its links, which are measured from its own start.
 pub data Clipping { text: Text = "", links: List<Link> = [] }
+  where every link in links { link.span.end <= text.size }
 
 // Shorter text than this is typed and not moved, so a match with the clipping would be chance.
 const min_passage_size = 8
@@ -28,7 +29,80 @@ pub fn follow(
   claim result.text == text
   claim standing_text.keeps_words_linked(story, change, result)
 
+  // Text that's only added changes no link on the rest, and joins the passages as `Story.apply`
+  // says. If it's what was last cut, it gets its sources back.
+  claim if is_addition(story, change) {
+    keeps_all_links(story, change, result)
+      and if change.text == old clipping.text {
+        has_sources_of(result, old clipping, change.span.start)
+      } else {
+        result == story.spliced(change)
+      }
+  }
+
+  claim if change.text.is_empty() and change.span.size() >= 8 {
+    is_clipped_from(clipping, story, change.span)
+  } else {
+    clipping == old clipping
+  }
+
   splice = replacement(story.text, text, selected, caret)
+  if is_addition(story, splice) { return with_addition(story, splice, clipping) }
+
+  edited = traced(story, splice, text, clipping)
+  if splice.text.is_empty() and splice.span.size() >= min_passage_size {
+    clipping = clip(story, splice.span)
+  }
+
+  edited
+}
+
+// Whether an edit replaces nothing, and isn't inside a passage about someone else.
+pub fn is_addition(story: Story, splice: Splice) -> Bool {
+  splice.span.size() == 0
+    and not story.links.any(it => it.subject == :someone_else and it.span.overlaps(splice.span))
+}
+
+pub spec fn keeps_all_links(story: Story, addition: Splice, edited: Story) -> Bool {
+  every at in 0..story.text.size {
+    every subject: Subject {
+      edited.is_about(place_after(at, addition), subject) == story.is_about(at, subject)
+    }
+  }
+}
+
+spec fn has_sources_of(story: Story, clipping: Clipping, start: Int) -> Bool {
+  every link in clipping.links {
+    every at in link.span.start..link.span.end {
+      link.subject == :someone_else
+        or covers(clipping.links, at, :someone_else)
+        or story.is_about(start + at, link.subject)
+    }
+  }
+}
+
+spec fn is_clipped_from(clipping: Clipping, story: Story, cut: Span) -> Bool {
+  clipping.text == story.text[cut.start..cut.end] and every at in cut.start..cut.end {
+    every subject: Subject {
+      covers(clipping.links, at - cut.start, subject) == story.is_about(at, subject)
+    }
+  }
+}
+
+fn with_addition(story: Story, splice: Splice, clipping: Clipping) -> Story {
+  var edited = story.spliced(splice)
+  if splice.text == clipping.text { restore(edit edited, clipping, splice.span.start) }
+  edited
+}
+
+// Traces the replaced text's links into the new text. `text` is the whole story's, afterward.
+fn traced(story: Story, splice: Splice, text: Str, clipping: Clipping) -> Story {
+  proved require splice.span.end <= story.text.size
+  proved require text
+    == story.text[..splice.span.start] + splice.text + story.text[splice.span.end..]
+  claim result.text == text
+  claim standing_text.keeps_words_linked(story, splice, result)
+
   tracing = drafts.trace(story.text, splice.span, text, splice.new_span())
   changes = revision.of(story.text, splice, text)
   var edited = around_moves(story, splice, tracing.moved)
@@ -46,12 +120,12 @@ pub fn follow(
   if splice.text == clipping.text { restore(edit edited, clipping, splice.span.start) }
   keep_links(edit edited, story, changes.unchanged + tracing.kept)
   standing_text.keep_links(edit edited, story, splice)
-  if replaces_mark or (splice.span.size() > 0 and words.has_any(splice.text)) {
-    drop_strays(edit edited, splice.new_span(), tracing.kept)
+  prove every at in 0..story.text.size {
+    splice.span.has(at) or edited.text[place_after(at, splice)] == story.text[at]
   }
 
-  if splice.text.is_empty() and splice.span.size() >= min_passage_size {
-    clipping = clip(story, splice.span)
+  if replaces_mark or (splice.span.size() > 0 and words.has_any(splice.text)) {
+    drop_strays(edit edited, splice.new_span(), tracing.kept)
   }
 
   edited
@@ -205,7 +279,7 @@ fn follow_alone(edit story: Story, original: Story, change: Edit) {
   alone = word_by_word(original, before.start, segments)
   links = alone.links_in(Span { ..before, end: before.start + after.size() }, after.start)
   if story.has_links(after, links) { return }
-  story.relink(after, links)
+  story.relink(after, links)  // allow(slow-guard): it only checks one sentence's links.
   for at in [after.start, after.end] { story.join_links(at) }
 }
 
@@ -234,6 +308,8 @@ fn keep_links(edit story: Story, original: Story, kept: [Match]) {
   text = copy story.text
   for it in kept {
     if is_kept(story, original, it) { continue }
+
+    // allow(slow-guard): it only checks one sentence's links.
     story.relink(prose.with_blanks(text, it.after), original.links_in(it.before, it.after.start))
   }
 }
@@ -266,8 +342,30 @@ fn clip(story: Story, cut: Span) -> Clipping {
   Clipping { text: cut.of(story.text), links: story.links_in(cut, 0) }
 }
 
-fn restore(edit story: Story, clipping: Clipping, at: Size) {
+fn restore(edit story: Story, clipping: Clipping, start: Size) {
   claim story.text == old story.text
+  claim has_sources_of(story, clipping, start)
+  claim is_same_outside(story, old story, start, start + clipping.text.size)
 
-  for link in clipping.links { story.link(link.span.shifted(at), link.subject) }
+  for i, link in clipping.links {
+    invariant story.text == old story.text
+    invariant is_same_outside(story, old story, start, start + clipping.text.size)
+    invariant every done in clipping.links[..i] {
+      every at in done.span.start..done.span.end {
+        done.subject == :someone_else
+          or covers(clipping.links, at, :someone_else)
+          or story.is_about(start + at, done.subject)
+      }
+    }
+
+    story.link(link.span.shifted(start), link.subject)
+  }
+}
+
+spec fn is_same_outside(story: Story, other: Story, start: Int, end: Int) -> Bool {
+  every at: Int {
+    every subject: Subject {
+      start <= at < end or story.is_about(at, subject) == other.is_about(at, subject)
+    }
+  }
 }
