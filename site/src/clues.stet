@@ -2,8 +2,10 @@
 import ./crowd { Detail }
 import ./mentions { Mention }
 import ./prose
-import ./story { Link, SourceId, Story }
+import ./story { Link, SourceId, Span, Story, Subject }
 import ./workplace { Workplace }
+
+part proofs/clues
 
 // Every mention of a source, from anywhere in the story.
 pub fn about(story: Story, found: [Mention], source: SourceId) -> List<Mention> {
@@ -30,9 +32,14 @@ pub fn about(story: Story, found: [Mention], source: SourceId) -> List<Mention> 
         or (mention.is_pronoun() and not is_linked(story, mention)))
   }
 
-  found.filter(
-    mention => is_linked_to(story, mention, source) or is_carried_to(story, mention, source)
-  )
+  claim every mention in found { is_about(story, mention, source) returns _ }
+  claim every mention in found { result.has(mention) == is_about(story, mention, source) }
+
+  found.filter(mention => is_about(story, mention, source))
+}
+
+fn is_about(story: Story, mention: Mention, source: SourceId) -> Bool {
+  is_linked_to(story, mention, source) or is_carried_to(story, mention, source)
 }
 
 spec fn was_last(story: Story, source: SourceId, mention: Mention) -> Bool {
@@ -64,7 +71,7 @@ fn is_carried_to(story: Story, pronoun: Mention, source: SourceId) -> Bool {
   sentence = prose.sentence_at(story.text, pronoun.span.start)
   story.links.any(
     link => link.subject == :source(source)
-      and (link.span.overlaps(sentence) or is_last_before(story, link, pronoun.span.start))
+      and (link.span.shares_text(sentence) or is_last_before(story, link, pronoun.span.start))
   )
 }
 
@@ -101,4 +108,21 @@ pub fn details(mentioned: [Mention]) -> List<Detail> {
 // Reads a story from scratch, and gives all that it says about a source.
 pub fn details_about(story: Story, workplace: Workplace, source: SourceId) -> List<Detail> {
   details(about(story, mentions.find(story.text, workplace), source))
+}
+
+// How many people fit all that a story says about a source.
+pub fn count(story: Story, workplace: Workplace, source: SourceId) -> Int {
+  crowd.count(workplace.groups(), details_about(story, workplace, source))
+}
+
+// The source's count is no higher after a change to the story than it was before.
+pub spec fn is_no_larger(
+  before: Story,
+  after: Story,
+  workplace: Workplace,
+  source: SourceId,
+) -> Bool {
+  if count(before, workplace, source) returns was and count(after, workplace, source) returns now {
+    now <= was
+  }
 }

@@ -84,7 +84,7 @@ pub fn type_story(text: Str, caret: Size) {
 
 pub fn set_link(span: Span, subject: Subject, is_linked: Bool) {
   saved.change(it => if is_linked {
-    it.story.link(span, subject)
+    it.link(span, subject)
   } else {
     it.story.unlink(span, subject)
   })
@@ -96,7 +96,7 @@ pub fn set_link(span: Span, subject: Subject, is_linked: Bool) {
 pub fn dismiss_loose(sentence: Span) {
   spans = @loose.map(mention => mention.span).filter(span => span.overlaps(sentence))
   saved.change(it => {
-    for span in spans { it.story.link(span, :someone_else) }
+    for span in spans { it.link(span, :someone_else) }
   })
 }
 

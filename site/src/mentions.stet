@@ -7,7 +7,7 @@ import ./workplace { Workplace }
 
 pub type Form = gendered(GenderedWord) | phrase(is_plural: Bool)
 
-pub data Mention { span: Span, detail: Detail, form: Form }
+pub data Mention { span: Span, detail: Detail, form: Form } where span.start < span.end
 
 pub fn Mention.is_pronoun(self) -> Bool { @form is :gendered(word) and word.is_pronoun }
 

@@ -1,6 +1,7 @@
 // All of a reporter's work on one story.
 import json { Json }
-import ./story { SourceId, Span, Story, max_sources }
+import ./clues
+import ./story { SourceId, Span, Story, Subject, max_sources }
 import ./verdict { Limit }
 import ./workplace { Column, Workplace }
 
@@ -46,6 +47,23 @@ pub fn Notebook.sources(self) -> List<SourceId> {
 }
 
 pub fn Notebook.limit(self, source: SourceId) -> Limit { @limits.get(source) else usual_limit }
+
+pub fn Notebook.count(self, source: SourceId) -> Int { clues.count(@story, @workplace, source) }
+
+pub fn Notebook.link(edit self, span: Span, subject: Subject) {
+  require span.lies_in(@story.text)
+  claim identical(self, Notebook { ..old self, story: @story })
+  claim every at in span.start..span.end { @story.is_about(at, subject) }
+
+  // Linking more of the story to a source never raises their count.
+  claim if subject is :source(source) { clues.is_no_larger(old @story, @story, @workplace, source) }
+
+  spec before = @story
+  @story.link(span, subject)
+  if subject is :source(source) {
+    proof clues.linking_more(before, @story, @workplace, source)
+  }
+}
 
 // Gives none if every letter is taken.
 pub fn Notebook.add_source(edit self) -> SourceId? {

@@ -12,6 +12,11 @@ pub fn Span.overlaps(self, other: Span) -> Bool {
   @start < other.end and other.start < @end
 }
 
+// This differs from `overlaps` only for an empty span, which has no text to share.
+pub fn Span.shares_text(self, other: Span) -> Bool {
+  max(@start, other.start) < min(@end, other.end)
+}
+
 // Whether they overlap or meet.
 pub fn Span.touches(self, other: Span) -> Bool { @start <= other.end and other.start <= @end }
 

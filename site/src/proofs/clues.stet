@@ -1,0 +1,153 @@
+// Shows that linking more to a source, or adding text, leaves each of their mentions theirs.
+part of clues
+
+// The source is spoken of before a place, and no other source is after that.
+spec fn spoke_last(story: Story, source: SourceId, place: Int) -> Bool {
+  any at in 0..place { speaks_last_at(story, source, at, place) }
+}
+
+spec fn speaks_last_at(story: Story, source: SourceId, at: Int, place: Int) -> Bool {
+  story.is_about(at, :source(source)) and every later in at + 1..place {
+    every other: SourceId { other == source or not story.is_about(later, :source(other)) }
+  }
+}
+
+spec fn has_any_about(story: Story, span: Span, subject: Subject) -> Bool {
+  any at in span.start..span.end { story.is_about(at, subject) }
+}
+
+spec fn is_unlinked(story: Story, span: Span) -> Bool {
+  every at in span.start..span.end {
+    every subject: Subject { not story.is_about(at, subject) }
+  }
+}
+
+// What `is_about` asks of the links, in terms of whom each byte is about. An edit may split or
+// join links, and says only what becomes of that.
+spec fn is_about_by_bytes(story: Story, mention: Mention, source: SourceId) -> Bool {
+  has_any_about(story, mention.span, :source(source))
+    or (mention.is_pronoun()
+      and is_unlinked(story, mention.span)
+      and (has_any_about(story, prose.sentence_at(story.text, mention.span.start), :source(source))
+        or spoke_last(story, source, mention.span.start)))
+}
+
+proof fn sharing_text(story: Story, span: Span, subject: Subject) {
+  claim has_any_about(story, span, subject)
+    == any link in story.links { link.subject == subject and link.span.shares_text(span) }
+
+  prove every link in story.links {
+    if link.subject == subject and link.span.shares_text(span) {
+      story.is_about(max(link.span.start, span.start), subject)
+    }
+  }
+}
+
+proof fn being_unlinked(story: Story, mention: Mention) {
+  claim is_unlinked(story, mention.span) == not is_linked(story, mention)
+
+  prove every link in story.links {
+    if link.span.overlaps(mention.span) {
+      story.is_about(max(link.span.start, mention.span.start), link.subject)
+    }
+  }
+}
+
+proof fn last_link_speaks_last(story: Story, mention: Mention, source: SourceId, link: Link) {
+  require not is_linked(story, mention)
+  require story.links.has(link) and link.subject == :source(source)
+  require is_last_before(story, link, mention.span.start)
+  claim spoke_last(story, source, mention.span.start)
+
+  prove speaks_last_at(story, source, link.span.end - 1, mention.span.start)
+}
+
+proof fn last_speaker_has_last_link(story: Story, mention: Mention, source: SourceId, at: Int) {
+  require not is_linked(story, mention)
+  require at < mention.span.start and speaks_last_at(story, source, at, mention.span.start)
+  claim any link in story.links {
+    link.subject == :source(source) and is_last_before(story, link, mention.span.start)
+  }
+
+  own = story.links.filter(
+    it => it.subject == :source(source) and it.span.end <= mention.span.start
+  )
+  prove any link in own { at < link.span.end }
+  if own.max_by(it => it.span.end) is some(latest) {
+    prove every other in story.links { story.is_about(other.span.end - 1, other.subject) }
+    prove is_last_before(story, latest, mention.span.start)
+  }
+}
+
+proof fn about_by_bytes(story: Story, mention: Mention, source: SourceId) {
+  require is_about(story, mention, source) returns _
+  claim is_about(story, mention, source) == is_about_by_bytes(story, mention, source)
+
+  sharing_text(story, mention.span, :source(source))
+  being_unlinked(story, mention)
+  if mention.is_pronoun() and not is_linked(story, mention) {
+    place = mention.span.start
+    sharing_text(story, prose.sentence_at(story.text, place), :source(source))
+    prove every link in story.links {
+      if link.subject == :source(source) and is_last_before(story, link, place) {
+        spoke_last(story, source, place)
+      }
+    } by {
+      last_link_speaks_last(story, mention, source, link)
+    }
+
+    prove every at in 0..place {
+      if speaks_last_at(story, source, at, place) { is_about(story, mention, source) }
+    } by {
+      last_speaker_has_last_link(story, mention, source, at)
+    }
+  }
+}
+
+// `after` has the same text, and no new link but the source's, who has lost none.
+pub spec fn links_more(before: Story, after: Story, source: SourceId) -> Bool {
+  after.text == before.text and every at: Int {
+    every subject: Subject {
+      if subject == :source(source) {
+        if before.is_about(at, subject) { after.is_about(at, subject) }
+      } else {
+        if after.is_about(at, subject) { before.is_about(at, subject) }
+      }
+    }
+  }
+}
+
+proof fn linking_keeps_mention(before: Story, after: Story, mention: Mention, source: SourceId) {
+  require links_more(before, after, source)
+  require is_about(before, mention, source) returns _ and is_about(before, mention, source)
+  require is_about(after, mention, source) returns _
+  claim is_about(after, mention, source)
+
+  about_by_bytes(before, mention, source)
+  about_by_bytes(after, mention, source)
+  prove every at in 0..mention.span.start {
+    if speaks_last_at(before, source, at, mention.span.start) {
+      speaks_last_at(after, source, at, mention.span.start)
+    }
+  }
+}
+
+pub proof fn linking_more(before: Story, after: Story, workplace: Workplace, source: SourceId) {
+  require links_more(before, after, source)
+  claim is_no_larger(before, after, workplace, source)
+
+  if count(before, workplace, source) returns _ and count(after, workplace, source) returns _ {
+    found = mentions.find(before.text, workplace)
+    prove every mention in about(before, found, source) {
+      about(after, found, source).has(mention)
+    } by {
+      linking_keeps_mention(before, after, mention, source)
+    }
+
+    crowd.more_details_never_add_people(
+      workplace.groups(),
+      details_about(before, workplace, source),
+      details_about(after, workplace, source),
+    )
+  }
+}
