@@ -2,7 +2,7 @@
 import ./crowd { Detail }
 import ./mentions { Mention }
 import ./prose
-import ./story { Link, SourceId, Span, Story, Subject }
+import ./story { Link, SourceId, Span, Splice, Story, Subject, place_after }
 import ./workplace { Workplace }
 
 part proofs/clues
@@ -125,4 +125,40 @@ pub spec fn is_no_larger(
   if count(before, workplace, source) returns was and count(after, workplace, source) returns now {
     now <= was
   }
+}
+
+// Added text can change a detail that was there, as "assistant" does to "manager", or part a
+// pronoun from the rest of its sentence. This says that it does neither to a source's.
+pub spec fn leaves_details_whole(
+  story: Story,
+  addition: Splice,
+  text: Str,
+  workplace: Workplace,
+  source: SourceId,
+) -> Bool {
+  every mention in about(story, mentions.find(story.text, workplace), source) {
+    any moved in mentions.find(text, workplace) {
+      is_read_again(story.text, addition, text, mention, moved)
+    }
+  }
+}
+
+spec fn is_read_again(
+  before: Str,
+  addition: Splice,
+  after: Str,
+  mention: Mention,
+  moved: Mention,
+) -> Bool {
+  sentence = prose.sentence_at(before, mention.span.start)
+  moved.detail == mention.detail
+    and moved.is_pronoun() == mention.is_pronoun()
+    and mention.span.end <= before.size
+    and not mention.span.overlaps(addition.span)
+    and moved.span.start == place_after(mention.span.start, addition)
+    and moved.span.size() == mention.span.size()
+    and every at in sentence.start..sentence.end {
+      not mention.is_pronoun()
+        or prose.sentence_at(after, moved.span.start).has(place_after(at, addition))
+    }
 }

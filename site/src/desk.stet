@@ -76,8 +76,7 @@ pub fn show_source(source: SourceId) { @chosen_source = source }
 pub fn preview(place: Int?) { @previewed_place = place }
 
 pub fn type_story(text: Str, caret: Size) {
-  edited = typing.follow(@story, text, @selection, caret, edit @clipping)
-  saved.change(it => it.story = edited, is_typing: true)
+  saved.change(it => it.write(text, @selection, caret, edit @clipping), is_typing: true)
   select(caret, caret)
   if text.size > long_story_bytes { wait_for_pause() }
 }

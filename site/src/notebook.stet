@@ -1,7 +1,9 @@
 // All of a reporter's work on one story.
 import json { Json }
 import ./clues
+import ./standing_text
 import ./story { SourceId, Span, Story, Subject, max_sources }
+import ./typing { Clipping }
 import ./verdict { Limit }
 import ./workplace { Column, Workplace }
 
@@ -62,6 +64,35 @@ pub fn Notebook.link(edit self, span: Span, subject: Subject) {
   @story.link(span, subject)
   if subject is :source(source) {
     proof clues.linking_more(before, @story, @workplace, source)
+  }
+}
+
+// `text` is all that's in the story's field after an edit.
+pub fn Notebook.write(edit self, text: Str, selected: Span?, caret: Int, edit clipping: Clipping) {
+  spec before = old @story
+  spec change = typing.replacement(before.text, text, selected, caret)
+  claim identical(self, Notebook { ..old self, story: @story })
+  claim @story.text == text and standing_text.keeps_words_linked(before, change, @story)
+
+  // Adding text anywhere never raises anyone's count, unless it changes a detail that was there.
+  // To paste back a passage that was cut is to move it, and it may then take another's pronouns.
+  claim every source: SourceId {
+    if typing.is_addition(before, change)
+        and change.text != old clipping.text
+        and clues.leaves_details_whole(before, change, text, @workplace, source) {
+      clues.is_no_larger(before, @story, @workplace, source)
+    }
+  }
+
+  @story = typing.follow(@story, text, selected, caret, edit clipping)
+  prove every source: SourceId {
+    if typing.is_addition(before, change)
+        and change.text != old clipping.text
+        and clues.leaves_details_whole(before, change, text, @workplace, source) {
+      clues.is_no_larger(before, @story, @workplace, source)
+    }
+  } by {
+    clues.adding_text(before, change, @story, @workplace, source)
   }
 }
 

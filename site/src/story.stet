@@ -262,6 +262,17 @@ pub fn Story.apply(edit self, splice: Splice) {
     }
   }
 
+  // What's added at the end of a source's passage is theirs as far as its first line break.
+  claim every at in 0..splice.text.size {
+    every source: SourceId {
+      if splice.span.size() == 0 and not (old self).is_about(splice.span.start, :source(source)) {
+        @is_about(splice.span.start + at, :source(source))
+          == ((old self).is_about(splice.span.start - 1, :source(source))
+            and not splice.text.bytes[..at + 1].has('\n'))
+      }
+    }
+  }
+
   // It's about nobody else, and "someone else" doesn't spread past its passage's edge.
   claim every at in splice.span.start..splice.span.start + splice.text.size {
     every subject: Subject {

@@ -133,7 +133,7 @@ fn traced(story: Story, splice: Splice, text: Str, clipping: Clipping) -> Story 
 
 // All that was replaced, even if the new text begins as the old did. Some edits don't replace the
 // selection, such as the browser's own Undo, and a long one is taken to begin with a sentence.
-fn replacement(before: Str, after: Str, selected: Span?, caret: Int) -> Splice {
+pub fn replacement(before: Str, after: Str, selected: Span?, caret: Int) -> Splice {
   claim result.span.end <= before.size
   claim before[..result.span.start] + result.text + before[result.span.end..] == after
 

@@ -151,3 +151,133 @@ pub proof fn linking_more(before: Story, after: Story, workplace: Workplace, sou
     )
   }
 }
+
+// What `Story.apply` says of added text, by places in the new story.
+spec fn is_added(before: Story, addition: Splice, after: Story) -> Bool {
+  (start, size) = (addition.span.start, addition.text.size)
+  addition.span.size() == 0
+    and every at: Int {
+      every source: SourceId {
+        if start <= at < start + size and not before.is_about(start, :source(source)) {
+          after.is_about(at, :source(source))
+            == (before.is_about(start - 1, :source(source)) and at < start + first_line(addition))
+        }
+      }
+    }
+    and every at in 0..before.text.size + size {
+      every subject: Subject {
+        start <= at < start + size
+          or after.is_about(at, subject)
+            == before.is_about(if at < start { at } else { at - size }, subject)
+      }
+    }
+}
+
+spec fn first_line(addition: Splice) -> Int { addition.text.find('\n') else addition.text.size }
+
+proof fn splicing_adds(before: Story, addition: Splice, after: Story) {
+  require addition.span.size() == 0 and addition.span.lies_in(before.text)
+  require before.spliced(addition) returns _ and after == before.spliced(addition)
+  claim is_added(before, addition, after)
+
+  (start, size) = (addition.span.start, addition.text.size)
+  prove every at in start + size..before.text.size + size { place_after(at - size, addition) == at }
+  prove every at in start..start + size {
+    (at < start + first_line(addition)) == not addition.text.bytes[..at - start + 1].has('\n')
+  }
+}
+
+proof fn adding_keeps_last_speaker(
+  before: Story,
+  addition: Splice,
+  after: Story,
+  source: SourceId,
+  mention: Mention,
+  at: Int,
+) {
+  require is_added(before, addition, after)
+  require is_unlinked(before, mention.span) and mention.span.end <= before.text.size
+  require 0 <= at < mention.span.start and speaks_last_at(before, source, at, mention.span.start)
+  claim spoke_last(after, source, place_after(mention.span.start, addition))
+
+  (start, place) = (addition.span.start, place_after(mention.span.start, addition))
+  if at + 1 != start {
+    prove speaks_last_at(after, source, place_after(at, addition), place)
+  } else if before.is_about(start, :source(source)) {
+    prove speaks_last_at(after, source, place_after(start, addition), place)
+  } else {
+    prove speaks_last_at(after, source, at + first_line(addition), place)
+  }
+}
+
+proof fn adding_keeps_mention(
+  before: Story,
+  addition: Splice,
+  after: Story,
+  source: SourceId,
+  mention: Mention,
+  moved: Mention,
+) {
+  require is_added(before, addition, after)
+  require is_read_again(before.text, addition, after.text, mention, moved)
+  require is_about(before, mention, source) returns _ and is_about(before, mention, source)
+  require is_about(after, moved, source) returns _
+  claim is_about(after, moved, source)
+
+  about_by_bytes(before, mention, source)
+  about_by_bytes(after, moved, source)
+  prove every at in 0..before.text.size {
+    if before.is_about(at, :source(source)) {
+      after.is_about(place_after(at, addition), :source(source))
+    }
+  }
+
+  if is_unlinked(before, mention.span) {
+    prove is_unlinked(after, moved.span)
+    prove every at in 0..mention.span.start {
+      if speaks_last_at(before, source, at, mention.span.start) {
+        spoke_last(after, source, moved.span.start)
+      }
+    } by {
+      adding_keeps_last_speaker(before, addition, after, source, mention, at)
+    }
+  }
+}
+
+pub proof fn adding_text(
+  before: Story,
+  addition: Splice,
+  after: Story,
+  workplace: Workplace,
+  source: SourceId,
+) {
+  require addition.span.size() == 0 and addition.span.lies_in(before.text)
+  require before.spliced(addition) returns _ and after == before.spliced(addition)
+  claim if leaves_details_whole(before, addition, after.text, workplace, source) {
+    is_no_larger(before, after, workplace, source)
+  }
+
+  splicing_adds(before, addition, after)
+  if leaves_details_whole(before, addition, after.text, workplace, source)
+      and count(before, workplace, source) returns _
+      and count(after, workplace, source) returns _ {
+    found = mentions.find(after.text, workplace)
+    prove every mention in about(before, mentions.find(before.text, workplace), source) {
+      any moved in about(after, found, source) { moved.detail == mention.detail }
+    } by {
+      prove every moved in found {
+        if is_read_again(before.text, addition, after.text, mention, moved) {
+          about(after, found, source).has(moved)
+        }
+      } by {
+        adding_keeps_mention(before, addition, after, source, mention, moved)
+      }
+    }
+
+    crowd.more_details_never_add_people(
+      workplace.groups(),
+      details_about(before, workplace, source),
+      details_about(after, workplace, source),
+    )
+  }
+}
