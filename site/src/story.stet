@@ -291,7 +291,7 @@ pub fn Story.apply(edit self, splice: Splice) {
 }
 
 pub fn Story.spliced(self, splice: Splice) -> Story {
-  var edited = self
+  var edited = copy self
   edited.apply(splice)
   edited
 }

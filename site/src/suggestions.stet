@@ -1,7 +1,7 @@
 // Searches for the gentlest rewordings that bring a source's crowd back above its limit.
 import ./clues
 import ./crowd { Detail, Group }
-import ./mentions
+import ./mentions { Mention }
 import ./rewording { Broadening, Change }
 import ./story { SourceId, Story }
 import ./verdict { Limit }
@@ -16,7 +16,7 @@ const max_open_plans = 60
 const max_misses = 10
 
 // `story` is the whole story as it would be afterward.
-pub data Suggestion { story: Story, changes: List<Change>, count: Int }
+pub data Suggestion { plan: List<Broadening>, story: Story, changes: List<Change>, count: Int }
 
 data Plan { steps: List<Broadening>, count: Int }
 
@@ -28,12 +28,17 @@ pub fn find(
   source: SourceId,
   limit: Limit,
 ) -> List<Suggestion> {
+  spec own = clues.about(story, mentions.find(story.text, workplace), source)
   claim every suggestion in result {
     suggestion.count
       == crowd.count(workplace.groups(), clues.details_about(suggestion.story, workplace, source))
   }
 
   claim every suggestion in result { suggestion.count > limit }
+
+  // The count comes from the new words, and not from a detail that the page has lost track of, as
+  // it would if a cut took the link that a pronoun depends on.
+  claim every suggestion in result { allows_for_all(suggestion, own, workplace.groups()) }
 
   // A rewording takes every mention for the source, so it would give them another person's deeds.
   claim result.is_empty()
@@ -44,24 +49,48 @@ pub fn find(
   details = clues.details(mentioned)
   if not crowd.clashing(details).is_empty() { return [] }
 
+  lone = clues.details(mentioned.filter(mention => stands_alone(mention, mentioned)))
   var found = List<Suggestion>(), used = List<Plan>(), misses = 0
   proposed = plans(workplace, details, limit)
   for at, plan in proposed {
+    invariant every suggestion in found { allows_for_all(suggestion, own, groups) }
+
     if misses >= max_misses and at < proposed.size - 1 { continue }
     if used.any(other => other.is_as_gentle_as(plan)) { continue }
     reworded = rewording.apply(story, mentioned, plan.steps)
     count = crowd.count(groups, clues.details_about(reworded.story, workplace, source))
-    if count <= limit {
+    if count <= limit or count > Plan(plan.steps, groups, lone).count {
       misses += 1
       continue
     }
 
-    found.push(Suggestion { story: reworded.story, changes: reworded.changes, count })
+    found.push(Suggestion {
+      plan: plan.steps,
+      story: reworded.story,
+      changes: reworded.changes,
+      count,
+    })
+
     used.push(plan)
     if found.size == max_suggestions { break }
   }
 
   found.sorted_by(suggestion => -suggestion.count)
+}
+
+// The count is no more than fit each mention, in the words that the plan gives it or leaves it.
+spec fn allows_for_all(suggestion: Suggestion, mentioned: [Mention], groups: [Group]) -> Bool {
+  every mention in mentioned {
+    if stands_alone(mention, mentioned)
+        and rewording.broadened(mention.detail, suggestion.plan) is some(said) {
+      suggestion.count <= crowd.fitting_alone(groups, said)
+    }
+  }
+}
+
+// To reword "manager" also takes away "veteran manager", so only other mentions have to outlast it.
+fn stands_alone(mention: Mention, mentioned: [Mention]) -> Bool {
+  mentioned.all(other => not other.span.overlaps(mention.span) or other == mention)
 }
 
 // The plans that look as if they'd work, with the gentlest first.
@@ -91,6 +120,13 @@ fn plans(workplace: Workplace, details: [Detail], limit: Limit) -> List<Plan> {
 }
 
 fn Plan.new(steps: List<Broadening>, groups: [Group], details: [Detail]) -> Plan {
+  claim result.steps == steps
+  claim every detail in details {
+    if rewording.broadened(detail, steps) is some(said) {
+      result.count <= crowd.fitting_alone(groups, said)
+    }
+  }
+
   Plan {
     steps,
     count: crowd.count(groups, details.filter_map(it => rewording.broadened(it, steps))),

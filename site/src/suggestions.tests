@@ -32,6 +32,26 @@ test "the count allows for a detail that the new words form by accident" {
   expect suggested("A senior manager spoke.", place, 20) == [("A senior employee spoke.", 44)]
 }
 
+test "a cut that takes the source's only link gets no credit for the pronouns that it sets loose" {
+  story = linked("It began last spring. She kept the logs.", [("last spring", source_a)])
+  expect find(story, hospital(), 0, 13).map(it => (it.story.text, it.count))
+    == [("It began last year. The source kept the logs.", 17)]
+}
+
+test "a new phrase that the page can't read back gets no credit for that" {
+  var place = hospital()
+  floor = Wording { phrase: "floor person", kinds: ["manager", "nurse"] }
+  if edit place.columns.get(1) is some(role) { role.wordings = [floor] }
+  expect suggested("Two managers spoke.", place, 10) == [("Two employees spoke.", 61)]
+}
+
+test "a phrase that's part of a reworded one goes with it" {
+  var place = hospital()
+  veteran = Wording { phrase: "veteran manager", kinds: ["long ago"] }
+  if edit place.columns.get(2) is some(joined) { joined.set_wording(veteran) }
+  expect suggested("A veteran manager spoke.", place, 20) == [("A veteran employee spoke.", 61)]
+}
+
 test "nothing is suggested if it would turn a second person into the source" {
   expect suggested("A nurse said she told her manager, and he laughed.", hospital(), 5).is_empty()
   expect suggested("“He lied,” she said.", hospital(), 5).is_empty()

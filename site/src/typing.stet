@@ -187,7 +187,7 @@ fn difference(before: Str, after: Str, caret: Int) -> Splice {
 
 // Comparing words can't follow a move, so what has moved is taken out of both texts meanwhile.
 fn around_moves(story: Story, splice: Splice, moved: [Match]) -> Story {
-  var edited = story, rest = splice
+  var edited = copy story, rest = splice
   for it in reverse moved.sorted_by(it => it.before.start) {
     edited.apply(Splice { span: it.before, text: "" })
     rest.span = Span { ..rest.span, end: rest.span.end - it.before.size() }
