@@ -4,7 +4,7 @@ import ./grammar
 import ./mentions { Mention }
 import ./story { Story }
 import ./words
-import ./workplace { Workplace }
+import ./workplace { Column, Workplace }
 
 // A broader phrase for a topic. If `kinds` is none, it's true of everyone.
 pub data Broadening { topic: Topic, phrase: Text, kinds: List<Text>? }
@@ -39,17 +39,29 @@ pub fn broadened(detail: Detail, plan: [Broadening]) -> Detail? {
 
 // The ways to broaden a topic. The last says nothing about it.
 pub fn options(workplace: Workplace, topic: Topic) -> List<Broadening> {
-  :column(id) = topic else return [Broadening { topic, phrase: "", kinds: none }]
-  column = workplace.columns.get(id) else return []
-  var found = column.wordings.map(it => Broadening { topic, phrase: it.phrase, kinds: it.kinds })
-  is_telling = not mentions.find(column.catch_all, workplace).is_empty()
-  found.push(Broadening {
-    topic,
-    phrase: if is_telling { "" } else { column.catch_all },
-    kinds: none,
-  })
+  wordings = column_of(workplace, topic)?.wordings else []
+  wordings.map(it => Broadening { topic, phrase: it.phrase, kinds: it.kinds })
+    + [dropping(workplace, topic)]
+}
 
-  found
+// The plan that leaves none of these details.
+pub fn dropping_all(workplace: Workplace, details: [Detail]) -> List<Broadening> {
+  claim every detail in details { broadened(detail, result) is none }
+
+  Set.of(details.map(detail => detail.topic)).keys().map(topic => dropping(workplace, topic))
+}
+
+fn dropping(workplace: Workplace, topic: Topic) -> Broadening {
+  claim result.topic == topic and result.kinds is none
+
+  catch_all = column_of(workplace, topic)?.catch_all else ""
+  is_telling = not catch_all.is_empty() and not mentions.find(catch_all, workplace).is_empty()
+  Broadening { topic, phrase: if is_telling { "" } else { catch_all }, kinds: none }
+}
+
+fn column_of(workplace: Workplace, topic: Topic) -> read Column? {
+  :column(id) = topic else return none
+  workplace.columns.get(id)
 }
 
 pub fn apply(story: Story, mentioned: [Mention], plan: [Broadening]) -> Reworded {

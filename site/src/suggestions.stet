@@ -44,38 +44,67 @@ pub fn find(
   claim result.is_empty()
     or crowd.could_be_one_person(clues.details_about(story, workplace, source))
 
+  // Otherwise a crowd that's too small gets a suggestion, if dropping every detail is enough.
+  claim if crowd.could_be_one_person(clues.details(own))
+      and clues.count(story, workplace, source) <= limit
+      and clues.count(without_details(story, workplace, own), workplace, source) > limit {
+    not result.is_empty()
+  }
+
+  claim if clues.count(story, workplace, source) > limit { result.is_empty() }
+
   groups = workplace.groups()
   mentioned = clues.about(story, mentions.find(story.text, workplace), source)
   details = clues.details(mentioned)
   if not crowd.clashing(details).is_empty() { return [] }
+  if crowd.count(groups, details) > limit or crowd.count(groups, []) <= limit { return [] }
 
   lone = clues.details(mentioned.filter(mention => stands_alone(mention, mentioned)))
-  var found = List<Suggestion>(), used = List<Plan>(), misses = 0
-  proposed = plans(workplace, details, limit)
-  for at, plan in proposed {
+  var found = List<Suggestion>(), misses = 0
+  for plan in plans(workplace, details, limit) {
     invariant every suggestion in found { allows_for_all(suggestion, own, groups) }
 
-    if misses >= max_misses and at < proposed.size - 1 { continue }
-    if used.any(other => other.is_as_gentle_as(plan)) { continue }
-    reworded = rewording.apply(story, mentioned, plan.steps)
-    count = crowd.count(groups, clues.details_about(reworded.story, workplace, source))
-    if count <= limit or count > Plan(plan.steps, groups, lone).count {
+    if found.any(other => is_as_gentle(other.plan, plan.steps)) { continue }
+    tried = Suggestion(story, workplace, groups, source, mentioned, plan.steps)
+    if limit < tried.count <= Plan(plan.steps, groups, lone).count {
+      found.push(tried)
+    } else {
       misses += 1
-      continue
     }
 
-    found.push(Suggestion {
-      plan: plan.steps,
-      story: reworded.story,
-      changes: reworded.changes,
-      count,
-    })
-
-    used.push(plan)
-    if found.size == max_suggestions { break }
+    if found.size == max_suggestions or misses == max_misses { break }
   }
 
-  found.sorted_by(suggestion => -suggestion.count)
+  if not found.is_empty() { return found.sorted_by(suggestion => -suggestion.count) }
+
+  // Dropping every detail is the last resort, in case the search has cut off all that would work.
+  vaguest = rewording.dropping_all(workplace, details)
+  last = Suggestion(story, workplace, groups, source, mentioned, vaguest)
+  if last.count > limit { [last] } else { [] }
+}
+
+fn Suggestion.new(
+  story: Story,
+  workplace: Workplace,
+  groups: [Group],
+  source: SourceId,
+  mentioned: [Mention],
+  plan: List<Broadening>,
+) -> Suggestion {
+  claim result.plan == plan and result.story == rewording.apply(story, mentioned, plan).story
+  claim result.count == crowd.count(groups, clues.details_about(result.story, workplace, source))
+
+  reworded = rewording.apply(story, mentioned, plan)
+  count = crowd.count(groups, clues.details_about(reworded.story, workplace, source))
+  Suggestion { plan, story: reworded.story, changes: reworded.changes, count }
+}
+
+spec fn without_details(story: Story, workplace: Workplace, mentioned: [Mention]) -> Story {
+  rewording.apply(
+    story,
+    mentioned,
+    rewording.dropping_all(workplace, clues.details(mentioned)),
+  ).story
 }
 
 // The count is no more than fit each mention, in the words that the plan gives it or leaves it.
@@ -96,14 +125,10 @@ fn stands_alone(mention: Mention, mentioned: [Mention]) -> Bool {
 // The plans that look as if they'd work, with the gentlest first.
 fn plans(workplace: Workplace, details: [Detail], limit: Limit) -> List<Plan> {
   groups = workplace.groups()
-  unchanged = Plan([], groups, details)
-  if unchanged.count > limit { return [] }
-
-  var open: List<Plan> = [unchanged], working = List<Plan>(), vaguest = List<Broadening>()
+  var open: List<Plan> = [Plan([], groups, details)], working = List<Plan>()
   for topic in Set.of(details.map(detail => detail.topic)) {
     options = rewording.options(workplace, topic)
       .filter(option => details.any(detail => option.broadens(detail)))
-    vaguest.extend(options.filter(option => option.kinds is none))
     longer = open.flat_map(
       plan => options.map(option => Plan(copy plan.steps + [option], groups, details))
     )
@@ -113,9 +138,6 @@ fn plans(workplace: Workplace, details: [Detail], limit: Limit) -> List<Plan> {
     open.truncate(max_open_plans)
   }
 
-  // Dropping every detail is the last resort, in case the search has cut off all that would work.
-  working.push(Plan(vaguest, groups, details))
-  working.retain(plan => plan.count > limit)
   working.sorted_by(plan => (plan.steps.size, plan.breadth()))
 }
 
@@ -138,6 +160,6 @@ fn Plan.breadth(self) -> (Int, Int) {
   (@steps.count(step => step.kinds is none), @steps.sum(step => step.kinds?.size else 0))
 }
 
-fn Plan.is_as_gentle_as(self, other: Plan) -> Bool {
-  @steps.all(step => other.steps.any(theirs => step.is_within(theirs)))
+fn is_as_gentle(plan: [Broadening], other: [Broadening]) -> Bool {
+  plan.all(step => other.any(theirs => step.is_within(theirs)))
 }
