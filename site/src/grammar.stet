@@ -8,6 +8,9 @@ import ./words
 // An empty phrase cuts the words. In a quotation, the change goes in square brackets, since a
 // reporter mustn't put words in someone's mouth.
 pub fn replace(text: Str, span: Span, phrase: Str) -> Splice {
+  require span.lies_in(text)
+  claim keeps_to(text, span, result)
+
   needs_brackets = prose.is_in_quotation(text, span.start) and not is_in_brackets(text, span.start)
   if phrase.is_empty() {
     return if needs_brackets { Splice { span, text: "[…]" } } else { cut(text, span) }
@@ -17,7 +20,28 @@ pub fn replace(text: Str, span: Span, phrase: Str) -> Splice {
   if needs_brackets { Splice { ..splice, text: "[{splice.text}]" } } else { splice }
 }
 
+// Besides the span, a splice takes in only the article or the space before it, and the word after
+// it. That word stays, though its first letter may become a capital.
+pub spec fn keeps_to(text: Str, span: Span, splice: Splice) -> Bool {
+  splice.span.contains(span)
+    and splice.span.end <= text.size
+    and is_article_or_space(text.bytes[splice.span.start..span.start])
+    and (splice.span.end == span.end
+      or (word_after(text, span) is some(next)
+        and splice.span.end == next.end
+        and splice.text.bytes.ends_with(after_first_letter(next.of(text)))))
+}
+
+spec fn is_article_or_space(text: [u8]) -> Bool {
+  text == "" or text == " " or text == "a " or text == "an " or text == "A " or text == "An "
+}
+
+spec fn after_first_letter(word: Str) -> [u8] { word.bytes[word.first_chars(1).size..] }
+
 fn cut(text: Str, span: Span) -> Splice {
+  require span.lies_in(text)
+  claim keeps_to(text, span, result)
+
   // The next word takes the cut one's place, so that it gets the right article or capital.
   if word_after(text, span) is some(next)
       and (article_before(text, span.start) is not none or starts_sentence(text, span.start)) {
@@ -29,6 +53,10 @@ fn cut(text: Str, span: Span) -> Splice {
 }
 
 fn with_article_and_capital(text: Str, span: Span, phrase: Str) -> Splice {
+  claim result.span.start <= span.start and result.span.end == span.end
+  claim is_article_or_space(text.bytes[result.span.start..span.start])
+  claim result.text.bytes.ends_with(after_first_letter(phrase))
+
   var splice = Splice { span, text: phrase }
   if article_before(text, span.start) is some(start) {
     splice = Splice { span: Span { start, end: span.end }, text: "{article_for(phrase)} {phrase}" }
@@ -40,6 +68,8 @@ fn with_article_and_capital(text: Str, span: Span, phrase: Str) -> Splice {
 
 // Where the "a" or "an" that's just before a place begins.
 fn article_before(text: Str, at: Size) -> Size? {
+  claim if result is some(start) { start <= at and is_article_or_space(text.bytes[start..at]) }
+
   for article in ["a ", "an ", "A ", "An "] {
     var before = text[..at].strip_suffix(article) else continue
     start = before.size
@@ -78,8 +108,15 @@ fn is_in_brackets(text: Str, at: Size) -> Bool {
 
 // The word that comes after a span and one space.
 fn word_after(text: Str, span: Span) -> Span? {
+  claim if result is some(next) {
+    next.start == span.end + 1
+      and next.end <= text.size
+      and text[span.end] == ' '
+      and not text.bytes[next.start..next.end].has(' ')
+  }
+
   rest = try text[span.end..].strip_prefix(" ")
-  (word, _) = unicode.split_prefix_where(rest, unicode.is_word_char)
+  (word, _) = unicode.split_prefix_where(rest.cut(' ').0, unicode.is_word_char)
   if word.is_empty() { none } else { Span { start: span.end + 1, end: span.end + 1 + word.size } }
 }
 

@@ -2,7 +2,7 @@
 import ./crowd { Detail, Topic }
 import ./grammar
 import ./mentions { Mention }
-import ./story { Story }
+import ./story { Splice, Story }
 import ./words
 import ./workplace { Column, Workplace }
 
@@ -12,7 +12,10 @@ pub data Broadening { topic: Topic, phrase: Text, kinds: List<Text>? }
 // Words that were replaced, and how many times. `after` is empty for a cut.
 pub data Change { before: Text, after: Text, times: Int = 1 }
 
-pub data Reworded { story: Story, changes: List<Change> }
+// The rewording of one mention, in the story as it stood by then.
+pub data Step { before: Story, mention: Mention, splice: Splice, after: Story }
+
+pub data Reworded { story: Story, changes: List<Change>, steps: ProofOnly<List<Step>> }
 
 pub fn Broadening.broadens(self, detail: Detail) -> Bool {
   // The new phrase is true of whoever the old one was, so it doesn't make the story false.
@@ -64,21 +67,61 @@ fn column_of(workplace: Workplace, topic: Topic) -> read Column? {
   workplace.columns.get(id)
 }
 
+// Nothing has changed but these mentions, one at a time. `Story.apply` then says that the other
+// words keep their links, and that the new ones have those of the words that they replace.
+pub spec fn changes_only(
+  mentioned: [Mention],
+  original: Story,
+  reworded: Story,
+  steps: [Step],
+) -> Bool {
+  reworded == version(original, steps, steps.size) and every i, step in steps {
+    step.before == version(original, steps, i) and rewords_one_of(mentioned, original, step)
+  }
+}
+
+spec fn version(original: Story, steps: [Step], count: Int) -> Story {
+  if 0 < count <= steps.size { steps[count - 1].after } else { original }
+}
+
+spec fn rewords_one_of(mentioned: [Mention], original: Story, step: Step) -> Bool {
+  mentioned.has(step.mention)
+    and is_same_up_to(step.mention.span.end, original.text, step.before.text)
+    and grammar.keeps_to(step.before.text, step.mention.span, step.splice)
+    and step.after == step.before.spliced(step.splice)
+}
+
+spec fn is_same_up_to(end: Int, first: [u8], second: [u8]) -> Bool {
+  0 <= end <= first.size and end <= second.size and first[..end] == second[..end]
+}
+
 pub fn apply(story: Story, mentioned: [Mention], plan: [Broadening]) -> Reworded {
+  claim changes_only(mentioned, story, result.story, result.steps)
+
   var reworded = story, changes = List<Change>(), untouched = story.text.size
+  spec var steps = List<Step>()
 
   // Going from the end keeps the earlier mentions' places right.
   for mention in reverse mentioned {
+    invariant is_same_up_to(untouched, story.text, reworded.text)
+    invariant changes_only(mentioned, story, reworded, steps)
+
     step = plan.first_where(it => it.broadens(mention.detail)) else continue
     if mention.span.end > untouched { continue }
     phrase = phrase_for(reworded.text, mention, step)
     splice = grammar.replace(reworded.text, mention.span, phrase)
     changes.push(Change { before: splice.span.of(reworded.text).trim(), after: splice.text })
+    spec before = reworded
     reworded.apply(splice)
+    spec steps = steps + [Step { before, mention, splice, after: reworded }]
     untouched = splice.span.start
   }
 
-  Reworded { story: reworded, changes: without_repeats(changes.reversed()) }
+  Reworded {
+    story: reworded,
+    changes: without_repeats(changes.reversed()),
+    steps: proof_only(steps),
+  }
 }
 
 fn phrase_for(text: Str, mention: Mention, step: Broadening) -> Text {

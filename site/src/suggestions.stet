@@ -40,6 +40,9 @@ pub fn find(
   // it would if a cut took the link that a pronoun depends on.
   claim every suggestion in result { allows_for_all(suggestion, own, workplace.groups()) }
 
+  // Only the source's own mentions are reworded.
+  claim every suggestion in result { changes_only(suggestion, own, story) }
+
   // A rewording takes every mention for the source, so it would give them another person's deeds.
   claim result.is_empty()
     or crowd.could_be_one_person(clues.details_about(story, workplace, source))
@@ -63,6 +66,7 @@ pub fn find(
   var found = List<Suggestion>(), misses = 0
   for plan in plans(workplace, details, limit) {
     invariant every suggestion in found { allows_for_all(suggestion, own, groups) }
+    invariant every suggestion in found { changes_only(suggestion, own, story) }
 
     if found.any(other => is_as_gentle(other.plan, plan.steps)) { continue }
     tried = Suggestion(story, workplace, groups, source, mentioned, plan.steps)
@@ -92,11 +96,18 @@ fn Suggestion.new(
   plan: List<Broadening>,
 ) -> Suggestion {
   claim result.plan == plan and result.story == rewording.apply(story, mentioned, plan).story
+  claim changes_only(result, mentioned, story)
   claim result.count == crowd.count(groups, clues.details_about(result.story, workplace, source))
 
   reworded = rewording.apply(story, mentioned, plan)
   count = crowd.count(groups, clues.details_about(reworded.story, workplace, source))
   Suggestion { plan, story: reworded.story, changes: reworded.changes, count }
+}
+
+spec fn changes_only(suggestion: Suggestion, mentioned: [Mention], story: Story) -> Bool {
+  opaque
+  steps = rewording.apply(story, mentioned, suggestion.plan).steps
+  rewording.changes_only(mentioned, story, suggestion.story, steps)
 }
 
 spec fn without_details(story: Story, workplace: Workplace, mentioned: [Mention]) -> Story {

@@ -1,4 +1,6 @@
-import ./helpers { hospital, linked, source_a }
+import ./drawn_stories { places, subjects }
+import ./helpers { hospital, linked, source_a, source_b, span_of }
+import ./story { Subject }
 import ./workplace { Column, Row, Wording }
 
 fn suggested(text: Str, place: Workplace, limit: Limit) -> List<(Text, Int)> {
@@ -149,4 +151,45 @@ test "any story's count matches the model, and a low one has a way out if it cou
   count = crowd.count(hospital().groups(), clues.details_about(story, hospital(), 0))
   expect count == model_count(pieces)
   expect find(story, hospital(), 0, limit).is_empty() == (count > limit or not is_possible(pieces))
+}
+
+// These draw stories about several people. Source A is always the woman who joined last spring.
+table Line    | text: Str                                | passage: Str       | subject: Subject? {
+  whole       | "A manager said she knew."               | "A manager said"   | source_a
+  quoted      | "“As a female manager, I knew.”"         | "a female"         | source_a
+  only_a_date | "It began last spring."                  | "last spring"      | source_a
+  pronoun     | "She kept her notes."                    | ""                 | none
+  other       | "A nurse who joined last spring agreed." | "A nurse who"      | source_b
+  spokeswoman | "A manager said she was unaware."        | "manager said she" | :someone_else
+  loose       | "Managers were hired last spring."       | ""                 | none
+}
+
+type Lines = List<Line> where it.size <= 5
+
+test "a suggestion leaves other people's paragraphs alone, and counts each pronoun that it leaves" (
+  lines: Lines,
+  limit: SmallLimit,
+) {
+  set_time_limit(120s)
+  texts = lines.map(line => Text(line.text))
+  var story = Story(texts.join("\n\n"))
+  for i, place in places(texts) {
+    subject = lines[i].subject else continue
+    story.link(span_of(texts[i], lines[i].passage).shifted(place.start), subject)
+  }
+
+  for suggestion in find(story, hospital(), 0, limit) {
+    new_texts = suggestion.story.text.split_text("\n\n").map(it => Text(it))
+    var was_source_last = false
+    for i, line in lines {
+      if line.subject is some(:source(source)) { was_source_last = source == 0 }
+      if line.subject == source_a or (line == :pronoun and was_source_last) {
+        // The hospital has 44 women.
+        if new_texts[i].lower_ascii().contains("she ") { expect suggestion.count <= 44 }
+      } else {
+        expect new_texts[i] == texts[i]
+        expect subjects(suggestion.story, places(new_texts)[i]) == subjects(story, places(texts)[i])
+      }
+    }
+  }
 }
