@@ -26,6 +26,7 @@ pub data Assessment {
 pub fn assess(notebook: Notebook, found: [Mention], source: SourceId) -> Assessment {
   spec groups = notebook.workplace.groups()
   spec mentioned = clues.about(notebook.story, found, source)
+  claim result.source == source and result.limit == notebook.limit(source)
   claim result.crowd.count == crowd.count(groups, clues.details(mentioned))
 
   // Every mention of the source counts against the crowd, wherever in the story it is.
@@ -36,6 +37,10 @@ pub fn assess(notebook: Notebook, found: [Mention], source: SourceId) -> Assessm
   claim if result.crowd.count <= notebook.limit(source) { result.verdict.is_warning }
   claim every i in 1..result.steps.size { result.steps[i].count <= result.steps[i - 1].count }
   claim if result.steps.last() is some(last) { last.count == result.crowd.count }
+
+  // A clash is noted exactly when there is one, and the words that it quotes are the source's.
+  claim result.clashes.is_empty() == crowd.could_be_one_person(clues.details(mentioned))
+  claim every clash in result.clashes { is_among(clash, mentioned) }
 
   staff_groups = notebook.workplace.groups()
   own = clues.about(notebook.story, found, source)
@@ -56,17 +61,49 @@ pub fn assess(notebook: Notebook, found: [Mention], source: SourceId) -> Assessm
     crowd: fitting,
     verdict: verdict.judge(fitting.count, staff, limit, has_details: not details.is_empty()),
     steps,
-    clashes: clashes(own, crowd.clashing(details)),
+    clashes: clashes(own, details),
   }
 }
 
+// The clash's words really can't all be about one person.
+spec fn is_among(clash: Clash, mentioned: [Mention]) -> Bool {
+  not crowd.could_be_one_person(clash.mentions.map(mention => mention.detail))
+    and every mention in clash.mentions { mentioned.has(mention) }
+}
+
+fn clashes(mentioned: [Mention], details: [Detail]) -> List<Clash> {
+  proved require every detail in details {
+    any mention in mentioned { mention.detail == detail }
+  }
+
+  claim result.is_empty() == crowd.could_be_one_person(details)
+  claim every clash in result { is_among(clash, mentioned) }
+
+  topics = Set.of(crowd.clashing(details).map(detail => detail.topic)).keys()
+  prove every topic in topics { not crowd.could_be_one_person(crowd.under(details, topic)) }
+  topics.map(topic => clash(mentioned, topic, crowd.under(details, topic)))
+}
+
 // A broad phrase that suits each of the others is left out, unless it takes them all to clash.
-fn clashes(mentioned: [Mention], clashing: [Detail]) -> List<Clash> {
-  Set.of(clashing.map(detail => detail.topic)).keys().map(topic => {
-    details = clashing.filter(detail => detail.topic == topic)
-    opposed =
-      details.filter(one => details.any(other => not one.kinds.any(kind => other.kinds.has(kind))))
-    quoted = if opposed.is_empty() { details } else { opposed }
-    Clash { topic, mentions: mentioned.filter(mention => quoted.has(mention.detail)) }
-  })
+fn clash(mentioned: [Mention], topic: Topic, details: [Detail]) -> Clash {
+  proved require not crowd.could_be_one_person(details)
+  proved require every detail in details {
+    detail.topic == topic and any mention in mentioned { mention.detail == detail }
+  }
+
+  claim is_among(result, mentioned)
+
+  opposed =
+    details.filter(one => details.any(other => not one.kinds.any(kind => other.kinds.has(kind))))
+  quoted = if opposed.is_empty() { details } else { opposed }
+  mentions = mentioned.filter(mention => quoted.has(mention.detail))
+  prove if opposed.first() is some(one) {
+    any other in opposed {
+      every kind in one.kinds { not other.kinds.has(kind) }
+    }
+  }
+
+  prove not crowd.could_be_one_person(quoted)
+  proof crowd.more_details_never_end_a_clash(quoted, mentions.map(mention => mention.detail))
+  Clash { topic, mentions }
 }

@@ -56,6 +56,8 @@ pub spec fn could_be_one_person(details: [Detail]) -> Bool {
 pub fn clashing(details: [Detail]) -> List<Detail> {
   claim result.is_empty() == could_be_one_person(details)
 
+  claim every detail in result { not could_be_one_person(under(details, detail.topic)) }
+
   // Details that really are somebody's are never said to clash.
   claim every person: Group {
     if is_described(person, details) { result.is_empty() }
@@ -64,6 +66,10 @@ pub fn clashing(details: [Detail]) -> List<Detail> {
   details.filter(
     detail => not detail.kinds.any(kind => details.all(it => it.allows(detail.topic, kind)))
   )
+}
+
+pub fn under(details: [Detail], topic: Topic) -> List<Detail> {
+  details.filter(detail => detail.topic == topic)
 }
 
 fn Detail.allows(self, topic: Topic, kind: Text) -> Bool { @topic != topic or @kinds.has(kind) }
@@ -93,6 +99,12 @@ pub proof fn more_details_never_add_people(
 ) {
   require every detail in some_details { more.has(detail) }
   claim count(groups, more) <= count(groups, some_details)
+}
+
+pub proof fn more_details_never_end_a_clash(some_details: [Detail], more: [Detail]) {
+  require every detail in some_details { more.has(detail) }
+  require not could_be_one_person(some_details)
+  claim not could_be_one_person(more)
 }
 
 // Saying a thing twice, or in another order, tells a reader nothing new.

@@ -1,4 +1,5 @@
 // What follows from the open notebook, and where the reporter is in it.
+import ./advice { Advice }
 import ./assessment { Assessment }
 import ./clues
 import ./mentions
@@ -45,11 +46,12 @@ action wait_for_pause() {
   await sleep(400ms)
 }
 
-pub live offered: List<Suggestion> = match @shown {
-  some(it) if it.verdict.is_warning and not @is_waiting_for_pause =>
-    suggestions.find(@story, @workplace, it.source, it.limit)
-  else => []
+pub live advice: Advice = match @shown {
+  some(it) => advice.of(saved.current, it, @is_waiting_for_pause)
+  none => :offers([])
 }
+
+live offered: List<Suggestion> = if @advice is :offers(suggestions) { suggestions } else { [] }
 
 pub live previewed_count: Int? = match @previewed_place {
   some(place) => @offered.get(place)?.count

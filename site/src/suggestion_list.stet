@@ -10,20 +10,22 @@ import ./suggestions { Suggestion }
 pub view SuggestionList(shown: Assessment) {
   <section class="suggestions" aria-labelledby="suggestions-title" tabindex="-1">
     <h3 class="eyebrow" id="suggestions-title">"Broader wording"</h3>
-    if not shown.clashes.is_empty() {
-      for clash in shown.clashes { <ClashNote clash={clash}/> }
-      <p class="hint">
-        "A rewording could turn another person into your source, so none is offered. To mark words as someone else’s, press them here, and then press “Someone else” above the story."
-      </p>
-    } else if desk.offered.is_empty() {
-      <p class="hint">{why_none(shown)}</p>
-    } else {
-      <ul>
-        for i, suggestion in desk.offered key i { <Card place={i} suggestion={suggestion}/> }
-      </ul>
-      <p class="hint">
-        "Each count is exact for your head counts. Reread the sentences afterward."
-      </p>
+    match desk.advice {
+      :clashes(clashes) => {
+        for clash in clashes { <ClashNote clash={clash}/> }
+        <p class="hint">
+          "A rewording could turn another person into your source, so none is offered. To mark words as someone else’s, press them here, and then press “Someone else” above the story."
+        </p>
+      }
+      :offers(offered) if offered.is_empty() => <p class="hint">{why_none(shown)}</p>
+      :offers(offered) => {
+        <ul>
+          for i, suggestion in offered key i { <Card place={i} suggestion={suggestion}/> }
+        </ul>
+        <p class="hint">
+          "Each count is exact for your head counts. Reread the sentences afterward."
+        </p>
+      }
     }
   </section>
 }

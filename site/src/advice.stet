@@ -1,0 +1,35 @@
+// Decides what the page shows under "Broader wording".
+import ./assessment { Assessment, Clash }
+import ./clues
+import ./crowd
+import ./mentions
+import ./notebook { Notebook }
+import ./suggestions { Suggestion }
+
+// No case has both, so the page can't show a suggestion beside a clash.
+pub type Advice = clashes(List<Clash>) | offers(List<Suggestion>)
+
+// No search is made while `is_waiting`, and so nothing is offered.
+pub fn of(book: Notebook, shown: Assessment, is_waiting: Bool) -> Advice {
+  spec found = mentions.find(book.story.text, book.workplace)
+  spec details = clues.details_about(book.story, book.workplace, shown.source)
+
+  // There's a note exactly when the source's details clash, and otherwise nothing is held back.
+  claim if assessment.assess(book, found, shown.source) returns current and shown == current {
+    match result {
+      :clashes(notes) =>
+        not crowd.could_be_one_person(details) and not notes.is_empty() and notes == shown.clashes
+      :offers(offered) => crowd.could_be_one_person(details)
+        and offered
+          == if is_waiting {
+            []
+          } else {
+            suggestions.find(book.story, book.workplace, shown.source, book.limit(shown.source))
+          }
+    }
+  }
+
+  if not shown.clashes.is_empty() { return :clashes(shown.clashes) }
+  if is_waiting or not shown.verdict.is_warning { return :offers([]) }
+  :offers(suggestions.find(book.story, book.workplace, shown.source, shown.limit))
+}
