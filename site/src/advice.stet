@@ -9,6 +9,8 @@ import ./suggestions { Suggestion }
 // No case has both, so the page can't show a suggestion beside a clash.
 pub type Advice = clashes(List<Clash>) | offers(List<Suggestion>)
 
+pub fn Advice.offered(self) -> [Suggestion] { if self is :offers(offered) { offered } else { [] } }
+
 // No search is made while `is_waiting`, and so nothing is offered.
 pub fn of(book: Notebook, shown: Assessment, is_waiting: Bool) -> Advice {
   spec found = mentions.find(book.story.text, book.workplace)

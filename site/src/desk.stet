@@ -5,6 +5,7 @@ import ./clues
 import ./mentions
 import ./notebook { Notebook }
 import ./prose
+import ./rewording { Broadening }
 import ./saved { Direction }
 import ./story { SourceId, Span, Subject }
 import ./suggestions { Suggestion }
@@ -22,7 +23,7 @@ pub table Pane | label: Str {
 pub var pane = Pane.story
 var chosen_source: SourceId = 0
 var selection: Span? = none
-var previewed_place: Int? = none
+var previewed_plan: List<Broadening>? = none
 var clipping = Clipping {}
 
 pub live story = saved.current.story
@@ -51,12 +52,8 @@ pub live advice: Advice = match @shown {
   none => :offers([])
 }
 
-live offered: List<Suggestion> = if @advice is :offers(suggestions) { suggestions } else { [] }
-
-pub live previewed_count: Int? = match @previewed_place {
-  some(place) => @offered.get(place)?.count
-  none => none
-}
+pub live previewed_count: Int? =
+  @advice.offered().first_where(suggestion => suggestion.plan == @previewed_plan)?.count
 
 // The passage that the link buttons would act on.
 pub live target: Span? = match @selection {
@@ -75,7 +72,7 @@ pub fn select(start: Size, end: Size) { @selection = Span { start, end } }
 
 pub fn show_source(source: SourceId) { @chosen_source = source }
 
-pub fn preview(place: Int?) { @previewed_place = place }
+pub fn preview(plan: [Broadening]?) { @previewed_plan = plan }
 
 pub fn type_story(text: Str, caret: Size) {
   saved.change(it => it.write(text, @selection, caret, edit @clipping), is_typing: true)
@@ -101,9 +98,10 @@ pub fn dismiss_loose(sentence: Span) {
   })
 }
 
-pub fn reword(place: Int) {
-  reworded = copy (@offered.get(place) else return).story
-  saved.change(it => it.story = reworded)
+// A card holds what was last drawn, which an edit may since have put out of date.
+pub fn reword(suggestion: Suggestion) {
+  if not @advice.offered().has(suggestion) { return }
+  saved.change(it => it.story = suggestion.story)
   forget_place()
 }
 
@@ -140,5 +138,5 @@ pub fn step(direction: Direction) {
 
 fn forget_place() {
   @selection = none
-  @previewed_place = none
+  @previewed_plan = none
 }

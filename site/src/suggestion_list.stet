@@ -20,7 +20,8 @@ pub view SuggestionList(shown: Assessment) {
       :offers(offered) if offered.is_empty() => <p class="hint">{why_none(shown)}</p>
       :offers(offered) => {
         <ul>
-          for i, suggestion in offered key i { <Card place={i} suggestion={suggestion}/> }
+          // The list can change during a press, which then mustn't end on another suggestion.
+          for suggestion in offered key suggestion.plan { <Card suggestion={suggestion}/> }
         </ul>
         <p class="hint">
           "Each count is exact for your head counts. Reread the sentences afterward."
@@ -70,8 +71,8 @@ fn why_none(shown: Assessment) -> Text {
   "The page found no rewording that’s enough. Try rewriting the passages without these details."
 }
 
-view Card(place: Int, suggestion: Suggestion) {
-  <li on.pointerenter={desk.preview(place)} on.pointerleave={desk.preview(none)}>
+view Card(suggestion: Suggestion) {
+  <li on.pointerenter={desk.preview(suggestion.plan)} on.pointerleave={desk.preview(none)}>
     <div class="changes">
       for i, change in suggestion.changes key i { <ChangeLine change={change}/> }
     </div>
@@ -80,9 +81,9 @@ view Card(place: Int, suggestion: Suggestion) {
       <button
         class="small"
         aria-label="Use this: {suggestion.changes.map(spoken).join(", ")}"
-        on.focus={desk.preview(place)}
+        on.focus={desk.preview(suggestion.plan)}
         on.blur={desk.preview(none)}
-        on.click={desk.reword(place)}
+        on.click={desk.reword(suggestion)}
       >
         "Use this"
       </button>

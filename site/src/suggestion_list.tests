@@ -31,6 +31,19 @@ test "using any suggestion gives the count that it showed" {
   }
 }
 
+test "a card that's replaced in the middle of a press doesn't apply the one that took its place" {
+  tab = open_tab("/")
+  original = tab.value("Story")
+  tab.type("Limit", "1")
+
+  // The press takes the focus from the limit, and gentler cards then replace the one for 13.
+  tab.point_at(first, 5, 5)
+  tab.pointer_down()
+  expect tab.texts(css(".suggestions .count b")) == ["4", "3", "3"]
+  tab.pointer_up()
+  expect tab.value("Story") == original
+}
+
 test "pointing at a suggestion shows its crowd, and changes nothing" {
   tab = open_tab("/")
   tab.hover(first)
