@@ -9,7 +9,9 @@ import ./suggestions { Suggestion }
 // No case has both, so the page can't show a suggestion beside a clash.
 pub type Advice = clashes(List<Clash>) | offers(List<Suggestion>)
 
-pub fn Advice.offered(self) -> [Suggestion] { if self is :offers(offered) { offered } else { [] } }
+pub fn Advice.offered(self) -> [Suggestion] {
+  if self is :offers(offered) { offered } else { [] }
+}
 
 // No search is made while `is_waiting`, and so nothing is offered.
 pub fn of(book: Notebook, shown: Assessment, is_waiting: Bool) -> Advice {
@@ -29,6 +31,11 @@ pub fn of(book: Notebook, shown: Assessment, is_waiting: Bool) -> Advice {
             suggestions.find(book.story, book.workplace, shown.source, book.limit(shown.source))
           }
     }
+  }
+
+  claim every suggestion in result.offered() {
+    clues.count(suggestion.story, book.workplace, shown.source) == suggestion.count
+      and suggestion.count > shown.limit
   }
 
   if not shown.clashes.is_empty() { return :clashes(shown.clashes) }

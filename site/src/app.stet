@@ -16,11 +16,15 @@ import ./notebook
 import ./saved
 import ./source_list { SourceList }
 import ./suggestion_list { SuggestionList }
+import ./suggestions { Suggestion }
 import ./undo_buttons { UndoButtons }
 import ./wording_dialog { WordingDialog }
 
 // Erasing is the one step that Undo can't take back.
 claim before saved.erase() { dialog.confirm returned true }
+
+// A button only applies a suggestion whose count was drawn along with it.
+claim before desk.reword(used) { Suggestion.shown_count(used) called }
 
 view Page() {
   <div class="app" on.keydown={if not event.in_text_field { _ = undo_buttons.press(event) }}>

@@ -100,7 +100,20 @@ pub fn dismiss_loose(sentence: Span) {
 
 // A card holds what was last drawn, which an edit may since have put out of date.
 pub fn reword(suggestion: Suggestion) {
+  spec was = old saved.current
+  spec source = old @shown?.source
+  claim before saved.store(book) { identical(book, Notebook { ..was, story: suggestion.story }) }
+  claim if old @advice.offered().has(suggestion) and suggestion.story != was.story {
+    saved.store called
+  }
+
+  // The source on show then has the count that was on the card, which is above their limit.
+  claim before saved.store(book) {
+    source is some(id) and book.count(id) == suggestion.count and suggestion.count > book.limit(id)
+  }
+
   if not @advice.offered().has(suggestion) { return }
+  prove every it in @assessments { it.limit == saved.current.limit(it.source) }
   saved.change(it => it.story = suggestion.story)
   forget_place()
 }

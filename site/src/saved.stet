@@ -27,8 +27,11 @@ pub fn change(make_change: fn(edit Notebook), is_typing: Bool = false) {
   is_same_burst = is_typing and @last_typed is some(then) and now - then < pause
   if not is_same_burst { @history.record(@current) }
   @last_typed = if is_typing { now } else { none }
-  @slot.set(next)
+  store(next)
 }
+
+// Claims about what a change saves name this, since a proof can't follow it through the storage.
+fn store(next: Notebook) { @slot.set(next) }
 
 pub type Direction = back | forward
 

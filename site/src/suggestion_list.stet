@@ -72,12 +72,15 @@ fn why_none(shown: Assessment) -> Text {
 }
 
 view Card(suggestion: Suggestion) {
+  claim before Suggestion.shown_count(counted) { counted == suggestion }
+  claim before desk.reword(used) { used == suggestion }
+
   <li on.pointerenter={desk.preview(suggestion.plan)} on.pointerleave={desk.preview(none)}>
     <div class="changes">
       for i, change in suggestion.changes key i { <ChangeLine change={change}/> }
     </div>
     <footer>
-      <span class="count"><b>{suggestion.count.with_commas()}</b>" would fit"</span>
+      <span class="count"><b>{suggestion.shown_count()}</b>" would fit"</span>
       <button
         class="small"
         aria-label="Use this: {suggestion.changes.map(spoken).join(", ")}"

@@ -15,8 +15,19 @@ const max_open_plans = 60
 // After this many plans have fallen short on being read back, only the last resort is tried.
 const max_misses = 10
 
-// `story` is the whole story as it would be afterward.
-pub data Suggestion { plan: List<Broadening>, story: Story, changes: List<Change>, count: Int }
+// `story` is the whole story as it would be afterward. Only this file can pair it with a count.
+pub type Suggestion {
+  pub readonly plan: List<Broadening>,
+  pub readonly story: Story,
+  pub readonly changes: List<Change>,
+  pub readonly count: Int,
+}
+
+pub fn Suggestion.shown_count(self) -> Text {
+  claim result == decimal_with_commas(@count)
+
+  @count.with_commas()
+}
 
 data Plan { steps: List<Broadening>, count: Int }
 
