@@ -84,3 +84,25 @@ test "the bars, the ring and the warning signs follow the counts and the limit" 
   tab.press("enter")
   expect tab.texts(css(".steps .is-low b")) == ["6", "1"]
 }
+
+// ../reassurance.stet covers the page's own words, and this adds those of Stet's widgets.
+test "no screen says that a source is safe, even with everyone in the crowd" {
+  tab = open_tab("/")
+  always(
+    () => not tab.screen().lower_ascii().contains("safe"),
+    () => {
+      tab.click("Use this: an employee")
+      expect tab.is_visible("Above your limit, on these details")
+      tab.click("Copy the story")
+      expect tab.is_visible("Copied the text alone.")
+      tab.click("Add a source")
+      expect headline(tab) == "159 of 159 fit Source C"
+      for label in ["Head counts", "Wording", "Add a phrase to Role", "Cancel", "More"] {
+        tab.click(label)
+      }
+
+      tab.click("Erase from this browser…")
+      expect tab.screen().contains("Erase everything?")
+    },
+  )
+}
