@@ -84,6 +84,13 @@ fn is_last_before(story: Story, link: Link, at: Int) -> Bool {
 
 // The mentions that count toward no source, and that she hasn't said are about someone else.
 pub fn loose(story: Story, found: [Mention], sources: [SourceId]) -> List<Mention> {
+  // No detail is passed over in silence. It's linked, or it counts toward a source, or it's here.
+  claim every mention in found {
+    result.has(mention)
+      == (not is_linked(story, mention)
+        and every source in sources { not is_about(story, mention, source) })
+  }
+
   found.filter(
     mention => not is_linked(story, mention)
       and not sources.any(source => is_carried_to(story, mention, source))

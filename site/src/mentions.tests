@@ -23,3 +23,15 @@ test "a phrase can cross a line, but not the end of a sentence" {
 }
 
 test "IT isn't it" { expect found_in("It is in IT, isn't it?") == ["IT=it"] }
+
+test "each pronoun is found as one, with its gender" {
+  found = find("She, her, hers, herself, a woman. He, him, HIS, himself, a man.", hospital())
+  expect found.map(it => it.detail.kinds.join("+")).join(" ")
+    == "woman woman woman woman woman man man man man man"
+  expect found.map(it => it.is_pronoun())
+    == [true, true, true, true, false, true, true, true, true, false]
+}
+
+test "what stands in for a gendered word gives no detail itself" {
+  for word in GenderedWord.all { expect found_in(word.neutral).is_empty() }
+}

@@ -109,6 +109,14 @@ pub fn Notebook.add_source(edit self) -> SourceId? {
 }
 
 pub fn Notebook.remove_source(edit self, source: SourceId) {
+  claim @story.text == old @story.text
+  claim every at: Int {
+    every subject: Subject {
+      @story.is_about(at, subject)
+        == (subject != :source(source) and (old @story).is_about(at, subject))
+    }
+  }
+
   @story.unlink(Span { start: 0, end: @story.text.size }, :source(source))
   @limits.retain((id, _) => id != source)
 }

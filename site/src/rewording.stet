@@ -23,6 +23,15 @@ pub fn Broadening.broadens(self, detail: Detail) -> Bool {
     every kind in detail.kinds { kinds.has(kind) }
   }
 
+  // It's used whenever it's also true of more kinds, and never under another topic.
+  claim if @topic != detail.topic { not result }
+  claim if @topic == detail.topic and @kinds is none { result }
+  claim if @topic == detail.topic
+      and @kinds is some(kinds)
+      and every kind in detail.kinds { kinds.has(kind) } {
+    result == any kind in kinds { not detail.kinds.has(kind) }
+  }
+
   if @topic != detail.topic { return false }
   kinds = @kinds else return true
   detail.kinds.all(kind => kinds.has(kind)) and kinds.any(kind => not detail.kinds.has(kind))

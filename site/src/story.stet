@@ -9,6 +9,10 @@ pub fn Span.overlaps(self, other: Span) -> Bool {
     if other.has(at) { result }
   }
 
+  claim if result and @size() > 0 and other.size() > 0 {
+    @has(max(@start, other.start)) and other.has(max(@start, other.start))
+  }
+
   @start < other.end and other.start < @end
 }
 
