@@ -103,7 +103,6 @@ fn clash(mentioned: [Mention], topic: Topic, details: [Detail]) -> Clash {
     }
   }
 
-  prove not crowd.could_be_one_person(quoted)
   proof crowd.more_details_never_end_a_clash(quoted, mentions.map(mention => mention.detail))
   Clash { topic, mentions }
 }

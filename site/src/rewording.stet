@@ -113,6 +113,8 @@ pub fn apply(story: Story, mentioned: [Mention], plan: [Broadening]) -> Reworded
   // Going from the end keeps the earlier mentions' places right.
   for mention in reverse mentioned {
     invariant is_same_up_to(untouched, story.text, reworded.text)
+
+    // Each pass adds one step, or changes nothing.
     invariant changes_only(mentioned, story, reworded, steps)
 
     step = plan.first_where(it => it.broadens(mention.detail)) else continue

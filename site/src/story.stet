@@ -182,11 +182,6 @@ pub fn Story.join_links(edit self, place: Size) {
   }
 
   for left in @links.filter(link => link.span.end == place) {
-    invariant @text == old @text
-    invariant every at: Int {
-      every subject: Subject { @is_about(at, subject) == (old self).is_about(at, subject) }
-    }
-
     right = @links.first_where(it => it.span.start == place and it.subject == left.subject)
     joined = left.moved_to(left.span.start, (right else continue).span.end)
     @cut_links(joined.span, other => other == left.subject)

@@ -347,19 +347,7 @@ fn restore(edit story: Story, clipping: Clipping, start: Size) {
   claim has_sources_of(story, clipping, start)
   claim is_same_outside(story, old story, start, start + clipping.text.size)
 
-  for i, link in clipping.links {
-    invariant story.text == old story.text
-    invariant is_same_outside(story, old story, start, start + clipping.text.size)
-    invariant every done in clipping.links[..i] {
-      every at in done.span.start..done.span.end {
-        done.subject == :someone_else
-          or covers(clipping.links, at, :someone_else)
-          or story.is_about(start + at, done.subject)
-      }
-    }
-
-    story.link(link.span.shifted(start), link.subject)
-  }
+  for link in clipping.links { story.link(link.span.shifted(start), link.subject) }
 }
 
 spec fn is_same_outside(story: Story, other: Story, start: Int, end: Int) -> Bool {

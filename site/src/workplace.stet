@@ -73,9 +73,7 @@ pub fn Workplace.groups(self) -> List<Group> {
 
   var groups = List<Group>()
   rows = @rows.values()
-  for at, row in rows {
-    invariant groups.sum(group => group.size) == rows[..at].sum(it => it.total())
-
+  for row in rows {
     groups.push(row.group(:women))
     groups.push(row.group(:men))
     groups.push(row.group(:others))

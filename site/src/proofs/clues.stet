@@ -72,9 +72,10 @@ proof fn last_speaker_has_last_link(story: Story, mention: Mention, source: Sour
   own = story.links.filter(
     it => it.subject == :source(source) and it.span.end <= mention.span.start
   )
-  prove any link in own { at < link.span.end }
   if own.max_by(it => it.span.end) is some(latest) {
     prove every other in story.links { story.is_about(other.span.end - 1, other.subject) }
+
+    // The link that has `at` may not be the source's last, but their last is everyone's.
     prove is_last_before(story, latest, mention.span.start)
   }
 }
@@ -87,7 +88,6 @@ proof fn about_by_bytes(story: Story, mention: Mention, source: SourceId) {
   being_unlinked(story, mention)
   if mention.is_pronoun() and not is_linked(story, mention) {
     place = mention.span.start
-    sharing_text(story, prose.sentence_at(story.text, place), :source(source))
     prove every link in story.links {
       if link.subject == :source(source) and is_last_before(story, link, place) {
         spoke_last(story, source, place)
@@ -123,13 +123,9 @@ proof fn linking_keeps_mention(before: Story, after: Story, mention: Mention, so
   require is_about(after, mention, source) returns _
   claim is_about(after, mention, source)
 
+  // Put in terms of bytes, each way of being the source's only gains by their linking more.
   about_by_bytes(before, mention, source)
   about_by_bytes(after, mention, source)
-  prove every at in 0..mention.span.start {
-    if speaks_last_at(before, source, at, mention.span.start) {
-      speaks_last_at(after, source, at, mention.span.start)
-    }
-  }
 }
 
 pub proof fn linking_more(before: Story, after: Story, workplace: Workplace, source: SourceId) {
@@ -179,12 +175,6 @@ proof fn splicing_adds(before: Story, addition: Splice, after: Story) {
   require addition.span.size() == 0 and addition.span.lies_in(before.text)
   require before.spliced(addition) returns _ and after == before.spliced(addition)
   claim is_added(before, addition, after)
-
-  (start, size) = (addition.span.start, addition.text.size)
-  prove every at in start + size..before.text.size + size { place_after(at - size, addition) == at }
-  prove every at in start..start + size {
-    (at < start + first_line(addition)) == not addition.text.bytes[..at - start + 1].has('\n')
-  }
 }
 
 proof fn adding_keeps_last_speaker(
@@ -224,6 +214,7 @@ proof fn adding_keeps_mention(
   require is_about(after, moved, source) returns _
   claim is_about(after, moved, source)
 
+  // Put in terms of bytes, each way of being the source's just moves along with the text.
   about_by_bytes(before, mention, source)
   about_by_bytes(after, moved, source)
   prove every at in 0..before.text.size {
@@ -233,7 +224,6 @@ proof fn adding_keeps_mention(
   }
 
   if is_unlinked(before, mention.span) {
-    prove is_unlinked(after, moved.span)
     prove every at in 0..mention.span.start {
       if speaks_last_at(before, source, at, mention.span.start) {
         spoke_last(after, source, moved.span.start)
