@@ -29,38 +29,84 @@ requests, and package.stet bars its code from the network's ports.
 
 ## Its rules
 
+Finding the details in a text, and where its sentences end, is only tested. The proofs start from
+what was found, and say nothing of a call that panics. No proof covers what's drawn, or what the
+browser reports of an edit. That, along with Undo, storage and backups, is only tested.
+
 **Details about one source are combined across the whole story, including pronouns.** It's proved
 that each detail found in a source's passages counts against their crowd, and so does each unlinked
-pronoun for which they were the last source spoken of. It's proved that changing a span of text
-leaves the rest of each link on its words. Finding the details in the text, and working out which
-span you changed, are only tested.
+pronoun for which they were the last source spoken of. A detail that's in no passage and counts
+toward nobody is on the list to ask you about.
 
-**Adding a detail never increases the count.** It's proved that the count is the number of people in
-the groups known to fit every detail, that more details never raise it, and that their order and
-repeats don't matter. It's proved that those groups add up to the table's total. Matching a cell's
-spelling to a kind is only tested, and so is that writing on or linking more never raises a count.
-Changing a detail can raise it, as when "manager" becomes "assistant manager", and so can linking a
-pronoun's passage to another source.
+**Links stay on their words.** It's proved that:
 
-**Every suggested rewording shows its exact count.** It's proved that each suggestion's count is
-what the page gets by reading the reworded story from scratch, and that it's above your limit. That
-holds because each candidate is read back, and dropped if it falls short. It's only tested that a
-suggestion is found when one exists, and that its English is right. The search is bounded, so it may
-miss the gentlest one, and a cut can leave a sentence for you to mend.
+- Linking, unlinking or removing a source changes no other link, except that linked words can't be
+  both a source's and someone else's.
+- The page finds the very edit that you made, if you replaced the selection, or only added or
+  deleted text, and the caret is just after it.
+- After any edit, each letter (A to Z) and digit that you didn't replace has exactly the links that
+  it had. The exception is the rest of a sentence that you've pasted over in part, and that never
+  reaches into another paragraph.
+- If you only add text, outside a "Someone else" passage, everything else keeps exactly its links.
+  A line that's added inside a source's passage, or at its edge, is theirs. But if it's what you
+  last cut, of 8 bytes or more, what's proved is that it gets its sources back, wherever it wasn't
+  marked as someone else's.
+
+The links on text that's typed or pasted *over* other text are only tested (see Pasting over text).
+That tracing this gives the text that you entered is checked on every call.
+
+**Adding a detail never increases the count.** It's proved that:
+
+- The count is the number of people in the groups known to fit every detail, and those groups add up
+  to the table's total. More details never raise it, and their order and repeats don't matter.
+- Linking more text to a source never raises their count.
+- Adding text, at the end or anywhere else, never raises a source's count, as long as the page still
+  finds each of their details in the same words, and each pronoun's sentence is still whole. This
+  leaves out adding to a "Someone else" passage, and pasting back what you last cut.
+
+It's only tested that adding whole sentences meets that condition, and that a cell's spelling is
+matched to its kind. Changing a detail can raise a count, as when "manager" becomes "assistant
+manager". So can parting a pronoun from a source who comes later in its sentence, or linking or
+moving another source's passage in ahead of it.
+
+**Every suggested rewording shows its exact count.** It's proved that:
+
+- Each suggestion's count is what the page gets by reading the reworded story from scratch, and it's
+  above your limit.
+- The count is no more than fit any one of the source's mentions, as it's reworded or left. So none
+  is got by cutting the link that a pronoun depends on. This leaves out mentions that overlap, as
+  "manager" and "veteran manager" do, since rewording one takes both.
+- A rewording replaces only the source's mentions. With each it may take the article or space before
+  it, and the word after it, which stays apart from its first letter. Other words keep their links,
+  and the new words get those of the old.
+- If the crowd is too small, the details don't clash, and dropping them all is enough when that's
+  read back, then there's a suggestion.
+- A card's count is written from the suggestion that its button applies. The button hands storage
+  that very story and changes nothing else, and the source then has that count. If an edit has put
+  the card out of date, it saves nothing.
+
+The first two are checked on every search, since each candidate is read back, and dropped if it
+falls short. It's only tested that the count stands in its place on the card, that the card lists
+the right changes, and that the English is right, including that first letter. The search is
+bounded, so it may miss the gentlest rewording, and a cut can leave a sentence for you to mend.
 
 **No rewording is offered for a source whose details clash,** by giving both genders, or phrases
 under one column that have no kind in common. It's proved that there's then no suggestion, and that
-details which do fit somebody never clash. In place of suggestions the page quotes the words, for
-you to mark as someone else's, which is only tested. Another person of the same gender or kind isn't
-noticed, and nor is one whose details are under other topics than your source's. A rewording would
-take them for your source, so mark them yourself.
+details which do fit somebody never clash. It's proved that, given the source's current figures, the
+page chooses the note about a clash exactly when there is one, and that the words it picks to quote
+are the source's and can't all be about one person. Passing it those figures and drawing the note
+are only tested. Another person of the same gender or kind isn't noticed, and nor is one whose
+details are under other topics than your source's. A rewording would take them for your source, so
+mark them yourself.
 
 **The page never declares a source safe.** It's proved that a count at or under your limit is a
-warning, that a count of 0 or 1 always is, and that no verdict's wording has "safe" in it. Above the
-limit, the page says what the count leaves out.
+warning, and that a count of 0 or 1 always is. It's proved that no line of the page's code, styles
+or index.html, apart from comments and one claim, has "safe", "anonymous" or another of the words
+in site/reassurance.stet. That can't catch another way of saying it, or a word that's put together
+as the page runs. The words of Stet's widgets are only tested. Above the limit, the page says what
+the count leaves out.
 
-It's also proved that erasing needs a yes. All that's drawn, along with Undo, saving and backups, is
-only tested.
+It's also proved that erasing needs a yes.
 
 ## Pasting over text
 
@@ -81,6 +127,9 @@ left on only a stray full stop or space. That's all only tested, and it has thes
   words that they share.
 - **A single pasted character is taken to be typed.**
 
+A sentence that's wholly outside the selection always keeps its own links, even if the paste cuts or
+adds a copy of it.
+
 **A paragraph that a draft adds between unchanged neighbors is linked to nobody,** whatever its
 words. So is one before an unchanged first paragraph or after an unchanged last one, and so are
 several together. A source's sentence that's split in two, or rewritten where it stands, stays
@@ -88,9 +137,10 @@ theirs. That's only tested, and it has two limits:
 
 - **Beside a paragraph that was edited or cut, a new one is read as part of that edit.** It may have
   been split from it or written in its place, so it can take its link. Check it afterward.
-- **A paragraph isn't new if its sentences are old.** A moved sentence brings its links. So does a
-  lightly edited one that has swapped places with its neighbor, since either could have moved. A
-  paragraph with several sentences may be followed a little further.
+- **A paragraph isn't new if its sentences are old.** One that you didn't select keeps its links,
+  and a moved one brings them. So does a lightly edited one that has swapped places with its
+  neighbor, since either could have moved. A paragraph with several sentences may be followed a
+  little further.
 
 New text that replaces the whole of a "Someone else" passage, or runs past its edge, doesn't take
 that mark, whether it's typed or pasted. If a sentence keeps most of its words, those stay marked.
@@ -111,14 +161,15 @@ longer draft. That's only tested too.
 
 ## The code
 
-It's all in site/src, where each file's tests are beside it.
+It's in site/src, where each file's tests are beside it. The lemmas about counts are in proofs/
+there, and site/reassurance.stet checks the page's words.
 
 | Job | Files |
 |-|-|
 | Counting | crowd, verdict, workplace, assessment |
 | Reading a story | words, gendered, prose, mentions, clues |
-| Editing | story, typing, drafts, alignment, revision, someone_else, highlights |
-| Rewording | grammar, rewording, suggestions |
+| Editing | story, typing, drafts, alignment, revision, someone_else, standing_text, highlights |
+| Rewording | grammar, rewording, suggestions, advice |
 | State | notebook, example, saved, desk |
 | Views | app and the rest, with the crowd's layout in spiral |
 

@@ -32,6 +32,7 @@ pub fn about(story: Story, found: [Mention], source: SourceId) -> List<Mention> 
         or (mention.is_pronoun() and not is_linked(story, mention)))
   }
 
+  // These let the lemmas take one mention at a time.
   claim every mention in found { is_about(story, mention, source) returns _ }
   claim every mention in found { result.has(mention) == is_about(story, mention, source) }
 

@@ -63,7 +63,7 @@ pub fn is_addition(story: Story, splice: Splice) -> Bool {
     and not story.links.any(it => it.subject == :someone_else and it.span.overlaps(splice.span))
 }
 
-pub spec fn keeps_all_links(story: Story, addition: Splice, edited: Story) -> Bool {
+spec fn keeps_all_links(story: Story, addition: Splice, edited: Story) -> Bool {
   every at in 0..story.text.size {
     every subject: Subject {
       edited.is_about(place_after(at, addition), subject) == story.is_about(at, subject)
