@@ -42,11 +42,11 @@ toward nobody is on the list to ask you about.
 
 - Linking, unlinking or removing a source changes no other link, except that linked words can't be
   both a source's and someone else's.
-- The page finds the very edit that you made, if you replaced the selection, or only added or
-  deleted text, and the caret is just after it.
-- After any edit, each letter (A to Z) and digit that you didn't replace has exactly the links that
-  it had. The exception is the rest of a sentence that you've pasted over in part, and that never
-  reaches into another paragraph.
+- The page finds the very edit that you made, if the caret is just after it and you replaced the
+  selection, or only added or deleted text with nothing selected.
+- Each letter (A to Z) and digit outside the edit that it finds has exactly the links that it had.
+  The exception is the rest of a sentence that you've pasted over in part, and that never reaches
+  into another paragraph.
 - If you only add text, outside a "Someone else" passage, everything else keeps exactly its links.
   A line that's added inside a source's passage, or at its edge, is theirs. But if it's what you
   last cut, of 8 bytes or more, what's proved is that it gets its sources back, wherever it wasn't
@@ -127,8 +127,8 @@ left on only a stray full stop or space. That's all only tested, and it has thes
   words that they share.
 - **A single pasted character is taken to be typed.**
 
-A sentence that's wholly outside the selection always keeps its own links, even if the paste cuts or
-adds a copy of it.
+The words of a sentence that's wholly outside the selection keep their own links, even if the paste
+cuts or adds a copy of it.
 
 **A paragraph that a draft adds between unchanged neighbors is linked to nobody,** whatever its
 words. So is one before an unchanged first paragraph or after an unchanged last one, and so are
