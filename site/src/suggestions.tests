@@ -40,6 +40,27 @@ test "a cut that takes the source's only link gets no credit for the pronouns th
     == [("It began last year. The source kept the logs.", 17)]
 }
 
+test "a cut isn't offered if it takes the link that another source's pronoun depends on" {
+  story = linked("A manager spoke.\nIt began last spring. She kept the logs.", [
+    ("A manager spoke.", source_a),
+    ("last spring", source_a),
+    ("last spring", source_b),
+  ])
+  expect clues.count(story, hospital(), 1) == 9
+  expect find(story, hospital(), 0, 1).map(it => clues.count(it.story, hospital(), 1))
+    == [9, 12, 13]
+}
+
+test "a cut isn't offered if it hands the source's pronoun to an earlier source" {
+  story = linked("A nurse spoke.\nIt began last spring. She hid.\nA manager said she knew.", [
+    ("A nurse spoke.", source_b),
+    ("last spring", source_a),
+    ("A manager said she knew.", source_a),
+  ])
+  expect find(story, hospital(), 0, 1).map(it => clues.count(it.story, hospital(), 1))
+    == [45, 45, 45]
+}
+
 test "a new phrase that the page can't read back gets no credit for that" {
   var place = hospital()
   floor = Wording { phrase: "floor person", kinds: ["manager", "nurse"] }
