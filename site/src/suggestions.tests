@@ -214,3 +214,47 @@ test "a suggestion leaves other people's paragraphs alone, and counts each prono
     }
   }
 }
+
+// Each line that's linked by only its date loses that link if the date is cut.
+table Report  | text: Str                            | passage: Str       | sources: List<SourceId> {
+  first       | "A manager said she knew."           | "manager said she" | [0]
+  second      | "A nurse agreed."                    | "A nurse agreed."  | [1]
+  date        | "It began last spring."              | "last spring"      | [0]
+  shared_date | "It began last spring."              | "last spring"      | [0, 1]
+  late_date   | "As she said, it began last spring." | "last spring"      | [0, 1]
+  pronoun     | "Then she hid."                      | ""                 | []
+}
+
+fn story_of(reports: [Report]) -> Story {
+  texts = reports.map(it => Text(it.text))
+  var story = Story(texts.join("\n\n"))
+  for i, place in places(texts) {
+    span = span_of(texts[i], reports[i].passage).shifted(place.start)
+    for source in reports[i].sources { story.link(span, :source(source)) }
+  }
+
+  story
+}
+
+// For each paragraph that has a pronoun, the sources whom it counts toward.
+fn pronouns_by_paragraph(story: Story) -> Map<Int, List<Int>> {
+  pronouns = mentions.find(story.text, hospital()).filter(it => it.is_pronoun())
+  Map.of(
+    pronouns,
+    pronoun => (
+      story.text[..pronoun.span.start].count("\n\n"),
+      [0, 1].filter(source => not clues.about(story, [pronoun], source).is_empty()),
+    ),
+  )
+}
+
+test "each pronoun that a suggestion leaves counts toward the same sources as before" {
+  set_time_limit(120s)
+  story = story_of([each(Report.all), each(Report.all), each(Report.all)])
+  before = pronouns_by_paragraph(story)
+  for suggestion in find(story, hospital(), 0, each(1, 13)) {
+    for paragraph, sources in pronouns_by_paragraph(suggestion.story) {
+      expect before.get(paragraph) == sources
+    }
+  }
+}
