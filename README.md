@@ -76,16 +76,17 @@ moving another source's passage in ahead of it.
 - The count is no more than fit any one of the source's mentions, as it's reworded or left. So none
   is got by cutting the link that a pronoun depends on. This leaves out mentions that overlap, as
   "manager" and "veteran manager" do, since rewording one takes both.
+- Each pronoun that a rewording leaves counts toward the same sources as before, whoever they are.
 - A rewording replaces only the source's mentions. With each it may take the article or space before
   it, and the word after it, which stays apart from its first letter. Other words keep their links,
   and the new words get those of the old.
 - If the crowd is too small, the details don't clash, and dropping them all is enough when that's
-  read back, then there's a suggestion.
+  read back and moves nobody's pronoun, then there's a suggestion.
 - A card's count is written from the suggestion that its button applies. The button hands storage
   that very story and changes nothing else, and the source then has that count. If an edit has put
   the card out of date, it saves nothing.
 
-The first two are checked on every search, since each candidate is read back, and dropped if it
+The first three are checked on every search, since each candidate is read back, and dropped if it
 falls short. It's only tested that the count stands in its place on the card, that the card lists
 the right changes, and that the English is right, including that first letter. The search is
 bounded, so it may miss the gentlest rewording, and a cut can leave a sentence for you to mend.

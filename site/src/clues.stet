@@ -98,6 +98,11 @@ pub fn loose(story: Story, found: [Mention], sources: [SourceId]) -> List<Mentio
   )
 }
 
+// For each of the pronouns among some mentions, in order, whether it counts toward a source.
+pub fn pronouns_about(story: Story, found: [Mention], source: SourceId) -> List<Bool> {
+  found.filter(mention => mention.is_pronoun()).map(pronoun => is_about(story, pronoun, source))
+}
+
 // The different details that some mentions give, in the order that a reader learns them.
 pub fn details(mentioned: [Mention]) -> List<Detail> {
   claim every mention in mentioned { result.has(mention.detail) }

@@ -2,7 +2,7 @@
 import ./crowd { Detail, Topic }
 import ./grammar
 import ./mentions { Mention }
-import ./story { Splice, Story }
+import ./story { Span, Splice, Story }
 import ./words
 import ./workplace { Column, Workplace }
 
@@ -15,7 +15,13 @@ pub data Change { before: Text, after: Text, times: Int = 1 }
 // The rewording of one mention, in the story as it stood by then.
 pub data Step { before: Story, mention: Mention, splice: Splice, after: Story }
 
-pub data Reworded { story: Story, changes: List<Change>, steps: ProofOnly<List<Step>> }
+// `replaced` has where the reworded mentions were, in the original story.
+pub data Reworded {
+  story: Story,
+  changes: List<Change>,
+  replaced: List<Span>,
+  steps: ProofOnly<List<Step>>,
+}
 
 pub fn Broadening.broadens(self, detail: Detail) -> Bool {
   // The new phrase is true of whoever the old one was, so it doesn't make the story false.
@@ -106,8 +112,10 @@ spec fn is_same_up_to(end: Int, first: [u8], second: [u8]) -> Bool {
 
 pub fn apply(story: Story, mentioned: [Mention], plan: [Broadening]) -> Reworded {
   claim changes_only(mentioned, story, result.story, result.steps)
+  claim result.replaced == result.steps.map(step => step.mention.span)
 
-  var reworded = story, changes = List<Change>(), untouched = story.text.size
+  var reworded = story, untouched = story.text.size
+  var changes = List<Change>(), replaced = List<Span>()
   spec var steps = List<Step>()
 
   // Going from the end keeps the earlier mentions' places right.
@@ -116,12 +124,14 @@ pub fn apply(story: Story, mentioned: [Mention], plan: [Broadening]) -> Reworded
 
     // Each pass adds one step, or changes nothing.
     invariant changes_only(mentioned, story, reworded, steps)
+    invariant replaced == steps.map(step => step.mention.span)
 
     step = plan.first_where(it => it.broadens(mention.detail)) else continue
     if mention.span.end > untouched { continue }
     phrase = phrase_for(reworded.text, mention, step)
     splice = grammar.replace(reworded.text, mention.span, phrase)
     changes.push(Change { before: splice.span.of(reworded.text).trim(), after: splice.text })
+    replaced.push(mention.span)
     spec before = reworded
     reworded.apply(splice)
     spec steps = steps + [Step { before, mention, splice, after: reworded }]
@@ -131,6 +141,7 @@ pub fn apply(story: Story, mentioned: [Mention], plan: [Broadening]) -> Reworded
   Reworded {
     story: reworded,
     changes: without_repeats(changes.reversed()),
+    replaced,
     steps: proof_only(steps),
   }
 }

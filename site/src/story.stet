@@ -70,6 +70,15 @@ pub fn Story.is_about(self, at: Int, subject: Subject) -> Bool {
   @links.any(link => link.subject == subject and link.span.has(at))
 }
 
+// Each source who has a link, once.
+pub fn Story.sources(self) -> List<SourceId> {
+  claim every link in @links {
+    if link.subject is :source(source) { result.has(source) }
+  }
+
+  Set.of(@links.filter_map(link => if link.subject is :source(it) { some(it) } else { none })).keys()
+}
+
 pub spec fn covers(links: [Link], at: Int, subject: Subject) -> Bool {
   any link in links { link.subject == subject and link.span.has(at) }
 }

@@ -3,7 +3,7 @@ import ./clues
 import ./crowd { Detail, Group }
 import ./mentions { Mention }
 import ./rewording { Broadening, Change }
-import ./story { SourceId, Story }
+import ./story { SourceId, Span, Story }
 import ./verdict { Limit }
 import ./workplace { Workplace }
 
@@ -21,6 +21,7 @@ pub type Suggestion {
   pub readonly story: Story,
   pub readonly changes: List<Change>,
   pub readonly count: Int,
+  replaced: List<Span>,
 }
 
 pub fn Suggestion.shown_count(self) -> Text {
@@ -39,7 +40,9 @@ pub fn find(
   source: SourceId,
   limit: Limit,
 ) -> List<Suggestion> {
-  spec own = clues.about(story, mentions.find(story.text, workplace), source)
+  spec everyones = mentions.find(story.text, workplace)
+  spec own = clues.about(story, everyones, source)
+  spec last_resort = without_details(story, workplace, source, own)
   claim every suggestion in result {
     suggestion.count
       == crowd.count(workplace.groups(), clues.details_about(suggestion.story, workplace, source))
@@ -51,6 +54,9 @@ pub fn find(
   // it would if a cut took the link that a pronoun depends on.
   claim every suggestion in result { allows_for_all(suggestion, own, workplace.groups()) }
 
+  // No pronoun that's left is taken from a source or given to one, whoever that source is.
+  claim every suggestion in result { suggestion.keeps_pronouns(story, everyones, workplace) }
+
   // Only the source's own mentions are reworded.
   claim every suggestion in result { changes_only(suggestion, own, story) }
 
@@ -58,17 +64,19 @@ pub fn find(
   claim result.is_empty()
     or crowd.could_be_one_person(clues.details_about(story, workplace, source))
 
-  // Otherwise a crowd that's too small gets a suggestion, if dropping every detail is enough.
+  // Otherwise a crowd that's too small gets a suggestion, if dropping every detail would do.
   claim if crowd.could_be_one_person(clues.details(own))
       and clues.count(story, workplace, source) <= limit
-      and clues.count(without_details(story, workplace, own), workplace, source) > limit {
+      and clues.count(last_resort.story, workplace, source) > limit
+      and last_resort.keeps_pronouns(story, everyones, workplace) {
     not result.is_empty()
   }
 
   claim if clues.count(story, workplace, source) > limit { result.is_empty() }
 
   groups = workplace.groups()
-  mentioned = clues.about(story, mentions.find(story.text, workplace), source)
+  all_mentions = mentions.find(story.text, workplace)
+  mentioned = clues.about(story, all_mentions, source)
   details = clues.details(mentioned)
   if not crowd.clashing(details).is_empty() { return [] }
   if crowd.count(groups, details) > limit or crowd.count(groups, []) <= limit { return [] }
@@ -78,10 +86,14 @@ pub fn find(
   for plan in plans(workplace, details, limit) {
     invariant every suggestion in found { allows_for_all(suggestion, own, groups) }
     invariant every suggestion in found { changes_only(suggestion, own, story) }
+    invariant every suggestion in found {
+      suggestion.keeps_pronouns(story, all_mentions, workplace)
+    }
 
     if found.any(other => is_as_gentle(other.plan, plan.steps)) { continue }
     tried = Suggestion(story, workplace, groups, source, mentioned, plan.steps)
-    if limit < tried.count <= Plan(plan.steps, groups, lone).count {
+    if limit < tried.count <= Plan(plan.steps, groups, lone).count
+        and tried.keeps_pronouns(story, all_mentions, workplace) {
       found.push(tried)
     } else {
       misses += 1
@@ -95,7 +107,11 @@ pub fn find(
   // Dropping every detail is the last resort, in case the search has cut off all that would work.
   vaguest = rewording.dropping_all(workplace, details)
   last = Suggestion(story, workplace, groups, source, mentioned, vaguest)
-  if last.count > limit { [last] } else { [] }
+  if last.count > limit and last.keeps_pronouns(story, all_mentions, workplace) {
+    [last]
+  } else {
+    []
+  }
 }
 
 fn Suggestion.new(
@@ -112,7 +128,28 @@ fn Suggestion.new(
 
   reworded = rewording.apply(story, mentioned, plan)
   count = crowd.count(groups, clues.details_about(reworded.story, workplace, source))
-  Suggestion { plan, story: reworded.story, changes: reworded.changes, count }
+  Suggestion {
+    plan,
+    story: reworded.story,
+    changes: reworded.changes,
+    count,
+    replaced: reworded.replaced,
+  }
+}
+
+// A cut can take the whole of a link, and the pronouns that it carried would then change hands.
+// `found` has all of the original story's mentions.
+fn Suggestion.keeps_pronouns(
+  self,
+  original: Story,
+  found: [Mention],
+  workplace: Workplace,
+) -> Bool {
+  left = found.filter(mention => not @replaced.any(span => span.overlaps(mention.span)))
+  found_now = mentions.find(@story.text, workplace)
+  original.sources().all(
+    it => clues.pronouns_about(original, left, it) == clues.pronouns_about(@story, found_now, it)
+  )
 }
 
 spec fn changes_only(suggestion: Suggestion, mentioned: [Mention], story: Story) -> Bool {
@@ -121,12 +158,14 @@ spec fn changes_only(suggestion: Suggestion, mentioned: [Mention], story: Story)
   rewording.changes_only(mentioned, story, suggestion.story, steps)
 }
 
-spec fn without_details(story: Story, workplace: Workplace, mentioned: [Mention]) -> Story {
-  rewording.apply(
-    story,
-    mentioned,
-    rewording.dropping_all(workplace, clues.details(mentioned)),
-  ).story
+spec fn without_details(
+  story: Story,
+  workplace: Workplace,
+  source: SourceId,
+  mentioned: [Mention],
+) -> Suggestion {
+  plan = rewording.dropping_all(workplace, clues.details(mentioned))
+  Suggestion(story, workplace, workplace.groups(), source, mentioned, plan)
 }
 
 // The count is no more than fit each mention, in the words that the plan gives it or leaves it.
