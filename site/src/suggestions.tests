@@ -72,7 +72,25 @@ test "a phrase that's part of a reworded one goes with it" {
   var place = hospital()
   veteran = Wording { phrase: "veteran manager", kinds: ["long ago"] }
   if edit place.columns.get(2) is some(joined) { joined.set_wording(veteran) }
-  expect suggested("A veteran manager spoke.", place, 20) == [("A veteran employee spoke.", 61)]
+  expect suggested("A veteran manager spoke.", place, 20) == [("An employee spoke.", 61)]
+}
+
+test "no part of a phrase is left behind when one that overlaps it is reworded" {
+  var place = Workplace {}
+  role = place.add_column(Column { name: "Role", catch_all: "employee" })
+  shift = place.add_column(Column { name: "Shift" })
+  for (job, hours, women) in [
+    ("shift lead", "night shift", 1),
+    ("shift lead", "day shift", 8),
+    ("packer", "night shift", 6),
+    ("packer", "day shift", 30),
+  ] {
+    id = place.add_row(Row { women })
+    place.set_kind(id, role, job)
+    place.set_kind(id, shift, hours)
+  }
+
+  expect suggested("A night shift lead spoke.", place, 5) == [("An employee spoke.", 45)]
 }
 
 test "nothing is suggested if it would turn a second person into the source" {
