@@ -114,6 +114,11 @@ pub fn apply(story: Story, mentioned: [Mention], plan: [Broadening]) -> Reworded
   claim changes_only(mentioned, story, result.story, result.steps)
   claim result.replaced == result.steps.map(step => step.mention.span)
 
+  // No mention is reworded in part. The page couldn't read what was left of it, but a reader could.
+  claim every span in result.replaced {
+    every mention in mentioned { not span.overlaps(mention.span) or span.contains(mention.span) }
+  }
+
   var reworded = story, untouched = story.text.size
   var changes = List<Change>(), replaced = List<Span>()
   spec var steps = List<Step>()
