@@ -75,7 +75,7 @@ moving another source's passage in ahead of it.
   above your limit.
 - The count is no more than fit any one of the source's mentions, as it's reworded or left. So none
   is got by cutting the link that a pronoun depends on. This leaves out mentions that overlap, as
-  "manager" and "veteran manager" do, since rewording one takes both.
+  "night shift" and "shift lead" do in "night shift lead". Those are replaced together or not at all.
 - Each pronoun that a rewording leaves counts toward the same sources as before, whoever they are.
 - A rewording replaces only the source's mentions. With each it may take the article or space before
   it, and the word after it, which stays apart from its first letter. Other words keep their links,

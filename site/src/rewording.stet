@@ -12,8 +12,8 @@ pub data Broadening { topic: Topic, phrase: Text, kinds: List<Text>? }
 // Words that were replaced, and how many times. `after` is empty for a cut.
 pub data Change { before: Text, after: Text, times: Int = 1 }
 
-// The rewording of one mention, in the story as it stood by then.
-pub data Step { before: Story, mention: Mention, splice: Splice, after: Story }
+// The rewording of one mention and any that overlap it, in the story as it stood by then.
+pub data Step { before: Story, span: Span, splice: Splice, after: Story }
 
 // `replaced` has where the reworded mentions were, in the original story.
 pub data Reworded {
@@ -91,7 +91,7 @@ pub spec fn changes_only(
   steps: [Step],
 ) -> Bool {
   reworded == version(original, steps, steps.size) and every i, step in steps {
-    step.before == version(original, steps, i) and rewords_one_of(mentioned, original, step)
+    step.before == version(original, steps, i) and rewords_only(mentioned, original, step)
   }
 }
 
@@ -99,11 +99,23 @@ spec fn version(original: Story, steps: [Step], count: Int) -> Story {
   if 0 < count <= steps.size { steps[count - 1].after } else { original }
 }
 
-spec fn rewords_one_of(mentioned: [Mention], original: Story, step: Step) -> Bool {
-  mentioned.has(step.mention)
-    and is_same_up_to(step.mention.span.end, original.text, step.before.text)
-    and grammar.keeps_to(step.before.text, step.mention.span, step.splice)
+spec fn rewords_only(mentioned: [Mention], original: Story, step: Step) -> Bool {
+  is_all_mentioned(step.span, mentioned)
+    and is_same_up_to(step.span.end, original.text, step.before.text)
+    and grammar.keeps_to(step.before.text, step.span, step.splice)
     and step.after == step.before.spliced(step.splice)
+}
+
+spec fn is_all_mentioned(span: Span, mentioned: [Mention]) -> Bool {
+  span.start < span.end and every at in span.start..span.end {
+    any mention in mentioned { mention.span.has(at) }
+  }
+}
+
+spec fn splits_none(span: Span, mentioned: [Mention]) -> Bool {
+  every mention in mentioned {
+    not span.overlaps(mention.span) or span.contains(mention.span)
+  }
 }
 
 spec fn is_same_up_to(end: Int, first: [u8], second: [u8]) -> Bool {
@@ -112,12 +124,10 @@ spec fn is_same_up_to(end: Int, first: [u8], second: [u8]) -> Bool {
 
 pub fn apply(story: Story, mentioned: [Mention], plan: [Broadening]) -> Reworded {
   claim changes_only(mentioned, story, result.story, result.steps)
-  claim result.replaced == result.steps.map(step => step.mention.span)
+  claim result.replaced == result.steps.map(step => step.span)
 
   // No mention is reworded in part. The page couldn't read what was left of it, but a reader could.
-  claim every span in result.replaced {
-    every mention in mentioned { not span.overlaps(mention.span) or span.contains(mention.span) }
-  }
+  claim every span in result.replaced { splits_none(span, mentioned) }
 
   var reworded = story, untouched = story.text.size
   var changes = List<Change>(), replaced = List<Span>()
@@ -129,17 +139,19 @@ pub fn apply(story: Story, mentioned: [Mention], plan: [Broadening]) -> Reworded
 
     // Each pass adds one step, or changes nothing.
     invariant changes_only(mentioned, story, reworded, steps)
-    invariant replaced == steps.map(step => step.mention.span)
+    invariant replaced == steps.map(step => step.span)
+    invariant every span in replaced { splits_none(span, mentioned) }
 
     step = plan.first_where(it => it.broadens(mention.detail)) else continue
-    if mention.span.end > untouched { continue }
+    span = words_to_replace(mention, mentioned) else continue
+    if span.end > untouched { continue }
     phrase = phrase_for(reworded.text, mention, step)
-    splice = grammar.replace(reworded.text, mention.span, phrase)
+    splice = grammar.replace(reworded.text, span, phrase)
     changes.push(Change { before: splice.span.of(reworded.text).trim(), after: splice.text })
-    replaced.push(mention.span)
+    replaced.push(span)
     spec before = reworded
     reworded.apply(splice)
-    spec steps = steps + [Step { before, mention, splice, after: reworded }]
+    spec steps = steps + [Step { before, span, splice, after: reworded }]
     untouched = splice.span.start
   }
 
@@ -149,6 +161,29 @@ pub fn apply(story: Story, mentioned: [Mention], plan: [Broadening]) -> Reworded
     replaced,
     steps: proof_only(steps),
   }
+}
+
+// Mentions that overlap are replaced together, by the new phrase for one that ends them. That's
+// the noun, as "shift lead" is in "night shift lead". It's none for a mention that ends earlier.
+fn words_to_replace(mention: Mention, mentioned: [Mention]) -> Span? {
+  proved require mentioned.has(mention)
+  claim if result is some(span) {
+    is_all_mentioned(span, mentioned) and splits_none(span, mentioned)
+  }
+
+  if mention_across(mention.span.end, mentioned) is not none { return none }
+  var span = copy mention.span
+  while mention_across(span.start, mentioned) is some(earlier) {
+    invariant span.end == mention.span.end and is_all_mentioned(span, mentioned)
+
+    span = Span { ..span, start: earlier.span.start }
+  }
+
+  span
+}
+
+fn mention_across(at: Size, mentioned: [Mention]) -> read Mention? {
+  mentioned.first_where(it => it.span.start < at < it.span.end)
 }
 
 fn phrase_for(text: Str, mention: Mention, step: Broadening) -> Text {
