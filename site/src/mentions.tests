@@ -1,4 +1,5 @@
 import ./helpers { hospital }
+import ./workplace { Column, Row }
 
 fn found_in(text: Str) -> List<Text> {
   find(text, hospital()).map(mention => "{mention.span.of(text)}={mention.detail.kinds.join("+")}")
@@ -34,4 +35,22 @@ test "each pronoun is found as one, with its gender" {
 
 test "what stands in for a gendered word gives no detail itself" {
   for word in GenderedWord.all { expect found_in(word.neutral).is_empty() }
+}
+
+// The words that are found in a text, at a workplace with just these kinds of staff.
+fn found_among(kinds: [Str], text: Str) -> List<Text> {
+  var place = Workplace {}
+  role = place.add_column(Column { name: "Role" })
+  for kind in kinds { place.set_kind(place.add_row(Row { women: 1 }), role, kind) }
+  find(text, place).map(mention => Text(mention.span.of(text)))
+}
+
+test "a kind is found whether it's the table or the story that has its plural" {
+  expect found_among(["salesperson"], "one of two salespeople") == ["salespeople"]
+  expect found_among(["Midwives"], "said a midwife") == ["midwife"]
+  expect found_among(["RNs"], "said an RN") == ["RN"]
+}
+
+test "a gendered word is found in the plural" {
+  expect found_in("one of two mothers there") == ["mothers=woman"]
 }
