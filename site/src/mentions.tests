@@ -54,3 +54,39 @@ test "a kind is found whether it's the table or the story that has its plural" {
 test "a gendered word is found in the plural" {
   expect found_in("one of two mothers there") == ["mothers=woman"]
 }
+
+const nouns: List<(Text, Text)> = [
+  ("nurse", "nurses"),
+  ("boss", "bosses"),
+  ("deputy", "deputies"),
+  ("foreman", "foremen"),
+  ("salesperson", "salespeople"),
+  ("delivery person", "delivery people"),
+  ("midwife", "midwives"),
+  ("schoolchild", "schoolchildren"),
+  ("north campus", "north campuses"),
+  ("bus", "buses"),
+  ("RN", "RNs"),
+  ("senior VP", "senior VPs"),
+  ("CEO", "CEOs"),
+]
+
+test "either number of a noun finds both, and the plural that a rewording would write" {
+  (one, several) = each(nouns)
+  kind = each(one, several)
+  said = each(one, several, words.plural(one))
+  expect found_among([kind], "It was the {said} there.") == [said]
+}
+
+test "each gendered noun gives the same gender in the plural" {
+  for word in GenderedWord.all {
+    is_noun = not word.is_pronoun and word.neutral is not "" | "Mx" | "parental" | "people"
+    if not is_noun or word.name.ends_with("s") or word.name.ends_with("men") { continue }
+    several = words.plural(word.name).replace("mans", "men")
+    expect found_in(several) == ["{several}={word.gender.name}"]
+  }
+}
+
+test "the plural of initials isn't found in an ordinary word" {
+  expect found_among(["WA", "level I", "IT", "DOs"], "Its level is what it was, so do.").is_empty()
+}
