@@ -3,7 +3,7 @@ import ./crowd { Detail }
 import ./gendered { GenderedWord }
 import ./story { Span }
 import ./words { Word }
-import ./workplace { Workplace }
+import ./workplace { Wording, Workplace }
 
 pub type Form = gendered(GenderedWord) | phrase(is_plural: Bool)
 
@@ -29,22 +29,35 @@ fn gender_mention(word: Word) -> Mention? {
   Mention { span: word.span, detail, form: :gendered(known) }
 }
 
-data Pattern { phrase: Text, words: List<Word>, detail: Detail }
+// A variant is another spelling of a phrase, which the reporter didn't enter.
+data Pattern { phrase: Text, words: List<Word>, detail: Detail, is_variant: Bool }
 
 // A column's phrases by their first word, with the longest first, so that "assistant manager"
-// isn't read as "assistant".
+// isn't read as "assistant". Her own phrases come before variants of the same length.
 fn patterns(workplace: Workplace, column: Int) -> Map<Text, List<Pattern>> {
   var by_first_word = Map<Text, List<Pattern>>()
-  for wording in workplace.phrases(column) {
+  phrases = workplace.phrases(column)
+  for i, wording in phrases + phrases.flat_map(variants) {
     parts = words.split(wording.phrase)
     first = parts.first() else continue
     detail = Detail { topic: :column(column), kinds: wording.kinds.sorted() }
-    pattern = Pattern { phrase: wording.phrase, words: parts, detail }
+    pattern = Pattern {
+      phrase: wording.phrase,
+      words: parts,
+      detail,
+      is_variant: i >= phrases.size,
+    }
+
     by_first_word.get_or_insert(first.stem, []).push(pattern)
   }
 
   for _, edit list in by_first_word { list.sort_by(pattern => -pattern.words.size) }
   by_first_word
+}
+
+fn variants(wording: Wording) -> List<Wording> {
+  spellings = [words.irregular_plural(wording.phrase), words.irregular_singular(wording.phrase)]
+  spellings.filter_map(it => some(Wording { ..wording, phrase: try it }))
 }
 
 fn phrase_mentions(
@@ -62,6 +75,7 @@ fn phrase_mentions(
     if last.span.end <= covered_to { continue }
     covered_to = last.span.end
     is_plural = last.lower.size > pattern.words[pattern.words.size - 1].lower.size
+      or words.irregular_singular(pattern.phrase) is not none
     span = Span { start: word.span.start, end: last.span.end }
     found.push(Mention { span, detail: pattern.detail, form: :phrase(is_plural) })
   }
@@ -75,14 +89,14 @@ fn Pattern.begins(self, text: Str, rest: [Word]) -> Bool {
     word = rest[i]
     if word.stem != wanted.stem { return false }
     if i > 0 and word.follows_stop and not wanted.follows_stop { return false }
-    if is_also_a_common_word(wanted.span.of(@phrase))
-        and word.span.of(text) != wanted.span.of(@phrase) {
-      return false
-    }
+    spelled = wanted.span.of(@phrase)
+    if @needs_capitals(spelled) and word.span.of(text) != spelled { return false }
   }
 
   true
 }
 
-// Without this, a department called IT would be found all through a story.
-fn is_also_a_common_word(initials: Str) -> Bool { initials is "IT" | "OR" | "US" | "AM" | "A" }
+// Without this, a department called IT would be found all through a story, and so would "WAs".
+fn Pattern.needs_capitals(self, word: Str) -> Bool {
+  word is "IT" | "OR" | "US" | "AM" | "A" or (@is_variant and word.get(1) is some('A'..='Z'))
+}

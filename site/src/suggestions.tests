@@ -61,11 +61,13 @@ test "a cut isn't offered if it hands the source's pronoun to an earlier source"
     == [45, 45, 45]
 }
 
-test "a new phrase that the page can't read back gets no credit for that" {
+test "a new phrase that the page doesn't read back gets no credit for that" {
   var place = hospital()
-  floor = Wording { phrase: "floor person", kinds: ["manager", "nurse"] }
-  if edit place.columns.get(1) is some(role) { role.wordings = [floor] }
-  expect suggested("Two managers spoke.", place, 10) == [("Two employees spoke.", 61)]
+  floor = Wording { phrase: "floor person", kinds: ["manager", "assistant manager"] }
+  shop = Wording { phrase: "shop floor person", kinds: ["nurse"] }
+  if edit place.columns.get(1) is some(role) { role.wordings = [floor, shop] }
+  expect suggested("Two managers spoke.", place, 10) == [("Two floor people spoke.", 11)]
+  expect suggested("A shop manager spoke.", place, 10) == [("A shop employee spoke.", 61)]
 }
 
 test "a phrase that's part of a reworded one goes with it" {

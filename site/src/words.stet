@@ -76,8 +76,43 @@ fn singular(word: Str) -> Text {
 
 fn takes_es(word: Str) -> Bool { endings_that_take_es.any(ending => word.ends_with(ending)) }
 
+// `singular` doesn't know these, and has to stay as it is, since wordings are saved with its keys.
+const irregular_endings: List<(Text, Text)> = [
+  ("person", "people"),
+  ("wife", "wives"),
+  ("child", "children"),
+  ("us", "uses"),
+]
+
+// A phrase's plural, if that has another key.
+pub fn irregular_plural(phrase: Str) -> Text? {
+  if ends_in_two_initials(phrase) { return "{phrase}s" }
+  for (one, several) in irregular_endings {
+    if phrase.strip_suffix(one) is some(start) { return "{start}{several}" }
+  }
+
+  none
+}
+
+// Undoes `irregular_plural`, except for an ending alone, since "people" may name a department.
+pub fn irregular_singular(phrase: Str) -> Text? {
+  if phrase.strip_suffix("s") is some(start) and ends_in_two_initials(start) { return start }
+  for (one, several) in irregular_endings {
+    if phrase.strip_suffix(several) is some(start) and not start.is_empty() {
+      return "{start}{one}"
+    }
+  }
+
+  none
+}
+
+fn ends_in_two_initials(phrase: Str) -> Bool {
+  (_, capitals) = unicode.split_suffix_where(phrase, c => c is 'A'..='Z')
+  capitals.size == 2
+}
+
 pub fn plural(phrase: Str) -> Text {
-  if phrase.strip_suffix("person") is some(start) { return "{start}people" }
+  if irregular_plural(phrase) is some(several) { return several }
   if takes_es(phrase) { return "{phrase}es" }
   if phrase.strip_suffix("y") is some(root) and not "aeiou".has(root.bytes.last() else 'a') {
     return "{root}ies"
