@@ -90,3 +90,7 @@ test "each gendered noun gives the same gender in the plural" {
 test "the plural of initials isn't found in an ordinary word" {
   expect found_among(["WA", "level I", "IT", "DOs"], "Its level is what it was, so do.").is_empty()
 }
+
+test "a kind that's entered as it would begin a sentence is found in the middle of one" {
+  expect found_among(["A manager"], "said a manager. The manager left.") == ["manager", "manager"]
+}
