@@ -94,3 +94,14 @@ test "the plural of initials isn't found in an ordinary word" {
 test "a kind that's entered as it would begin a sentence is found in the middle of one" {
   expect found_among(["A manager"], "said a manager. The manager left.") == ["manager", "manager"]
 }
+
+test "a kind is found whichever article it's entered with, and whichever the story has" {
+  kind = each("", "a ", "A ", "an ", "An ", "the ", "The ") + each("nurse", "Night nurse")
+  said = each("A", "a", "the", "one")
+  expect found_among([kind, "clerk"], "So {said} night nurse said.").size == 1
+}
+
+test "a letter that tells two kinds apart is part of the name" {
+  expect found_among(["A wing", "B wing"], "In a wing near A wing, or B wing.")
+    == ["A wing", "B wing"]
+}
