@@ -36,7 +36,8 @@ data Pattern { phrase: Text, words: List<Word>, detail: Detail, is_variant: Bool
 // isn't read as "assistant". Her own phrases come before variants of the same length.
 fn patterns(workplace: Workplace, column: Int) -> Map<Text, List<Pattern>> {
   var by_first_word = Map<Text, List<Pattern>>()
-  phrases = workplace.phrases(column)
+  entered = workplace.phrases(column)
+  phrases = entered.map(it => Wording { ..it, phrase: without_capital_article(it.phrase, entered) })
   for i, wording in phrases + phrases.flat_map(variants) {
     parts = words.split(wording.phrase)
     first = parts.first() else continue
@@ -53,6 +54,17 @@ fn patterns(workplace: Workplace, column: Int) -> Map<Text, List<Pattern>> {
 
   for _, edit list in by_first_word { list.sort_by(pattern => -pattern.words.size) }
   by_first_word
+}
+
+// The A of "A manager" is an article. It's a name in "A wing", if another wing has another letter.
+fn without_capital_article(phrase: Str, column: [Wording]) -> Str {
+  rest = phrase.strip_prefix("A ") else return phrase
+  has_sibling = column.any(it => {
+    (letter, others) = it.phrase.cut(' ')
+    letter.size == 1 and letter != "A" and words.key(others else "") == words.key(rest)
+  })
+
+  if has_sibling or not words.has_any(rest.first_chars(1)) { phrase } else { rest }
 }
 
 fn variants(wording: Wording) -> List<Wording> {
