@@ -105,3 +105,8 @@ test "a letter that tells two kinds apart is part of the name" {
   expect found_among(["A wing", "B wing"], "In a wing near A wing, or B wing.")
     == ["A wing", "B wing"]
 }
+
+test "words on each side of a comma aren't read as one phrase" {
+  expect found_among(["assistant", "assistant manager"], "It was an assistant, managers said.")
+    == ["assistant"]
+}
