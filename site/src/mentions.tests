@@ -38,7 +38,7 @@ test "what stands in for a gendered word gives no detail itself" {
 }
 
 // The words that are found in a text, at a workplace with just these kinds of staff.
-fn found_among(kinds: [Str], text: Str) -> List<Text> {
+fn found_among(kinds: [Text], text: Str) -> List<Text> {
   var place = Workplace {}
   role = place.add_column(Column { name: "Role" })
   for kind in kinds { place.set_kind(place.add_row(Row { women: 1 }), role, kind) }
@@ -109,4 +109,22 @@ test "a letter that tells two kinds apart is part of the name" {
 test "words on each side of a comma aren't read as one phrase" {
   expect found_among(["assistant", "assistant manager"], "It was an assistant, managers said.")
     == ["assistant"]
+}
+
+const assistants: List<Text> = ["assistant", "manager", "assistant manager"]
+
+test "a clause that's added beside a detail doesn't change it" {
+  gap = each(", ", ",” ", "; ", ": ", " (", ") ", "—", " — ", ". ", "? ", "\n\n")
+  expect found_among(assistants, "an assistant{gap}managers say") == ["assistant", "managers"]
+}
+
+test "a phrase is still found across what joins words, or a pause that it has itself" {
+  joined = "assistant{each(" ", "  ", "-", "–", "/", "\n", "\u{a0}")}manager"
+  expect found_among(assistants, joined) == [joined]
+  for said in ["director, finance", "director (finance", "director finance"] {
+    expect found_among(["director, finance"], said) == [said]
+  }
+
+  expect found_among(["director, finance"], "a director. Finance").is_empty()
+  expect found_among(["6:30 shift"], "the 6:30 shift") == ["6:30 shift"]
 }
