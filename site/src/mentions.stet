@@ -101,6 +101,7 @@ fn Pattern.begins(self, text: Str, rest: [Word]) -> Bool {
     word = rest[i]
     if word.stem != wanted.stem { return false }
     if i > 0 and word.follows_stop and not wanted.follows_stop { return false }
+    if i > 0 and word.follows_pause and not wanted.follows_pause { return false }
     spelled = wanted.span.of(@phrase)
     if @needs_capitals(spelled) and word.span.of(text) != spelled { return false }
   }

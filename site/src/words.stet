@@ -5,8 +5,9 @@ import ./story { Span }
 pub data Word {
   span: Span,
   lower: Text,
-  stem: Text,          // `lower` without its plural ending.
-  follows_stop: Bool,  // Whether a sentence or a paragraph may end just before it.
+  stem: Text,           // `lower` without its plural ending.
+  follows_stop: Bool,   // Whether a sentence or a paragraph may end just before it.
+  follows_pause: Bool,  // Whether a clause may.
 }
 
 pub fn split(text: Str) -> List<Word> {
@@ -45,11 +46,14 @@ fn is_letter(c: Char) -> Bool {
   if Int(c) < 128 { c is 'a'..='z' | 'A'..='Z' | '0'..='9' } else { unicode.is_word_char(c) }
 }
 
+const clause_marks: List<Text> = [",", ";", ":", "(", ")", "—"]
+
 fn add_word(edit words: List<Word>, text: Str, span: Span) {
   gap = text[(words.last()?.span.end else 0)..span.start]
   follows_stop = gap.size > 1 and (gap.bytes.any(c => c is '.' | '!' | '?') or gap.contains("\n\n"))
+  follows_pause = follows_stop or (gap.size > 1 and clause_marks.any(mark => gap.contains(mark)))
   lower = fold(span.of(text))
-  words.push(Word { span, stem: singular(lower), lower, follows_stop })
+  words.push(Word { span, stem: singular(lower), lower, follows_stop, follows_pause })
 }
 
 fn fold(word: Str) -> Text {
