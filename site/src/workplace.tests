@@ -45,3 +45,20 @@ test "a new column inherits nothing from a removed one" {
   place.remove_column(1)
   expect place.phrases(place.add_column(Column { name: "Shift" })).is_empty()
 }
+
+// There's a row for each of these cells, with that many women.
+fn with_cells(cells: [(Text, u8)]) -> Workplace {
+  var place = Workplace {}
+  column = place.add_column(Column { name: "Service" })
+  for (label, women) in cells { place.set_kind(place.add_row(Row { women }), column, label) }
+  place
+}
+
+fn crowd_of(place: Workplace, label: Str) -> crowd.Crowd {
+  crowd.of(place.groups(), [Detail { topic: :column(1), kinds: [words.key(label)] }])
+}
+
+test "rows that differ only by a sign aren't counted as one kind" {
+  place = with_cells([("<5 years", 50), (">5 years", 1)])
+  expect crowd_of(place, ">5 years") == crowd.Crowd { count: 0, unsure: 51 }
+}
