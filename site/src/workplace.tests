@@ -62,3 +62,34 @@ test "rows that differ only by a sign aren't counted as one kind" {
   place = with_cells([("<5 years", 50), (">5 years", 1)])
   expect crowd_of(place, ">5 years") == crowd.Crowd { count: 0, unsure: 51 }
 }
+
+// Cells with the same number mean the same thing.
+table Cell   | label: Str       | meaning: Int {
+  five       | "5 years"        | 1
+  five_again | "5-Year"         | 1
+  under      | "<5 years"       | 2
+  spaced     | "< 5 years"      | 2
+  at_most    | "≤5 years"       | 3
+  or_equal   | "<=5 years"      | 3
+  over       | ">5 years"       | 4
+  at_least   | "5+ years"       | 5
+  c          | "C developer"    | 6
+  plus       | "C++ developers" | 7
+  sharp      | "C# developer"   | 8
+}
+
+test "nobody is in the crowd for a kind that isn't theirs, and nobody who may be is forgotten" (
+  rows: List<(Cell, u8)>,
+) {
+  place = with_cells(rows.map(((cell, women)) => (Text(cell.label), women)))
+  for (cell, _) in rows {
+    truly = rows.sum(((other, women)) => if other.meaning == cell.meaning { Int(women) } else { 0 })
+    found = crowd_of(place, cell.label)
+    expect found.count <= truly <= found.count + found.unsure
+  }
+}
+
+test "a kind with a sign is counted if no other has the same words" {
+  place = with_cells([("5+ years", 3), ("5 + year", 4), ("<1 year", 20)])
+  expect crowd_of(place, "5+ years") == crowd.Crowd { count: 7, unsure: 0 }
+}
