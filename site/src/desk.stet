@@ -28,6 +28,7 @@ var clipping = Clipping {}
 
 pub live story = saved.current.story
 pub live workplace = saved.current.workplace
+pub live lookalikes = @workplace.lookalikes()
 pub live sources = saved.current.sources()
 live found = mentions.find(@story.text, @workplace)
 pub live assessments = @sources.map(source => assessment.assess(saved.current, @found, source))

@@ -13,6 +13,14 @@
 .head-counts :global(input.kind) { min-width: 7rem; }
 .head-counts :global(input::placeholder) { font-style: italic; }
 
+.lookalikes {
+  margin: 0;
+  padding: 0.6rem 0.75rem;
+  border: 1px solid var(--alarm);
+  border-radius: var(--radius);
+  font-size: 0.8125rem;
+}
+
 .tally { text-align: end; font-variant-numeric: tabular-nums; }
 
 .head-counts input.tally.fits {

@@ -37,6 +37,11 @@ pub view HeadCounts() {
       "Give each kind of staff a row, and put each person in just one. Use the words that your story would, and no names. Rough numbers will do, but guess low. Leave a cell blank if you don’t know it. The tinted counts are the people who fit."
       <b class="narrow-only">" Scroll the table sideways for the counts."</b>
     </p>
+    for _, labels in desk.lookalikes {
+      <p class="lookalikes" role="alert">
+        "The page can’t tell “{labels.join("” from “")}”, so it counts none of those people as fitting. Put the difference in words, as in “under 5 years”."
+      </p>
+    }
     <data_table.Table
       table={@table}
       label="Head counts"
@@ -101,7 +106,7 @@ view Cell(line: Line, field: Str) {
 fn fits_shown_source(row: Row, tally: Tally) -> Bool {
   shown = desk.shown else return false
   details = shown.steps.map(step => step.detail)
-  not details.is_empty() and crowd.count([row.group(tally)], details) > 0
+  not details.is_empty() and crowd.count([row.group(tally, desk.lookalikes)], details) > 0
 }
 
 fn set_count(id: Int, tally: Tally, count: HeadCount) {

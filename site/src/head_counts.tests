@@ -67,3 +67,12 @@ test "removing the source's row leaves nobody, until that's undone" {
   tab.click("Undo")
   expect headline(tab) == "1 of 159 fits Source A"
 }
+
+test "cells that differ only by a sign are named, and not counted until they're put in words" {
+  tab = open_table()
+  enter(tab, "Joined, row 2", "<last spring")
+  expect headline(tab) == "0 of 159 fit Source A" and tab.count(css(".tally.fits")) == 0
+  expect tab.has_text(css(".lookalikes"), "can’t tell “last spring” from “<last spring”")
+  enter(tab, "Joined, row 2", "before last spring")
+  expect headline(tab) == "1 of 159 fits Source A" and tab.count(css(".lookalikes")) == 0
+}

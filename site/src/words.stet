@@ -128,6 +128,16 @@ pub fn plural(phrase: Str) -> Text {
 // Two phrases with the same key are the same phrase. The key is empty if there are no words.
 pub fn key(phrase: Str) -> Text { split(phrase).map(word => word.stem).join(" ") }
 
+// What a key leaves out that can change a phrase's meaning, as in "<5 years" or "C++".
+pub fn signs(phrase: Str) -> Text {
+  var found = ""
+  for c in phrase.chars {
+    if c is '<' | '>' | '≤' | '≥' | '=' | '+' | '#' { found.push_char(c) }
+  }
+
+  found
+}
+
 // A story says "a manager" in one place and "the manager" in another, so phrases have no article.
 pub fn without_article(phrase: Str) -> Text {
   trimmed = unicode.trim(phrase)

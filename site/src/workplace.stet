@@ -28,6 +28,9 @@ pub data Workplace is Json { columns: Map<Int, Column> = Map(), rows: Map<Int, R
 
 pub data Kind { key key: Text, label: Text }
 
+// Cells such as "<5 years" and ">5 years", by their column and the key that they share.
+pub type Lookalikes = Map<(Int, Text), List<Text>>
+
 pub fn Row.total(self) -> Int { @women + @men + @others }
 
 pub table Tally | label: Str     | gender: Gender? {
@@ -54,14 +57,15 @@ pub fn Row.set_count(edit self, tally: Tally, count: HeadCount) {
 
 pub fn Row.label(self, column: Int) -> Text { @kinds.get(column) else "" }
 
-pub fn Row.group(self, tally: Tally) -> Group {
+// A story's words can't tell lookalikes apart, so their people are of no known kind.
+pub fn Row.group(self, tally: Tally, lookalikes: Lookalikes) -> Group {
   claim result.size == @count(tally)
 
   var kinds = Map<Topic, Text>()
   if tally.gender is some(known) { kinds[:gender] = known.name }
   for column, label in @kinds {
     key = words.key(label)
-    if not key.is_empty() { kinds[:column(column)] = key }
+    if not key.is_empty() and not lookalikes.has((column, key)) { kinds[:column(column)] = key }
   }
 
   Group { size: u32(@count(tally)), kinds }
@@ -72,14 +76,30 @@ pub fn Workplace.groups(self) -> List<Group> {
   claim result.sum(group => group.size) == @rows.values().sum(row => row.total())
 
   var groups = List<Group>()
-  rows = @rows.values()
+  (rows, lookalikes) = (@rows.values(), @lookalikes())
   for row in rows {
-    groups.push(row.group(:women))
-    groups.push(row.group(:men))
-    groups.push(row.group(:others))
+    groups.push(row.group(:women, lookalikes))
+    groups.push(row.group(:men, lookalikes))
+    groups.push(row.group(:others, lookalikes))
   }
 
   groups
+}
+
+pub fn Workplace.lookalikes(self) -> Lookalikes {
+  var found = Lookalikes()
+  for column, _ in @columns {
+    labels = Set.of(@rows.map((_, row) => row.label(column))).keys()
+    for signed in labels.filter(label => not words.signs(label).is_empty()) {
+      key = words.key(signed)
+      alike = labels.filter(label => words.key(label) == key)
+      if alike.any(label => words.signs(label) != words.signs(signed)) {
+        found[(column, key)] = alike
+      }
+    }
+  }
+
+  found
 }
 
 // The different kinds under a column, each as it's first spelled.
