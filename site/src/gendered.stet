@@ -14,37 +14,37 @@ pub table GenderedWord | gender: Gender | is_pronoun: Bool | neutral: Str {
   woman                | :woman         | false            | "person"
   women                | :woman         | false            | "people"
   lady                 | :woman         | false            | "person"
-  ladies | :woman | false | "people"
+  ladies               | :woman         | false            | "people"
   female               | :woman         | false            | ""
   mother               | :woman         | false            | "parent"
-  mothers | :woman | false | "parents"
+  mothers              | :woman         | false            | "parents"
   mom                  | :woman         | false            | "parent"
-  moms | :woman | false | "parents"
+  moms                 | :woman         | false            | "parents"
   grandmother          | :woman         | false            | "grandparent"
-  grandmothers | :woman | false | "grandparents"
+  grandmothers         | :woman         | false            | "grandparents"
   widow                | :woman         | false            | "surviving spouse"
-  widows | :woman | false | "surviving spouses"
+  widows               | :woman         | false            | "surviving spouses"
   pregnant             | :woman         | false            | ""
   maternity            | :woman         | false            | "parental"
   spokeswoman          | :woman         | false            | "spokesperson"
-  spokeswomen | :woman | false | "spokespeople"
+  spokeswomen          | :woman         | false            | "spokespeople"
   ms                   | :woman         | false            | "Mx"
   mrs                  | :woman         | false            | "Mx"
   man                  | :man           | false            | "person"
   men                  | :man           | false            | "people"
   gentleman            | :man           | false            | "person"
-  gentlemen | :man | false | "people"
+  gentlemen            | :man           | false            | "people"
   male                 | :man           | false            | ""
   father               | :man           | false            | "parent"
-  fathers | :man | false | "parents"
+  fathers              | :man           | false            | "parents"
   dad                  | :man           | false            | "parent"
-  dads | :man | false | "parents"
+  dads                 | :man           | false            | "parents"
   grandfather          | :man           | false            | "grandparent"
-  grandfathers | :man | false | "grandparents"
+  grandfathers         | :man           | false            | "grandparents"
   widower              | :man           | false            | "surviving spouse"
-  widowers | :man | false | "surviving spouses"
+  widowers             | :man           | false            | "surviving spouses"
   paternity            | :man           | false            | "parental"
   spokesman            | :man           | false            | "spokesperson"
-  spokesmen | :man | false | "spokespeople"
+  spokesmen            | :man           | false            | "spokespeople"
   mr                   | :man           | false            | "Mx"
 }

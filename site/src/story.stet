@@ -76,7 +76,8 @@ pub fn Story.sources(self) -> List<SourceId> {
     if link.subject is :source(source) { result.has(source) }
   }
 
-  Set.of(@links.filter_map(link => if link.subject is :source(it) { some(it) } else { none })).keys()
+  Set.of(@links.filter_map(link => if link.subject is :source(it) { some(it) } else { none }))
+    .keys()
 }
 
 pub spec fn covers(links: [Link], at: Int, subject: Subject) -> Bool {

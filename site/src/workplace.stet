@@ -61,9 +61,16 @@ pub fn Row.label(self, column: Int) -> Text { @kinds.get(column) else "" }
 pub fn Row.group(self, tally: Tally, lookalikes: Lookalikes) -> Group {
   claim result.size == @count(tally)
 
+  // Nobody is given a gender or a kind that the reporter didn't enter for them.
+  claim every topic, kind in result.kinds { @gives(tally, topic, kind) }
+  claim result.kinds.has(:gender) == (tally != :others)
+
   var kinds = Map<Topic, Text>()
   if tally.gender is some(known) { kinds[:gender] = known.name }
   for column, label in @kinds {
+    invariant every topic, kind in kinds { @gives(tally, topic, kind) }
+    invariant kinds.has(:gender) == (tally != :others)
+
     key = words.key(label)
     if not key.is_empty() and not lookalikes.has((column, key)) { kinds[:column(column)] = key }
   }
@@ -71,9 +78,20 @@ pub fn Row.group(self, tally: Tally, lookalikes: Lookalikes) -> Group {
   Group { size: u32(@count(tally)), kinds }
 }
 
+spec fn Row.gives(self, tally: Tally, topic: Topic, kind: Text) -> Bool {
+  match topic {
+    :gender => (tally == :women and kind == "woman") or (tally == :men and kind == "man")
+    :column(column) => @kinds.get(column) is some(label) and kind == words.key(label)
+  }
+}
+
 pub fn Workplace.groups(self) -> List<Group> {
   // Nobody is counted twice, or left out.
   claim result.sum(group => group.size) == @rows.values().sum(row => row.total())
+
+  // Those who are counted as women are exactly the table's women, and likewise the men.
+  claim result.sum(group => size_if(group, "woman")) == @rows.values().sum(row => row.women)
+  claim result.sum(group => size_if(group, "man")) == @rows.values().sum(row => row.men)
 
   var groups = List<Group>()
   (rows, lookalikes) = (@rows.values(), @lookalikes())
@@ -84,6 +102,10 @@ pub fn Workplace.groups(self) -> List<Group> {
   }
 
   groups
+}
+
+spec fn size_if(group: Group, gender: Str) -> Int {
+  if group.kinds.get(:gender) == gender { group.size } else { 0 }
 }
 
 pub fn Workplace.lookalikes(self) -> Lookalikes {
