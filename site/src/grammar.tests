@@ -28,6 +28,12 @@ test "a change in a quotation is bracketed, once" {
   expect replaced("“I came last fall.”", "last fall", "") == "“I came […].”"
 }
 
+test "a change is bracketed in single quotes, and in a quotation inside another" {
+  expect replaced("‘As a manager, I knew.’", "manager", "employee") == "‘As [an employee], I knew.’"
+  expect replaced("“I’m \"the manager\" here.”", "manager", "employee")
+    == "“I’m \"the [employee]\" here.”"
+}
+
 fn neutral_for(text: Str, word: GenderedWord) -> Text {
   neutral(text, span_of(text, word.name), word)
 }
