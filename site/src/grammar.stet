@@ -2,6 +2,7 @@
 import unicode
 import ./gendered { GenderedWord }
 import ./prose
+import ./quotations
 import ./story { Span, Splice }
 import ./words
 
@@ -11,7 +12,7 @@ pub fn replace(text: Str, span: Span, phrase: Str) -> Splice {
   require span.lies_in(text)
   claim keeps_to(text, span, result)
 
-  needs_brackets = prose.is_in_quotation(text, span.start) and not is_in_brackets(text, span.start)
+  needs_brackets = quotations.has(text, span.start) and not is_in_brackets(text, span.start)
   if phrase.is_empty() {
     return if needs_brackets { Splice { span, text: "[…]" } } else { cut(text, span) }
   }

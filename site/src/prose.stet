@@ -1,4 +1,4 @@
-// Finds the paragraph, the sentence or the quotation round a place in a text.
+// Finds the paragraph or the sentence round a place in a text.
 import unicode
 import ./story { Span }
 
@@ -89,7 +89,7 @@ fn first_sentence_size(text: Str) -> Size {
   text.trim_end().size
 }
 
-fn ends_sentence(text: Str) -> Bool {
+pub fn ends_sentence(text: Str) -> Bool {
   bare = text.trim_suffix(")").trim_suffix("”").trim_suffix("\"").trim_suffix("’")
   if bare.ends_with("!") or bare.ends_with("?") { return true }
   before_stop = bare.strip_suffix(".") else return false
@@ -99,18 +99,3 @@ fn ends_sentence(text: Str) -> Bool {
 }
 
 fn starts_in_lower_case(text: Str) -> Bool { text.trim_start().get(0) is some('a'..='z') }
-
-// A quotation that runs over several paragraphs opens again in each, so one paragraph is enough.
-pub fn is_in_quotation(text: Str, at: Size) -> Bool {
-  var is_open = false
-  for c in text[paragraph_at(text, at).start..at].chars {
-    match c {
-      '“' => is_open = true
-      '”' => is_open = false
-      '"' => is_open = not is_open
-      else => {}
-    }
-  }
-
-  is_open
-}

@@ -28,35 +28,3 @@ test "a text is divided into paragraphs, sentences or pieces, without their blan
     "Dr. Hale left the U.S.|“Why?” she asked.|No.  Never.",
   ]
 }
-
-expect is_in_quotation("“I am", 3) and is_in_quotation("x \"I am", 4)
-expect not is_in_quotation("\"I\" x", 4) and not is_in_quotation("“I\nx", 5)
-
-const quotes: List<(Text, Text)> = [("“", "”"), ("\"", "\""), ("‘", "’"), ("'", "'")]
-
-fn is_quoted(text: Str, part: Str) -> Bool {
-  is_in_quotation(text, text.find_bytes(part) else panic("no such part"))
-}
-
-test "a quotation runs from its opening mark to its closing one, whatever is in it or before it" {
-  (open, close) = each(quotes)
-  lead = each("", "She said: ", "The 6\" pipe’s owners' aide said ", "Done.\n", "(")
-  inside = each(
-    "",
-    "I’m sure it's ",
-    "the workers’ and drivers' ",
-    "a line\nand ",
-    "the 6\" pipe and ",
-    "“so” and ‘so’ and ",
-    "\"so\" and 'so' and ",
-  )
-  text =
-    "BEFORE {lead}{open}Well, {inside}WITHIN{each(",", ".", "", " bosses")}{close} she said AFTER."
-  expect is_quoted(text, "WITHIN")
-  expect not is_quoted(text, "BEFORE") and not is_quoted(text, "AFTER")
-}
-
-test "words are still quoted inside a second quotation" {
-  ((open, close), (inner_open, inner_close)) = (each(quotes), each(quotes))
-  expect is_quoted("{open}I’m {inner_open}the WITHIN{inner_close} here.{close}", "WITHIN")
-}

@@ -1,0 +1,83 @@
+// Finds whether words are in a quotation. In doubt they are, since brackets that aren't needed do
+// less harm than changing what someone said.
+import unicode
+import ./prose
+import ./story { Span }
+
+data Mark { at: Size, is_double: Bool, opens: Bool }
+
+// A quotation that runs over several paragraphs opens again in each, so one paragraph is enough.
+pub fn has(text: Str, at: Size) -> Bool {
+  paragraph = unwrapped_paragraph_at(text, at)
+  marks = marks_in(paragraph.of(text))
+  [true, false].any(
+    is_double => enclose(marks.filter(it => it.is_double == is_double), at - paragraph.start)
+  )
+}
+
+// The mark in "workers’ pay" seems to close a quotation, so one that closes later outweighs it.
+fn enclose(marks: [Mark], at: Size) -> Bool {
+  (before, after) = (marks.filter(it => it.at < at), marks.filter(it => it.at >= at))
+  has_unpaired(before.reversed(), opens: true)
+    or (before.any(it => it.opens) and has_unpaired(after, opens: false))
+}
+
+// `marks` go outward from a place. One of them opens or closes with no nearer mark to pair with.
+fn has_unpaired(marks: [Mark], opens: Bool) -> Bool {
+  var waiting = 0
+  for mark in marks {
+    waiting += if mark.opens == opens { -1 } else { 1 }
+    if waiting < 0 { return true }
+  }
+
+  false
+}
+
+fn marks_in(text: Str) -> List<Mark> {
+  var marks = List<Mark>(), previous: Char = ' '
+  for (at, c) in unicode.char_indices(text) {
+    if opens(previous, c, text[at..]) is some(it) {
+      marks.push(Mark { at, is_double: c is '“' | '”' | '"', opens: it })
+    }
+
+    previous = c
+  }
+
+  marks
+}
+
+// Whether the mark that `rest` begins with opens a quotation or closes one. It's none for an
+// apostrophe, or any other character.
+fn opens(previous: Char, c: Char, rest: Str) -> Bool? {
+  match c {
+    '“' | '‘' => true
+    '”' => false
+    '’' if not is_before_word(rest) => false
+    '\'' if is_before_word(rest) and unicode.is_word_char(previous) => none
+    '"' | '\'' => is_before_word(rest) or previous.is_space() or previous == '('
+    else => none
+  }
+}
+
+fn is_before_word(rest: Str) -> Bool {
+  rest.first_chars(2)[rest.first_chars(1).size..].chars.any(unicode.is_word_char)
+}
+
+// Text from an e-mail or a PDF has line breaks in the middle of its sentences.
+fn unwrapped_paragraph_at(text: Str, at: Size) -> Span {
+  var span = prose.paragraph_at(text, at)
+  while span.start > 0 and runs_on(text, span.start - 1) {
+    span = Span { ..span, start: prose.paragraph_at(text, span.start - 1).start }
+  }
+
+  while span.end < text.size and runs_on(text, span.end) {
+    span = Span { ..span, end: prose.paragraph_at(text, span.end + 1).end }
+  }
+
+  span
+}
+
+fn runs_on(text: Str, line_break: Size) -> Bool {
+  line = prose.paragraph_at(text, line_break).of(text).trim()
+  not line.is_empty() and not prose.ends_sentence(line)
+}
