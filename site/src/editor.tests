@@ -105,3 +105,15 @@ test "typing over someone else's paragraph starts afresh, after text that isn't 
   expect tab.value("Story").split_text("\n\n")[4] == "As"
   expect tab.count(css(".highlights .someone-else")) == 0
 }
+
+test "a passage that's cut keeps its link, though other words are deleted before it's pasted" {
+  tab = open_tab("/")
+  passage = tab.value("Story").split_text("\n\n")[5]
+  select_paragraph(tab, 6)
+  tab.press("ctrl+x")
+  select_words(tab, "other work")
+  tab.press("backspace")
+  for key in ["ctrl+end", "enter"] { tab.press(key) }
+  tab.paste("Story", passage)
+  expect headline(tab) == "1 of 159 fits Source A"
+}
