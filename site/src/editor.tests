@@ -1,4 +1,4 @@
-import test_tabs { css, open_tab }
+import test_tabs { BrowserTab, css, open_tab, wait }
 import ./page_helpers { headline, put_caret_before, select_paragraph, select_words }
 
 with test_tabs
@@ -112,6 +112,54 @@ test "a passage that's cut keeps its link, though other words are deleted before
   select_paragraph(tab, 6)
   tab.press("ctrl+x")
   select_words(tab, "other work")
+  tab.press("backspace")
+  for key in ["ctrl+end", "enter"] { tab.press(key) }
+  tab.paste("Story", passage)
+  expect headline(tab) == "1 of 159 fits Source A"
+}
+
+type Meanwhile =
+  | nothing
+  | typing
+  | deleting
+  | replacing
+  | deleting_and_undoing
+  | deleting_and_pasting
+
+fn do_at_the_end(tab: BrowserTab, meanwhile: Meanwhile) {
+  select_words(tab, "other work")
+  if meanwhile is :deleting | :deleting_and_undoing | :deleting_and_pasting {
+    tab.press("backspace")
+  }
+
+  match meanwhile {
+    :nothing | :deleting => {}
+    :typing => tab.press("x")
+    :replacing => tab.paste("Story", "a job in town")
+    :deleting_and_undoing => tab.press("ctrl+z")
+    :deleting_and_pasting => tab.paste("Story", "other work")
+  }
+}
+
+test "what was last cut gets its link back, whatever is done before it's pasted" {
+  set_time_limit(120s)
+  tab = open_tab("/")
+  passage = tab.value("Story").split_text("\n\n")[5]
+  select_paragraph(tab, 6)
+  tab.press("ctrl+x")
+  wait(2s)
+  do_at_the_end(tab, each(Meanwhile.all))
+  for key in ["ctrl+end", "enter"] { tab.press(key) }
+  tab.paste("Story", passage)
+  expect headline(tab) == "1 of 159 fits Source A"
+}
+
+test "a passage that's deleted and pasted back gets its link, even after something else was cut" {
+  tab = open_tab("/")
+  passage = tab.value("Story").split_text("\n\n")[5]
+  select_words(tab, "other work")
+  tab.press("ctrl+x")
+  select_paragraph(tab, 6)
   tab.press("backspace")
   for key in ["ctrl+end", "enter"] { tab.press(key) }
   tab.paste("Story", passage)
