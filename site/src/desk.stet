@@ -24,7 +24,10 @@ pub var pane = Pane.story
 var chosen_source: SourceId = 0
 var selection: Span? = none
 var previewed_plan: List<Broadening>? = none
+
+// The last passage to be removed in any way, and the last to be cut, which is on the clipboard.
 var clipping = Clipping {}
+var last_cut = Clipping {}
 
 pub live story = saved.current.story
 pub live workplace = saved.current.workplace
@@ -75,8 +78,14 @@ pub fn show_source(source: SourceId) { @chosen_source = source }
 
 pub fn preview(plan: [Broadening]?) { @previewed_plan = plan }
 
-pub fn type_story(text: Str, caret: Size) {
+// Call this before a paste, since a deletion may have taken the cut passage's place.
+pub fn recall_cut(pasted: Str) {
+  if pasted == @last_cut.text and pasted != @clipping.text { @clipping = @last_cut }
+}
+
+pub fn type_story(text: Str, caret: Size, is_cut: Bool) {
   saved.change(it => it.write(text, @selection, caret, edit @clipping), is_typing: true)
+  if is_cut { @last_cut = @clipping }
   select(caret, caret)
   if text.size > long_story_bytes { wait_for_pause() }
 }
@@ -141,6 +150,7 @@ pub fn erase() {
 
 fn start_over() {
   @clipping = Clipping {}
+  @last_cut = Clipping {}
   show_source(0)
   open_pane(:story)
 }

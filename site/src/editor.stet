@@ -25,7 +25,12 @@ pub view Editor() {
       autocomplete="off"
       value={desk.story.text}
       on.beforeinput={if event.selection is some((start, end)) { desk.select(start, end) }}
-      on.input={desk.type_story(value, event.selection?.1 else value.size)}
+      on.paste={desk.recall_cut(event.text)}
+      on.input={desk.type_story(
+        value,
+        event.selection?.1 else value.size,
+        event.input_type == "deleteByCut",
+      )}
       on.keydown={undo_in_place(event)}
       on.mount={follow_selection(element)}
     ></textarea>
