@@ -50,9 +50,21 @@ test "a paragraph that's edited keeps its link while those on each side of it sw
   expect_example_links(draft, order)
 }
 
-test "a sentence that's both edited and moved is new text" {
+test "a sentence that's both edited and moved keeps its link" {
   revised = redrafted(sample, in_order([1, 6, 2, 3, 4, 5, 7]).replace("no reply", "no answer"))
-  expect passages(revised, source_a) == [paragraph(2)]
+  expect passages(revised, source_a)
+    == [paragraph(6).replace("no reply", "no answer"), paragraph(2)]
+}
+
+test "two sources' edited paragraphs can swap, and neither gets the other's details" {
+  draft = in_order([1, 2, 3, 6, 5, 4, 7])
+    .replace("twice in writing", "three times in writing")
+    .replace("twice refused", "had refused")
+    .replace("company spokesman", "firm spokesman")
+    .replace("blank sheets", "empty sheets")
+  revised = redrafted(sample, draft)
+  at = span_of(draft, "last spring").start
+  expect not revised.is_about(at, source_b) and revised.is_about(at, source_a)
 }
 
 test "new text doesn't take the link of the sentences that have moved from its place" {
