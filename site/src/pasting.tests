@@ -1,4 +1,5 @@
 // What becomes of links when some or all of a story is selected and pasted over.
+import ./drawn_stories { places }
 import ./helpers { linked, passages, source_a, source_b, span_of }
 import ./pasting_helpers { in_order, paragraph, pasted, redrafted, replaced, sample }
 import ./story { Span, Story, Subject }
@@ -65,6 +66,24 @@ test "two sources' edited paragraphs can swap, and neither gets the other's deta
   revised = redrafted(sample, draft)
   at = span_of(draft, "last spring").start
   expect not revised.is_about(at, source_b) and revised.is_about(at, source_a)
+}
+
+test "with every paragraph edited, any two can swap or one can move, and each word keeps its links" {
+  set_time_limit(120s)
+  (from, to) = (each(0..7), each(0..7))
+  var order = with_one_moved(0, 0)
+  if each(true, false) { order.swap(from, to) } else { order = with_one_moved(from, to) }
+  texts = order.map(number => paragraph(number).replace_first(" ", " new "))
+  revised = redrafted(sample, texts.join("\n\n"))
+  for i, place in places(texts) {
+    was = drawn_stories.subjects(sample, span_of(sample.text, paragraph(order[i])))[0]
+    for word in words.within(revised.text, place) {
+      now = drawn_stories.subjects(revised, word.span)[0]
+
+      // A new word may be asked about where the old ones are someone else's.
+      expect now == was or (word.lower == "new" and was == [:someone_else] and now.is_empty())
+    }
+  }
 }
 
 test "new text doesn't take the link of the sentences that have moved from its place" {
