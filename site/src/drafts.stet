@@ -13,6 +13,7 @@ pub data Tracing {
   edited: List<Match> = [],  // Other sentences that have most of their words, and haven't moved.
   added: List<Span> = [],    // The rest of the new text's sentences.
   removed: List<Span> = [],  // The rest of the old text's.
+  edited_and_moved: List<Match> = [],  // Each is one of `removed`, and the one of `added` like it.
 }
 
 // A text, and the parts of it that have no match yet.
@@ -54,7 +55,15 @@ pub fn trace(
     edited,
     added: later.unmatched,
     removed: earlier.unmatched,
+    edited_and_moved: unrivaled(similar.map(it => it.pair), earlier, later),
   }
+}
+
+// The pairs of unmatched sentences in which neither is like any other, since order can't settle it.
+fn unrivaled(pairs: [Match], earlier: Side, later: Side) -> List<Match> {
+  (olds, news) = (Set.of(earlier.unmatched), Set.of(later.unmatched))
+  open = pairs.filter(it => olds.has(it.before) and news.has(it.after))
+  open.filter(it => open.all(other => other == it or (other.before != it.before and other.after != it.after)))
 }
 
 fn Side.divide(edit self, unit: prose.Unit) {

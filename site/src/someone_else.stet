@@ -1,4 +1,5 @@
 // Keeps the "Someone else" mark off new text, whose details it would hide.
+import ./alignment { Match }
 import ./drafts { Tracing }
 import ./prose
 import ./story { Span, Story }
@@ -27,12 +28,18 @@ pub fn unmark_new_words(edit story: Story, original: Story, replaced: Span, trac
   is_longer_draft = not is_all_marked(original, replaced)
   for it in tracing.edited {
     if is_longer_draft and is_all_marked(original, it.before) { continue }
-    marked = words.within(original.text, it.before)
-      .filter(word => original.is_all_about(word.span, :someone_else))
-    for word in words.within(text, it.after) {
-      if not marked.any(other => other.lower == word.lower) {
-        story.unlink(word.span, :someone_else)
-      }
+    unmark_new_words_in(edit story, original, it)
+  }
+}
+
+pub fn unmark_new_words_in(edit story: Story, original: Story, sentence: Match) {
+  claim story.text == old story.text
+
+  marked = words.within(original.text, sentence.before)
+    .filter(word => original.is_all_about(word.span, :someone_else))
+  for word in words.within(story.text, sentence.after) {
+    if not marked.any(other => other.lower == word.lower) {
+      story.unlink(word.span, :someone_else)
     }
   }
 }

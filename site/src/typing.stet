@@ -117,6 +117,7 @@ fn traced(story: Story, splice: Splice, text: Str, clipping: Clipping) -> Story 
 
   keep_links(edit edited, story, changes.edits.flat_map(it => it.words_left))
   for span in changes.new_paragraphs { unlink_new(edit edited, span, tracing.moved) }
+  for it in changes.moved_edits { follow_moved(edit edited, story, it) }
   if splice.text == clipping.text { restore(edit edited, clipping, splice.span.start) }
   keep_links(edit edited, story, changes.unchanged + tracing.kept)
   standing_text.keep_links(edit edited, story, splice)
@@ -274,13 +275,30 @@ fn follow_alone(edit story: Story, original: Story, change: Edit) {
     return
   }
 
-  (before, after) = (change.sentence.before, change.sentence.after)
-  segments = diff.words(before.of(original.text), after.of(story.text))
-  alone = word_by_word(original, before.start, segments)
-  links = alone.links_in(Span { ..before, end: before.start + after.size() }, after.start)
+  (after, links) = (change.sentence.after, links_alone(original, story.text, change.sentence))
   if story.has_links(after, links) { return }
   story.relink(after, links)  // allow(slow-guard): it only checks one sentence's links.
   for at in [after.start, after.end] { story.join_links(at) }
+}
+
+// A moved sentence has none of the links of the text in whose place it stands.
+fn follow_moved(edit story: Story, original: Story, sentence: Match) {
+  claim story.text == old story.text
+
+  text = copy story.text
+  links = links_alone(original, text, sentence)
+
+  // allow(slow-guard): it only checks one sentence's links.
+  story.relink(prose.with_blanks(text, sentence.after), links)
+  someone_else.unmark_new_words_in(edit story, original, sentence)
+}
+
+// The links that an edited sentence would have if nothing else had changed. `text` is the new one.
+fn links_alone(original: Story, text: Str, sentence: Match) -> List<Link> {
+  (before, after) = (sentence.before, sentence.after)
+  segments = diff.words(before.of(original.text), after.of(text))
+  alone = word_by_word(original, before.start, segments)
+  alone.links_in(Span { ..before, end: before.start + after.size() }, after.start)
 }
 
 // The link that new paragraphs took also covers the blanks round whatever has moved in beside
