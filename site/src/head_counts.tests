@@ -34,6 +34,13 @@ test "a count that isn't one is refused" {
   }
 }
 
+test "a count that's cleared is 0, since she's told to leave what she doesn't know blank" {
+  tab = open_table()
+  enter(tab, "Women, row 1", "20")
+  enter(tab, "Women, row 1", "")
+  expect headline(tab) == "0 of 158 fit Source A" and tab.value("Women, row 1") is "" | "0"
+}
+
 test "a row that's like another starts with nobody in it" {
   tab = open_table()
   tab.click("Add a row like row 1")
