@@ -79,8 +79,8 @@ view Cell(line: Line, field: Str) {
       class.fits={fits_shown_source(row, tally)}
       inputmode="numeric"
       aria-label="{tally.label}, row {line.number}"
-      value={row.count(tally)}
-      on.change={set_count(line.id, tally, value)}
+      value={some(row.count(tally))}
+      on.change={set_count(line.id, tally, value else 0)}
     />
   } else {
     // The copy has no people, so that nobody is counted twice by accident.
