@@ -8,10 +8,10 @@ import ./words
 const kept_weight = 1000
 
 pub data Tracing {
-  kept: List<Match> = [],    // All that stands word for word, and as many times as it did.
-  moved: List<Match> = [],   // Those of `kept` that have changed places, in the new text's order.
+  kept: List<Match> = [],  // All that stands word for word, and as many times as it did.
+  moved: List<Match> = [],  // Those of `kept` that have changed places, in the new text's order.
   edited: List<Match> = [],  // Other sentences that have most of their words, and haven't moved.
-  added: List<Span> = [],    // The rest of the new text's sentences.
+  added: List<Span> = [],  // The rest of the new text's sentences.
   removed: List<Span> = [],  // The rest of the old text's.
   edited_and_moved: List<Match> = [],  // Each is one of `removed`, and the one of `added` like it.
 }
@@ -63,7 +63,9 @@ pub fn trace(
 fn unrivaled(pairs: [Match], earlier: Side, later: Side) -> List<Match> {
   (olds, news) = (Set.of(earlier.unmatched), Set.of(later.unmatched))
   open = pairs.filter(it => olds.has(it.before) and news.has(it.after))
-  open.filter(it => open.all(other => other == it or (other.before != it.before and other.after != it.after)))
+  open.filter(
+    it => open.all(other => other == it or (other.before != it.before and other.after != it.after))
+  )
 }
 
 fn Side.divide(edit self, unit: prose.Unit) {

@@ -13,7 +13,7 @@ pub data Edit { sentence: Match, words_left: List<Match>, is_beside_cut: Bool }
 pub data Revision {
   unchanged: List<Match> = [],
   edits: List<Edit> = [],
-  moved_edits: List<Match> = [],  // Sentences that were lightly edited, and moved too.
+  moved_edits: List<Match> = [],    // Sentences that were lightly edited, and moved too.
   new_paragraphs: List<Span> = [],  // Those that take no old text's place.
 }
 
@@ -45,7 +45,9 @@ pub fn of(before: Str, splice: Splice, after: Str) -> Revision {
   news = prose.divide(after, pasted, :paragraph)
   new_paragraphs = insertions(news, origins(before, olds, after, news, unchanged), olds.size)
     .filter(span => not edited.any(it => it.after.overlaps(span)))
-  moved_edits = tracing.edited_and_moved.filter(it => splice.span.contains(it.before) and splice.new_span().contains(it.after))
+  moved_edits = tracing.edited_and_moved.filter(
+    it => splice.span.contains(it.before) and splice.new_span().contains(it.after)
+  )
   Revision { unchanged, edits, moved_edits, new_paragraphs }
 }
 

@@ -38,9 +38,7 @@ pub fn unmark_new_words_in(edit story: Story, original: Story, sentence: Match) 
   marked = words.within(original.text, sentence.before)
     .filter(word => original.is_all_about(word.span, :someone_else))
   for word in words.within(story.text, sentence.after) {
-    if not marked.any(other => other.lower == word.lower) {
-      story.unlink(word.span, :someone_else)
-    }
+    if not marked.any(other => other.lower == word.lower) { story.unlink(word.span, :someone_else) }
   }
 }
 

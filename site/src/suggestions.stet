@@ -40,8 +40,8 @@ pub fn find(
   source: SourceId,
   limit: Limit,
 ) -> List<Suggestion> {
-  spec everyones = mentions.find(story.text, workplace)
-  spec own = clues.about(story, everyones, source)
+  spec every_mention = mentions.find(story.text, workplace)
+  spec own = clues.about(story, every_mention, source)
   spec last_resort = without_details(story, workplace, source, own)
   claim every suggestion in result {
     suggestion.count
@@ -55,7 +55,7 @@ pub fn find(
   claim every suggestion in result { allows_for_all(suggestion, own, workplace.groups()) }
 
   // No pronoun that's left is taken from a source or given to one, whoever that source is.
-  claim every suggestion in result { suggestion.keeps_pronouns(story, everyones, workplace) }
+  claim every suggestion in result { suggestion.keeps_pronouns(story, every_mention, workplace) }
 
   // Only the source's own mentions are reworded.
   claim every suggestion in result { changes_only(suggestion, own, story) }
@@ -68,7 +68,7 @@ pub fn find(
   claim if crowd.could_be_one_person(clues.details(own))
       and clues.count(story, workplace, source) <= limit
       and clues.count(last_resort.story, workplace, source) > limit
-      and last_resort.keeps_pronouns(story, everyones, workplace) {
+      and last_resort.keeps_pronouns(story, every_mention, workplace) {
     not result.is_empty()
   }
 
@@ -123,6 +123,7 @@ fn Suggestion.new(
   plan: List<Broadening>,
 ) -> Suggestion {
   claim result.plan == plan and result.story == rewording.apply(story, mentioned, plan).story
+  claim result.replaced == rewording.apply(story, mentioned, plan).replaced
   claim changes_only(result, mentioned, story)
   claim result.count == crowd.count(groups, clues.details_about(result.story, workplace, source))
 
@@ -178,7 +179,7 @@ spec fn allows_for_all(suggestion: Suggestion, mentioned: [Mention], groups: [Gr
   }
 }
 
-// To reword "manager" also takes away "veteran manager", so only other mentions have to outlast it.
+// To reword "manager" takes all of "veteran manager", so only other mentions have to outlast it.
 fn stands_alone(mention: Mention, mentioned: [Mention]) -> Bool {
   mentioned.all(other => not other.span.overlaps(mention.span) or other == mention)
 }
