@@ -12,6 +12,25 @@ only been tried in Chromium. It reads English.
     stet test           # runs the tests, some of them in Chromium
     stet release        # writes the site to site/dist
 
+## Open questions
+
+In each of these the page can show more people than really fit, or lose or expose work.
+
+- **Should a source lose a pronoun without being asked?** Linking another source's passage in ahead
+  of an unlinked "she" gives it to them, and the first source's count rises. The page could ask.
+- **Should "wife", "daughter", "waitress" or "chairwoman" give a gender?** They don't, and Wording
+  can't add them. They're often about someone else, so they'd bring more clashes to settle.
+- **Should a phrase under Wording outrank a kind with the same name?** It does, so a row that's
+  added for "supervisor" isn't in that phrase's crowd. The page could refuse one of the two.
+- **Should a kind's wordings follow when its last row is retyped?** They do, which suits a typo. If
+  "driver" becomes "surgeon", "trucker" then means surgeon. The page could ask.
+- **Should a phrase be read across one line break?** It is, for wrapped text. So a headline that
+  ends in "assistant" joins a line that begins with "Managers".
+- **Should the page opt out of the browser's translation?** It doesn't, and a browser that
+  translates the page may send the story to its maker. Opting out leaves the page in English.
+- **Should the page say so when it can't read what was saved?** It opens the example, and keeps the
+  old text in the browser, where only a programmer could get it back.
+
 ## Using it
 
 It opens on a made-up story. Press **Start your own**, and then:
@@ -52,13 +71,16 @@ toward nobody is on the list to ask you about.
   last cut, of 8 bytes or more, what's proved is that it gets its sources back, wherever it wasn't
   marked as someone else's.
 
-The links on text that's typed or pasted *over* other text are only tested (see Pasting over text).
-That tracing this gives the text that you entered is checked on every call.
+That the page remembers both your last cut and your last deletion, until a reload, is only tested.
+So are the links on text that's typed or pasted *over* other text (see Pasting over text). That
+tracing this gives the text that you entered is checked on every call.
 
 **Adding a detail never increases the count.** It's proved that:
 
 - The count is the number of people in the groups known to fit every detail, and those groups add up
   to the table's total. More details never raise it, and their order and repeats don't matter.
+- Those who are counted as women are the table's women, and likewise the men. A group that's made
+  from a row has no kind that isn't in that row, under that column.
 - Linking more text to a source never raises their count.
 - Adding text, at the end or anywhere else, never raises a source's count, as long as the page still
   finds each of their details in the same words, and each pronoun's sentence is still whole. This
@@ -75,11 +97,11 @@ moving another source's passage in ahead of it.
   above your limit.
 - The count is no more than fit any one of the source's mentions, as it's reworded or left. So none
   is got by cutting the link that a pronoun depends on. This leaves out mentions that overlap, as
-  "night shift" and "shift lead" do in "night shift lead". Those are replaced together or not at all.
+  "night shift" and "shift lead" do in "night shift lead".
 - Each pronoun that a rewording leaves counts toward the same sources as before, whoever they are.
-- A rewording replaces only the source's mentions. With each it may take the article or space before
-  it, and the word after it, which stays apart from its first letter. Other words keep their links,
-  and the new words get those of the old.
+- A rewording replaces only the source's mentions, and none in part. With each it may take the
+  article or space before it, and the word after it, which stays apart from its first letter. Other
+  words keep their links, and the new words get those of all that they replace.
 - If the crowd is too small, the details don't clash, and dropping them all is enough when that's
   read back and moves nobody's pronoun, then there's a suggestion.
 - A card's count is written from the suggestion that its button applies. The button hands storage
@@ -88,8 +110,10 @@ moving another source's passage in ahead of it.
 
 The first three are checked on every search, since each candidate is read back, and dropped if it
 falls short. It's only tested that the count stands in its place on the card, that the card lists
-the right changes, and that the English is right, including that first letter. The search is
-bounded, so it may miss the gentlest rewording, and a cut can leave a sentence for you to mend.
+the right changes, and that the English is right, including that first letter and the brackets in a
+quotation. The search is bounded, so it may miss the gentlest rewording. A cut can leave a sentence
+for you to mend, and so can a plural, as when "two nurses" becomes "two employee" because the table
+says "Nurses".
 
 **No rewording is offered for a source whose details clash,** by giving both genders, or phrases
 under one column that have no kind in common. It's proved that there's then no suggestion, and that
@@ -112,13 +136,14 @@ It's also proved that erasing needs a yes.
 ## Pasting over text
 
 A sentence that stands word for word, once in the replaced text and once in the pasted text, keeps
-exactly the links that it had, wherever it now is. In one that was lightly edited and not moved, the
-words that are left keep exactly their links, whatever was cut or added around it. "Lightly" means
-that most of its words are the same. Its new words join the passage that they're in. In a heavier
+exactly the links that it had, wherever it now is. In one that was lightly edited, the words that
+are left keep exactly their links, whatever was cut or added around it. "Lightly" means that most
+of its words are the same. Its new words join the passage that they're in. In a heavier
 rewrite, links follow the words that are left, unless most of what you pasted is new. No link is
 left on only a stray full stop or space. That's all only tested, and it has these limits:
 
-- **A sentence that was both edited and moved isn't traced,** so check its link afterward.
+- **A sentence that was both edited and moved is only traced if no other such sentence is like it,**
+  and all of it was selected. Otherwise it can lose its link, or take that of the text in its place.
 - **Copies of a repeated sentence are matched in order,** unless they're in paragraphs that haven't
   changed. If a copy was added or deleted, they go by their places among the other sentences, and
   where that doesn't settle it, the last copy is taken to be the one that came or went.
@@ -139,9 +164,8 @@ theirs. That's only tested, and it has two limits:
 - **Beside a paragraph that was edited or cut, a new one is read as part of that edit.** It may have
   been split from it or written in its place, so it can take its link. Check it afterward.
 - **A paragraph isn't new if its sentences are old.** One that you didn't select keeps its links,
-  and a moved one brings them. So does a lightly edited one that has swapped places with its
-  neighbor, since either could have moved. A paragraph with several sentences may be followed a
-  little further.
+  and a moved one brings them. So does one that shares most of its words with a sentence that's
+  gone from elsewhere, since it's taken to have been edited and moved.
 
 New text that replaces the whole of a "Someone else" passage, or runs past its edge, doesn't take
 that mark, whether it's typed or pasted. If a sentence keeps most of its words, those stay marked.
@@ -152,6 +176,14 @@ longer draft. That's only tested too.
 
 - The crowd has to be *more* than the limit, and each source has a limit of their own.
 - People whose kind or gender you don't know are never in the count. They show as "might fit".
+- Cells that differ only by a sign, such as "<5 years" and ">5 years", are taken as not known until
+  you put the difference in words. A head count that you clear is 0.
+- A phrase is found in the singular or the plural, but not across a stop, comma, colon, bracket or
+  long dash that it doesn't have itself. Rows for "midwife" and for "midwives" are separate kinds,
+  since that plural is irregular. A soft hyphen or a ligature hides a word.
+- A leading "A" is an article, unless another kind has another letter there, as "B wing" does.
+- Where a source's phrases overlap, the new words for the last replace them all.
+- Words that may be in a quotation get brackets. One stops at a line that ends a sentence.
 - A count of 0 is a warning, since it means a wrong link or a gap in the head counts.
 - An unlinked pronoun counts toward the last source before it, and any source in its sentence, until
   you link it or say that it's about someone else. Any other unlinked detail counts toward nobody,
@@ -170,7 +202,7 @@ there, and site/reassurance.stet checks the page's words.
 | Counting | crowd, verdict, workplace, assessment |
 | Reading a story | words, gendered, prose, mentions, clues |
 | Editing | story, typing, drafts, alignment, revision, someone_else, standing_text, highlights |
-| Rewording | grammar, rewording, suggestions, advice |
+| Rewording | quotations, grammar, rewording, suggestions, advice |
 | State | notebook, example, saved, desk |
 | Views | app and the rest, with the crowd's layout in spiral |
 
