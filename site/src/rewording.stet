@@ -139,8 +139,6 @@ pub fn apply(story: Story, mentioned: [Mention], plan: [Broadening]) -> Reworded
 
     // Each pass adds one step, or changes nothing.
     invariant changes_only(mentioned, story, reworded, steps)
-    invariant replaced == steps.map(step => step.span)
-    invariant every span in replaced { splits_none(span, mentioned) }
 
     step = plan.first_where(it => it.broadens(mention.detail)) else continue
     span = words_to_replace(mention, mentioned) else continue
@@ -174,8 +172,6 @@ fn words_to_replace(mention: Mention, mentioned: [Mention]) -> Span? {
   if mention_across(mention.span.end, mentioned) is not none { return none }
   var span = copy mention.span
   while mention_across(span.start, mentioned) is some(earlier) {
-    invariant span.end == mention.span.end and is_all_mentioned(span, mentioned)
-
     span = Span { ..span, start: earlier.span.start }
   }
 

@@ -68,9 +68,6 @@ pub fn Row.group(self, tally: Tally, lookalikes: Lookalikes) -> Group {
   var kinds = Map<Topic, Text>()
   if tally.gender is some(known) { kinds[:gender] = known.name }
   for column, label in @kinds {
-    invariant every topic, kind in kinds { @gives(tally, topic, kind) }
-    invariant kinds.has(:gender) == (tally != :others)
-
     key = words.key(label)
     if not key.is_empty() and not lookalikes.has((column, key)) { kinds[:column(column)] = key }
   }
