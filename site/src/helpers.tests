@@ -1,3 +1,4 @@
+import ./notebook { Notebook }
 import ./story { Span, Story, Subject }
 import ./workplace { Column, Row, Wording, Workplace }
 
@@ -43,4 +44,14 @@ pub fn hospital() -> Workplace {
   }
 
   place
+}
+
+// A new story, with a row of women and men for each of these kinds under one column.
+pub fn book_of(story: Story, column: Int, rows: [(Text, u8, u8)]) -> Notebook {
+  var book = Notebook { ..notebook.blank(), story }
+  for (kind, women, men) in rows {
+    book.workplace.set_kind(book.workplace.add_row(Row { women, men }), column, kind)
+  }
+
+  book
 }

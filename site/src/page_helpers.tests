@@ -1,4 +1,16 @@
-import test_tabs { BrowserTab, css }
+import json
+import test_tabs { BrowserTab, css, open_blank_tab }
+import ./notebook { Notebook }
+
+// Opens the page in a browser that has saved this text.
+pub fn open_saved(text: Str) -> BrowserTab {
+  tab = open_blank_tab()
+  tab.store(:local, "notebook", text)
+  tab.visit("/")
+  tab
+}
+
+pub fn open_book(book: Notebook) -> BrowserTab { open_saved(json.encode(book)) }
 
 pub fn headline(tab: BrowserTab) -> Text { tab.texts(css(".headline")).join("") }
 
@@ -30,6 +42,8 @@ pub fn paste_draft(tab: BrowserTab, draft: Str) {
 }
 
 pub fn counts(tab: BrowserTab) -> List<Text> { tab.texts(css(".sources .source")) }
+
+pub fn card_counts(tab: BrowserTab) -> List<Text> { tab.texts(css(".suggestions .count b")) }
 
 // The sentences under "Not counted yet".
 pub fn questions(tab: BrowserTab) -> List<Text> { tab.texts(css(".question p")) }

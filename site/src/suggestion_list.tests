@@ -1,8 +1,7 @@
-import json
-import test_tabs { BrowserTab, css, open_blank_tab, open_tab }
+import test_tabs { BrowserTab, css, open_tab }
 import ./example
 import ./helpers { span_of }
-import ./page_helpers { headline }
+import ./page_helpers { headline, open_book }
 import ./story { Splice }
 
 with test_tabs
@@ -78,10 +77,7 @@ test "suggestions are for the source on show, and leave the other's passages alo
 fn open_with(part: Str, text: Str) -> BrowserTab {
   var book = example.open()
   book.story.apply(Splice { span: span_of(book.story.text, part), text })
-  tab = open_blank_tab()
-  tab.store(:local, "notebook", json.encode(book))
-  tab.visit("/")
-  tab
+  open_book(book)
 }
 
 test "words that clash are quoted in place of suggestions, until one is marked someone else's" {
