@@ -1,10 +1,20 @@
 // Text from a web page or a PDF has characters that don't show, and ligatures.
+import random
 import test_tabs { css, open_tab }
-import ./helpers { book_of, linked, source_a }
+import ./clues
+import ./helpers { book_of, linked, source_a, source_b }
+import ./mentions
 import ./page_helpers { card_counts, counts, headline, open_book, paste_draft }
+import ./pasting_helpers { pasted, redrafted }
+import ./story { Span, Story, Subject }
+import ./suggestions
+import ./words
+import ./workplace { Column, Row, Wording, Workplace }
+
+const unseen_characters: List<Text> = ["\u{ad}", "\u{200b}", "\u{2060}"]
 
 test "a character that doesn't show hides no detail, and is reworded with it" with test_tabs {
-  for i, unseen in ["\u{ad}", "\u{200b}", "\u{2060}"] {
+  for i, unseen in unseen_characters {
     tab = open_tab("/", browser: "browser {i}")
     draft =
       tab.value("Story").replace("spring", "spr{unseen}ing").replace("A driver", "A dri{unseen}ver")
@@ -24,4 +34,149 @@ test "a ligature is read as its letters, and those in other words stay" with tes
   expect headline(tab) == "2 of 40 fit Source A" and card_counts(tab) == ["40"]
   tab.click(css(".suggestions li button"))
   expect tab.value("Story") == "An employee saw the ﬁles."
+}
+
+// The rest compares all that the page works out from a disguised text with the same for a plain
+// one.
+const ligatures: List<(Text, Text)> = [
+  ("ffi", "ﬃ"), ("ffl", "ﬄ"), ("ff", "ﬀ"), ("fi", "ﬁ"), ("fl", "ﬂ"), ("st", "ﬅ"), ("st", "ﬆ"),
+]
+
+// Seed 0 changes nothing. The others put unseen characters anywhere, some thickly and some thinly.
+fn disguised(text: Str, seed: u8) -> Text {
+  if seed == 0 { return text }
+  var rng = random.new(seed), joined = Text(text), scattered = ""
+  for (letters, ligature) in ligatures {
+    if rng.below(2) == 0 { joined = joined.replace(letters, ligature) }
+  }
+
+  for c in joined.chars {
+    while rng.below(2 + Int(seed) % 8) == 0 { scattered.add(unseen_characters[rng.below(3)]) }
+    scattered.push_char(c)
+  }
+
+  scattered + unseen_characters[rng.below(3)]
+}
+
+fn undisguised(text: Str) -> Text {
+  var plain = Text(text)
+  for unseen in unseen_characters { plain = plain.replace(unseen, "") }
+  for (letters, ligature) in ligatures { plain = plain.replace(ligature, letters) }
+  plain
+}
+
+fn office(seed: u8) -> Workplace {
+  var place = Workplace {}
+  role = place.add_column(Column {
+    name: "Role",
+    catch_all: disguised("employee", seed),
+    wordings: [
+      Wording {
+        phrase: words.without_article(disguised("an hourly boss", seed)),
+        kinds: ["finance officer", "midwife"],
+      },
+    ],
+  })
+
+  floor = place.add_column(Column { name: "Floor" })
+  for (job, level, women, men) in [
+    ("the finance officer", "first floor", 1, 1),
+    ("finance officer", "6:30 staff", 2, 3),
+    ("A midwife", "first floor", 4, 0),
+    ("midwife", "IT", 3, 1),
+    ("RNs", "A wing", 9, 2),
+    ("RNs", "B wing", 20, 6),
+  ] {
+    id = place.add_row(Row { women, men })
+    place.set_kind(id, role, disguised(job, seed))
+    place.set_kind(id, floor, disguised(level, seed))
+  }
+
+  place
+}
+
+// The second part of each line is its passage.
+const lines: List<(Text, Text, Text, Subject?)> = [
+  ("", "A finance officer said she’d go.", " ", source_a),
+  ("So ", "an officer, a female finance officer", " left. ", source_a),
+  ("It was an Alaska ", "finance officer", ". ", source_a),
+  ("", "First floor fitters saw her inbox.", " ", source_a),
+  ("It’s on the ", "first floor", ", in a wing. ", source_a),
+  ("“I don't like 'finance officers',” ", "the first floor woman", " said. ", source_a),
+  ("", "“I'm a finance officer,” she said.", "\n", source_a),
+  ("", "Two midwives in IT spoke.", " ", source_b),
+  ("“Why?” first asked Mr. Hale, ", "an RN", " in A wing. ", source_b),
+  ("", "One of the 6:30 staff is an hourly boss.", "\n\n", source_b),
+  ("", "He is a finance officer.", " ", :someone_else),
+  ("She came first\n\nFloor tiles fell. ", "", "", none),
+  ("“Why?” first she asked. ", "", "", none),
+]
+
+type Picks = List<u8> where it.size <= 4
+
+fn story_of(picks: [u8], seed: u8) -> Story {
+  var text = "", passages = List<(Span, Subject)>()
+  for pick in picks {
+    (before, passage, after, subject) = lines[Int(pick) % lines.size]
+    text.add(disguised(before, seed))
+    start = text.size
+    text.add(disguised(passage, seed))
+    if subject is some(it) { passages.push((Span { start, end: text.size }, it)) }
+    text.add(disguised(after, seed))
+  }
+
+  var story = Story(text)
+  for (span, subject) in passages { story.link(span, subject) }
+  story
+}
+
+// Each source's count and mentions, and the mentions that are asked about.
+fn reading(story: Story, place: Workplace) -> List<Text> {
+  found = mentions.find(story.text, place)
+  [
+    clues.about(story, found, 0),
+    clues.about(story, found, 1),
+    clues.loose(story, found, [0, 1]),
+  ].map(mentioned => mentioned.map(it => undisguised(it.span.of(story.text))).join("|"))
+    + ["{clues.count(story, place, 0)} and {clues.count(story, place, 1)}"]
+}
+
+fn cards(story: Story, place: Workplace, source: u8) -> List<Text> {
+  suggestions.find(story, place, source, 12)
+    .map(it => "{it.count}: {undisguised(it.story.text)} {it.changes.size}")
+}
+
+test "a disguised story, table or wording has the plain one's counts and cards" (
+  picks: Picks,
+  story_seed: u8,
+  table_seed: u8,
+) {
+  set_time_limit(120s)
+  (plain, plain_place) = (story_of(picks, 0), office(0))
+  (story, place) = (story_of(picks, story_seed), office(table_seed))
+  expect reading(story, place) == reading(plain, plain_place)
+  expect cards(story, place, 0) == cards(plain, plain_place, 0)
+  expect cards(story, place, 1) == cards(plain, plain_place, 1)
+}
+
+test "an unseen character that's typed anywhere changes no count" (picks: Picks) {
+  set_time_limit(120s)
+  (story, place) = (story_of(picks, 0), office(0))
+  wanted = reading(story, place)
+  for at in 0..=story.text.size {
+    if not story.text.is_boundary(at) { continue }
+    typed = pasted(story, Span { start: at, end: at }, unseen_characters[at % 3])
+    expect reading(typed, place) == wanted
+  }
+}
+
+test "a draft that's only disguised, or no longer is, changes no count" (
+  picks: Picks,
+  seed: u8,
+  draft_seed: u8,
+) {
+  set_time_limit(120s)
+  story = story_of(picks, seed)
+  draft = redrafted(story, disguised(undisguised(story.text), draft_seed))
+  expect reading(draft, office(0)) == reading(story_of(picks, 0), office(0))
 }
