@@ -1,6 +1,7 @@
 // Puts one phrase in the place of another, and mends the English round it.
 import unicode
 import ./gendered { GenderedWord }
+import ./glyphs
 import ./prose
 import ./quotations
 import ./story { Span, Splice }
@@ -8,10 +9,11 @@ import ./words
 
 // An empty phrase cuts the words. In a quotation, the change goes in square brackets, since a
 // reporter mustn't put words in someone's mouth.
-pub fn replace(text: Str, span: Span, phrase: Str) -> Splice {
-  require span.lies_in(text)
-  claim keeps_to(text, span, result)
+pub fn replace(text: Str, old_words: Span, phrase: Str) -> Splice {
+  require old_words.lies_in(text)
+  claim keeps_to(text, glyphs.widened(text, old_words), result)
 
+  span = glyphs.widened(text, old_words)
   needs_brackets = quotations.has(text, span.start) and not is_in_brackets(text, span.start)
   if phrase.is_empty() {
     return if needs_brackets { Splice { span, text: "[…]" } } else { cut(text, span) }
@@ -26,18 +28,21 @@ pub fn replace(text: Str, span: Span, phrase: Str) -> Splice {
 pub spec fn keeps_to(text: Str, span: Span, splice: Splice) -> Bool {
   splice.span.contains(span)
     and splice.span.end <= text.size
-    and is_article_or_space(text.bytes[splice.span.start..span.start])
+    and is_article_or_space(text[splice.span.start..span.start])
     and (splice.span.end == span.end
       or (word_after(text, span) is some(next)
         and splice.span.end == next.end
         and splice.text.bytes.ends_with(after_first_letter(next.of(text)))))
 }
 
-spec fn is_article_or_space(text: [u8]) -> Bool {
-  text == "" or text == " " or text == "a " or text == "an " or text == "A " or text == "An "
+spec fn is_article_or_space(text: Str) -> Bool {
+  text == "" or text == " " or glyphs.as_seen(text) is "a " | "an " | "A " | "An "
 }
 
-spec fn after_first_letter(word: Str) -> [u8] { word.bytes[word.first_chars(1).size..] }
+spec fn after_first_letter(word: Str) -> [u8] {
+  letters = glyphs.skip_unseen(word)
+  letters.bytes[letters.first_chars(1).size..]
+}
 
 fn cut(text: Str, span: Span) -> Splice {
   require span.lies_in(text)
@@ -55,12 +60,15 @@ fn cut(text: Str, span: Span) -> Splice {
 
 fn with_article_and_capital(text: Str, span: Span, phrase: Str) -> Splice {
   claim result.span.start <= span.start and result.span.end == span.end
-  claim is_article_or_space(text.bytes[result.span.start..span.start])
+  claim is_article_or_space(text[result.span.start..span.start])
   claim result.text.bytes.ends_with(after_first_letter(phrase))
 
   var splice = Splice { span, text: phrase }
   if article_before(text, span.start) is some(start) {
-    splice = Splice { span: Span { start, end: span.end }, text: "{article_for(phrase)} {phrase}" }
+    splice = Splice {
+      span: Span { start, end: span.end },
+      text: "{article_for(glyphs.as_seen(phrase))} {phrase}",
+    }
   }
 
   if starts_sentence(text, splice.span.start) { splice.text = capitalized(splice.text) }
@@ -69,17 +77,17 @@ fn with_article_and_capital(text: Str, span: Span, phrase: Str) -> Splice {
 
 // Where the "a" or "an" that's just before a place begins.
 fn article_before(text: Str, at: Size) -> Size? {
-  claim if result is some(start) { start <= at and is_article_or_space(text.bytes[start..at]) }
+  claim if result is some(start) { start <= at and is_article_or_space(text[start..at]) }
 
-  for article in ["a ", "an ", "A ", "An "] {
-    var before = text[..at].strip_suffix(article) else continue
-    start = before.size
-    if before.next_back() is some(c) and unicode.is_word_char(c) { continue }
-    if article != "A " or starts_sentence(text, start) { return start }
+  start = unicode.split_suffix_where(try text[..at].strip_suffix(" "), is_in_word).0.size
+  match glyphs.as_seen(text[start..at]) {
+    "a " | "an " | "An " => start
+    "A " if starts_sentence(text, start) => start
+    else => none
   }
-
-  none
 }
+
+fn is_in_word(c: Char) -> Bool { unicode.is_word_char(c) or glyphs.is_unseen(c) }
 
 fn article_for(phrase: Str) -> Str {
   lower = phrase.lower_ascii()
@@ -94,12 +102,16 @@ fn article_for(phrase: Str) -> Str {
 }
 
 fn starts_sentence(text: Str, at: Size) -> Bool {
-  words.split(text[prose.sentence_at(text, at).start..at]).is_empty()
+  letter = text.size - glyphs.skip_unseen(text[at..]).size
+  words.split(text[prose.sentence_at(text, letter).start..letter]).is_empty()
 }
 
+// Only the first of a ligature's letters becomes a capital.
 fn capitalized(phrase: Str) -> Text {
-  first = phrase.first_chars(1)
-  unicode.upper(first) + phrase[first.size..]
+  (unseen, rest) = unicode.split_prefix_where(phrase, glyphs.is_unseen)
+  letters = glyphs.as_seen(rest.first_chars(1))
+  first = letters.first_chars(1)
+  "{unseen}{unicode.upper(first)}{letters[first.size..]}" + rest[rest.first_chars(1).size..]
 }
 
 fn is_in_brackets(text: Str, at: Size) -> Bool {
@@ -117,13 +129,18 @@ fn word_after(text: Str, span: Span) -> Span? {
   }
 
   rest = try text[span.end..].strip_prefix(" ")
-  (word, _) = unicode.split_prefix_where(rest.cut(' ').0, unicode.is_word_char)
-  if word.is_empty() { none } else { Span { start: span.end + 1, end: span.end + 1 + word.size } }
+  (word, _) = unicode.split_prefix_where(rest.cut(' ').0, is_in_word)
+  if not words.has_any(word) {
+    none
+  } else {
+    Span { start: span.end + 1, end: span.end + 1 + word.size }
+  }
 }
 
 // What can stand in for a gendered word at this place in a text.
-pub fn neutral(text: Str, span: Span, word: GenderedWord) -> Str {
-  rest = text[span.end..]
+pub fn neutral(text: Str, place: Span, word: GenderedWord) -> Str {
+  span = glyphs.widened(text, place)
+  rest = glyphs.as_seen(text[span.end..].cut(' ').0)
   if word is :she | :he and ["’d", "'d", "’ll", "'ll"].any(ending => rest.starts_with(ending)) {
     return "they"
   }
@@ -136,6 +153,8 @@ pub fn neutral(text: Str, span: Span, word: GenderedWord) -> Str {
 }
 
 // This tells "her badge" from "told her to leave".
-fn can_be_owned(word: Str) -> Bool { not words_after_an_object.words().list().has(word) }
+fn can_be_owned(word: Str) -> Bool {
+  not words_after_an_object.words().list().has(glyphs.as_seen(word))
+}
 
 const words_after_an_object = "a about after again an and as at because before but by for from how if in into it not of off on or out over so that the this to twice up what when where whether why with"

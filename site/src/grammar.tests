@@ -20,6 +20,7 @@ test "a cut leaves no stray space" {
   expect replaced("who joined last spring, said", "last spring", "") == "who joined, said"
   expect replaced("said a female engineer", "female", "") == "said an engineer"
   expect replaced("Female nurses left.", "Female", "") == "Nurses left."
+  expect replaced("Female ﬁreﬁghters left.", "Female", "") == "Fireﬁghters left."
 }
 
 test "a change in a quotation is bracketed, once" {

@@ -1,13 +1,13 @@
 // The table in which the reporter enters the kinds of staff, and how many there are of each.
 import fields
 import icons { Icon }
-import text_search
 import extra/data_table
 import widgets/combobox
 import ./columns { AddColumn }
 import ./crowd
 import ./desk
 import ./saved
+import ./words
 import ./workplace { HeadCount, Row, Tally }
 
 // The table only has to know which rows there are. Each cell reads its own value.
@@ -119,7 +119,7 @@ view KindField(line: Line, column: Int, label: Str) {
   live known = match @draft {
     some(typed) => desk.workplace.kinds(column)
       .map(kind => kind.label)
-      .filter(it => text_search.contains(it, typed))
+      .filter(it => words.is_found_by(it, typed))
     none => []
   }
 

@@ -1,6 +1,7 @@
 // Finds every place where a text gives a detail, whomever it's about.
 import ./crowd { Detail }
 import ./gendered { GenderedWord }
+import ./glyphs
 import ./story { Span }
 import ./words { Word }
 import ./workplace { Wording, Workplace }
@@ -36,7 +37,8 @@ data Pattern { phrase: Text, words: List<Word>, detail: Detail, is_variant: Bool
 // isn't read as "assistant". Her own phrases come before variants of the same length.
 fn patterns(workplace: Workplace, column: Int) -> Map<Text, List<Pattern>> {
   var by_first_word = Map<Text, List<Pattern>>()
-  entered = workplace.phrases(column)
+  entered =
+    workplace.phrases(column).map(it => Wording { ..it, phrase: glyphs.as_seen(it.phrase).trim() })
   phrases = entered.map(it => Wording { ..it, phrase: without_capital_article(it.phrase, entered) })
   for i, wording in phrases + phrases.flat_map(variants) {
     parts = words.split(wording.phrase)
@@ -103,7 +105,7 @@ fn Pattern.begins(self, text: Str, rest: [Word]) -> Bool {
     if i > 0 and word.follows_stop and not wanted.follows_stop { return false }
     if i > 0 and word.follows_pause and not wanted.follows_pause { return false }
     spelled = wanted.span.of(@phrase)
-    if @needs_capitals(spelled) and word.span.of(text) != spelled { return false }
+    if @needs_capitals(spelled) and glyphs.as_seen(word.span.of(text)) != spelled { return false }
   }
 
   true

@@ -1,5 +1,6 @@
 // Finds the paragraph or the sentence round a place in a text.
 import unicode
+import ./glyphs
 import ./story { Span }
 
 pub fn paragraph_at(text: Str, at: Size) -> Span {
@@ -16,10 +17,10 @@ pub fn sentence_at(text: Str, at: Size) -> Span {
   claim paragraph_at(text, at).contains(result)
 
   paragraph = paragraph_at(text, at)
-  var start = paragraph.start
+  var start = at - glyphs.skip_unseen(text[paragraph.start..at]).size
   loop {
     length = first_sentence_size(text[start..paragraph.end])
-    next = paragraph.end - text[start + length..paragraph.end].trim_start().size
+    next = paragraph.end - glyphs.trim_start(text[start + length..paragraph.end]).size
     if at < next or next == paragraph.end { return Span { start, end: start + length } }
     start = next
   }
@@ -51,7 +52,7 @@ pub type Unit = paragraph | sentence | piece
 
 // Divides a span as if it were the whole text, and leaves out the blanks between the parts.
 pub fn divide(text: Str, span: Span, unit: Unit) -> List<Span> {
-  var parts = List<Span>(), rest = span.of(text).trim_start()
+  var parts = List<Span>(), rest = glyphs.trim_start(span.of(text))
   while not rest.is_empty() {
     size = match unit {
       :paragraph => rest.cut('\n').0.trim_end().size
@@ -61,7 +62,7 @@ pub fn divide(text: Str, span: Span, unit: Unit) -> List<Span> {
 
     start = span.end - rest.size
     parts.push(Span { start, end: start + size })
-    rest = rest[size..].trim_start()
+    rest = glyphs.trim_start(rest[size..])
   }
 
   parts
@@ -82,20 +83,22 @@ fn first_piece_size(text: Str) -> Size {
 fn first_sentence_size(text: Str) -> Size {
   for at, byte in text.bytes {
     if byte == ' ' and ends_sentence(text[..at]) and not starts_in_lower_case(text[at..]) {
-      return at
+      return glyphs.trim_end(text[..at]).size
     }
   }
 
-  text.trim_end().size
+  glyphs.trim_end(text).size
 }
 
 pub fn ends_sentence(text: Str) -> Bool {
-  bare = text.trim_suffix(")").trim_suffix("”").trim_suffix("\"").trim_suffix("’")
+  (start, end) = text.cut_last(' ')
+  ending = glyphs.as_seen(end else start)
+  bare = ending.trim_suffix(")").trim_suffix("”").trim_suffix("\"").trim_suffix("’")
   if bare.ends_with("!") or bare.ends_with("?") { return true }
-  before_stop = bare.strip_suffix(".") else return false
-  (start, end) = before_stop.cut_last(' ')
-  last_word = end else start
+  last_word = bare.strip_suffix(".") else return false
   not (last_word is "Mr" | "Ms" | "Mrs" | "Mx" | "Dr" | "St" | "U.S")
 }
 
-fn starts_in_lower_case(text: Str) -> Bool { text.trim_start().get(0) is some('a'..='z') }
+fn starts_in_lower_case(text: Str) -> Bool {
+  glyphs.as_seen(glyphs.trim_start(text).first_chars(1)).get(0) is some('a'..='z')
+}

@@ -1,6 +1,7 @@
 // Finds whether words are in a quotation. In doubt they are, since brackets that aren't needed do
 // less harm than changing what someone said.
 import unicode
+import ./glyphs
 import ./prose
 import ./story { Span }
 
@@ -9,10 +10,9 @@ data Mark { at: Size, is_double: Bool, opens: Bool }
 // A quotation that runs over several paragraphs opens again in each, so one paragraph is enough.
 pub fn has(text: Str, at: Size) -> Bool {
   paragraph = unwrapped_paragraph_at(text, at)
-  marks = marks_in(paragraph.of(text))
-  [true, false].any(
-    is_double => enclose(marks.filter(it => it.is_double == is_double), at - paragraph.start)
-  )
+  marks = marks_in(glyphs.as_seen(paragraph.of(text)))
+  place = glyphs.as_seen(text[paragraph.start..at]).size
+  [true, false].any(is_double => enclose(marks.filter(it => it.is_double == is_double), place))
 }
 
 // The mark in "workers’ pay" seems to close a quotation, so one that closes later outweighs it.
@@ -78,6 +78,6 @@ fn unwrapped_paragraph_at(text: Str, at: Size) -> Span {
 }
 
 fn runs_on(text: Str, line_break: Size) -> Bool {
-  line = prose.paragraph_at(text, line_break).of(text).trim()
+  line = glyphs.trim_end(prose.paragraph_at(text, line_break).of(text))
   not line.is_empty() and not prose.ends_sentence(line)
 }

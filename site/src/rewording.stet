@@ -1,5 +1,6 @@
 // Broadens what a story says about a source, one topic at a time.
 import ./crowd { Detail, Topic }
+import ./glyphs
 import ./grammar
 import ./mentions { Mention }
 import ./story { Span, Splice, Story }
@@ -58,8 +59,11 @@ pub fn broadened(detail: Detail, plan: [Broadening]) -> Detail? {
 // The ways to broaden a topic. The last says nothing about it.
 pub fn options(workplace: Workplace, topic: Topic) -> List<Broadening> {
   wordings = column_of(workplace, topic)?.wordings else []
-  wordings.map(it => Broadening { topic, phrase: it.phrase, kinds: it.kinds })
-    + [dropping(workplace, topic)]
+  wordings.map(it => Broadening {
+    topic,
+    phrase: glyphs.as_seen(it.phrase).trim(),
+    kinds: it.kinds,
+  }) + [dropping(workplace, topic)]
 }
 
 // The plan that leaves none of these details.
@@ -72,7 +76,7 @@ pub fn dropping_all(workplace: Workplace, details: [Detail]) -> List<Broadening>
 fn dropping(workplace: Workplace, topic: Topic) -> Broadening {
   claim result.topic == topic and result.kinds is none
 
-  catch_all = column_of(workplace, topic)?.catch_all else ""
+  catch_all = Text(glyphs.as_seen(column_of(workplace, topic)?.catch_all else "").trim())
   is_telling = not catch_all.is_empty() and not mentions.find(catch_all, workplace).is_empty()
   Broadening { topic, phrase: if is_telling { "" } else { catch_all }, kinds: none }
 }
@@ -102,7 +106,7 @@ spec fn version(original: Story, steps: [Step], count: Int) -> Story {
 spec fn rewords_only(mentioned: [Mention], original: Story, step: Step) -> Bool {
   is_all_mentioned(step.span, mentioned)
     and is_same_up_to(step.span.end, original.text, step.before.text)
-    and grammar.keeps_to(step.before.text, step.span, step.splice)
+    and grammar.keeps_to(step.before.text, glyphs.widened(step.before.text, step.span), step.splice)
     and step.after == step.before.spliced(step.splice)
 }
 
@@ -200,4 +204,4 @@ fn without_repeats(changes: [Change]) -> List<Change> {
   by_words.values()
 }
 
-fn gist(phrase: Str) -> Text { words.without_article(phrase.lower_ascii()) }
+fn gist(phrase: Str) -> Text { words.without_article(glyphs.as_seen(phrase).lower_ascii()) }

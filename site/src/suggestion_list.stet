@@ -2,6 +2,7 @@
 import icons { Icon }
 import ./assessment { Assessment, Clash }
 import ./desk
+import ./glyphs
 import ./mentions { Mention }
 import ./quoted_words { QuotedWords }
 import ./rewording { Change }
@@ -48,7 +49,7 @@ view ClashNote(clash: Clash) {
 fn by_words(mentions: [Mention], text: Str) -> Map<Text, List<Mention>> {
   var groups = Map<Text, List<Mention>>()
   for mention in mentions {
-    groups.get_or_insert(mention.span.of(text), []).push(mention)
+    groups.get_or_insert(glyphs.as_seen(mention.span.of(text)), []).push(mention)
   }
 
   groups

@@ -1,5 +1,4 @@
 // Asks what a phrase means, so that the page can count it and offer it.
-import text_search
 import widgets/combobox
 import widgets/dialog
 import ./desk
@@ -54,7 +53,7 @@ view KindPicker(column: Int, edit chosen: List<Text>) {
     <combobox.MultiSelect
       id="kinds"
       chosen={@kinds.filter(kind => @chosen.has(kind.value))}
-      options={@kinds.filter(kind => text_search.contains(kind.label, @search))}
+      options={@kinds.filter(kind => words.is_found_by(kind.label, @search))}
       on.search={@search = value}
       on.change={@chosen = value.map(kind => kind.value)}
     />

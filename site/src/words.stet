@@ -1,5 +1,8 @@
-// Splits English text into words, in a form that ignores case, accents, hyphens and plurals.
+// Splits English text into words as they look, in a form that ignores case, accents, hyphens and
+// plurals.
+import text_search
 import unicode
+import ./glyphs
 import ./story { Span }
 
 pub data Word {
@@ -10,12 +13,13 @@ pub data Word {
   follows_pause: Bool,  // Whether a clause may.
 }
 
+// A word runs through unseen characters, but doesn't begin or end with one.
 pub fn split(text: Str) -> List<Word> {
   var words = List<Word>(), start: Size? = none
   for (at, c) in unicode.char_indices(text) {
     if is_letter(c) {
       if start is none { start = at }
-    } else if start.take() is some(from) {
+    } else if not glyphs.is_unseen(c) and start.take() is some(from) {
       add_word(edit words, text, Span { start: from, end: at })
     }
   }
@@ -48,8 +52,9 @@ fn is_letter(c: Char) -> Bool {
 
 const clause_marks: List<Text> = [",", ";", ":", "(", ")", "—"]
 
-fn add_word(edit words: List<Word>, text: Str, span: Span) {
-  gap = text[(words.last()?.span.end else 0)..span.start]
+fn add_word(edit words: List<Word>, text: Str, run: Span) {
+  span = Span { ..run, end: run.start + glyphs.trim_end(run.of(text)).size }
+  gap = glyphs.as_seen(text[(words.last()?.span.end else 0)..span.start])
   follows_stop = gap.size > 1 and (gap.bytes.any(c => c is '.' | '!' | '?') or gap.contains("\n\n"))
   follows_pause = follows_stop or (gap.size > 1 and clause_marks.any(mark => gap.contains(mark)))
   lower = fold(span.of(text))
@@ -59,7 +64,7 @@ fn add_word(edit words: List<Word>, text: Str, span: Span) {
 fn fold(word: Str) -> Text {
   if word.bytes.all(c => c < 128) { return word.lower_ascii() }
   var plain = ""
-  for c in unicode.nfd(unicode.lower(word)).chars {
+  for c in unicode.nfd(unicode.lower(glyphs.as_seen(word))).chars {
     if not (0x300 <= Int(c) <= 0x36f) { plain.push_char(c) }
   }
 
@@ -128,6 +133,11 @@ pub fn plural(phrase: Str) -> Text {
 // Two phrases with the same key are the same phrase. The key is empty if there are no words.
 pub fn key(phrase: Str) -> Text { split(phrase).map(word => word.stem).join(" ") }
 
+// Whether a list of choices shows a label, once something has been typed in its field.
+pub fn is_found_by(label: Str, typed: Str) -> Bool {
+  text_search.contains(glyphs.as_seen(label), glyphs.as_seen(typed))
+}
+
 // What a key leaves out that can change a phrase's meaning, as in "<5 years" or "C++".
 pub fn signs(phrase: Str) -> Text {
   var found = ""
@@ -141,7 +151,8 @@ pub fn signs(phrase: Str) -> Text {
 // A story says "a manager" in one place and "the manager" in another, so phrases have no article.
 pub fn without_article(phrase: Str) -> Text {
   trimmed = unicode.trim(phrase)
-  (first, some(rest)) = trimmed.cut(' ') else return trimmed
+  (start, some(rest)) = glyphs.trim_start(trimmed).cut(' ') else return trimmed
+  first = glyphs.as_seen(start)
 
   // A capital A may be a name, as in "A wing".
   if first == "a" or first.lower_ascii() is "an" | "the" { rest.trim() } else { trimmed }

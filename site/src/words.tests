@@ -32,3 +32,4 @@ test "any text splits into words that lie in it, in order" (text: Text) {
 expect without_article(" a manager ") == "manager"
 expect without_article("The front office") == "front office"
 expect without_article("A wing") == "A wing"
+expect is_found_by("dri\u{200b}v\u{2060}er", "iv\u{200b}er") and not is_found_by("driver", "diver")

@@ -1,0 +1,50 @@
+// Reads text as it looks. What's pasted from a web page or a PDF has characters that don't show,
+// and ligatures that show as several letters.
+import unicode
+import ./story { Span }
+
+// It's none for a character that looks like what it is. The first row has the soft hyphen, the
+// zero-width space and the word joiner.
+table look(c: Char) -> Str? {
+  '\u{ad}' or '\u{200b}' or '\u{2060}' => ""
+  'ﬀ'                                  => "ff"
+  'ﬁ'                                  => "fi"
+  'ﬂ'                                  => "fl"
+  'ﬃ'                                  => "ffi"
+  'ﬄ'                                  => "ffl"
+  'ﬅ' or 'ﬆ'                           => "st"
+  else                                 => none
+}
+
+pub fn is_unseen(c: Char) -> Bool { look(c) == "" }
+
+pub fn is_as_seen(text: Str) -> Bool { text.chars.all(c => look(c) is none) }
+
+pub fn as_seen(text: Str) -> Text {
+  if is_as_seen(text) { return text }
+  var seen = ""
+  for c in text.chars {
+    if look(c) is some(letters) { seen.add(letters) } else { seen.push_char(c) }
+  }
+
+  seen
+}
+
+pub fn skip_unseen(text: Str) -> Str { unicode.split_prefix_where(text, is_unseen).1 }
+
+// These two drop blanks, and the unseen characters among them.
+pub fn trim_start(text: Str) -> Str { unicode.split_prefix_where(text, is_blank).1 }
+
+pub fn trim_end(text: Str) -> Str { unicode.split_suffix_where(text, is_blank).0 }
+
+fn is_blank(c: Char) -> Bool { c.is_space() or is_unseen(c) }
+
+// Widens a span over the unseen characters on each side.
+pub fn widened(text: Str, span: Span) -> Span {
+  claim result.contains(span) and result.lies_in(text)
+
+  Span {
+    start: unicode.split_suffix_where(text[..span.start], is_unseen).0.size,
+    end: text.size - skip_unseen(text[span.end..]).size,
+  }
+}
