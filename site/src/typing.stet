@@ -2,9 +2,11 @@
 import diff
 import ./alignment { Match }
 import ./drafts
+import ./glyphs
 import ./prose
 import ./revision { Edit }
 import ./someone_else
+import ./spelling
 import ./standing_text
 import ./story { Link, Span, Splice, Story, Subject, covers, place_after }
 import ./words
@@ -49,7 +51,7 @@ pub fn follow(
   splice = replacement(story.text, text, selected, caret)
   if is_addition(story, splice) { return with_addition(story, splice, clipping) }
 
-  edited = traced(story, splice, text, clipping)
+  edited = traced_as_seen(story, splice, text, clipping)
   if splice.text.is_empty() and splice.span.size() >= min_passage_size {
     clipping = clip(story, splice.span)
   }
@@ -92,6 +94,29 @@ spec fn is_clipped_from(clipping: Clipping, story: Story, cut: Span) -> Bool {
 fn with_addition(story: Story, splice: Splice, clipping: Clipping) -> Story {
   var edited = story.spliced(splice)
   if splice.text == clipping.text { restore(edit edited, clipping, splice.span.start) }
+  edited
+}
+
+// Drafts are compared as they look, or a word that has gained a soft hyphen would be a new word.
+fn traced_as_seen(story: Story, splice: Splice, text: Str, clipping: Clipping) -> Story {
+  proved require splice.span.end <= story.text.size
+  proved require text
+    == story.text[..splice.span.start] + splice.text + story.text[splice.span.end..]
+  claim result.text == text
+  claim standing_text.keeps_words_linked(story, splice, result)
+
+  is_plain = glyphs.is_as_seen(splice.span.of(story.text)) and glyphs.is_as_seen(splice.text)
+  if is_plain or not revision.is_one(splice) or splice.text == clipping.text {
+    return traced(story, splice, text, clipping)
+  }
+
+  seen = spelling.as_seen(story)
+  start = glyphs.as_seen(story.text[..splice.span.start]).size
+  end = glyphs.as_seen(story.text[..splice.span.end]).size
+  change = Splice { span: Span { start, end }, text: glyphs.as_seen(splice.text) }
+  seen_text = seen.text[..start] + change.text + seen.text[end..]
+  var edited = spelling.as_entered(traced(seen, change, seen_text, Clipping {}), text)
+  standing_text.keep_links(edit edited, story, splice)
   edited
 }
 

@@ -2,10 +2,11 @@
 import random
 import test_tabs { css, open_tab }
 import ./clues
+import ./example
 import ./helpers { book_of, linked, source_a, source_b }
 import ./mentions
 import ./page_helpers { card_counts, counts, headline, open_book, paste_draft }
-import ./pasting_helpers { pasted, redrafted }
+import ./pasting_helpers { in_order, paragraph, pasted, redrafted, replaced, sample }
 import ./story { Span, Story, Subject }
 import ./suggestions
 import ./words
@@ -179,4 +180,16 @@ test "a draft that's only disguised, or no longer is, changes no count" (
   story = story_of(picks, seed)
   draft = redrafted(story, disguised(undisguised(story.text), draft_seed))
   expect reading(draft, office(0)) == reading(story_of(picks, 0), office(0))
+}
+
+test "a draft that's edited as well as disguised keeps its links, whole or in part" (seed: u8) {
+  set_time_limit(120s)
+  edited = in_order([1, 6, 2, 3, 4, 5, 7]).replace("twice", "again")
+  wanted = reading(redrafted(sample, edited), example.warehouse())
+  expect wanted.last() == "1 and 29"
+  expect reading(redrafted(sample, disguised(edited, seed)), example.warehouse()) == wanted
+  for part in ["last spring", "A driver said he", paragraph(5)] {
+    expect reading(replaced(part, disguised(part, seed)), example.warehouse())
+      == reading(sample, example.warehouse())
+  }
 }
