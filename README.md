@@ -57,6 +57,11 @@ that each detail found in a source's passages counts against their crowd, and so
 pronoun for which they were the last source spoken of. A detail that's in no passage and counts
 toward nobody is on the list to ask you about.
 
+**Words are read as they look,** in the story, the head counts and Wording. A soft hyphen, a
+zero-width space or a word joiner counts for nothing, and the ligatures "ﬀ" to "ﬆ" are their letters.
+Adding them to a word never changes a count, and your text stays as you entered it. That's only
+tested, on drawn stories, tables and drafts.
+
 **Links stay on their words.** It's proved that:
 
 - Linking, unlinking or removing a source changes no other link, except that linked words can't be
@@ -100,8 +105,9 @@ moving another source's passage in ahead of it.
   "night shift" and "shift lead" do in "night shift lead".
 - Each pronoun that a rewording leaves counts toward the same sources as before, whoever they are.
 - A rewording replaces only the source's mentions, and none in part. With each it may take the
-  article or space before it, and the word after it, which stays apart from its first letter. Other
-  words keep their links, and the new words get those of all that they replace.
+  unseen characters beside it, the article or space before it, and the word after it, which stays
+  apart from its first letter. Other words keep their links, and the new words get those of all
+  that they replace.
 - If the crowd is too small, the details don't clash, and dropping them all is enough when that's
   read back and moves nobody's pronoun, then there's a suggestion.
 - A card's count is written from the suggestion that its button applies. The button hands storage
@@ -180,7 +186,7 @@ longer draft. That's only tested too.
   you put the difference in words. A head count that you clear is 0.
 - A phrase is found in the singular or the plural, but not across a stop, comma, colon, bracket or
   long dash that it doesn't have itself. Rows for "midwife" and for "midwives" are separate kinds,
-  since that plural is irregular. A soft hyphen or a ligature hides a word.
+  since that plural is irregular.
 - A leading "A" is an article, unless another kind has another letter there, as "B wing" does.
 - Where a source's phrases overlap, the new words for the last replace them all.
 - Words that may be in a quotation get brackets. One stops at a line that ends a sentence.
@@ -200,8 +206,8 @@ there, and site/reassurance.stet checks the page's words.
 | Job | Files |
 |-|-|
 | Counting | crowd, verdict, workplace, assessment |
-| Reading a story | words, gendered, prose, mentions, clues |
-| Editing | story, typing, drafts, alignment, revision, someone_else, standing_text, highlights |
+| Reading a story | glyphs, words, gendered, prose, mentions, clues |
+| Editing | story, typing, drafts, alignment, revision, spelling, someone_else, standing_text, highlights |
 | Rewording | quotations, grammar, rewording, suggestions, advice |
 | State | notebook, example, saved, desk |
 | Views | app and the rest, with the crowd's layout in spiral |

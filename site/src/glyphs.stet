@@ -30,6 +30,8 @@ pub fn as_seen(text: Str) -> Text {
   seen
 }
 
+pub fn with_spaces_for_unseen(text: Str) -> Text { unicode.split_where(text, is_unseen).join(" ") }
+
 pub fn skip_unseen(text: Str) -> Str { unicode.split_prefix_where(text, is_unseen).1 }
 
 // These two drop blanks, and the unseen characters among them.

@@ -14,9 +14,15 @@ live slot = storage.slot(storage_key, example.open(), on.outside_change: forget_
 var history = undo.History<Notebook>.new(max_steps: 200)
 var last_typed: Moment? = none
 
-pub live current = @slot.value
+pub live current = with_updated_keys(@slot.value)
 pub live can_undo = @history.can_undo()
 pub live can_redo = @history.can_redo()
+
+// The slot doesn't do this as it reads, or it would set the old text aside as partly unreadable.
+fn with_updated_keys(take book: Notebook) -> Notebook {
+  book.workplace.update_keys()
+  book
+}
 
 pub fn change(make_change: fn(edit Notebook), is_typing: Bool = false) {
   var next = copy @current

@@ -193,3 +193,18 @@ test "a draft that's edited as well as disguised keeps its links, whole or in pa
       == reading(sample, example.warehouse())
   }
 }
+
+test "a wording that was saved before words were read as they look keeps its kinds" with test_tabs {
+  text = "A trucker spoke."
+  rows: List<(Text, u8, u8)> = [("dri\u{ad}vers", 1, 2), ("ﬂeet oﬃcer", 4, 0), ("clerk", 20, 18)]
+  var book = book_of(linked(text, [(text, source_a)]), 1, rows)
+  if edit book.workplace.columns.get(1) is some(role) {
+    role.wordings = [Wording { phrase: "trucker", kinds: ["dri ver", "ﬂeet oﬃcer", "gone"] }]
+  }
+
+  tab = open_book(book)
+  expect headline(tab) == "7 of 45 fit Source A"
+  tab.paste("Story", "Yes. ")
+  tab.reload()
+  expect headline(tab) == "7 of 45 fit Source A" and tab.stored_keys(:local) == ["notebook"]
+}

@@ -1,6 +1,7 @@
 // The reporter's head counts, and the ways that a story might word each kind of staff.
 import json { Json }
 import ./crowd { Group, Topic }
+import ./glyphs
 import ./words
 
 pub type HeadCount = Int where 0 <= it <= 1_000_000, "Enter a whole number from 0 to 1,000,000."
@@ -187,6 +188,30 @@ pub fn Workplace.set_kind(edit self, row_id: Int, column: Int, typed: Str) {
   if is_new and is_gone and edit @columns.get(column) is some(found) {
     for edit wording in found.wordings { wording.rename(old_key, new_key) }
   }
+}
+
+// Older saved work has keys in which an unseen character split a word, and a ligature was a letter.
+pub fn Workplace.update_keys(edit self) {
+  for id in @columns.keys() {
+    labels = @rows.map((_, row) => row.label(id)).filter(label => not glyphs.is_as_seen(label))
+    if labels.is_empty() { continue }
+    keys = @kinds(id).map(kind => kind.key)
+    edit column = @columns.get(id) else continue
+    for edit wording in column.wordings {
+      wording.kinds = wording.kinds.flat_map(
+        key => if keys.has(key) { [key] } else { updated(key, labels) }
+      )
+    }
+  }
+}
+
+fn updated(old_key: Text, labels: [Text]) -> List<Text> {
+  meant = labels.filter(label => {
+    split_key = words.key(glyphs.with_spaces_for_unseen(label))
+    split_key == old_key or split_key == words.key(old_key)
+  })
+
+  if meant.is_empty() { [old_key] } else { Set.of(meant.map(label => words.key(label))).keys() }
 }
 
 fn Wording.rename(edit self, old_key: Str, new_key: Str) {
