@@ -1,5 +1,6 @@
+import ./example
 import ./notebook { Notebook }
-import ./story { Span, Story, Subject }
+import ./story { Span, Splice, Story, Subject }
 import ./workplace { Column, Row, Wording, Workplace }
 
 // Where `part` first comes in a text.
@@ -53,5 +54,13 @@ pub fn book_of(story: Story, column: Int, rows: [(Text, u8, u8)]) -> Notebook {
     book.workplace.set_kind(book.workplace.add_row(Row { women, men }), column, kind)
   }
 
+  book
+}
+
+// The example, with its third paragraph linked to Source A, and other words for its "She".
+pub fn example_about(person: Str) -> Notebook {
+  var book = example.open()
+  book.link(span_of(book.story.text, book.story.text.split_text("\n\n")[2]), source_a)
+  book.story.apply(Splice { span: span_of(book.story.text, "She"), text: person })
   book
 }
