@@ -1,6 +1,7 @@
 // The English words that give away a gender, and what can stand in for each.
 import ./workplace { Gender }
 
+// "Wife" and "daughter" are left out, since they're too often someone else.
 // "The source" stands in for a pronoun, since "they" would need the verb to change too.
 pub table GenderedWord | gender: Gender | is_pronoun: Bool | neutral: Str {
   she                  | :woman         | true             | "the source"
@@ -28,6 +29,16 @@ pub table GenderedWord | gender: Gender | is_pronoun: Bool | neutral: Str {
   maternity            | :woman         | false            | "parental"
   spokeswoman          | :woman         | false            | "spokesperson"
   spokeswomen          | :woman         | false            | "spokespeople"
+  businesswoman        | :woman         | false            | "businessperson"
+  businesswomen        | :woman         | false            | "businesspeople"
+  chairwoman           | :woman         | false            | "chair"
+  chairwomen           | :woman         | false            | "chairs"
+  saleswoman           | :woman         | false            | "salesperson"
+  saleswomen           | :woman         | false            | "salespeople"
+  waitress             | :woman         | false            | "server"
+  waitresses           | :woman         | false            | "servers"
+  actress              | :woman         | false            | "actor"
+  actresses            | :woman         | false            | "actors"
   ms                   | :woman         | false            | "Mx"
   mrs                  | :woman         | false            | "Mx"
   man                  | :man           | false            | "person"
@@ -46,5 +57,7 @@ pub table GenderedWord | gender: Gender | is_pronoun: Bool | neutral: Str {
   paternity            | :man           | false            | "parental"
   spokesman            | :man           | false            | "spokesperson"
   spokesmen            | :man           | false            | "spokespeople"
+  businessman          | :man           | false            | "businessperson"
+  businessmen          | :man           | false            | "businesspeople"
   mr                   | :man           | false            | "Mx"
 }
