@@ -103,7 +103,7 @@ view WordingLine(column: Int, wording: Wording) {
       class="ghost icon small"
       aria-label="Remove {wording.phrase}"
       data-tip="Remove"
-      on.click={change_column(column, it => it.remove_wording(wording.phrase))}
+      on.click={saved.change(it => it.workplace.remove_wording(:column(column), wording.phrase))}
     >
       <Icon name={icons.trash_2}/>
     </button>

@@ -1,7 +1,10 @@
 import test_tabs { css }
 import ./helpers { book_of, example_about, linked, source_a }
+import ./mentions
+import ./notebook { Notebook }
 import ./page_helpers { headline, open_book }
 import ./suggestions
+import ./workplace { Wording }
 
 test "a businesswoman is a woman, and is reworded as a businessperson" with test_tabs {
   tab = open_book(example_about("The businesswoman"))
@@ -47,4 +50,50 @@ test "a title that's also a kind of staff gives both details" {
 test "a wife or a daughter is too often someone else to give a gender" {
   text = "The {each("wife", "wives", "daughter", "daughters")} spoke."
   expect book_of(linked(text, [(text, source_a)]), 1, [("clerk", 3, 4)]).count(0) == 7
+}
+
+// A story that's all Source A's, where 3 women and 4 men work, and a phrase that she has added.
+fn with_phrase(text: Str, phrase: Str, gender: Gender) -> Notebook {
+  var book = book_of(linked(text, [(text, source_a)]), 1, [("clerk", 2, 3), ("host", 1, 1)])
+  book.workplace.set_wording(:gender, Wording { phrase, kinds: [gender.name] })
+  book
+}
+
+test "her own phrase gives a gender in either number, and is reworded as person or people" {
+  (phrase, said, neutral) = each([
+    ("bride", "bride", "person"),
+    ("bride", "brides", "people"),
+    ("brides", "brides", "people"),
+    ("brides", "bride", "person"),
+    ("wife", "wives", "people"),
+    ("alderwoman", "alderwomen", "people"),
+    ("heiress", "heiress", "person"),
+    ("bri\u{ad}de", "br\u{200b}ide", "person"),
+    ("expectant mother", "expectant mother", "person"),
+    ("her ladyship", "her ladyship", "person"),
+  ])
+  book = with_phrase("The {said} spoke.", phrase, :woman)
+  expect book.count(0) == 3
+  expect suggestions.find(book.story, book.workplace, 0, 5).map(it => (it.story.text, it.count))
+    == [("The {neutral} spoke.", 7)]
+}
+
+test "her own phrase isn't a pronoun, so it only counts where it's linked" {
+  book = with_phrase("A groom spoke.", "groom", :man)
+  expect book.count(0) == 4
+  expect Notebook { ..book, story: linked("So.\nA groom spoke.", [("So.", source_a)]) }.count(0)
+    == 7
+}
+
+test "her own phrase that's also a kind of staff gives both details" {
+  expect with_phrase("A host spoke.", "host", :man).count(0) == 1
+}
+
+test "a built-in word keeps its meaning, whatever she adds" {
+  (word, gender) = (each(GenderedWord.all), each(Gender.all))
+  text = "The {word.name} next door."
+  alone = mentions.find(text, with_phrase(text, "unused", gender).workplace)
+  expect mentions.find(text, with_phrase(text, word.name, gender).workplace) == alone
+  in_phrase = mentions.find(text, with_phrase(text, "{word.name} next door", gender).workplace)
+  expect in_phrase.any(it => it.detail == alone[0].detail and it.is_pronoun() == word.is_pronoun)
 }

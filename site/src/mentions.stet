@@ -1,5 +1,5 @@
 // Finds every place where a text gives a detail, whomever it's about.
-import ./crowd { Detail }
+import ./crowd { Detail, Topic }
 import ./gendered { GenderedWord }
 import ./glyphs
 import ./story { Span }
@@ -15,16 +15,28 @@ pub fn Mention.is_pronoun(self) -> Bool { @form is :gendered(word) and word.is_p
 // They come in the text's order. Those of different topics may overlap.
 pub fn find(text: Str, workplace: Workplace) -> List<Mention> {
   all_words = words.split(text)
-  var found = all_words.filter_map(gender_mention)
+  var found = gender_mentions(text, all_words, workplace.gender_wordings)
   for column, _ in workplace.columns {
-    found.append(phrase_mentions(text, all_words, patterns(workplace, column)))
+    found.append(phrase_mentions(text, all_words, patterns(:column(column), workplace.phrases(column))))
   }
 
   found.sort_by(mention => mention.span.start)
   found
 }
 
-fn gender_mention(word: Word) -> Mention? {
+// A built-in word keeps its meaning. It's only left out if it's a noun in a longer phrase of hers
+// that says the same, as in "cleaning lady".
+fn gender_mentions(text: Str, all_words: [Word], wordings: [Wording]) -> List<Mention> {
+  built_in = all_words.filter_map(built_in_mention)
+  own = phrase_mentions(text, all_words, patterns(:gender, wordings))
+    .filter(phrase => not built_in.any(word => word.span == phrase.span))
+  built_in.filter(
+    word => word.is_pronoun()
+      or not own.any(phrase => phrase.span.contains(word.span) and phrase.detail == word.detail)
+  ) + own
+}
+
+fn built_in_mention(word: Word) -> Mention? {
   known = try GenderedWord.from_name(word.lower)
   detail = Detail { topic: :gender, kinds: [known.gender.name] }
   Mention { span: word.span, detail, form: :gendered(known) }
@@ -33,17 +45,17 @@ fn gender_mention(word: Word) -> Mention? {
 // A variant is another spelling of a phrase, which the reporter didn't enter.
 data Pattern { phrase: Text, words: List<Word>, detail: Detail, is_variant: Bool }
 
-// A column's phrases by their first word, with the longest first, so that "assistant manager"
+// A topic's phrases by their first word, with the longest first, so that "assistant manager"
 // isn't read as "assistant". Her own phrases come before variants of the same length.
-fn patterns(workplace: Workplace, column: Int) -> Map<Text, List<Pattern>> {
+fn patterns(topic: Topic, wordings: [Wording]) -> Map<Text, List<Pattern>> {
   var by_first_word = Map<Text, List<Pattern>>()
   entered =
-    workplace.phrases(column).map(it => Wording { ..it, phrase: glyphs.as_seen(it.phrase).trim() })
+    wordings.map(it => Wording { ..it, phrase: glyphs.as_seen(it.phrase).trim() })
   phrases = entered.map(it => Wording { ..it, phrase: without_capital_article(it.phrase, entered) })
   for i, wording in phrases + phrases.flat_map(variants) {
     parts = words.split(wording.phrase)
     first = parts.first() else continue
-    detail = Detail { topic: :column(column), kinds: wording.kinds.sorted() }
+    detail = Detail { topic, kinds: wording.kinds.sorted() }
     pattern = Pattern {
       phrase: wording.phrase,
       words: parts,
@@ -90,6 +102,7 @@ fn phrase_mentions(
     covered_to = last.span.end
     is_plural = last.lower.size > pattern.words[pattern.words.size - 1].lower.size
       or words.irregular_singular(pattern.phrase) is not none
+      or (pattern.detail.topic == :gender and last.looks_plural())
     span = Span { start: word.span.start, end: last.span.end }
     found.push(Mention { span, detail: pattern.detail, form: :phrase(is_plural) })
   }

@@ -7,7 +7,8 @@ import ./story { Span, Splice, Story }
 import ./words
 import ./workplace { Column, Workplace }
 
-// A broader phrase for a topic. If `kinds` is none, it's true of everyone.
+// A broader phrase for a topic. If `kinds` is none, it's true of everyone. A built-in gendered word
+// has a stand-in of its own.
 pub data Broadening { topic: Topic, phrase: Text, kinds: List<Text>? }
 
 // Words that were replaced, and how many times. `after` is empty for a cut.
@@ -76,7 +77,8 @@ pub fn dropping_all(workplace: Workplace, details: [Detail]) -> List<Broadening>
 fn dropping(workplace: Workplace, topic: Topic) -> Broadening {
   claim result.topic == topic and result.kinds is none
 
-  catch_all = Text(glyphs.as_seen(column_of(workplace, topic)?.catch_all else "").trim())
+  entered = if topic == :gender { "person" } else { column_of(workplace, topic)?.catch_all else "" }
+  catch_all = Text(glyphs.as_seen(entered).trim())
   is_telling = not catch_all.is_empty() and not mentions.find(catch_all, workplace).is_empty()
   Broadening { topic, phrase: if is_telling { "" } else { catch_all }, kinds: none }
 }

@@ -30,7 +30,7 @@ test "there's nothing to suggest above the limit, or if the whole staff is too f
 test "the count allows for a detail that the new words form by accident" {
   var place = hospital()
   senior = Wording { phrase: "senior employee", kinds: ["long ago"] }
-  if edit place.columns.get(2) is some(joined) { joined.set_wording(senior) }
+  place.set_wording(:column(2), senior)
   expect suggested("A senior manager spoke.", place, 20) == [("A senior employee spoke.", 44)]
 }
 
@@ -73,7 +73,7 @@ test "a new phrase that the page doesn't read back gets no credit for that" {
 test "a phrase that's part of a reworded one goes with it" {
   var place = hospital()
   veteran = Wording { phrase: "veteran manager", kinds: ["long ago"] }
-  if edit place.columns.get(2) is some(joined) { joined.set_wording(veteran) }
+  place.set_wording(:column(2), veteran)
   expect suggested("A veteran manager spoke.", place, 20) == [("An employee spoke.", 61)]
 }
 
@@ -103,11 +103,8 @@ test "nothing is suggested if it would turn a second person into the source" {
 
 test "phrases clash if they have no kind in common, though each two of them do" {
   var place = hospital()
-  if edit place.columns.get(1) is some(role) {
-    role.set_wording(Wording { phrase: "veteran", kinds: ["manager", "nurse"] })
-    role.set_wording(Wording { phrase: "junior", kinds: ["assistant manager", "nurse"] })
-  }
-
+  place.set_wording(:column(1), Wording { phrase: "veteran", kinds: ["manager", "nurse"] })
+  place.set_wording(:column(1), Wording { phrase: "junior", kinds: ["assistant manager", "nurse"] })
   expect not suggested("An administrator, a veteran.", place, 10).is_empty()
   expect suggested("An administrator, a veteran, a junior.", place, 10).is_empty()
 }

@@ -72,9 +72,9 @@ fn Draft.is_complete(self) -> Bool { not words.key(@phrase).is_empty() and not @
 fn save() {
   Draft { column, phrase, kinds, replaces } = copy (@draft else return)
   wording = Wording { phrase: words.without_article(phrase), kinds }
-  saved.change(it => if edit it.workplace.columns.get(column) is some(found) {
-    if replaces is some(old_phrase) { found.remove_wording(old_phrase) }
-    found.set_wording(wording)
+  saved.change(it => {
+    if replaces is some(old_phrase) { it.workplace.remove_wording(:column(column), old_phrase) }
+    it.workplace.set_wording(:column(column), wording)
   })
 
   @draft = none

@@ -13,6 +13,11 @@ pub data Word {
   follows_pause: Bool,  // Whether a clause may.
 }
 
+// This is a guess from its ending alone.
+pub fn Word.looks_plural(self) -> Bool {
+  @lower.ends_with("men") or (@lower.ends_with("s") and not ["ss", "us", "is"].any(it => @lower.ends_with(it)))
+}
+
 // A word runs through unseen characters, but doesn't begin or end with one.
 pub fn split(text: Str) -> List<Word> {
   var words = List<Word>(), start: Size? = none

@@ -25,7 +25,11 @@ pub data Column is Json {
   wordings: List<Wording> = [],
 }
 
-pub data Workplace is Json { columns: Map<Int, Column> = Map(), rows: Map<Int, Row> = Map() }
+pub data Workplace is Json {
+  columns: Map<Int, Column> = Map(),
+  rows: Map<Int, Row> = Map(),
+  gender_wordings: List<Wording> = [],  // Her own phrases. Each has one kind, a Gender's name.
+}
 
 pub data Kind { key key: Text, label: Text }
 
@@ -198,9 +202,8 @@ pub fn Workplace.update_keys(edit self) {
     keys = @kinds(id).map(kind => kind.key)
     edit column = @columns.get(id) else continue
     for edit wording in column.wordings {
-      wording.kinds = wording.kinds.flat_map(
-        key => if keys.has(key) { [key] } else { updated(key, labels) }
-      )
+      wording.kinds =
+        wording.kinds.flat_map(key => if keys.has(key) { [key] } else { updated(key, labels) })
     }
   }
 }
@@ -220,16 +223,23 @@ fn Wording.rename(edit self, old_key: Str, new_key: Str) {
   @kinds.push(new_key)
 }
 
-// A phrase has one meaning under a column, so this replaces any wording that has the same one.
-pub fn Column.set_wording(edit self, wording: Wording) {
+// A phrase has one meaning under a topic, so this replaces any wording that has the same one.
+pub fn Workplace.set_wording(edit self, topic: Topic, wording: Wording) {
+  edit wordings = @wordings(topic) else return
   key = words.key(wording.phrase)
-  if @wordings.find_where(other => words.key(other.phrase) == key) is some(at) {
-    @wordings[at] = wording
+  if wordings.find_where(other => words.key(other.phrase) == key) is some(at) {
+    wordings[at] = wording
   } else {
-    @wordings.push(wording)
+    wordings.push(wording)
   }
 }
 
-pub fn Column.remove_wording(edit self, phrase: Str) {
-  @wordings.retain(wording => wording.phrase != phrase)
+pub fn Workplace.remove_wording(edit self, topic: Topic, phrase: Str) {
+  edit wordings = @wordings(topic) else return
+  wordings.retain(wording => wording.phrase != phrase)
+}
+
+fn Workplace.wordings(self, topic: Topic) -> edit List<Wording>? {
+  :column(id) = topic else return @gender_wordings
+  (try @columns.get(id)).wordings
 }

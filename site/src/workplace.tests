@@ -34,10 +34,9 @@ test "wordings don't spread to a kind that a row is moved to" {
 }
 
 test "a phrase has one meaning" {
-  var column = Column { name: "Role" }
-  column.set_wording(Wording { phrase: "boss", kinds: ["manager"] })
-  column.set_wording(Wording { phrase: "Bosses", kinds: ["director"] })
-  expect column.wordings == [Wording { phrase: "Bosses", kinds: ["director"] }]
+  var place = clinic()
+  place.set_wording(:column(1), Wording { phrase: "Bosses", kinds: ["director"] })
+  expect place.columns.get(1)?.wordings == [Wording { phrase: "Bosses", kinds: ["director"] }]
 }
 
 test "a new column inherits nothing from a removed one" {
