@@ -41,7 +41,8 @@ It opens on a made-up story. Press **Start your own**, and then:
 3. Watch the crowd shrink. When it's down to your limit, the page warns you and offers broader
    wording. One press rewords the mentions, in square brackets if they're in a quotation.
 4. Under **Wording**, add synonyms ("trucker" for driver) and broader phrases ("supervisor" for
-   manager or shift lead). The page only knows those, your kinds of staff, and gendered words.
+   manager or shift lead), and your own phrases for a woman or a man ("bride"). The page only knows
+   those, your kinds of staff, and its built-in gendered words.
 
 Your work is kept in the browser, unencrypted, until you erase it from the menu. The page makes no
 requests, and package.stet bars its code from the network's ports.
@@ -187,6 +188,11 @@ longer draft. That's only tested too.
 - A phrase is found in the singular or the plural, but not across a stop, comma, colon, bracket or
   long dash that it doesn't have itself. Rows for "midwife" and for "midwives" are separate kinds,
   since that plural is irregular.
+- Gendered words such as "mother", "businesswoman" and "waitress" are built in, and always keep
+  their meaning. "Wife" and "daughter" aren't, since they're too often someone else. A phrase that
+  you add for a gender counts as "mother" does, and is reworded as "person" or "people".
+- A word that's also a kind of staff gives both details. If the kind is "waitress", add "server" for
+  it under Wording, or the page won't know that the rewording still names the job.
 - A leading "A" is an article, unless another kind has another letter there, as "B wing" does.
 - Where a source's phrases overlap, the new words for the last replace them all.
 - Words that may be in a quotation get brackets. One stops at a line that ends a sentence.

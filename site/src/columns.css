@@ -14,6 +14,7 @@ footer, label { flex-wrap: wrap; }
 footer { margin-top: 0.6rem; }
 
 .name { min-width: 0; margin-inline-start: -0.85rem; font: 700 1.15rem var(--font-heading); }
+h2 { margin: 0.4rem 0; font: 700 1.15rem var(--font-heading); }
 .name:not(:hover, :focus) { border-color: transparent; background: none; box-shadow: none; }
 
 ul { margin: 0; padding: 0; list-style: none; }

@@ -1,7 +1,7 @@
-// The head counts' columns, each with the other ways that a story might put its kinds.
+// The head counts' columns and gender, each with the other ways that a story might put its kinds.
 import icons { Icon }
 import unicode
-import ./crowd { Detail }
+import ./crowd { Detail, Topic }
 import ./desk
 import ./saved
 import ./wording_dialog
@@ -15,6 +15,7 @@ pub view Columns() {
     </p>
     for id, column in desk.workplace.columns { <ColumnCard id={id} column={column}/> }
     <div><AddColumn/></div>
+    <GenderCard/>
   </div>
 }
 
@@ -53,16 +54,12 @@ view ColumnCard(id: Int, column: Column) {
       </button>
     </header>
     <ul>
-      for i, wording in column.wordings key i { <WordingLine column={id} wording={wording}/> }
+      for i, wording in column.wordings key i {
+        <WordingLine topic={:column(id)} wording={wording}/>
+      }
     </ul>
     <footer>
-      <button
-        class="small"
-        aria-label="Add a phrase to {column.name}"
-        on.click={wording_dialog.add(id)}
-      >
-        <Icon name={icons.plus}/>"Add a phrase"
-      </button>
+      <AddPhrase topic={:column(id)}/>
       <label>
         "Words that fit everyone"
         <input
@@ -77,11 +74,39 @@ view ColumnCard(id: Int, column: Column) {
   </section>
 }
 
-view WordingLine(column: Int, wording: Wording) {
-  live labels =
-    desk.workplace.kinds(column).filter(kind => wording.kinds.has(kind.key)).map(kind => kind.label)
-  live count =
-    crowd.count(desk.workplace.groups(), [Detail { topic: :column(column), kinds: wording.kinds }])
+view GenderCard() {
+  <section class="sheet" aria-label="Gender">
+    <header><h2>"Gender"</h2></header>
+    <ul>
+      for i, wording in desk.workplace.gender_wordings key i {
+        <WordingLine topic={:gender} wording={wording}/>
+      }
+    </ul>
+    <footer>
+      <AddPhrase topic={:gender}/>
+      <p class="hint">"For other words that give away a woman or a man, such as “bride”."</p>
+    </footer>
+  </section>
+}
+
+view AddPhrase(topic: Topic) {
+  <button
+    class="small"
+    aria-label="Add a phrase to {desk.workplace.topic_name(topic)}"
+    on.click={wording_dialog.add(topic)}
+  >
+    <Icon name={icons.plus}/>"Add a phrase"
+  </button>
+}
+
+view WordingLine(topic: Topic, wording: Wording) {
+  live labels = match topic {
+    :gender => wording.kinds.map(gender => "a {gender}")
+    :column(id) =>
+      desk.workplace.kinds(id).filter(kind => wording.kinds.has(kind.key)).map(kind => kind.label)
+  }
+
+  live count = crowd.count(desk.workplace.groups(), [Detail { topic, kinds: wording.kinds }])
 
   <li>
     <q>{wording.phrase}</q>
@@ -95,7 +120,7 @@ view WordingLine(column: Int, wording: Wording) {
       class="ghost icon small"
       aria-label="Change {wording.phrase}"
       data-tip="Change"
-      on.click={wording_dialog.change(column, wording)}
+      on.click={wording_dialog.change(topic, wording)}
     >
       <Icon name={icons.pencil}/>
     </button>
@@ -103,7 +128,7 @@ view WordingLine(column: Int, wording: Wording) {
       class="ghost icon small"
       aria-label="Remove {wording.phrase}"
       data-tip="Remove"
-      on.click={saved.change(it => it.workplace.remove_wording(:column(column), wording.phrase))}
+      on.click={saved.change(it => it.workplace.remove_wording(topic, wording.phrase))}
     >
       <Icon name={icons.trash_2}/>
     </button>

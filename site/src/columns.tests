@@ -1,5 +1,6 @@
 import test_tabs { BrowserTab, css, open_tab, role }
-import ./page_helpers { headline, select_words }
+import ./helpers { example_about }
+import ./page_helpers { choose, headline, open_backup_in, open_book, select_words }
 
 with test_tabs
 
@@ -79,4 +80,58 @@ test "a column can be added, named and removed" {
   expect headline(tab) == "6 of 159 fit Source A"
   tab.click("Head counts")
   expect tab.value("Shift, row 1") == ""
+}
+
+fn add_bride() -> BrowserTab {
+  tab = open_book(example_about("The new bride"))
+  expect headline(tab) == "3 of 159 fit Source A"
+  tab.click("Wording")
+  tab.click("Add a phrase to Gender")
+  tab.type("Phrase", "bride")
+  expect tab.is_disabled("Save")
+  tab.click("A woman")
+  tab.click("Save")
+  tab
+}
+
+test "her phrase for a woman counts, after a reload and in a backup too, and is reworded" {
+  tab = add_bride()
+  expect headline(tab) == "1 of 159 fits Source A"
+  expect tab.texts(css(".column-list li")).last() == "bride a woman 62 people"
+  tab.reload()
+  expect headline(tab) == "1 of 159 fits Source A"
+  choose(tab, "Download a backup")
+  other = open_tab("/", browser: "laptop")
+  open_backup_in(other, tab.downloads()[0].body)
+  expect headline(other) == "1 of 159 fits Source A"
+  other.click("Use this: person, last year")
+  expect other.value("Story").contains("The new person kept")
+  expect headline(other) == "6 of 159 fit Source A"
+}
+
+test "her phrase for a gender can be changed and removed" {
+  tab = add_bride()
+  tab.click("Change bride")
+  expect tab.is_checked("A woman")
+  tab.click("A man")
+  tab.click("Save")
+  expect headline(tab) == "2 of 159 fit Source A"
+  tab.click("Remove bride")
+  expect headline(tab) == "3 of 159 fit Source A"
+}
+
+test "she can say that selected words give a gender, unless they're built in" {
+  tab = open_tab("/")
+  tab.type("Story", "A packer is the groom.")
+  tab.click("About Source A")
+  select_words(tab, "the groom")
+  tab.click("say what it means")
+  tab.type("Column", "Gender")
+  tab.click("A man")
+  tab.type("Phrase", "the Mother")
+  expect tab.is_disabled("Save")
+    and tab.is_visible("That word is built in, and always means a woman.")
+  tab.type("Phrase", "the groom")
+  tab.click("Save")
+  expect headline(tab) == "47 of 159 fit Source A"
 }

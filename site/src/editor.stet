@@ -49,14 +49,13 @@ pub view Editor() {
 
 view AddSelection() {
   fn add() {
-    column = desk.workplace.columns.keys().first() else return desk.open_pane(:wording)
     phrase = if desk.has_selected_words and desk.target is some(span) {
       span.of(desk.story.text)
     } else {
       ""
     }
 
-    wording_dialog.add(column, phrase)
+    wording_dialog.add(desk.workplace.topics()[0], phrase)
   }
 
   <button class="link" on.click={add()}>"say what it means"</button>

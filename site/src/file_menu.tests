@@ -1,18 +1,7 @@
-import test_tabs { BrowserTab, css, open_tab }
-import ./page_helpers { headline }
+import test_tabs { css, open_tab }
+import ./page_helpers { choose, headline, open_backup_in }
 
 with test_tabs
-
-fn choose(tab: BrowserTab, item: Str) {
-  tab.click("More")
-  tab.click(item)
-}
-
-fn open_backup_in(tab: BrowserTab, contents: [u8]) {
-  tab.add_file("notes.json", "application/json", contents)
-  choose(tab, "Open a backup…")
-  tab.drop_files(css(".drop-zone"), ["notes.json"])
-}
 
 test "a story can be taken from a blank page to a rewording" {
   tab = open_tab("/")

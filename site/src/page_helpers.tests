@@ -47,3 +47,14 @@ pub fn card_counts(tab: BrowserTab) -> List<Text> { tab.texts(css(".suggestions 
 
 // The sentences under "Not counted yet".
 pub fn questions(tab: BrowserTab) -> List<Text> { tab.texts(css(".question p")) }
+
+pub fn choose(tab: BrowserTab, item: Str) {
+  tab.click("More")
+  tab.click(item)
+}
+
+pub fn open_backup_in(tab: BrowserTab, contents: [u8]) {
+  tab.add_file("notes.json", "application/json", contents)
+  choose(tab, "Open a backup…")
+  tab.drop_files(css(".drop-zone"), ["notes.json"])
+}

@@ -153,6 +153,8 @@ pub fn Workplace.phrases(self, column: Int) -> List<Wording> {
   phrases
 }
 
+pub fn Workplace.topics(self) -> List<Topic> { @columns.keys().map(id => Topic.column(id)) + [:gender] }
+
 pub fn Workplace.topic_name(self, topic: Topic) -> Text {
   :column(id) = topic else return "Gender"
   @columns.get(id)?.name else ""
