@@ -135,3 +135,28 @@ test "she can say that selected words give a gender, unless they're built in" {
   tab.click("Save")
   expect headline(tab) == "47 of 159 fit Source A"
 }
+
+test "a kind outranks a phrase with its name, which says so, until the kind goes" {
+  tab = open_tab("/")
+  tab.click("Head counts")
+  tab.click("Add a row")
+  for (column, text) in [
+    ("Role", "supervisor"), ("Department", "dry goods"), ("Joined", "years ago"), ("Women", "1"),
+    ("Men", "1"),
+  ] {
+    tab.type("{column}, row 14", text)
+  }
+
+  tab.click("Your story")
+  tab.type("Story", "A supervisor saw the logs.")
+  tab.click("About Source A")
+  expect headline(tab) == "2 of 161 fit Source A" and tab.is_visible("Too few people fit")
+  tab.click("Wording")
+  expect tab.texts(css(".column-list li"))[0]
+    == "supervisor now means only the kind “supervisor” in your head counts, and not manager or shift lead 2 people"
+  tab.click("Head counts")
+  tab.click("Remove row 14")
+  expect headline(tab) == "33 of 159 fit Source A"
+  tab.click("Wording")
+  expect tab.texts(css(".column-list li"))[0] == "supervisor manager or shift lead 33 people"
+}
