@@ -193,6 +193,8 @@ longer draft. That's only tested too.
   you add for a gender counts as "mother" does, and is reworded as "person" or "people".
 - A word that's also a kind of staff gives both details. If the kind is "waitress", add "server" for
   it under Wording, or the page won't know that the rewording still names the job.
+- While a column has a kind with the name of one of its phrases, the phrase means only that kind, and
+  Wording says so. Its old meaning returns when the kind goes.
 - A leading "A" is an article, unless another kind has another letter there, as "B wing" does.
 - Where a source's phrases overlap, the new words for the last replace them all.
 - Words that may be in a quotation get brackets. One stops at a line that ends a sentence.

@@ -106,13 +106,23 @@ view WordingLine(topic: Topic, wording: Wording) {
       desk.workplace.kinds(id).filter(kind => wording.kinds.has(kind.key)).map(kind => kind.label)
   }
 
-  live count = crowd.count(desk.workplace.groups(), [Detail { topic, kinds: wording.kinds }])
+  live namesake = desk.workplace.namesake(topic, wording.phrase)
+  live kinds: List<Text> = if @namesake is some(kind) { [kind.key] } else { wording.kinds }
+  live count = crowd.count(desk.workplace.groups(), [Detail { topic, kinds: @kinds }])
 
   <li>
     <q>{wording.phrase}</q>
     " "
     <span>
-      if @labels.is_empty() { "no kind that’s in your head counts" } else { {@labels.join(" or ")} }
+      if @namesake is some(kind) and @kinds != wording.kinds {
+        <strong>"now means only the kind “{kind.label}” in your head counts"</strong>
+        others = @labels.filter(label => label != kind.label)
+        if not others.is_empty() { ", and not {others.join(" or ")}" }
+      } else if @labels.is_empty() {
+        "no kind that’s in your head counts"
+      } else {
+        {@labels.join(" or ")}
+      }
     </span>
     " "
     <b>{@count.with_noun("person", "people")}</b>

@@ -17,7 +17,9 @@ pub fn find(text: Str, workplace: Workplace) -> List<Mention> {
   all_words = words.split(text)
   var found = gender_mentions(text, all_words, workplace.gender_wordings)
   for column, _ in workplace.columns {
-    found.append(phrase_mentions(text, all_words, patterns(:column(column), workplace.phrases(column))))
+    found.append(
+      phrase_mentions(text, all_words, patterns(:column(column), workplace.phrases(column)))
+    )
   }
 
   found.sort_by(mention => mention.span.start)
@@ -49,9 +51,8 @@ data Pattern { phrase: Text, words: List<Word>, detail: Detail, is_variant: Bool
 // isn't read as "assistant". Her own phrases come before variants of the same length.
 fn patterns(topic: Topic, wordings: [Wording]) -> Map<Text, List<Pattern>> {
   var by_first_word = Map<Text, List<Pattern>>()
-  entered =
-    wordings.map(it => Wording { ..it, phrase: glyphs.as_seen(it.phrase).trim() })
-  phrases = entered.map(it => Wording { ..it, phrase: without_capital_article(it.phrase, entered) })
+  entered = wordings.map(it => it.phrase)
+  phrases = wordings.map(it => Wording { ..it, phrase: words.name(it.phrase, entered) })
   for i, wording in phrases + phrases.flat_map(variants) {
     parts = words.split(wording.phrase)
     first = parts.first() else continue
@@ -70,20 +71,8 @@ fn patterns(topic: Topic, wordings: [Wording]) -> Map<Text, List<Pattern>> {
   by_first_word
 }
 
-// The A of "A manager" is an article. It's a name in "A wing", if another wing has another letter.
-fn without_capital_article(phrase: Str, column: [Wording]) -> Str {
-  rest = phrase.strip_prefix("A ") else return phrase
-  has_sibling = column.any(it => {
-    (letter, others) = it.phrase.cut(' ')
-    letter.size == 1 and letter != "A" and words.key(others else "") == words.key(rest)
-  })
-
-  if has_sibling or not words.has_any(rest.first_chars(1)) { phrase } else { rest }
-}
-
 fn variants(wording: Wording) -> List<Wording> {
-  spellings = [words.irregular_plural(wording.phrase), words.irregular_singular(wording.phrase)]
-  spellings.filter_map(it => some(Wording { ..wording, phrase: try it }))
+  words.variants(wording.phrase).map(phrase => Wording { ..wording, phrase })
 }
 
 fn phrase_mentions(

@@ -59,12 +59,11 @@ pub fn broadened(detail: Detail, plan: [Broadening]) -> Detail? {
 
 // The ways to broaden a topic. The last says nothing about it.
 pub fn options(workplace: Workplace, topic: Topic) -> List<Broadening> {
-  wordings = column_of(workplace, topic)?.wordings else []
-  wordings.map(it => Broadening {
-    topic,
-    phrase: glyphs.as_seen(it.phrase).trim(),
-    kinds: it.kinds,
-  }) + [dropping(workplace, topic)]
+  phrases = if topic is :column(id) { workplace.phrases(id) } else { [] }
+  phrases
+      .filter(it => it.kinds.size > 1)
+      .map(it => Broadening { topic, phrase: glyphs.as_seen(it.phrase).trim(), kinds: it.kinds })
+    + [dropping(workplace, topic)]
 }
 
 // The plan that leaves none of these details.

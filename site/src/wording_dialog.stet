@@ -32,8 +32,13 @@ pub view WordingDialog() {
         if draft.replaces is none {
           <label>
             "Column"
-            <select value={@topics.find(draft.topic) else 0} on.change={add(@topics[value], copy draft.phrase)}>
-              for i, topic in @topics key i { <option value={i}>{desk.workplace.topic_name(topic)}</option> }
+            <select
+              value={@topics.find(draft.topic) else 0}
+              on.change={add(@topics[value], copy draft.phrase)}
+            >
+              for i, topic in @topics key i {
+                <option value={i}>{desk.workplace.topic_name(topic)}</option>
+              }
             </select>
           </label>
         }
@@ -79,7 +84,12 @@ view GenderPicker(built_in: GenderedWord?, edit chosen: List<Text>) {
     <legend>"Who it’s true of"</legend>
     for gender in Gender.all {
       <label>
-        <input type="radio" name="gender" checked={@chosen.has(gender.name)} on.change={@chosen = [gender.name]}/>
+        <input
+          type="radio"
+          name="gender"
+          checked={@chosen.has(gender.name)}
+          on.change={@chosen = [gender.name]}
+        />
         "A {gender.name}"
       </label>
     }

@@ -15,7 +15,8 @@ pub data Word {
 
 // This is a guess from its ending alone.
 pub fn Word.looks_plural(self) -> Bool {
-  @lower.ends_with("men") or (@lower.ends_with("s") and not ["ss", "us", "is"].any(it => @lower.ends_with(it)))
+  @lower.ends_with("men")
+    or (@lower.ends_with("s") and not ["ss", "us", "is"].any(it => @lower.ends_with(it)))
 }
 
 // A word runs through unseen characters, but doesn't begin or end with one.
@@ -99,7 +100,7 @@ const irregular_endings: List<(Text, Text)> = [
 ]
 
 // A phrase's plural, if that has another key.
-pub fn irregular_plural(phrase: Str) -> Text? {
+fn irregular_plural(phrase: Str) -> Text? {
   if ends_in_two_initials(phrase) { return "{phrase}s" }
   for (one, several) in irregular_endings {
     if phrase.strip_suffix(one) is some(start) { return "{start}{several}" }
@@ -118,6 +119,11 @@ pub fn irregular_singular(phrase: Str) -> Text? {
   }
 
   none
+}
+
+// The other number of a phrase, if that has another key.
+pub fn variants(phrase: Str) -> List<Text> {
+  [irregular_plural(phrase), irregular_singular(phrase)].filter_map(it => it)
 }
 
 fn ends_in_two_initials(phrase: Str) -> Bool {
@@ -161,4 +167,17 @@ pub fn without_article(phrase: Str) -> Text {
 
   // A capital A may be a name, as in "A wing".
   if first == "a" or first.lower_ascii() is "an" | "the" { rest.trim() } else { trimmed }
+}
+
+// What to look for in a story, for one of a column's phrases. The A of "A manager" is an article.
+// It's part of the name in "A wing", if another wing has another letter.
+pub fn name(entered: Str, column: [Text]) -> Text {
+  phrase = Text(glyphs.as_seen(entered).trim())
+  rest = phrase.strip_prefix("A ") else return phrase
+  has_sibling = column.map(it => glyphs.as_seen(it)).any(it => {
+    (letter, others) = it.trim().cut(' ')
+    letter.size == 1 and letter != "A" and key(others else "") == key(rest)
+  })
+
+  if has_sibling or not has_any(rest.first_chars(1)) { phrase } else { rest }
 }

@@ -140,20 +140,50 @@ pub fn Workplace.kinds(self, column: Int) -> List<Kind> {
   kinds
 }
 
-// Every phrase to look for under a column. A kind's own name counts, unless a wording redefines it.
+// Every phrase to look for under a column, with what it now means. A kind outranks a wording that
+// has its name.
 pub fn Workplace.phrases(self, column: Int) -> List<Wording> {
-  var phrases = copy (@columns.get(column) else return []).wordings
-  taken = phrases.map(wording => words.key(wording.phrase))
-  for kind in @kinds(column) {
-    if not taken.has(kind.key) {
-      phrases.push(Wording { phrase: kind.label, kinds: [kind.key] })
+  kinds = @kinds(column)
+  wordings = (@columns.get(column) else return []).wordings
+  outranking = namesakes(wordings, kinds)
+  wordings.map(it => if outranking.get(it.phrase) is some(kind) {
+    Wording { ..it, kinds: [kind.key] }
+  } else {
+    it
+  }) + kinds.map(kind => Wording { phrase: kind.label, kinds: [kind.key] })
+}
+
+// The kind that outranks a wording, if there is one.
+pub fn Workplace.namesake(self, topic: Topic, phrase: Str) -> Kind? {
+  :column(id) = topic else return none
+  namesakes((try @columns.get(id)).wordings, @kinds(id)).get(phrase)
+}
+
+// For each wording's phrase, any kind of that name, in the singular or the plural.
+fn namesakes(wordings: [Wording], kinds: [Kind]) -> Map<Text, Kind> {
+  entered = wordings.map(it => it.phrase) + kinds.map(kind => kind.label)
+  names = kinds.map(kind => words.name(kind.label, entered))
+  var by_key = Map<Text, Kind>(), found = Map<Text, Kind>()
+  for i, name in names { _ = by_key.get_or_insert(words.key(name), kinds[i]) }
+  for i, name in names {
+    for variant in words.variants(name) { _ = by_key.get_or_insert(words.key(variant), kinds[i]) }
+  }
+
+  for wording in wordings {
+    name = words.name(wording.phrase, entered)
+    for spelling in [name] + words.variants(name) {
+      if by_key.get(words.key(spelling)) is some(kind) {
+        _ = found.get_or_insert(wording.phrase, kind)
+      }
     }
   }
 
-  phrases
+  found
 }
 
-pub fn Workplace.topics(self) -> List<Topic> { @columns.keys().map(id => Topic.column(id)) + [:gender] }
+pub fn Workplace.topics(self) -> List<Topic> {
+  @columns.keys().map(id => Topic.column(id)) + [:gender]
+}
 
 pub fn Workplace.topic_name(self, topic: Topic) -> Text {
   :column(id) = topic else return "Gender"
