@@ -83,3 +83,28 @@ test "cells that differ only by a sign are named, and not counted until they're 
   enter(tab, "Joined, row 2", "before last spring")
   expect headline(tab) == "1 of 159 fits Source A" and tab.count(css(".lookalikes")) == 0
 }
+
+fn notices(tab: BrowserTab) -> Text { tab.texts(css(".toasts")).join("") }
+
+fn meanings(tab: BrowserTab) -> List<Text> {
+  tab.click("Wording")
+  lines = tab.texts(css(".column-list li"))
+  tab.click("Head counts")
+  lines
+}
+
+test "she's told when phrases follow a retyped kind, and one Undo takes it back" {
+  tab = open_table()
+  enter(tab, "Role, row 12", "surgeon")
+  expect notices(tab) == ""
+  enter(tab, "Role, row 13", "welder")
+  expect notices(tab)
+    .contains("“hourly worker” and “trucker” now stand for welder in place of driver.")
+  expect meanings(tab)[1..3]
+    == ["hourly worker packer or welder 111 people", "trucker welder 19 people"]
+  tab.click("Undo")
+  expect tab.value("Role, row 12") == "surgeon" and tab.value("Role, row 13") == "driver"
+  expect meanings(tab)[1..3]
+    == ["hourly worker packer or driver 111 people", "trucker driver 19 people"]
+  expect notices(tab) == ""
+}
