@@ -1,4 +1,4 @@
-import test_tabs { BrowserTab, css, open_tab, role }
+import test_tabs { BrowserTab, css, open_tab, role, wait }
 import ./page_helpers { headline }
 
 with test_tabs
@@ -107,4 +107,38 @@ test "she's told when phrases follow a retyped kind, and one Undo takes it back"
   expect meanings(tab)[1..3]
     == ["hourly worker packer or driver 111 people", "trucker driver 19 people"]
   expect notices(tab) == ""
+}
+
+// Every row of a kind, and the phrases that take it in.
+const retypings: List<(Text, List<Int>, List<Text>)> = [
+  ("Role", [6, 7, 8], ["supervisor"]),
+  ("Role", [12, 13], ["hourly worker", "trucker"]),
+  ("Joined", [4, 7, 13], ["last year"]),
+  ("Joined", [2, 5, 8, 10, 12], []),
+]
+
+type Leaving = enter | tab | other_pane | other_change
+
+test "each phrase whose meaning a cell changes is named, however she leaves the cell" {
+  set_time_limit(120s)
+  (column, rows, phrases) = each(retypings)
+  tab = open_table()
+  for row in rows[1..] { enter(tab, "{column}, row {row}", "") }
+  expect notices(tab) == ""
+  tab.type("{column}, row {rows[0]}", "novel")
+  match each(Leaving.all) {
+    :enter => tab.press("enter")
+    :tab => tab.press("tab")
+    :other_pane => tab.click("Your story")
+    :other_change => tab.click("Add a row")
+  }
+
+  wait(1m)
+  said = notices(tab)
+  expect said.contains("novel") == not phrases.is_empty()
+  for i, line in meanings(tab) {
+    phrase = ["supervisor", "hourly worker", "trucker", "last year"][i]
+    expect line.contains("novel") == phrases.has(phrase)
+    expect said.contains("“{phrase}”") == phrases.has(phrase)
+  }
 }
