@@ -195,6 +195,9 @@ longer draft. That's only tested too.
   it under Wording, or the page won't know that the rewording still names the job.
 - While a column has a kind with the name of one of its phrases, the phrase means only that kind, and
   Wording says so. Its old meaning returns when the kind goes.
+- When you retype a kind's last row as a new kind, its phrases follow, which suits a typo. The page
+  says which ones, and one Undo takes it back. It's proved that every phrase that this changes is
+  handed to that notice. Showing it is only tested.
 - A leading "A" is an article, unless another kind has another letter there, as "B wing" does.
 - Where a source's phrases overlap, the new words for the last replace them all.
 - Words that may be in a quotation get brackets. One stops at a line that ends a sentence.

@@ -6,6 +6,7 @@ import widgets/combobox
 import ./columns { AddColumn }
 import ./crowd
 import ./desk
+import ./retyping
 import ./saved
 import ./words
 import ./workplace { HeadCount, Row, Tally }
@@ -124,7 +125,7 @@ view KindField(line: Line, column: Int, label: Str) {
   }
 
   fn store(text: Str) {
-    saved.change(it => it.workplace.set_kind(line.id, column, text))
+    retyping.store(line.id, column, text)
     @draft = none
   }
 

@@ -142,3 +142,14 @@ test "each phrase whose meaning a cell changes is named, however she leaves the 
     expect said.contains("“{phrase}”") == phrases.has(phrase)
   }
 }
+
+test "a phrase that a kind outranks isn't said to stand for another yet" {
+  tab = open_table()
+  enter(tab, "Role, row 12", "trucker")
+  enter(tab, "Role, row 13", "welder")
+  expect notices(tab).contains(
+    "“hourly worker” now stands for welder in place of driver. “trucker” will stand for welder in place of driver, once no kind has the same name."
+  )
+  tab.click("See Wording")
+  expect notices(tab) == "" and tab.is_visible("Change trucker")
+}

@@ -33,6 +33,9 @@ pub data Workplace is Json {
 
 pub data Kind { key key: Text, label: Text }
 
+// The wordings that have followed a kind to its new name, as they are afterward.
+pub data Renaming { column: Int, old_label: Text, new_label: Text, wordings: List<Wording> }
+
 // Cells such as "<5 years" and ">5 years", by their column and the key that they share.
 pub type Lookalikes = Map<(Int, Text), List<Text>>
 
@@ -212,18 +215,42 @@ pub fn Workplace.remove_column(edit self, id: Int) {
 }
 
 // If this renames a kind, as when a typo is mended, its wordings follow it.
-pub fn Workplace.set_kind(edit self, row_id: Int, column: Int, typed: Str) {
+pub fn Workplace.set_kind(edit self, row_id: Int, column: Int, typed: Str) -> ignorable Renaming? {
+  // No wording changes without being in the result.
+  claim every id, now in @columns {
+    every wording in now.wordings {
+      ((old @columns).get(id) is some(was) and was.wordings.has(wording))
+        or (result is some(renaming) and renaming.column == id and renaming.wordings.has(wording))
+    }
+  }
+
   label = words.without_article(typed)
   new_key = words.key(label)
   is_new = not new_key.is_empty() and not @kinds(column).any(kind => kind.key == new_key)
-  edit row = @rows.get(row_id) else return
-  old_key = words.key(row.label(column))
+  edit row = @rows.get(row_id) else return none
+  old_label = row.label(column)
+  old_key = words.key(old_label)
   row.kinds[column] = label
+  if not is_new or @kinds(column).any(kind => kind.key == old_key) { return none }
 
-  is_gone = not @kinds(column).any(kind => kind.key == old_key)
-  if is_new and is_gone and edit @columns.get(column) is some(found) {
-    for edit wording in found.wordings { wording.rename(old_key, new_key) }
+  edit found = @columns.get(column) else return none
+  moved = found.wordings.filter(it => it.kinds.has(old_key)).map(it => it.renamed(old_key, new_key))
+  if moved.is_empty() { return none }
+  found.wordings = found.wordings.map(it => it.renamed(old_key, new_key))
+  Renaming { column, old_label, new_label: label, wordings: moved }
+}
+
+fn Wording.renamed(self, old_key: Str, new_key: Str) -> Wording {
+  if not @kinds.has(old_key) { return self }
+  Wording {
+    ..self,
+    kinds: @kinds.filter(key => key != old_key and key != new_key) + [Text(new_key)],
   }
+}
+
+pub fn Workplace.still_has(self, renaming: Renaming) -> Bool {
+  @columns.get(renaming.column) is some(column)
+    and renaming.wordings.any(it => column.wordings.has(it))
 }
 
 // Older saved work has keys in which an unseen character split a word, and a ligature was a letter.
@@ -247,12 +274,6 @@ fn updated(old_key: Text, labels: [Text]) -> List<Text> {
   })
 
   if meant.is_empty() { [old_key] } else { Set.of(meant.map(label => words.key(label))).keys() }
-}
-
-fn Wording.rename(edit self, old_key: Str, new_key: Str) {
-  if not @kinds.has(old_key) { return }
-  @kinds.retain(key => key != old_key and key != new_key)
-  @kinds.push(new_key)
 }
 
 // A phrase has one meaning under a topic, so this replaces any wording that has the same one.
