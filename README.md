@@ -47,6 +47,10 @@ It opens on a made-up story. Press **Start your own**, and then:
 Your work is kept in the browser, unencrypted, until you erase it from the menu. The page makes no
 requests, and package.stet bars its code from the network's ports.
 
+**Saved work is never set aside without your being told.** If the page can't read it, it opens the
+example, and says so until you dismiss the notice. You can download the old text, unchanged, from
+the notice or the menu. It's kept whatever you type, until you erase everything. That's only tested.
+
 ## Its rules
 
 Finding the details in a text, and where its sentences end, is only tested. The proofs start from

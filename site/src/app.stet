@@ -18,6 +18,7 @@ import ./source_list { SourceList }
 import ./suggestion_list { SuggestionList }
 import ./suggestions { Suggestion }
 import ./undo_buttons { UndoButtons }
+import ./unread_work { UnreadNotice }
 import ./wording_dialog { WordingDialog }
 
 // Erasing is the one step that Undo can't take back.
@@ -33,6 +34,7 @@ view Page() {
       <p>"How many people could your source be?"</p>
       <div class="tools"><UndoButtons/><FileMenu/></div>
     </header>
+    <UnreadNotice/>
     <main class="desk tint-{notebook.tint(desk.shown?.source else 0)}"><Work/><Side/></main>
     <SmallPrint/>
     <WordingDialog/>

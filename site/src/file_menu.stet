@@ -10,6 +10,7 @@ import ./desk
 import ./example
 import ./notebook { Notebook, source_name }
 import ./saved
+import ./unread_work { UnreadMenuItems }
 
 var is_opening = false
 
@@ -23,6 +24,7 @@ pub view FileMenu() {
     <menus.MenuItem on.click={replace(example.open())}>"Open the example"</menus.MenuItem>
     <menus.MenuItem on.click={download()}>"Download a backup"</menus.MenuItem>
     <menus.MenuItem on.click={@is_opening = true}>"Open a backup…"</menus.MenuItem>
+    <UnreadMenuItems/>
     <menus.MenuItem class="danger" on.click={ask_to_erase()}>
       "Erase from this browser…"
     </menus.MenuItem>

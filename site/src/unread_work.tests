@@ -1,10 +1,12 @@
-import test_tabs { BrowserTab, css, open_tab }
-import ./page_helpers { choose, headline }
+import json
+import random
+import test_tabs { BrowserTab, css, open_blank_tab, open_tab, wait }
+import ./example
+import ./page_helpers { choose, headline, open_saved }
 
 with test_tabs
 
 const notice = "The page couldn’t read your saved work."
-const download = "Download the old text"
 
 // Cuts the end off what's saved, and gives what's left.
 fn damage(tab: BrowserTab) -> Text {
@@ -24,13 +26,13 @@ test "she's told of saved work that can't be read, and can download it until she
   tab.reload()
   expect tab.is_visible(notice) and headline(tab) == "1 of 159 fits Source A"
   tab.paste("Story", "Word ")
-  tab.click(download)
+  tab.click("Download the old text")
   expect last_download(tab) == damaged
   choose(tab, "Erase from this browser…")
   tab.click("Erase")
   expect not tab.is_visible(notice) and tab.stored_keys(:local).is_empty()
   tab.click("More")
-  expect not tab.screen().contains("Download the old")
+  expect tab.is_visible("Download a backup") and not tab.screen().contains("Download unread")
 }
 
 // All that the menu offers of old work.
@@ -41,6 +43,7 @@ fn downloadable(tab: BrowserTab) -> List<Text> {
   tab.press("escape")
   for label in labels {
     choose(tab, label)
+    wait(200ms)  // A browser only begins so many downloads in a second.
     texts.push(last_download(tab))
   }
 
@@ -48,7 +51,6 @@ fn downloadable(tab: BrowserTab) -> List<Text> {
 }
 
 type Step = damage | damage_again | write | reload | dismiss | fill_storage | erase
-type Steps = List<Step> where it.size <= 7
 
 fn follow(steps: [Step]) {
   tab = open_tab("/")
@@ -91,9 +93,10 @@ fn follow(steps: [Step]) {
   expect downloadable(tab) == kept.keys().sorted()
 }
 
-test "the notice stays until it's dismissed, and each old text until it's erased" (steps: Steps) {
+test "the notice stays until it's dismissed, and each old text until it's erased" {
   set_time_limit(120s)
-  follow(steps)
+  var rng = random.new(each(0..8))
+  follow(List.filled_by(12, _ => Step.all[rng.below(Step.all.size)]))
 }
 
 test "that holds through reloads, a full browser, and damage that comes again" {
@@ -102,7 +105,56 @@ test "that holds through reloads, a full browser, and damage that comes again" {
     [:write, :reload, :dismiss, :reload, :damage, :write, :reload],
     [:dismiss, :reload, :write, :damage_again, :write, :reload, :dismiss, :reload],
     [:fill_storage, :reload, :fill_storage, :dismiss, :write, :reload],
+    [:write, :fill_storage, :dismiss, :damage_again, :write],
     [:dismiss, :erase, :damage_again, :write],
   ]
   follow(each(runs))
+}
+
+test "no old text is dropped to make room for another" {
+  tab = open_tab("/")
+  texts = List.filled_by(12, i => "damaged {i}")
+  for i, text in texts {
+    tab.store(:local, "notebook", text)
+    tab.type("Story", "Draft {i}")
+  }
+
+  expect downloadable(tab) == texts.sorted()
+}
+
+test "she's told of text that an earlier version set aside in silence" {
+  tab = open_blank_tab()
+  tab.store(:local, "notebook.unread", "An older secret")
+  tab.visit("/")
+  expect tab.is_visible(notice) and downloadable(tab) == ["An older secret"]
+}
+
+test "she's told when a save drops a part that the page couldn't read" {
+  text = json.encode(example.open()).replace(`"rows"`, `"rose"`)
+  tab = open_saved(text)
+  tab.type("Story", "A draft")
+  expect tab.is_visible(notice) and downloadable(tab) == [text]
+}
+
+test "work from before there were phrases for a gender opens with no notice" {
+  text =
+    json.encode(example.open()).replace(`,"gender_wordings":[]`, "").replace("spring,", "fall,  ")
+  expect not text.contains("gender")
+  tab = open_saved(text)
+  expect headline(tab) == "2 of 159 fit Source A"
+  tab.type("Story", "A draft")
+  expect not tab.is_visible(notice) and tab.stored_keys(:local) == ["notebook"]
+}
+
+test "two tabs show the notice, and dismiss or erase it together" {
+  (tab, other) = (open_tab("/"), open_tab("/"))
+  tab.type("Story", "A draft")
+  damaged = damage(tab)
+  other.type("Story", "Another")
+  expect tab.is_visible(notice) and other.is_visible(notice)
+  tab.click("Dismiss this notice")
+  expect not other.is_visible(notice) and downloadable(other) == [damaged]
+  choose(tab, "Erase from this browser…")
+  tab.click("Erase")
+  expect downloadable(other).is_empty()
 }
