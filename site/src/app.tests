@@ -106,3 +106,13 @@ test "no screen says that a source is safe, even with everyone in the crowd" {
     },
   )
 }
+
+test "the whole page is marked as not to be translated, on every visit" {
+  tab = open_tab("/")
+  for _ in 0..2 {
+    expect tab.attribute(css("html"), "translate") == "no"
+    expect tab.count(css("[translate]:not([translate=no])")) == 0
+    tab.type("Story", "A secret.")
+    tab.reload()
+  }
+}
