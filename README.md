@@ -45,7 +45,8 @@ It opens on a made-up story. Press **Start your own**, and then:
    those, your kinds of staff, and its built-in gendered words.
 
 Your work is kept in the browser, unencrypted, until you erase it from the menu. The page makes no
-requests, and package.stet bars its code from the network's ports.
+requests, and package.stet bars its code from the network's ports. The whole page opts out of the
+browser's translation, which could send the story off the device.
 
 **Saved work is never set aside without your being told.** If the page can't read it, it opens the
 example, and says so until you dismiss the notice. You can download the old text, unchanged, from
