@@ -1,7 +1,7 @@
 import test_tabs { BrowserTab, css, open_tab }
 import ./example
-import ./helpers { span_of }
-import ./page_helpers { headline, open_book }
+import ./helpers { book_of, linked, source_a, source_b, span_of }
+import ./page_helpers { card_counts, counts, headline, open_book }
 import ./story { Splice }
 
 with test_tabs
@@ -127,4 +127,22 @@ test "a count of 0 without a clash keeps its suggestions" {
   tab = open_with("last spring", "last fall in cold storage")
   expect headline(tab) == "0 of 159 fit Source A" and tab.count(css(".clash")) == 0
   expect tab.count(css(".suggestions li")) == 5
+}
+
+test "where there's no other card, one links a pronoun to the source that it counted toward" {
+  story = linked("Two people joined last spring. She left.", [
+    ("Two people joined last", source_a),
+    ("last spring", source_b),
+  ])
+  var book = book_of(story, 3, [("last spring", 1, 1), ("years ago", 8, 50)])
+  book.workplace.set_kind(1, 1, "nurse")
+  book.workplace.set_kind(2, 1, "porter")
+  book.limits[1] = 5
+  tab = open_book(book)
+  expect counts(tab) == ["Source A 2", "Source B 1"] and card_counts(tab) == ["60"]
+  expect tab.is_visible("This also links “She” to Source B, so that it counts as it did.")
+  tab.click("Use this: cut last spring")
+  expect tab.value("Story") == "Two people joined. She left."
+  expect counts(tab) == ["Source A 60", "Source B 9"]
+  expect tab.texts(css(".highlights .linked.tint-1")) == ["She"]
 }
