@@ -67,8 +67,7 @@ pub fn find(
   // Otherwise a crowd that's too small gets a suggestion, if dropping every detail would do.
   claim if crowd.could_be_one_person(clues.details(own))
       and clues.count(story, workplace, source) <= limit
-      and clues.count(last_resort.story, workplace, source) > limit
-      and last_resort.keeps_pronouns(story, every_mention, workplace) {
+      and clues.count(last_resort.story, workplace, source) > limit {
     not result.is_empty()
   }
 

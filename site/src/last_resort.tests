@@ -1,0 +1,82 @@
+// These draw stories from scraps with any links, so that cuts take links and join sentences.
+import ./clues
+import ./crowd
+import ./helpers { hospital, source_a, source_b }
+import ./mentions
+import ./story { Span, Story, Subject }
+import ./suggestions
+
+// A pronoun's place among the scraps stands for the #, so that it can be told from the others.
+table Scrap | text: Str {
+  date      | "last spring"
+  opening   | "Last spring"
+  wrapped   | "last\nspring"
+  job       | "a manager"
+  pronoun   | "she/#"
+  subject   | "She/#"
+  filler    | "it began"
+  quote     | "“Why?”"
+}
+
+table Ending | text: Str {
+  space      | " "
+  comma      | ", "
+  stop       | ". "
+  line       | ".\n"
+}
+
+type Linking = unlinked | still_unlinked | to_a | to_b | to_both | to_someone_else | end_to_a
+type Scraps = List<(Scrap, Ending, Linking)> where it.size <= 7
+
+fn story_of(scraps: Scraps) -> Story {
+  var text = "", links = List<(Span, Subject)>()
+  for i, (scrap, ending, linking) in scraps {
+    start = text.size
+    text.add(scrap.text.replace("#", "{i}"))
+    (span, end) = (Span { start, end: text.size }, text.size)
+    text.add(ending.text)
+    added: List<(Span, Subject)> = match linking {
+      :unlinked | :still_unlinked => []
+      :to_a => [(span, source_a)]
+      :to_b => [(span, source_b)]
+      :to_both => [(span, source_a), (span, source_b)]
+      :to_someone_else => [(span, :someone_else)]
+      :end_to_a => [(Span { start: end - 3, end: text.size }, source_a)]
+    }
+
+    links.append(added)
+  }
+
+  var story = Story(text)
+  for (span, subject) in links { story.link(span, subject) }
+  story
+}
+
+// For each pronoun, whether it counts toward Source A, counts toward Source B, and is asked about.
+fn pronouns(story: Story) -> Map<u8, List<Bool>> {
+  found = mentions.find(story.text, hospital()).filter(it => it.is_pronoun())
+  lists = [
+    clues.about(story, found, 0),
+    clues.about(story, found, 1),
+    clues.loose(story, found, [0, 1]),
+  ]
+  Map.of(found, it => (story.text[it.span.end + 1], lists.map(list => list.has(it))))
+}
+
+type SmallLimit = Int where 1 <= it <= 60
+
+test "a warned source whose details don't clash has a card, which is exact and moves no pronoun" (
+  scraps: Scraps,
+  limit: SmallLimit,
+) {
+  set_time_limit(120s)
+  (story, place) = (story_of(scraps), hospital())
+  details = clues.details_about(story, place, 0)
+  cards = suggestions.find(story, place, 0, limit)
+  expect cards.is_empty()
+    == (clues.count(story, place, 0) > limit or not crowd.clashing(details).is_empty())
+  for card in cards {
+    expect card.count == clues.count(card.story, place, 0) and card.count > limit
+    for number, now in pronouns(card.story) { expect pronouns(story).get(number) == now }
+  }
+}
