@@ -103,6 +103,11 @@ pub fn pronouns_about(story: Story, found: [Mention], source: SourceId) -> List<
   found.filter(mention => mention.is_pronoun()).map(pronoun => is_about(story, pronoun, source))
 }
 
+// Those of some sources that a mention counts toward.
+pub fn counted_toward(story: Story, mention: Mention, sources: [SourceId]) -> List<SourceId> {
+  sources.filter(source => is_about(story, mention, source))
+}
+
 // The different details that some mentions give, in the order that a reader learns them.
 pub fn details(mentioned: [Mention]) -> List<Detail> {
   claim every mention in mentioned { result.has(mention.detail) }

@@ -4,6 +4,7 @@ import ./assessment { Assessment, Clash }
 import ./desk
 import ./glyphs
 import ./mentions { Mention }
+import ./notebook { source_name }
 import ./quoted_words { QuotedWords }
 import ./rewording { Change }
 import ./suggestions { Suggestion }
@@ -80,6 +81,7 @@ view Card(suggestion: Suggestion) {
     <div class="changes">
       for i, change in suggestion.changes key i { <ChangeLine change={change}/> }
     </div>
+    for note in link_notes(suggestion) { <p class="hint">{note}</p> }
     <footer>
       <span class="count"><b>{suggestion.shown_count()}</b>" would fit"</span>
       <button
@@ -93,6 +95,15 @@ view Card(suggestion: Suggestion) {
       </button>
     </footer>
   </li>
+}
+
+fn link_notes(suggestion: Suggestion) -> List<Text> {
+  notes = suggestion.pronoun_links.filter(link => not link.sources.is_empty()).map(link => {
+    names = link.sources.sorted().map(source_name).join(" and ")
+    "This also links “{link.span.of(suggestion.story.text)}” to {names}, so that it counts as it did."
+  })
+
+  Set.of(notes).keys()
 }
 
 view ChangeLine(change: Change) {

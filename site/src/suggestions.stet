@@ -2,6 +2,7 @@
 import ./clues
 import ./crowd { Detail, Group }
 import ./mentions { Mention }
+import ./pronoun_links { PronounLink }
 import ./rewording { Broadening, Change }
 import ./story { SourceId, Span, Story }
 import ./verdict { Limit }
@@ -21,6 +22,7 @@ pub type Suggestion {
   pub readonly story: Story,
   pub readonly changes: List<Change>,
   pub readonly count: Int,
+  pub readonly pronoun_links: List<PronounLink> = [],
   replaced: List<Span>,
 }
 
@@ -57,8 +59,11 @@ pub fn find(
   // No pronoun that's left is taken from a source or given to one, whoever that source is.
   claim every suggestion in result { suggestion.keeps_pronouns(story, every_mention, workplace) }
 
-  // Only the source's own mentions are reworded.
-  claim every suggestion in result { changes_only(suggestion, own, story) }
+  // Only the source's own mentions are reworded, and no other words but pronouns are linked anew.
+  claim every suggestion in result { changes_only(suggestion, own, story, workplace) }
+
+  // Even they are left alone unless there's no other suggestion.
+  claim every suggestion in result { suggestion.pronoun_links.is_empty() or result.size == 1 }
 
   // A rewording takes every mention for the source, so it would give them another person's deeds.
   claim result.is_empty()
@@ -84,7 +89,8 @@ pub fn find(
   var found = List<Suggestion>(), misses = 0
   for plan in plans(workplace, details, limit) {
     invariant every suggestion in found { allows_for_all(suggestion, own, groups) }
-    invariant every suggestion in found { changes_only(suggestion, own, story) }
+    invariant every suggestion in found { changes_only(suggestion, own, story, workplace) }
+    invariant every suggestion in found { suggestion.pronoun_links.is_empty() }
     invariant every suggestion in found {
       suggestion.keeps_pronouns(story, all_mentions, workplace)
     }
@@ -104,8 +110,7 @@ pub fn find(
   if not found.is_empty() { return found.sorted_by(suggestion => -suggestion.count) }
 
   // Dropping every detail is the last resort, in case the search has cut off all that would work.
-  vaguest = rewording.dropping_all(workplace, details)
-  last = Suggestion(story, workplace, groups, source, mentioned, vaguest)
+  last = without_details(story, workplace, source, mentioned)
   if last.count > limit and last.keeps_pronouns(story, all_mentions, workplace) {
     [last]
   } else {
@@ -123,7 +128,7 @@ fn Suggestion.new(
 ) -> Suggestion {
   claim result.plan == plan and result.story == rewording.apply(story, mentioned, plan).story
   claim result.replaced == rewording.apply(story, mentioned, plan).replaced
-  claim changes_only(result, mentioned, story)
+  claim changes_only(result, mentioned, story, workplace) and result.pronoun_links.is_empty()
   claim result.count == crowd.count(groups, clues.details_about(result.story, workplace, source))
 
   reworded = rewording.apply(story, mentioned, plan)
@@ -145,27 +150,48 @@ fn Suggestion.keeps_pronouns(
   found: [Mention],
   workplace: Workplace,
 ) -> Bool {
-  left = found.filter(mention => not @replaced.any(span => span.overlaps(mention.span)))
+  left = @left_of(found)
   found_now = mentions.find(@story.text, workplace)
   original.sources().all(
     it => clues.pronouns_about(original, left, it) == clues.pronouns_about(@story, found_now, it)
   )
 }
 
-spec fn changes_only(suggestion: Suggestion, mentioned: [Mention], story: Story) -> Bool {
-  opaque
-  steps = rewording.apply(story, mentioned, suggestion.plan).steps
-  rewording.changes_only(mentioned, story, suggestion.story, steps)
+fn Suggestion.left_of(self, found: [Mention]) -> List<Mention> {
+  found.filter(mention => not @replaced.any(span => span.overlaps(mention.span)))
 }
 
-spec fn without_details(
+spec fn changes_only(
+  suggestion: Suggestion,
+  mentioned: [Mention],
+  story: Story,
+  workplace: Workplace,
+) -> Bool {
+  opaque
+  reworded = rewording.apply(story, mentioned, suggestion.plan)
+  rewording.changes_only(mentioned, story, reworded.story, reworded.steps)
+    and pronoun_links.is_same_apart_from(suggestion.pronoun_links, suggestion.story, reworded.story)
+    and every link in suggestion.pronoun_links {
+      any it in mentions.find(reworded.story.text, workplace) {
+        it.is_pronoun() and it.span == link.span
+      }
+    }
+}
+
+fn without_details(
   story: Story,
   workplace: Workplace,
   source: SourceId,
   mentioned: [Mention],
 ) -> Suggestion {
   plan = rewording.dropping_all(workplace, clues.details(mentioned))
-  Suggestion(story, workplace, workplace.groups(), source, mentioned, plan)
+  groups = workplace.groups()
+  var it = Suggestion(story, workplace, groups, source, mentioned, plan)
+  before = it.left_of(mentions.find(story.text, workplace)).filter(mention => mention.is_pronoun())
+  after = mentions.find(it.story.text, workplace).filter(mention => mention.is_pronoun())
+  it.pronoun_links = pronoun_links.add(edit it.story, after, story, before)
+  it.count = clues.count(it.story, workplace, source)
+  it
 }
 
 // The count is no more than fit each mention, in the words that the plan gives it or leaves it.
