@@ -7,6 +7,8 @@ import ./quotations
 import ./story { Span, Splice }
 import ./words
 
+const gap = "[…]"
+
 // An empty phrase cuts the words. In a quotation, the change goes in square brackets, since a
 // reporter mustn't put words in someone's mouth.
 pub fn replace(text: Str, old_words: Span, phrase: Str) -> Splice {
@@ -16,11 +18,21 @@ pub fn replace(text: Str, old_words: Span, phrase: Str) -> Splice {
   span = glyphs.widened(text, old_words)
   needs_brackets = quotations.has(text, span.start) and not is_in_brackets(text, span.start)
   if phrase.is_empty() {
-    return if needs_brackets { Splice { span, text: "[…]" } } else { cut(text, span) }
+    return if needs_brackets { Splice { span, text: gap } } else { cut(text, span) }
   }
 
   splice = with_article_and_capital(text, span, phrase)
   if needs_brackets { Splice { ..splice, text: "[{splice.text}]" } } else { splice }
+}
+
+// Marks a gap in the place of some words. Unlike a cut, this leaves the words on each side alone, and
+// never joins two sentences.
+pub fn omit(text: Str, old_words: Span) -> Splice {
+  require old_words.lies_in(text)
+  claim keeps_to(text, glyphs.widened(text, old_words), result)
+
+  is_in_one_sentence = prose.sentence_at(text, old_words.start).contains(old_words)
+  Splice { span: glyphs.widened(text, old_words), text: if is_in_one_sentence { gap } else { "\n{gap}" } }
 }
 
 // Besides the span, a splice takes in only the article or the space before it, and the word after

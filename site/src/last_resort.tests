@@ -1,11 +1,52 @@
-// These draw stories from scraps with any links, so that cuts take links and join sentences.
+// The suggestion that's offered when the search finds none.
 import ./clues
 import ./crowd
-import ./helpers { hospital, source_a, source_b }
+import ./helpers { book_of, hospital, linked, passages, source_a, source_b }
 import ./mentions
 import ./story { Span, Story, Subject }
 import ./suggestions
 
+fn offered(story: Story) -> List<(Text, Int)> {
+  suggestions.find(story, hospital(), 0, 17).map(it => (it.story.text, it.count))
+}
+
+test "a gap is left where a cut would give the source a pronoun that's nobody's" {
+  expect offered(linked("She left. Last spring, it began.", [("Last spring, it began.", source_a)]))
+    == [("She left. […], it began.", 61)]
+  expect offered(linked("She joined last\nspring and left.", [("spring and left.", source_a)]))
+    == [("She joined \n[…] and left.", 61)]
+}
+
+test "a gap is left where a cut would give the source the next word's detail" {
+  expect offered(linked("Last spring managers met.", [("Last spring", source_a)]))
+    == [("[…] managers met.", 61)]
+}
+
+test "a gap is left where the neutral word is itself too rare a kind" {
+  text = "The waitress spoke."
+  book = book_of(linked(text, [(text, source_a)]), 1, [("server", 2, 2), ("cook", 1, 30)])
+  expect [3, 4]
+      .flat_map(limit => suggestions.find(book.story, book.workplace, 0, limit))
+      .map(it => (it.story.text, it.count))
+    == [("The server spoke.", 4), ("The […] spoke.", 35)]
+}
+
+test "only the pronouns that would move are linked, each to all of its sources" {
+  story = linked("A nurse spoke. She knew.\nIt began last spring. She hid. So, he said.", [
+    ("A nurse spoke.", source_b),
+    ("began last", source_a),
+    ("last spring", :source(2)),
+    ("last spring", :source(3)),
+    ("he said", :someone_else),
+  ])
+  [card] = suggestions.find(story, hospital(), 0, 17) else panic("there's one card")
+  expect card.story.text == "A nurse spoke. She knew.\nIt began. She hid. So, he said."
+  expect [source_a, source_b, :source(2), :source(3), :someone_else].map(
+    it => passages(card.story, it).join("|")
+  ) == ["began", "A nurse spoke.", "She", "She", "he said"]
+}
+
+// The rest draws stories from scraps with any links, so that cuts take links and join sentences.
 // A pronoun's place among the scraps stands for the #, so that it can be told from the others.
 table Scrap | text: Str {
   date      | "last spring"

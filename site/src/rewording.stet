@@ -9,7 +9,7 @@ import ./workplace { Column, Workplace }
 
 // A broader phrase for a topic. If `kinds` is none, it's true of everyone. A built-in gendered word
 // has a stand-in of its own.
-pub data Broadening { topic: Topic, phrase: Text, kinds: List<Text>? }
+pub data Broadening { topic: Topic, phrase: Text, kinds: List<Text>?, leaves_gap: Bool = false }
 
 // Words that were replaced, and how many times. `after` is empty for a cut.
 pub data Change { before: Text, after: Text, times: Int = 1 }
@@ -71,6 +71,13 @@ pub fn dropping_all(workplace: Workplace, details: [Detail]) -> List<Broadening>
   claim every detail in details { broadened(detail, result) is none }
 
   Set.of(details.map(detail => detail.topic)).keys().map(topic => dropping(workplace, topic))
+}
+
+// The same, but with a gap marked in each detail's place, and no new words.
+pub fn omitting_all(details: [Detail]) -> List<Broadening> {
+  claim every detail in details { broadened(detail, result) is none }
+
+  Set.of(details.map(detail => detail.topic)).keys().map(topic => Broadening { topic, phrase: "", kinds: none, leaves_gap: true })
 }
 
 fn dropping(workplace: Workplace, topic: Topic) -> Broadening {
@@ -148,8 +155,7 @@ pub fn apply(story: Story, mentioned: [Mention], plan: [Broadening]) -> Reworded
     step = plan.first_where(it => it.broadens(mention.detail)) else continue
     span = words_to_replace(mention, mentioned) else continue
     if span.end > untouched { continue }
-    phrase = phrase_for(reworded.text, mention, step)
-    splice = grammar.replace(reworded.text, span, phrase)
+    splice = if step.leaves_gap { grammar.omit(reworded.text, span) } else { grammar.replace(reworded.text, span, phrase_for(reworded.text, mention, step)) }
     changes.push(Change { before: splice.span.of(reworded.text).trim(), after: splice.text })
     replaced.push(span)
     spec before = reworded

@@ -44,7 +44,7 @@ pub fn find(
 ) -> List<Suggestion> {
   spec every_mention = mentions.find(story.text, workplace)
   spec own = clues.about(story, every_mention, source)
-  spec last_resort = without_details(story, workplace, source, own)
+  spec last_resort = without_details(story, workplace, source, own, limit)
   claim every suggestion in result {
     suggestion.count
       == crowd.count(workplace.groups(), clues.details_about(suggestion.story, workplace, source))
@@ -110,12 +110,58 @@ pub fn find(
   if not found.is_empty() { return found.sorted_by(suggestion => -suggestion.count) }
 
   // Dropping every detail is the last resort, in case the search has cut off all that would work.
-  last = without_details(story, workplace, source, mentioned)
-  if last.count > limit and last.keeps_pronouns(story, all_mentions, workplace) {
-    [last]
-  } else {
-    []
+  last = without_details(story, workplace, source, mentioned, limit)
+  if last.count > limit { [last] } else { [] }
+}
+
+// The usual words and cuts come first. But they can give a new detail, as "server" may for
+// "waitress", or join a pronoun that's nobody's to a source's sentence. Gaps are then left instead.
+fn without_details(
+  story: Story,
+  workplace: Workplace,
+  source: SourceId,
+  mentioned: [Mention],
+  limit: Limit,
+) -> Suggestion {
+  claim every mention in mentioned { rewording.broadened(mention.detail, result.plan) is none }
+  claim result.keeps_pronouns(story, mentions.find(story.text, workplace), workplace)
+  claim changes_only(result, mentioned, story, workplace)
+  claim result.count == clues.count(result.story, workplace, source)
+
+  (found, details) = (mentions.find(story.text, workplace), clues.details(mentioned))
+  usual = with_pronoun_links(
+    story,
+    workplace,
+    source,
+    mentioned,
+    rewording.dropping_all(workplace, details),
+  )
+  if usual.count > limit and usual.keeps_pronouns(story, found, workplace) { return usual }
+
+  gaps = with_pronoun_links(story, workplace, source, mentioned, rewording.omitting_all(details))
+  if not gaps.keeps_pronouns(story, found, workplace) {
+    panic("a gap makes no pronoun and joins no sentences, so links hold each one that it moves")
   }
+
+  gaps
+}
+
+fn with_pronoun_links(
+  story: Story,
+  workplace: Workplace,
+  source: SourceId,
+  mentioned: [Mention],
+  plan: List<Broadening>,
+) -> Suggestion {
+  claim result.plan == plan and changes_only(result, mentioned, story, workplace)
+  claim result.count == clues.count(result.story, workplace, source)
+
+  var it = Suggestion(story, workplace, workplace.groups(), source, mentioned, plan)
+  before = it.left_of(mentions.find(story.text, workplace)).filter(mention => mention.is_pronoun())
+  after = mentions.find(it.story.text, workplace).filter(mention => mention.is_pronoun())
+  it.pronoun_links = pronoun_links.add(edit it.story, after, story, before)
+  it.count = clues.count(it.story, workplace, source)
+  it
 }
 
 fn Suggestion.new(
@@ -176,22 +222,6 @@ spec fn changes_only(
         it.is_pronoun() and it.span == link.span
       }
     }
-}
-
-fn without_details(
-  story: Story,
-  workplace: Workplace,
-  source: SourceId,
-  mentioned: [Mention],
-) -> Suggestion {
-  plan = rewording.dropping_all(workplace, clues.details(mentioned))
-  groups = workplace.groups()
-  var it = Suggestion(story, workplace, groups, source, mentioned, plan)
-  before = it.left_of(mentions.find(story.text, workplace)).filter(mention => mention.is_pronoun())
-  after = mentions.find(it.story.text, workplace).filter(mention => mention.is_pronoun())
-  it.pronoun_links = pronoun_links.add(edit it.story, after, story, before)
-  it.count = clues.count(it.story, workplace, source)
-  it
 }
 
 // The count is no more than fit each mention, in the words that the plan gives it or leaves it.
