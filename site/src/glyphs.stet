@@ -34,6 +34,14 @@ pub fn with_spaces_for_unseen(text: Str) -> Text { unicode.split_where(text, is_
 
 pub fn skip_unseen(text: Str) -> Str { unicode.split_prefix_where(text, is_unseen).1 }
 
+// Where the first character that shows is.
+pub fn first_letter(text: Str) -> Span {
+  claim result.end <= text.size
+
+  start = unicode.split_prefix_where(text, is_unseen).0.size
+  Span { start, end: start + text[start..].first_chars(1).size }
+}
+
 // These two drop blanks, and the unseen characters among them.
 pub fn trim_start(text: Str) -> Str { unicode.split_prefix_where(text, is_blank).1 }
 
@@ -45,8 +53,7 @@ fn is_blank(c: Char) -> Bool { c.is_space() or is_unseen(c) }
 pub fn widened(text: Str, span: Span) -> Span {
   claim result.contains(span) and result.lies_in(text)
 
-  Span {
-    start: unicode.split_suffix_where(text[..span.start], is_unseen).0.size,
-    end: text.size - skip_unseen(text[span.end..]).size,
-  }
+  (_, before) = unicode.split_suffix_where(text[..span.start], is_unseen)
+  (after, _) = unicode.split_prefix_where(text[span.end..], is_unseen)
+  Span { start: span.start - before.size, end: span.end + after.size }
 }

@@ -13,7 +13,7 @@ const gap = "[…]"
 // reporter mustn't put words in someone's mouth.
 pub fn replace(text: Str, old_words: Span, phrase: Str) -> Splice {
   require old_words.lies_in(text)
-  claim keeps_to(text, glyphs.widened(text, old_words), result)
+  claim keeps_near(text, old_words, result)
 
   span = glyphs.widened(text, old_words)
   needs_brackets = quotations.has(text, span.start) and not is_in_brackets(text, span.start)
@@ -25,35 +25,48 @@ pub fn replace(text: Str, old_words: Span, phrase: Str) -> Splice {
   if needs_brackets { Splice { ..splice, text: "[{splice.text}]" } } else { splice }
 }
 
-// Marks a gap in the place of some words. Unlike a cut, this leaves the words on each side alone, and
-// never joins two sentences.
+// Marks a gap in the place of some words. Unlike a cut, this leaves the words on each side alone,
+// and never joins two sentences.
 pub fn omit(text: Str, old_words: Span) -> Splice {
   require old_words.lies_in(text)
-  claim keeps_to(text, glyphs.widened(text, old_words), result)
+  claim keeps_near(text, old_words, result)
 
   is_in_one_sentence = prose.sentence_at(text, old_words.start).contains(old_words)
-  Splice { span: glyphs.widened(text, old_words), text: if is_in_one_sentence { gap } else { "\n{gap}" } }
+  Splice {
+    span: glyphs.widened(text, old_words),
+    text: if is_in_one_sentence { gap } else { "\n{gap}" },
+  }
+}
+
+// The unseen characters on each side of some words go with them.
+pub spec fn keeps_near(text: Str, old_words: Span, splice: Splice) -> Bool {
+  text.size <= Size.max_items()
+    and splice.span.contains(old_words)
+    and if glyphs.widened(text, old_words) returns span { keeps_to(text, span, splice) }
 }
 
 // Besides the span, a splice takes in only the article or the space before it, and the word after
 // it. That word stays, though its first letter may become a capital.
-pub spec fn keeps_to(text: Str, span: Span, splice: Splice) -> Bool {
+spec fn keeps_to(text: Str, span: Span, splice: Splice) -> Bool {
   splice.span.contains(span)
     and splice.span.end <= text.size
-    and is_article_or_space(text[splice.span.start..span.start])
+    and is_article_or_space(text, splice.span.start, span.start)
     and (splice.span.end == span.end
       or (word_after(text, span) is some(next)
         and splice.span.end == next.end
         and splice.text.bytes.ends_with(after_first_letter(next.of(text)))))
 }
 
-spec fn is_article_or_space(text: Str) -> Bool {
-  text == "" or text == " " or glyphs.as_seen(text) is "a " | "an " | "A " | "An "
+spec fn is_article_or_space(text: Str, start: Size, end: Size) -> Bool {
+  start == end
+    or (text.size <= Size.max_items()
+      and text.slice(start, end) is some(part)
+      and (part == " "
+        or if glyphs.as_seen(part) returns seen { seen is "a " | "an " | "A " | "An " }))
 }
 
 spec fn after_first_letter(word: Str) -> [u8] {
-  letters = glyphs.skip_unseen(word)
-  letters.bytes[letters.first_chars(1).size..]
+  if word.size <= Size.max_items() { word.bytes[glyphs.first_letter(word).end..] } else { [] }
 }
 
 fn cut(text: Str, span: Span) -> Splice {
@@ -72,24 +85,20 @@ fn cut(text: Str, span: Span) -> Splice {
 
 fn with_article_and_capital(text: Str, span: Span, phrase: Str) -> Splice {
   claim result.span.start <= span.start and result.span.end == span.end
-  claim is_article_or_space(text[result.span.start..span.start])
+  claim is_article_or_space(text, result.span.start, span.start)
   claim result.text.bytes.ends_with(after_first_letter(phrase))
 
-  var splice = Splice { span, text: phrase }
   if article_before(text, span.start) is some(start) {
-    splice = Splice {
-      span: Span { start, end: span.end },
-      text: "{article_for(glyphs.as_seen(phrase))} {phrase}",
-    }
+    article = with_capital_at(text, start, article_for(glyphs.as_seen(phrase)))
+    return Splice { span: Span { start, end: span.end }, text: "{article} {phrase}" }
   }
 
-  if starts_sentence(text, splice.span.start) { splice.text = capitalized(splice.text) }
-  splice
+  Splice { span, text: with_capital_at(text, span.start, phrase) }
 }
 
 // Where the "a" or "an" that's just before a place begins.
 fn article_before(text: Str, at: Size) -> Size? {
-  claim if result is some(start) { start <= at and is_article_or_space(text[start..at]) }
+  claim if result is some(start) { start <= at and is_article_or_space(text, start, at) }
 
   start = unicode.split_suffix_where(try text[..at].strip_suffix(" "), is_in_word).0.size
   match glyphs.as_seen(text[start..at]) {
@@ -118,12 +127,16 @@ fn starts_sentence(text: Str, at: Size) -> Bool {
   words.split(text[prose.sentence_at(text, letter).start..letter]).is_empty()
 }
 
-// Only the first of a ligature's letters becomes a capital.
-fn capitalized(phrase: Str) -> Text {
-  (unseen, rest) = unicode.split_prefix_where(phrase, glyphs.is_unseen)
-  letters = glyphs.as_seen(rest.first_chars(1))
-  first = letters.first_chars(1)
-  "{unseen}{unicode.upper(first)}{letters[first.size..]}" + rest[rest.first_chars(1).size..]
+// A phrase gets a capital if it's to begin a sentence. Of a ligature's letters, only the first
+// does.
+fn with_capital_at(text: Str, at: Size, phrase: Str) -> Text {
+  claim result.bytes.ends_with(after_first_letter(phrase))
+
+  if not starts_sentence(text, at) { return phrase }
+  first = glyphs.first_letter(phrase)
+  letters = glyphs.as_seen(first.of(phrase))
+  capital = unicode.upper(letters.first_chars(1)) + letters[letters.first_chars(1).size..]
+  phrase[..first.start] + capital + phrase[first.end..]
 }
 
 fn is_in_brackets(text: Str, at: Size) -> Bool {

@@ -8,9 +8,16 @@ pub data PronounLink { span: Span, sources: List<SourceId> }
 
 // `before` and `after` have the same pronouns, in the original and in the reworded story. One that
 // counted toward nobody has no source to be linked to, so this can't always hold it.
-pub fn add(edit story: Story, after: [Mention], original: Story, before: [Mention]) -> List<PronounLink> {
+pub fn add(
+  edit story: Story,
+  after: [Mention],
+  original: Story,
+  before: [Mention],
+) -> List<PronounLink> {
   claim is_same_apart_from(result, story, old story)
-  claim every link in result { any pronoun in after { pronoun.span == link.span } }
+  claim every link in result {
+    any pronoun in after { pronoun.span == link.span }
+  }
 
   var added = List<PronounLink>()
   if before.size != after.size { return added }
@@ -47,7 +54,8 @@ fn set_sources(edit story: Story, link: PronounLink, everyone: [SourceId]) {
 pub spec fn is_same_apart_from(links: [PronounLink], story: Story, other: Story) -> Bool {
   story.text == other.text and every at: Int {
     every subject: Subject {
-      story.is_about(at, subject) == other.is_about(at, subject) or any link in links { link.span.has(at) }
+      story.is_about(at, subject) == other.is_about(at, subject)
+        or any link in links { link.span.has(at) }
     }
   }
 }

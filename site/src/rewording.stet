@@ -77,7 +77,9 @@ pub fn dropping_all(workplace: Workplace, details: [Detail]) -> List<Broadening>
 pub fn omitting_all(details: [Detail]) -> List<Broadening> {
   claim every detail in details { broadened(detail, result) is none }
 
-  Set.of(details.map(detail => detail.topic)).keys().map(topic => Broadening { topic, phrase: "", kinds: none, leaves_gap: true })
+  Set.of(details.map(detail => detail.topic))
+    .keys()
+    .map(topic => Broadening { topic, phrase: "", kinds: none, leaves_gap: true })
 }
 
 fn dropping(workplace: Workplace, topic: Topic) -> Broadening {
@@ -114,7 +116,7 @@ spec fn version(original: Story, steps: [Step], count: Int) -> Story {
 spec fn rewords_only(mentioned: [Mention], original: Story, step: Step) -> Bool {
   is_all_mentioned(step.span, mentioned)
     and is_same_up_to(step.span.end, original.text, step.before.text)
-    and grammar.keeps_to(step.before.text, glyphs.widened(step.before.text, step.span), step.splice)
+    and grammar.keeps_near(step.before.text, step.span, step.splice)
     and step.after == step.before.spliced(step.splice)
 }
 
@@ -155,7 +157,12 @@ pub fn apply(story: Story, mentioned: [Mention], plan: [Broadening]) -> Reworded
     step = plan.first_where(it => it.broadens(mention.detail)) else continue
     span = words_to_replace(mention, mentioned) else continue
     if span.end > untouched { continue }
-    splice = if step.leaves_gap { grammar.omit(reworded.text, span) } else { grammar.replace(reworded.text, span, phrase_for(reworded.text, mention, step)) }
+    splice = if step.leaves_gap {
+      grammar.omit(reworded.text, span)
+    } else {
+      grammar.replace(reworded.text, span, phrase_for(reworded.text, mention, step))
+    }
+
     changes.push(Change { before: splice.span.of(reworded.text).trim(), after: splice.text })
     replaced.push(span)
     spec before = reworded
