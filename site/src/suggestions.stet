@@ -128,6 +128,14 @@ fn without_details(
   claim changes_only(result, mentioned, story, workplace)
   claim result.count == clues.count(result.story, workplace, source)
 
+  // There are no gaps and no new links unless the usual words fall short without them.
+  spec plan = rewording.dropping_all(workplace, clues.details(mentioned))
+  spec plain = Suggestion(story, workplace, workplace.groups(), source, mentioned, plan)
+  claim if plain.count > limit
+      and plain.keeps_pronouns(story, mentions.find(story.text, workplace), workplace) {
+    result == plain
+  }
+
   (found, details) = (mentions.find(story.text, workplace), clues.details(mentioned))
   usual = with_pronoun_links(
     story,
@@ -156,8 +164,10 @@ fn with_pronoun_links(
   claim result.plan == plan and changes_only(result, mentioned, story, workplace)
   claim result.count == clues.count(result.story, workplace, source)
 
+  found = mentions.find(story.text, workplace)
   var it = Suggestion(story, workplace, workplace.groups(), source, mentioned, plan)
-  before = it.left_of(mentions.find(story.text, workplace)).filter(mention => mention.is_pronoun())
+  if it.keeps_pronouns(story, found, workplace) { return it }
+  before = it.left_of(found).filter(mention => mention.is_pronoun())
   after = mentions.find(it.story.text, workplace).filter(mention => mention.is_pronoun())
   it.pronoun_links = pronoun_links.add(edit it.story, after, story, before)
   it.count = clues.count(it.story, workplace, source)
