@@ -20,7 +20,7 @@ h2 { margin: 0.4rem 0; font: 700 1.15rem var(--font-heading); }
 ul { margin: 0; padding: 0; list-style: none; }
 li { margin: 0; padding-block: 0.25rem; border-bottom: 1px solid var(--border); }
 li q { flex: 0 1 11rem; font: 1rem var(--font-heading); overflow-wrap: anywhere; }
-li span { flex: 1 1 8rem; color: var(--muted-foreground); }
+li span { flex: 1 1 8rem; min-width: 0; color: var(--muted-foreground); }
 li b { flex: none; width: 5.5rem; text-align: end; }
 
 label { font-weight: 400; color: var(--muted-foreground); }

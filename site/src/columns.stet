@@ -115,7 +115,7 @@ view WordingLine(topic: Topic, wording: Wording) {
     " "
     <span>
       if @namesake is some(kind) and @kinds != wording.kinds {
-        <strong>"now means only the kind “{kind.label}” in your head counts"</strong>
+        <strong>"now means only the kind “{kind.label}”"</strong>
         others = @labels.filter(label => label != kind.label)
         if not others.is_empty() { ", and not {others.join(" or ")}" }
       } else if @labels.is_empty() {

@@ -153,7 +153,7 @@ test "a kind outranks a phrase with its name, which says so, until the kind goes
   expect headline(tab) == "2 of 161 fit Source A" and tab.is_visible("Too few people fit")
   tab.click("Wording")
   expect tab.texts(css(".column-list li"))[0]
-    == "supervisor now means only the kind “supervisor” in your head counts, and not manager or shift lead 2 people"
+    == "supervisor now means only the kind “supervisor”, and not manager or shift lead 2 people"
   tab.click("Head counts")
   tab.click("Remove row 14")
   expect headline(tab) == "33 of 159 fit Source A"
