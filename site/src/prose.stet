@@ -91,6 +91,9 @@ fn first_sentence_size(text: Str) -> Size {
 }
 
 pub fn ends_sentence(text: Str) -> Bool {
+  // This is asked at every space, and most come after a letter.
+  if text.bytes.last() is some('a'..='z') { return false }
+
   (start, end) = text.cut_last(' ')
   ending = glyphs.as_seen(end else start)
   bare = ending.trim_suffix(")").trim_suffix("”").trim_suffix("\"").trim_suffix("’")
