@@ -12,32 +12,14 @@ only been tried in Chromium. It reads English.
     stet test           # runs the tests, some of them in Chromium
     stet release        # writes the site to site/dist
 
-## Open questions
-
-In each of these the page can show more people than really fit, or lose or expose work.
-
-- **Should a source lose a pronoun without being asked?** Linking another source's passage in ahead
-  of an unlinked "she" gives it to them, and the first source's count rises. The page could ask.
-- **Should "wife", "daughter", "waitress" or "chairwoman" give a gender?** They don't, and Wording
-  can't add them. They're often about someone else, so they'd bring more clashes to settle.
-- **Should a phrase under Wording outrank a kind with the same name?** It does, so a row that's
-  added for "supervisor" isn't in that phrase's crowd. The page could refuse one of the two.
-- **Should a kind's wordings follow when its last row is retyped?** They do, which suits a typo. If
-  "driver" becomes "surgeon", "trucker" then means surgeon. The page could ask.
-- **Should a phrase be read across one line break?** It is, for wrapped text. So a headline that
-  ends in "assistant" joins a line that begins with "Managers".
-- **Should the page opt out of the browser's translation?** It doesn't, and a browser that
-  translates the page may send the story to its maker. Opting out leaves the page in English.
-- **Should the page say so when it can't read what was saved?** It opens the example, and keeps the
-  old text in the browser, where only a programmer could get it back.
-
 ## Using it
 
 It opens on a made-up story. Press **Start your own**, and then:
 
 1. Under **Head counts**, give each kind of staff a row, with rough numbers and no names.
 2. Write or paste your story. Click a sentence, or select some words, and say which source it's
-   about. Links follow their words as you edit, move a passage, or paste in a revised draft.
+   about. Links follow their words as you edit, move a passage, or paste in a revised draft. Leave a
+   blank line under a headline.
 3. Watch the crowd shrink. When it's down to your limit, the page warns you and offers broader
    wording. One press rewords the mentions, in square brackets if they're in a quotation.
 4. Under **Wording**, add synonyms ("trucker" for driver) and broader phrases ("supervisor" for
@@ -64,9 +46,9 @@ pronoun for which they were the last source spoken of. A detail that's in no pas
 toward nobody is on the list to ask you about.
 
 **Words are read as they look,** in the story, the head counts and Wording. A soft hyphen, a
-zero-width space or a word joiner counts for nothing, and the ligatures "ﬀ" to "ﬆ" are their letters.
-Adding them to a word never changes a count, and your text stays as you entered it. That's only
-tested, on drawn stories, tables and drafts.
+zero-width space or a word joiner counts for nothing, and the ligatures U+FB00 to U+FB06, such as
+"ﬁ", are their letters. Adding them to a word never changes a count, and your text stays as you
+entered it. That's only tested, on drawn stories, tables and drafts.
 
 **Links stay on their words.** It's proved that:
 
@@ -113,19 +95,24 @@ moving another source's passage in ahead of it.
 - A rewording replaces only the source's mentions, and none in part. With each it may take the
   unseen characters beside it, the article or space before it, and the word after it, which stays
   apart from its first letter. Other words keep their links, and the new words get those of all
-  that they replace.
+  that they replace. The one exception is that, where there would otherwise be no card, one may link
+  a pronoun to exactly the sources that it counted toward.
 - If the crowd is too small, the details don't clash, and dropping them all is enough when that's
-  read back and moves nobody's pronoun, then there's a suggestion.
+  read back, then there's a suggestion.
 - A card's count is written from the suggestion that its button applies. The button hands storage
   that very story and changes nothing else, and the source then has that count. If an edit has put
   the card out of date, it saves nothing.
 
 The first three are checked on every search, since each candidate is read back, and dropped if it
-falls short. It's only tested that the count stands in its place on the card, that the card lists
-the right changes, and that the English is right, including that first letter and the brackets in a
-quotation. The search is bounded, so it may miss the gentlest rewording. A cut can leave a sentence
-for you to mend, and so can a plural, as when "two nurses" becomes "two employee" because the table
-says "Nurses".
+falls short. That dropping every detail moves nobody's pronoun is also checked on every call. It's
+done with the usual words and cuts if it can be. If they'd give a new detail, or hand the source a
+pronoun that's nobody's, then "[…]" takes each detail's place, on a new line if it ran across two.
+
+It's only tested that the count stands in its place on the card, that the card lists the right
+changes and names a pronoun that it links, and that the English is right, including that first
+letter, the brackets in a quotation, and which characters are unseen. The search is bounded, so it
+may miss the gentlest rewording. A cut can leave a sentence for you to mend, and a rewording can get
+a plural wrong, as when "two nurses" becomes "two employee" because the table says "Nurses".
 
 **No rewording is offered for a source whose details clash,** by giving both genders, or phrases
 under one column that have no kind in common. It's proved that there's then no suggestion, and that
@@ -193,16 +180,19 @@ longer draft. That's only tested too.
 - A phrase is found in the singular or the plural, but not across a stop, comma, colon, bracket or
   long dash that it doesn't have itself. Rows for "midwife" and for "midwives" are separate kinds,
   since that plural is irregular.
+- A phrase is read across one line break, since pasted text is often wrapped. So leave a blank line
+  under a headline, or one that ends in "assistant" joins a line that begins with "Managers".
 - Gendered words such as "mother", "businesswoman" and "waitress" are built in, and always keep
   their meaning. "Wife" and "daughter" aren't, since they're too often someone else. A phrase that
   you add for a gender counts as "mother" does, and is reworded as "person" or "people".
 - A word that's also a kind of staff gives both details. If the kind is "waitress", add "server" for
   it under Wording, or the page won't know that the rewording still names the job.
-- While a column has a kind with the name of one of its phrases, the phrase means only that kind, and
-  Wording says so. Its old meaning returns when the kind goes.
+- While a column has a kind with the name of one of its phrases, the phrase means only that kind,
+  and Wording says so. Its old meaning returns when the kind goes. A phrase and a kind under
+  different columns give both details.
 - When you retype a kind's last row as a new kind, its phrases follow, which suits a typo. The page
-  says which ones, and one Undo takes it back. It's proved that every phrase that this changes is
-  handed to that notice. Showing it is only tested.
+  says which ones, and one Undo takes it back. It's proved that retyping a cell reports every phrase
+  that it changes. Showing that report is only tested.
 - A leading "A" is an article, unless another kind has another letter there, as "B wing" does.
 - Where a source's phrases overlap, the new words for the last replace them all.
 - Words that may be in a quotation get brackets. One stops at a line that ends a sentence.
@@ -210,6 +200,8 @@ longer draft. That's only tested too.
 - An unlinked pronoun counts toward the last source before it, and any source in its sentence, until
   you link it or say that it's about someone else. Any other unlinked detail counts toward nobody,
   and the page asks who it's about. "They" tells the page nothing.
+- If you link another source in ahead of an unlinked pronoun, it goes to them without asking, as a
+  reader would take it.
 - Text that's typed at the edge of a source's passage joins it, as far as the next line break.
 - A passage can be about several sources. There are at most 26, known only by letters.
 - In a story of over about 1,000 words, suggestions wait for a pause in your typing.
@@ -224,8 +216,8 @@ there, and site/reassurance.stet checks the page's words.
 | Counting | crowd, verdict, workplace, assessment |
 | Reading a story | glyphs, words, gendered, prose, mentions, clues |
 | Editing | story, typing, drafts, alignment, revision, spelling, someone_else, standing_text, highlights |
-| Rewording | quotations, grammar, rewording, suggestions, advice |
-| State | notebook, example, saved, desk |
+| Rewording | quotations, grammar, rewording, pronoun_links, suggestions, advice |
+| State | notebook, example, saved, desk, retyping |
 | Views | app and the rest, with the crowd's layout in spiral |
 
 The page uses Stet's look, data table, undo, dialogs, toasts, tabs, menus, tooltips, comboboxes,

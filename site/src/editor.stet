@@ -42,7 +42,7 @@ pub view Editor() {
     <span><mark class="someone-else">"Someone else"</mark></span>
   </p>
   <p class="hint missed">
-    "The page only knows the words that it underlines. If it has missed a detail, select it and "
+    "Leave a blank line under a headline, since a phrase is read across one line break. The page only knows the words that it underlines. If it has missed a detail, select it and "
     <AddSelection/>
   </p>
 }
