@@ -51,6 +51,7 @@ fn is_blank(c: Char) -> Bool { c.is_space() or is_unseen(c) }
 
 // Widens a span over the unseen characters on each side.
 pub fn widened(text: Str, span: Span) -> Span {
+  require span.lies_in(text)
   claim result.contains(span) and result.lies_in(text)
   tested claim every c in text[result.start..span.start].chars { is_unseen(c) }
   tested claim every c in text[span.end..result.end].chars { is_unseen(c) }
