@@ -41,6 +41,7 @@ pub fn omit(text: Str, old_words: Span) -> Splice {
 // The unseen characters on each side of some words go with them.
 pub spec fn keeps_near(text: Str, old_words: Span, splice: Splice) -> Bool {
   text.size <= Size.max_items()
+    and old_words.lies_in(text)
     and splice.span.contains(old_words)
     and if glyphs.widened(text, old_words) returns span { keeps_to(text, span, splice) }
 }
