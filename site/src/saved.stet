@@ -32,14 +32,17 @@ task find_unread_work {
   find_unread()
 }
 
-pub live current = with_updated_keys(@slot.value)
+pub live current = @slot.value
 pub live can_undo = @history.can_undo()
 pub live can_redo = @history.can_redo()
 
 // The slot doesn't do this as it reads, or it would set the old text aside as partly unreadable.
-fn with_updated_keys(take book: Notebook) -> Notebook {
-  book.workplace.update_keys()
-  book
+task update_old_work {
+  restart on @current.workplace
+
+  var updated = copy @current
+  updated.workplace.update_keys()
+  if updated != @current { store(updated) }
 }
 
 pub fn change(make_change: fn(edit Notebook), is_typing: Bool = false) {

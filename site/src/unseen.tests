@@ -1,11 +1,12 @@
 // Text from a web page or a PDF has characters that don't show, and ligatures.
+import json
 import random
 import test_tabs { css, open_tab }
 import ./clues
 import ./example
 import ./helpers { book_of, linked, source_a, source_b }
 import ./mentions
-import ./page_helpers { card_counts, counts, headline, open_book, paste_draft }
+import ./page_helpers { card_counts, counts, headline, open_backup_in, open_book, paste_draft }
 import ./pasting_helpers { in_order, paragraph, pasted, redrafted, replaced, sample }
 import ./story { Span, Story, Subject }
 import ./suggestions
@@ -207,4 +208,10 @@ test "a wording that was saved before words were read as they look keeps its kin
   tab.paste("Story", "Yes. ")
   tab.reload()
   expect headline(tab) == "7 of 45 fit Source A" and tab.stored_keys(:local) == ["notebook"]
+
+  other = open_tab("/", browser: "laptop")
+  open_backup_in(other, json.encode(book))
+  expect headline(other) == "7 of 45 fit Source A"
+  other.click("Undo")
+  expect headline(other) == "1 of 159 fits Source A"
 }
