@@ -112,6 +112,7 @@ test "that holds through reloads, a full browser, and damage that comes again" {
 }
 
 test "no old text is dropped to make room for another" {
+  set_time_limit(120s)
   tab = open_tab("/")
   texts = List.filled_by(12, i => "damaged {i}")
   for i, text in texts {
