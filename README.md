@@ -25,6 +25,8 @@ It opens on a made-up story. Press **Start your own**, and then:
 4. Under **Wording**, add synonyms ("trucker" for driver) and broader phrases ("supervisor" for
    manager or shift lead), and your own phrases for a woman or a man ("bride"). The page only knows
    those, your kinds of staff, and its built-in gendered words.
+5. Once the story has run, press **Start a follow-up**. It moves to **Published**, where it goes on
+   counting, and you get an empty draft. You can also paste in a story there that ran elsewhere.
 
 Your work is kept in the browser, unencrypted, until you erase it from the menu. The page makes no
 requests, and package.stet bars its code from the network's ports. The whole page opts out of the
@@ -131,6 +133,25 @@ as the page runs. The words of Stet's widgets are only tested. Above the limit, 
 the count leaves out.
 
 It's also proved that erasing needs a yes.
+
+## Published stories
+
+Readers put a series together, so a source's count combines every published story and the draft.
+It leaves out anything published that you haven't entered.
+
+- Each story is read on its own, with today's head counts and Wording. No phrase, quotation or
+  pronoun carries into the next.
+- **"Last spring" means the same whenever it was printed.** The page knows no dates, so it takes a
+  phrase in an old story for the kind that it names in today's head counts.
+- A published story's text never changes, but you can link and unlink it. Its uncounted details are
+  asked about there.
+- Starting a follow-up changes no count, and no count is above what the published stories alone give.
+- Cards reword only the draft, and there are none if the published stories alone are at or under
+  your limit. Apart from the last resort, a card leaves alone a detail that's already out. That's one
+  which everyone fits who fits the source's published details, so "manager" puts "supervisor" out.
+- Stories are numbered in the order that you entered them, and move up when one is removed.
+- Removing a source unlinks them in every story, and whoever next gets that letter inherits nothing.
+- Starting a new story removes the published ones, as opening the example or a backup does.
 
 ## Pasting over text
 
