@@ -9,7 +9,7 @@ import ./desk { Pane }
 import ./editor { Editor }
 import ./file_menu { FileMenu }
 import ./guidance { NextStep, SmallPrint }
-import ./head_counts { HeadCounts }
+import ./head_counts { CountProblems, HeadCounts }
 import ./link_bar { LinkBar }
 import ./loose_list { LooseList }
 import ./notebook
@@ -37,6 +37,7 @@ view Page() {
     <UnreadNotice/>
     <main class="desk tint-{notebook.tint(desk.shown?.source else 0)}"><Work/><Side/></main>
     <SmallPrint/>
+    <CountProblems/>
     <WordingDialog/>
     <dialog.ConfirmDialog/>
     <toasts.ToastList/>

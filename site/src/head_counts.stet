@@ -1,6 +1,7 @@
 // The table in which the reporter enters the kinds of staff, and how many there are of each.
 import fields
 import icons { Icon }
+import notices { Notices }
 import extra/data_table
 import widgets/combobox
 import ./columns { AddColumn }
@@ -61,6 +62,22 @@ pub view HeadCounts() {
       </p>
     </footer>
   </div>
+}
+
+// A field says only that its text "isn't valid". Notices that this doesn't draw are shown as usual.
+// It goes in the page's frame, since she may have left the cell for another pane.
+pub view CountProblems() {
+  <Notices class="alert warning count-problems">
+    view show(notice) {
+      (field, _) = notice.text.cut(':')
+      if notice.kind == :invalid and Tally.all.any(it => field.starts_with("{it.label}, row")) {
+        <div>
+          <p>"{field}: Enter a whole number from 0 to 1,000,000, such as 20."</p>
+          <notices.Buttons notice={notice}/>
+        </div>
+      }
+    }
+  </Notices>
 }
 
 fn add_row(row: Row) {

@@ -34,6 +34,31 @@ test "a count that isn't one is refused" {
   }
 }
 
+test "a count that's refused asks for a whole number" {
+  tab = open_table()
+  for (text, key) in [("about 20", "tab"), ("-4", "enter"), ("2.5", "tab"), ("1000001", "enter")] {
+    tab.type("Men, row 2", text)
+    tab.press(key)
+    expect tab.texts(css(".count-problems p"))
+      == ["Men, row 2: Enter a whole number from 0 to 1,000,000, such as 20."]
+    expect not tab.screen().contains("valid")
+    tab.click("Dismiss")
+  }
+
+  enter(tab, "Men, row 2", "1,000")
+  expect tab.count(css(".count-problems")) == 0 and headline(tab) == "1 of 1,157 fits Source A"
+}
+
+test "it asks even if she leaves for another pane, and other notices keep their words" {
+  tab = open_table()
+  tab.type("Women, row 1", "about 20")
+  tab.click("Your story")
+  expect tab.has_text(css(".count-problems"), "Women, row 1: Enter a whole number")
+  tab.set_storage_full(true)
+  tab.type("Story", "A draft.")
+  expect tab.has_text(css("#notices"), "couldn't be saved")
+}
+
 test "a count that's cleared is 0, since she's told to leave what she doesn't know blank" {
   tab = open_table()
   enter(tab, "Women, row 1", "20")
