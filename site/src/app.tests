@@ -11,6 +11,7 @@ test "the example opens on the manager's shrinking crowd" {
   expect tab.is_visible("This points to one person")
   expect tab.count(css(".person")) == 159
   expect tab.count(css(".person.fits")) == 1 and tab.count(css(".person.partly-fits")) == 13
+  expect tab.has_text(css("figcaption"), "Pale ones fit the first detail but not all")
 }
 
 test "each source has its own count and limit, and a count at the limit is a warning" {

@@ -11,6 +11,7 @@ svg { display: block; width: min(100%, 15rem); margin-inline: auto; }
 }
 
 figcaption { text-align: center; font-size: 0.75rem; color: var(--muted-foreground); }
+.shades { margin: 0; }
 
 @media (prefers-reduced-motion: reduce) {
   .person { transition: none; }

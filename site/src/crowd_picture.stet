@@ -35,6 +35,10 @@ pub view CrowdPicture(staff: Int, counts: List<Int>, limit: Int, preview: Int?) 
         if @picture.ring is not none { " The ring is your limit." }
       }
       if @picture.left_out > 0 { " {@picture.left_out.with_commas()} more are out of view." }
+      // This stays during a preview, or the cards below would move from under the pointer.
+      <p class="shades">
+        "Solid figures fit every detail. Pale ones fit the first detail but not all, and gray ones aren’t known to fit even that."
+      </p>
     </figcaption>
   </figure>
 }
