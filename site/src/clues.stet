@@ -108,14 +108,17 @@ pub fn counted_toward(story: Story, mention: Mention, sources: [SourceId]) -> Li
   sources.filter(source => is_about(story, mention, source))
 }
 
-// The different details that some mentions give, in the order that a reader learns them.
-pub fn details(mentioned: [Mention]) -> List<Detail> {
+// The different details that a reader learns, in order: those `known` already, and then any others
+// that these mentions give.
+pub fn details(mentioned: [Mention], known: [Detail] = []) -> List<Detail> {
+  claim known.size <= result.size and result[..known.size] == known
+  claim every detail in known { result.has(detail) }
   claim every mention in mentioned { result.has(mention.detail) }
   claim every detail in result {
-    any mention in mentioned { mention.detail == detail }
+    known.has(detail) or any mention in mentioned { mention.detail == detail }
   }
 
-  var distinct = List<Detail>()
+  var distinct: List<Detail> = known
   for mention in mentioned {
     if not distinct.has(mention.detail) { distinct.push(mention.detail) }
   }
@@ -123,14 +126,24 @@ pub fn details(mentioned: [Mention]) -> List<Detail> {
   distinct
 }
 
-// Reads a story from scratch, and gives all that it says about a source.
-pub fn details_about(story: Story, workplace: Workplace, source: SourceId) -> List<Detail> {
-  details(about(story, mentions.find(story.text, workplace), source))
+// Reads a story from scratch, and adds all that it says about a source to what's been published.
+pub fn details_about(
+  story: Story,
+  workplace: Workplace,
+  source: SourceId,
+  published: [Detail] = [],
+) -> List<Detail> {
+  details(about(story, mentions.find(story.text, workplace), source), known: published)
 }
 
-// How many people fit all that a story says about a source.
-pub fn count(story: Story, workplace: Workplace, source: SourceId) -> Int {
-  crowd.count(workplace.groups(), details_about(story, workplace, source))
+// How many people fit all that a story says about a source, and all that's been published.
+pub fn count(
+  story: Story,
+  workplace: Workplace,
+  source: SourceId,
+  published: [Detail] = [],
+) -> Int {
+  crowd.count(workplace.groups(), details_about(story, workplace, source, published: published))
 }
 
 // The source's count is no higher after a change to the story than it was before.

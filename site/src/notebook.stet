@@ -1,6 +1,10 @@
-// All of a reporter's work on one story.
+// All of a reporter's work on one series: the draft, and the stories that have run.
 import json { Json }
+import unicode
 import ./clues
+import ./crowd
+import ./glyphs
+import ./series { Printed }
 import ./standing_text
 import ./story { SourceId, Span, Story, Subject, max_sources }
 import ./typing { Clipping }
@@ -9,7 +13,13 @@ import ./workplace { Column, Workplace }
 
 const usual_limit: Limit = 5
 
-pub data Notebook is Json { story: Story, workplace: Workplace, limits: Map<SourceId, Limit> }
+// `story` is the draft.
+pub data Notebook is Json {
+  story: Story,
+  workplace: Workplace,
+  limits: Map<SourceId, Limit>,
+  published: List<Story> = [],
+}
 
 pub fn blank() -> Notebook {
   var workplace = Workplace {}
@@ -27,13 +37,25 @@ pub fn source_name(source: SourceId) -> Text { "Source {Char(u8(65 + source))}" 
 pub fn tint(source: SourceId) -> Int { source % 6 }
 
 pub fn Notebook.has_source(self, source: SourceId) -> Bool {
-  @limits.has(source) or @story.links.any(link => link.subject == :source(source))
+  @limits.has(source)
+    or links_to(@story, source)
+    or @published.any(story => links_to(story, source))
+}
+
+fn links_to(story: Story, source: SourceId) -> Bool {
+  story.links.any(link => link.subject == :source(source))
 }
 
 pub fn Notebook.sources(self) -> List<SourceId> {
   // No passage belongs to a source who isn't shown, even in a file that was changed by hand.
   claim every link in @story.links {
     if link.subject is :source(id) { result.has(id) }
+  }
+
+  claim every story in @published {
+    every link in story.links {
+      if link.subject is :source(id) { result.has(id) }
+    }
   }
 
   var sources = List<SourceId>()
@@ -50,7 +72,54 @@ pub fn Notebook.sources(self) -> List<SourceId> {
 
 pub fn Notebook.limit(self, source: SourceId) -> Limit { @limits.get(source) else usual_limit }
 
-pub fn Notebook.count(self, source: SourceId) -> Int { clues.count(@story, @workplace, source) }
+pub fn Notebook.printed(self, source: SourceId) -> Printed {
+  series.printed(series.readings(@published, @workplace), source)
+}
+
+// How many people fit what the published stories alone say about a source.
+pub fn Notebook.published_count(self, source: SourceId) -> Int {
+  crowd.count(@workplace.groups(), @printed(source).details)
+}
+
+// How many fit all that's said about a source, in the published stories and the draft.
+pub fn Notebook.count(self, source: SourceId) -> Int {
+  claim result <= @published_count(source)
+
+  clues.count(@story, @workplace, source, published: @printed(source).details)
+}
+
+// A blank story can't be published.
+pub fn is_blank(text: Str) -> Bool {
+  text.chars.all(c => glyphs.is_unseen(c) or unicode.trim("{c}").is_empty())
+}
+
+pub fn Notebook.start_follow_up(edit self) {
+  claim identical(self, Notebook { ..old self, story: @story, published: @published })
+  claim if is_blank(old @story.text) {
+    identical(self, old self)
+  } else {
+    @published == old @published + [old @story] and @story.text.is_empty()
+  }
+
+  if is_blank(@story.text) { return }
+  @published.push(replace(edit @story, Story("")))
+}
+
+// Adds a story that ran elsewhere, with no links.
+pub fn Notebook.add_published(edit self, text: Str) {
+  claim identical(self, Notebook { ..old self, published: @published })
+  claim @published == if is_blank(text) { old @published } else { old @published + [Story(text)] }
+
+  if not is_blank(text) { @published.push(Story(text)) }
+}
+
+pub fn Notebook.remove_published(edit self, index: Size) {
+  require index < @published.size
+  claim identical(self, Notebook { ..old self, published: @published })
+  claim @published == old @published[..index] + old @published[index + 1..]
+
+  _ = @published.remove(index)
+}
 
 pub fn Notebook.link(edit self, span: Span, subject: Subject) {
   require span.lies_in(@story.text)
@@ -98,6 +167,12 @@ pub fn Notebook.write(edit self, text: Str, selected: Span?, caret: Int, edit cl
 
 // Gives none if every letter is taken.
 pub fn Notebook.add_source(edit self) -> SourceId? {
+  // Whoever had this letter before, the new source has no passage in any story.
+  claim identical(self, Notebook { ..old self, limits: @limits })
+  claim if result is some(id) {
+    not links_to(@story, id) and every story in @published { not links_to(story, id) }
+  }
+
   for id in 0..max_sources {
     if not @has_source(id) {
       @limits[id] = usual_limit
@@ -109,14 +184,26 @@ pub fn Notebook.add_source(edit self) -> SourceId? {
 }
 
 pub fn Notebook.remove_source(edit self, source: SourceId) {
-  claim @story.text == old @story.text
-  claim every at: Int {
+  claim is_without(source, old @story, @story) and @published.size == old @published.size
+  claim every i, story in @published { is_without(source, (old @published)[i], story) }
+
+  @story = without(source, @story)
+  @published = @published.map(story => without(source, story))
+  @limits.retain((id, _) => id != source)
+}
+
+fn without(source: SourceId, take story: Story) -> Story {
+  claim is_without(source, old story, result)
+
+  story.unlink(Span { start: 0, end: story.text.size }, :source(source))
+  story
+}
+
+// The source's links are gone, and nothing else has changed.
+spec fn is_without(source: SourceId, before: Story, after: Story) -> Bool {
+  after.text == before.text and every at: Int {
     every subject: Subject {
-      @story.is_about(at, subject)
-        == (subject != :source(source) and (old @story).is_about(at, subject))
+      after.is_about(at, subject) == (subject != :source(source) and before.is_about(at, subject))
     }
   }
-
-  @story.unlink(Span { start: 0, end: @story.text.size }, :source(source))
-  @limits.retain((id, _) => id != source)
 }

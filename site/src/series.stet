@@ -1,0 +1,57 @@
+// Gathers what the published stories say about a source. Each is read on its own, so no phrase,
+// quotation or pronoun carries into the next.
+import ./clues
+import ./crowd { Detail }
+import ./mentions { Mention }
+import ./story { SourceId, Story }
+import ./workplace { Workplace }
+
+// One of the stories. A published one is given by its position, from 0.
+pub type Place = published(Size) | draft
+
+// A mention, and the story that it's in.
+pub data Sighting { place: Place, mention: Mention }
+
+// A story, and all of its mentions.
+pub data Reading { story: Story, found: List<Mention> }
+
+// All that's been published about a source. `details` has each once, in the order of learning them.
+pub data Printed { source: SourceId, sightings: List<Sighting>, details: List<Detail> }
+
+pub fn readings(published: [Story], workplace: Workplace) -> List<Reading> {
+  published.map(story => Reading { story, found: mentions.find(story.text, workplace) })
+}
+
+pub fn printed(stories: [Reading], source: SourceId) -> Printed {
+  claim result.source == source
+
+  // Each of the source's mentions is there under its own story, and nothing else is.
+  claim every i, it in stories {
+    every mention in clues.about(it.story, it.found, source) {
+      result.sightings.has(Sighting { place: :published(i), mention })
+    }
+  }
+
+  claim every sighting in result.sightings { is_published(sighting, stories, source) }
+  claim every sighting in result.sightings { result.details.has(sighting.mention.detail) }
+  claim every detail in result.details {
+    any sighting in result.sightings { sighting.mention.detail == detail }
+  }
+
+  var sightings = List<Sighting>()
+  for i, it in stories {
+    sightings.append(at(:published(i), clues.about(it.story, it.found, source)))
+  }
+
+  Printed { source, sightings, details: clues.details(sightings.map(it => it.mention)) }
+}
+
+spec fn is_published(sighting: Sighting, stories: [Reading], source: SourceId) -> Bool {
+  sighting.place is :published(i)
+    and i < stories.size
+    and clues.about(stories[i].story, stories[i].found, source).has(sighting.mention)
+}
+
+pub fn at(place: Place, mentioned: [Mention]) -> List<Sighting> {
+  mentioned.map(mention => Sighting { place, mention })
+}
