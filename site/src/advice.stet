@@ -19,7 +19,8 @@ pub fn of(book: Notebook, shown: Assessment, is_waiting: Bool) -> Advice {
   spec details = clues.details_about(book.story, book.workplace, shown.source)
 
   // There's a note exactly when the source's details clash, and otherwise nothing is held back.
-  claim if assessment.assess(book, found, shown.source) returns current and shown == current {
+  claim if assessment.assess(book, found, book.printed(shown.source)) returns current
+      and shown == current {
     match result {
       :clashes(notes) =>
         not crowd.could_be_one_person(details) and not notes.is_empty() and notes == shown.clashes

@@ -76,11 +76,11 @@ view Narrowing(shown: Assessment) {
 }
 
 view StepLabel(step: Step) {
-  <QuotedWords mentions={step.mentions} verb="Find"/>
+  <QuotedWords sightings={step.sightings} verb="Find"/>
   " "
   <small>
     {desk.workplace.topic_name(step.detail.topic)}
-    if step.mentions.size > 1 { ", {step.mentions.size} times" }
+    if step.sightings.size > 1 { ", {step.sightings.size} times" }
   </small>
 }
 

@@ -7,6 +7,7 @@ import ./notebook { Notebook }
 import ./prose
 import ./rewording { Broadening }
 import ./saved { Direction }
+import ./series
 import ./story { SourceId, Span, Subject }
 import ./suggestions { Suggestion }
 import ./typing { Clipping }
@@ -34,7 +35,13 @@ pub live workplace = saved.current.workplace
 pub live lookalikes = @workplace.lookalikes()
 pub live sources = saved.current.sources()
 live found = mentions.find(@story.text, @workplace)
-pub live assessments = @sources.map(source => assessment.assess(saved.current, @found, source))
+
+// None of these changes as she types, so the published stories aren't read again.
+pub live published = saved.current.published
+live readings = series.readings(@published, @workplace)
+live printed = @sources.map(source => series.printed(@readings, source))
+
+pub live assessments = @printed.map(it => assessment.assess(saved.current, @found, it))
 pub live loose = clues.loose(@story, @found, @sources)
 
 // The source whose crowd is on show. It's none only if there are no sources.

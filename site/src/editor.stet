@@ -10,7 +10,7 @@ import ./wording_dialog
 
 pub view Editor() {
   live shown_first = desk.assessments.sorted_by(it => it.source != desk.shown?.source)
-  live runs = highlights.runs(desk.story, @shown_first, desk.loose, desk.target)
+  live runs = highlights.runs(desk.story, :draft, @shown_first, desk.loose, desk.target)
 
   <div class="sheet page">
     <div class="highlights" aria-hidden="true">

@@ -1,6 +1,7 @@
 // Cuts a story into runs of text that each have one look.
 import ./assessment { Assessment }
 import ./mentions { Mention }
+import ./series { Place }
 import ./story { SourceId, Span, Story }
 
 pub type Mark = plain | detail | loose
@@ -15,9 +16,17 @@ pub data Run {
 }
 
 // Where a run is about several sources, it takes the first of them in `assessments`.
-pub fn runs(story: Story, assessments: [Assessment], loose: [Mention], target: Span?) -> List<Run> {
+pub fn runs(
+  story: Story,
+  place: Place,
+  assessments: [Assessment],
+  loose: [Mention],
+  target: Span?,
+) -> List<Run> {
   details = assessments.flat_map(
-    it => it.steps.flat_map(step => step.mentions.map(mention => (mention.span, it.source)))
+    it => it.steps
+      .flat_map(step => step.sightings.filter(seen => seen.place == place))
+      .map(seen => (seen.mention.span, it.source))
   )
   var spans =
     story.links.map(link => link.span) + details.map(((span, _)) => span) + loose.map(it => it.span)

@@ -4,7 +4,7 @@ import unicode
 import ./clues
 import ./crowd
 import ./glyphs
-import ./series { Printed }
+import ./series { Place, Printed }
 import ./standing_text
 import ./story { SourceId, Span, Story, Subject, max_sources }
 import ./typing { Clipping }
@@ -71,6 +71,11 @@ pub fn Notebook.sources(self) -> List<SourceId> {
 }
 
 pub fn Notebook.limit(self, source: SourceId) -> Limit { @limits.get(source) else usual_limit }
+
+pub fn Notebook.story_at(self, place: Place) -> edit Story {
+  :published(index) = place else return @story
+  @published[index]
+}
 
 pub fn Notebook.printed(self, source: SourceId) -> Printed {
   series.printed(series.readings(@published, @workplace), source)

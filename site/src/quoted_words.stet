@@ -1,20 +1,24 @@
 // Quotes words from the story. Each press selects the next of their places.
-import ./desk
 import ./editor
-import ./mentions { Mention }
+import ./saved
+import ./series { Sighting }
 
-pub view QuotedWords(mentions: [Mention], verb: Str) {
+pub view QuotedWords(sightings: [Sighting], verb: Str) {
   var presses = 0
 
   fn show_next() {
-    editor.select_words(mentions[@presses % mentions.size].span)
+    editor.select_words(sightings[@presses % sightings.size].mention.span)
     @presses += 1
   }
 
-  first = mentions.first() else return
-  words = first.span.of(desk.story.text)
+  first = sightings.first() else return
+  words = words_of(first)
 
   <button class="plain" aria-label="{verb} {words} in the story" on.click={show_next()}>
     <q>{words}</q>
   </button>
+}
+
+pub fn words_of(sighting: Sighting) -> Text {
+  sighting.mention.span.of(saved.current.story_at(sighting.place).text)
 }

@@ -16,7 +16,15 @@ pub data Sighting { place: Place, mention: Mention }
 pub data Reading { story: Story, found: List<Mention> }
 
 // All that's been published about a source. `details` has each once, in the order of learning them.
-pub data Printed { source: SourceId, sightings: List<Sighting>, details: List<Detail> }
+pub type Printed {
+  pub readonly source: SourceId,
+  pub readonly sightings: List<Sighting>,
+  pub readonly details: List<Detail>,
+}
+  claim every sighting in @sightings { @details.has(sighting.mention.detail) }
+  claim every detail in @details {
+    any sighting in @sightings { sighting.mention.detail == detail }
+  }
 
 pub fn readings(published: [Story], workplace: Workplace) -> List<Reading> {
   published.map(story => Reading { story, found: mentions.find(story.text, workplace) })
@@ -33,10 +41,6 @@ pub fn printed(stories: [Reading], source: SourceId) -> Printed {
   }
 
   claim every sighting in result.sightings { is_published(sighting, stories, source) }
-  claim every sighting in result.sightings { result.details.has(sighting.mention.detail) }
-  claim every detail in result.details {
-    any sighting in result.sightings { sighting.mention.detail == detail }
-  }
 
   var sightings = List<Sighting>()
   for i, it in stories {

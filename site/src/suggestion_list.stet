@@ -3,10 +3,10 @@ import icons { Icon }
 import ./assessment { Assessment, Clash }
 import ./desk
 import ./glyphs
-import ./mentions { Mention }
 import ./notebook { source_name }
 import ./quoted_words { QuotedWords }
 import ./rewording { Change }
+import ./series { Sighting }
 import ./suggestions { Suggestion }
 
 pub view SuggestionList(shown: Assessment) {
@@ -37,20 +37,20 @@ view ClashNote(clash: Clash) {
   <div class="clash">
     <p>"These words can’t all be about one person:"</p>
     <p class="words">
-      for _, mentions in by_words(clash.mentions, desk.story.text) {
+      for _, sightings in by_words(clash.sightings) {
         <span>
-          <QuotedWords mentions={mentions} verb="Select"/>
-          if mentions.size > 1 { " " <small>"×{mentions.size}"</small> }
+          <QuotedWords sightings={sightings} verb="Select"/>
+          if sightings.size > 1 { " " <small>"×{sightings.size}"</small> }
         </span>
       }
     </p>
   </div>
 }
 
-fn by_words(mentions: [Mention], text: Str) -> Map<Text, List<Mention>> {
-  var groups = Map<Text, List<Mention>>()
-  for mention in mentions {
-    groups.get_or_insert(glyphs.as_seen(mention.span.of(text)), []).push(mention)
+fn by_words(sightings: [Sighting]) -> Map<Text, List<Sighting>> {
+  var groups = Map<Text, List<Sighting>>()
+  for it in sightings {
+    groups.get_or_insert(glyphs.as_seen(quoted_words.words_of(it)), []).push(it)
   }
 
   groups
