@@ -43,6 +43,14 @@ pub spec fn fitting_alone(groups: [Group], detail: Detail) -> Int {
   groups.sum(group => if group.fits(detail) { group.size } else { 0 })
 }
 
+// Whether the published details have given this one away, by leaving nobody who doesn't fit it.
+pub fn is_out(groups: [Group], published: [Detail], detail: Detail) -> Bool {
+  claim if published.has(detail) { result }
+  claim if published.is_empty() { not result }
+
+  not published.is_empty() and groups.all(it => it.fits(detail) or it.fitting(published) == 0)
+}
+
 // Whether anyone at all could fit, on the staff or not. A person is of one kind under each topic.
 pub spec fn could_be_one_person(details: [Detail]) -> Bool {
   every detail in details {

@@ -124,9 +124,12 @@ pub fn reword(suggestion: Suggestion) {
     saved.store called
   }
 
-  // The source on show then has the count that was on the card, which is above their limit.
+  // The source on show then has the count that was on the card, which is above their limit and
+  // no more than the published stories alone give.
   claim before saved.store(book) {
-    source is some(id) and book.count(id) == suggestion.count and suggestion.count > book.limit(id)
+    source is some(id)
+      and book.count(id) == suggestion.count
+      and book.limit(id) < suggestion.count <= book.published_count(id)
   }
 
   if not @advice.offered().has(suggestion) { return }

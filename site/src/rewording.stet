@@ -8,8 +8,14 @@ import ./words
 import ./workplace { Column, Workplace }
 
 // A broader phrase for a topic. If `kinds` is none, it's true of everyone. A built-in gendered word
-// has a stand-in of its own.
-pub data Broadening { topic: Topic, phrase: Text, kinds: List<Text>?, leaves_gap: Bool = false }
+// has a stand-in of its own. The `spared` details are left as they are.
+pub data Broadening {
+  topic: Topic,
+  phrase: Text,
+  kinds: List<Text>?,
+  leaves_gap: Bool = false,
+  spared: List<Detail> = [],
+}
 
 // Words that were replaced, and how many times. `after` is empty for a cut.
 pub data Change { before: Text, after: Text, times: Int = 1 }
@@ -31,16 +37,16 @@ pub fn Broadening.broadens(self, detail: Detail) -> Bool {
     every kind in detail.kinds { kinds.has(kind) }
   }
 
-  // It's used whenever it's also true of more kinds, and never under another topic.
-  claim if @topic != detail.topic { not result }
-  claim if @topic == detail.topic and @kinds is none { result }
-  claim if @topic == detail.topic
-      and @kinds is some(kinds)
-      and every kind in detail.kinds { kinds.has(kind) } {
+  // It's used whenever it's also true of more kinds, but never under another topic or if it's
+  // spared.
+  spec applies = @topic == detail.topic and not @spared.has(detail)
+  claim if not applies { not result }
+  claim if applies and @kinds is none { result }
+  claim if applies and @kinds is some(kinds) and every kind in detail.kinds { kinds.has(kind) } {
     result == any kind in kinds { not detail.kinds.has(kind) }
   }
 
-  if @topic != detail.topic { return false }
+  if @topic != detail.topic or @spared.has(detail) { return false }
   kinds = @kinds else return true
   detail.kinds.all(kind => kinds.has(kind)) and kinds.any(kind => not detail.kinds.has(kind))
 }
@@ -83,7 +89,7 @@ pub fn omitting_all(details: [Detail]) -> List<Broadening> {
 }
 
 fn dropping(workplace: Workplace, topic: Topic) -> Broadening {
-  claim result.topic == topic and result.kinds is none
+  claim result.topic == topic and result.kinds is none and result.spared.is_empty()
 
   entered = if topic == :gender { "person" } else { column_of(workplace, topic)?.catch_all else "" }
   catch_all = Text(glyphs.as_seen(entered).trim())
@@ -142,6 +148,11 @@ pub fn apply(story: Story, mentioned: [Mention], plan: [Broadening]) -> Reworded
 
   // No mention is reworded in part. The page couldn't read what was left of it, but a reader could.
   claim every span in result.replaced { splits_none(span, mentioned) }
+  claim every span in result.replaced {
+    any mention in mentioned {
+      span.contains(mention.span) and plan.any(step => step.broadens(mention.detail))
+    }
+  }
 
   var reworded = story, untouched = story.text.size
   var changes = List<Change>(), replaced = List<Span>()
@@ -184,7 +195,9 @@ pub fn apply(story: Story, mentioned: [Mention], plan: [Broadening]) -> Reworded
 fn words_to_replace(mention: Mention, mentioned: [Mention]) -> Span? {
   proved require mentioned.has(mention)
   claim if result is some(span) {
-    is_all_mentioned(span, mentioned) and splits_none(span, mentioned)
+    is_all_mentioned(span, mentioned)
+      and splits_none(span, mentioned)
+      and span.contains(mention.span)
   }
 
   if mention_across(mention.span.end, mentioned) is not none { return none }

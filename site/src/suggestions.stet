@@ -35,22 +35,33 @@ pub fn Suggestion.shown_count(self) -> Text {
 data Plan { steps: List<Broadening>, count: Int }
 
 // The search only proposes. Each count comes from rewording the story and reading it again, so it
-// allows for a new phrase that happens to form a detail with the words beside it.
+// allows for a new phrase that happens to form a detail with the words beside it. `story` is the
+// draft, and each count takes in the source's `published` details too.
 pub fn find(
   story: Story,
   workplace: Workplace,
   source: SourceId,
   limit: Limit,
+  published: [Detail] = [],
 ) -> List<Suggestion> {
   spec every_mention = mentions.find(story.text, workplace)
   spec own = clues.about(story, every_mention, source)
-  spec last_resort = without_details(story, workplace, source, own, limit)
+  spec last_resort = without_details(story, workplace, source, own, limit, published)
+  spec count_now = clues.count(story, workplace, source, published: published)
+  spec is_one_person = crowd.could_be_one_person(clues.details(own, known: published))
   claim every suggestion in result {
-    suggestion.count
-      == crowd.count(workplace.groups(), clues.details_about(suggestion.story, workplace, source))
+    suggestion.count == clues.count(suggestion.story, workplace, source, published: published)
   }
 
-  claim every suggestion in result { suggestion.count > limit }
+  // No rewording takes back what's printed.
+  claim every suggestion in result {
+    limit < suggestion.count <= crowd.count(workplace.groups(), published)
+  }
+
+  // Only the last resort changes words whose details are all out already.
+  claim result == [last_resort] or every suggestion in result {
+    changes_only_news(suggestion, own, workplace.groups(), published)
+  }
 
   // The count comes from the new words, and not from a detail that the page has lost track of, as
   // it would if a cut took the link that a pronoun depends on.
@@ -66,28 +77,28 @@ pub fn find(
   claim every suggestion in result { suggestion.pronoun_links.is_empty() or result.size == 1 }
 
   // A rewording takes every mention for the source, so it would give them another person's deeds.
-  claim result.is_empty()
-    or crowd.could_be_one_person(clues.details_about(story, workplace, source))
+  claim result.is_empty() or is_one_person
 
   // Otherwise a crowd that's too small gets a suggestion, if dropping every detail would do.
-  claim if crowd.could_be_one_person(clues.details(own))
-      and clues.count(story, workplace, source) <= limit
-      and clues.count(last_resort.story, workplace, source) > limit {
+  claim if is_one_person
+      and count_now <= limit
+      and clues.count(last_resort.story, workplace, source, published: published) > limit {
     not result.is_empty()
   }
 
-  claim if clues.count(story, workplace, source) > limit { result.is_empty() }
+  claim if count_now > limit { result.is_empty() }
 
   groups = workplace.groups()
   all_mentions = mentions.find(story.text, workplace)
   mentioned = clues.about(story, all_mentions, source)
-  details = clues.details(mentioned)
+  details = clues.details(mentioned, known: published)
   if not crowd.clashing(details).is_empty() { return [] }
-  if crowd.count(groups, details) > limit or crowd.count(groups, []) <= limit { return [] }
+  if crowd.count(groups, details) > limit or crowd.count(groups, published) <= limit { return [] }
 
   lone = clues.details(mentioned.filter(mention => stands_alone(mention, mentioned)))
   var found = List<Suggestion>(), misses = 0
-  for plan in plans(workplace, details, limit) {
+  for plan in plans(workplace, clues.details(mentioned), limit, published) {
+    invariant every suggestion in found { changes_only_news(suggestion, own, groups, published) }
     invariant every suggestion in found { allows_for_all(suggestion, own, groups) }
     invariant every suggestion in found { changes_only(suggestion, own, story, workplace) }
     invariant every suggestion in found { suggestion.pronoun_links.is_empty() }
@@ -96,8 +107,8 @@ pub fn find(
     }
 
     if found.any(other => is_as_gentle(other.plan, plan.steps)) { continue }
-    tried = Suggestion(story, workplace, groups, source, mentioned, plan.steps)
-    if limit < tried.count <= Plan(plan.steps, groups, lone).count
+    tried = Suggestion(story, workplace, groups, source, mentioned, plan.steps, published)
+    if limit < tried.count <= Plan(plan.steps, groups, lone, published).count
         and tried.keeps_pronouns(story, all_mentions, workplace) {
       found.push(tried)
     } else {
@@ -110,7 +121,7 @@ pub fn find(
   if not found.is_empty() { return found.sorted_by(suggestion => -suggestion.count) }
 
   // Dropping every detail is the last resort, in case the search has cut off all that would work.
-  last = without_details(story, workplace, source, mentioned, limit)
+  last = without_details(story, workplace, source, mentioned, limit, published)
   if last.count > limit { [last] } else { [] }
 }
 
@@ -122,15 +133,16 @@ fn without_details(
   source: SourceId,
   mentioned: [Mention],
   limit: Limit,
+  published: [Detail],
 ) -> Suggestion {
   claim every mention in mentioned { rewording.broadened(mention.detail, result.plan) is none }
   claim result.keeps_pronouns(story, mentions.find(story.text, workplace), workplace)
   claim changes_only(result, mentioned, story, workplace)
-  claim result.count == clues.count(result.story, workplace, source)
+  claim result.count == clues.count(result.story, workplace, source, published: published)
 
   // There are no gaps and no new links unless the usual words fall short without them.
   spec plan = rewording.dropping_all(workplace, clues.details(mentioned))
-  spec plain = Suggestion(story, workplace, workplace.groups(), source, mentioned, plan)
+  spec plain = Suggestion(story, workplace, workplace.groups(), source, mentioned, plan, published)
   claim if plain.count > limit
       and plain.keeps_pronouns(story, mentions.find(story.text, workplace), workplace) {
     result == plain
@@ -143,10 +155,18 @@ fn without_details(
     source,
     mentioned,
     rewording.dropping_all(workplace, details),
+    published,
   )
   if usual.count > limit and usual.keeps_pronouns(story, found, workplace) { return usual }
 
-  gaps = with_pronoun_links(story, workplace, source, mentioned, rewording.omitting_all(details))
+  gaps = with_pronoun_links(
+    story,
+    workplace,
+    source,
+    mentioned,
+    rewording.omitting_all(details),
+    published,
+  )
   if not gaps.keeps_pronouns(story, found, workplace) {
     panic("a gap makes no pronoun and joins no sentences, so links hold each one that it moves")
   }
@@ -160,17 +180,18 @@ fn with_pronoun_links(
   source: SourceId,
   mentioned: [Mention],
   plan: List<Broadening>,
+  published: [Detail],
 ) -> Suggestion {
   claim result.plan == plan and changes_only(result, mentioned, story, workplace)
-  claim result.count == clues.count(result.story, workplace, source)
+  claim result.count == clues.count(result.story, workplace, source, published: published)
 
   found = mentions.find(story.text, workplace)
-  var it = Suggestion(story, workplace, workplace.groups(), source, mentioned, plan)
+  var it = Suggestion(story, workplace, workplace.groups(), source, mentioned, plan, published)
   if it.keeps_pronouns(story, found, workplace) { return it }
   before = it.left_of(found).filter(mention => mention.is_pronoun())
   after = mentions.find(it.story.text, workplace).filter(mention => mention.is_pronoun())
   it.pronoun_links = pronoun_links.add(edit it.story, after, story, before)
-  it.count = clues.count(it.story, workplace, source)
+  it.count = clues.count(it.story, workplace, source, published: published)
   it
 }
 
@@ -181,14 +202,21 @@ fn Suggestion.new(
   source: SourceId,
   mentioned: [Mention],
   plan: List<Broadening>,
+  published: [Detail],
 ) -> Suggestion {
   claim result.plan == plan and result.story == rewording.apply(story, mentioned, plan).story
   claim result.replaced == rewording.apply(story, mentioned, plan).replaced
   claim changes_only(result, mentioned, story, workplace) and result.pronoun_links.is_empty()
-  claim result.count == crowd.count(groups, clues.details_about(result.story, workplace, source))
+  claim result.count == crowd.count(
+    groups,
+    clues.details_about(result.story, workplace, source, published: published),
+  )
 
   reworded = rewording.apply(story, mentioned, plan)
-  count = crowd.count(groups, clues.details_about(reworded.story, workplace, source))
+  count = crowd.count(
+    groups,
+    clues.details_about(reworded.story, workplace, source, published: published),
+  )
   Suggestion {
     plan,
     story: reworded.story,
@@ -234,6 +262,19 @@ spec fn changes_only(
     }
 }
 
+spec fn changes_only_news(
+  suggestion: Suggestion,
+  mentioned: [Mention],
+  groups: [Group],
+  published: [Detail],
+) -> Bool {
+  every span in suggestion.replaced {
+    any mention in mentioned {
+      span.contains(mention.span) and not crowd.is_out(groups, published, mention.detail)
+    }
+  }
+}
+
 // The count is no more than fit each mention, in the words that the plan gives it or leaves it.
 spec fn allows_for_all(suggestion: Suggestion, mentioned: [Mention], groups: [Group]) -> Bool {
   every mention in mentioned {
@@ -250,14 +291,24 @@ fn stands_alone(mention: Mention, mentioned: [Mention]) -> Bool {
 }
 
 // The plans that look as if they'd work, with the gentlest first.
-fn plans(workplace: Workplace, details: [Detail], limit: Limit) -> List<Plan> {
+fn plans(workplace: Workplace, details: [Detail], limit: Limit, published: [Detail]) -> List<Plan> {
+  claim every plan in result {
+    every step in plan.steps {
+      every detail in details {
+        if crowd.is_out(workplace.groups(), published, detail) { step.spared.has(detail) }
+      }
+    }
+  }
+
   groups = workplace.groups()
-  var open: List<Plan> = [Plan([], groups, details)], working = List<Plan>()
+  spared = details.filter(detail => crowd.is_out(groups, published, detail))
+  var open: List<Plan> = [Plan([], groups, details, published)], working = List<Plan>()
   for topic in Set.of(details.map(detail => detail.topic)) {
     options = rewording.options(workplace, topic)
+      .map(option => Broadening { ..option, spared })
       .filter(option => details.any(detail => option.broadens(detail)))
     longer = open.flat_map(
-      plan => options.map(option => Plan(copy plan.steps + [option], groups, details))
+      plan => options.map(option => Plan(copy plan.steps + [option], groups, details, published))
     )
     working.append(longer.filter(plan => plan.count > limit))
     open.append(longer.filter(plan => plan.count <= limit))
@@ -268,7 +319,12 @@ fn plans(workplace: Workplace, details: [Detail], limit: Limit) -> List<Plan> {
   working.sorted_by(plan => (plan.steps.size, plan.breadth()))
 }
 
-fn Plan.new(steps: List<Broadening>, groups: [Group], details: [Detail]) -> Plan {
+fn Plan.new(
+  steps: List<Broadening>,
+  groups: [Group],
+  details: [Detail],
+  published: [Detail],
+) -> Plan {
   claim result.steps == steps
   claim every detail in details {
     if rewording.broadened(detail, steps) is some(said) {
@@ -278,7 +334,10 @@ fn Plan.new(steps: List<Broadening>, groups: [Group], details: [Detail]) -> Plan
 
   Plan {
     steps,
-    count: crowd.count(groups, details.filter_map(it => rewording.broadened(it, steps))),
+    count: crowd.count(
+      groups,
+      published + details.filter_map(it => rewording.broadened(it, steps)),
+    ),
   }
 }
 
