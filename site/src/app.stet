@@ -13,6 +13,7 @@ import ./head_counts { CountProblems, HeadCounts }
 import ./link_bar { LinkBar }
 import ./loose_list { LooseList }
 import ./notebook
+import ./published { PublishedStories }
 import ./saved
 import ./source_list { SourceList }
 import ./suggestion_list { SuggestionList }
@@ -59,6 +60,7 @@ view Work() {
     <tabs.Panel id="panes">
       match desk.pane {
         :story => { <NextStep/><LinkBar/><Editor/> }
+        :published => <PublishedStories/>
         :head_counts => <HeadCounts/>
         :wording => <Columns/>
       }
@@ -71,7 +73,7 @@ view Side() {
     <SourceList/>
     if desk.shown is some(shown) {
       <CrowdPanel shown={shown}/>
-      if desk.pane == :story {
+      if desk.pane == :story or desk.place != :draft {
         <div class="advice"><SuggestionList shown={shown}/><LooseList/></div>
       }
     }

@@ -98,6 +98,11 @@ pub fn loose(story: Story, found: [Mention], sources: [SourceId]) -> List<Mentio
   )
 }
 
+// The sentences that some mentions are in, each once.
+pub fn sentences(text: Str, mentioned: [Mention]) -> List<Span> {
+  Set.of(mentioned.map(it => prose.sentence_at(text, it.span.start))).keys()
+}
+
 // For each of the pronouns among some mentions, in order, whether it counts toward a source.
 pub fn pronouns_about(story: Story, found: [Mention], source: SourceId) -> List<Bool> {
   found.filter(mention => mention.is_pronoun()).map(pronoun => is_about(story, pronoun, source))
@@ -146,15 +151,18 @@ pub fn count(
   crowd.count(workplace.groups(), details_about(story, workplace, source, published: published))
 }
 
-// The source's count is no higher after a change to the story than it was before.
-pub spec fn is_no_larger(
+// All that a story said about a source is still said after a change to it.
+pub spec fn keeps_details(
   before: Story,
   after: Story,
   workplace: Workplace,
   source: SourceId,
 ) -> Bool {
-  if count(before, workplace, source) returns was and count(after, workplace, source) returns now {
-    now <= was
+  if about(before, mentions.find(before.text, workplace), source) returns was
+      and about(after, mentions.find(after.text, workplace), source) returns now {
+    every mention in was {
+      any other in now { other.detail == mention.detail }
+    }
   }
 }
 

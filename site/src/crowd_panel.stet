@@ -49,10 +49,10 @@ view VerdictNote(shown: Assessment) {
     <div>
       <h2>{shown.verdict.title}</h2>
       <p>{shown.verdict.advice}</p>
-      if not shown.verdict.is_warning and not desk.loose.is_empty() {
+      if not shown.verdict.is_warning and desk.loose_in_all > 0 {
         <p class="uncounted">
           <b>
-            "This leaves out {desk.loose.size.with_noun("detail", "details")} that you haven’t linked to anyone."
+            "This leaves out {desk.loose_in_all.with_noun("detail", "details")} that you haven’t linked to anyone."
           </b>
         </p>
       }

@@ -7,7 +7,7 @@ import ./notebook { Notebook }
 import ./prose
 import ./rewording { Broadening }
 import ./saved { Direction }
-import ./series
+import ./series { Place }
 import ./story { SourceId, Span, Subject }
 import ./suggestions { Suggestion }
 import ./typing { Clipping }
@@ -17,11 +17,13 @@ const long_story_bytes = 6000
 
 pub table Pane | label: Str {
   story        | "Your story"
+  published    | "Published"
   head_counts  | "Head counts"
   wording      | "Wording"
 }
 
 pub var pane = Pane.story
+var chosen_story: Size = 0
 var chosen_source: SourceId = 0
 var selection: Span? = none
 var previewed_plan: List<Broadening>? = none
@@ -30,11 +32,11 @@ var previewed_plan: List<Broadening>? = none
 var clipping = Clipping {}
 var last_cut = Clipping {}
 
-pub live story = saved.current.story
+pub live draft = saved.current.story
 pub live workplace = saved.current.workplace
 pub live lookalikes = @workplace.lookalikes()
 pub live sources = saved.current.sources()
-live found = mentions.find(@story.text, @workplace)
+live found = mentions.find(@draft.text, @workplace)
 
 // None of these changes as she types, so the published stories aren't read again.
 pub live published = saved.current.published
@@ -42,7 +44,26 @@ live readings = series.readings(@published, @workplace)
 live printed = @sources.map(source => series.printed(@readings, source))
 
 pub live assessments = @printed.map(it => assessment.assess(saved.current, @found, it))
-pub live loose = clues.loose(@story, @found, @sources)
+
+// The story that she's reading and linking. It's the draft unless a published one is on show.
+pub live place: Place = if @pane == :published and not @published.is_empty() {
+  :published(min(@chosen_story, @published.size - 1))
+} else {
+  :draft
+}
+
+pub live story = saved.current.story_at(@place)
+
+live draft_loose = clues.loose(@draft, @found, @sources)
+live published_loose = @readings.map(it => clues.loose(it.story, it.found, @sources))
+pub live loose = if @place is :published(index) { @published_loose[index] } else { @draft_loose }
+pub live loose_in_all = @draft_loose.size + @published_loose.sum(it => it.size)
+
+// How many sentences of each published story have details that aren't counted yet.
+pub live waiting = List.filled_by(
+  @published.size,
+  i => clues.sentences(@published[i].text, @published_loose[i]).size,
+)
 
 // The source whose crowd is on show. It's none only if there are no sources.
 pub live shown: Assessment? =
@@ -79,6 +100,11 @@ pub fn open_pane(next: Pane) {
   forget_place()
 }
 
+pub fn open_story(place: Place) {
+  if place is :published(index) { @chosen_story = index }
+  open_pane(if place == :draft { :story } else { :published })
+}
+
 pub fn select(start: Size, end: Size) { @selection = Span { start, end } }
 
 pub fn show_source(source: SourceId) { @chosen_source = source }
@@ -99,9 +125,9 @@ pub fn type_story(text: Str, caret: Size, is_cut: Bool) {
 
 pub fn set_link(span: Span, subject: Subject, is_linked: Bool) {
   saved.change(it => if is_linked {
-    it.link(span, subject)
+    it.link(span, subject, place: @place)
   } else {
-    it.story.unlink(span, subject)
+    it.unlink(span, subject, @place)
   })
 
   if is_linked and subject is :source(source) { show_source(source) }
@@ -111,7 +137,7 @@ pub fn set_link(span: Span, subject: Subject, is_linked: Bool) {
 pub fn dismiss_loose(sentence: Span) {
   spans = @loose.map(mention => mention.span).filter(span => span.overlaps(sentence))
   saved.change(it => {
-    for span in spans { it.link(span, :someone_else) }
+    for span in spans { it.link(span, :someone_else, place: @place) }
   })
 }
 
@@ -161,6 +187,7 @@ pub fn erase() {
 fn start_over() {
   @clipping = Clipping {}
   @last_cut = Clipping {}
+  @chosen_story = 0
   show_source(0)
   open_pane(:story)
 }

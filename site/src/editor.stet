@@ -4,36 +4,20 @@ import browser
 import ./desk
 import ./highlights { Run }
 import ./notebook
+import ./series { Place }
 import ./story { Span }
 import ./undo_buttons
 import ./wording_dialog
 
 pub view Editor() {
   live shown_first = desk.assessments.sorted_by(it => it.source != desk.shown?.source)
-  live runs = highlights.runs(desk.story, :draft, @shown_first, desk.loose, desk.target)
+  live runs = highlights.runs(desk.story, desk.place, @shown_first, desk.loose, desk.target)
 
   <div class="sheet page">
     <div class="highlights" aria-hidden="true">
       for i, run in @runs key i { <Highlight run={run}/> }
     </div>
-    // Some browsers' spelling checks send the text to a server.
-    <textarea
-      id="story"
-      aria-label="Story"
-      placeholder="Write or paste your story here."
-      spellcheck="false"
-      autocomplete="off"
-      value={desk.story.text}
-      on.beforeinput={if event.selection is some((start, end)) { desk.select(start, end) }}
-      on.paste={desk.recall_cut(event.text)}
-      on.input={desk.type_story(
-        value,
-        event.selection?.1 else value.size,
-        event.input_type == "deleteByCut",
-      )}
-      on.keydown={undo_in_place(event)}
-      on.mount={follow_selection(element)}
-    ></textarea>
+    if desk.place == :draft { <DraftField/> } else { <PublishedField/> }
   </div>
   <p class="hint legend">
     <span><mark class="tint-0 linked">"Linked passage"</mark></span>
@@ -42,9 +26,51 @@ pub view Editor() {
     <span><mark class="someone-else">"Someone else"</mark></span>
   </p>
   <p class="hint missed">
-    "Leave a blank line under a headline, since a phrase is read across one line break. The page only knows the words that it underlines. If it has missed a detail, select it and "
+    if desk.place == :draft {
+      "Leave a blank line under a headline, since a phrase is read across one line break. "
+    }
+    "The page only knows the words that it underlines. If it has missed a detail, select it and "
     <AddSelection/>
   </p>
+}
+
+view DraftField() {
+  // Some browsers' spelling checks send the text to a server.
+  <textarea
+    id="story"
+    aria-label="Story"
+    placeholder="Write or paste your story here."
+    spellcheck="false"
+    autocomplete="off"
+    value={desk.draft.text}
+    on.beforeinput={if event.selection is some((start, end)) { desk.select(start, end) }}
+    on.paste={desk.recall_cut(event.text)}
+    on.input={desk.type_story(
+      value,
+      event.selection?.1 else value.size,
+      event.input_type == "deleteByCut",
+    )}
+    on.keydown={undo_in_place(event)}
+    on.mount={follow_selection(element)}
+  ></textarea>
+}
+
+// A `readonly` field has no caret, which she needs to pick a sentence. So this refuses each edit,
+// and goes back to its value after one that can't be refused, as an input method's can't.
+view PublishedField() {
+  <textarea
+    id="story"
+    aria-label="Published story"
+    aria-readonly="true"
+    inputmode="none"
+    spellcheck="false"
+    autocomplete="off"
+    value={desk.story.text}
+    on.beforeinput.prevent={}
+    on.input={}
+    on.keydown={_ = undo_buttons.press(event)}
+    on.mount={follow_selection(element)}
+  ></textarea>
 }
 
 view AddSelection() {
@@ -75,11 +101,11 @@ view Highlight(run: Run) {
   </mark>
 }
 
-// Selects some of the story, which leaves it one press from being linked to someone else.
-pub action select_words(span: Span) {
+// Selects some of a story, which leaves it one press from being linked to someone else.
+pub action select_words(place: Place, span: Span) {
   restart if running
 
-  desk.open_pane(:story)
+  desk.open_story(place)
   await next_draw()
   field = document.get_element_by_id("story")?.as<HTMLTextAreaElement>() else return
   text = desk.story.text

@@ -53,7 +53,7 @@ action copy_story() {
   skip if running
 
   exposed = desk.assessments.filter(it => it.verdict.is_warning).map(it => source_name(it.source))
-  if not await Clipboard.write(desk.story.text) {
+  if not await Clipboard.write(desk.draft.text) {
     toasts.show("This browser wouldn’t copy it.", kind: :error)
   } else if exposed.is_empty() {
     toasts.show("Copied the text alone.")

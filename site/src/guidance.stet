@@ -6,7 +6,7 @@ import ./file_menu
 const example_rows = example.warehouse().rows
 
 pub view NextStep() {
-  if example.is_its_story(desk.story.text) {
+  if example.is_its_story(desk.draft.text) {
     <p class="next-step">
       <span>"This story is made up. Each detail looks harmless alone."</span>
       <button class="primary small" on.click={file_menu.start_afresh()}>"Start your own"</button>

@@ -1,6 +1,7 @@
 import ./example
 import ./notebook { Notebook }
 import ./story { Span, Splice, Story, Subject }
+import ./suggestions
 import ./workplace { Column, Row, Wording, Workplace }
 
 // Where `part` first comes in a text.
@@ -62,5 +63,13 @@ pub fn example_about(person: Str) -> Notebook {
   var book = example.open()
   book.link(span_of(book.story.text, book.story.text.split_text("\n\n")[2]), source_a)
   book.story.apply(Splice { span: span_of(book.story.text, "She"), text: person })
+  book
+}
+
+// The example once it has run, with an empty draft. `card` is the place of the card that was used.
+pub fn example_published(card: Size) -> Notebook {
+  var book = example.open()
+  book.story = suggestions.find(book.story, book.workplace, 0, 5)[card].story
+  book.start_follow_up()
   book
 }

@@ -6,7 +6,7 @@ test "every pane fits a phone and a tablet" {
   tab = open_tab("/")
   for width in [360, 820] {
     tab.resize(width, 800)
-    for pane in ["Head counts", "Wording", "Your story"] {
+    for pane in ["Published", "Head counts", "Wording", "Your story"] {
       tab.click(pane)
       expect not tab.overflows_horizontally(css("html"))
     }

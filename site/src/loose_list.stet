@@ -1,15 +1,14 @@
 // Asks about each sentence that has a detail which counts toward nobody.
+import ./clues
 import ./desk
 import ./notebook { source_name }
-import ./prose
 import ./story { Span }
 
 // A story that has just been pasted has many, and the rest move up as these are answered.
 const max_shown = 3
 
 pub view LooseList() {
-  live text = desk.story.text
-  live sentences = Set.of(desk.loose.map(it => prose.sentence_at(@text, it.span.start))).keys()
+  live sentences = clues.sentences(desk.story.text, desk.loose)
 
   if not @sentences.is_empty() {
     <section class="loose-list" aria-labelledby="loose-title" tabindex="-1">

@@ -126,19 +126,46 @@ pub fn Notebook.remove_published(edit self, index: Size) {
   _ = @published.remove(index)
 }
 
-pub fn Notebook.link(edit self, span: Span, subject: Subject) {
-  require span.lies_in(@story.text)
-  claim identical(self, Notebook { ..old self, story: @story })
-  claim every at in span.start..span.end { @story.is_about(at, subject) }
+// The source's count is no higher after a change than it was before.
+spec fn is_no_larger(before: Notebook, after: Notebook, source: SourceId) -> Bool {
+  if before.count(source) returns was and after.count(source) returns now { now <= was }
+}
 
-  // Linking more of the story to a source never raises their count.
-  claim if subject is :source(source) { clues.is_no_larger(old @story, @story, @workplace, source) }
+// Nothing has changed but the links in one story.
+spec fn relinks_only(place: Place, before: Notebook, after: Notebook) -> Bool {
+  identical(after, Notebook { ..before, story: after.story, published: after.published })
+    and has_same_published_texts(before, after)
+    and after.story.text == before.story.text
+    and (place == :draft or after.story == before.story)
+    and every i, story in after.published { place == :published(i) or story == before.published[i] }
+}
 
-  spec before = @story
-  @story.link(span, subject)
+spec fn has_same_published_texts(before: Notebook, after: Notebook) -> Bool {
+  after.published.size == before.published.size
+    and every i, story in after.published { story.text == before.published[i].text }
+}
+
+pub fn Notebook.link(edit self, span: Span, subject: Subject, place: Place = :draft) {
+  require span.lies_in(@story_at(place).text)
+  claim relinks_only(place, old self, self)
+  claim every at in span.start..span.end { @story_at(place).is_about(at, subject) }
+
+  // Linking more of any story to a source never raises their count.
+  claim if subject is :source(source) { is_no_larger(old self, self, source) }
+
+  spec before = self
+  @story_at(place).link(span, subject)
   if subject is :source(source) {
-    proof clues.linking_more(before, @story, @workplace, source)
+    proof clues.linking_more(before.story_at(place), @story_at(place), @workplace, source)
   }
+}
+
+pub fn Notebook.unlink(edit self, span: Span, subject: Subject, place: Place) {
+  require span.lies_in(@story_at(place).text)
+  claim relinks_only(place, old self, self)
+  claim every at in span.start..span.end { not @story_at(place).is_about(at, subject) }
+
+  @story_at(place).unlink(span, subject)
 }
 
 // `text` is all that's in the story's field after an edit.
@@ -154,7 +181,7 @@ pub fn Notebook.write(edit self, text: Str, selected: Span?, caret: Int, edit cl
     if typing.is_addition(before, change)
         and change.text != old clipping.text
         and clues.leaves_details_whole(before, change, text, @workplace, source) {
-      clues.is_no_larger(before, @story, @workplace, source)
+      is_no_larger(old self, self, source)
     }
   }
 
@@ -163,7 +190,7 @@ pub fn Notebook.write(edit self, text: Str, selected: Span?, caret: Int, edit cl
     if typing.is_addition(before, change)
         and change.text != old clipping.text
         and clues.leaves_details_whole(before, change, text, @workplace, source) {
-      clues.is_no_larger(before, @story, @workplace, source)
+      is_no_larger(old self, self, source)
     }
   } by {
     clues.adding_text(before, change, @story, @workplace, source)

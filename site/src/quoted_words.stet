@@ -7,7 +7,8 @@ pub view QuotedWords(sightings: [Sighting], verb: Str) {
   var presses = 0
 
   fn show_next() {
-    editor.select_words(sightings[@presses % sightings.size].mention.span)
+    next = sightings[@presses % sightings.size]
+    editor.select_words(next.place, next.mention.span)
     @presses += 1
   }
 

@@ -21,7 +21,7 @@ pub view SourceList() {
         </b>
       </button>
     }
-    if desk.pane == :story { <AddAndRemove/> }
+    if desk.pane is :story | :published { <AddAndRemove/> }
   </div>
 }
 

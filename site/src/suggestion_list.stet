@@ -19,6 +19,9 @@ pub view SuggestionList(shown: Assessment) {
           "A rewording could turn another person into your source, so none is offered. To mark words as someone else’s, press them here, and then press “Someone else” above the story."
         </p>
       }
+      :offers(_) if desk.place != :draft => <p class="hint">
+        "What’s published can’t be reworded. Any wording for your draft is under Your story."
+      </p>
       :offers(offered) if offered.is_empty() => <p class="hint">{why_none(shown)}</p>
       :offers(offered) => {
         <ul>

@@ -130,21 +130,16 @@ proof fn linking_keeps_mention(before: Story, after: Story, mention: Mention, so
 
 pub proof fn linking_more(before: Story, after: Story, workplace: Workplace, source: SourceId) {
   require links_more(before, after, source)
-  claim is_no_larger(before, after, workplace, source)
+  claim keeps_details(before, after, workplace, source)
 
-  if count(before, workplace, source) returns _ and count(after, workplace, source) returns _ {
-    found = mentions.find(before.text, workplace)
+  if mentions.find(before.text, workplace) returns found
+      and about(before, found, source) returns _
+      and about(after, found, source) returns _ {
     prove every mention in about(before, found, source) {
       about(after, found, source).has(mention)
     } by {
       linking_keeps_mention(before, after, mention, source)
     }
-
-    crowd.more_details_never_add_people(
-      workplace.groups(),
-      details_about(before, workplace, source),
-      details_about(after, workplace, source),
-    )
   }
 }
 
@@ -244,13 +239,13 @@ pub proof fn adding_text(
   require addition.span.size() == 0 and addition.span.lies_in(before.text)
   require before.spliced(addition) returns _ and after == before.spliced(addition)
   claim if leaves_details_whole(before, addition, after.text, workplace, source) {
-    is_no_larger(before, after, workplace, source)
+    keeps_details(before, after, workplace, source)
   }
 
   splicing_adds(before, addition, after)
   if leaves_details_whole(before, addition, after.text, workplace, source)
-      and count(before, workplace, source) returns _
-      and count(after, workplace, source) returns _ {
+      and about(before, mentions.find(before.text, workplace), source) returns _
+      and about(after, mentions.find(after.text, workplace), source) returns _ {
     found = mentions.find(after.text, workplace)
     prove every mention in about(before, mentions.find(before.text, workplace), source) {
       any moved in about(after, found, source) { moved.detail == mention.detail }
@@ -263,11 +258,5 @@ pub proof fn adding_text(
         adding_keeps_mention(before, addition, after, source, mention, moved)
       }
     }
-
-    crowd.more_details_never_add_people(
-      workplace.groups(),
-      details_about(before, workplace, source),
-      details_about(after, workplace, source),
-    )
   }
 }

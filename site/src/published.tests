@@ -1,0 +1,81 @@
+import test_tabs { css, open_tab, role }
+import ./helpers { example_published }
+import ./page_helpers { counts, open_book, questions }
+import ./story { Story }
+
+with test_tabs
+
+const field = "Published story"
+const last_paragraph = "The driver, who was hired years ago, is now looking for other work."
+
+test "with nothing published the tab says so, and asks nothing about the draft" {
+  tab = open_tab("/")
+  tab.click("Published")
+  expect tab.is_visible("Nothing is published yet.") and questions(tab).is_empty()
+}
+
+test "published stories are numbered in order, and each is asked about by itself" {
+  var book = example_published(0)
+  book.add_published("\nA packer left.")
+  book.story = Story("A shift lead spoke.")
+  tab = open_book(book)
+  expect questions(tab) == ["A shift lead spoke."]
+  expect tab.texts(css(".uncounted"))
+    == ["This leaves out 4 details that you haven’t linked to anyone."]
+  tab.click("Published")
+  expect tab.texts(css(".stories [role=tab]")) == [
+    "1. Workers at Harborline Foods were told to rewrite… 1 waiting",
+    "2. A packer left. 1 waiting",
+  ]
+  expect questions(tab) == [last_paragraph]
+  expect tab.texts(css(".highlights .detail")) == ["She", "driver", "he", "last spring"]
+
+  tab.click(css(".stories [role=tab]", showing: "packer"))
+  expect tab.value(field) == "\nA packer left." and questions(tab) == ["A packer left."]
+  expect tab.count(css(".highlights .detail")) == 0
+  tab.click(css(".question button", text: "Someone else"))
+  expect tab.texts(css(".highlights .someone-else")) == ["packer"] and questions(tab).is_empty()
+  expect tab.texts(css(".stories small")) == ["1 waiting"]
+}
+
+test "typing, pasting and deleting in a published story change nothing" {
+  book = example_published(0)
+  tab = open_book(book)
+  stored = tab.stored(:local, "notebook")
+  tab.click("Published")
+  for keys in [
+    ["ctrl+end", "x"],
+    ["left", "backspace"],
+    ["ctrl+a", "delete"],
+    ["ctrl+a", "ctrl+x"],
+  ] {
+    for key in keys { tab.press_in(field, key) }
+    tab.paste(field, "A packer.")
+    expect tab.value(field) == book.published[0].text
+  }
+
+  expect tab.stored(:local, "notebook") == stored and tab.is_disabled("Undo")
+}
+
+test "a published sentence is linked and unlinked as the draft's are, and that can be undone" {
+  tab = open_book(example_published(0))
+  tab.click("Published")
+  for key in ["ctrl+end", "left"] { tab.press_in(field, key) }
+  tab.click("About Source B")
+  expect counts(tab) == ["Source A 13", "Source B 13"] and questions(tab).is_empty()
+  tab.click("About Source B")
+  expect counts(tab) == ["Source A 13", "Source B 29"] and questions(tab) == [last_paragraph]
+  tab.press_in(field, "ctrl+z")
+  expect counts(tab) == ["Source A 13", "Source B 13"]
+  tab.click("Your story")
+  expect tab.value("Story") == ""
+}
+
+test "copying gives the draft, even while a published story is on show" {
+  var book = example_published(0)
+  book.story = Story("A draft.")
+  tab = open_book(book)
+  tab.click("Published")
+  tab.click("Copy the story")
+  expect tab.copied() == "A draft."
+}
