@@ -8,6 +8,7 @@ import ./crowd_panel { CrowdPanel }
 import ./desk { Pane }
 import ./editor { Editor }
 import ./file_menu { FileMenu }
+import ./follow_up { FollowUp, PublishedNote }
 import ./guidance { NextStep, SmallPrint }
 import ./head_counts { CountProblems, HeadCounts }
 import ./link_bar { LinkBar }
@@ -24,6 +25,8 @@ import ./wording_dialog { WordingDialog }
 
 // Erasing is the one step that Undo can't take back.
 claim before saved.erase() { dialog.confirm returned true }
+
+claim before desk.start_follow_up() { dialog.confirm returned true }
 
 // A button only applies a suggestion whose count was drawn along with it.
 claim before desk.reword(used) { Suggestion.shown_count(used) called }
@@ -59,7 +62,7 @@ view Work() {
     </tabs.Tabs>
     <tabs.Panel id="panes">
       match desk.pane {
-        :story => { <NextStep/><LinkBar/><Editor/> }
+        :story => { <NextStep/><PublishedNote/><LinkBar/><Editor/><FollowUp/> }
         :published => <PublishedStories/>
         :head_counts => <HeadCounts/>
         :wording => <Columns/>

@@ -26,6 +26,11 @@ pub data Assessment {
   published_count: Int,
 }
 
+// Whether the published details alone have brought the crowd down to the limit.
+pub fn Assessment.is_too_late(self) -> Bool {
+  not @published.is_empty() and @published_count <= @limit
+}
+
 // `found` has all of the draft's mentions, which are looked for just once for all the sources.
 // `printed` is worked out beforehand too, so that typing doesn't read the published stories again.
 pub fn assess(notebook: Notebook, found: [Mention], printed: Printed) -> Assessment {

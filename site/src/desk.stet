@@ -45,6 +45,9 @@ live printed = @sources.map(source => series.printed(@readings, source))
 
 pub live assessments = @printed.map(it => assessment.assess(saved.current, @found, it))
 
+pub live warned_names =
+  @assessments.filter(it => it.verdict.is_warning).map(it => notebook.source_name(it.source))
+
 // The story that she's reading and linking. It's the draft unless a published one is on show.
 pub live place: Place = if @pane == :published and not @published.is_empty() {
   :published(min(@chosen_story, @published.size - 1))
@@ -54,7 +57,7 @@ pub live place: Place = if @pane == :published and not @published.is_empty() {
 
 pub live story = saved.current.story_at(@place)
 
-live draft_loose = clues.loose(@draft, @found, @sources)
+pub live draft_loose = clues.loose(@draft, @found, @sources)
 live published_loose = @readings.map(it => clues.loose(it.story, it.found, @sources))
 pub live loose = if @place is :published(index) { @published_loose[index] } else { @draft_loose }
 pub live loose_in_all = @draft_loose.size + @published_loose.sum(it => it.size)
@@ -173,6 +176,11 @@ pub fn add_source() {
 }
 
 pub fn remove_source(source: SourceId) { saved.change(it => it.remove_source(source)) }
+
+pub fn start_follow_up() {
+  saved.change(it => it.start_follow_up())
+  open_pane(:story)
+}
 
 pub fn open_notebook(next: Notebook) {
   saved.change(it => it = next)

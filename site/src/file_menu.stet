@@ -8,7 +8,8 @@ import widgets/menus
 import widgets/toasts
 import ./desk
 import ./example
-import ./notebook { Notebook, source_name }
+import ./follow_up
+import ./notebook { Notebook }
 import ./saved
 import ./unread_work { UnreadMenuItems }
 
@@ -20,6 +21,9 @@ pub view FileMenu() {
   </button>
   <menus.Menu class="icon" aria-label="More">
     view label() { <Icon name={icons.ellipsis}/> }
+    <menus.MenuItem disabled={not follow_up.can_start} on.click={follow_up.ask()}>
+      "Start a follow-up…"
+    </menus.MenuItem>
     <menus.MenuItem on.click={start_afresh()}>"Start a new story"</menus.MenuItem>
     <menus.MenuItem on.click={replace(example.open())}>"Open the example"</menus.MenuItem>
     <menus.MenuItem on.click={download()}>"Download a backup"</menus.MenuItem>
@@ -52,7 +56,7 @@ view OpenDialog() {
 action copy_story() {
   skip if running
 
-  exposed = desk.assessments.filter(it => it.verdict.is_warning).map(it => source_name(it.source))
+  exposed = desk.warned_names
   if not await Clipboard.write(desk.draft.text) {
     toasts.show("This browser wouldn’t copy it.", kind: :error)
   } else if exposed.is_empty() {

@@ -31,7 +31,7 @@ pub view SmallPrint() {
   <footer class="small-print hint">
     <p>
       <b>"A count is never a promise. "</b>
-      "It’s only as good as your head counts, and it leaves out who could have known what your source told you, how they talk, and what’s been published before."
+      "It’s only as good as your head counts, and it leaves out who could have known what your source told you, how they talk, and anything published that you haven’t entered."
     </p>
     <p>
       <b>"Your work isn’t sent anywhere. "</b>

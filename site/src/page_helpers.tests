@@ -53,6 +53,16 @@ pub fn choose(tab: BrowserTab, item: Str) {
   tab.click(item)
 }
 
+pub fn start_follow_up(tab: BrowserTab) {
+  tab.click("Start a follow-up")
+  tab.click("Start the follow-up")
+}
+
+pub fn write_for_a(tab: BrowserTab, sentence: Str) {
+  tab.type("Story", sentence)
+  tab.click("About Source A")
+}
+
 pub fn open_backup_in(tab: BrowserTab, contents: [u8]) {
   tab.add_file("notes.json", "application/json", contents)
   choose(tab, "Open a backup…")

@@ -18,6 +18,7 @@ pub view SuggestionList(shown: Assessment) {
         <p class="hint">
           "A rewording could turn another person into your source, so none is offered. To mark words as someone else’s, press them here, and then press “Someone else” above the story."
         </p>
+        if shown.is_too_late() { <p class="hint">{too_late(shown)}</p> }
       }
       :offers(_) if desk.place != :draft => <p class="hint">
         "What’s published can’t be reworded. Any wording for your draft is under Your story."
@@ -68,12 +69,17 @@ fn why_none(shown: Assessment) -> Text {
     return "If the crowd falls to {shown.limit.with_commas()} or fewer, ways to widen it will show here."
   }
 
+  if shown.is_too_late() { return too_late(shown) }
   if shown.staff <= shown.limit {
     return "No wording can help, since the whole staff is only {shown.staff.with_commas()}. Think about not naming the workplace."
   }
 
   if desk.is_waiting_for_pause { return "Looking for wording as soon as you pause…" }
   "The page found no rewording that’s enough. Try rewriting the passages without these details."
+}
+
+fn too_late(shown: Assessment) -> Text {
+  "What’s published already leaves {shown.published_count.with_commas()}, and your limit is {shown.limit.with_commas()}. Rewording can’t take back what’s printed."
 }
 
 view Card(suggestion: Suggestion) {
