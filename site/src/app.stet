@@ -27,6 +27,7 @@ import ./wording_dialog { WordingDialog }
 claim before saved.erase() { dialog.confirm returned true }
 
 claim before desk.start_follow_up() { dialog.confirm returned true }
+claim before desk.remove_published(_, _) { dialog.confirm returned true }
 
 // A button only applies a suggestion whose count was drawn along with it.
 claim before desk.reword(used) { Suggestion.shown_count(used) called }

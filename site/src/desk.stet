@@ -182,6 +182,19 @@ pub fn start_follow_up() {
   open_pane(:story)
 }
 
+pub fn add_published(text: Str) {
+  index = @published.size
+  saved.change(it => it.add_published(text))
+  open_story(:published(index))
+}
+
+// Another tab may have moved the story since she was asked about it, and then none is removed.
+pub fn remove_published(index: Size, text: Str) {
+  if @published.get(index)?.text != text { return }
+  saved.change(it => it.remove_published(index))
+  forget_place()
+}
+
 pub fn open_notebook(next: Notebook) {
   saved.change(it => it = next)
   start_over()

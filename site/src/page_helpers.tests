@@ -58,6 +58,13 @@ pub fn start_follow_up(tab: BrowserTab) {
   tab.click("Start the follow-up")
 }
 
+pub fn paste_in_story(tab: BrowserTab, text: Str) {
+  tab.click("Published")
+  tab.click("Paste in a story")
+  tab.paste("Its text", text)
+  tab.click("Add the story")
+}
+
 pub fn write_for_a(tab: BrowserTab, sentence: Str) {
   tab.type("Story", sentence)
   tab.click("About Source A")

@@ -14,3 +14,5 @@ header button { flex: none; }
 .published :global(.stories [role="tab"]) { flex: none; justify-content: start; width: 100%; }
 .opening { overflow: hidden; font-family: var(--font-heading); text-overflow: ellipsis; }
 small { margin-inline-start: auto; color: var(--alarm); }
+
+textarea { min-height: 9rem; max-height: 40dvh; }

@@ -1,6 +1,6 @@
 import test_tabs { css, open_tab, role }
 import ./helpers { example_published }
-import ./page_helpers { counts, open_book, questions }
+import ./page_helpers { counts, open_book, paste_in_story, questions, start_follow_up }
 import ./story { Story }
 
 with test_tabs
@@ -78,4 +78,57 @@ test "copying gives the draft, even while a published story is on show" {
   tab.click("Published")
   tab.click("Copy the story")
   expect tab.copied() == "A draft."
+}
+
+test "a story that ran elsewhere counts once it's linked, and its removal can be undone" {
+  tab = open_tab("/")
+  (draft, marks) = (tab.value("Story"), tab.texts(css(".linked, .someone-else")))
+  paste_in_story(tab, "The trucker works in dry goods.")
+  expect counts(tab) == ["Source A 1", "Source B 29"]
+  tab.click(css(".question button", text: "Source B"))
+  expect counts(tab) == ["Source A 1", "Source B 16"]
+  tab.click("Remove story 1")
+  tab.click("Cancel")
+  expect counts(tab) == ["Source A 1", "Source B 16"]
+  tab.click("Remove story 1")
+  tab.click("Remove")
+  expect counts(tab) == ["Source A 1", "Source B 29"]
+    and tab.is_visible("Nothing is published yet.")
+  tab.click("Undo")
+  expect counts(tab) == ["Source A 1", "Source B 16"]
+  expect tab.texts(css(".highlights .detail.tint-1")) == ["trucker", "dry goods"]
+
+  tab.click("Your story")
+  start_follow_up(tab)
+  expect tab.value("Story") == "" and counts(tab) == ["Source A 1", "Source B 16"]
+  tab.click("Undo")
+  expect tab.value("Story") == draft and tab.texts(css(".linked, .someone-else")) == marks
+}
+
+test "a blank story can't be pasted in, and one Undo takes back an addition" {
+  tab = open_book(example_published(0))
+  tab.click("Published")
+  tab.click("Paste in a story")
+  tab.paste("Its text", " \n")
+  expect tab.is_disabled("Add the story")
+  tab.click("Cancel")
+  paste_in_story(tab, "A packer left.")
+  expect tab.value(field) == "A packer left." and tab.is_visible("Story 2, as published")
+  tab.click("Undo")
+  expect tab.count(css(".stories [role=tab]")) == 1 and tab.is_visible("Story 1, as published")
+}
+
+test "a yes doesn't remove the story that another tab has moved into that place" {
+  var book = example_published(0)
+  book.add_published("A packer left.")
+  (tab, other) = (open_book(book), open_tab("/"))
+  for it in [tab, other] {
+    it.click("Published")
+    it.click("Remove story 1")
+  }
+
+  for it in [other, tab] { it.click("Remove") }
+  for it in [tab, other] {
+    expect it.texts(css(".stories [role=tab]")) == ["1. A packer left. 1 waiting"]
+  }
 }
