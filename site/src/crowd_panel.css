@@ -28,6 +28,7 @@
 .steps small { color: var(--muted-foreground); }
 .steps b { font-variant-numeric: tabular-nums; }
 .steps .is-low b { color: var(--alarm); }
+.steps .published-count { padding-bottom: 0.6rem; border-bottom: 1px solid var(--border); font-weight: 700; }
 
 .steps i {
   grid-column: 1 / -1;

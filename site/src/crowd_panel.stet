@@ -5,6 +5,7 @@ import ./crowd_picture { CrowdPicture }
 import ./desk
 import ./notebook { source_name }
 import ./quoted_words { QuotedWords }
+import ./series
 
 pub view CrowdPanel(shown: Assessment) {
   <section class="crowd" aria-label="The crowd">
@@ -69,10 +70,24 @@ view Narrowing(shown: Assessment) {
   <h3 class="eyebrow">"What a reader learns"</h3>
   <ol class="steps">
     <Bar count={shown.staff} shown={shown}>"Everyone there"</Bar>
-    for i, step in shown.steps key i {
-      <Bar count={step.count} shown={shown}><StepLabel step={step}/></Bar>
+    <Steps steps={shown.steps[..shown.published.size]} shown={shown}/>
+    if not desk.published.is_empty() {
+      <Bar count={shown.published_count} shown={shown} class="published-count">
+        if desk.published.size == 1 {
+          "The published story alone leaves"
+        } else {
+          "The published stories alone leave"
+        }
+      </Bar>
     }
+    <Steps steps={shown.steps[shown.published.size..]} shown={shown}/>
   </ol>
+}
+
+view Steps(steps: [Step], shown: Assessment) {
+  for i, step in steps key i {
+    <Bar count={step.count} shown={shown}><StepLabel key={(shown.source, step.detail)} step={step}/></Bar>
+  }
 }
 
 view StepLabel(step: Step) {
@@ -81,11 +96,12 @@ view StepLabel(step: Step) {
   <small>
     {desk.workplace.topic_name(step.detail.topic)}
     if step.sightings.size > 1 { ", {step.sightings.size} times" }
+    if not desk.published.is_empty() { ", in {series.names(step.sightings)}" }
   </small>
 }
 
-view Bar(count: Int, shown: Assessment, children: view()) {
-  <li class.is-low={count <= shown.limit}>
+view Bar(count: Int, shown: Assessment, children: view(), ...li) {
+  <li class.is-low={count <= shown.limit} ...>
     <span>children()</span>
     " "
     <b>{count.with_commas()}</b>

@@ -1,4 +1,5 @@
 import test_tabs { BrowserTab, css, open_tab }
+import ./drawn_series { about_a }
 import ./helpers { example_published }
 import ./page_helpers {
   card_counts, choose, counts, headline, open_book, questions, start_follow_up, write_for_a,
@@ -27,6 +28,13 @@ test "a follow-up keeps the counts, and its card rewords only the draft" {
   write_for_a(tab, "A manager has now been questioned.")
   expect headline(tab) == "1 of 159 fits Source A" and tab.is_visible("This points to one person")
   expect card_counts(tab) == ["13"]
+    and tab.texts(css(".steps li")) == [
+      "Everyone there 159",
+      "She Gender, in story 1 62",
+      "last spring Joined, in story 1 13",
+      "The published story alone leaves 13",
+      "manager Role, in the draft 1",
+    ]
   tab.click("Use this: An employee")
   expect tab.value("Story") == "An employee has now been questioned."
   expect headline(tab) == "13 of 159 fit Source A"
@@ -66,6 +74,7 @@ test "the question gives the warnings, and no card takes back what's printed" {
   tab.click("Start the follow-up")
   write_for_a(tab, "She spoke again.")
   expect headline(tab) == "1 of 159 fits Source A" and card_counts(tab).is_empty()
+  expect tab.texts(css(".published-count")) == ["The published story alone leaves 3"]
   expect tab.texts(css(".suggestions .hint")) == [
     "What’s published already leaves 3, and your limit is 5. Rewording can’t take back what’s printed.",
   ]
@@ -120,4 +129,49 @@ test "the published sentences that are waiting are counted beside the draft" {
 
   expect tab.count(css(".published-note")) == 0
   expect tab.has_text(css(".small-print"), "anything published that you haven’t entered")
+}
+
+test "a detail leads to each of its places, story by story" {
+  var book = example_published(0)
+  book.published = [about_a("Nobody spoke."), about_a("A manager spoke."), about_a("So she left.")]
+  book.story = about_a("Then her boss, the manager, left.")
+  tab = open_book(book)
+  expect tab.texts(css(".steps li"))[1..] == [
+    "manager Role, 2 times, in story 2 and the draft 14",
+    "she Gender, 2 times, in story 3 and the draft 6",
+    "The published stories alone leave 6",
+  ]
+  tab.click("Find she in story 3")
+  expect tab.is_focused("Published story") and tab.value("Published story") == "So she left."
+  expect tab.texts(css(".highlights .target")) == ["she"]
+  tab.click("Find manager in story 2")
+  expect tab.is_focused("Published story") and tab.value("Published story") == "A manager spoke."
+  tab.click("Find she in story 3")
+  expect tab.is_focused("Story") and tab.texts(css(".highlights .target")) == ["her"]
+}
+
+test "a clash across stories says which story each word is in" {
+  tab = follow_up_after("an employee")
+  expect tab.is_visible("1 published sentence is waiting to be counted.")
+  tab.click("Say who it’s about")
+  tab.click(css(".question button", text: "Source B"))
+  expect counts(tab) == ["Source A 13", "Source B 13"]
+  tab.click("Your story")
+  write_for_a(tab, "He was questioned.")
+  expect headline(tab) == "0 of 159 fit Source A" and card_counts(tab).is_empty()
+  expect tab.texts(css(".clash span")) == ["She in story 1", "He in the draft"]
+  expect not tab.has_text(css(".suggestions"), "can’t take back")
+
+  tab.click("Select She in story 1")
+  expect tab.count(css(".clash")) == 1
+  tab.click("About Someone else")
+  expect headline(tab) == "12 of 159 fit Source A" and tab.count(css(".clash")) == 0
+}
+
+test "published stories that clash get the note, and can't be taken back" {
+  var book = example_published(0)
+  book.published.push(about_a("He left."))
+  tab = open_book(book)
+  expect tab.texts(css(".clash span")) == ["She in story 1", "He in story 2"]
+  expect tab.has_text(css(".suggestions"), "Rewording can’t take back what’s printed.")
 }

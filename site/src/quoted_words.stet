@@ -1,4 +1,4 @@
-// Quotes words from the story. Each press selects the next of their places.
+// Quotes words from the stories. Each press selects the next of their places.
 import ./editor
 import ./saved
 import ./series { Sighting }
@@ -14,8 +14,9 @@ pub view QuotedWords(sightings: [Sighting], verb: Str) {
 
   first = sightings.first() else return
   words = words_of(first)
+  story = if first.place == :draft { "the story" } else { series.names([first]) }
 
-  <button class="plain" aria-label="{verb} {words} in the story" on.click={show_next()}>
+  <button class="plain" aria-label="{verb} {words} in {story}" on.click={show_next()}>
     <q>{words}</q>
   </button>
 }

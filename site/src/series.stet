@@ -59,3 +59,38 @@ spec fn is_published(sighting: Sighting, stories: [Reading], source: SourceId) -
 pub fn at(place: Place, mentioned: [Mention]) -> List<Sighting> {
   mentioned.map(mention => Sighting { place, mention })
 }
+
+// Names the stories that some sightings are in, which are in order, as in "stories 1 to 3, 5 and
+// the draft".
+pub fn names(sightings: [Sighting]) -> Text {
+  var runs = List<(Int, Int)>()
+  for sighting in sightings {
+    :published(index) = sighting.place else continue
+    if edit runs.last() is some(run) and index <= run.1 {
+      run.1 = index + 1
+    } else {
+      runs.push((index + 1, index + 1))
+    }
+  }
+
+  var parts = runs.flat_map(((first, last)) => numbers(first, last))
+  if not parts.is_empty() {
+    parts[0] = if runs[0].0 == runs[runs.size - 1].1 {
+      "story {parts[0]}"
+    } else {
+      "stories {parts[0]}"
+    }
+  }
+
+  if sightings.any(it => it.place == :draft) { parts.push("the draft") }
+  last = parts.pop() else return ""
+  if parts.is_empty() { last } else { "{parts.join(", ")} and {last}" }
+}
+
+fn numbers(first: Int, last: Int) -> List<Text> {
+  if last - first > 1 {
+    ["{first} to {last}"]
+  } else {
+    List.filled_by(last - first + 1, i => "{first + i}")
+  }
+}

@@ -41,6 +41,24 @@ test "a source who's only in a published story is listed, until they're removed 
   expect book.add_source() == 1 and book.count(1) == 61
 }
 
+test "stories are named by their numbers, in runs" {
+  mention = in_hospital([about_a("She")], Story("")).printed(0).sightings[0].mention
+  cases: List<(List<Place>, Text)> = [
+    ([:draft, :draft], "the draft"),
+    ([:published(1), :published(1)], "story 2"),
+    ([:published(0), :draft], "story 1 and the draft"),
+    ([:published(0), :published(1)], "stories 1 and 2"),
+    ([:published(0), :published(2)], "stories 1 and 3"),
+    (
+      [:published(0), :published(1), :published(2), :published(4), :draft],
+      "stories 1 to 3, 5 and the draft",
+    ),
+  ]
+  for (places, text) in cases {
+    expect names(places.map(place => Sighting { place, mention })) == text
+  }
+}
+
 test "any series' count matches the model, and a follow-up doesn't change it" (
   published: Series,
   draft: Lines,

@@ -45,6 +45,7 @@ view ClashNote(clash: Clash) {
         <span>
           <QuotedWords sightings={sightings} verb="Select"/>
           if sightings.size > 1 { " " <small>"×{sightings.size}"</small> }
+          if not desk.published.is_empty() { " " <small>"in {series.names(sightings)}"</small> }
         </span>
       }
     </p>
