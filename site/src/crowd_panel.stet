@@ -86,7 +86,9 @@ view Narrowing(shown: Assessment) {
 
 view Steps(steps: [Step], shown: Assessment) {
   for i, step in steps key i {
-    <Bar count={step.count} shown={shown}><StepLabel key={(shown.source, step.detail)} step={step}/></Bar>
+    <Bar count={step.count} shown={shown}>
+      <StepLabel key={(shown.source, step.detail.topic)} step={step}/>
+    </Bar>
   }
 }
 

@@ -172,7 +172,12 @@ pub fn set_limit(source: SourceId, limit: Limit) { saved.change(it => it.limits[
 pub fn add_source() {
   var added: SourceId? = none
   saved.change(it => added = it.add_source())
-  if added is some(source) { show_source(source) }
+  source = added else return
+  show_source(source)
+
+  // What was cut may still be linked to whoever had this letter before.
+  @clipping = @clipping.without(source)
+  @last_cut = @last_cut.without(source)
 }
 
 pub fn remove_source(source: SourceId) { saved.change(it => it.remove_source(source)) }

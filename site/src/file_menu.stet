@@ -72,7 +72,7 @@ action replace(next: Notebook) {
   skip if running
 
   has_work = saved.current != example.open() and saved.current != notebook.blank()
-  detail = "Its text, links and head counts will go. To keep them, download a backup first."
+  detail = "Its text, links and head counts will go, and so will any published stories. To keep them, download a backup first."
   if has_work
       and not await dialog.confirm("Replace this story?", detail: detail, accept: "Replace") {
     return
@@ -100,7 +100,7 @@ action open_backup(file: File) {
 action ask_to_erase() {
   skip if running
 
-  detail = "This removes the story, its links and the head counts, and can’t be undone."
+  detail = "This removes the draft, any published stories, their links and the head counts, and can’t be undone."
   if await dialog.confirm(
     "Erase everything?",
     detail: detail,

@@ -50,7 +50,7 @@ view AddAndRemove() {
 action remove(source: SourceId) {
   skip if running
 
-  detail = "Their passages stay in the story, and are no longer counted."
+  detail = "This unlinks them in every story, published or not. Their passages stay, and are no longer counted."
   if await dialog.confirm(
     "Remove {source_name(source)}?",
     detail: detail,

@@ -8,12 +8,16 @@ import ./revision { Edit }
 import ./someone_else
 import ./spelling
 import ./standing_text
-import ./story { Link, Span, Splice, Story, Subject, covers, place_after }
+import ./story { Link, SourceId, Span, Splice, Story, Subject, covers, place_after }
 import ./words
 
 // Text that was cut, with its links, which are measured from its own start.
 pub data Clipping { text: Text = "", links: List<Link> = [] }
   where every link in links { link.span.end <= text.size }
+
+pub fn Clipping.without(self, source: SourceId) -> Clipping {
+  Clipping { text: @text, links: @links.filter(link => link.subject != :source(source)) }
+}
 
 // Shorter text than this is typed and not moved, so a match with the clipping would be chance.
 const min_passage_size = 8
