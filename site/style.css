@@ -76,6 +76,9 @@ html, body { background: var(--desk); }
 
 .hint { margin: 0; font-size: 0.8125rem; line-height: 1.45; color: var(--muted-foreground); }
 
+/* A question may quote a story's opening words. */
+dialog.confirm { overflow-wrap: anywhere; }
+
 /* A button that stands for a source. */
 button.source { border-radius: 2rem; background: var(--paper); color: var(--foreground); }
 
@@ -102,6 +105,7 @@ button.source[aria-pressed="true"] {
   .masthead > p { display: none; }
   .desk { grid-template-columns: minmax(0, 1fr); gap: 0; }
   .work { padding-bottom: 0.5rem; }
+  #panes { column-gap: 1rem; font-size: 0.875rem; }
 
   .side, .side:has(.advice) {
     position: static;

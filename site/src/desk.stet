@@ -62,11 +62,9 @@ live published_loose = @readings.map(it => clues.loose(it.story, it.found, @sour
 pub live loose = if @place is :published(index) { @published_loose[index] } else { @draft_loose }
 pub live loose_in_all = @draft_loose.size + @published_loose.sum(it => it.size)
 
-// How many sentences of each published story have details that aren't counted yet.
-pub live waiting = List.filled_by(
-  @published.size,
-  i => clues.sentences(@published[i].text, @published_loose[i]).size,
-)
+// For each published story, the sentences that have details which aren't counted yet.
+pub live waiting = List.filled_by(@published.size, i => clues.sentences(@published[i].text, @published_loose[i]))
+pub live waiting_in_all = @waiting.sum(sentences => sentences.size)
 
 // The source whose crowd is on show. It's none only if there are no sources.
 pub live shown: Assessment? =

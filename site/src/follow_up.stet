@@ -2,6 +2,7 @@
 import widgets/dialog
 import ./clues
 import ./desk
+import ./editor
 import ./notebook
 
 pub live can_start = not notebook.is_blank(desk.draft.text)
@@ -40,19 +41,22 @@ fn question() -> Text {
     sentences.push("No sentence in this draft is waiting to be counted.")
   }
 
-  if desk.waiting.sum() > 0 { sentences.push(waiting_note()) }
+  if desk.waiting_in_all > 0 { sentences.push(waiting_note()) }
   sentences.join(" ")
 }
 
 fn waiting_note() -> Text {
-  "{desk.waiting.sum().with_noun("published sentence is", "published sentences are")} waiting to be counted."
+  "{desk.waiting_in_all.with_noun("published sentence is", "published sentences are")} waiting to be counted."
 }
 
 pub view PublishedNote() {
-  if desk.waiting.find_where(count => count > 0) is some(first) {
+  if desk.waiting.find_where(sentences => not sentences.is_empty()) is some(first) {
     <p class="published-note">
       <span>{waiting_note()}</span>
-      <button class="small" on.click={desk.open_story(:published(first))}>
+      <button
+        class="small"
+        on.click={editor.select_words(:published(first), desk.waiting[first][0])}
+      >
         "Say who it’s about"
       </button>
     </p>

@@ -154,7 +154,7 @@ test "a clash across stories says which story each word is in" {
   tab = follow_up_after("an employee")
   expect tab.is_visible("1 published sentence is waiting to be counted.")
   tab.click("Say who it’s about")
-  tab.click(css(".question button", text: "Source B"))
+  tab.click("About Source B")
   expect counts(tab) == ["Source A 13", "Source B 13"]
   tab.click("Your story")
   write_for_a(tab, "He was questioned.")

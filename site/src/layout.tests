@@ -1,4 +1,6 @@
-import test_tabs { css, open_tab }
+import json
+import test_tabs { css, open_blank_tab, open_tab }
+import ./helpers { example_published }
 
 with test_tabs
 
@@ -43,4 +45,25 @@ test "a press on a highlight lands on the same words in the field, at any width"
 test "the page survives random use" {
   set_time_limit(120s)
   open_tab("/").run_random_steps(80)
+}
+
+test "published stories fit a phone, where a tap picks a sentence to link" {
+  var book = example_published(0)
+  book.add_published("{"Unbroken".repeat(40)} is a packer.")
+  tab = open_blank_tab()
+  tab.add_touch_screen()
+  tab.resize(360, 800)
+  tab.store(:local, "notebook", json.encode(book))
+  tab.visit("/")
+  expect not tab.overflows_horizontally(css("html"))
+  tab.tap("Published")
+  expect not tab.overflows_horizontally(css("html"))
+    and not tab.overflows_horizontally(css("#panes"))
+  tab.tap(css(".stories [role=tab]", showing: "Unbroken"))
+  expect not tab.overflows_horizontally(css("html"))
+  tab.tap("Published story")
+  tab.tap("About Source A")
+  expect tab.texts(css(".tally-line")) == ["9 of 159 fit Source A"]
+  tab.tap("Remove story 2")
+  expect not tab.overflows_horizontally(css("dialog"))
 }

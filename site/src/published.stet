@@ -70,7 +70,7 @@ view AddDialog(on.close) {
 
 view StoryLabel(index: Size) {
   story = desk.published.get(index) else return
-  waiting = desk.waiting[index]
+  waiting = desk.waiting[index].size
 
   <b>"{index + 1}."</b>
   " "
