@@ -148,7 +148,24 @@ pub fn count(
   source: SourceId,
   published: [Detail] = [],
 ) -> Int {
+  spec known = details(about(story, mentions.find(story.text, workplace), source), known: published)
+  claim result == crowd.fitting_all(workplace.groups(), known)
+  claim result <= crowd.fitting_all(workplace.groups(), published)
+
   crowd.count(workplace.groups(), details_about(story, workplace, source, published: published))
+}
+
+// Reading the story from scratch doesn't panic.
+pub spec fn can_be_read(story: Story, workplace: Workplace, source: SourceId) -> Bool {
+  about(story, mentions.find(story.text, workplace), source) returns _
+}
+
+// The story, read on its own, gives this detail about the source.
+pub spec fn says(story: Story, workplace: Workplace, source: SourceId, detail: Detail) -> Bool {
+  can_be_read(story, workplace, source)
+    and any mention in about(story, mentions.find(story.text, workplace), source) {
+      mention.detail == detail
+    }
 }
 
 // All that a story said about a source is still said after a change to it.
@@ -158,11 +175,8 @@ pub spec fn keeps_details(
   workplace: Workplace,
   source: SourceId,
 ) -> Bool {
-  if about(before, mentions.find(before.text, workplace), source) returns was
-      and about(after, mentions.find(after.text, workplace), source) returns now {
-    every mention in was {
-      any other in now { other.detail == mention.detail }
-    }
+  not can_be_read(after, workplace, source) or every detail: Detail {
+    if says(before, workplace, source, detail) { says(after, workplace, source, detail) }
   }
 }
 

@@ -25,11 +25,15 @@ fn Group.fitting(self, details: [Detail]) -> Int {
 
 // A gap in the head counts never adds to this, since a guess mustn't make a source look hidden.
 pub fn count(groups: [Group], details: [Detail]) -> Int {
-  claim result == groups.sum(group => if is_described(group, details) { group.size } else { 0 })
+  claim result == fitting_all(groups, details)
   claim every detail in details { result <= fitting_alone(groups, detail) }
   claim 0 <= result <= groups.sum(group => group.size)
 
   groups.sum(group => group.fitting(details))
+}
+
+pub spec fn fitting_all(groups: [Group], details: [Detail]) -> Int {
+  groups.sum(group => if is_described(group, details) { group.size } else { 0 })
 }
 
 spec fn is_described(group: Group, details: [Detail]) -> Bool {
@@ -43,12 +47,16 @@ pub spec fn fitting_alone(groups: [Group], detail: Detail) -> Int {
   groups.sum(group => if group.fits(detail) { group.size } else { 0 })
 }
 
-// Whether the published details have given this one away, by leaving nobody who doesn't fit it.
-pub fn is_out(groups: [Group], published: [Detail], detail: Detail) -> Bool {
-  claim if published.has(detail) { result }
-  claim if published.is_empty() { not result }
+// The details that the published ones have given away, by leaving nobody who doesn't fit them.
+pub fn already_out(groups: [Group], published: [Detail], details: [Detail]) -> List<Detail> {
+  claim every detail in details {
+    if published.has(detail) { result.has(detail) }
+  }
 
-  not published.is_empty() and groups.all(it => it.fits(detail) or it.fitting(published) == 0)
+  claim if published.is_empty() { result.is_empty() }
+
+  if published.is_empty() { return [] }
+  details.filter(detail => groups.all(it => it.fits(detail) or it.fitting(published) == 0))
 }
 
 // Whether anyone at all could fit, on the staff or not. A person is of one kind under each topic.

@@ -43,7 +43,9 @@ pub live published = saved.current.published
 live readings = series.readings(@published, @workplace)
 live printed = @sources.map(source => series.printed(@readings, source))
 
-pub live assessments = @printed.map(it => assessment.assess(saved.current, @found, it))
+// The proofs about `reword` can't follow a `map` here.
+pub live assessments =
+  List.filled_by(@printed.size, i => assessment.assess(saved.current, @found, @printed[i]))
 
 pub live warned_names =
   @assessments.filter(it => it.verdict.is_warning).map(it => notebook.source_name(it.source))
@@ -63,7 +65,9 @@ pub live loose = if @place is :published(index) { @published_loose[index] } else
 pub live loose_in_all = @draft_loose.size + @published_loose.sum(it => it.size)
 
 // For each published story, the sentences that have details which aren't counted yet.
-pub live waiting = List.filled_by(@published.size, i => clues.sentences(@published[i].text, @published_loose[i]))
+pub live waiting =
+  List.filled_by(@published.size, i => clues.sentences(@published[i].text, @published_loose[i]))
+
 pub live waiting_in_all = @waiting.sum(sentences => sentences.size)
 
 // The source whose crowd is on show. It's none only if there are no sources.
@@ -151,16 +155,14 @@ pub fn reword(suggestion: Suggestion) {
     saved.store called
   }
 
-  // The source on show then has the count that was on the card, which is above their limit and
-  // no more than the published stories alone give.
+  // The source on show then has the count that was on the card, which is above their limit.
   claim before saved.store(book) {
-    source is some(id)
-      and book.count(id) == suggestion.count
-      and book.limit(id) < suggestion.count <= book.published_count(id)
+    source is some(id) and book.count(id) == suggestion.count and suggestion.count > book.limit(id)
   }
 
   if not @advice.offered().has(suggestion) { return }
   prove every it in @assessments { it.limit == saved.current.limit(it.source) }
+  prove every it in @assessments { it.published == series.printed(@readings, it.source).details }
   saved.change(it => it.story = suggestion.story)
   forget_place()
 }

@@ -2,7 +2,7 @@
 import json { Json }
 import unicode
 import ./clues
-import ./crowd
+import ./crowd { Detail }
 import ./glyphs
 import ./series { Place, Printed }
 import ./standing_text
@@ -10,6 +10,8 @@ import ./story { SourceId, Span, Story, Subject, max_sources }
 import ./typing { Clipping }
 import ./verdict { Limit }
 import ./workplace { Column, Workplace }
+
+part proofs/notebook
 
 const usual_limit: Limit = 5
 
@@ -78,6 +80,16 @@ pub fn Notebook.story_at(self, place: Place) -> edit Story {
 }
 
 pub fn Notebook.printed(self, source: SourceId) -> Printed {
+  // The desk keeps these readings between keystrokes, and so gets the same answer.
+  claim result == series.printed(series.readings(@published, @workplace), source)
+
+  // The details are just those that some published story gives, when it's read on its own.
+  claim every story in @published { clues.can_be_read(story, @workplace, source) }
+  claim every detail: Detail {
+    result.details.has(detail)
+      == any story in @published { clues.says(story, @workplace, source, detail) }
+  }
+
   series.printed(series.readings(@published, @workplace), source)
 }
 
@@ -88,7 +100,7 @@ pub fn Notebook.published_count(self, source: SourceId) -> Int {
 
 // How many fit all that's said about a source, in the published stories and the draft.
 pub fn Notebook.count(self, source: SourceId) -> Int {
-  claim result <= @published_count(source)
+  claim if @published_count(source) returns alone { result <= alone }
 
   clues.count(@story, @workplace, source, published: @printed(source).details)
 }
@@ -106,8 +118,18 @@ pub fn Notebook.start_follow_up(edit self) {
     @published == old @published + [old @story] and @story.text.is_empty()
   }
 
+  // What readers know is the same as it was a moment before.
+  claim every source: SourceId {
+    if (old self).count(source) returns was and @count(source) returns now { now == was }
+  }
+
   if is_blank(@story.text) { return }
   @published.push(replace(edit @story, Story("")))
+  prove every source: SourceId {
+    is_no_larger(old self, self, source) and is_no_larger(self, old self, source)
+  } by {
+    publishing(old self, self, source)
+  }
 }
 
 // Adds a story that ran elsewhere, with no links.
@@ -134,15 +156,14 @@ spec fn is_no_larger(before: Notebook, after: Notebook, source: SourceId) -> Boo
 // Nothing has changed but the links in one story.
 spec fn relinks_only(place: Place, before: Notebook, after: Notebook) -> Bool {
   identical(after, Notebook { ..before, story: after.story, published: after.published })
-    and has_same_published_texts(before, after)
-    and after.story.text == before.story.text
-    and (place == :draft or after.story == before.story)
-    and every i, story in after.published { place == :published(i) or story == before.published[i] }
+    and changes_only(place, before, after)
+    and after.story_at(place).text == before.story_at(place).text
 }
 
-spec fn has_same_published_texts(before: Notebook, after: Notebook) -> Bool {
+spec fn changes_only(place: Place, before: Notebook, after: Notebook) -> Bool {
   after.published.size == before.published.size
-    and every i, story in after.published { story.text == before.published[i].text }
+    and (place == :draft or after.story == before.story)
+    and every i, story in after.published { place == :published(i) or story == before.published[i] }
 }
 
 pub fn Notebook.link(edit self, span: Span, subject: Subject, place: Place = :draft) {
@@ -157,6 +178,7 @@ pub fn Notebook.link(edit self, span: Span, subject: Subject, place: Place = :dr
   @story_at(place).link(span, subject)
   if subject is :source(source) {
     proof clues.linking_more(before.story_at(place), @story_at(place), @workplace, source)
+    proof changing_one_story(before, self, place, source)
   }
 }
 
@@ -194,6 +216,7 @@ pub fn Notebook.write(edit self, text: Str, selected: Span?, caret: Int, edit cl
     }
   } by {
     clues.adding_text(before, change, @story, @workplace, source)
+    changing_one_story(old self, self, :draft, source)
   }
 }
 

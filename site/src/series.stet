@@ -27,11 +27,20 @@ pub type Printed {
   }
 
 pub fn readings(published: [Story], workplace: Workplace) -> List<Reading> {
+  claim result.size == published.size
+  claim every i, story in published {
+    result[i].story == story
+      and mentions.find(story.text, workplace) returns _
+      and result[i].found == mentions.find(story.text, workplace)
+  }
+
   published.map(story => Reading { story, found: mentions.find(story.text, workplace) })
 }
 
 pub fn printed(stories: [Reading], source: SourceId) -> Printed {
   claim result.source == source
+
+  claim every it in stories { clues.about(it.story, it.found, source) returns _ }
 
   // Each of the source's mentions is there under its own story, and nothing else is.
   claim every i, it in stories {

@@ -47,21 +47,22 @@ pub fn find(
   spec every_mention = mentions.find(story.text, workplace)
   spec own = clues.about(story, every_mention, source)
   spec last_resort = without_details(story, workplace, source, own, limit, published)
-  spec count_now = clues.count(story, workplace, source, published: published)
-  spec is_one_person = crowd.could_be_one_person(clues.details(own, known: published))
+  spec said = clues.details(own, known: published)
+  spec count_now = crowd.fitting_all(workplace.groups(), said)
+  spec is_one_person = crowd.could_be_one_person(said)
   claim every suggestion in result {
     suggestion.count == clues.count(suggestion.story, workplace, source, published: published)
   }
 
   // No rewording takes back what's printed.
   claim every suggestion in result {
-    limit < suggestion.count <= crowd.count(workplace.groups(), published)
+    limit < suggestion.count <= crowd.fitting_all(workplace.groups(), published)
   }
 
   // Only the last resort changes words whose details are all out already.
-  claim result == [last_resort] or every suggestion in result {
-    changes_only_news(suggestion, own, workplace.groups(), published)
-  }
+  spec known = crowd.already_out(workplace.groups(), published, said)
+  claim result == [last_resort]
+    or every suggestion in result { changes_only_news(suggestion, own, known) }
 
   // The count comes from the new words, and not from a detail that the page has lost track of, as
   // it would if a cut took the link that a pronoun depends on.
@@ -80,9 +81,10 @@ pub fn find(
   claim result.is_empty() or is_one_person
 
   // Otherwise a crowd that's too small gets a suggestion, if dropping every detail would do.
-  claim if is_one_person
+  claim if without_details(story, workplace, source, own, limit, published) returns last
+      and is_one_person
       and count_now <= limit
-      and clues.count(last_resort.story, workplace, source, published: published) > limit {
+      and last.count > limit {
     not result.is_empty()
   }
 
@@ -96,9 +98,18 @@ pub fn find(
   if crowd.count(groups, details) > limit or crowd.count(groups, published) <= limit { return [] }
 
   lone = clues.details(mentioned.filter(mention => stands_alone(mention, mentioned)))
+  out = crowd.already_out(groups, published, details)
   var found = List<Suggestion>(), misses = 0
-  for plan in plans(workplace, clues.details(mentioned), limit, published) {
-    invariant every suggestion in found { changes_only_news(suggestion, own, groups, published) }
+  for plan in plans(workplace, clues.details(mentioned), limit, published, out) {
+    invariant every suggestion in found { changes_only_news(suggestion, own, out) }
+    invariant every suggestion in found {
+      limit < suggestion.count <= crowd.fitting_all(groups, published)
+    }
+
+    invariant every suggestion in found {
+      suggestion.count == clues.count(suggestion.story, workplace, source, published: published)
+    }
+
     invariant every suggestion in found { allows_for_all(suggestion, own, groups) }
     invariant every suggestion in found { changes_only(suggestion, own, story, workplace) }
     invariant every suggestion in found { suggestion.pronoun_links.is_empty() }
@@ -107,9 +118,10 @@ pub fn find(
     }
 
     if found.any(other => is_as_gentle(other.plan, plan.steps)) { continue }
-    tried = Suggestion(story, workplace, groups, source, mentioned, plan.steps, published)
+    tried = Suggestion(story, workplace, source, mentioned, plan.steps, published)
     if limit < tried.count <= Plan(plan.steps, groups, lone, published).count
         and tried.keeps_pronouns(story, all_mentions, workplace) {
+      proof sparing(tried, mentioned, out)
       found.push(tried)
     } else {
       misses += 1
@@ -139,10 +151,11 @@ fn without_details(
   claim result.keeps_pronouns(story, mentions.find(story.text, workplace), workplace)
   claim changes_only(result, mentioned, story, workplace)
   claim result.count == clues.count(result.story, workplace, source, published: published)
+  claim result.count <= crowd.fitting_all(workplace.groups(), published)
 
   // There are no gaps and no new links unless the usual words fall short without them.
   spec plan = rewording.dropping_all(workplace, clues.details(mentioned))
-  spec plain = Suggestion(story, workplace, workplace.groups(), source, mentioned, plan, published)
+  spec plain = Suggestion(story, workplace, source, mentioned, plan, published)
   claim if plain.count > limit
       and plain.keeps_pronouns(story, mentions.find(story.text, workplace), workplace) {
     result == plain
@@ -184,9 +197,10 @@ fn with_pronoun_links(
 ) -> Suggestion {
   claim result.plan == plan and changes_only(result, mentioned, story, workplace)
   claim result.count == clues.count(result.story, workplace, source, published: published)
+  claim result.count <= crowd.fitting_all(workplace.groups(), published)
 
   found = mentions.find(story.text, workplace)
-  var it = Suggestion(story, workplace, workplace.groups(), source, mentioned, plan, published)
+  var it = Suggestion(story, workplace, source, mentioned, plan, published)
   if it.keeps_pronouns(story, found, workplace) { return it }
   before = it.left_of(found).filter(mention => mention.is_pronoun())
   after = mentions.find(it.story.text, workplace).filter(mention => mention.is_pronoun())
@@ -198,7 +212,6 @@ fn with_pronoun_links(
 fn Suggestion.new(
   story: Story,
   workplace: Workplace,
-  groups: [Group],
   source: SourceId,
   mentioned: [Mention],
   plan: List<Broadening>,
@@ -207,16 +220,12 @@ fn Suggestion.new(
   claim result.plan == plan and result.story == rewording.apply(story, mentioned, plan).story
   claim result.replaced == rewording.apply(story, mentioned, plan).replaced
   claim changes_only(result, mentioned, story, workplace) and result.pronoun_links.is_empty()
-  claim result.count == crowd.count(
-    groups,
-    clues.details_about(result.story, workplace, source, published: published),
-  )
+  claim follows_plan(result, mentioned)
+  claim result.count == clues.count(result.story, workplace, source, published: published)
+  claim result.count <= crowd.fitting_all(workplace.groups(), published)
 
   reworded = rewording.apply(story, mentioned, plan)
-  count = crowd.count(
-    groups,
-    clues.details_about(reworded.story, workplace, source, published: published),
-  )
+  count = clues.count(reworded.story, workplace, source, published: published)
   Suggestion {
     plan,
     story: reworded.story,
@@ -262,17 +271,25 @@ spec fn changes_only(
     }
 }
 
-spec fn changes_only_news(
-  suggestion: Suggestion,
-  mentioned: [Mention],
-  groups: [Group],
-  published: [Detail],
-) -> Bool {
+spec fn changes_only_news(suggestion: Suggestion, mentioned: [Mention], out: [Detail]) -> Bool {
+  opaque
+  every span in suggestion.replaced {
+    any mention in mentioned { span.contains(mention.span) and not out.has(mention.detail) }
+  }
+}
+
+spec fn follows_plan(suggestion: Suggestion, mentioned: [Mention]) -> Bool {
+  opaque
   every span in suggestion.replaced {
     any mention in mentioned {
-      span.contains(mention.span) and not crowd.is_out(groups, published, mention.detail)
+      span.contains(mention.span) and suggestion.plan.any(step => step.broadens(mention.detail))
     }
   }
+}
+
+proof fn sparing(suggestion: Suggestion, mentioned: [Mention], out: [Detail]) {
+  require follows_plan(suggestion, mentioned) and spares(suggestion.plan, out)
+  claim changes_only_news(suggestion, mentioned, out)
 }
 
 // The count is no more than fit each mention, in the words that the plan gives it or leaves it.
@@ -291,25 +308,29 @@ fn stands_alone(mention: Mention, mentioned: [Mention]) -> Bool {
 }
 
 // The plans that look as if they'd work, with the gentlest first.
-fn plans(workplace: Workplace, details: [Detail], limit: Limit, published: [Detail]) -> List<Plan> {
-  claim every plan in result {
-    every step in plan.steps {
-      every detail in details {
-        if crowd.is_out(workplace.groups(), published, detail) { step.spared.has(detail) }
-      }
-    }
-  }
+fn plans(
+  workplace: Workplace,
+  details: [Detail],
+  limit: Limit,
+  published: [Detail],
+  spared: List<Detail>,
+) -> List<Plan> {
+  claim every plan in result { spares(plan.steps, spared) }
 
   groups = workplace.groups()
-  spared = details.filter(detail => crowd.is_out(groups, published, detail))
   var open: List<Plan> = [Plan([], groups, details, published)], working = List<Plan>()
   for topic in Set.of(details.map(detail => detail.topic)) {
+    invariant every plan in open { spares(plan.steps, spared) }
+    invariant every plan in working { spares(plan.steps, spared) }
+
     options = rewording.options(workplace, topic)
       .map(option => Broadening { ..option, spared })
       .filter(option => details.any(detail => option.broadens(detail)))
+    prove every option in options { option.spared == spared }
     longer = open.flat_map(
       plan => options.map(option => Plan(copy plan.steps + [option], groups, details, published))
     )
+    prove every plan in longer { spares(plan.steps, spared) }
     working.append(longer.filter(plan => plan.count > limit))
     open.append(longer.filter(plan => plan.count <= limit))
     open.sort_by(plan => (-plan.count, plan.steps.size))
@@ -317,6 +338,10 @@ fn plans(workplace: Workplace, details: [Detail], limit: Limit, published: [Deta
   }
 
   working.sorted_by(plan => (plan.steps.size, plan.breadth()))
+}
+
+spec fn spares(plan: [Broadening], spared: [Detail]) -> Bool {
+  every step in plan { step.spared == spared }
 }
 
 fn Plan.new(
