@@ -32,9 +32,6 @@ proof fn saying_more(before: Notebook, after: Notebook, source: SourceId) {
       source,
       published: after.printed(source).details,
     )
-    prove after.can_be_read(source)
-    prove every detail in was { before.says(source, detail) }
-    prove every detail in was { after.says(source, detail) }
     crowd.more_details_never_add_people(after.workplace.groups(), was, now)
   }
 }
@@ -60,10 +57,6 @@ proof fn publishing(before: Notebook, after: Notebook, source: SourceId) {
   require identical(before.workplace, after.workplace) and after.story.links.is_empty()
   require after.published == before.published + [before.story]
   claim is_no_larger(before, after, source) and is_no_larger(after, before, source)
-
-  prove every detail: Detail { not clues.says(after.story, after.workplace, source, detail) }
-  prove after.published[before.published.size] == before.story
-  prove every i, story in before.published { after.published[i] == story }
 
   saying_more(before, after, source)
   saying_more(after, before, source)
