@@ -1,6 +1,7 @@
 import test_tabs { css, open_tab, role }
+import ./drawn_series { about_a }
 import ./helpers { example_published }
-import ./page_helpers { counts, open_book, paste_in_story, questions, start_follow_up }
+import ./page_helpers { card_counts, counts, open_book, paste_in_story, questions, start_follow_up }
 import ./story { Story }
 
 with test_tabs
@@ -69,6 +70,18 @@ test "a published sentence is linked and unlinked as the draft's are, and that c
   expect counts(tab) == ["Source A 13", "Source B 13"]
   tab.click("Your story")
   expect tab.value("Story") == ""
+}
+
+test "no card is offered beside a published story, and the page says why" {
+  var book = example_published(0)
+  book.story = about_a("A manager spoke.")
+  tab = open_book(book)
+  expect card_counts(tab) == ["13"]
+  tab.click("Published")
+  expect card_counts(tab).is_empty() and tab.has_text(css(".suggestions"), "under Your story")
+  tab.type("Limit", "13")
+  tab.press("enter")
+  expect tab.has_text(css(".suggestions"), "Rewording can’t take back what’s printed.")
 }
 
 test "copying gives the draft, even while a published story is on show" {

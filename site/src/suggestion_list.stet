@@ -20,7 +20,7 @@ pub view SuggestionList(shown: Assessment) {
         </p>
         if shown.is_too_late() { <p class="hint">{too_late(shown)}</p> }
       }
-      :offers(_) if desk.place != :draft => <p class="hint">
+      :offers(_) if desk.place != :draft and not shown.is_too_late() => <p class="hint">
         "What’s published can’t be reworded. Any wording for your draft is under Your story."
       </p>
       :offers(offered) if offered.is_empty() => <p class="hint">{why_none(shown)}</p>
