@@ -40,7 +40,8 @@ the notice or the menu. It's kept whatever you type, until you erase everything.
 
 Finding the details in a text, and where its sentences end, is only tested. The proofs start from
 what was found, and say nothing of a call that panics. No proof covers what's drawn, or what the
-browser reports of an edit. That, along with Undo, storage and backups, is only tested.
+browser reports of an edit. That, along with Undo, storage and backups, is only tested. A count is
+always the combined one, for the draft and every published story (see Published stories).
 
 **Details about one source are combined across the whole story, including pronouns.** It's proved
 that each detail found in a source's passages counts against their crowd, and so does each unlinked
@@ -76,7 +77,7 @@ tracing this gives the text that you entered is checked on every call.
   to the table's total. More details never raise it, and their order and repeats don't matter.
 - Those who are counted as women are the table's women, and likewise the men. A group that's made
   from a row has no kind that isn't in that row, under that column.
-- Linking more text to a source never raises their count.
+- Linking more of any story to a source never raises their count.
 - Adding text, at the end or anywhere else, never raises a source's count, as long as the page still
   finds each of their details in the same words, and each pronoun's sentence is still whole. This
   leaves out adding to a "Someone else" passage, and pasting back what you last cut.
@@ -88,8 +89,8 @@ moving another source's passage in ahead of it.
 
 **Every suggested rewording shows its exact count.** It's proved that:
 
-- Each suggestion's count is what the page gets by reading the reworded story from scratch, and it's
-  above your limit.
+- Each suggestion's count is what the page gets by reading the reworded draft and the published
+  stories from scratch, and it's above your limit.
 - The count is no more than fit any one of the source's mentions, as it's reworded or left. So none
   is got by cutting the link that a pronoun depends on. This leaves out mentions that overlap, as
   "night shift" and "shift lead" do in "night shift lead".
@@ -99,10 +100,10 @@ moving another source's passage in ahead of it.
   apart from its first letter. Other words keep their links, and the new words get those of all
   that they replace. The one exception is that, where there would otherwise be no card, one may link
   a pronoun to exactly the sources that it counted toward.
-- If the crowd is too small, the details don't clash, and dropping them all is enough when that's
-  read back, then there's a suggestion.
+- If the crowd is too small, the details don't clash, and dropping all of the draft's is enough when
+  that's read back, then there's a suggestion.
 - A card's count is written from the suggestion that its button applies. The button hands storage
-  that very story and changes nothing else, and the source then has that count. If an edit has put
+  that very draft and changes nothing else, and the source then has that count. If an edit has put
   the card out of date, it saves nothing.
 
 The first three are checked on every search, since each candidate is read back, and dropped if it
@@ -132,26 +133,38 @@ in site/reassurance.stet. That can't catch another way of saying it, or a word t
 as the page runs. The words of Stet's widgets are only tested. Above the limit, the page says what
 the count leaves out.
 
-It's also proved that erasing needs a yes.
+It's also proved that erasing, starting a follow-up and removing a published story each need a yes.
 
 ## Published stories
 
 Readers put a series together, so a source's count combines every published story and the draft.
-It leaves out anything published that you haven't entered.
+It leaves out anything published that you haven't entered. It's proved that:
 
-- Each story is read on its own, with today's head counts and Wording. No phrase, quotation or
-  pronoun carries into the next.
+- The published details are just those that some published story gives when it's read on its own,
+  with today's head counts and Wording. So no phrase, quotation or pronoun carries into the next.
+- Starting a follow-up changes no count. It publishes the draft with its links, unless that's blank,
+  and keeps the head counts, Wording and limits.
+- No count, a source's or a card's, is above what the published stories alone give. So if they're at
+  or under your limit, there's no card.
+- Writing, linking, unlinking, using a card, and adding or removing a source or another story, never
+  change a published story's text. That the page has no other way to change it is only tested.
+- Apart from the last resort, whatever a card replaces has a detail that isn't out yet. A detail
+  that's been published about the source is always out.
+- Removing a source unlinks them in every story, and a new source has no passage in any.
+
+A detail is also out if the published ones leave nobody who doesn't fit it, as "manager" does for
+"supervisor". That's only tested. So are the questions, the count of sentences that are waiting, the
+stories' numbers beside a detail or a clash, and the note that rewording can't take back what's
+printed. These rules and limits apply too:
+
 - **"Last spring" means the same whenever it was printed.** The page knows no dates, so it takes a
   phrase in an old story for the kind that it names in today's head counts.
-- A published story's text never changes, but you can link and unlink it. Its uncounted details are
-  asked about there.
-- Starting a follow-up changes no count, and no count is above what the published stories alone give.
-- Cards reword only the draft, and there are none if the published stories alone are at or under
-  your limit. Apart from the last resort, a card leaves alone a detail that's already out. That's one
-  which everyone fits who fits the source's published details, so "manager" puts "supervisor" out.
 - Stories are numbered in the order that you entered them, and move up when one is removed.
-- Removing a source unlinks them in every story, and whoever next gets that letter inherits nothing.
+- A detail that's in several stories is listed once, and each press finds its next place.
+- A passage that you cut before removing a source isn't linked to whoever next gets their letter.
 - Starting a new story removes the published ones, as opening the example or a backup does.
+- Typing doesn't read the published stories again, but it saves them with the draft. Measured by
+  hand, twenty of 1,350 words add about 5 ms to a keystroke, and two hundred about 55 ms.
 
 ## Pasting over text
 
@@ -234,7 +247,7 @@ there, and site/reassurance.stet checks the page's words.
 
 | Job | Files |
 |-|-|
-| Counting | crowd, verdict, workplace, assessment |
+| Counting | crowd, verdict, workplace, series, assessment |
 | Reading a story | glyphs, words, gendered, prose, mentions, clues |
 | Editing | story, typing, drafts, alignment, revision, spelling, someone_else, standing_text, highlights |
 | Rewording | quotations, grammar, rewording, pronoun_links, suggestions, advice |
@@ -246,6 +259,8 @@ uploads and icons. It leaves out these parts:
 
 - **code_view's field** is for code. It marks lines and columns in one way, and the story needs
   prose with a color for each source.
+- **data_table** would suit columns, and the published stories are a list to pick one from, so they're
+  tabs.
 - **diff_view** compares whole documents, and a suggestion is a few words on a small card.
 - **panes** keep their arrangement at any width, and these columns have to stack on a phone.
 - **shortcuts' listener** leaves Ctrl+Z to a text field, whose own Undo knows nothing of links. Only
