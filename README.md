@@ -259,7 +259,7 @@ uploads and icons. It leaves out these parts:
 
 - **code_view's field** is for code. It marks lines and columns in one way, and the story needs
   prose with a color for each source.
-- **data_table** would suit columns, and the published stories are a list to pick one from, so they're
+- **data_table** isn't used for the published stories, which are a list to pick one from. They're
   tabs.
 - **diff_view** compares whole documents, and a suggestion is a few words on a small card.
 - **panes** keep their arrangement at any width, and these columns have to stack on a phone.
