@@ -135,6 +135,27 @@ the count leaves out.
 
 It's also proved that erasing, starting a follow-up and removing a published story each need a yes.
 
+## Cuts
+
+When a card cuts a detail and puts nothing in its place, it tidies the sentence too.
+
+- **The preposition goes:** "in", "on", "at", "from", "of", "with" or "since" just before the
+  detail, with any "the" between them. The card strikes out "in oncology", and not just "oncology".
+- **It stays if the detail describes the next word,** as in "from the oncology ward". That's taken
+  to be so if the next word is "ward", "unit", "team", "department", "office" or "staff", or begins
+  a kind or phrase of the first column, with no punctuation before it.
+- **Stray punctuation goes:** the comma after words that began a sentence, whose next word gets the
+  capital; both commas round them; a comma between them and the sentence's end; and round brackets
+  that are left empty. No doubled space is left, nor one before punctuation.
+- Cuts that are side by side are tidied as one. In a quotation, "[…]" replaces the detail alone.
+
+A card shows every word that it takes out, and no word leaves a quotation without square brackets to
+mark it.
+
+**What a detail describes is a guess.** Before any other noun the preposition goes, so "a nurse from
+the oncology clinic" becomes "a nurse clinic". Before one of those words it stays even if it
+shouldn't, so "In oncology nurses saw it" becomes "In nurses saw it". Reread the sentence.
+
 ## Published stories
 
 Readers put a series together, so a source's count combines every published story and the draft.
