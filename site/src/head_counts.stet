@@ -70,14 +70,20 @@ pub view CountProblems() {
   <Notices class="alert warning count-problems">
     view show(notice) {
       (field, _) = notice.text.cut(':')
-      if notice.kind == :invalid and Tally.all.any(it => field.starts_with("{it.label}, row")) {
+      if notice.kind == :invalid and numbers_for(field) is some(numbers) {
         <div>
-          <p>"{field}: Enter a whole number from 0 to 1,000,000, such as 20."</p>
+          <p>"{field}: Enter a whole number {numbers}."</p>
           <notices.Buttons notice={notice}/>
         </div>
       }
     }
   </Notices>
+}
+
+fn numbers_for(field: Str) -> Str? {
+  if field == "Limit" { return "from 1 to 100,000, such as 5" }
+  if not Tally.all.any(it => field.starts_with("{it.label}, row")) { return none }
+  "from 0 to 1,000,000, such as 20"
 }
 
 fn add_row(row: Row) {

@@ -1,5 +1,5 @@
 import test_tabs { BrowserTab, css, open_tab, role, wait }
-import ./page_helpers { headline }
+import ./page_helpers { card_counts, headline }
 
 with test_tabs
 
@@ -47,6 +47,19 @@ test "a count that's refused asks for a whole number" {
 
   enter(tab, "Men, row 2", "1,000")
   expect tab.count(css(".count-problems")) == 0 and headline(tab) == "1 of 1,157 fits Source A"
+}
+
+test "so does a limit, which stays as it was" {
+  tab = open_tab("/")
+  for (text, key) in [("about 5", "tab"), ("0", "enter"), ("2.5", "tab"), ("100001", "enter")] {
+    tab.type("Limit", text)
+    tab.press(key)
+    expect tab.texts(css(".count-problems p"))
+      == ["Limit: Enter a whole number from 1 to 100,000, such as 5."]
+    expect not tab.screen().contains("valid")
+    tab.click("Dismiss")
+    expect tab.value("Limit") == "5" and card_counts(tab) == ["13", "10", "8", "6", "6"]
+  }
 }
 
 test "it asks even if she leaves for another pane, and other notices keep their words" {
