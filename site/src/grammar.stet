@@ -7,22 +7,21 @@ import ./quotations
 import ./story { Span, Splice }
 import ./words
 
-const gap = "[…]"
+pub const gap = "[…]"
 
-// An empty phrase cuts the words. In a quotation, the change goes in square brackets, since a
-// reporter mustn't put words in someone's mouth.
+// In a quotation, the change goes in square brackets, since a reporter mustn't put words in
+// someone's mouth.
 pub fn replace(text: Str, old_words: Span, phrase: Str) -> Splice {
   require old_words.lies_in(text)
   claim keeps_near(text, old_words, result)
 
   span = glyphs.widened(text, old_words)
-  needs_brackets = quotations.has(text, span.start) and not is_in_brackets(text, span.start)
-  if phrase.is_empty() {
-    return if needs_brackets { Splice { span, text: gap } } else { cut(text, span) }
-  }
-
   splice = with_article_and_capital(text, span, phrase)
-  if needs_brackets { Splice { ..splice, text: "[{splice.text}]" } } else { splice }
+  if needs_brackets(text, span) { Splice { ..splice, text: "[{splice.text}]" } } else { splice }
+}
+
+pub fn needs_brackets(text: Str, span: Span) -> Bool {
+  quotations.has(text, span.start) and not is_in_brackets(text, span.start)
 }
 
 // Marks a gap in the place of some words. Unlike a cut, this leaves the words on each side alone,
@@ -70,18 +69,17 @@ spec fn after_first_letter(word: Str) -> [u8] {
   if word.size <= Size.max_items() { word.bytes[glyphs.first_letter(word).end..] } else { [] }
 }
 
-fn cut(text: Str, span: Span) -> Splice {
+// Puts the next word in the place of some that are cut, if it has to get their article or capital.
+pub fn move_up(text: Str, span: Span) -> Splice? {
   require span.lies_in(text)
-  claim keeps_to(text, span, result)
+  claim if result is some(splice) { keeps_to(text, span, splice) }
 
-  // The next word takes the cut one's place, so that it gets the right article or capital.
-  if word_after(text, span) is some(next)
-      and (article_before(text, span.start) is not none or starts_sentence(text, span.start)) {
-    return with_article_and_capital(text, Span { start: span.start, end: next.end }, next.of(text))
+  next = try word_after(text, span)
+  if article_before(text, span.start) is none and not starts_sentence(text, span.start) {
+    return none
   }
 
-  start = if text[..span.start].ends_with(" ") { span.start - 1 } else { span.start }
-  Splice { span: Span { start, end: span.end }, text: "" }
+  with_article_and_capital(text, Span { start: span.start, end: next.end }, next.of(text))
 }
 
 fn with_article_and_capital(text: Str, span: Span, phrase: Str) -> Splice {
@@ -109,7 +107,7 @@ fn article_before(text: Str, at: Size) -> Size? {
   }
 }
 
-fn is_in_word(c: Char) -> Bool { unicode.is_word_char(c) or glyphs.is_unseen(c) }
+pub fn is_in_word(c: Char) -> Bool { unicode.is_word_char(c) or glyphs.is_unseen(c) }
 
 fn article_for(phrase: Str) -> Str {
   lower = phrase.lower_ascii()
@@ -123,7 +121,7 @@ fn article_for(phrase: Str) -> Str {
   if vowel_sounds.has(first) { "an" } else { "a" }
 }
 
-fn starts_sentence(text: Str, at: Size) -> Bool {
+pub fn starts_sentence(text: Str, at: Size) -> Bool {
   letter = text.size - glyphs.skip_unseen(text[at..]).size
   words.split(text[prose.sentence_at(text, letter).start..letter]).is_empty()
 }

@@ -1,9 +1,17 @@
+import ./cuts
 import ./helpers { span_of }
 import ./story { Story }
 
 fn replaced(text: Str, part: Str, phrase: Str) -> Text {
   var story = Story(text)
-  story.apply(replace(text, span_of(text, part), phrase))
+  span = span_of(text, part)
+  story.apply(
+    if phrase.is_empty() {
+      cuts.cut(text, span, [], false).splice()
+    } else {
+      replace(text, span, phrase)
+    }
+  )
   story.text
 }
 

@@ -48,6 +48,23 @@ pub fn hospital() -> Workplace {
   place
 }
 
+// A new story with 28 staff, of whom 17 are nurses. Only Role has words that fit everyone.
+pub fn infirmary(story: Story) -> Notebook {
+  var book = Notebook { ..notebook.blank(), story }
+  for (job, department, date, women, men) in [
+    ("nurse", "oncology", "2019", 1, 0),
+    ("nurse", "oncology", "last spring", 1, 1),
+    ("nurse", "intensive care", "2019", 9, 3),
+    ("nurse", "night shift", "last spring", 2, 0),
+    ("porter", "oncology", "2019", 4, 7),
+  ] {
+    id = book.workplace.add_row(Row { women, men })
+    for i, kind in [job, department, date] { book.workplace.set_kind(id, i + 1, kind) }
+  }
+
+  book
+}
+
 // A new story, with a row of women and men for each of these kinds under one column.
 pub fn book_of(story: Story, column: Int, rows: [(Text, u8, u8)]) -> Notebook {
   var book = Notebook { ..notebook.blank(), story }

@@ -44,6 +44,22 @@ fn built_in_mention(word: Word) -> Mention? {
   Mention { span: word.span, detail, form: :gendered(known) }
 }
 
+// Phrases to look for, which are read as a column's are.
+pub type Phrases { by_first_word: Map<Text, List<Pattern>> }
+
+pub fn Phrases.new(phrases: [Text]) -> Phrases {
+  Phrases {
+    by_first_word: patterns(:column(0), phrases.map(phrase => Wording { phrase, kinds: [] })),
+  }
+}
+
+// Whether a text's first words are one of the phrases.
+pub fn Phrases.has_start_of(self, text: Str) -> Bool {
+  [first] = words.split(text, most: 1) else return false
+  candidates = @by_first_word.get(first.stem) else return false
+  candidates.any(it => it.begins(text, words.split(text, most: it.words.size)))
+}
+
 // A variant is another spelling of a phrase, which the reporter didn't enter.
 data Pattern { phrase: Text, words: List<Word>, detail: Detail, is_variant: Bool }
 

@@ -1,5 +1,6 @@
 // Broadens what a story says about a source, one topic at a time.
 import ./crowd { Detail, Topic }
+import ./cuts { Edit }
 import ./glyphs
 import ./grammar
 import ./mentions { Mention }
@@ -142,7 +143,12 @@ spec fn is_same_up_to(end: Int, first: [u8], second: [u8]) -> Bool {
   0 <= end <= first.size and end <= second.size and first[..end] == second[..end]
 }
 
-pub fn apply(story: Story, mentioned: [Mention], plan: [Broadening]) -> Reworded {
+pub fn apply(
+  story: Story,
+  workplace: Workplace,
+  mentioned: [Mention],
+  plan: [Broadening],
+) -> Reworded {
   claim changes_only(mentioned, story, result.story, result.steps)
   claim result.replaced == result.steps.map(step => step.span)
 
@@ -154,6 +160,7 @@ pub fn apply(story: Story, mentioned: [Mention], plan: [Broadening]) -> Reworded
     }
   }
 
+  nouns = cuts.nouns(workplace)
   var reworded = story, untouched = story.text.size
   var changes = List<Change>(), replaced = List<Span>()
   spec var steps = List<Step>()
@@ -168,13 +175,17 @@ pub fn apply(story: Story, mentioned: [Mention], plan: [Broadening]) -> Reworded
     step = plan.first_where(it => it.broadens(mention.detail)) else continue
     span = words_to_replace(mention, mentioned) else continue
     if span.end > untouched { continue }
-    splice = if step.leaves_gap {
-      grammar.omit(reworded.text, span)
+    phrase = phrase_for(reworded.text, mention, step)
+    made: Edit = if step.leaves_gap {
+      :put(grammar.omit(reworded.text, span))
+    } else if phrase.is_empty() {
+      cuts.cut(reworded.text, span, mentioned, cuts.describes_next(story.text, span, nouns))
     } else {
-      grammar.replace(reworded.text, span, phrase_for(reworded.text, mention, step))
+      :put(grammar.replace(reworded.text, span, phrase))
     }
 
-    changes.push(Change { before: splice.span.of(reworded.text).trim(), after: splice.text })
+    splice = made.splice()
+    changes.push(change_for(reworded.text, made))
     replaced.push(span)
     spec before = reworded
     reworded.apply(splice)
@@ -187,6 +198,13 @@ pub fn apply(story: Story, mentioned: [Mention], plan: [Broadening]) -> Reworded
     changes: without_repeats(changes.reversed()),
     replaced,
     steps: proof_only(steps),
+  }
+}
+
+fn change_for(text: Str, made: Edit) -> Change {
+  match made {
+    :put(splice) => Change { before: splice.span.of(text).trim(), after: splice.text }
+    :cut(cut) => Change { before: cut.words.of(text), after: "" }
   }
 }
 

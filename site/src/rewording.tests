@@ -6,7 +6,7 @@ fn vaguest(topic: Topic) -> Broadening {
 }
 
 fn reworded(story: Story, plan: [Broadening]) -> Reworded {
-  apply(story, clues.about(story, mentions.find(story.text, hospital()), 0), plan)
+  apply(story, hospital(), clues.about(story, mentions.find(story.text, hospital()), 0), plan)
 }
 
 test "every mention of the source is reworded, and nobody else's" {

@@ -217,14 +217,15 @@ fn Suggestion.new(
   plan: List<Broadening>,
   published: [Detail],
 ) -> Suggestion {
-  claim result.plan == plan and result.story == rewording.apply(story, mentioned, plan).story
-  claim result.replaced == rewording.apply(story, mentioned, plan).replaced
+  claim result.plan == plan
+    and result.story == rewording.apply(story, workplace, mentioned, plan).story
+  claim result.replaced == rewording.apply(story, workplace, mentioned, plan).replaced
   claim changes_only(result, mentioned, story, workplace) and result.pronoun_links.is_empty()
   claim follows_plan(result, mentioned)
   claim result.count == clues.count(result.story, workplace, source, published: published)
   claim result.count <= crowd.fitting_all(workplace.groups(), published)
 
-  reworded = rewording.apply(story, mentioned, plan)
+  reworded = rewording.apply(story, workplace, mentioned, plan)
   count = clues.count(reworded.story, workplace, source, published: published)
   Suggestion {
     plan,
@@ -261,7 +262,7 @@ spec fn changes_only(
   workplace: Workplace,
 ) -> Bool {
   opaque
-  reworded = rewording.apply(story, mentioned, suggestion.plan)
+  reworded = rewording.apply(story, workplace, mentioned, suggestion.plan)
   rewording.changes_only(mentioned, story, reworded.story, reworded.steps)
     and pronoun_links.is_same_apart_from(suggestion.pronoun_links, suggestion.story, reworded.story)
     and every link in suggestion.pronoun_links {

@@ -19,14 +19,16 @@ pub fn Word.looks_plural(self) -> Bool {
     or (@lower.ends_with("s") and not ["ss", "us", "is"].any(it => @lower.ends_with(it)))
 }
 
-// A word runs through unseen characters, but doesn't begin or end with one.
-pub fn split(text: Str) -> List<Word> {
+// A word runs through unseen characters, but doesn't begin or end with one. The rest of the text
+// isn't read once there are `most` words.
+pub fn split(text: Str, most: Size = Size.max_items()) -> List<Word> {
   var words = List<Word>(), start: Size? = none
   for (at, c) in unicode.char_indices(text) {
     if is_letter(c) {
       if start is none { start = at }
     } else if not glyphs.is_unseen(c) and start.take() is some(from) {
       add_word(edit words, text, Span { start: from, end: at })
+      if words.size == most { break }
     }
   }
 

@@ -1,0 +1,52 @@
+// The cards that cut a detail, as the page shows and applies them.
+import test_tabs { BrowserTab, css }
+import ./helpers { infirmary, linked, source_a }
+import ./page_helpers { card_counts, counts, open_book }
+
+with test_tabs
+
+fn open_draft(text: Str) -> BrowserTab { open_book(infirmary(linked(text, [(text, source_a)]))) }
+
+// Uses the card that shows a count, and returns the draft that it leaves.
+fn use_card(tab: BrowserTab, count: Str) -> Text {
+  place = card_counts(tab).find(count) else panic("no card shows {count}")
+  tab.click(css(".suggestions li:nth-of-type({place + 1}) button"))
+  expect counts(tab) == ["Source A {count}"]
+  tab.value("Story")
+}
+
+test "a card strikes out the preposition that it cuts, and one Undo gives it all back" {
+  text = "A nurse in oncology said she saw the charts."
+  tab = open_draft(text)
+  expect counts(tab) == ["Source A 2"] and card_counts(tab) == ["13", "6"]
+  expect tab.texts(css(".suggestions del")) == ["in oncology", "A nurse"]
+  expect tab.texts(css(".suggestions .changes")) == ["in oncology cut", "A nurse An employee"]
+  marked = tab.texts(css(".highlights .linked"))
+  expect use_card(tab, "13") == "A nurse said she saw the charts."
+  tab.click("Undo")
+  expect tab.value("Story") == text and counts(tab) == ["Source A 2"]
+  expect tab.texts(css(".highlights .linked")) == marked and marked.join(" ") == text
+  expect use_card(tab, "6") == "An employee in oncology said she saw the charts."
+}
+
+test "the article after the preposition goes with it" {
+  tab = open_draft("A nurse on the night shift said she saw the charts.")
+  expect counts(tab) == ["Source A 2"] and tab.is_visible(css("del", text: "on the night shift"))
+  expect use_card(tab, "13") == "A nurse said she saw the charts."
+}
+
+test "the preposition stays if the detail describes the next word" {
+  (text, left) = each(
+    ("A nurse from the oncology ward saw the charts.", "A nurse from the ward saw the charts."),
+    ("One of the oncology nurses saw the charts.", "One of the nurses saw the charts."),
+  )
+  tab = open_draft(text)
+  expect tab.texts(css(".suggestions .changes"))[0] == "oncology cut"
+  expect use_card(tab, "17") == left
+}
+
+test "in a quotation, a gap replaces the detail alone" {
+  tab = open_draft("“I was in oncology,” the nurse said.")
+  expect counts(tab) == ["Source A 3"]
+  expect use_card(tab, "17") == "“I was in […],” the nurse said."
+}

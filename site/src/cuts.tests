@@ -1,0 +1,86 @@
+import ./clues
+import ./crowd { Topic }
+import ./helpers { infirmary, linked, source_a }
+import ./rewording { Reworded }
+import ./story { Story }
+import ./workplace { Wording }
+
+const role = Topic.column(1)
+const department = Topic.column(2)
+const joined = Topic.column(3)
+
+fn staff() -> Workplace { infirmary(Story("")).workplace }
+
+fn whole(text: Str) -> Story { linked(text, [(text, source_a)]) }
+
+// Says nothing of Source A under these topics.
+fn without(story: Story, topics: [Topic], place: Workplace) -> Reworded {
+  plan = topics.filter_map(topic => rewording.options(place, topic).last())
+  rewording.apply(story, place, clues.about(story, mentions.find(story.text, place), 0), plan)
+}
+
+fn tidied(text: Str) -> Text {
+  without(whole(text), [department, joined], staff()).story.text
+}
+
+test "each of the seven prepositions goes, with any \"the\"" {
+  lead = each("in", "on", "at", "from", "of", "with", "since", "IN") + each(" ", " the ", "\nthe\n")
+  after = without(whole("A nurse {lead}oncology spoke."), [department], staff())
+  expect after.story.text == "A nurse spoke."
+  expect after.changes.map(it => (it.before, it.after)) == [("{lead}oncology", "")]
+}
+
+test "no other word is taken for one" {
+  lead = each("for", "for the", "the", "within", "at check-in", "in,", "in their", "breathe")
+  expect tidied("A nurse {lead} oncology spoke.") == "A nurse {lead} spoke."
+}
+
+test "a preposition isn't taken from another paragraph, or from another detail" {
+  expect tidied("What went on\n\nOncology closed.") == "What went on\n\nClosed."
+  var place = staff()
+  place.set_wording(role, Wording { phrase: "head of", kinds: ["nurse"] })
+  story = whole("The head of oncology spoke.")
+  expect without(story, [department], place).story.text == "The head of spoke."
+  expect without(story, [role, department], place).story.text == "The employee spoke."
+}
+
+test "it stays before each of the nouns, and before any phrase of the first column" {
+  var place = staff()
+  place.set_wording(role, Wording { phrase: "care worker", kinds: ["nurse", "porter"] })
+  noun = each(
+    "ward",
+    "unit",
+    "team",
+    "department",
+    "office",
+    "staff",
+    "Wards",
+    "porters",
+    "care workers",
+    "employees",
+  )
+  blank = each(" ", "\n")
+  expect without(whole("One of the oncology{blank}{noun} left."), [department], place).story.text
+    == "One of the{blank}{noun} left."
+}
+
+test "it goes before a word that's only like one, or that's past a stop" {
+  var place = staff()
+  place.set_wording(role, Wording { phrase: "care worker", kinds: ["nurse", "porter"] })
+  rest = each(" cares.", " care about it.", " wardens know.", ". Staff left.", "\n\nStaff left.")
+  expect without(whole("Two in oncology{rest}"), [department], place).story.text == "Two{rest}"
+}
+
+test "it stays before a noun that's reworded, or that's someone else" {
+  expect without(whole("One of the oncology nurses left."), [role, department], staff()).story.text
+    == "One of the employees left."
+  story = linked("She told one of the oncology porters.", [
+    ("oncology", source_a),
+    ("porters", :someone_else),
+  ])
+  expect without(story, [department], staff()).story.text == "She told one of the porters."
+}
+
+test "it stays if the detail is only the start of a word, so that no new sense is made" {
+  expect tidied("A nurse in oncology’s lab spoke.") == "A nurse in’s lab spoke."
+}
