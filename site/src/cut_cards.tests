@@ -35,6 +35,31 @@ test "the article after the preposition goes with it" {
   expect use_card(tab, "13") == "A nurse said she saw the charts."
 }
 
+test "a cut that began the sentence takes its comma, and the next word gets the capital" {
+  (opening, count) = each(("In oncology", 3), ("Last spring", 4))
+  tab = open_draft("{opening}, a nurse saw the charts.")
+  expect counts(tab) == ["Source A {count}"]
+  expect tab.is_visible("Use this: cut {opening}")
+    and tab.texts(css(".suggestions del")).has(opening)
+  expect use_card(tab, "17") == "A nurse saw the charts."
+}
+
+test "the commas or brackets that only set a detail apart go with it" {
+  tab = open_draft(
+    each(
+      "The nurse, in oncology, saw the charts.",
+      "The nurse (in oncology) saw the charts.",
+      "The nurse saw the charts, in oncology.",
+    )
+  )
+  expect counts(tab) == ["Source A 3"] and use_card(tab, "17") == "The nurse saw the charts."
+}
+
+test "a comma that's still needed stays" {
+  tab = open_draft("Two nurses in oncology, both worried, saw the charts.")
+  expect use_card(tab, "17") == "Two nurses, both worried, saw the charts."
+}
+
 test "the preposition stays if the detail describes the next word" {
   (text, left) = each(
     ("A nurse from the oncology ward saw the charts.", "A nurse from the ward saw the charts."),

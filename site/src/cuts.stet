@@ -3,7 +3,8 @@ import unicode
 import ./glyphs
 import ./grammar
 import ./mentions { Mention, Phrases }
-import ./story { Span, Splice }
+import ./prose
+import ./story { Span, Splice, Story }
 import ./words
 import ./workplace { Workplace }
 
@@ -16,6 +17,13 @@ pub fn Edit.splice(self) -> Splice {
   match self {
     :put(splice) => splice
     :cut(cut) => cut.splice
+  }
+}
+
+pub fn Edit.applied_to(self, story: Story) -> Story {
+  match self {
+    :put(splice) => story.spliced(splice)
+    :cut(cut) => story.shortened(cut.splice)
   }
 }
 
@@ -48,13 +56,19 @@ pub fn cut(text: Str, old_words: Span, mentioned: [Mention], is_describing: Bool
   }
 
   taken = if is_describing { detail } else { with_preposition(text, detail, mentioned) }
-  if (taken == detail or grammar.starts_sentence(text, taken.start))
-      and grammar.move_up(text, taken) is some(splice) {
-    return :put(splice)
+  aside = with_brackets(text, taken)
+  is_first = begins_sentence(text, taken)
+  phrase = with_commas(text, aside, is_first)
+
+  // The next word takes the place of an adjective, and so gets its capital or the right article.
+  is_adjective = if is_first {
+    phrase == detail
+  } else {
+    taken == detail and grammar.has_article(text, aside)
   }
 
-  start = if text[..taken.start].ends_with(" ") { taken.start - 1 } else { taken.start }
-  :cut(Cut { words: taken, splice: Splice { span: Span { ..taken, start }, text: "" } })
+  if is_adjective and grammar.move_up(text, aside) is some(splice) { return :put(splice) }
+  :cut(Cut { words: taken, splice: close_up(text, phrase, is_first) })
 }
 
 fn with_preposition(text: Str, detail: Span, mentioned: [Mention]) -> Span {
@@ -78,6 +92,99 @@ fn is_preposition(lead: Str) -> Bool {
 }
 
 fn spelling(phrase: Str) -> Text { words.split(phrase).map(word => word.lower).join(" ") }
+
+fn with_brackets(text: Str, span: Span) -> Span {
+  start = mark_before(text, span.start, "(") else return span
+  Span { start, end: mark_after(text, span.end, ")") else return span }
+}
+
+fn with_commas(text: Str, span: Span, is_first: Bool) -> Span {
+  comma_end = mark_after(text, span.end, ",")
+  end = comma_end else span.end
+  if is_first or opens_clause(text, span.start) { return Span { ..span, end } }
+  start = mark_before(text, span.start, ",") else return span
+  if comma_end is not none or closes_clause(text, span.end) { Span { start, end } } else { span }
+}
+
+fn mark_before(text: Str, at: Size, mark: Str) -> Size? {
+  (try text[..before_blanks(text, at)].strip_suffix(mark)).size
+}
+
+fn mark_after(text: Str, at: Size, mark: Str) -> Size? {
+  text.size - (try text[after_blanks(text, at)..].strip_prefix(mark)).size
+}
+
+// A comma that ends a quotation is never taken, so it counts as one of these.
+const opening_marks: List<Text> = ["(", "[", ";", ":", "—", ",”", ",\"", ",’", ",'"]
+const closing_marks: List<Text> = [".", "!", "?", ",", ";", ":", ")", "]"]
+
+fn opens_clause(text: Str, at: Size) -> Bool {
+  opening_marks.any(mark => mark_before(text, at, mark) is not none)
+}
+
+fn closes_clause(text: Str, at: Size) -> Bool {
+  next = after_blanks(text, at)
+  initial = text[next..].first_chars(1)
+  is_closed(initial)
+    or initial is "—" | "…"
+    or (text[at..next].has('\n') and initial.chars.any(unicode.is_upper))
+}
+
+// Whether no space belongs just before the rest of a text.
+fn is_closed(rest: Str) -> Bool {
+  rest.is_empty() or rest.starts_with("\n") or closing_marks.any(mark => rest.starts_with(mark))
+}
+
+// A line can begin in the middle of a sentence, and so can what follows "Inc.".
+fn begins_sentence(text: Str, span: Span) -> Bool {
+  if not grammar.starts_sentence(text, span.start) { return false }
+  initial = glyphs.as_seen(glyphs.first_letter(span.of(text)).of(span.of(text)))
+  line = prose.paragraph_at(text, span.start)
+  if words.has_any(text[line.start..span.start]) { return not initial.chars.any(unicode.is_lower) }
+  initial.chars.any(unicode.is_upper) or line.start == 0 or not prose.runs_on(text, line.start - 1)
+}
+
+// Takes a phrase out, with the blanks on one side of it or on both.
+fn close_up(text: Str, phrase: Span, is_first: Bool) -> Splice {
+  (start, end) = (before_blanks(text, phrase.start), after_blanks(text, phrase.end))
+  (left, right) = (text[start..phrase.start], text[phrase.end..end])
+  (has_left, has_right) =
+    (not glyphs.skip_unseen(left).is_empty(), not glyphs.skip_unseen(right).is_empty())
+  rest = text[end..]
+  if is_closed(rest) or (not has_right and not needs_space(rest)) {
+    return deletion(if is_first and left.has('\n') { phrase.start } else { start }, end)
+  }
+
+  if is_first { return with_capital(text, Span { ..phrase, end }) }
+  if (if has_left { left.has('\n') or not has_right } else { opens_clause(text, start) }) {
+    return deletion(phrase.start, end)
+  }
+
+  if not has_right { return Splice { span: Span { start, end }, text: " " } }
+  deletion(start, phrase.end + kept_blank(right))
+}
+
+// Where a run of blanks has its line break, or else its last space.
+fn kept_blank(blanks: Str) -> Size {
+  if blanks.find('\n') is some(at) { return at }
+  var seen = unicode.split_suffix_where(blanks, glyphs.is_unseen).0
+  _ = seen.next_back()
+  seen.size
+}
+
+fn needs_space(rest: Str) -> Bool {
+  starts_with_word(rest) or ["(", "[", "“", "‘", "\""].any(mark => rest.starts_with(mark))
+}
+
+fn deletion(start: Size, end: Size) -> Splice { Splice { span: Span { start, end }, text: "" } }
+
+// Deletes a span, and gives the next word a capital. One that opens a quotation is left as it is.
+fn with_capital(text: Str, span: Span) -> Splice {
+  letter = text[span.end..].first_chars(1)
+  capital = grammar.capitalized(letter)
+  if capital == letter { return deletion(span.start, span.end) }
+  Splice { span: Span { ..span, end: span.end + letter.size }, text: capital }
+}
 
 // It has all of a word such as "check-in".
 fn word_before(text: Str, at: Size) -> Span? {

@@ -1,6 +1,6 @@
 import ./clues
 import ./crowd { Topic }
-import ./helpers { infirmary, linked, source_a }
+import ./helpers { infirmary, linked, passages, source_a, source_b }
 import ./rewording { Reworded }
 import ./story { Story }
 import ./workplace { Wording }
@@ -83,4 +83,68 @@ test "it stays before a noun that's reworded, or that's someone else" {
 
 test "it stays if the detail is only the start of a word, so that no new sense is made" {
   expect tidied("A nurse in oncology’s lab spoke.") == "A nurse in’s lab spoke."
+}
+
+// The commas, brackets and blanks that go, and the capital that follows.
+test tidied {
+  "It began. In oncology, nurses saw it."    => "It began. Nurses saw it."
+  "It began.\n\nIn oncology a nurse saw it." => "It began.\n\nA nurse saw it."
+  "A headline\nLast spring, ﬁve saw it."     => "A headline\nFive saw it."
+  "(In oncology, a nurse saw it.)"           => "(A nurse saw it.)"
+  "(In oncology) élan was lost."             => "Élan was lost."
+  "In oncology, “we saw it,” one said."      => "“we saw it,” one said."
+  "One saw it, in oncology! So did I."       => "One saw it! So did I."
+  "One saw it, in oncology"                  => "One saw it"
+  "One saw it, in oncology \n\nSo did I."    => "One saw it\n\nSo did I."
+  "One saw it, in oncology\nSo did I."       => "One saw it\nSo did I."
+  "“We saw it,” in oncology, one said."      => "“We saw it,” one said."
+  "One, (in oncology), saw it."              => "One saw it."
+  "One saw it (in oncology)."                => "One saw it."
+  "One (a nurse, in oncology) saw it."       => "One (a nurse) saw it."
+  "One (in oncology, she says) saw it."      => "One (she says) saw it."
+  "One saw it, in oncology; two didn’t."     => "One saw it; two didn’t."
+  "One left; in oncology, two stayed."       => "One left; two stayed."
+  "An (oncology) nurse saw it."              => "A nurse saw it."
+  "One at Acme Inc. (in oncology) saw it."   => "One at Acme Inc. saw it."
+  "One  in  oncology  saw it."               => "One saw it."
+  "One ( in oncology ) saw it , in 2019 ."   => "One saw it."
+  "One\u{a0}in\u{a0}oncology saw it."        => "One saw it."
+  "One,in oncology,saw it."                  => "One saw it."
+  "One in oncology(a nurse) saw it."         => "One (a nurse) saw it."
+}
+
+// Other punctuation stays.
+test tidied {
+  "Sadly, in oncology one saw it."      => "Sadly, one saw it."
+  "When I was in oncology, one saw it." => "When I was, one saw it."
+  "One (a nurse in oncology) saw it."   => "One (a nurse) saw it."
+  "One in oncology — a nurse — saw it." => "One — a nurse — saw it."
+  "One in oncology—a nurse—saw it."     => "One—a nurse—saw it."
+}
+
+// A line that's only wrapped doesn't begin a sentence.
+test tidied {
+  "One\nin oncology saw it."            => "One\nsaw it."
+  "One who joined\nlast spring saw it." => "One who joined\nsaw it."
+  "One in oncology\nsaw it."            => "One\nsaw it."
+  "One,\nin oncology, saw it."          => "One saw it."
+  "One\nin oncology, a nurse, saw it."  => "One, a nurse, saw it."
+  "In oncology,\none saw it."           => "One saw it."
+}
+
+test "the word that gets the capital keeps exactly its links" {
+  text = "In oncology, porters told a nurse."
+  subject = each(source_b, :someone_else)
+  story = linked(text, [("In oncology, ", source_a), ("a nurse", source_a), ("porters", subject)])
+  after = without(story, [department], staff()).story
+  expect after.text == "Porters told a nurse."
+  expect passages(after, source_a) == ["a nurse"] and passages(after, subject) == ["Porters"]
+  expect passages(without(whole(text), [department], staff()).story, source_a) == [after.text]
+}
+
+test "a word that's been reworded gets the capital too" {
+  after = without(whole("In oncology, a nurse saw it."), [role, department], staff())
+  expect after.story.text == "An employee saw it."
+  expect after.changes.map(it => (it.before, it.after))
+    == [("In oncology", ""), ("a nurse", "an employee")]
 }

@@ -69,16 +69,12 @@ spec fn after_first_letter(word: Str) -> [u8] {
   if word.size <= Size.max_items() { word.bytes[glyphs.first_letter(word).end..] } else { [] }
 }
 
-// Puts the next word in the place of some that are cut, if it has to get their article or capital.
+// Puts the next word in the place of some that are cut, so that it gets their article or capital.
 pub fn move_up(text: Str, span: Span) -> Splice? {
   require span.lies_in(text)
   claim if result is some(splice) { keeps_to(text, span, splice) }
 
   next = try word_after(text, span)
-  if article_before(text, span.start) is none and not starts_sentence(text, span.start) {
-    return none
-  }
-
   with_article_and_capital(text, Span { start: span.start, end: next.end }, next.of(text))
 }
 
@@ -94,6 +90,8 @@ fn with_article_and_capital(text: Str, span: Span, phrase: Str) -> Splice {
 
   Splice { span, text: with_capital_at(text, span.start, phrase) }
 }
+
+pub fn has_article(text: Str, span: Span) -> Bool { article_before(text, span.start) is not none }
 
 // Where the "a" or "an" that's just before a place begins.
 fn article_before(text: Str, at: Size) -> Size? {
@@ -126,12 +124,17 @@ pub fn starts_sentence(text: Str, at: Size) -> Bool {
   words.split(text[prose.sentence_at(text, letter).start..letter]).is_empty()
 }
 
-// A phrase gets a capital if it's to begin a sentence. Of a ligature's letters, only the first
-// does.
+// A phrase gets a capital if it's to begin a sentence.
 fn with_capital_at(text: Str, at: Size, phrase: Str) -> Text {
   claim result.bytes.ends_with(after_first_letter(phrase))
 
-  if not starts_sentence(text, at) { return phrase }
+  if starts_sentence(text, at) { capitalized(phrase) } else { phrase }
+}
+
+// Of a ligature's letters, only the first gets a capital.
+pub fn capitalized(phrase: Str) -> Text {
+  claim result.bytes.ends_with(after_first_letter(phrase))
+
   first = glyphs.first_letter(phrase)
   letters = glyphs.as_seen(first.of(phrase))
   capital = unicode.upper(letters.first_chars(1)) + letters[letters.first_chars(1).size..]

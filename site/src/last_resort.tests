@@ -11,10 +11,15 @@ fn offered(story: Story) -> List<(Text, Int)> {
 }
 
 test "a gap is left where a cut would give the source a pronoun that's nobody's" {
-  expect offered(linked("She left. Last spring, it began.", [("Last spring, it began.", source_a)]))
-    == [("She left. […], it began.", 61)]
+  expect offered(linked("She left. Last spring; it began.", [("Last spring; it began.", source_a)]))
+    == [("She left. […]; it began.", 61)]
   expect offered(linked("She joined last\nspring and left.", [("spring and left.", source_a)]))
     == [("She joined \n[…] and left.", 61)]
+}
+
+test "none is needed where the cut takes its comma, since the sentences then stay apart" {
+  expect offered(linked("She left. Last spring, it began.", [("Last spring, it began.", source_a)]))
+    == [("She left. It began.", 61)]
 }
 
 test "a gap is left where a cut would give the source the next word's detail" {

@@ -102,6 +102,12 @@ pub fn ends_sentence(text: Str) -> Bool {
   not (last_word is "Mr" | "Ms" | "Mrs" | "Mx" | "Dr" | "St" | "U.S")
 }
 
+// Whether a sentence seems to go on past a line break.
+pub fn runs_on(text: Str, line_break: Size) -> Bool {
+  line = glyphs.trim_end(paragraph_at(text, line_break).of(text))
+  not line.is_empty() and not ends_sentence(line)
+}
+
 fn starts_in_lower_case(text: Str) -> Bool {
   glyphs.as_seen(glyphs.trim_start(text).first_chars(1)).get(0) is some('a'..='z')
 }

@@ -66,18 +66,13 @@ fn is_before_word(rest: Str) -> Bool {
 // Text from an e-mail or a PDF has line breaks in the middle of its sentences.
 fn unwrapped_paragraph_at(text: Str, at: Size) -> Span {
   var span = prose.paragraph_at(text, at)
-  while span.start > 0 and runs_on(text, span.start - 1) {
+  while span.start > 0 and prose.runs_on(text, span.start - 1) {
     span = Span { ..span, start: prose.paragraph_at(text, span.start - 1).start }
   }
 
-  while span.end < text.size and runs_on(text, span.end) {
+  while span.end < text.size and prose.runs_on(text, span.end) {
     span = Span { ..span, end: prose.paragraph_at(text, span.end + 1).end }
   }
 
   span
-}
-
-fn runs_on(text: Str, line_break: Size) -> Bool {
-  line = glyphs.trim_end(prose.paragraph_at(text, line_break).of(text))
-  not line.is_empty() and not prose.ends_sentence(line)
 }

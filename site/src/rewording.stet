@@ -188,7 +188,7 @@ pub fn apply(
     changes.push(change_for(reworded.text, made))
     replaced.push(span)
     spec before = reworded
-    reworded.apply(splice)
+    reworded = made.applied_to(reworded)
     spec steps = steps + [Step { before, span, splice, after: reworded }]
     untouched = splice.span.start
   }

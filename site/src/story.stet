@@ -305,6 +305,16 @@ pub fn Story.spliced(self, splice: Splice) -> Story {
   edited
 }
 
+// Makes a splice whose text, if it has any, stands for the last character that it replaces. So a
+// capital has just the links of its small letter, and none from the words that were cut before it.
+pub fn Story.shortened(self, splice: Splice) -> Story {
+  require splice.span.lies_in(@text)
+
+  var edited = @spliced(splice)
+  edited.cut_links(splice.new_span(), subject => not @is_about(splice.span.end - 1, subject))
+  edited
+}
+
 // Where a byte that a splice leaves standing is afterward.
 pub spec fn place_after(at: Int, splice: Splice) -> Int {
   if at < splice.span.start {
