@@ -70,6 +70,18 @@ test "the preposition stays if the detail describes the next word" {
   expect use_card(tab, "17") == left
 }
 
+test "cuts that are side by side are tidied as one" {
+  tab = open_draft("A nurse in oncology since 2019 saw the charts.")
+  tab.type("Limit", "15")
+  tab.press("enter")
+  expect counts(tab) == ["Source A 1"] and card_counts(tab) == ["24", "17"]
+  expect tab.texts(css(".suggestions .changes"))
+    == ["A nurse An employee in oncology cut", "in oncology cut since 2019 cut"]
+  expect use_card(tab, "17") == "A nurse saw the charts."
+  tab.click("Undo")
+  expect use_card(tab, "24") == "An employee since 2019 saw the charts."
+}
+
 test "in a quotation, a gap replaces the detail alone" {
   tab = open_draft("“I was in oncology,” the nurse said.")
   expect counts(tab) == ["Source A 3"]

@@ -8,8 +8,16 @@ import ./story { Span, Splice, Story }
 import ./words
 import ./workplace { Workplace }
 
+// What came after a cut's place. The edits go from the end of the story, so it may have gone by the
+// time that the words before it are reached.
+pub type Sequel =
+  | described  // A noun, which the detail described.
+  | comma      // A comma that the cut took.
+  | aside      // A preposition or a bracket that the cut took.
+  | other
+
 // `words` has the detail, and its preposition if that goes too.
-pub data Cut { words: Span, splice: Splice }
+pub data Cut { words: Span, splice: Splice, sequel: Sequel }
 
 pub type Edit = put(Splice) | cut(Cut)
 
@@ -39,15 +47,34 @@ pub fn nouns(workplace: Workplace) -> Phrases {
 }
 
 // A detail that's only the start of a word, as in "oncology’s", describes something too.
-pub fn describes_next(text: Str, detail: Span, nouns: Phrases) -> Bool {
+pub fn is_before_noun(text: Str, detail: Span, nouns: Phrases) -> Bool {
   (joiner, rest) = unicode.split_prefix_where(text[glyphs.widened(text, detail).end..], is_joiner)
   if not joiner.is_empty() { return starts_with_word(rest) }
   next = text[after_blanks(text, detail.end)..]
   starts_with_word(next) and nouns.has_start_of(next)
 }
 
-// No part of what's `mentioned` is taken for a preposition.
-pub fn cut(text: Str, old_words: Span, mentioned: [Mention], is_describing: Bool) -> Edit {
+// This passes a cut's sequel to the words just before it, so that cuts side by side are tidied as
+// one.
+fn sequel_at(text: Str, at: Size, later: Edit?) -> Sequel? {
+  some(:cut(cut)) = later else return none
+  if after_blanks(text, at) >= cut.splice.span.start { cut.sequel } else { none }
+}
+
+// Whether a cut has closed a gap that kept some words from going with the next one.
+pub fn ended_phrase(text: Str, span: Span, later: Edit?) -> Bool {
+  sequel_at(text, span.end, later) is some(:comma | :aside)
+}
+
+// No part of what's `mentioned` is taken for a preposition. `later` is the edit just before this
+// one, and `is_before_noun` is about the text as it was before any.
+pub fn cut(
+  text: Str,
+  old_words: Span,
+  mentioned: [Mention],
+  is_before_noun: Bool,
+  later: Edit?,
+) -> Edit {
   require old_words.lies_in(text)
 
   detail = glyphs.widened(text, old_words)
@@ -55,20 +82,37 @@ pub fn cut(text: Str, old_words: Span, mentioned: [Mention], is_describing: Bool
     return :put(Splice { span: detail, text: grammar.gap })
   }
 
+  is_describing = if sequel_at(text, detail.end, later) is some(it) {
+    it == :described
+  } else {
+    is_before_noun
+  }
+
   taken = if is_describing { detail } else { with_preposition(text, detail, mentioned) }
   aside = with_brackets(text, taken)
+  next = sequel_at(text, aside.end, later)
   is_first = begins_sentence(text, taken)
-  phrase = with_commas(text, aside, is_first)
+  phrase = with_commas(text, aside, is_first, next == :comma)
 
   // The next word takes the place of an adjective, and so gets its capital or the right article.
   is_adjective = if is_first {
-    phrase == detail
+    phrase == detail and next is not some(:comma | :aside)
   } else {
     taken == detail and grammar.has_article(text, aside)
   }
 
   if is_adjective and grammar.move_up(text, aside) is some(splice) { return :put(splice) }
-  :cut(Cut { words: taken, splice: close_up(text, phrase, is_first) })
+  sequel: Sequel = if phrase.start < aside.start or next == :comma {
+    :comma
+  } else if aside != detail or next == :aside {
+    :aside
+  } else if is_describing {
+    :described
+  } else {
+    :other
+  }
+
+  :cut(Cut { words: taken, splice: close_up(text, phrase, is_first), sequel })
 }
 
 fn with_preposition(text: Str, detail: Span, mentioned: [Mention]) -> Span {
@@ -98,12 +142,16 @@ fn with_brackets(text: Str, span: Span) -> Span {
   Span { start, end: mark_after(text, span.end, ")") else return span }
 }
 
-fn with_commas(text: Str, span: Span, is_first: Bool) -> Span {
+fn with_commas(text: Str, span: Span, is_first: Bool, has_lost_comma: Bool) -> Span {
   comma_end = mark_after(text, span.end, ",")
   end = comma_end else span.end
   if is_first or opens_clause(text, span.start) { return Span { ..span, end } }
   start = mark_before(text, span.start, ",") else return span
-  if comma_end is not none or closes_clause(text, span.end) { Span { start, end } } else { span }
+  if comma_end is not none or has_lost_comma or closes_clause(text, span.end) {
+    Span { start, end }
+  } else {
+    span
+  }
 }
 
 fn mark_before(text: Str, at: Size, mark: Str) -> Size? {

@@ -132,6 +132,40 @@ test tidied {
   "In oncology,\none saw it."           => "One saw it."
 }
 
+// Cuts that are side by side are tidied as one.
+test tidied {
+  "In oncology since 2019, one saw it."            => "One saw it."
+  "Last spring, in oncology, one saw it."          => "One saw it."
+  "One, in oncology since 2019, saw it."           => "One saw it."
+  "One, in oncology, since 2019, saw it."          => "One saw it."
+  "One, (in oncology), since 2019, saw it."        => "One saw it."
+  "One, in oncology last spring, in 2019, saw it." => "One saw it."
+  "One in oncology, since 2019, saw it."           => "One saw it."
+  "One (in oncology, since 2019) saw it."          => "One saw it."
+  "One saw it, in oncology, last spring."          => "One saw it."
+  "One from the 2019 oncology team saw it."        => "One from the team saw it."
+  "One in oncology with 2019 staff saw it."        => "One with staff saw it."
+  "One of an oncology 2019 intake saw it."         => "One of an intake saw it."
+  "After I came in 2019, oncology nurses left."    => "After I came, nurses left."
+}
+
+test "a noun that's cut too keeps no preposition" {
+  var place = staff()
+  if edit place.columns.get(1) is some(column) { column.catch_all = "" }
+  expect without(whole("One of the oncology nurses left."), [role, department], place).story.text
+    == "One left."
+}
+
+test "a cut doesn't change what \"her\" becomes" {
+  (text, left) = each(
+    ("I told her in oncology things were bad.", "I told the source things were bad."),
+    ("I told her, last spring, things were bad.", "I told the source things were bad."),
+    ("I told her last spring.", "I told the source."),
+    ("I met her oncology team.", "I met the source’s team."),
+  )
+  expect without(whole(text), [:gender, department, joined], staff()).story.text == left
+}
+
 test "the word that gets the capital keeps exactly its links" {
   text = "In oncology, porters told a nurse."
   subject = each(source_b, :someone_else)

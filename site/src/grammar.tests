@@ -7,7 +7,7 @@ fn replaced(text: Str, part: Str, phrase: Str) -> Text {
   span = span_of(text, part)
   story.apply(
     if phrase.is_empty() {
-      cuts.cut(text, span, [], false).splice()
+      cuts.cut(text, span, [], false, none).splice()
     } else {
       replace(text, span, phrase)
     }

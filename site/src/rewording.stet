@@ -161,7 +161,7 @@ pub fn apply(
   }
 
   nouns = cuts.nouns(workplace)
-  var reworded = story, untouched = story.text.size
+  var reworded = story, untouched = story.text.size, later: Edit? = none
   var changes = List<Change>(), replaced = List<Span>()
   spec var steps = List<Step>()
 
@@ -175,11 +175,14 @@ pub fn apply(
     step = plan.first_where(it => it.broadens(mention.detail)) else continue
     span = words_to_replace(mention, mentioned) else continue
     if span.end > untouched { continue }
-    phrase = phrase_for(reworded.text, mention, step)
+
+    // In "told her in oncology things", "her" mustn't come to own the things.
+    end = if cuts.ended_phrase(reworded.text, span, later) { span.end } else { reworded.text.size }
+    phrase = phrase_for(reworded.text[..end], mention, step)
     made: Edit = if step.leaves_gap {
       :put(grammar.omit(reworded.text, span))
     } else if phrase.is_empty() {
-      cuts.cut(reworded.text, span, mentioned, cuts.describes_next(story.text, span, nouns))
+      cuts.cut(reworded.text, span, mentioned, cuts.is_before_noun(story.text, span, nouns), later)
     } else {
       :put(grammar.replace(reworded.text, span, phrase))
     }
@@ -191,6 +194,7 @@ pub fn apply(
     reworded = made.applied_to(reworded)
     spec steps = steps + [Step { before, span, splice, after: reworded }]
     untouched = splice.span.start
+    later = made
   }
 
   Reworded {
