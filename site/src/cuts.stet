@@ -78,10 +78,6 @@ pub fn cut(
   require old_words.lies_in(text)
 
   detail = glyphs.widened(text, old_words)
-  if grammar.needs_brackets(text, detail) {
-    return :put(Splice { span: detail, text: grammar.gap })
-  }
-
   is_describing = if sequel_at(text, detail.end, later) is some(it) {
     it == :described
   } else {
@@ -89,6 +85,8 @@ pub fn cut(
   }
 
   taken = if is_describing { detail } else { with_preposition(text, detail, mentioned) }
+  if grammar.needs_brackets(text, taken) { return :put(Splice { span: detail, text: grammar.gap }) }
+
   aside = with_brackets(text, taken)
   next = sequel_at(text, aside.end, later)
   is_first = begins_sentence(text, taken)

@@ -149,6 +149,16 @@ test tidied {
   "After I came in 2019, oncology nurses left."    => "After I came, nurses left."
 }
 
+// No word leaves a quotation unmarked. Inside her own brackets, a cut is tidied as usual.
+test tidied {
+  "“One, in oncology, saw it.”"              => "“One, in […], saw it.”"
+  "“[A porter in oncology] saw it.”"         => "“[A porter] saw it.”"
+  "“[A porter] in oncology saw it.”"         => "“[A porter] in […] saw it.”"
+  "[Note: “I [sic] was in oncology.”]"       => "[Note: “I [sic] was in […].”]"
+  "[Note: “I was in oncology.”]"             => "[Note: “I was in […].”]"
+  "One on the night “shift from hell” left." => "One on the […] from hell” left."
+}
+
 test "a noun that's cut too keeps no preposition" {
   var place = staff()
   if edit place.columns.get(1) is some(column) { column.catch_all = "" }

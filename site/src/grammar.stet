@@ -21,7 +21,13 @@ pub fn replace(text: Str, old_words: Span, phrase: Str) -> Splice {
 }
 
 pub fn needs_brackets(text: Str, span: Span) -> Bool {
-  quotations.has(text, span.start) and not is_in_brackets(text, span.start)
+  words.within(text, span).any(word => is_spoken(text, word.span.start))
+}
+
+// What's in square brackets is the reporter's own, unless they opened outside the quotation.
+fn is_spoken(text: Str, at: Size) -> Bool {
+  quotations.has(text, at)
+    and not (open_bracket(text, at) is some(start) and quotations.has(text, start))
 }
 
 // Marks a gap in the place of some words. Unlike a cut, this leaves the words on each side alone,
@@ -141,9 +147,9 @@ pub fn capitalized(phrase: Str) -> Text {
   phrase[..first.start] + capital + phrase[first.end..]
 }
 
-fn is_in_brackets(text: Str, at: Size) -> Bool {
-  before = text[prose.paragraph_at(text, at).start..at]
-  before.count("[") > before.count("]")
+fn open_bracket(text: Str, at: Size) -> Size? {
+  (before, some(inside)) = text[..at].cut_last('[') else return none
+  if inside.has(']') or inside.has('\n') { none } else { before.size }
 }
 
 // The word that comes after a span and one space.

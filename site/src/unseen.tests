@@ -110,6 +110,13 @@ const lines: List<(Text, Text, Text, Subject?)> = [
   ("“Why?” first asked Mr. Hale, ", "an RN", " in A wing. ", source_b),
   ("", "One of the 6:30 staff is an hourly boss.", "\n\n", source_b),
   ("", "He is a finance officer.", " ", :someone_else),
+  ("", "On the first floor, officials saw a midwife (in IT).", " ", source_b),
+  (
+    "",
+    "One, on the first floor, of the first floor staff left, on the first\nfloor.",
+    " ",
+    source_a,
+  ),
   ("She came first\n\nFloor tiles fell. ", "", "", none),
   ("“Why?” first she asked. ", "", "", none),
 ]
