@@ -32,6 +32,7 @@ table Ending | text: Str {
   comma      | ", "
   stop       | ". So "
   line       | "\n"
+  line_stop  | ".\n"
   paragraph  | ".\n\n"
 }
 

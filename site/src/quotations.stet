@@ -13,6 +13,27 @@ pub fn has(text: Str, at: Size) -> Bool {
   marks = marks_in(glyphs.as_seen(paragraph.of(text)))
   place = glyphs.as_seen(text[paragraph.start..at]).size
   [true, false].any(is_double => enclose(marks.filter(it => it.is_double == is_double), place))
+    or is_between_double_marks(text, at)
+}
+
+// A wrapped line may happen to end a sentence, so a pair of marks outweighs that. A blank line
+// still ends a quotation.
+fn is_between_double_marks(text: Str, at: Size) -> Bool {
+  (earlier, latest) = text[..at].cut_last_text("\n\n")
+  (before, after) = (latest else earlier, text[at..].cut_text("\n\n").0)
+  var to_mark = unicode.split_suffix_where(before, c => not is_double_mark(c)).0
+  if to_mark.next_back() is none { return false }
+  (rest, from_mark) = unicode.split_prefix_where(after, c => not is_double_mark(c))
+  opens_at(text, at - before.size + to_mark.size) == true
+    and not from_mark.is_empty()
+    and opens_at(text, at + rest.size) == false
+}
+
+fn is_double_mark(c: Char) -> Bool { c is '“' | '”' | '"' }
+
+fn opens_at(text: Str, at: Size) -> Bool? {
+  var before = unicode.split_suffix_where(text[..at], glyphs.is_unseen).0, rest = text[at..]
+  opens(before.next_back() else ' ', try rest.next_char(), text[at..])
 }
 
 // The mark in "workers’ pay" seems to close a quotation, so one that closes later outweighs it.
@@ -37,7 +58,7 @@ fn marks_in(text: Str) -> List<Mark> {
   var marks = List<Mark>(), previous: Char = ' '
   for (at, c) in unicode.char_indices(text) {
     if opens(previous, c, text[at..]) is some(it) {
-      marks.push(Mark { at, is_double: c is '“' | '”' | '"', opens: it })
+      marks.push(Mark { at, is_double: is_double_mark(c), opens: it })
     }
 
     previous = c

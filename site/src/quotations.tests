@@ -26,6 +26,15 @@ test "a quotation runs from its opening mark to its closing one, whatever is in 
   expect not is_quoted(text, "BEFORE") and not is_quoted(text, "AFTER")
 }
 
+test "a double quotation goes on past a line that ends a sentence, if it closes before a blank line" {
+  (open, close) = each(quotes[..2])
+  text = "BEFORE {open}I left.\nSo WITHIN it was.\nYes.{close}\nAFTER.\n{open}Well.{close}"
+  expect is_quoted(text, "WITHIN")
+  expect not is_quoted(text, "BEFORE") and not is_quoted(text, "AFTER")
+  expect not is_quoted("{open}I left.\nAFTER it.\n{open}Well.{close}", "AFTER")
+  expect not is_quoted("{open}I left.\nAFTER it.\n\nWell.{close}", "AFTER")
+}
+
 test "words are still quoted inside a second quotation" {
   ((open, close), (inner_open, inner_close)) = (each(quotes), each(quotes))
   expect is_quoted("{open}I’m {inner_open}the WITHIN{inner_close} here.{close}", "WITHIN")
