@@ -66,6 +66,64 @@ pub fn ended_phrase(text: Str, span: Span, later: Edit?) -> Bool {
   sequel_at(text, span.end, later) is some(:comma | :aside)
 }
 
+// An edit takes no word but these, a cut's preposition, and the article and the next word that
+// `grammar.keeps_to` allows. If it takes any from a quotation, it leaves square brackets.
+pub spec fn keeps_near(text: Str, old_words: Span, made: Edit) -> Bool {
+  opaque
+  text.size <= Size.max_items()
+    and old_words.lies_in(text)
+    and if glyphs.widened(text, old_words) returns detail {
+      match made {
+        :put(splice) => grammar.marks_any_quotation(text, detail, splice)
+          and (grammar.keeps_to(text, detail, splice) or keeps_to_brackets(text, detail, splice))
+        :cut(cut) => adds_only_preposition(text, detail, cut.words)
+          and takes_no_other_word(text, cut.words, cut.splice)
+          and not grammar.needs_brackets(text, cut.words)
+      }
+    }
+}
+
+spec fn keeps_to_brackets(text: Str, detail: Span, splice: Splice) -> Bool {
+  if text.size > Size.max_items() or not detail.lies_in(text) { return false }
+  aside = with_brackets(text, detail)
+  adds_only_marks(text, detail, aside) and grammar.keeps_to(text, aside, splice)
+}
+
+spec fn adds_only_preposition(text: Str, detail: Span, wider: Span) -> Bool {
+  wider == detail
+    or (wider.end == detail.end
+      and text.size <= Size.max_items()
+      and text.slice(wider.start, detail.start) is some(lead)
+      and any word in ["in", "on", "at", "from", "of", "with", "since"] {
+        spelling(lead) == word or spelling(lead) == word + " the"
+      })
+}
+
+// The next word's first letter may be taken too, if its capital is put back.
+spec fn takes_no_other_word(text: Str, span: Span, splice: Splice) -> Bool {
+  (splice.text is "" | " " and adds_only_marks(text, span, splice.span))
+    or (text.size <= Size.max_items()
+      and are_marks(text, splice.span.start, span.start)
+      and any at in span.end..=splice.span.end {
+        are_marks(text, span.end, at)
+          and text.slice(at, splice.span.end) is some(letter)
+          and splice.text == grammar.capitalized(letter)
+      })
+}
+
+spec fn adds_only_marks(text: Str, span: Span, wider: Span) -> Bool {
+  wider.contains(span)
+    and are_marks(text, wider.start, span.start)
+    and are_marks(text, span.end, wider.end)
+}
+
+// The blanks beyond ASCII, such as the unseen characters, are left to tests.
+spec fn are_marks(text: Str, start: Int, end: Int) -> Bool {
+  0 <= start <= end <= text.size and every at in start..end {
+    text[at] is ' ' | '\t' | '\n' | ',' | '(' | ')' or text[at] >= 128
+  }
+}
+
 // No part of what's `mentioned` is taken for a preposition. `later` is the edit just before this
 // one, and `is_before_noun` is about the text as it was before any.
 pub fn cut(
@@ -76,6 +134,10 @@ pub fn cut(
   later: Edit?,
 ) -> Edit {
   require old_words.lies_in(text)
+  claim keeps_near(text, old_words, result) and result.splice().span.contains(old_words)
+  claim if result is :cut(made) {
+    spares(mentioned, made.words.start, glyphs.widened(text, old_words).start)
+  }
 
   detail = glyphs.widened(text, old_words)
   is_describing = if sequel_at(text, detail.end, later) is some(it) {
@@ -113,7 +175,16 @@ pub fn cut(
   :cut(Cut { words: taken, splice: close_up(text, phrase, is_first), sequel })
 }
 
+spec fn spares(mentioned: [Mention], start: Int, end: Int) -> Bool {
+  every at in start..end {
+    every mention in mentioned { not mention.span.has(at) }
+  }
+}
+
 fn with_preposition(text: Str, detail: Span, mentioned: [Mention]) -> Span {
+  claim adds_only_preposition(text, detail, result)
+    and spares(mentioned, result.start, detail.start)
+
   last = word_before(text, detail.start) else return detail
   first = if spelling(last.of(text)) == "the" {
     word_before(text, last.start) else return detail
@@ -136,11 +207,17 @@ fn is_preposition(lead: Str) -> Bool {
 fn spelling(phrase: Str) -> Text { words.split(phrase).map(word => word.lower).join(" ") }
 
 fn with_brackets(text: Str, span: Span) -> Span {
+  require span.lies_in(text)
+  claim adds_only_marks(text, span, result)
+
   start = mark_before(text, span.start, "(") else return span
   Span { start, end: mark_after(text, span.end, ")") else return span }
 }
 
 fn with_commas(text: Str, span: Span, is_first: Bool, has_lost_comma: Bool) -> Span {
+  require span.lies_in(text)
+  claim adds_only_marks(text, span, result)
+
   comma_end = mark_after(text, span.end, ",")
   end = comma_end else span.end
   if is_first or opens_clause(text, span.start) { return Span { ..span, end } }
@@ -192,6 +269,8 @@ fn begins_sentence(text: Str, span: Span) -> Bool {
 
 // Takes a phrase out, with the blanks on one side of it or on both.
 fn close_up(text: Str, phrase: Span, is_first: Bool) -> Splice {
+  claim takes_no_other_word(text, phrase, result)
+
   (start, end) = (before_blanks(text, phrase.start), after_blanks(text, phrase.end))
   (left, right) = (text[start..phrase.start], text[phrase.end..end])
   (has_left, has_right) =
@@ -241,12 +320,16 @@ fn word_before(text: Str, at: Size) -> Span? {
 
 // These two pass over one line break, since pasted text is often wrapped, but not a blank line.
 fn before_blanks(text: Str, at: Size) -> Size {
+  claim are_marks(text, result, at)
+
   line = unicode.split_suffix_where(text[..at], is_blank).0
   above = unicode.split_suffix_where(line.strip_suffix("\n") else return line.size, is_blank).0
   if above.is_empty() or above.ends_with("\n") { line.size } else { above.size }
 }
 
 fn after_blanks(text: Str, at: Size) -> Size {
+  claim are_marks(text, at, result)
+
   rest = unicode.split_prefix_where(text[at..], is_blank).1
   below = unicode.split_prefix_where(rest.strip_prefix("\n") else rest, is_blank).1
   text.size - (if below.is_empty() or below.starts_with("\n") { rest.size } else { below.size })

@@ -14,6 +14,7 @@ pub const gap = "[…]"
 pub fn replace(text: Str, old_words: Span, phrase: Str) -> Splice {
   require old_words.lies_in(text)
   claim keeps_near(text, old_words, result)
+  claim marks_any_quotation(text, glyphs.widened(text, old_words), result)
 
   span = glyphs.widened(text, old_words)
   splice = with_article_and_capital(text, span, phrase)
@@ -35,6 +36,7 @@ fn is_spoken(text: Str, at: Size) -> Bool {
 pub fn omit(text: Str, old_words: Span) -> Splice {
   require old_words.lies_in(text)
   claim keeps_near(text, old_words, result)
+  claim marks_any_quotation(text, glyphs.widened(text, old_words), result)
 
   is_in_one_sentence = prose.sentence_at(text, old_words.start).contains(old_words)
   Splice {
@@ -51,24 +53,28 @@ pub spec fn keeps_near(text: Str, old_words: Span, splice: Splice) -> Bool {
     and if glyphs.widened(text, old_words) returns span { keeps_to(text, span, splice) }
 }
 
-// Besides the span, a splice takes in only the article or the space before it, and the word after
+pub spec fn marks_any_quotation(text: Str, span: Span, splice: Splice) -> Bool {
+  (splice.text.has('[') and splice.text.ends_with("]"))
+    or (text.size <= Size.max_items() and not needs_brackets(text, span))
+}
+
+// Besides the span, a splice takes in only the article before it, and the word after
 // it. That word stays, though its first letter may become a capital.
-spec fn keeps_to(text: Str, span: Span, splice: Splice) -> Bool {
+pub spec fn keeps_to(text: Str, span: Span, splice: Splice) -> Bool {
   splice.span.contains(span)
     and splice.span.end <= text.size
-    and is_article_or_space(text, splice.span.start, span.start)
+    and is_article_or_nothing(text, splice.span.start, span.start)
     and (splice.span.end == span.end
       or (word_after(text, span) is some(next)
         and splice.span.end == next.end
         and splice.text.bytes.ends_with(after_first_letter(next.of(text)))))
 }
 
-spec fn is_article_or_space(text: Str, start: Size, end: Size) -> Bool {
+spec fn is_article_or_nothing(text: Str, start: Size, end: Size) -> Bool {
   start == end
     or (text.size <= Size.max_items()
       and text.slice(start, end) is some(part)
-      and (part == " "
-        or if glyphs.as_seen(part) returns seen { seen is "a " | "an " | "A " | "An " }))
+      and if glyphs.as_seen(part) returns seen { seen is "a " | "an " | "A " | "An " })
 }
 
 spec fn after_first_letter(word: Str) -> [u8] {
@@ -86,7 +92,7 @@ pub fn move_up(text: Str, span: Span) -> Splice? {
 
 fn with_article_and_capital(text: Str, span: Span, phrase: Str) -> Splice {
   claim result.span.start <= span.start and result.span.end == span.end
-  claim is_article_or_space(text, result.span.start, span.start)
+  claim is_article_or_nothing(text, result.span.start, span.start)
   claim result.text.bytes.ends_with(after_first_letter(phrase))
 
   if article_before(text, span.start) is some(start) {
@@ -101,7 +107,7 @@ pub fn has_article(text: Str, span: Span) -> Bool { article_before(text, span.st
 
 // Where the "a" or "an" that's just before a place begins.
 fn article_before(text: Str, at: Size) -> Size? {
-  claim if result is some(start) { start <= at and is_article_or_space(text, start, at) }
+  claim if result is some(start) { start <= at and is_article_or_nothing(text, start, at) }
 
   start = unicode.split_suffix_where(try text[..at].strip_suffix(" "), is_in_word).0.size
   match glyphs.as_seen(text[start..at]) {

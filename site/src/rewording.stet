@@ -4,7 +4,7 @@ import ./cuts { Edit }
 import ./glyphs
 import ./grammar
 import ./mentions { Mention }
-import ./story { Span, Splice, Story }
+import ./story { Span, Story }
 import ./words
 import ./workplace { Column, Workplace }
 
@@ -22,7 +22,7 @@ pub data Broadening {
 pub data Change { before: Text, after: Text, times: Int = 1 }
 
 // The rewording of one mention and any that overlap it, in the story as it stood by then.
-pub data Step { before: Story, span: Span, splice: Splice, after: Story }
+pub data Step { before: Story, span: Span, made: Edit, after: Story }
 
 // `replaced` has where the reworded mentions were, in the original story.
 pub data Reworded {
@@ -103,8 +103,8 @@ fn column_of(workplace: Workplace, topic: Topic) -> read Column? {
   workplace.columns.get(id)
 }
 
-// Nothing has changed but these mentions, one at a time. `Story.apply` then says that the other
-// words keep their links, and that the new ones have those of the words that they replace.
+// Nothing has changed but these mentions, one at a time. `Story.apply` and `Story.shortened` then
+// say that the other words keep their links, and which links the new ones have.
 pub spec fn changes_only(
   mentioned: [Mention],
   original: Story,
@@ -123,8 +123,32 @@ spec fn version(original: Story, steps: [Step], count: Int) -> Story {
 spec fn rewords_only(mentioned: [Mention], original: Story, step: Step) -> Bool {
   is_all_mentioned(step.span, mentioned)
     and is_same_up_to(step.span.end, original.text, step.before.text)
-    and grammar.keeps_near(step.before.text, step.span, step.splice)
-    and step.after == step.before.spliced(step.splice)
+    and cuts.keeps_near(step.before.text, step.span, step.made)
+    and step.after == step.made.applied_to(step.before)
+}
+
+// Each step's words are struck out, though one line does for those that differ only by capitals or
+// a leading article. `cuts.keeps_near` says that a cut takes no other words.
+pub spec fn shows_all(changes: [Change], steps: [Step]) -> Bool {
+  opaque
+  every step in steps {
+    any change in changes {
+      is_alike(change.before, words_taken(step.before.text, step.made))
+    }
+  }
+}
+
+spec fn words_taken(text: Str, made: Edit) -> Str {
+  if text.size > Size.max_items() { return "" }
+  match made {
+    :put(splice) => (text.slice(splice.span.start, splice.span.end) else "").trim()
+    :cut(cut) => text.slice(cut.words.start, cut.words.end) else ""
+  }
+}
+
+spec fn is_alike(phrase: Str, other: Str) -> Bool {
+  opaque
+  gist(phrase) returns _ and gist(other) returns _ and gist(phrase) == gist(other)
 }
 
 spec fn is_all_mentioned(span: Span, mentioned: [Mention]) -> Bool {
@@ -151,6 +175,7 @@ pub fn apply(
 ) -> Reworded {
   claim changes_only(mentioned, story, result.story, result.steps)
   claim result.replaced == result.steps.map(step => step.span)
+  claim shows_all(result.changes, result.steps)
 
   // No mention is reworded in part. The page couldn't read what was left of it, but a reader could.
   claim every span in result.replaced { splits_none(span, mentioned) }
@@ -171,6 +196,8 @@ pub fn apply(
 
     // Each pass adds one step, or changes nothing.
     invariant changes_only(mentioned, story, reworded, steps)
+    invariant changes.size == steps.size
+      and every i, it in steps { changes[i].before == words_taken(it.before.text, it.made) }
 
     step = plan.first_where(it => it.broadens(mention.detail)) else continue
     span = words_to_replace(mention, mentioned) else continue
@@ -187,25 +214,30 @@ pub fn apply(
       :put(grammar.replace(reworded.text, span, phrase))
     }
 
-    splice = made.splice()
     changes.push(change_for(reworded.text, made))
     replaced.push(span)
     spec before = reworded
     reworded = made.applied_to(reworded)
-    spec steps = steps + [Step { before, span, splice, after: reworded }]
-    untouched = splice.span.start
+    spec steps = steps + [Step { before, span, made, after: reworded }]
+    untouched = made.splice().span.start
     later = made
   }
 
-  Reworded {
-    story: reworded,
-    changes: without_repeats(changes.reversed()),
-    replaced,
-    steps: proof_only(steps),
+  lines = without_repeats(changes.reversed())
+  prove every change in changes {
+    any line in lines { is_alike(line.before, change.before) }
   }
+
+  prove every i in 0..steps.size {
+    any line in lines { is_alike(line.before, changes[i].before) }
+  }
+
+  Reworded { story: reworded, changes: lines, replaced, steps: proof_only(steps) }
 }
 
 fn change_for(text: Str, made: Edit) -> Change {
+  claim result.before == words_taken(text, made)
+
   match made {
     :put(splice) => Change { before: splice.span.of(text).trim(), after: splice.text }
     :cut(cut) => Change { before: cut.words.of(text), after: "" }
@@ -244,8 +276,22 @@ fn phrase_for(text: Str, mention: Mention, step: Broadening) -> Text {
 }
 
 fn without_repeats(changes: [Change]) -> List<Change> {
+  claim every change in changes {
+    any line in result { is_alike(line.before, change.before) }
+  }
+
   var by_words = Map<(Text, Text), Change>()
-  for change in changes {
+  for i, change in changes {
+    invariant every key, line in by_words {
+      gist(line.before) returns _ and gist(line.before) == key.0
+    }
+
+    invariant every it in changes[..i] {
+      gist(it.before) returns _
+        and gist(it.after) returns _
+        and by_words.has((gist(it.before), gist(it.after)))
+    }
+
     key = (gist(change.before), gist(change.after))
     by_words.get_or_insert(key, Change { ..change, times: 0 }).times += 1
   }

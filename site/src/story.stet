@@ -309,6 +309,20 @@ pub fn Story.spliced(self, splice: Splice) -> Story {
 // capital has just the links of its small letter, and none from the words that were cut before it.
 pub fn Story.shortened(self, splice: Splice) -> Story {
   require splice.span.lies_in(@text)
+  claim result.text == @text[..splice.span.start] + splice.text + @text[splice.span.end..]
+  claim every at in 0..@text.size {
+    every subject: Subject {
+      splice.span.has(at)
+        or result.is_about(place_after(at, splice), subject) == @is_about(at, subject)
+    }
+  }
+
+  claim every at in splice.span.start..splice.span.start + splice.text.size {
+    every subject: Subject {
+      splice.span.size() == 0
+        or result.is_about(at, subject) == @is_about(splice.span.end - 1, subject)
+    }
+  }
 
   var edited = @spliced(splice)
   edited.cut_links(splice.new_span(), subject => not @is_about(splice.span.end - 1, subject))
