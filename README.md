@@ -96,10 +96,11 @@ moving another source's passage in ahead of it.
   "night shift" and "shift lead" do in "night shift lead".
 - Each pronoun that a rewording leaves counts toward the same sources as before, whoever they are.
 - A rewording replaces only the source's mentions, and none in part. With each it may take the
-  unseen characters beside it, the article or space before it, and the word after it, which stays
-  apart from its first letter. Other words keep their links, and the new words get those of all
-  that they replace. The one exception is that, where there would otherwise be no card, one may link
-  a pronoun to exactly the sources that it counted toward.
+  unseen characters beside it, the article before it, and the word after it, which stays apart from
+  its first letter. A cut may take its preposition and punctuation too (see Cuts). Other words keep
+  their links, and the new words get those of all that they replace. The one exception is that,
+  where there would otherwise be no card, one may link a pronoun to exactly the sources that it
+  counted toward.
 - If the crowd is too small, the details don't clash, and dropping all of the draft's is enough when
   that's read back, then there's a suggestion.
 - A card's count is written from the suggestion that its button applies. The button hands storage
@@ -111,11 +112,11 @@ falls short. That dropping every detail moves nobody's pronoun is also checked o
 done with the usual words and cuts if it can be. If they'd give a new detail, or hand the source a
 pronoun that's nobody's, then "[…]" takes each detail's place, on a new line if it ran across two.
 
-It's only tested that the count stands in its place on the card, that the card lists the right
-changes and names a pronoun that it links, and that the English is right, including that first
-letter, the brackets in a quotation, and which characters are unseen. The search is bounded, so it
-may miss the gentlest rewording. A cut can leave a sentence for you to mend, and a rewording can get
-a plural wrong, as when "two nurses" becomes "two employee" because the table says "Nurses".
+It's only tested that the count stands in its place on the card, that the card draws its changes
+and names a pronoun that it links, and that the English is right, including that first letter and
+which characters are unseen. The search is bounded, so it may miss the gentlest rewording. A cut can
+still leave a sentence for you to mend, and a rewording can get a plural wrong, as when "two nurses"
+becomes "two employee" because the table says "Nurses".
 
 **No rewording is offered for a source whose details clash,** by giving both genders, or phrases
 under one column that have no kind in common. It's proved that there's then no suggestion, and that
@@ -149,12 +150,34 @@ When a card cuts a detail and puts nothing in its place, it tidies the sentence 
   that are left empty. No doubled space is left, nor one before punctuation.
 - Cuts that are side by side are tidied as one. In a quotation, "[…]" replaces the detail alone.
 
-A card shows every word that it takes out, and no word leaves a quotation without square brackets to
-mark it.
+Those rules are only tested, on the page and on drawn drafts. What's proved is how far a cut can go:
 
-**What a detail describes is a guess.** Before any other noun the preposition goes, so "a nurse from
-the oncology clinic" becomes "a nurse clinic". Before one of those words it stays even if it
-shouldn't, so "In oncology nurses saw it" becomes "In nurses saw it". Reread the sentence.
+- Besides the detail, it takes no word but one of those prepositions and its "the", and never part
+  of another of the source's mentions for them. It may also replace the article before it and the
+  next word, or just that word's first letter. Its other ASCII characters are blanks, commas and
+  round brackets. That those beyond ASCII are blanks, and how words are spelled out, is only tested.
+- **A card shows every word that it takes out.** A suggestion lists the words of each change, though
+  one line does for those that the page finds alike. That this means "apart from capitals and a
+  leading article", and that the card draws the list, is only tested.
+- **No word leaves a quotation without square brackets to mark it.** A change puts them in wherever
+  the page finds that its detail, or a preposition that it would take, is quoted and isn't in your
+  own brackets. Finding that is only tested, and it can miss one (see Where the brief was silent).
+
+**What a detail describes is a guess.** Before any other word the preposition goes, so "a nurse from
+the oncology clinic" becomes "a nurse clinic". That includes another detail that's left standing, as
+when "one of the female oncology nurses" loses only "female". Before one of those words it stays
+even if it shouldn't, so "In oncology nurses saw it" becomes "In nurses saw it". Reread the sentence.
+These rules and limits apply too:
+
+- The six nouns count in the plural, and so do the first column's words that fit everyone, such as
+  "employees". The preposition also stays before "oncology’s" or "oncology-trained".
+- A comma also goes if the cut leaves it against a bracket, a colon, a semicolon, a long dash, or a
+  quotation that ends in a comma. A pair of dashes stays, as does the stop of a sentence that's
+  wholly cut.
+- A cut reads across one line break, as a phrase does, so a wrapped line gets no capital.
+- A word that opens a quotation doesn't get the capital, since that would change what was said.
+- A word that gets the capital keeps exactly its links, unless only the bare detail was cut before
+  it, as in "Female nurses". It then takes the detail's place, and its links as well.
 
 ## Published stories
 
@@ -231,7 +254,8 @@ longer draft. That's only tested too.
 - The crowd has to be *more* than the limit, and each source has a limit of their own.
 - People whose kind or gender you don't know are never in the count. They show as "might fit".
 - Cells that differ only by a sign, such as "<5 years" and ">5 years", are taken as not known until
-  you put the difference in words. A head count that you clear is 0.
+  you put the difference in words. A head count that you clear is 0. A head count or a limit that's
+  refused asks for a whole number, and stays as it was.
 - A phrase is found in the singular or the plural, but not across a stop, comma, colon, bracket or
   long dash that it doesn't have itself. Rows for "midwife" and for "midwives" are separate kinds,
   since that plural is irregular.
@@ -250,7 +274,8 @@ longer draft. That's only tested too.
   that it changes. Showing that report is only tested.
 - A leading "A" is an article, unless another kind has another letter there, as "B wing" does.
 - Where a source's phrases overlap, the new words for the last replace them all.
-- Words that may be in a quotation get brackets. One stops at a line that ends a sentence.
+- Words that may be in a quotation get brackets. One stops at a blank line. It also stops at a line
+  that ends a sentence, unless the nearest double quotation marks on each side open and close it.
 - A count of 0 is a warning, since it means a wrong link or a gap in the head counts.
 - An unlinked pronoun counts toward the last source before it, and any source in its sentence, until
   you link it or say that it's about someone else. Any other unlinked detail counts toward nobody,
@@ -271,7 +296,7 @@ there, and site/reassurance.stet checks the page's words.
 | Counting | crowd, verdict, workplace, series, assessment |
 | Reading a story | glyphs, words, gendered, prose, mentions, clues |
 | Editing | story, typing, drafts, alignment, revision, spelling, someone_else, standing_text, highlights |
-| Rewording | quotations, grammar, rewording, pronoun_links, suggestions, advice |
+| Rewording | quotations, grammar, cuts, rewording, pronoun_links, suggestions, advice |
 | State | notebook, example, saved, desk, retyping |
 | Views | app and the rest, with the crowd's layout in spiral |
 
