@@ -68,7 +68,7 @@ pub fn ended_phrase(text: Str, span: Span, later: Edit?) -> Bool {
 
 // An edit takes no word but these, a cut's preposition, and the article and the next word that
 // `grammar.keeps_to` allows. If it takes any from a quotation, it leaves square brackets.
-pub spec fn keeps_near(text: Str, old_words: Span, made: Edit) -> Bool {
+pub spec fn keeps_near(text: Str, old_words: Span, mentioned: [Mention], made: Edit) -> Bool {
   opaque
   text.size <= Size.max_items()
     and old_words.lies_in(text)
@@ -77,6 +77,7 @@ pub spec fn keeps_near(text: Str, old_words: Span, made: Edit) -> Bool {
         :put(splice) => grammar.marks_any_quotation(text, detail, splice)
           and (grammar.keeps_to(text, detail, splice) or keeps_to_brackets(text, detail, splice))
         :cut(cut) => adds_only_preposition(text, detail, cut.words)
+          and spares(mentioned, cut.words.start, detail.start)
           and takes_no_other_word(text, cut.words, cut.splice)
           and not grammar.needs_brackets(text, cut.words)
       }
@@ -134,10 +135,7 @@ pub fn cut(
   later: Edit?,
 ) -> Edit {
   require old_words.lies_in(text)
-  claim keeps_near(text, old_words, result) and result.splice().span.contains(old_words)
-  claim if result is :cut(made) {
-    spares(mentioned, made.words.start, glyphs.widened(text, old_words).start)
-  }
+  claim keeps_near(text, old_words, mentioned, result) and result.splice().span.contains(old_words)
 
   detail = glyphs.widened(text, old_words)
   is_describing = if sequel_at(text, detail.end, later) is some(it) {

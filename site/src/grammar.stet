@@ -58,8 +58,8 @@ pub spec fn marks_any_quotation(text: Str, span: Span, splice: Splice) -> Bool {
     or (text.size <= Size.max_items() and not needs_brackets(text, span))
 }
 
-// Besides the span, a splice takes in only the article before it, and the word after
-// it. That word stays, though its first letter may become a capital.
+// Besides the span, a splice takes in only the article before it, and the word after it. That word
+// stays, though its first letter may become a capital.
 pub spec fn keeps_to(text: Str, span: Span, splice: Splice) -> Bool {
   splice.span.contains(span)
     and splice.span.end <= text.size

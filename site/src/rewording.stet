@@ -123,7 +123,7 @@ spec fn version(original: Story, steps: [Step], count: Int) -> Story {
 spec fn rewords_only(mentioned: [Mention], original: Story, step: Step) -> Bool {
   is_all_mentioned(step.span, mentioned)
     and is_same_up_to(step.span.end, original.text, step.before.text)
-    and cuts.keeps_near(step.before.text, step.span, step.made)
+    and cuts.keeps_near(step.before.text, step.span, mentioned, step.made)
     and step.after == step.made.applied_to(step.before)
 }
 
