@@ -38,10 +38,14 @@ the notice or the menu. It's kept whatever you type, until you erase everything.
 
 ## Its rules
 
-Finding the details in a text, and where its sentences end, is only tested. The proofs start from
-what was found, and say nothing of a call that panics. No proof covers what's drawn, or what the
-browser reports of an edit. That, along with Undo, storage and backups, is only tested. A count is
-always the combined one, for the draft and every published story (see Published stories).
+**Reading English is only tested.** That means finding a text's details, sentences and quotations,
+and deciding which spellings name the same kind of staff. The proofs start from what the page has
+read, so if it misreads, a count can be too high or a quotation can be changed unmarked. REVIEWS.md
+has cases of both.
+
+What's drawn, what the browser reports of an edit, Undo, storage and backups are only tested too,
+and the proofs say nothing of a call that panics. A count is always the combined one, for the draft
+and every published story (see Published stories).
 
 **Details about one source are combined across the whole story, including pronouns.** It's proved
 that each detail found in a source's passages counts against their crowd, and so does each unlinked
@@ -51,7 +55,8 @@ toward nobody is on the list to ask you about.
 **Words are read as they look,** in the story, the head counts and Wording. A soft hyphen, a
 zero-width space or a word joiner counts for nothing, and the ligatures U+FB00 to U+FB06, such as
 "ﬁ", are their letters. Adding them to a word never changes a count, and your text stays as you
-entered it. That's only tested, on drawn stories, tables and drafts.
+entered it. That's only tested, on drawn stories, tables and drafts, and so is which characters the
+page takes to be ones that don't show.
 
 **Links stay on their words.** It's proved that:
 
@@ -73,34 +78,32 @@ tracing this gives the text that you entered is checked on every call.
 
 **Adding a detail never increases the count.** It's proved that:
 
-- The count is the number of people in the groups known to fit every detail, and those groups add up
-  to the table's total. More details never raise it, and their order and repeats don't matter.
-- Those who are counted as women are the table's women, and likewise the men. A group that's made
-  from a row has no kind that isn't in that row, under that column.
+- The count is the number of people who are known to fit every detail. More details never raise it,
+  and their order and repeats don't matter.
+- The staff that it counts from add up to the table's total, and so do the women and the men.
+  Reading a row gives its people no kind that isn't in that row, under that column.
 - Linking more of any story to a source never raises their count.
 - Adding text, at the end or anywhere else, never raises a source's count, as long as the page still
   finds each of their details in the same words, and each pronoun's sentence is still whole. This
   leaves out adding to a "Someone else" passage, and pasting back what you last cut.
 
-It's only tested that adding whole sentences meets that condition, and that a cell's spelling is
-matched to its kind. Changing a detail can raise a count, as when "manager" becomes "assistant
-manager". So can parting a pronoun from a source who comes later in its sentence, or linking or
-moving another source's passage in ahead of it.
+It's only tested that adding whole sentences meets that condition. Added words can raise a count if
+the page reads them as part of a detail, as when "manager" becomes "assistant manager". So can
+parting a pronoun from a source who comes later in its sentence, or linking or moving another
+source's passage in ahead of it.
 
 **Every suggested rewording shows its exact count.** It's proved that:
 
 - Each suggestion's count is what the page gets by reading the reworded draft and the published
   stories from scratch, and it's above your limit.
-- The count is no more than fit any one of the source's mentions, as it's reworded or left. So none
-  is got by cutting the link that a pronoun depends on. This leaves out mentions that overlap, as
-  "night shift" and "shift lead" do in "night shift lead".
+- The count is never above the number who fit any one detail that the card leaves or broadens. This
+  leaves out details that overlap, as "night shift" and "shift lead" do in "night shift lead".
 - Each pronoun that a rewording leaves counts toward the same sources as before, whoever they are.
-- A rewording replaces only the source's mentions, and none in part. With each it may take the
-  unseen characters beside it, the article before it, and the word after it, which stays apart from
-  its first letter. A cut may take its preposition and punctuation too (see Cuts). Other words keep
-  their links, and the new words get those of all that they replace. The one exception is that,
-  where there would otherwise be no card, one may link a pronoun to exactly the sources that it
-  counted toward.
+- A rewording replaces only the source's details, and none in part. Beside each, it may change an
+  "a" or "an", the next word's first letter, and characters that don't show. A cut may take its
+  preposition and punctuation too (see Cuts).
+- Other words keep their links, and the new words get those of all that they replace. But if there
+  would otherwise be no card, one may link a pronoun to the sources that it already counted toward.
 - If the crowd is too small, the details don't clash, and dropping all of the draft's is enough when
   that's read back, then there's a suggestion.
 - A card's count is written from the suggestion that its button applies. The button hands storage
@@ -108,15 +111,15 @@ moving another source's passage in ahead of it.
   the card out of date, it saves nothing.
 
 The first three are checked on every search, since each candidate is read back, and dropped if it
-falls short. That dropping every detail moves nobody's pronoun is also checked on every call. It's
-done with the usual words and cuts if it can be. If they'd give a new detail, or hand the source a
-pronoun that's nobody's, then "[…]" takes each detail's place, on a new line if it ran across two.
+falls short. If none is left, the *last resort* is a card that drops every detail. That it moves
+nobody's pronoun is checked on every call. It has the usual words and cuts, unless they'd give a new
+detail or hand the source a pronoun that's nobody's. Then "[…]" takes each detail's place, on a new
+line if it ran across two.
 
-It's only tested that the count stands in its place on the card, that the card draws its changes
-and names a pronoun that it links, and that the English is right, including that first letter and
-which characters are unseen. The search is bounded, so it may miss the gentlest rewording. A cut can
-still leave a sentence for you to mend, and a rewording can get a plural wrong, as when "two nurses"
-becomes "two employee" because the table says "Nurses".
+No proof says which new words go in. It's only tested that they're the ones on the card, that the
+English is right, and that the card names a pronoun that it links. The search is bounded, so it may
+miss the gentlest rewording. A cut can still leave a sentence for you to mend, and a rewording can
+get a plural wrong, as when "two nurses" becomes "two employee" because the table says "Nurses".
 
 **No rewording is offered for a source whose details clash,** by giving both genders, or phrases
 under one column that have no kind in common. It's proved that there's then no suggestion, and that
@@ -134,7 +137,9 @@ in site/reassurance.stet. That can't catch another way of saying it, or a word t
 as the page runs. The words of Stet's widgets are only tested. Above the limit, the page says what
 the count leaves out.
 
-It's also proved that erasing, starting a follow-up and removing a published story each need a yes.
+**The page asks first.** It's proved that erasing, starting a follow-up and a published story's
+Remove button each need a yes. The question before a new story, the example or a backup replaces all
+your work is only tested.
 
 ## Cuts
 
@@ -150,18 +155,18 @@ When a card cuts a detail and puts nothing in its place, it tidies the sentence 
   that are left empty. No doubled space is left, nor one before punctuation.
 - Cuts that are side by side are tidied as one. In a quotation, "[…]" replaces the detail alone.
 
-Those rules are only tested, on the page and on drawn drafts. What's proved is how far a cut can go:
+That tidying is only tested. These three rules are proved in part:
 
-- Besides the detail, it takes no word but one of those prepositions and its "the", and never part
-  of another of the source's mentions for them. It may also replace the article before it and the
-  next word, or just that word's first letter. Its other ASCII characters are blanks, commas and
-  round brackets. That those beyond ASCII are blanks, and how words are spelled out, is only tested.
-- **A card shows every word that it takes out.** A suggestion lists the words of each change, though
-  one line does for those that the page finds alike. That this means "apart from capitals and a
-  leading article", and that the card draws the list, is only tested.
-- **No word leaves a quotation without square brackets to mark it.** A change puts them in wherever
-  the page finds that its detail, or a preposition that it would take, is quoted and isn't in your
-  own brackets. Finding that is only tested, and it can miss one (see Where the brief was silent).
+- **A cut takes only the detail, its preposition and any "the", blanks, commas and round brackets.**
+  It may also change an "a" or "an" before it, and the next word's first letter. It never takes a
+  preposition from another of the source's details. That's proved for ASCII characters. That it
+  spares others, such as curly quotation marks and accented letters, is only tested.
+- **A card shows every word that it takes out.** It's proved that each change's old words are on the
+  card's list, where changes that the page finds alike share a line. It's only tested that those
+  differ by no more than capitals and a leading article.
+- **No word should leave a quotation without square brackets to mark it.** That's proved for the
+  quotations that the page finds, apart from words in your own square brackets. It misses some, so
+  check each quotation after you use a card (see Where the brief was silent).
 
 **What a detail describes is a guess.** Before any other word the preposition goes, so "a nurse from
 the oncology clinic" becomes "a nurse clinic". That includes another detail that's left standing, as
@@ -270,12 +275,13 @@ longer draft. That's only tested too.
   and Wording says so. Its old meaning returns when the kind goes. A phrase and a kind under
   different columns give both details.
 - When you retype a kind's last row as a new kind, its phrases follow, which suits a typo. The page
-  says which ones, and one Undo takes it back. It's proved that retyping a cell reports every phrase
-  that it changes. Showing that report is only tested.
+  says which ones, and one Undo takes it back. It's proved that the report has every phrase that's
+  given a new kind. Showing that report is only tested.
 - A leading "A" is an article, unless another kind has another letter there, as "B wing" does.
 - Where a source's phrases overlap, the new words for the last replace them all.
-- Words that may be in a quotation get brackets. One stops at a blank line. It also stops at a line
-  that ends a sentence, unless the nearest double quotation marks on each side open and close it.
+- The page finds a quotation by its marks, and ends it at a blank line. It also ends it at a line
+  that ends a sentence, unless the nearest double quotation marks on each side open and close it. So
+  it can miss one that's wrapped, runs over several paragraphs, or is set off with no marks.
 - A count of 0 is a warning, since it means a wrong link or a gap in the head counts.
 - An unlinked pronoun counts toward the last source before it, and any source in its sentence, until
   you link it or say that it's about someone else. Any other unlinked detail counts toward nobody,
