@@ -99,3 +99,115 @@ They can change what the story says:
 
 And a department called "maternity" always means a woman. With one man there, "The source works in
 maternity. He saw it." showed "Nobody is known to fit", and no card.
+
+## 2027-01-09, a second review, of cb9e631
+
+I looked where the first didn't: dragging text, input methods, the browser's own Undo, double
+clicks, which sentence a click picks, typing kinds into the table, and the new words that cards
+write. I left its bugs alone, and no code has changed since.
+
+These held up in Chromium: input methods, Undo after erasing, double clicks, and the example pasted
+back wrapped at 60 to 80 columns with any one paragraph moved. A table of 400 rows, and a story of
+400 paragraphs with 26 sources, each opened in under 1 s and took under 0.3 s a keystroke. Nothing
+panicked in 3,700 random presses and edits on the page, or in tens of thousands of drawn pastes and
+searches for cards in a test.
+
+Each bug was seen on the page in Chromium. Unless it says otherwise, the whole draft is linked to A,
+the limit is 5, and the staff are TICKET.md's 28. ⏎ is a line break.
+
+### Bugs, worst first
+
+**1. Dragging a paragraph loses its links, and the warning goes.** README.md says that links follow
+when you move a passage, and they do with cut and paste.
+
+- In the example, triple-click "The manager, who joined last spring…", and drag it to the blank line
+  above "She kept copies". It should stay A's, and A should stay 1. **It has no link, and A is 6,
+  "Above your limit".** The page asks about it as if it were new.
+- Select just that paragraph's text, and drop it at the start of "A driver said". **It's now B's
+  alone, A is 6, and nothing is asked.** The spokesman's paragraph, dropped at the start of A's,
+  lost "Someone else" and became A's.
+
+A sentence that's dragged from the middle of a paragraph keeps its links.
+
+**2. A sentence is ended at "Jan.", "a.m." or a wrapped line, and its pronoun goes to another
+source.** With the example's staff, write `A driver saw the logs.⏎⏎After she came in on Monday, the
+manager in dry goods saw them too.` Click "driver" and link it to B, then click "manager" and link
+it to A. A is 4, with a warning. It should be 4 too with `on Jan. 5,` or `at 5 a.m. Monday,` or
+`on Monday,⏎`, since README.md counts a pronoun toward any source in its sentence. Each links only
+the end of the sentence, and gives "she" to B alone. **A is 10, "Above your limit", and nothing is
+asked.** "Gov. Lee" splits a sentence in the same way.
+
+**3. "This sentence" can be two, so marking a spokesman's unlinks the source's.** The draft is
+`A nurse saw it.⏎⏎A spokesman said, 'We deny it.' The nurse works in oncology.`, with the first and
+last sentences linked to A, who is 3. Click "spokesman" and press "Someone else". A should stay 3, as
+it does after "A spokesman denied it." **The last sentence is marked too, and A is 17, "Above your
+limit".** It's the same if the spokesman's sentence ends in "the U.S." or "it.[1]", or has a
+no-break space after it.
+
+**4. The "a" of "a year ago" is dropped, which changes counts and breaks cards.** Type these under
+Joined, for nurses.
+
+- With "a year ago" (1 person) and "years ago" (40), "The nurse joined a year ago." should give 1.
+  **It gives 41,** with no note that the rows were merged.
+- With "a year ago" (40) and "a decade ago" (1), "The nurse joined ten years ago." **gives 40,** the
+  people whom it rules out. It should give 1, or not be counted as a detail.
+- With "a year ago" (1) and "2019" (40), the card should cut the whole phrase. It leaves **"A, the
+  nurse joined."** for "A year ago, the nurse joined.", and "was hired a." for "was hired a year
+  ago."
+- In the example, give Joined "a while ago" as its words that fit everyone. The card writes "who
+  **joined while ago**".
+
+**5. A kind isn't found, though the story spells it just as the table does.** The rows are a nurse
+in "St Mary’s" (1), a porter in "St. Mary’s" (1) and nurses in "Northside" (40). "A nurse at St.
+Mary’s saw it." should give 1, and does if the first two rows change places. **It gives 41, "Above
+your limit".**
+
+**6. A card rewords an ordinary word that looks like a detail.** It should leave these words alone,
+since they say nothing of the source, and the story is false or nonsense without them.
+
+| Head counts | Draft | What a card leaves |
+|-|-|-|
+| The 28, with a limit of 2 | `The nurse in oncology treats patients with MS.` | `… patients with Mx.` |
+| The 28 | `A nurse in oncology saw the man-made damage.` | `… the person-made damage.` |
+| Departments "news" (1), "sports" (40) | `A reporter in news saw the new files.` | `A reporter saw the files.` |
+| Roles "DO" (1), "nurse" (40) | `The DO said there was nothing to do.` | `… nothing to employee.` |
+
+The last card lists only "DO", twice. "MS" also makes the source a woman, and "man-made" a man.
+
+**7. New words get the wrong article or capital.** The first review's 4 and 6 are about cuts, and
+these are replacements. The rows with "she" have a limit of 2.
+
+| Draft | It should leave | It leaves |
+|-|-|-|
+| `LEEDS — A nurse in oncology saw it.` | `An employee` | `A employee` |
+| `The memo said: “A nurse in oncology saw it.”` | `[An employee]` | `A [employee]` |
+| `It was in oncology, said a⏎nurse.` | `an⏎employee` | `a⏎Employee` |
+| `The nurse in oncology said that⏎she saw it, as a⏎nurse would.` | `that⏎the source` | `that⏎The source` |
+| `LEEDS (AP) — She is a nurse in oncology.` | `— The source` | `— the source` |
+
+**8. A limit that she has typed can be dropped without a word.** In the example, click the last
+sentence, type 20 as A's limit, and without pressing Enter press "Source B" above the story. A's
+limit should be 20, as it would be had she pressed Tab first. It's still 5.
+
+### For the owner to decide
+
+These follow a rule or a limit in README.md, or are cases that it doesn't settle. I saw each one.
+
+They can hide a warning:
+
+- **A kind is found inside words that mean something else.** With "clinical" (40) and "clerk" (1),
+  "a non-clinical job" gave 40. With "five years" (40) and "25 years" (1), "twenty-five years" gave
+  40. A card also made "a non-nurse" into "a non-employee".
+- **A leading "A" is taken for an article when it's a name.** With "A shift" (40) and "overnight"
+  (1), "the late shift" gave 40. With "A and E", a card left "A nurse in A saw it."
+- **Some characters that don't show still hide a word.** With U+FE0F, which ends emoji such as "⚠️",
+  just before "She", A went from 2 to 3, and nothing was asked.
+
+They can surprise her:
+
+- **Phrases don't follow a kind that has two rows.** Retyping both of the example's "driver" rows as
+  "lorry driver" left "trucker" meaning nobody, and "hourly worker" only packers, with no notice.
+- **Pasting can bring back a source who was removed.** Cut B's paragraph in the example, remove B,
+  and paste. B is back, with a limit of 5 in place of 10.
+- **A cut adjective leaves its comma.** "A pregnant, 34-year-old nurse" became "A, 34-year-old
+  nurse". The ticket's rules for commas don't cover that.
