@@ -264,8 +264,12 @@ longer draft. That's only tested too.
 - A phrase is found in the singular or the plural, but not across a stop, comma, colon, bracket or
   long dash that it doesn't have itself. Rows for "midwife" and for "midwives" are separate kinds,
   since that plural is irregular.
+- Nor is it read across an ellipsis, "[…]", "--", or a hyphen or dash with a space on each side,
+  unless it has such a mark or a hyphen there itself. So words after one of those, or after a blank
+  line, change no earlier detail. That's only tested, on drawn tables.
 - A phrase is read across one line break, since pasted text is often wrapped. So leave a blank line
   under a headline, or one that ends in "assistant" joins a line that begins with "Managers".
+- A line of only spaces or tabs is a blank line.
 - Gendered words such as "mother", "businesswoman" and "waitress" are built in, and always keep
   their meaning. "Wife" and "daughter" aren't, since they're too often someone else. A phrase that
   you add for a gender counts as "mother" does, and is reworded as "person" or "people".

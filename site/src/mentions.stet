@@ -3,7 +3,7 @@ import ./crowd { Detail, Topic }
 import ./gendered { GenderedWord }
 import ./glyphs
 import ./story { Span }
-import ./words { Word }
+import ./words { Joint, Word }
 import ./workplace { Wording, Workplace }
 
 pub type Form = gendered(GenderedWord) | phrase(is_plural: Bool)
@@ -122,11 +122,18 @@ fn Pattern.begins(self, text: Str, rest: [Word]) -> Bool {
     if word.stem != wanted.stem { return false }
     if i > 0 and word.follows_stop and not wanted.follows_stop { return false }
     if i > 0 and word.follows_pause and not wanted.follows_pause { return false }
+    if i > 0 and not is_read_across(word.joint, wanted.joint) { return false }
     spelled = wanted.span.of(@phrase)
     if @needs_capitals(spelled) and glyphs.as_seen(word.span.of(text)) != spelled { return false }
   }
 
   true
+}
+
+table is_read_across(in_story: Joint, in_phrase: Joint) -> Bool {
+  :blank_line | _      => false
+  :dash       | :plain => false
+  _           | _      => true
 }
 
 // Without this, a department called IT would be found all through a story, and so would "WAs".

@@ -12,6 +12,12 @@ pub fn paragraph_at(text: Str, at: Size) -> Span {
   Span { start, end }
 }
 
+// Whether there's a line of only blanks between two of a text's line breaks.
+pub fn has_blank_line(text: Str) -> Bool {
+  lines = text.split('\n').list()
+  lines.size > 2 and lines[1..lines.size - 1].any(line => glyphs.trim_start(line).is_empty())
+}
+
 // A caret just after a sentence, or in the spaces that follow, is still in it.
 pub fn sentence_at(text: Str, at: Size) -> Span {
   claim paragraph_at(text, at).contains(result)

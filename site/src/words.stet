@@ -3,14 +3,19 @@
 import text_search
 import unicode
 import ./glyphs
+import ./prose
 import ./story { Span }
+
+// What stands between two words. A `dash` has a space on each side, or is "--" or an ellipsis.
+pub type Joint = plain | hyphen | dash | blank_line
 
 pub data Word {
   span: Span,
   lower: Text,
   stem: Text,           // `lower` without its plural ending.
-  follows_stop: Bool,   // Whether a sentence or a paragraph may end just before it.
+  follows_stop: Bool,   // Whether a sentence may end just before it.
   follows_pause: Bool,  // Whether a clause may.
+  joint: Joint,         // To the word before it.
 }
 
 // This is a guess from its ending alone.
@@ -63,11 +68,27 @@ const clause_marks: List<Text> = [",", ";", ":", "(", ")", "—"]
 fn add_word(edit words: List<Word>, text: Str, run: Span) {
   span = Span { ..run, end: run.start + glyphs.trim_end(run.of(text)).size }
   gap = glyphs.as_seen(text[(words.last()?.span.end else 0)..span.start])
-  follows_stop = gap.size > 1 and (gap.bytes.any(c => c is '.' | '!' | '?') or gap.contains("\n\n"))
+  follows_stop = gap.size > 1 and gap.bytes.any(c => c is '.' | '!' | '?')
   follows_pause = follows_stop or (gap.size > 1 and clause_marks.any(mark => gap.contains(mark)))
   lower = fold(span.of(text))
-  words.push(Word { span, stem: singular(lower), lower, follows_stop, follows_pause })
+  joint = joint_of(gap)
+  words.push(Word { span, stem: singular(lower), lower, follows_stop, follows_pause, joint })
 }
+
+fn joint_of(gap: Str) -> Joint {
+  if gap == " " { return :plain }
+  if prose.has_blank_line(gap) { return :blank_line }
+  parts = unicode.split_where(gap, c => c.is_space())
+  is_spaced = parts.size > 2
+    and parts[1..parts.size - 1].any(part => not part.is_empty() and part.chars.all(is_dash))
+  if is_spaced or gap.contains("--") or gap.contains("…") or parts.join("").contains("...") {
+    return :dash
+  }
+
+  if gap.chars.any(is_dash) { :hyphen } else { :plain }
+}
+
+fn is_dash(c: Char) -> Bool { c is '-' | '\u{2010}'..='\u{2015}' | '−' }
 
 fn fold(word: Str) -> Text {
   if word.bytes.all(c => c < 128) { return word.lower_ascii() }
