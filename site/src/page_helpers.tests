@@ -28,6 +28,20 @@ pub fn select_words(tab: BrowserTab, words: Str) {
   for _ in 0..words.char_count() { tab.press("shift+right") }
 }
 
+// Moves the pointer to the first highlight that has just these words, and then by `x` and `y` pixels
+// from the left of its first letter.
+pub fn point_at_words(tab: BrowserTab, words: Str, x: F64, y: F64 = 0.0) {
+  field = tab.bounding_box("Story")
+  mark = tab.bounding_boxes(css(".highlights mark", text: words))[0]
+  tab.point_at("Story", mark.x - field.x + x, mark.y - field.y + 10.0 + y)
+}
+
+pub fn click_detail(tab: BrowserTab, words: Str) {
+  point_at_words(tab, words, 12.0)
+  tab.pointer_down()
+  tab.pointer_up()
+}
+
 // Selects the text of one of the example's paragraphs, which are numbered from 1.
 pub fn select_paragraph(tab: BrowserTab, number: Int) {
   tab.press_in("Story", "ctrl+home")
