@@ -1,7 +1,10 @@
 // Which words a click picks, for the link buttons to act on.
 import test_tabs { css }
+import ./drawn_stories { subjects }
 import ./helpers { infirmary, linked, source_a }
 import ./page_helpers { click_detail, counts, open_book }
+import ./picking
+import ./story { Span, Story }
 
 test "to mark a spokesman's sentence leaves the source's next one theirs" with test_tabs {
   set_time_limit(120s)
@@ -24,4 +27,96 @@ test "to mark a spokesman's sentence leaves the source's next one theirs" with t
 
   tab.click("About Someone else")
   expect counts(tab) == ["Source A 3"] and tab.count(css(".highlights .someone-else")) == 0
+}
+
+// The rest draws stories whose sentences are known, and clicks in each.
+table Opening | text: Str {
+  plain       | "The nurse"
+  quoted      | "“We"
+  number      | "40 of them"
+  title       | "Dr. Hale"
+}
+
+// The page can't know whether a sentence ends at those that aren't `is_clear`.
+table Ending | text: Str           | is_clear: Bool {
+  stop       | "knew."             | true
+  question   | "knew?"             | true
+  curly      | "said ‘no.’”"       | true
+  straight   | "said 'no.'"        | true
+  nested     | "said 'no.'\""      | true
+  bracket    | "knew (“it.”)"      | true
+  footnote   | "knew.[1]"          | true
+  footnotes  | "knew!”[2][note 3]" | true
+  raised     | "knew.²"            | true
+  time       | "knew at 5 a.m."    | true
+  noun       | "knew the rep."     | true
+  country    | "left the U.S."     | false
+  in_quotes  | "said “U.S.”"       | false
+}
+
+table Gap | text: Str {
+  space   | " "
+  spaces  | "  "
+  fixed   | "\u{a0}"
+  tab     | "\t"
+  line    | "\n"
+  blank   | "\n \n"
+}
+
+data Sentence { opening: Opening, ending: Ending, gap: Gap, is_linked: Bool }
+type Sentences = List<Sentence> where it.size <= 4
+
+fn story_of(sentences: [Sentence]) -> (Story, List<Span>) {
+  var text = "", spans = List<Span>()
+  for it in sentences {
+    start = text.size
+    text.add("{it.opening.text} {it.ending.text}")
+    spans.push(Span { start, end: text.size })
+    text.add(it.gap.text)
+  }
+
+  var story = Story(text)
+  for i, span in spans {
+    if sentences[i].is_linked { story.link(span, source_a) }
+  }
+
+  (story, spans)
+}
+
+fn carets_in(text: Str, span: Span) -> List<Span> {
+  List
+    .filled_by(span.size() + 1, i => Span { start: span.start + i, end: span.start + i })
+    .filter(it => it.lies_in(text))
+}
+
+test "a click marks all of its sentence, and takes no other sentence from a source" (
+  sentences: Sentences,
+) {
+  set_time_limit(120s)
+  (story, spans) = story_of(sentences)
+  for span in spans {
+    for caret in carets_in(story.text, span) {
+      var marked = copy story
+      marked.link(picking.passage(story, caret, :someone_else) else panic("none"), :someone_else)
+      expect marked.is_all_about(span, :someone_else)
+      for i, other in spans {
+        if other != span and sentences[i].is_linked {
+          expect subjects(marked, other) == subjects(story, other)
+        }
+      }
+    }
+  }
+}
+
+test "where the sentences' ends are clear, a click picks just one for any button" (
+  drawn: Sentences,
+) {
+  set_time_limit(120s)
+  (story, spans) = story_of(drawn.filter(it => it.ending.is_clear or it.gap == :blank))
+  for span in spans {
+    for caret in carets_in(story.text, span) {
+      expect picking.passage(story, caret, source_a) == span
+      expect picking.passage(story, caret, :someone_else) == span
+    }
+  }
 }

@@ -4,6 +4,7 @@ import ./assessment { Assessment }
 import ./clues
 import ./mentions
 import ./notebook { Notebook }
+import ./picking
 import ./prose
 import ./rewording { Broadening }
 import ./saved { Direction }
@@ -92,13 +93,16 @@ pub live advice: Advice = match @shown {
 pub live previewed_count: Int? =
   @advice.offered().first_where(suggestion => suggestion.plan == @previewed_plan)?.count
 
-// The passage that the link buttons would act on.
+// The selected words, or the caret's sentence.
 pub live target: Span? = match @selection {
   some(span) => prose.passage_at(@story.text, span)
   none => none
 }
 
 pub live has_selected_words = @selection is some(span) and span.size() > 0
+
+// What one of the link buttons would act on.
+pub fn target_for(subject: Subject) -> Span? { picking.passage(@story, try @selection, subject) }
 
 pub fn open_pane(next: Pane) {
   @pane = next

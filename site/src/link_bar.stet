@@ -35,16 +35,17 @@ pub view LinkBar() {
 }
 
 view LinkButton(subject: Subject, label: Str, ...button) {
-  live is_linked = desk.target is some(span) and desk.story.is_all_about(span, subject)
+  live target = desk.target_for(subject)
+  live is_linked = @target is some(span) and desk.story.is_all_about(span, subject)
 
   // A press leaves the focus in the story, so that she can go on typing.
   <button
     class="small"
     aria-label="About {label}"
     aria-pressed={@is_linked}
-    disabled={desk.target is none}
+    disabled={@target is none}
     on.mousedown.prevent={}
-    on.click={if desk.target is some(span) { desk.set_link(span, subject, not @is_linked) }}
+    on.click={if @target is some(span) { desk.set_link(span, subject, not @is_linked) }}
     ...
   >
     {label}
