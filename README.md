@@ -141,6 +141,17 @@ the count leaves out.
 Remove button each need a yes. The question before a new story, the example or a backup replaces all
 your work is only tested.
 
+## Sentences
+
+A click picks a sentence, and an unlinked pronoun counts toward any source in its sentence. One ends
+at a full stop, "!" or "?" and a space of any kind, unless the next word is in lower case. Closing
+quotation marks, brackets and footnotes such as "[1]" may come after the stop. It runs on past
+"U.S.", "Mr.", "Ms.", "Mrs.", "Mx.", "Dr." and "St.".
+
+**The page can't know at "U.S." before a capital.** So with nothing selected, "Someone else" stops
+there if a source has any of the words beyond. It's proved that the words it picks have no source's
+link outside the stretch that you clicked. Finding that stretch is only tested, on drawn stories.
+
 ## Cuts
 
 When a card cuts a detail and puts nothing in its place, it tidies the sentence too.
@@ -305,7 +316,7 @@ there, and site/reassurance.stet checks the page's words.
 |-|-|
 | Counting | crowd, verdict, workplace, series, assessment |
 | Reading a story | glyphs, words, gendered, prose, mentions, clues |
-| Editing | story, typing, drafts, alignment, revision, spelling, someone_else, standing_text, highlights |
+| Editing | story, picking, typing, drafts, alignment, revision, spelling, someone_else, standing_text, highlights |
 | Rewording | quotations, grammar, cuts, rewording, pronoun_links, suggestions, advice |
 | State | notebook, example, saved, desk, retyping |
 | Views | app and the rest, with the crowd's layout in spiral |

@@ -312,7 +312,7 @@ fn with_capital(text: Str, span: Span) -> Splice {
 // It has all of a word such as "check-in".
 fn word_before(text: Str, at: Size) -> Span? {
   end = before_blanks(text, at)
-  (rest, word) = unicode.split_suffix_where(text[..end], c => grammar.is_in_word(c) or c == '-')
+  (rest, word) = unicode.split_suffix_where(text[..end], c => glyphs.is_in_word(c) or c == '-')
   if end == at or word.is_empty() { none } else { Span { start: rest.size, end } }
 }
 

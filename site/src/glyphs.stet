@@ -18,6 +18,8 @@ table look(c: Char) -> Str? {
 
 pub fn is_unseen(c: Char) -> Bool { look(c) == "" }
 
+pub fn is_in_word(c: Char) -> Bool { unicode.is_word_char(c) or is_unseen(c) }
+
 pub fn is_as_seen(text: Str) -> Bool { text.chars.all(c => look(c) is none) }
 
 pub fn as_seen(text: Str) -> Text {

@@ -109,15 +109,13 @@ pub fn has_article(text: Str, span: Span) -> Bool { article_before(text, span.st
 fn article_before(text: Str, at: Size) -> Size? {
   claim if result is some(start) { start <= at and is_article_or_nothing(text, start, at) }
 
-  start = unicode.split_suffix_where(try text[..at].strip_suffix(" "), is_in_word).0.size
+  start = unicode.split_suffix_where(try text[..at].strip_suffix(" "), glyphs.is_in_word).0.size
   match glyphs.as_seen(text[start..at]) {
     "a " | "an " | "An " => start
     "A " if starts_sentence(text, start) => start
     else => none
   }
 }
-
-pub fn is_in_word(c: Char) -> Bool { unicode.is_word_char(c) or glyphs.is_unseen(c) }
 
 fn article_for(phrase: Str) -> Str {
   lower = phrase.lower_ascii()
@@ -168,7 +166,7 @@ fn word_after(text: Str, span: Span) -> Span? {
   }
 
   rest = try text[span.end..].strip_prefix(" ")
-  (word, _) = unicode.split_prefix_where(rest.cut(' ').0, is_in_word)
+  (word, _) = unicode.split_prefix_where(rest.cut(' ').0, glyphs.is_in_word)
   if not words.has_any(word) {
     none
   } else {

@@ -28,8 +28,8 @@ pub fn select_words(tab: BrowserTab, words: Str) {
   for _ in 0..words.char_count() { tab.press("shift+right") }
 }
 
-// Moves the pointer to the first highlight that has just these words, and then by `x` and `y` pixels
-// from the left of its first letter.
+// Moves the pointer to the first highlight that has just these words, and then by `x` and `y`
+// pixels from the left of its first letter.
 pub fn point_at_words(tab: BrowserTab, words: Str, x: F64, y: F64 = 0.0) {
   field = tab.bounding_box("Story")
   mark = tab.bounding_boxes(css(".highlights mark", text: words))[0]

@@ -18,14 +18,25 @@ pub fn has_blank_line(text: Str) -> Bool {
   lines.size > 2 and lines[1..lines.size - 1].any(line => glyphs.trim_start(line).is_empty())
 }
 
-// A caret just after a sentence, or in the spaces that follow, is still in it.
 pub fn sentence_at(text: Str, at: Size) -> Span {
+  claim paragraph_at(text, at).contains(result)
+
+  part_at(text, at, ends_sentence)
+}
+
+// As much of the sentence round a place as can't really be another sentence.
+pub fn stretch_at(text: Str, at: Size) -> Span {
+  part_at(text, at, (before, after) => ends_sentence(before, after) or may_end(before, after))
+}
+
+// A caret just after a part, or in the spaces that follow, is still in it.
+fn part_at(text: Str, at: Size, is_end: fn(Str, Str) -> Bool) -> Span {
   claim paragraph_at(text, at).contains(result)
 
   paragraph = paragraph_at(text, at)
   var start = at - glyphs.skip_unseen(text[paragraph.start..at]).size
   loop {
-    length = first_sentence_size(text[start..paragraph.end])
+    length = first_part_size(text[start..paragraph.end], is_end)
     next = paragraph.end - glyphs.trim_start(text[start + length..paragraph.end]).size
     if at < next or next == paragraph.end { return Span { start, end: start + length } }
     start = next
@@ -62,7 +73,7 @@ pub fn divide(text: Str, span: Span, unit: Unit) -> List<Span> {
   while not rest.is_empty() {
     size = match unit {
       :paragraph => rest.cut('\n').0.trim_end().size
-      :sentence => first_sentence_size(rest)
+      :sentence => first_part_size(rest, ends_sentence)
       :piece => first_piece_size(rest)
     }
 
@@ -86,33 +97,64 @@ fn first_piece_size(text: Str) -> Size {
   text.size
 }
 
-fn first_sentence_size(text: Str) -> Size {
+fn first_part_size(text: Str, is_end: fn(Str, Str) -> Bool) -> Size {
   for at, byte in text.bytes {
-    if byte == ' ' and ends_sentence(text[..at]) and not starts_in_lower_case(text[at..]) {
-      return glyphs.trim_end(text[..at]).size
-    }
+    // The no-break spaces begin with those two bytes.
+    is_space = byte is ' ' | '\t' or (byte is 0xc2 | 0xe2 and starts_with_space(text[at..]))
+    if is_space and is_end(text[..at], text[at..]) { return glyphs.trim_end(text[..at]).size }
   }
 
   glyphs.trim_end(text).size
 }
 
-pub fn ends_sentence(text: Str) -> Bool {
+// Whether a sentence ends between two texts. The first has no blank at its end.
+fn ends_sentence(before: Str, after: Str) -> Bool {
   // This is asked at every space, and most come after a letter.
-  if text.bytes.last() is some('a'..='z') { return false }
+  if before.bytes.last() is some('a'..='z') { return false }
 
-  (start, end) = text.cut_last(' ')
-  ending = glyphs.as_seen(end else start)
-  bare = ending.trim_suffix(")").trim_suffix("”").trim_suffix("\"").trim_suffix("’")
-  if bare.ends_with("!") or bare.ends_with("?") { return true }
-  last_word = bare.strip_suffix(".") else return false
-  not (last_word is "Mr" | "Ms" | "Mrs" | "Mx" | "Dr" | "St" | "U.S")
+  bare = without_closing_marks(before)
+  bare.bytes.last() is some('.' | '!' | '?')
+    and not starts_in_lower_case(after)
+    and not may_end(before, after)
+    and last_word(before) is not "Mr." | "Ms." | "Mrs." | "Mx." | "Dr." | "St."
+}
+
+// The page can't know whether a sentence ends here, so it lets it run on.
+fn may_end(before: Str, after: Str) -> Bool {
+  bare = without_closing_marks(before)
+  bare.ends_with(".") and last_word(bare) == "U.S." and not starts_in_lower_case(after)
+}
+
+// Drops the quotation marks, brackets and footnotes that can come after a stop.
+fn without_closing_marks(text: Str) -> Str {
+  var rest = unicode.split_suffix_where(text, is_closing_mark).0
+  while rest.strip_suffix("]") is some(inside) {
+    (start, note) = inside.cut_last('[')
+    is_footnote = note is some(it) and it.bytes.last() is some('0'..='9' | 'a'..='z')
+    rest = unicode.split_suffix_where(if is_footnote { start } else { inside }, is_closing_mark).0
+  }
+
+  rest
+}
+
+fn is_closing_mark(c: Char) -> Bool {
+  c is ')' | '”' | '"' | '’' | '\'' | '*' | '†' | '¹' | '²' | '³' | '⁰' | '⁴'..='⁹'
+    or glyphs.is_unseen(c)
+}
+
+// It has the word's stops, and may be in round brackets.
+fn last_word(text: Str) -> Text {
+  inside = unicode.split_suffix_where(text, c => c == ')' or glyphs.is_unseen(c)).0
+  glyphs.as_seen(unicode.split_suffix_where(inside, c => c == '.' or glyphs.is_in_word(c)).1)
 }
 
 // Whether a sentence seems to go on past a line break.
 pub fn runs_on(text: Str, line_break: Size) -> Bool {
   line = glyphs.trim_end(paragraph_at(text, line_break).of(text))
-  not line.is_empty() and not ends_sentence(line)
+  not line.is_empty() and not ends_sentence(line, "")
 }
+
+fn starts_with_space(text: Str) -> Bool { text.first_chars(1).chars.any(c => c.is_space()) }
 
 fn starts_in_lower_case(text: Str) -> Bool {
   glyphs.as_seen(glyphs.trim_start(text).first_chars(1)).get(0) is some('a'..='z')
