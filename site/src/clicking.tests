@@ -1,7 +1,7 @@
 // Which words a click picks, for the link buttons to act on.
 import test_tabs { css }
 import ./drawn_stories { subjects }
-import ./helpers { infirmary, linked, source_a }
+import ./helpers { infirmary, linked, source_a, span_of }
 import ./page_helpers { click_detail, counts, open_book }
 import ./picking
 import ./story { Span, Story }
@@ -27,6 +27,19 @@ test "to mark a spokesman's sentence leaves the source's next one theirs" with t
 
   tab.click("About Someone else")
   expect counts(tab) == ["Source A 3"] and tab.count(css(".highlights .someone-else")) == 0
+}
+
+test "a wrapped sentence is marked as far as a line that a source has any of" {
+  (his, rest) = ("A spokesman for the U.S. Army\n  said he\ndenied it", "She is in oncology.")
+  story = linked("A nurse knew\n{his}\n{rest}", [("nurse", source_a), ("oncology", source_a)])
+  whole = span_of(story.text, his)
+  for caret in carets_in(story.text, whole) {
+    expect picking.passage(story, caret, :someone_else) == whole
+  }
+
+  // Words that she has selected are marked whoever has them.
+  selected = Span { start: 0, end: story.text.size }
+  expect picking.passage(story, selected, :someone_else) == selected
 }
 
 // The rest draws stories whose sentences are known, and clicks in each.
