@@ -113,8 +113,8 @@ source's passage in ahead of it.
 The first three are checked on every search, since each candidate is read back, and dropped if it
 falls short. If none is left, the *last resort* is a card that drops every detail. That it moves
 nobody's pronoun is checked on every call. It has the usual words and cuts, unless they'd give a new
-detail or hand the source a pronoun that's nobody's. Then "[…]" takes each detail's place, on a new
-line if it ran across two.
+detail or hand the source a pronoun that's nobody's. Then "[…]" takes each detail's place, after a
+blank line if it ran across two sentences.
 
 No proof says which new words go in. It's only tested that they're the ones on the card, that the
 English is right, and that the card names a pronoun that it links. The search is bounded, so it may
@@ -144,13 +144,23 @@ your work is only tested.
 ## Sentences
 
 A click picks a sentence, and an unlinked pronoun counts toward any source in its sentence. One ends
-at a full stop, "!" or "?" and a space of any kind, unless the next word is in lower case. Closing
-quotation marks, brackets and footnotes such as "[1]" may come after the stop. It runs on past
-"U.S.", "Mr.", "Ms.", "Mrs.", "Mx.", "Dr." and "St.".
+at a blank line. It also ends at a full stop, "!" or "?" and a space of any kind, unless the next
+word is in lower case. Closing quotation marks, brackets and footnotes such as "[1]" may come after
+the stop. **It runs on past these, and no others:**
 
-**The page can't know at "U.S." before a capital.** So with nothing selected, "Someone else" stops
-there if a source has any of the words beyond. It's proved that the words it picks have no source's
-link outside the stretch that you clicked. Finding that stretch is only tested, on drawn stories.
+- a shortened month before a number, as in "Jan. 5"
+- "a.m." or "p.m." before a weekday or a month
+- "Gov.", "Sen.", "Rep.", "Prof.", "Mr.", "Ms.", "Mrs.", "Mx.", "Dr.", "St." and "U.S."
+- one line break, unless that line ends a sentence
+
+So "Sgt. Lee" splits a sentence, and a pronoun before it can go to an earlier source without your
+being asked. And "on Main St. The nurse" joins two. The page underlines what a click has picked, and
+you can select the words instead. That's all only tested, on drawn sentences.
+
+**The page can't know at "U.S." before a capital, or at a line break with no stop.** So with nothing
+selected, "Someone else" stops at either if a source has any of the stretch beyond it. It's proved
+that the words it picks have no source's link outside the stretch that you clicked. Finding that
+stretch is only tested, on drawn stories. A stretch that has no link is marked along with it.
 
 ## Cuts
 

@@ -41,7 +41,7 @@ pub fn omit(text: Str, old_words: Span) -> Splice {
   is_in_one_sentence = prose.sentence_at(text, old_words.start).contains(old_words)
   Splice {
     span: glyphs.widened(text, old_words),
-    text: if is_in_one_sentence { gap } else { "\n{gap}" },
+    text: if is_in_one_sentence { gap } else { "\n\n{gap}" },
   }
 }
 
@@ -131,7 +131,7 @@ fn article_for(phrase: Str) -> Str {
 
 pub fn starts_sentence(text: Str, at: Size) -> Bool {
   letter = text.size - glyphs.skip_unseen(text[at..]).size
-  words.split(text[prose.sentence_at(text, letter).start..letter]).is_empty()
+  words.split(text[prose.sentence_in_line_at(text, letter).start..letter]).is_empty()
 }
 
 // A phrase gets a capital if it's to begin a sentence.

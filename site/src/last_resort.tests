@@ -13,8 +13,18 @@ fn offered(story: Story) -> List<(Text, Int)> {
 test "a gap is left where a cut would give the source a pronoun that's nobody's" {
   expect offered(linked("She left. Last spring; it began.", [("Last spring; it began.", source_a)]))
     == [("She left. […]; it began.", 61)]
+}
+
+test "a gap doesn't join two sentences that its detail ran across" {
+  story = linked("She met the Asst.{each(" ", "\n")}Manager there.", [("Manager there.", source_a)])
+  book = book_of(story, 1, [("Asst. Manager", 1, 1), ("cook", 1, 30)])
+  expect suggestions.find(book.story, book.workplace, 0, 5).map(it => (it.story.text, it.count))
+    == [("She met the \n\n[…] there.", 33)]
+}
+
+test "a pronoun on the line before a source's words is theirs, and counts on the card" {
   expect offered(linked("She joined last\nspring and left.", [("spring and left.", source_a)]))
-    == [("She joined \n[…] and left.", 61)]
+    == [("She joined and left.", 44)]
 }
 
 test "none is needed where the cut takes its comma, since the sentences then stay apart" {

@@ -33,7 +33,7 @@ test "text that changes a detail isn't only added, and can raise the count" {
 
 test "so can text that parts a pronoun from the source who comes later in its sentence" {
   book = in_hospital(linked("As she left, a manager spoke.", [("a manager", source_a)]))
-  typed = addition(12, "\n")
+  typed = addition(12, "\n\n")
   expect book.count(0) == 2 and after(book, typed).count(0) == 7
   claim not only_adds(book, typed)
 }

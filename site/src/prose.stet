@@ -18,13 +18,37 @@ pub fn has_blank_line(text: Str) -> Bool {
   lines.size > 2 and lines[1..lines.size - 1].any(line => glyphs.trim_start(line).is_empty())
 }
 
+// A sentence runs on past one line break, since pasted text is often wrapped.
 pub fn sentence_at(text: Str, at: Size) -> Span {
+  var span = sentence_in_line_at(text, at)
+  if span.size() == 0 { return span }
+  while wrap_at(text, span.start) is some(gap) {
+    span = Span { ..span, start: sentence_in_line_at(text, gap.start).start }
+  }
+
+  while wrap_at(text, span.end) is some(gap) {
+    span = Span { ..span, end: sentence_in_line_at(text, gap.end).end }
+  }
+
+  span
+}
+
+// The blanks round a place, if they have a line break that a sentence runs on past.
+fn wrap_at(text: Str, at: Size) -> Span? {
+  (before, after) = (glyphs.trim_end(text[..at]), glyphs.trim_start(text[at..]))
+  gap = Span { start: before.size, end: text.size - after.size }
+  if before.is_empty() or after.is_empty() or gap.of(text).count("\n") != 1 { return none }
+  if ends_sentence(before, after) { none } else { gap }
+}
+
+// Cards and pasting take a line to begin a sentence, as it does under a headline.
+pub fn sentence_in_line_at(text: Str, at: Size) -> Span {
   claim paragraph_at(text, at).contains(result)
 
   part_at(text, at, ends_sentence)
 }
 
-// As much of the sentence round a place as can't really be another sentence.
+// As much of the sentence round a place as can't really be another. It's never more than a line.
 pub fn stretch_at(text: Str, at: Size) -> Span {
   part_at(text, at, (before, after) => ends_sentence(before, after) or may_end(before, after))
 }
@@ -116,7 +140,29 @@ fn ends_sentence(before: Str, after: Str) -> Bool {
   bare.bytes.last() is some('.' | '!' | '?')
     and not starts_in_lower_case(after)
     and not may_end(before, after)
-    and last_word(before) is not "Mr." | "Ms." | "Mrs." | "Mx." | "Dr." | "St."
+    and not is_shortened(last_word(before), glyphs.trim_start(after))
+}
+
+const titles: List<Text> = [
+  "Mr.", "Ms.", "Mrs.", "Mx.", "Dr.", "St.", "Gov.", "Sen.", "Rep.", "Prof.",
+]
+
+const short_months: List<Text> = [
+  "Jan.", "Feb.", "Mar.", "Apr.", "Jun.", "Jul.", "Aug.", "Sep.", "Sept.", "Oct.", "Nov.", "Dec.",
+]
+
+const days_and_months: List<Text> = [
+  "Monday", "Tuesday", "Wednesday", "Thursday", "Friday", "Saturday", "Sunday", "January",
+  "February", "March", "April", "May", "June", "July", "August", "September", "October", "November",
+  "December",
+]
+
+// Whether a word's full stop only shortens it, to judge by what comes next.
+fn is_shortened(word: Text, rest: Str) -> Bool {
+  if short_months.has(word) { return rest.get(0) is some('0'..='9') }
+  if not ["a.m.", "p.m."].any(it => word.lower_ascii().ends_with(it)) { return titles.has(word) }
+  next = glyphs.as_seen(unicode.split_prefix_where(rest, glyphs.is_in_word).0)
+  days_and_months.has(next) or short_months.has("{next}.")
 }
 
 // The page can't know whether a sentence ends here, so it lets it run on.

@@ -23,7 +23,7 @@ pub fn touched(before: Str, splice: Splice) -> Span {
 
 // It's empty at a place between two sentences.
 fn sentence_around(text: Str, at: Size) -> Span {
-  sentence = prose.sentence_at(text, at)
+  sentence = prose.sentence_in_line_at(text, at)
   if sentence.start < at < sentence.end { sentence } else { Span { start: at, end: at } }
 }
 

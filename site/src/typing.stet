@@ -187,7 +187,7 @@ pub fn replacement(before: Str, after: Str, selected: Span?, caret: Int) -> Spli
       if span.lies_in(before) and span.start <= least.span.start and span.end == least.span.end =>
         span.start
     _ if is_short(least) => least.span.start
-    _ => prose.sentence_at(before, least.span.start).start
+    _ => prose.sentence_in_line_at(before, least.span.start).start
   }
 
   Splice { span: Span { ..least.span, start }, text: after[start..least.new_span().end] }
