@@ -1,6 +1,6 @@
 // What a card does to the words in a quotation, and to those after one.
 import test_tabs
-import ./helpers { infirmary, linked, source_a }
+import ./helpers { book_of, infirmary, linked, source_a }
 import ./page_helpers { card_counts, open_book }
 import ./suggestions
 
@@ -36,4 +36,107 @@ test "words after a closed quotation get no brackets" {
     "‘I saw it,’ the source said.\nThe nurses’ station in oncology was empty.",
   )
   expect left_by(17, text) == text.replace(" in oncology", "")
+}
+
+// The rest draws stories whose quotations are known. Details stand where a word is "#".
+table Marks    | open: Str | close: Str | is_double: Bool {
+  curly        | "“"       | "”"        | true
+  straight     | "\""      | "\""       | true
+  single       | "‘"       | "’"        | false
+  plain_single | "'"       | "'"        | false
+}
+
+// "<" and ">" are an inner quotation's marks, and "^" is an apostrophe.
+const sayings: List<Text> = [
+  "# knew",
+  "it ended.\nNobody #",
+  "we\nleft #",
+  "the nurses^ station #",
+  "it^s #",
+  "the nurses^, # and porters^ rooms",
+  "they called it <the purge> #",
+  "it was\n<the purge> #",
+  "we left.\n<The purge> was #",
+  "they said <no #,> and",
+  "<the bosses> knew #",
+  "we were goin^ #",
+  "a 6\" pipe #",
+  "[we] left #",
+  "in the ^90s #",
+  "rock ^n^ roll #",
+  "we left. # It",
+  "so [sic # we",
+]
+
+const narrations: List<Text> = [
+  "One said #.", "The bosses^ aide was #.", "It^s #.\nSo it was.", "A 6\" pipe was #.",
+  "The fault # was the bosses^.", "Acme Inc.^s aide was #.",
+]
+
+const leads: List<Text> = ["", "One said: ", "One said—", "One said:", "One said,\n", "("]
+const openings: List<Text> = ["We", "[They]", "…and", "[…] so", "<So> we", "$5"]
+const closings: List<Text> = [",>", ".>", "?>", " it>", " it>,", " it>—", ".>[1]", "—>"]
+
+type Picks = List<u8> where it.size <= 3
+
+data Quotation { marks: Marks, inner: Marks, lead: u8, opening: u8, sayings: Picks, closing: u8 }
+
+// The last quotation in a paragraph may be left open, as when it goes on in the next.
+data Paragraph { narration: u8, quotation: Quotation, is_left_open: Bool, blank_line: u8 }
+type Paragraphs = List<Paragraph> where it.size <= 2
+
+fn pick(texts: [Text], number: u8) -> Text { texts[number % texts.size] }
+
+fn with_marks(text: Str, marks: Marks, apostrophe: Str, detail: Str) -> Text {
+  text
+    .replace("<", marks.open)
+    .replace(">", marks.close)
+    .replace("^", apostrophe)
+    .replace("#", detail)
+}
+
+fn Paragraph.text(self, said: Str, told: Str) -> Text {
+  it = @quotation
+  apostrophe = if it.marks is :curly | :single { "’" } else { "'" }
+  middle = ([pick(openings, it.opening)] + it.sayings.map(n => pick(sayings, n)) + ["#"]).join(" ")
+  start = "{pick(leads, it.lead)}{it.marks.open}{with_marks(middle, it.inner, apostrophe, said)}"
+  narration = with_marks(pick(narrations, @narration), it.marks, apostrophe, told)
+  end = if @is_left_open {
+    "."
+  } else {
+    "{pick(closings, it.closing).replace(">", it.marks.close)} one said.\n{narration}"
+  }
+
+  "{narration}\n{start}{end}{pick(["\n\n", "\n \n", " \n\t\n"], @blank_line)}"
+}
+
+fn draft(paragraphs: [Paragraph], said: Str, told: Str) -> Text {
+  paragraphs.map(it => it.text(said, told)).join("")
+}
+
+// Uses the card that drops every detail under Department, or under Role.
+fn reworded(text: Str, column: Int, kind: Text) -> Text {
+  book = book_of(linked(text, [(text, source_a)]), column, [(kind, 1, 0), ("other", 9, 9)])
+  suggestions.find(book.story, book.workplace, 0, 5).first()?.story.text else text
+}
+
+test "no word enters or leaves a quotation without square brackets, even at a second card" (
+  paragraphs: Paragraphs,
+) {
+  set_time_limit(120s)
+  var text = draft(paragraphs, "in oncology", "there")
+  for _ in 0..2 {
+    expect reworded(text, 2, "oncology") == text.replace("oncology", "[…]")
+    marked = text.replace("nurses", "[employees]")
+    text = reworded(text, 1, "nurse")
+    expect text == marked
+  }
+}
+
+// An inner quotation with the outer one's marks could be read either way.
+test "words outside quotations that are plainly closed get no brackets" (drawn: Paragraphs) {
+  set_time_limit(120s)
+  paragraphs = drawn.filter(it => it.quotation.marks.is_double != it.quotation.inner.is_double)
+  expect reworded(draft(paragraphs, "there", "here in oncology"), 2, "oncology")
+    == draft(paragraphs, "there", "here")
 }
