@@ -162,6 +162,20 @@ selected, "Someone else" stops at either if a source has any of the stretch beyo
 that the words it picks have no source's link outside the stretch that you clicked. Finding that
 stretch is only tested, on drawn stories. A stretch that has no link is marked along with it.
 
+## Quotations
+
+A quotation runs from its opening mark to its closing mark or a blank line, whatever line breaks or
+inner quotations it holds. Its marks may be single or double, curly or straight. It may open again
+at the start of a line, as in a new paragraph, and one mark then closes it. Words after a closed
+quotation get no brackets. That's only tested, on drawn stories, and it has these limits:
+
+- **A quotation with no marks isn't found,** such as one that's set off as a block, and nor is one
+  in « » or „ “. A card changes it with no brackets, so check it afterward.
+- **Where a mark could be read either way, a card uses brackets.** The mark in "the ‘bosses’ knew"
+  could be an apostrophe, and the one in "the '90s" could open a quotation. Your own words after
+  either can get brackets, as far as the next blank line.
+- A detail that runs across a quotation mark, as in "night “shift", takes the mark with it.
+
 ## Cuts
 
 When a card cuts a detail and puts nothing in its place, it tidies the sentence too.
@@ -185,9 +199,9 @@ That tidying is only tested. These three rules are proved in part:
 - **A card shows every word that it takes out.** It's proved that each change's old words are on the
   card's list, where changes that the page finds alike share a line. It's only tested that those
   differ by no more than capitals and a leading article.
-- **No word should leave a quotation without square brackets to mark it.** That's proved for the
-  quotations that the page finds, apart from words in your own square brackets. It misses some, so
-  check each quotation after you use a card (see Where the brief was silent).
+- **No word enters or leaves a marked quotation without square brackets.** That's proved for the
+  quotations that the page finds, apart from words in your own square brackets. Finding them is only
+  tested (see Quotations).
 
 **What a detail describes is a guess.** Before any other word the preposition goes, so "a nurse from
 the oncology clinic" becomes "a nurse clinic". That includes another detail that's left standing, as
@@ -304,9 +318,6 @@ longer draft. That's only tested too.
   given a new kind. Showing that report is only tested.
 - A leading "A" is an article, unless another kind has another letter there, as "B wing" does.
 - Where a source's phrases overlap, the new words for the last replace them all.
-- The page finds a quotation by its marks, and ends it at a blank line. It also ends it at a line
-  that ends a sentence, unless the nearest double quotation marks on each side open and close it. So
-  it can miss one that's wrapped, runs over several paragraphs, or is set off with no marks.
 - A count of 0 is a warning, since it means a wrong link or a gap in the head counts.
 - An unlinked pronoun counts toward the last source before it, and any source in its sentence, until
   you link it or say that it's about someone else. Any other unlinked detail counts toward nobody,
@@ -327,7 +338,7 @@ there, and site/reassurance.stet checks the page's words.
 | Counting | crowd, verdict, workplace, series, assessment |
 | Reading a story | glyphs, words, gendered, prose, mentions, clues |
 | Editing | story, picking, typing, drafts, alignment, revision, spelling, someone_else, standing_text, highlights |
-| Rewording | quotations, grammar, cuts, rewording, pronoun_links, suggestions, advice |
+| Rewording | quote_marks, quotations, grammar, cuts, rewording, pronoun_links, suggestions, advice |
 | State | notebook, example, saved, desk, retyping |
 | Views | app and the rest, with the crowd's layout in spiral |
 

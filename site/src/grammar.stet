@@ -151,9 +151,11 @@ pub fn capitalized(phrase: Str) -> Text {
   phrase[..first.start] + capital + phrase[first.end..]
 }
 
+// Where the square brackets that are round a place open.
 fn open_bracket(text: Str, at: Size) -> Size? {
   (before, some(inside)) = text[..at].cut_last('[') else return none
-  if inside.has(']') or inside.has('\n') { none } else { before.size }
+  (rest, some(_)) = text[at..].cut(']') else return none
+  if inside.has(']') or inside.has('\n') or rest.has('[') { none } else { before.size }
 }
 
 // The word that comes after a span and one space.

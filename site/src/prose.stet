@@ -12,10 +12,30 @@ pub fn paragraph_at(text: Str, at: Size) -> Span {
   Span { start, end }
 }
 
+// All the lines round a place, as far as a blank one on each side.
+pub fn between_blank_lines(text: Str, at: Size) -> Span {
+  var span = paragraph_at(text, at)
+  while span.start > 0 {
+    above = paragraph_at(text, span.start - 1)
+    if is_blank(above.of(text)) { break }
+    span = Span { ..span, start: above.start }
+  }
+
+  while span.end < text.size {
+    below = paragraph_at(text, span.end + 1)
+    if is_blank(below.of(text)) { break }
+    span = Span { ..span, end: below.end }
+  }
+
+  span
+}
+
+fn is_blank(line: Str) -> Bool { glyphs.trim_start(line).is_empty() }
+
 // Whether there's a line of only blanks between two of a text's line breaks.
 pub fn has_blank_line(text: Str) -> Bool {
   lines = text.split('\n').list()
-  lines.size > 2 and lines[1..lines.size - 1].any(line => glyphs.trim_start(line).is_empty())
+  lines.size > 2 and lines[1..lines.size - 1].any(is_blank)
 }
 
 // A sentence runs on past one line break, since pasted text is often wrapped.
@@ -198,6 +218,12 @@ fn last_word(text: Str) -> Text {
 pub fn runs_on(text: Str, line_break: Size) -> Bool {
   line = glyphs.trim_end(paragraph_at(text, line_break).of(text))
   not line.is_empty() and not ends_sentence(line, "")
+}
+
+// Whether a place is at the start of a line that no sentence runs on to.
+pub fn begins_paragraph(text: Str, at: Size) -> Bool {
+  end = glyphs.trim_end(text[..at]).size
+  text[end..at].has('\n') and wrap_at(text, at) is none
 }
 
 fn starts_with_space(text: Str) -> Bool { text.first_chars(1).chars.any(c => c.is_space()) }

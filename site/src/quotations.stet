@@ -1,99 +1,74 @@
 // Finds whether words are in a quotation. In doubt they are, since brackets that aren't needed do
 // less harm than changing what someone said.
-import unicode
 import ./glyphs
 import ./prose
-import ./story { Span }
+import ./quote_marks { Mark }
 
-data Mark { at: Size, is_double: Bool, opens: Bool }
+// A quotation that only seems to have ended goes on if a later mark shows that it hadn't. One is
+// `repeated` if it seems to open again on a new line, as it would in a new paragraph.
+type State = open | seems_closed | repeated
 
-// A quotation that runs over several paragraphs opens again in each, so one paragraph is enough.
+data Opening { mark: Mark, state: State = :open }
+
+// `openings` has those that no mark has plainly closed, from the outermost. `found` has each
+// stretch that's known to be quoted, with the mark that opened it.
+data Reading { openings: List<Opening> = [], found: List<(Mark, Size)> = [] }
+
+// A quotation that runs over several paragraphs opens again in each, so a blank line ends it.
 pub fn has(text: Str, at: Size) -> Bool {
-  paragraph = unwrapped_paragraph_at(text, at)
-  marks = marks_in(glyphs.as_seen(paragraph.of(text)))
-  place = glyphs.as_seen(text[paragraph.start..at]).size
-  [true, false].any(is_double => enclose(marks.filter(it => it.is_double == is_double), place))
-    or is_between_double_marks(text, at)
-}
-
-// A wrapped line may happen to end a sentence, so a pair of marks outweighs that. A blank line
-// still ends a quotation.
-fn is_between_double_marks(text: Str, at: Size) -> Bool {
-  (earlier, latest) = text[..at].cut_last_text("\n\n")
-  (before, after) = (latest else earlier, text[at..].cut_text("\n\n").0)
-  var to_mark = unicode.split_suffix_where(before, c => not is_double_mark(c)).0
-  if to_mark.next_back() is none { return false }
-  (rest, from_mark) = unicode.split_prefix_where(after, c => not is_double_mark(c))
-  opens_at(text, at - before.size + to_mark.size) == true
-    and not from_mark.is_empty()
-    and opens_at(text, at + rest.size) == false
-}
-
-fn is_double_mark(c: Char) -> Bool { c is '“' | '”' | '"' }
-
-fn opens_at(text: Str, at: Size) -> Bool? {
-  var before = unicode.split_suffix_where(text[..at], glyphs.is_unseen).0, rest = text[at..]
-  opens(before.next_back() else ' ', try rest.next_char(), text[at..])
-}
-
-// The mark in "workers’ pay" seems to close a quotation, so one that closes later outweighs it.
-fn enclose(marks: [Mark], at: Size) -> Bool {
-  (before, after) = (marks.filter(it => it.at < at), marks.filter(it => it.at >= at))
-  has_unpaired(before.reversed(), opens: true)
-    or (before.any(it => it.opens) and has_unpaired(after, opens: false))
-}
-
-// `marks` go outward from a place. One of them opens or closes with no nearer mark to pair with.
-fn has_unpaired(marks: [Mark], opens: Bool) -> Bool {
-  var waiting = 0
-  for mark in marks {
-    waiting += if mark.opens == opens { -1 } else { 1 }
-    if waiting < 0 { return true }
-  }
-
-  false
-}
-
-fn marks_in(text: Str) -> List<Mark> {
-  var marks = List<Mark>(), previous: Char = ' '
-  for (at, c) in unicode.char_indices(text) {
-    if opens(previous, c, text[at..]) is some(it) {
-      marks.push(Mark { at, is_double: is_double_mark(c), opens: it })
+  block = prose.between_blank_lines(text, at)
+  var reading = Reading {}
+  for mark in quote_marks.find(text, block) {
+    match mark.role {
+      :opens => reading.open(text, mark)
+      :closes => reading.close(text, mark)
+      :seems_to_close => reading.doubt(mark, :seems_closed)
+      :seems_not_to_close => reading.doubt(mark, :open)
     }
-
-    previous = c
   }
 
-  marks
+  next = quote_marks.mark_at(text, text.size - glyphs.trim_start(text[block.end..]).size)
+  reading.found.any(((opening, end)) => opening.at < at <= end)
+    or reading.openings.any(
+      it => it.mark.at < at and (it.state == :open or next?.is_double == it.mark.is_double)
+    )
 }
 
-// Whether the mark that `rest` begins with opens a quotation or closes one. It's none for an
-// apostrophe, or any other character.
-fn opens(previous: Char, c: Char, rest: Str) -> Bool? {
-  match c {
-    '“' | '‘' => true
-    '”' => false
-    '’' if not is_before_word(rest) => false
-    '\'' if is_before_word(rest) and unicode.is_word_char(previous) => none
-    '"' | '\'' => is_before_word(rest) or previous.is_space() or previous == '('
-    else => none
+fn Reading.open(edit self, text: Str, mark: Mark) {
+  if @openings.find_last_where(it => it.mark.is_double == mark.is_double) is some(i)
+      and @openings[i].state == :open
+      and prose.begins_paragraph(text, mark.at) {
+    @end(i, mark, :repeated)
+  }
+
+  @openings.push(Opening { mark })
+}
+
+// Any quotation that's left open inside this one ends with it.
+fn Reading.close(edit self, text: Str, mark: Mark) {
+  i = @openings.find_last_where(it => it.mark.is_double == mark.is_double) else {
+    // With nothing to close, it shows that the last quotation was taken to end too soon.
+    (opening, _) = @found.last_where(((it, _)) => it.is_double == mark.is_double) else return
+    @found.push((opening, mark.at))
+    return
+  }
+
+  @found.push((@openings[i].mark, mark.at))
+  @openings.truncate(i)
+
+  // A line that begins "“The purge” was" may only have been wrapped there.
+  if i > 0 and @openings[i - 1].state == :repeated and mark.is_between_words(text) {
+    @openings[i - 1].state = :open
   }
 }
 
-fn is_before_word(rest: Str) -> Bool {
-  rest.first_chars(2)[rest.first_chars(1).size..].chars.any(unicode.is_word_char)
+fn Reading.doubt(edit self, mark: Mark, state: State) {
+  i = @openings.find_last_where(it => it.mark.is_double == mark.is_double and it.state != :repeated)
+    else return
+  @end(i, mark, state)
 }
 
-// Text from an e-mail or a PDF has line breaks in the middle of its sentences.
-fn unwrapped_paragraph_at(text: Str, at: Size) -> Span {
-  var span = prose.paragraph_at(text, at)
-  while span.start > 0 and prose.runs_on(text, span.start - 1) {
-    span = Span { ..span, start: prose.paragraph_at(text, span.start - 1).start }
-  }
-
-  while span.end < text.size and prose.runs_on(text, span.end) {
-    span = Span { ..span, end: prose.paragraph_at(text, span.end + 1).end }
-  }
-
-  span
+fn Reading.end(edit self, index: Size, mark: Mark, state: State) {
+  @found.push((@openings[index].mark, mark.at))
+  @openings[index].state = state
 }

@@ -133,10 +133,15 @@ test "no word enters or leaves a quotation without square brackets, even at a se
   }
 }
 
-// An inner quotation with the outer one's marks could be read either way.
+// An inner quotation with the outer one's marks could be read either way, and so could "'90s".
+fn Quotation.is_plain(self) -> Bool {
+  @marks.is_double != @inner.is_double
+    and not (@marks == :plain_single and @sayings.any(it => pick(sayings, it).contains("^90s")))
+}
+
 test "words outside quotations that are plainly closed get no brackets" (drawn: Paragraphs) {
   set_time_limit(120s)
-  paragraphs = drawn.filter(it => it.quotation.marks.is_double != it.quotation.inner.is_double)
+  paragraphs = drawn.filter(it => it.quotation.is_plain())
   expect reworded(draft(paragraphs, "there", "here in oncology"), 2, "oncology")
     == draft(paragraphs, "there", "here")
 }
