@@ -82,6 +82,16 @@ test "cuts that are side by side are tidied as one" {
   expect use_card(tab, "24") == "An employee since 2019 saw the charts."
 }
 
+test "a card strikes out only the draft's words, where a cut comes just before a new word" {
+  tab = open_draft("An oncology nurse saw it.")
+  tab.type("Limit", "20")
+  tab.press("enter")
+  expect counts(tab) == ["Source A 3"] and card_counts(tab) == ["28"]
+  expect tab.texts(css(".suggestions del")) == ["oncology", "nurse"]
+  expect tab.texts(css(".suggestions .changes")) == ["oncology cut nurse employee"]
+  expect use_card(tab, "28") == "An employee saw it."
+}
+
 test "in a quotation, a gap replaces the detail alone" {
   tab = open_draft("“I was in oncology,” the nurse said.")
   expect counts(tab) == ["Source A 3"]
