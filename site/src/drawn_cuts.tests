@@ -59,26 +59,45 @@ fn spellings(text: Str) -> List<Text> {
   words.split(text).map(word => word.lower).filter(word => word is not "a" | "an")
 }
 
+fn expect_all_shown(text: Str, card: Suggestion) {
+  var before = spellings(text), after = spellings(card.story.text)
+  for change in card.changes {
+    for _ in 0..change.times {
+      before.append(spellings(change.after))
+      after.append(spellings(change.before))
+    }
+  }
+
+  expect before.sorted() == after.sorted()
+}
+
 test "a card shows every word that it takes out, and leaves no stray space or mark" (
   pieces: Pieces,
 ) {
   set_time_limit(120s)
   text = "{text_of(pieces)}then."
   for card in cards(text, each(5, 27)) {
-    var before = spellings(text), after = spellings(card.story.text)
-    for change in card.changes {
-      for _ in 0..change.times {
-        before.append(spellings(change.after))
-        after.append(spellings(change.before))
-      }
-    }
-
-    expect before.sorted() == after.sorted()
+    expect_all_shown(text, card)
     for stray in ["  ", " ,", " .", " )", "( ", "()", ",,", ",.", ".,", "\n,", " \n", "\n "] {
       expect not card.story.text.contains(stray)
     }
 
     expect not card.story.text.starts_with(",") and not card.story.text.starts_with(" ")
+  }
+}
+
+const run_words: List<Text> = [
+  "a", "An", "oncology", "2019", "female", "nurse", "nurses", "she", "ward", "in", "saw.",
+]
+
+type Run = List<u8> where it.size <= 6
+
+test "where details stand side by side, a card strikes out only what the draft has" (run: Run) {
+  set_time_limit(120s)
+  text = run.map(it => run_words[it % run_words.size]).join(" ")
+  for card in cards(text, each(5, 20, 27)) {
+    for change in card.changes { expect text.contains(change.before) }
+    expect_all_shown(text, card)
   }
 }
 

@@ -138,6 +138,11 @@ pub spec fn shows_all(changes: [Change], steps: [Step]) -> Bool {
   }
 }
 
+// Whatever is struck out stands in the draft, word for word.
+pub spec fn strikes_out_only(draft: Str, changes: [Change]) -> Bool {
+  every change in changes { draft.contains(change.before) }
+}
+
 spec fn words_taken(text: Str, made: Edit) -> Str {
   if text.size > Size.max_items() { return "" }
   match made {
@@ -176,6 +181,7 @@ pub fn apply(
   claim changes_only(mentioned, story, result.story, result.steps)
   claim result.replaced == result.steps.map(step => step.span)
   claim shows_all(result.changes, result.steps)
+  claim strikes_out_only(story.text, result.changes)
 
   // No mention is reworded in part. The page couldn't read what was left of it, but a reader could.
   claim every span in result.replaced { splits_none(span, mentioned) }

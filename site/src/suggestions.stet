@@ -72,7 +72,7 @@ pub fn find(
   claim every suggestion in result { suggestion.keeps_pronouns(story, every_mention, workplace) }
 
   // Only the source's own mentions are reworded, and no other words but pronouns are linked anew.
-  // The suggestion lists what it takes out, and marks what it takes from a quotation.
+  // The suggestion lists just what it takes out, and marks what it takes from a quotation.
   claim every suggestion in result { changes_only(suggestion, own, story, workplace) }
 
   // Even they are left alone unless there's no other suggestion.
@@ -266,6 +266,7 @@ spec fn changes_only(
   reworded = rewording.apply(story, workplace, mentioned, suggestion.plan)
   rewording.changes_only(mentioned, story, reworded.story, reworded.steps)
     and rewording.shows_all(suggestion.changes, reworded.steps)
+    and rewording.strikes_out_only(story.text, suggestion.changes)
     and pronoun_links.is_same_apart_from(suggestion.pronoun_links, suggestion.story, reworded.story)
     and every link in suggestion.pronoun_links {
       any it in mentions.find(reworded.story.text, workplace) {
