@@ -196,9 +196,11 @@ That tidying is only tested. These three rules are proved in part:
   It may also change an "a" or "an" before it, and the next word's first letter. It never takes a
   preposition from another of the source's details. That's proved for ASCII characters. That it
   spares others, such as curly quotation marks and accented letters, is only tested.
-- **A card shows every word that it takes out.** It's proved that each change's old words are on the
-  card's list, where changes that the page finds alike share a line. It's only tested that those
-  differ by no more than capitals and a leading article.
+- **A card shows every word that it takes out, and strikes out only the draft's own.** It's proved
+  that whatever is struck out stands in the draft word for word. It's proved that each reworded
+  mention is on the card's list, with any preposition or article that goes, where changes that the
+  page finds alike share a line. It's only tested that those differ by no more than capitals and a
+  leading article.
 - **No word enters or leaves a marked quotation without square brackets.** That's proved for the
   quotations that the page finds, apart from words in your own square brackets. Finding them is only
   tested (see Quotations).

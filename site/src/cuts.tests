@@ -186,6 +186,19 @@ test "the word that gets the capital keeps exactly its links" {
   expect passages(without(whole(text), [department], staff()).story, source_a) == [after.text]
 }
 
+test "a cut before a word that the card also changes lists only its own words and article" {
+  (text, left, listed) = each(
+    ("An oncology nurse left.", "An employee left.", "oncology>|nurse>employee"),
+    ("A 2019 nurse left.", "An employee left.", "A 2019>An|nurse>employee"),
+    ("Oncology nurses left.", "Employees left.", "Oncology>|nurses>employees"),
+    ("An oncology 2019 ward shut.", "A ward shut.", "An oncology>A|2019>"),
+    ("An oncology ward shut.", "A ward shut.", "An oncology ward>A ward"),
+  )
+  after = without(whole(text), [role, department, joined], staff())
+  expect after.story.text == left
+  expect after.changes.map(it => "{it.before}>{it.after}").join("|") == listed
+}
+
 test "a word that's been reworded gets the capital too" {
   after = without(whole("In oncology, a nurse saw it."), [role, department], staff())
   expect after.story.text == "An employee saw it."

@@ -21,8 +21,9 @@ pub data Broadening {
 // Words that were replaced, and how many times. `after` is empty for a cut.
 pub data Change { before: Text, after: Text, times: Int = 1 }
 
-// The rewording of one mention and any that overlap it, in the story as it stood by then.
-pub data Step { before: Story, span: Span, made: Edit, after: Story }
+// The rewording of one mention and any that overlap it, in the story as it stood by then. `struck`
+// has the words that the card lists for it.
+pub data Step { before: Story, span: Span, made: Edit, struck: Span, after: Story }
 
 // `replaced` has where the reworded mentions were, in the original story.
 pub data Reworded {
@@ -132,8 +133,8 @@ spec fn rewords_only(mentioned: [Mention], original: Story, step: Step) -> Bool 
 pub spec fn shows_all(changes: [Change], steps: [Step]) -> Bool {
   opaque
   every step in steps {
-    any change in changes {
-      is_alike(change.before, words_taken(step.before.text, step.made))
+    has_all_taken(step.before.text, step.span, step.made, step.struck) and any change in changes {
+      is_alike(change.before, words_in(step.before.text, step.struck))
     }
   }
 }
@@ -143,12 +144,20 @@ pub spec fn strikes_out_only(draft: Str, changes: [Change]) -> Bool {
   every change in changes { draft.contains(change.before) }
 }
 
-spec fn words_taken(text: Str, made: Edit) -> Str {
-  if text.size > Size.max_items() { return "" }
-  match made {
-    :put(splice) => (text.slice(splice.span.start, splice.span.end) else "").trim()
-    :cut(cut) => text.slice(cut.words.start, cut.words.end) else ""
+// It has the mention, and any preposition or article before it that the edit doesn't put back.
+spec fn has_all_taken(text: Str, span: Span, made: Edit, struck: Span) -> Bool {
+  opaque
+  text.size <= Size.max_items() and struck.end >= span.end and match made {
+    :cut(cut) => struck.start == cut.words.start
+    :put(splice) => struck.start == splice.span.start
+      or (struck.start == span.start
+        and text.slice(splice.span.start, span.start) is some(lead)
+        and if glyphs.as_seen(lead) returns seen { splice.text.starts_with(seen) })
   }
+}
+
+spec fn words_in(text: Str, span: Span) -> Str {
+  if text.size > Size.max_items() { "" } else { text.slice(span.start, span.end) else "" }
 }
 
 spec fn is_alike(phrase: Str, other: Str) -> Bool {
@@ -203,7 +212,9 @@ pub fn apply(
     // Each pass adds one step, or changes nothing.
     invariant changes_only(mentioned, story, reworded, steps)
     invariant changes.size == steps.size
-      and every i, it in steps { changes[i].before == words_taken(it.before.text, it.made) }
+      and every i, it in steps { changes[i].before == words_in(it.before.text, it.struck) }
+    invariant every it in steps { has_all_taken(it.before.text, it.span, it.made, it.struck) }
+    invariant strikes_out_only(story.text, changes)
 
     step = plan.first_where(it => it.broadens(mention.detail)) else continue
     span = words_to_replace(mention, mentioned) else continue
@@ -220,11 +231,12 @@ pub fn apply(
       :put(grammar.replace(reworded.text, span, phrase))
     }
 
-    changes.push(change_for(reworded.text, made))
+    (struck, after) = listing(reworded.text, span, made, untouched)
+    changes.push(Change { before: words_of(story.text, struck), after })
     replaced.push(span)
     spec before = reworded
     reworded = made.applied_to(reworded)
-    spec steps = steps + [Step { before, span, made, after: reworded }]
+    spec steps = steps + [Step { before, span, made, struck, after: reworded }]
     untouched = made.splice().span.start
     later = made
   }
@@ -241,13 +253,32 @@ pub fn apply(
   Reworded { story: reworded, changes: lines, replaced, steps: proof_only(steps) }
 }
 
-fn change_for(text: Str, made: Edit) -> Change {
-  claim result.before == words_taken(text, made)
+// The words that a card lists for an edit, and what it says takes their place. Past `untouched`,
+// the text is no longer the draft's.
+fn listing(text: Str, span: Span, made: Edit, untouched: Size) -> (Span, Text) {
+  proved require span.end <= untouched and made.splice().span.contains(span)
+  claim result.0.end <= untouched and has_all_taken(text, span, made, result.0)
 
-  match made {
-    :put(splice) => Change { before: splice.span.of(text).trim(), after: splice.text }
-    :cut(cut) => Change { before: cut.words.of(text), after: "" }
+  splice = match made {
+    :cut(cut) => return (Span { ..cut.words, end: span.end }, "")
+    :put(put) => put
   }
+
+  if splice.span.end <= untouched { return (splice.span, splice.text) }
+  own = Span { ..splice.span, end: span.end }
+  if not words.has_any(text[span.end..splice.span.end]) { return (own, splice.text) }
+
+  // A cut has moved the next word up. That word stays, so only a change of article is listed.
+  if splice.text.starts_with(glyphs.as_seen(text[own.start..span.start])) { return (span, "") }
+  (own, if splice.text.cut(' ') is (article, some(_)) { article } else { "" })
+}
+
+fn words_of(draft: Str, span: Span) -> Str {
+  claim draft.contains(result) and result == words_in(draft, span)
+
+  part = span.of(draft)
+  prove appears_at(draft, part, span.start)
+  part
 }
 
 // Mentions that overlap are replaced together, by the new phrase for one that ends them. That's
@@ -284,6 +315,10 @@ fn phrase_for(text: Str, mention: Mention, step: Broadening) -> Text {
 fn without_repeats(changes: [Change]) -> List<Change> {
   claim every change in changes {
     any line in result { is_alike(line.before, change.before) }
+  }
+
+  claim every line in result {
+    any change in changes { line.before == change.before }
   }
 
   var by_words = Map<(Text, Text), Change>()
