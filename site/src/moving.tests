@@ -1,10 +1,13 @@
 // What becomes of links when text is dragged, or is cut and pasted.
 import test_tabs { BrowserTab, css, open_tab }
+import ./drawn_stories { subjects }
 import ./helpers { infirmary, linked, passages, source_a, source_b, span_of }
 import ./page_helpers { counts, point_at_words, questions, select_paragraph }
 import ./pasting_helpers { paragraph, sample }
-import ./story { Span, Story }
+import ./prose
+import ./story { Span, Story, Subject }
 import ./typing { Clipping }
+import ./words
 
 fn open_example() -> BrowserTab {
   tab = open_tab("/")
@@ -13,11 +16,11 @@ fn open_example() -> BrowserTab {
 }
 
 // Drags the selection by a detail in it, to the start of some words or the line above them.
-fn drag(tab: BrowserTab, detail: Str, words: Str, is_above: Bool = false) {
+fn drag(tab: BrowserTab, detail: Str, target: Str, is_above: Bool = false) {
   point_at_words(tab, detail, 5.0)
   tab.pointer_down()
   point_at_words(tab, detail, 15.0)
-  point_at_words(tab, words, 1.0, if is_above { -26.0 } else { 0.0 })
+  point_at_words(tab, target, 1.0, if is_above { -26.0 } else { 0.0 })
   tab.pointer_up()
 }
 
@@ -70,11 +73,11 @@ fn edited(story: Story, span: Span, text: Str, edit clipping: Clipping) -> Story
 }
 
 // Cuts some words, and pastes them after others.
-fn moved(story: Story, words: Str, lead: Str) -> Story {
+fn moved(story: Story, part: Str, lead: Str) -> Story {
   var clipping = Clipping {}
-  rest = edited(story, span_of(story.text, words), "", edit clipping)
+  rest = edited(story, span_of(story.text, part), "", edit clipping)
   at = span_of(rest.text, lead).end
-  edited(rest, Span { start: at, end: at }, words, edit clipping)
+  edited(rest, Span { start: at, end: at }, part, edit clipping)
 }
 
 const nurse = "A nurse saw it. Nobody came."
@@ -93,4 +96,102 @@ test "a sentence that's pasted into another source's passage is its own source's
 test "part of a sentence joins the passage that it's pasted into, and keeps its own link too" {
   story = moved(two_sources(), "in oncology ", "A nurse ")
   expect infirmary(story).count(0) == 3 and infirmary(story).count(1) == 11
+}
+
+// The rest draws stories of these, and moves some of them anywhere.
+const sentences: List<Text> = [
+  "The manager spoke.", "He ran.", "“Why?” she asked.", "A driver\nrefused two loads.",
+  "We left the U.S.", "It began on Jan. 5 at 5 a.m. Monday.", "One said, 'We deny it.'",
+  "Ms. Hale knew.[1]", "The café was just…", "No!",
+]
+
+const gaps: List<Text> = [" ", "\n", "\n\n", "\u{a0}", "  "]
+
+type Linking = unlinked | to_a | to_b | to_both | to_someone_else | first_letter | run_on
+
+data Line { sentence: u8, gap: u8, linking: Linking }
+type Lines = List<Line> where it.size <= 5
+
+fn story_of(lines: [Line]) -> (Story, List<Text>) {
+  distinct = Map.of(lines, it => (sentences[it.sentence % sentences.size], it))
+  var story = Story(distinct.map((text, it) => text + gaps[it.gap % gaps.size]).join(""))
+  for text, it in distinct {
+    whole = span_of(story.text, text)
+    links: List<(Span, Subject)> = match it.linking {
+      :unlinked => []
+      :to_a => [(whole, source_a)]
+      :to_b => [(whole, source_b)]
+      :to_both => [(whole, source_a), (whole, source_b)]
+      :to_someone_else => [(whole, :someone_else)]
+      :first_letter => [(Span { ..whole, end: whole.start + text.first_chars(1).size }, source_b)]
+      :run_on => [(Span { start: 0, end: whole.end }, source_a)]
+    }
+
+    for (span, subject) in links { story.link(span, subject) }
+  }
+
+  (story, distinct.keys())
+}
+
+// A browser may take the blanks beside what's moved, and add others where it lands.
+data Move { takes_blanks: Bool, lead: Blank, tail: Blank, place: u8, is_over_word: Bool }
+
+table Blank | text: Str {
+  nothing   | ""
+  space     | " "
+  line      | "\n"
+}
+
+test "wherever a linked sentence is moved, it and every other word keep exactly their links" (
+  lines: Lines,
+  chosen: u8,
+  move: Move,
+) {
+  set_time_limit(120s)
+  (story, texts) = story_of(lines)
+  if texts.is_empty() { return }
+  text = texts[chosen % texts.size]
+  span = span_of(story.text, text)
+  if subjects(story, span).all(it => it.is_empty()) { return }
+  var clipping = Clipping {}
+  cut = if move.takes_blanks { prose.with_blanks(story.text, span) } else { span }
+  rest = edited(story, cut, "", edit clipping)
+
+  at = rest.text.first_bytes(move.place % (rest.text.size + 1)).size
+  over = if move.is_over_word {
+    words.split(rest.text).first_where(it => it.span.end > at)?.span
+  } else {
+    none
+  }
+
+  place = over else Span { start: at, end: at }
+  pasted = "{move.lead.text}{text}{move.tail.text}"
+  after = edited(rest, place, pasted, edit clipping)
+  landed = Span { start: 0, end: text.size }.shifted(place.start + move.lead.text.size)
+  expect subjects(after, landed) == subjects(story, span)
+  if over is none {
+    others = subjects(story, Span { start: 0, end: cut.start })
+      + subjects(story, Span { start: cut.end, end: story.text.size })
+    expect subjects(after, Span { start: 0, end: at })
+        + subjects(after, Span { start: at + pasted.size, end: after.text.size })
+      == others
+  }
+}
+
+// With no space put in, each move leaves a sentence hard against its neighbor.
+test "however often sentences are moved among the others, none changes its links" (
+  lines: Lines,
+  moves: List<(u8, u8)>,
+) {
+  set_time_limit(120s)
+  (original, texts) = story_of(lines.filter(it => it.linking != :unlinked))
+  var story = original
+  for (from, to) in moves {
+    if texts.is_empty() or from % texts.size == to % texts.size { return }
+    story = moved(story, texts[from % texts.size], texts[to % texts.size])
+    for text in texts {
+      expect subjects(story, span_of(story.text, text))
+        == subjects(original, span_of(original.text, text))
+    }
+  }
 }
