@@ -71,6 +71,14 @@ page takes to be ones that don't show.
   A line that's added inside a source's passage, or at its edge, is theirs. But if it's what you
   last cut, of 8 bytes or more, what's proved is that it gets its sources back, wherever it wasn't
   marked as someone else's.
+- When you paste what you last cut, each whole sentence in it that has links has exactly those,
+  "Someone else" included, wherever it lands.
+
+Dragging within the story does what cutting and pasting does, and the blanks at the ends of what's
+moved needn't be the same. A whole sentence is followed even if it's under 8 bytes, unless it's one
+character. Other moved text joins the passage that it lands in. That's only tested, and so is which
+sentences a cut takes whole. Where the page can't know, as at "U.S." or a line with no stop, it takes
+one to have ended unless the next word is in lower case.
 
 That the page remembers both your last cut and your last deletion, until a reload, is only tested.
 So are the links on text that's typed or pasted *over* other text (see Pasting over text). That

@@ -122,7 +122,8 @@ pub fn preview(plan: [Broadening]?) { @previewed_plan = plan }
 
 // Call this before a paste, since a deletion may have taken the cut passage's place.
 pub fn recall_cut(pasted: Str) {
-  if pasted == @last_cut.text and pasted != @clipping.text { @clipping = @last_cut }
+  is_last_cut = @last_cut.pasted_as(pasted) is not none
+  if is_last_cut and pasted != @clipping.passage.text { @clipping = @last_cut }
 }
 
 pub fn type_story(text: Str, caret: Size, is_cut: Bool) {

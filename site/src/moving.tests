@@ -107,7 +107,7 @@ const sentences: List<Text> = [
 
 const gaps: List<Text> = [" ", "\n", "\n\n", "\u{a0}", "  "]
 
-type Linking = unlinked | to_a | to_b | to_both | to_someone_else | first_letter | run_on
+type Linking = unlinked | to_a | to_b | to_both | to_someone_else | first_word | run_on
 
 data Line { sentence: u8, gap: u8, linking: Linking }
 type Lines = List<Line> where it.size <= 5
@@ -123,7 +123,9 @@ fn story_of(lines: [Line]) -> (Story, List<Text>) {
       :to_b => [(whole, source_b)]
       :to_both => [(whole, source_a), (whole, source_b)]
       :to_someone_else => [(whole, :someone_else)]
-      :first_letter => [(Span { ..whole, end: whole.start + text.first_chars(1).size }, source_b)]
+      :first_word => [
+        (Span { ..whole, end: whole.start + words.split(text)[0].span.end }, source_b),
+      ]
       :run_on => [(Span { start: 0, end: whole.end }, source_a)]
     }
 

@@ -201,7 +201,7 @@ pub fn Notebook.write(edit self, text: Str, selected: Span?, caret: Int, edit cl
   // To paste back a passage that was cut is to move it, and it may then take another's pronouns.
   claim every source: SourceId {
     if typing.is_addition(before, change)
-        and change.text != old clipping.text
+        and (old clipping).pasted_as(change.text) is none
         and clues.leaves_details_whole(before, change, text, @workplace, source) {
       is_no_larger(old self, self, source)
     }
@@ -210,7 +210,7 @@ pub fn Notebook.write(edit self, text: Str, selected: Span?, caret: Int, edit cl
   @story = typing.follow(@story, text, selected, caret, edit clipping)
   prove every source: SourceId {
     if typing.is_addition(before, change)
-        and change.text != old clipping.text
+        and (old clipping).pasted_as(change.text) is none
         and clues.leaves_details_whole(before, change, text, @workplace, source) {
       is_no_larger(old self, self, source)
     }

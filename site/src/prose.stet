@@ -96,6 +96,37 @@ pub fn passage_at(text: Str, selection: Span) -> Span? {
   Span { start: span.end - chosen.trim_start().size, end: span.start + chosen.trim_end().size }
 }
 
+// The sentences that lie wholly in a span, measured from its start.
+pub fn whole_sentences(text: Str, span: Span) -> List<Span> {
+  var found = List<Span>(), rest = glyphs.trim_start(span.of(text))
+  while not rest.is_empty() {
+    (start, size) = (span.end - rest.size, sentence_at(rest, 0).end)
+
+    // A quotation's first sentence is whole without the mark before it.
+    opening = unicode.split_suffix_where(text[..start], c => c is '“' | '‘' | '"' | '\'' | '(').0
+    if could_part(text, opening.size) and could_part(text, start + size) {
+      found.push(Span { start: 0, end: size }.shifted(start - span.start))
+    }
+
+    rest = glyphs.trim_start(rest[size..])
+  }
+
+  found
+}
+
+// Whether one sentence could end at a place, and another begin. There needn't be a space, since
+// one that has been moved can land hard against its neighbor.
+fn could_part(text: Str, at: Size) -> Bool {
+  (before, after) = (glyphs.trim_end(text[..at]), glyphs.trim_start(text[at..]))
+  gap = text[before.size..text.size - after.size]
+  if before.is_empty() or after.is_empty() or has_blank_line(gap) { return true }
+  if starts_in_lower_case(after) { return gap.has('\n') and ends_sentence(before, "") }
+  ends_sentence(before, after)
+    or may_end(before, after)
+    or gap.has('\n')
+    or without_closing_marks(before).ends_with("…")
+}
+
 // Widens a span over the spaces and line breaks on each side.
 pub fn with_blanks(text: Str, span: Span) -> Span {
   claim result.contains(span) and result.end <= text.size

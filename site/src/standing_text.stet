@@ -45,7 +45,9 @@ pub fn keep_links(edit story: Story, original: Story, splice: Splice) {
 pub spec fn keeps_words_linked(original: Story, splice: Splice, edited: Story) -> Bool {
   every at in 0..original.text.size {
     every subject: Subject {
-      if words.is_plain_letter(original.text[at]) and not touched(original.text, splice).has(at) {
+      if words.is_plain_letter(original.text[at])
+          and not splice.span.has(at)
+          and not touched(original.text, splice).has(at) {
         edited.is_about(place_after(at, splice), subject) == original.is_about(at, subject)
       }
     }

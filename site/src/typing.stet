@@ -11,16 +11,51 @@ import ./standing_text
 import ./story { Link, SourceId, Span, Splice, Story, Subject, covers, place_after }
 import ./words
 
-// Text that was cut, with its links, which are measured from its own start.
-pub data Clipping { text: Text = "", links: List<Link> = [] }
-  where every link in links { link.span.end <= text.size }
+// Text that was cut or dragged, with its links. `sentences` has those that it took whole.
+pub data Clipping { passage: Story = Story(""), sentences: List<Span> = [] }
 
 pub fn Clipping.without(self, source: SourceId) -> Clipping {
-  Clipping { text: @text, links: @links.filter(link => link.subject != :source(source)) }
+  var rest = self
+  rest.passage.drop_links(link => link.subject == :source(source))
+  rest
+}
+
+// It's none if some text isn't what was cut. The blanks at its ends may differ, since a browser
+// takes or adds them to keep a story's spacing, as Chromium does in a drag.
+pub fn Clipping.pasted_as(self, text: Str) -> Clipping? {
+  claim if text == @passage.text { result == self }
+  claim if result is some(it) {
+    it.passage.text == text and text.trim() == @passage.text.trim()
+  }
+
+  if text == @passage.text { return self }
+  if text.is_blank() or text.trim() != @passage.text.trim() { return none }
+  (from, to) = (without_blanks(@passage.text), without_blanks(text))
+  var passage = Story(text)
+  passage.relink(to, @passage.links_in(from, to.start))
+  sentences = @sentences.map(
+    it => Span { start: it.start - from.start, end: it.end - from.start }.shifted(to.start)
+  )
+  pasted = Clipping { passage, sentences }
+  if pasted.is_worth_following() { pasted } else { none }
+}
+
+fn without_blanks(text: Str) -> Span {
+  Span { start: text.size - text.trim_start().size, end: text.trim_end().size }
+}
+
+pub fn Clipping.linked_sentences(self) -> List<Span> {
+  @sentences.filter(span => @passage.links.any(link => link.span.overlaps(span)))
 }
 
 // Shorter text than this is typed and not moved, so a match with the clipping would be chance.
 const min_passage_size = 8
+
+// But a whole sentence may be shorter, as "He ran." is.
+fn Clipping.is_worth_following(self) -> Bool {
+  @passage.text.size >= min_passage_size
+    or (@passage.text.char_count() > 1 and not @linked_sentences().is_empty())
+}
 
 // `selected` is what was selected before the edit. The caret settles where an edit was made when
 // the text alone can't, as with a doubled letter.
@@ -32,6 +67,7 @@ pub fn follow(
   edit clipping: Clipping,
 ) -> Story {
   spec change = replacement(story.text, text, selected, caret)
+  spec cut = (old clipping).pasted_as(change.text)
   claim result.text == text
   claim standing_text.keeps_words_linked(story, change, result)
 
@@ -39,25 +75,36 @@ pub fn follow(
   // says. If it's what was last cut, it gets its sources back.
   claim if is_addition(story, change) {
     keeps_all_links(story, change, result)
-      and if change.text == old clipping.text {
-        has_sources_of(result, old clipping, change.span.start)
+      and if cut is some(it) {
+        has_sources_of(result, it.passage, change.span.start)
       } else {
         result == story.spliced(change)
       }
   }
 
-  claim if change.text.is_empty() and change.span.size() >= 8 {
-    is_clipped_from(clipping, story, change.span)
+  // Wherever a whole sentence that has links lands, it has exactly those.
+  claim if cut is some(it) {
+    every sentence in it.linked_sentences() {
+      has_links_of(result, it.passage, sentence, change.span.start)
+    }
+  }
+
+  claim if change.text.is_empty()
+      and (change.span.size() >= 8 or clip(story, change.span).is_worth_following()) {
+    clipping == clip(story, change.span)
   } else {
     clipping == old clipping
   }
 
   splice = replacement(story.text, text, selected, caret)
-  if is_addition(story, splice) { return with_addition(story, splice, clipping) }
+  pasted = clipping.pasted_as(splice.text)
+  if is_addition(story, splice) { return with_addition(story, splice, pasted) }
 
-  edited = traced_as_seen(story, splice, text, clipping)
-  if splice.text.is_empty() and splice.span.size() >= min_passage_size {
-    clipping = clip(story, splice.span)
+  var edited = traced_as_seen(story, splice, text, pasted)
+  if pasted is some(it) { restore_sentences(edit edited, it, splice.span.start) }
+  if splice.text.is_empty() {
+    removed = clip(story, splice.span)
+    if removed.is_worth_following() { clipping = removed }
   }
 
   edited
@@ -77,32 +124,35 @@ spec fn keeps_all_links(story: Story, addition: Splice, edited: Story) -> Bool {
   }
 }
 
-spec fn has_sources_of(story: Story, clipping: Clipping, start: Int) -> Bool {
-  every link in clipping.links {
+spec fn has_sources_of(story: Story, passage: Story, start: Int) -> Bool {
+  every link in passage.links {
     every at in link.span.start..link.span.end {
       link.subject == :someone_else
-        or covers(clipping.links, at, :someone_else)
+        or passage.is_about(at, :someone_else)
         or story.is_about(start + at, link.subject)
     }
   }
 }
 
-spec fn is_clipped_from(clipping: Clipping, story: Story, cut: Span) -> Bool {
-  clipping.text == story.text[cut.start..cut.end] and every at in cut.start..cut.end {
+// `passage` stands in the story at `start`, where this part of it has exactly the same links.
+spec fn has_links_of(story: Story, passage: Story, part: Span, start: Int) -> Bool {
+  every at in part.start..part.end {
     every subject: Subject {
-      covers(clipping.links, at - cut.start, subject) == story.is_about(at, subject)
+      story.is_about(start + at, subject) == passage.is_about(at, subject)
     }
   }
 }
 
-fn with_addition(story: Story, splice: Splice, clipping: Clipping) -> Story {
+fn with_addition(story: Story, splice: Splice, pasted: Clipping?) -> Story {
   var edited = story.spliced(splice)
-  if splice.text == clipping.text { restore(edit edited, clipping, splice.span.start) }
+  cut = pasted else return edited
+  restore(edit edited, cut.passage, splice.span.start)
+  restore_sentences(edit edited, cut, splice.span.start)
   edited
 }
 
 // Drafts are compared as they look, or a word that has gained a soft hyphen would be a new word.
-fn traced_as_seen(story: Story, splice: Splice, text: Str, clipping: Clipping) -> Story {
+fn traced_as_seen(story: Story, splice: Splice, text: Str, pasted: Clipping?) -> Story {
   proved require splice.span.end <= story.text.size
   proved require text
     == story.text[..splice.span.start] + splice.text + story.text[splice.span.end..]
@@ -110,8 +160,8 @@ fn traced_as_seen(story: Story, splice: Splice, text: Str, clipping: Clipping) -
   claim standing_text.keeps_words_linked(story, splice, result)
 
   is_plain = glyphs.is_as_seen(splice.span.of(story.text)) and glyphs.is_as_seen(splice.text)
-  if is_plain or not revision.is_one(splice) or splice.text == clipping.text {
-    return traced(story, splice, text, clipping)
+  if is_plain or not revision.is_one(splice) or pasted is not none {
+    return traced(story, splice, text, pasted)
   }
 
   seen = spelling.as_seen(story)
@@ -119,13 +169,13 @@ fn traced_as_seen(story: Story, splice: Splice, text: Str, clipping: Clipping) -
   end = glyphs.as_seen(story.text[..splice.span.end]).size
   change = Splice { span: Span { start, end }, text: glyphs.as_seen(splice.text) }
   seen_text = seen.text[..start] + change.text + seen.text[end..]
-  var edited = spelling.as_entered(traced(seen, change, seen_text, Clipping {}), text)
+  var edited = spelling.as_entered(traced(seen, change, seen_text, none), text)
   standing_text.keep_links(edit edited, story, splice)
   edited
 }
 
 // Traces the replaced text's links into the new text. `text` is the whole story's, afterward.
-fn traced(story: Story, splice: Splice, text: Str, clipping: Clipping) -> Story {
+fn traced(story: Story, splice: Splice, text: Str, pasted: Clipping?) -> Story {
   proved require splice.span.end <= story.text.size
   proved require text
     == story.text[..splice.span.start] + splice.text + story.text[splice.span.end..]
@@ -147,7 +197,7 @@ fn traced(story: Story, splice: Splice, text: Str, clipping: Clipping) -> Story 
   keep_links(edit edited, story, changes.edits.flat_map(it => it.words_left))
   for span in changes.new_paragraphs { unlink_new(edit edited, span, tracing.moved) }
   for it in changes.moved_edits { follow_moved(edit edited, story, it) }
-  if splice.text == clipping.text { restore(edit edited, clipping, splice.span.start) }
+  if pasted is some(it) { restore(edit edited, it.passage, splice.span.start) }
   keep_links(edit edited, story, changes.unchanged + tracing.kept)
   standing_text.keep_links(edit edited, story, splice)
   prove every at in 0..story.text.size {
@@ -386,15 +436,43 @@ fn drop_strays(edit story: Story, place: Span, kept: [Match]) {
 }
 
 fn clip(story: Story, cut: Span) -> Clipping {
-  Clipping { text: cut.of(story.text), links: story.links_in(cut, 0) }
+  claim result.passage.text == story.text[cut.start..cut.end]
+  claim has_links_of(story, result.passage, Span { start: 0, end: cut.size() }, cut.start)
+
+  var passage = Story(cut.of(story.text))
+  if cut.size() > 0 {
+    passage.relink(Span { start: 0, end: cut.size() }, story.links_in(cut, 0))
+  }
+
+  Clipping { passage, sentences: prose.whole_sentences(story.text, cut) }
 }
 
-fn restore(edit story: Story, clipping: Clipping, start: Size) {
+fn restore(edit story: Story, passage: Story, start: Size) {
   claim story.text == old story.text
-  claim has_sources_of(story, clipping, start)
-  claim is_same_outside(story, old story, start, start + clipping.text.size)
+  claim has_sources_of(story, passage, start)
+  claim is_same_outside(story, old story, start, start + passage.text.size)
 
-  for link in clipping.links { story.link(link.span.shifted(start), link.subject) }
+  for link in passage.links { story.link(link.span.shifted(start), link.subject) }
+}
+
+// A neighbor's link goes from the blanks that were pasted too, or it would carry the next pronoun.
+fn restore_sentences(edit story: Story, pasted: Clipping, start: Size) {
+  claim story.text == old story.text
+  claim every sentence in pasted.linked_sentences() {
+    has_links_of(story, pasted.passage, sentence, start)
+  }
+
+  claim if has_sources_of(old story, pasted.passage, start) {
+    has_sources_of(story, pasted.passage, start)
+  }
+
+  claim is_same_outside(story, old story, start, start + pasted.passage.text.size)
+
+  for sentence in pasted.linked_sentences() {
+    span = prose.with_blanks(pasted.passage.text, sentence)
+    links = pasted.passage.links_in(span, start + span.start)
+    story.relink(span.shifted(start), links)
+  }
 }
 
 spec fn is_same_outside(story: Story, other: Story, start: Int, end: Int) -> Bool {
