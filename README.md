@@ -40,8 +40,8 @@ the notice or the menu. It's kept whatever you type, until you erase everything.
 
 **Reading English is only tested.** That means finding a text's details, sentences and quotations,
 and deciding which spellings name the same kind of staff. The proofs start from what the page has
-read, so if it misreads, a count can be too high or a quotation can be changed unmarked. REVIEWS.md
-has cases of both.
+read, so if it misreads, a count can be too high or a quotation can be changed unmarked (see
+Known limits).
 
 What's drawn, what the browser reports of an edit, Undo, storage and backups are only tested too,
 and the proofs say nothing of a call that panics. A count is always the combined one, for the draft
@@ -52,11 +52,10 @@ that each detail found in a source's passages counts against their crowd, and so
 pronoun for which they were the last source spoken of. A detail that's in no passage and counts
 toward nobody is on the list to ask you about.
 
-**Words are read as they look,** in the story, the head counts and Wording. A soft hyphen, a
-zero-width space or a word joiner counts for nothing, and the ligatures U+FB00 to U+FB06, such as
-"ﬁ", are their letters. Adding them to a word never changes a count, and your text stays as you
-entered it. That's only tested, on drawn stories, tables and drafts, and so is which characters the
-page takes to be ones that don't show.
+**Three characters that don't show count for nothing,** in the story, the head counts and Wording.
+They're the soft hyphen, the zero-width space and the word joiner. The ligatures U+FB00 to U+FB06,
+such as "ﬁ", are their letters. Adding them to a word never changes a count, and your text stays as
+you entered it. That's only tested, on drawn stories, tables and drafts.
 
 **Links stay on their words.** It's proved that:
 
@@ -77,8 +76,8 @@ page takes to be ones that don't show.
 Dragging within the story does what cutting and pasting does, and the blanks at the ends of what's
 moved needn't be the same. A whole sentence is followed even if it's under 8 bytes, unless it's one
 character. Other moved text joins the passage that it lands in. That's only tested, and so is which
-sentences a cut takes whole. Where the page can't know, as at "U.S." or a line with no stop, it takes
-one to have ended unless the next word is in lower case.
+sentences a cut takes whole. Where the page can't know, as at "U.S." or a line with no stop, it
+takes one to have ended unless the next word is in lower case.
 
 That the page remembers both your last cut and your last deletion, until a reload, is only tested.
 So are the links on text that's typed or pasted *over* other text (see Pasting over text). That
@@ -124,10 +123,9 @@ nobody's pronoun is checked on every call. It has the usual words and cuts, unle
 detail or hand the source a pronoun that's nobody's. Then "[…]" takes each detail's place, after a
 blank line if it ran across two sentences.
 
-No proof says which new words go in. It's only tested that they're the ones on the card, that the
-English is right, and that the card names a pronoun that it links. The search is bounded, so it may
-miss the gentlest rewording. A cut can still leave a sentence for you to mend, and a rewording can
-get a plural wrong, as when "two nurses" becomes "two employee" because the table says "Nurses".
+No proof says which new words go in. It's only tested that they're the ones on the card, and that
+the card names a pronoun that it links. The search is bounded, so it may miss the gentlest
+rewording. A card can get the English wrong, or change the meaning (see Known limits).
 
 **No rewording is offered for a source whose details clash,** by giving both genders, or phrases
 under one column that have no kind in common. It's proved that there's then no suggestion, and that
@@ -198,7 +196,8 @@ When a card cuts a detail and puts nothing in its place, it tidies the sentence 
   that are left empty. No doubled space is left, nor one before punctuation.
 - Cuts that are side by side are tidied as one. In a quotation, "[…]" replaces the detail alone.
 
-That tidying is only tested. These three rules are proved in part:
+That tidying is only tested, and it doesn't always work (see Known limits). These three rules are
+proved in part:
 
 - **A cut takes only the detail, its preposition and any "the", blanks, commas and round brackets.**
   It may also change an "a" or "an" before it, and the next word's first letter. It never takes a
@@ -216,15 +215,16 @@ That tidying is only tested. These three rules are proved in part:
 **What a detail describes is a guess.** Before any other word the preposition goes, so "a nurse from
 the oncology clinic" becomes "a nurse clinic". That includes another detail that's left standing, as
 when "one of the female oncology nurses" loses only "female". Before one of those words it stays
-even if it shouldn't, so "In oncology nurses saw it" becomes "In nurses saw it". Reread the sentence.
-These rules and limits apply too:
+even if it shouldn't, so "In oncology nurses saw it" becomes "In nurses saw it". Reread the
+sentence. These rules and limits apply too:
 
 - The six nouns count in the plural, and so do the first column's words that fit everyone, such as
   "employees". The preposition also stays before "oncology’s" or "oncology-trained".
 - A comma also goes if the cut leaves it against a bracket, a colon, a semicolon, a long dash, or a
   quotation that ends in a comma. A pair of dashes stays, as does the stop of a sentence that's
   wholly cut.
-- A cut reads across one line break, as a phrase does, so a wrapped line gets no capital.
+- A cut looks for its preposition and commas across one line break, and gives a wrapped line no
+  capital.
 - A word that opens a quotation doesn't get the capital, since that would change what was said.
 - A word that gets the capital keeps exactly its links, unless only the bare detail was cut before
   it, as in "Female nurses". It then takes the detail's place, and its links as well.
@@ -296,8 +296,59 @@ theirs. That's only tested, and it has two limits:
 
 New text that replaces the whole of a "Someone else" passage, or runs past its edge, doesn't take
 that mark, whether it's typed or pasted. If a sentence keeps most of its words, those stay marked.
-What's typed inside such a passage is marked, and so is a light edit to one of its sentences in a
-longer draft. That's only tested too.
+What's typed or newly pasted inside such a passage is marked, and so is a light edit to one of its
+sentences in a longer draft. That's only tested too.
+
+## Known limits
+
+Reviews found these, and they stay as they are. REVIEWS.md has their inputs. Other limits are given
+beside their rules, under Sentences, Quotations, Cuts, Pasting over text and the section after this.
+
+**These can hide a warning,** so check what the page has underlined, and what it says a reader
+learns:
+
+- **Signs and endings are ignored in a story.** "<5 years" or "less than 5 years" is read as the
+  kind "5+ years". Rows for "2010" and "2010s" are added together, and so are "1.5 years" and "1-5
+  years". Under Wording, adding ">5 years" deletes "<5 years" with no notice. Use words instead.
+- **A leading "a" or "A" is dropped.** Rows for "a year ago" and "years ago" are added together,
+  "ten years ago" is read as "a year ago", and "the late shift" as "A shift".
+- **A kind is found inside words that mean something else,** as "clinical" is in "non-clinical", and
+  "five years" in "twenty-five years".
+- **A kind is only looked for as its first row spells it.** With "St Mary’s" above "St. Mary’s", the
+  second spelling isn't found in the story. Nor is "Sales - East" under "Sales East".
+- **An ordinary word can be read as a detail.** "MS" or a department called "maternity" makes the
+  source a woman, and "man-made" a man. "A wife and a mum" gives no gender.
+- **Other characters that don't show can hide a word,** as the U+FE0F that ends "⚠️" does to a "She"
+  just after it.
+- **New text inside a "Someone else" passage is hidden,** even a whole paragraph about your source,
+  and the page doesn't ask about it.
+- **A revised draft can give one source's details to another** without asking, if like sentences
+  are edited and swapped, or a new paragraph follows an edited one.
+- **Linking another source in ahead of an unlinked pronoun takes it** from the source who had it.
+- **A headline with no blank line under it** is read along with the next line.
+- **Phrases don't follow a kind that has two rows.** If you retype both, its phrases under Wording
+  stop meaning those people, with no notice.
+- **A limit that you've typed is dropped** if you press another source's link button before Enter or
+  Tab. And pasting a passage that you cut before removing its source brings them back, with a limit
+  of 5.
+
+**These can change what a story says,** so reread each sentence that a card changes:
+
+- **A card rewords ordinary words that it takes for details.** "Patients with MS" becomes "patients
+  with Mx", "man-made" becomes "person-made", and "non-nurse" becomes "non-employee". A department
+  called "news" takes the "new" from "the new files", and a role called "DO" rewrites "to do".
+- **Another person can become your source.** "She told the director, and she shredded the charts"
+  can end "and the source shredded the charts".
+- **A cut can take a preposition that's needed,** so "spoke of oncology patients" becomes "spoke
+  patients".
+- **A card leaves a kind's leading "a" behind, or drops its own.** It can write "was hired a.", "a
+  nurse in A" for "A and E", and "joined while ago".
+- **A cut can show that something has gone.** It can leave "An-trained nurse", "A, 34-year-old
+  nurse", "The nurse, 34 saw it", or "[]" for your own words in square brackets. After "U.S." or a
+  dateline, it can leave a comma or give no capital.
+- **The English can be wrong.** After a dateline, a wrapped line, or a colon and a quotation mark, a
+  card can get "a", "an" or a capital wrong. It can write "told the source’s nothing", and "two
+  employee" if the table says "Nurses".
 
 ## Where the brief was silent
 
@@ -306,9 +357,9 @@ longer draft. That's only tested too.
 - Cells that differ only by a sign, such as "<5 years" and ">5 years", are taken as not known until
   you put the difference in words. A head count that you clear is 0. A head count or a limit that's
   refused asks for a whole number, and stays as it was.
-- A phrase is found in the singular or the plural, but not across a stop, comma, colon, bracket or
-  long dash that it doesn't have itself. Rows for "midwife" and for "midwives" are separate kinds,
-  since that plural is irregular.
+- A phrase is found in the singular or the plural, but not across a long dash that it doesn't have
+  itself, nor a stop, comma, colon or round bracket that has a space beside it. Rows for "midwife"
+  and for "midwives" are separate kinds, since that plural is irregular.
 - Nor is it read across an ellipsis, "[…]", "--", or a hyphen or dash with a space on each side,
   unless it has such a mark or a hyphen there itself. So words after one of those, or after a blank
   line, change no earlier detail. That's only tested, on drawn tables.
@@ -323,10 +374,11 @@ longer draft. That's only tested too.
 - While a column has a kind with the name of one of its phrases, the phrase means only that kind,
   and Wording says so. Its old meaning returns when the kind goes. A phrase and a kind under
   different columns give both details.
-- When you retype a kind's last row as a new kind, its phrases follow, which suits a typo. The page
+- When you retype a kind's only row as a new kind, its phrases follow, which suits a typo. The page
   says which ones, and one Undo takes it back. It's proved that the report has every phrase that's
   given a new kind. Showing that report is only tested.
-- A leading "A" is an article, unless another kind has another letter there, as "B wing" does.
+- A leading "A" is taken for an article, unless another kind has another letter there, as "B wing"
+  does.
 - Where a source's phrases overlap, the new words for the last replace them all.
 - A count of 0 is a warning, since it means a wrong link or a gap in the head counts.
 - An unlinked pronoun counts toward the last source before it, and any source in its sentence, until

@@ -1,5 +1,9 @@
 # Reviews
 
+Each review describes the page as it was then. The first one's bugs 2 and 3 and the second one's 1
+to 3 have been mended since. The owner has decided that the other findings stay as they are, and
+README.md gives those that can hide a warning or change a story's meaning, under Known limits.
+
 ## 2027-01-09, of 002a3cd
 
 I read the rules' code and claims, and tried about 60 awkward sentences on the cards. In Chromium I
