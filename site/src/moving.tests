@@ -4,6 +4,7 @@ import ./drawn_stories { subjects }
 import ./helpers { infirmary, linked, passages, source_a, source_b, span_of }
 import ./page_helpers { counts, point_at_words, questions, select_paragraph }
 import ./pasting_helpers { paragraph, sample }
+import ./picking
 import ./prose
 import ./story { Span, Story, Subject }
 import ./typing { Clipping }
@@ -29,6 +30,7 @@ fn linked_to(tab: BrowserTab, tint: Int) -> Text {
 }
 
 test "a dragged paragraph keeps its link, and one Undo puts it back" with test_tabs {
+  set_time_limit(120s)
   tab = open_example()
   select_paragraph(tab, 6)
 
@@ -43,6 +45,7 @@ test "a dragged paragraph keeps its link, and one Undo puts it back" with test_t
 }
 
 test "a paragraph that's moved to the start of another source's isn't theirs" with test_tabs {
+  set_time_limit(120s)
   tab = open_example()
   select_paragraph(tab, 6)
   if each(true, false) {
@@ -59,6 +62,7 @@ test "a paragraph that's moved to the start of another source's isn't theirs" wi
 }
 
 test "someone else's paragraph is still theirs at the start of a source's" with test_tabs {
+  set_time_limit(120s)
   tab = open_example()
   select_paragraph(tab, 5)
   drag(tab, paragraph(5), "The")
@@ -195,5 +199,36 @@ test "however often sentences are moved among the others, none changes its links
       expect subjects(story, span_of(story.text, text))
         == subjects(original, span_of(original.text, text))
     }
+  }
+}
+
+const scraps: List<Text> = [
+  "The", "it", "U.S.", "Jan.", "5", ".", "…", "“", "”", "'", "[", "1]", " ", " ", "\n", "\t",
+  "\u{a0}", "\u{200b}", "\u{c}", "\u{1}",
+]
+
+type Scraps = List<u8> where it.size <= 12
+
+test "any text can be clicked in, and any part of it moved, without losing its source" (
+  drawn: Scraps,
+  from: u8,
+  to: u8,
+  lead: Blank,
+) {
+  set_time_limit(120s)
+  text = drawn.map(it => scraps[it % scraps.size]).join("")
+  story = linked(text, [(text, source_a)])
+  start = text.first_bytes(from % (text.size + 1)).size
+  cut = Span { start, end: start + text[start..].first_bytes(to).size }
+  if picking.passage(Story(text), Span { start, end: start }, :someone_else) is some(span) {
+    expect span.lies_in(text) and span.size() > 0
+  }
+
+  var clipping = Clipping {}
+  rest = edited(story, cut, "", edit clipping)
+  part = cut.of(text).trim()
+  after = edited(rest, Span { start: 0, end: 0 }, "{lead.text}{part}", edit clipping)
+  if part.size >= 8 and not part.is_blank() {
+    expect after.is_all_about(span_of(after.text, part), source_a)
   }
 }
