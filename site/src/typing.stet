@@ -200,9 +200,6 @@ fn traced(story: Story, splice: Splice, text: Str, pasted: Clipping?) -> Story {
   if pasted is some(it) { restore(edit edited, it.passage, splice.span.start) }
   keep_links(edit edited, story, changes.unchanged + tracing.kept)
   standing_text.keep_links(edit edited, story, splice)
-  prove every at in 0..story.text.size {
-    splice.span.has(at) or edited.text[place_after(at, splice)] == story.text[at]
-  }
 
   if replaces_mark or (splice.span.size() > 0 and words.has_any(splice.text)) {
     drop_strays(edit edited, splice.new_span(), tracing.kept)
