@@ -78,7 +78,8 @@ fn part_at(text: Str, at: Size, is_end: fn(Str, Str) -> Bool) -> Span {
   claim paragraph_at(text, at).contains(result)
 
   paragraph = paragraph_at(text, at)
-  var start = at - glyphs.skip_unseen(text[paragraph.start..at]).size
+  first = at - glyphs.skip_unseen(text[paragraph.start..at]).size
+  var start = first + last_part_start(text[first..paragraph.end], at - first, is_end)
   loop {
     length = first_part_size(text[start..paragraph.end], is_end)
     next = paragraph.end - glyphs.trim_start(text[start + length..paragraph.end]).size
@@ -173,13 +174,33 @@ fn first_piece_size(text: Str) -> Size {
 }
 
 fn first_part_size(text: Str, is_end: fn(Str, Str) -> Bool) -> Size {
-  for at, byte in text.bytes {
-    // The no-break spaces begin with those two bytes.
-    is_space = byte is ' ' | '\t' or (byte is 0xc2 | 0xe2 and starts_with_space(text[at..]))
-    if is_space and is_end(text[..at], text[at..]) { return glyphs.trim_end(text[..at]).size }
+  for at in 0..text.size {
+    if is_space_at(text, at) and is_end(text[..at], text[at..]) {
+      return glyphs.trim_end(text[..at]).size
+    }
   }
 
   glyphs.trim_end(text).size
+}
+
+// Where the last part that begins by a place does. A line may hold a whole story, so this works
+// back from the place.
+fn last_part_start(line: Str, place: Size, is_end: fn(Str, Str) -> Bool) -> Size {
+  claim result <= place
+
+  for at in reverse 0..place {
+    if not is_space_at(line, at) or not is_end(line[..at], line[at..]) { continue }
+    next = line.size - glyphs.trim_start(line[at..]).size
+    if next <= place and next < line.size { return next }
+  }
+
+  0
+}
+
+// The no-break spaces begin with the last two of these bytes.
+fn is_space_at(text: Str, at: Size) -> Bool {
+  text[at] is ' ' | '\t'
+    or (text[at] is 0xc2 | 0xe2 and text[at..].first_chars(1).chars.any(c => c.is_space()))
 }
 
 // Whether a sentence ends between two texts. The first has no blank at its end.
@@ -256,8 +277,6 @@ pub fn begins_paragraph(text: Str, at: Size) -> Bool {
   end = glyphs.trim_end(text[..at]).size
   text[end..at].has('\n') and wrap_at(text, at) is none
 }
-
-fn starts_with_space(text: Str) -> Bool { text.first_chars(1).chars.any(c => c.is_space()) }
 
 fn starts_in_lower_case(text: Str) -> Bool {
   glyphs.as_seen(glyphs.trim_start(text).first_chars(1)).get(0) is some('a'..='z')
