@@ -150,8 +150,8 @@ your work is only tested.
 ## Sentences
 
 A click picks a sentence, and an unlinked pronoun counts toward any source in its sentence. One ends
-at a blank line. It also ends at a full stop, "!" or "?" and a space of any kind, unless the next
-word is in lower case. Closing quotation marks, brackets and footnotes such as "[1]" may come after
+at a blank line. It also ends at a full stop, "!" or "?" and a space, unless the next word is in
+lower case. That may be a tab, a no-break space or a thin one, but not U+3000 or U+1680. Closing quotation marks, brackets and footnotes such as "[1]" may come after
 the stop. **It runs on past these, and no others:**
 
 - a shortened month before a number, as in "Jan. 5"
@@ -223,8 +223,9 @@ sentence. These rules and limits apply too:
 - A comma also goes if the cut leaves it against a bracket, a colon, a semicolon, a long dash, or a
   quotation that ends in a comma. A pair of dashes stays, as does the stop of a sentence that's
   wholly cut.
-- A cut looks for its preposition and commas across one line break, and gives a wrapped line no
-  capital.
+- A cut looks for its preposition and commas across ordinary spaces, no-break ones (U+00A0), tabs
+  and one line break. So it leaves the "in" of "in oncology" if the space is a thin one (U+2009).
+  It gives a wrapped line no capital.
 - A word that opens a quotation doesn't get the capital, since that would change what was said.
 - A word that gets the capital keeps exactly its links, unless only the bare detail was cut before
   it, as in "Female nurses". It then takes the detail's place, and its links as well.

@@ -35,6 +35,10 @@ test "no other word is taken for one" {
   expect tidied("A nurse {lead} oncology spoke.") == "A nurse {lead} spoke."
 }
 
+test "the preposition stays if the space after it is a thin one" {
+  expect tidied("A nurse in\u{2009}oncology spoke.") == "A nurse in\u{2009} spoke."
+}
+
 test "a preposition isn't taken from another paragraph, or from another detail" {
   expect tidied("What went on\n\nOncology closed.") == "What went on\n\nClosed."
   var place = staff()

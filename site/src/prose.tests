@@ -12,6 +12,12 @@ test "sentences end at a stop, but not at a title or before a quotation's speake
   expect sentence_at(text, text.size).of(text) == "Next one"
 }
 
+test "a stop ends a sentence before a tab, a no-break space or a thin one, but not before U+3000" {
+  expect sentence_with("It began.{each("\t", "\u{a0}", "\u{2009}")}So it was.", "It") == "It began."
+  text = "It began.{each("\u{3000}", "\u{1680}")}So it was."
+  expect sentence_with(text, "It") == text
+}
+
 test "every place in a text has a sentence" (pieces: List<Text>) {
   text = pieces.join(". ")
   for at in 0..=text.size {
