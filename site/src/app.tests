@@ -1,5 +1,7 @@
 import test_tabs { css, open_tab, role }
-import ./page_helpers { headline }
+import ./helpers { infirmary }
+import ./page_helpers { counts, headline, open_book }
+import ./story { Story }
 
 with test_tabs
 
@@ -41,6 +43,18 @@ test "a new source starts with everyone, and takes nothing from the others" {
   expect headline(tab) == "159 of 159 fit Source C"
   tab.click(css(".question button", text: "Source C"))
   expect tab.texts(css(".sources .source")) == ["Source A 1", "Source B 29", "Source C 15"]
+}
+
+test "the sources stop at Z, and a removed one's letter is used again" {
+  set_time_limit(120s)
+  everyone = "ABCDEFGHIJKLMNOPQRSTUVWXYZ".char_list().map(letter => "Source {letter} 28")
+  tab = open_book(infirmary(Story("")))
+  for _ in 0..25 { tab.click("Add a source") }
+  expect counts(tab) == everyone and tab.is_disabled("Add a source")
+  for label in ["Show Source C, crowd of 28", "Remove Source C", "Remove"] { tab.click(label) }
+  expect counts(tab) == everyone[..2] + everyone[3..] and not tab.is_disabled("Add a source")
+  tab.click("Add a source")
+  expect counts(tab) == everyone and tab.is_disabled("Add a source")
 }
 
 test "a removed source's details are asked about again" {

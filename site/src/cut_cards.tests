@@ -92,6 +92,16 @@ test "a card strikes out only the draft's words, where a cut comes just before a
   expect use_card(tab, "28") == "An employee saw it."
 }
 
+test "a card lists the article that a cut changes, but not the word that it moves up" {
+  tab = open_draft("A female oncology nurse saw it.")
+  tab.type("Limit", "25")
+  tab.press("enter")
+  expect counts(tab) == ["Source A 2"] and card_counts(tab) == ["28"]
+  expect tab.texts(css(".suggestions .changes p"))
+    == ["A female An", "oncology cut", "nurse employee"]
+  expect use_card(tab, "28") == "An employee saw it."
+}
+
 test "in a quotation, a gap replaces the detail alone" {
   tab = open_draft("“I was in oncology,” the nurse said.")
   expect counts(tab) == ["Source A 3"]

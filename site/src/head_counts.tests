@@ -1,5 +1,6 @@
 import test_tabs { BrowserTab, css, open_tab, role, wait }
-import ./page_helpers { card_counts, headline }
+import ./helpers { infirmary, linked, source_a }
+import ./page_helpers { card_counts, headline, open_book }
 
 with test_tabs
 
@@ -60,6 +61,18 @@ test "so does a limit, which stays as it was" {
     tab.click("Dismiss")
     expect tab.value("Limit") == "5" and card_counts(tab) == ["13", "10", "8", "6", "6"]
   }
+}
+
+test "the largest limit and the largest head count are accepted" {
+  text = "A nurse saw it."
+  tab = open_book(infirmary(linked(text, [(text, source_a)])))
+  enter(tab, "Limit", "100000")
+  expect tab.is_visible("Too few people fit") and card_counts(tab).is_empty()
+  expect tab.has_text(css(".suggestions"), "the whole staff is only 28.")
+  tab.click("Head counts")
+  enter(tab, "Women, row 1", "1000000")
+  expect headline(tab) == "1,000,016 of 1,000,027 fit Source A"
+  expect tab.count(css(".count-problems")) == 0
 }
 
 test "it asks even if she leaves for another pane, and other notices keep their words" {

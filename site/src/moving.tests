@@ -2,7 +2,9 @@
 import test_tabs { BrowserTab, css, open_tab }
 import ./drawn_stories { subjects }
 import ./helpers { infirmary, linked, passages, source_a, source_b, span_of }
-import ./page_helpers { counts, point_at_words, questions, select_paragraph }
+import ./page_helpers {
+  counts, open_book, point_at_words, put_caret_before, questions, select_paragraph, select_words,
+}
 import ./pasting_helpers { paragraph, sample }
 import ./picking
 import ./prose
@@ -16,12 +18,12 @@ fn open_example() -> BrowserTab {
   tab
 }
 
-// Drags the selection by a detail in it, to the start of some words or the line above them.
-fn drag(tab: BrowserTab, detail: Str, target: Str, is_above: Bool = false) {
+// Drags the selection by a detail in it, to the start of some words or some lines below that.
+fn drag(tab: BrowserTab, detail: Str, target: Str, lines_down: F64 = 0.0) {
   point_at_words(tab, detail, 5.0)
   tab.pointer_down()
   point_at_words(tab, detail, 15.0)
-  point_at_words(tab, target, 1.0, if is_above { -26.0 } else { 0.0 })
+  point_at_words(tab, target, 1.0, lines_down * 26.0)
   tab.pointer_up()
 }
 
@@ -36,7 +38,7 @@ test "a dragged paragraph keeps its link, and one Undo puts it back" with test_t
 
   // Three clicks select the line break too.
   if each(true, false) { tab.press("shift+right") }
-  drag(tab, "last spring", "She", is_above: true)
+  drag(tab, "last spring", "She", lines_down: -1.0)
   expect tab.value("Story").contains("fired.\n{paragraph(6)}\n")
   expect counts(tab) == ["Source A 1", "Source B 29"] and questions(tab) == [paragraph(7)]
   expect linked_to(tab, 0) == "{paragraph(2)} {paragraph(6)}"
@@ -71,6 +73,24 @@ test "someone else's paragraph is still theirs at the start of a source's" with 
   expect tab.texts(css(".highlights .someone-else")) == [paragraph(5)]
 }
 
+test "a sentence that's cut keeps its link, though another is dragged before it's pasted"
+    with test_tabs {
+  set_time_limit(120s)
+  (first, second) = ("A nurse saw it.", "A porter agreed.")
+  text = "{first}\n\n{second}\n\nNothing changed.\n\nThe end came."
+  tab = open_book(infirmary(linked(text, [(first, source_a), (second, source_b)])))
+  tab.resize(1280, 1400)
+  select_words(tab, first)
+  tab.press("ctrl+x")
+  select_words(tab, second)
+  drag(tab, "porter", "A", lines_down: 4.0)
+  put_caret_before(tab, "Nothing")
+  tab.paste("Story", first)
+  expect tab.value("Story").trim() == "{first}Nothing changed.\n\n{second}The end came."
+  expect linked_to(tab, 0) == first and linked_to(tab, 1) == second
+  expect counts(tab) == ["Source A 17", "Source B 11"]
+}
+
 fn edited(story: Story, span: Span, text: Str, edit clipping: Clipping) -> Story {
   whole = story.text[..span.start] + text + story.text[span.end..]
   typing.follow(story, whole, span, span.start + text.size, edit clipping)
@@ -100,6 +120,32 @@ test "a sentence that's pasted into another source's passage is its own source's
 test "part of a sentence joins the passage that it's pasted into, and keeps its own link too" {
   story = moved(two_sources(), "in oncology ", "A nurse ")
   expect infirmary(story).count(0) == 3 and infirmary(story).count(1) == 11
+}
+
+test "part of a sentence only takes its link along if it's 8 bytes or more" with test_tabs {
+  set_time_limit(120s)
+  (word, count, asked) = each(("oncology", 11, ""), ("porters", 14, "Who asked about porters?"))
+  own = "The porters work in oncology."
+  story = moved(linked("{own}\n\nWho asked about ?", [(own, source_b)]), word, "about ")
+  expect passages(story, source_b).has(word) == (word == "oncology")
+  tab = open_book(infirmary(story))
+  expect counts(tab) == ["Source A 28", "Source B {count}"] and questions(tab).join("") == asked
+}
+
+test "a click runs on past an ellipsis, but a cut that ends at one has taken a whole sentence" {
+  (ending, rest, is_whole) = each(("…", "Nobody came.", true), (";", "nobody came.", false))
+  (first, part) = ("A nurse saw it.", "A porter in oncology just{ending}")
+  second = "{part} {rest}"
+  story = linked("{first}\n\n{second}", [(first, source_a), (second, source_b)])
+  at = span_of(story.text, "came").start
+  expect picking.passage(story, Span { start: at, end: at }, source_b)
+    == span_of(story.text, second)
+
+  after = moved(story, part, "")
+  expect passages(after, source_b)[0] == part
+  expect passages(after, source_a) == [if is_whole { first } else { part + first }]
+  expect infirmary(after).count(0) == (if is_whole { 17 } else { 0 })
+  expect infirmary(after).count(1) == 11
 }
 
 // The rest draws stories of these, and moves some of them anywhere.

@@ -38,6 +38,11 @@ test "words after a closed quotation get no brackets" {
   expect left_by(17, text) == text.replace(" in oncology", "")
 }
 
+test "a line of only a zero-width space ends a quotation, as any blank line does" {
+  (gap, left) = each(("\n", "A nurse in […] agreed."), ("\n\u{200b}\n", "A nurse agreed."))
+  expect left_by(17, "“We saw it.{gap}A nurse in oncology agreed.") == "“We saw it.{gap}{left}"
+}
+
 // The rest draws stories whose quotations are known. Details stand where a word is "#".
 table Marks    | open: Str | close: Str | is_double: Bool {
   curly        | "“"       | "”"        | true

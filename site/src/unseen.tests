@@ -4,7 +4,7 @@ import random
 import test_tabs { css, open_tab }
 import ./clues
 import ./example
-import ./helpers { book_of, linked, source_a, source_b }
+import ./helpers { book_of, infirmary, linked, passages, source_a, source_b }
 import ./mentions
 import ./page_helpers { card_counts, counts, headline, open_backup_in, open_book, paste_draft }
 import ./pasting_helpers { in_order, paragraph, pasted, redrafted, replaced, sample }
@@ -36,6 +36,23 @@ test "a ligature is read as its letters, and those in other words stay" with tes
   expect headline(tab) == "2 of 40 fit Source A" and card_counts(tab) == ["40"]
   tab.click(css(".suggestions li button"))
   expect tab.value("Story") == "An employee saw the ﬁles."
+}
+
+test "a paragraph that's moved, and edited to have a ligature, keeps its link" {
+  nurse = "A nurse in oncology saw the charts on the desk."
+  porter = "A porter said the carts were left in the hall."
+  spokesman = "A spokesman said he could not comment."
+  others = "{porter}\n\n{spokesman}\n\nInspectors are due back next month."
+  story = linked("{nurse}\n\n{others}", [
+    (nurse, source_a),
+    (porter, source_b),
+    (spokesman, :someone_else),
+  ])
+  edited = nurse.replace("charts", "old ﬁles")
+  revised = redrafted(story, "{others}\n\n{edited}")
+  expect passages(revised, source_a) == [edited] and passages(revised, source_b) == [porter]
+  expect passages(revised, :someone_else) == [spokesman]
+  expect infirmary(revised).count(0) == 3 and infirmary(revised).count(1) == 11
 }
 
 // The rest compares all that the page works out from a disguised text with the same for a plain
