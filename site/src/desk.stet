@@ -1,6 +1,7 @@
 // What follows from the open notebook, and where the reporter is in it.
 import ./advice { Advice }
 import ./assessment { Assessment }
+import ./clipping { Clipping }
 import ./clues
 import ./mentions
 import ./notebook { Notebook }
@@ -11,7 +12,6 @@ import ./saved { Direction }
 import ./series { Place }
 import ./story { SourceId, Span, Subject }
 import ./suggestions { Suggestion }
-import ./typing { Clipping }
 import ./verdict { Limit }
 
 const long_story_bytes = 6000

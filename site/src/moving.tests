@@ -1,5 +1,6 @@
 // What becomes of links when text is dragged, or is cut and pasted.
 import test_tabs { BrowserTab, css, open_tab }
+import ./clipping { Clipping }
 import ./drawn_stories { subjects }
 import ./helpers { infirmary, linked, passages, source_a, source_b, span_of }
 import ./page_helpers {
@@ -9,7 +10,7 @@ import ./pasting_helpers { paragraph, sample }
 import ./picking
 import ./prose
 import ./story { Span, Story, Subject }
-import ./typing { Clipping }
+import ./typing
 import ./words
 
 fn open_example() -> BrowserTab {

@@ -1,13 +1,15 @@
 // All of a reporter's work on one series: the draft, and the stories that have run.
 import json { Json }
 import unicode
+import ./clipping { Clipping }
 import ./clues
 import ./crowd { Detail }
 import ./glyphs
 import ./series { Place, Printed }
+import ./splices
 import ./standing_text
 import ./story { SourceId, Span, Story, Subject, max_sources }
-import ./typing { Clipping }
+import ./typing
 import ./verdict { Limit }
 import ./workplace { Column, Workplace }
 
@@ -193,7 +195,7 @@ pub fn Notebook.unlink(edit self, span: Span, subject: Subject, place: Place) {
 // `text` is all that's in the story's field after an edit.
 pub fn Notebook.write(edit self, text: Str, selected: Span?, caret: Int, edit clipping: Clipping) {
   spec before = old @story
-  spec change = typing.replacement(before.text, text, selected, caret)
+  spec change = splices.find(before.text, text, selected, caret)
   claim identical(self, Notebook { ..old self, story: @story })
   claim @story.text == text and standing_text.keeps_words_linked(before, change, @story)
 

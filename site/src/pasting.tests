@@ -1,9 +1,10 @@
 // What becomes of links when some or all of a story is selected and pasted over.
+import ./clipping { Clipping }
 import ./drawn_stories { places }
 import ./helpers { linked, passages, source_a, source_b, span_of }
 import ./pasting_helpers { in_order, paragraph, pasted, redrafted, replaced, sample }
 import ./story { Span, Story, Subject }
-import ./typing { Clipping }
+import ./typing
 import ./words
 
 fn with_one_moved(from: Int, to: Int) -> List<Int> {

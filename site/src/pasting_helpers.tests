@@ -1,7 +1,8 @@
+import ./clipping { Clipping }
 import ./example
 import ./helpers { span_of }
 import ./story { Span, Story }
-import ./typing { Clipping }
+import ./typing
 
 pub fn pasted(story: Story, selected: Span, text: Str) -> Story {
   var clipping = Clipping {}

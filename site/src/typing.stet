@@ -1,61 +1,17 @@
-// A text field only reports its whole new text. This works out what changed, so that links follow.
+// Makes a story's links follow an edit.
 import diff
 import ./alignment { Match }
+import ./clipping { Clipping, has_links_of, has_sources_of }
 import ./drafts
 import ./glyphs
 import ./prose
 import ./revision { Edit }
 import ./someone_else
 import ./spelling
+import ./splices
 import ./standing_text
-import ./story { Link, SourceId, Span, Splice, Story, Subject, covers, place_after }
+import ./story { Link, Span, Splice, Story, Subject, place_after }
 import ./words
-
-// Text that was cut or dragged, with its links. `sentences` has those that it took whole.
-pub data Clipping { passage: Story = Story(""), sentences: List<Span> = [] }
-
-pub fn Clipping.without(self, source: SourceId) -> Clipping {
-  var rest = self
-  rest.passage.drop_links(link => link.subject == :source(source))
-  rest
-}
-
-// It's none if some text isn't what was cut. The blanks at its ends may differ, since a browser
-// takes or adds them to keep a story's spacing, as Chromium does in a drag.
-pub fn Clipping.pasted_as(self, text: Str) -> Clipping? {
-  claim if text == @passage.text { result == self }
-  claim if result is some(it) {
-    it.passage.text == text and text.trim() == @passage.text.trim()
-  }
-
-  if text == @passage.text { return self }
-  if text.is_blank() or text.trim() != @passage.text.trim() { return none }
-  (from, to) = (without_blanks(@passage.text), without_blanks(text))
-  var passage = Story(text)
-  passage.relink(to, @passage.links_in(from, to.start))
-  sentences = @sentences.map(
-    it => Span { start: it.start - from.start, end: it.end - from.start }.shifted(to.start)
-  )
-  pasted = Clipping { passage, sentences }
-  if pasted.is_worth_following() { pasted } else { none }
-}
-
-fn without_blanks(text: Str) -> Span {
-  Span { start: text.size - text.trim_start().size, end: text.trim_end().size }
-}
-
-pub fn Clipping.linked_sentences(self) -> List<Span> {
-  @sentences.filter(span => @passage.links.any(link => link.span.overlaps(span)))
-}
-
-// Shorter text than this is typed and not moved, so a match with the clipping would be chance.
-const min_passage_size = 8
-
-// But a whole sentence may be shorter, as "He ran." is.
-fn Clipping.is_worth_following(self) -> Bool {
-  @passage.text.size >= min_passage_size
-    or (@passage.text.char_count() > 1 and not @linked_sentences().is_empty())
-}
 
 // `selected` is what was selected before the edit. The caret settles where an edit was made when
 // the text alone can't, as with a doubled letter.
@@ -66,7 +22,7 @@ pub fn follow(
   caret: Int,
   edit clipping: Clipping,
 ) -> Story {
-  spec change = replacement(story.text, text, selected, caret)
+  spec change = splices.find(story.text, text, selected, caret)
   spec cut = (old clipping).pasted_as(change.text)
   claim result.text == text
   claim standing_text.keeps_words_linked(story, change, result)
@@ -90,20 +46,20 @@ pub fn follow(
   }
 
   claim if change.text.is_empty()
-      and (change.span.size() >= 8 or clip(story, change.span).is_worth_following()) {
-    clipping == clip(story, change.span)
+      and (change.span.size() >= 8 or Clipping.of(story, change.span).is_worth_following()) {
+    clipping == Clipping.of(story, change.span)
   } else {
     clipping == old clipping
   }
 
-  splice = replacement(story.text, text, selected, caret)
+  splice = splices.find(story.text, text, selected, caret)
   pasted = clipping.pasted_as(splice.text)
   if is_addition(story, splice) { return with_addition(story, splice, pasted) }
 
   var edited = traced_as_seen(story, splice, text, pasted)
-  if pasted is some(it) { restore_sentences(edit edited, it, splice.span.start) }
+  if pasted is some(it) { it.restore_sentences(edit edited, splice.span.start) }
   if splice.text.is_empty() {
-    removed = clip(story, splice.span)
+    removed = Clipping.of(story, splice.span)
     if removed.is_worth_following() { clipping = removed }
   }
 
@@ -124,30 +80,11 @@ spec fn keeps_all_links(story: Story, addition: Splice, edited: Story) -> Bool {
   }
 }
 
-spec fn has_sources_of(story: Story, passage: Story, start: Int) -> Bool {
-  every link in passage.links {
-    every at in link.span.start..link.span.end {
-      link.subject == :someone_else
-        or passage.is_about(at, :someone_else)
-        or story.is_about(start + at, link.subject)
-    }
-  }
-}
-
-// `passage` stands in the story at `start`, where this part of it has exactly the same links.
-spec fn has_links_of(story: Story, passage: Story, part: Span, start: Int) -> Bool {
-  every at in part.start..part.end {
-    every subject: Subject {
-      story.is_about(start + at, subject) == passage.is_about(at, subject)
-    }
-  }
-}
-
 fn with_addition(story: Story, splice: Splice, pasted: Clipping?) -> Story {
   var edited = story.spliced(splice)
   cut = pasted else return edited
-  restore(edit edited, cut.passage, splice.span.start)
-  restore_sentences(edit edited, cut, splice.span.start)
+  cut.restore_links(edit edited, splice.span.start)
+  cut.restore_sentences(edit edited, splice.span.start)
   edited
 }
 
@@ -197,7 +134,7 @@ fn traced(story: Story, splice: Splice, text: Str, pasted: Clipping?) -> Story {
   keep_links(edit edited, story, changes.edits.flat_map(it => it.words_left))
   for span in changes.new_paragraphs { unlink_new(edit edited, span, tracing.moved) }
   for it in changes.moved_edits { follow_moved(edit edited, story, it) }
-  if pasted is some(it) { restore(edit edited, it.passage, splice.span.start) }
+  if pasted is some(it) { it.restore_links(edit edited, splice.span.start) }
   keep_links(edit edited, story, changes.unchanged + tracing.kept)
   standing_text.keep_links(edit edited, story, splice)
 
@@ -206,60 +143,6 @@ fn traced(story: Story, splice: Splice, text: Str, pasted: Clipping?) -> Story {
   }
 
   edited
-}
-
-// All that was replaced, even if the new text begins as the old did. Some edits don't replace the
-// selection, such as the browser's own Undo, and a long one is taken to begin with a sentence.
-pub fn replacement(before: Str, after: Str, selected: Span?, caret: Int) -> Splice {
-  claim result.span.end <= before.size
-  claim before[..result.span.start] + result.text + before[result.span.end..] == after
-
-  // If the selection was replaced and the caret is after the new text, that's the edit it finds.
-  claim every splice: Splice {
-    if is_made(splice, before, after, caret) and selected == splice.span { result == splice }
-  }
-
-  // So it is for text that's only added or only deleted, with nothing selected.
-  claim every splice: Splice {
-    if is_made(splice, before, after, caret)
-        and (selected?.size() else 0) == 0
-        and (splice.span.size() == 0 or splice.text.is_empty()) {
-      result == splice
-    }
-  }
-
-  least = difference(before, after, caret)
-  start = match selected {
-    some(span)
-      if span.lies_in(before) and span.start <= least.span.start and span.end == least.span.end =>
-        span.start
-    _ if is_short(least) => least.span.start
-    _ => prose.sentence_in_line_at(before, least.span.start).start
-  }
-
-  Splice { span: Span { ..least.span, start }, text: after[start..least.new_span().end] }
-}
-
-spec fn is_made(splice: Splice, before: Str, after: Str, caret: Int) -> Bool {
-  splice.span.lies_in(before)
-    and after == before[..splice.span.start] + splice.text + before[splice.span.end..]
-    and caret == splice.span.start + splice.text.size
-}
-
-fn is_short(splice: Splice) -> Bool { min(splice.span.size(), splice.text.size) < min_passage_size }
-
-fn difference(before: Str, after: Str, caret: Int) -> Splice {
-  claim before[..result.span.start] + result.text + before[result.span.end..] == after
-  claim every splice: Splice {
-    if is_made(splice, before, after, caret) {
-      splice.span.start <= result.span.start and splice.span.end == result.span.end
-    }
-  }
-
-  tail = before.common_suffix(after.slice(caret, after.size) else after).size
-  (old_rest, new_rest) = (before[..before.size - tail], after[..after.size - tail])
-  head = old_rest.common_prefix(new_rest).size
-  Splice { span: Span { start: head, end: old_rest.size }, text: new_rest[head..] }
 }
 
 // Comparing words can't follow a move, so what has moved is taken out of both texts meanwhile.
@@ -314,7 +197,7 @@ fn swallows(replaced: Span, passage: Span) -> Bool {
 // If an edited draft is pasted over the old one, links follow the words that the two have in
 // common.
 fn as_revision(story: Story, splice: Splice) -> Story? {
-  if is_short(splice) { return none }
+  if splices.is_short(splice) { return none }
   segments = diff.words(splice.span.of(story.text), splice.text)
   kept = segments.sum(it => if it.kind == :same { it.text.size } else { 0 })
   if kept * 2 < min(splice.span.size(), splice.text.size) { return none }
@@ -430,52 +313,4 @@ fn drop_strays(edit story: Story, place: Span, kept: [Match]) {
       and not words.has_any(link.span.of(text))
       and not kept.any(it => it.after.overlaps(link.span))
   )
-}
-
-fn clip(story: Story, cut: Span) -> Clipping {
-  claim result.passage.text == story.text[cut.start..cut.end]
-  claim has_links_of(story, result.passage, Span { start: 0, end: cut.size() }, cut.start)
-
-  var passage = Story(cut.of(story.text))
-  if cut.size() > 0 {
-    passage.relink(Span { start: 0, end: cut.size() }, story.links_in(cut, 0))
-  }
-
-  Clipping { passage, sentences: prose.whole_sentences(story.text, cut) }
-}
-
-fn restore(edit story: Story, passage: Story, start: Size) {
-  claim story.text == old story.text
-  claim has_sources_of(story, passage, start)
-  claim is_same_outside(story, old story, start, start + passage.text.size)
-
-  for link in passage.links { story.link(link.span.shifted(start), link.subject) }
-}
-
-// A neighbor's link goes from the blanks that were pasted too, or it would carry the next pronoun.
-fn restore_sentences(edit story: Story, pasted: Clipping, start: Size) {
-  claim story.text == old story.text
-  claim every sentence in pasted.linked_sentences() {
-    has_links_of(story, pasted.passage, sentence, start)
-  }
-
-  claim if has_sources_of(old story, pasted.passage, start) {
-    has_sources_of(story, pasted.passage, start)
-  }
-
-  claim is_same_outside(story, old story, start, start + pasted.passage.text.size)
-
-  for sentence in pasted.linked_sentences() {
-    span = prose.with_blanks(pasted.passage.text, sentence)
-    links = pasted.passage.links_in(span, start + span.start)
-    story.relink(span.shifted(start), links)
-  }
-}
-
-spec fn is_same_outside(story: Story, other: Story, start: Int, end: Int) -> Bool {
-  every at: Int {
-    every subject: Subject {
-      start <= at < end or story.is_about(at, subject) == other.is_about(at, subject)
-    }
-  }
 }
