@@ -1,4 +1,4 @@
-// Finds where the sentences of some text stand in a draft that's pasted over it.
+// Compares a part of one draft with a part of the next, and finds where each sentence now stands.
 import ./alignment { Candidate, Match }
 import ./prose
 import ./story { Span }
@@ -7,7 +7,7 @@ import ./words
 // What a match that stands word for word counts for, in deciding which have moved.
 const kept_weight = 1000
 
-pub data Tracing {
+pub data Comparison {
   kept: List<Match> = [],  // All that stands word for word, and as many times as it did.
   moved: List<Match> = [],  // Those of `kept` that have changed places, in the new text's order.
   edited: List<Match> = [],  // Other sentences that have most of their words, and haven't moved.
@@ -19,16 +19,16 @@ pub data Tracing {
 // A text, and the parts of it that have no match yet.
 data Side { text: Str, unmatched: List<Span> }
 
-pub fn trace(
+pub fn compare(
   before: Str,
   replaced: Span,
   after: Str,
   pasted: Span,
   finest: prose.Unit = :piece,
-) -> Tracing {
+) -> Comparison {
   // A lone letter isn't matched, since it may be the first of a word that's being typed.
   if pasted.size() == 1 {
-    return Tracing { added: prose.divide(after, pasted, finest) }
+    return Comparison { added: prose.divide(after, pasted, finest) }
   }
 
   var earlier = Side { text: before, unmatched: [replaced] }
@@ -49,7 +49,7 @@ pub fn trace(
   (is_kept, is_staying) = (Set.of(kept), Set.of(staying))
   edited = staying.filter(it => not is_kept.has(it))
   set_aside(edit earlier, edit later, edited)
-  Tracing {
+  Comparison {
     kept,
     moved: kept.filter(it => not is_staying.has(it)),
     edited,

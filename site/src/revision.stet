@@ -1,5 +1,5 @@
-// Says what a paste did to the paragraphs that it touches. They're compared whole, since a
-// selection can begin or end in the middle of a sentence.
+// Says what a paste did to the lines that it touches. They're compared whole, since a selection can
+// begin or end in the middle of a sentence, and half of one can't show that it was lightly edited.
 import diff
 import ./alignment { Match }
 import ./drafts
@@ -10,25 +10,28 @@ import ./words
 // A sentence that was lightly edited and not moved, or as much of it as was selected.
 pub data Edit { sentence: Match, words_left: List<Match>, is_beside_cut: Bool }
 
+// The first three are as in `drafts.Comparison`.
 pub data Revision {
-  unchanged: List<Match> = [],
-  edits: List<Edit> = [],
-  moved_edits: List<Match> = [],    // Sentences that were lightly edited, and moved too.
-  new_paragraphs: List<Span> = [],  // Those that take no old text's place.
+  kept: List<Match> = [],
+  edited: List<Edit> = [],
+  edited_and_moved: List<Match> = [],  // Only those that were selected whole.
+  added_lines: List<Span> = [],        // Each run of lines that takes no old text's place.
 }
 
-// To type over a selection or delete it, or to paste with none, isn't to revise.
-pub fn is_one(splice: Splice) -> Bool { splice.span.size() > 0 and splice.text.char_count() > 1 }
+// To type one character over a selection or delete it, or to paste with none, isn't to revise.
+pub fn is_paste_over_text(splice: Splice) -> Bool {
+  splice.span.size() > 0 and splice.text.char_count() > 1
+}
 
 pub fn of(before: Str, splice: Splice, after: Str) -> Revision {
-  if not is_one(splice) { return Revision {} }
+  if not is_paste_over_text(splice) { return Revision {} }
 
-  (replaced, pasted) = (widened(before, splice.span), widened(after, splice.new_span()))
-  tracing = drafts.trace(before, replaced, after, pasted, finest: :sentence)
-  is_same = Set.of(tracing.edited.filter(it => it.before.of(before) == it.after.of(after)))
-  unchanged = tracing.kept + is_same.keys()
-  edited = tracing.edited.filter(it => not is_same.has(it))
-  edits = edited.filter_map(it => {
+  (replaced, pasted) = (whole_lines(before, splice.span), whole_lines(after, splice.new_span()))
+  compared = drafts.compare(before, replaced, after, pasted, finest: :sentence)
+  is_same = Set.of(compared.edited.filter(it => it.before.of(before) == it.after.of(after)))
+  kept = compared.kept + is_same.keys()
+  changed = compared.edited.filter(it => not is_same.has(it))
+  edited = changed.filter_map(it => {
     sentence = Match {
       before: try it.before.intersection(splice.span),
       after: try it.after.intersection(splice.new_span()),
@@ -37,21 +40,21 @@ pub fn of(before: Str, splice: Splice, after: Str) -> Revision {
     some(Edit {
       sentence,
       words_left: words_left(before, after, sentence),
-      is_beside_cut: is_beside_cut(before, after, it, tracing.removed),
+      is_beside_cut: is_beside_cut(before, after, it, compared.removed),
     })
   })
 
   olds = prose.divide(before, replaced, :paragraph)
   news = prose.divide(after, pasted, :paragraph)
-  new_paragraphs = insertions(news, origins(before, olds, after, news, unchanged), olds.size)
-    .filter(span => not edited.any(it => it.after.overlaps(span)))
-  moved_edits = tracing.edited_and_moved.filter(
+  added_lines = insertions(news, origins(before, olds, after, news, kept), olds.size)
+    .filter(span => not changed.any(it => it.after.overlaps(span)))
+  edited_and_moved = compared.edited_and_moved.filter(
     it => splice.span.contains(it.before) and splice.new_span().contains(it.after)
   )
-  Revision { unchanged, edits, moved_edits, new_paragraphs }
+  Revision { kept, edited, edited_and_moved, added_lines }
 }
 
-fn widened(text: Str, span: Span) -> Span {
+fn whole_lines(text: Str, span: Span) -> Span {
   Span {
     start: prose.paragraph_at(text, span.start).start,
     end: prose.paragraph_at(text, span.end).end,
@@ -90,8 +93,8 @@ fn is_beside_cut(before: Str, after: Str, sentence: Match, removed: [Span]) -> B
 }
 
 // For each new paragraph, which of the old ones it is, if it's unchanged.
-fn origins(before: Str, olds: [Span], after: Str, news: [Span], unchanged: [Match]) -> List<Int?> {
-  old_starts = Map.of(unchanged, it => (it.after.start, it.before.start))
+fn origins(before: Str, olds: [Span], after: Str, news: [Span], kept: [Match]) -> List<Int?> {
+  old_starts = Map.of(kept, it => (it.after.start, it.before.start))
   news.map(span => {
     start = try old_starts.get(span.start)
     number = olds.partition_point(it => it.end <= start)

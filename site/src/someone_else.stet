@@ -1,6 +1,6 @@
 // Keeps the "Someone else" mark off new text, whose details it would hide.
 import ./alignment { Match }
-import ./drafts { Tracing }
+import ./drafts { Comparison }
 import ./prose
 import ./story { Span, Story }
 import ./words
@@ -20,13 +20,13 @@ fn is_typing_inside(text: Str, replaced: Span, passage: Span) -> Bool {
 
 // The mark stays only on words that she gave it to. But in a longer draft, to edit a sentence
 // that's all someone else's is the same as typing inside it.
-pub fn unmark_new_words(edit story: Story, original: Story, replaced: Span, tracing: Tracing) {
+pub fn unmark_new_words(edit story: Story, original: Story, replaced: Span, selection: Comparison) {
   claim story.text == old story.text
 
   text = copy story.text
-  for span in tracing.added { story.unlink(prose.with_blanks(text, span), :someone_else) }
+  for span in selection.added { story.unlink(prose.with_blanks(text, span), :someone_else) }
   is_longer_draft = not is_all_marked(original, replaced)
-  for it in tracing.edited {
+  for it in selection.edited {
     if is_longer_draft and is_all_marked(original, it.before) { continue }
     unmark_new_words_in(edit story, original, it)
   }

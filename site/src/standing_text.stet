@@ -14,7 +14,7 @@ pub fn touched(before: Str, splice: Splice) -> Span {
   // It never reaches into another paragraph.
   claim every at in result.start..result.end { splice.span.has(at) or before[at] != '\n' }
 
-  if not revision.is_one(splice) { return splice.span }
+  if not revision.is_paste_over_text(splice) { return splice.span }
   Span {
     start: sentence_around(before, splice.span.start).start,
     end: sentence_around(before, splice.span.end).end,

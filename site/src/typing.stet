@@ -97,7 +97,7 @@ fn traced_as_seen(story: Story, splice: Splice, text: Str, pasted: Clipping?) ->
   claim standing_text.keeps_words_linked(story, splice, result)
 
   is_plain = glyphs.is_as_seen(splice.span.of(story.text)) and glyphs.is_as_seen(splice.text)
-  if is_plain or not revision.is_one(splice) or pasted is not none {
+  if is_plain or not revision.is_paste_over_text(splice) or pasted is not none {
     return traced(story, splice, text, pasted)
   }
 
@@ -119,27 +119,27 @@ fn traced(story: Story, splice: Splice, text: Str, pasted: Clipping?) -> Story {
   claim result.text == text
   claim standing_text.keeps_words_linked(story, splice, result)
 
-  tracing = drafts.trace(story.text, splice.span, text, splice.new_span())
-  changes = revision.of(story.text, splice, text)
-  var edited = around_moves(story, splice, tracing.moved)
+  selection = drafts.compare(story.text, splice.span, text, splice.new_span())
+  lines = revision.of(story.text, splice, text)
+  var edited = around_moves(story, splice, selection.moved)
   if edited.text != text { panic("putting the moved sentences back gives the new text") }
 
   // Each step from here on overrules those before it.
-  for it in changes.edits { follow_alone(edit edited, story, it) }
+  for it in lines.edited { follow_alone(edit edited, story, it) }
   replaces_mark = someone_else.is_replaced(story, splice.span)
   if replaces_mark {
-    someone_else.unmark_new_words(edit edited, story, splice.span, tracing)
+    someone_else.unmark_new_words(edit edited, story, splice.span, selection)
   }
 
-  keep_links(edit edited, story, changes.edits.flat_map(it => it.words_left))
-  for span in changes.new_paragraphs { unlink_new(edit edited, span, tracing.moved) }
-  for it in changes.moved_edits { follow_moved(edit edited, story, it) }
+  carry_links(edit edited, story, lines.edited.flat_map(it => it.words_left))
+  for span in lines.added_lines { unlink_new(edit edited, span, selection.moved) }
+  for it in lines.edited_and_moved { follow_moved(edit edited, story, it) }
   if pasted is some(it) { it.restore_links(edit edited, splice.span.start) }
-  keep_links(edit edited, story, changes.unchanged + tracing.kept)
+  carry_links(edit edited, story, lines.kept + selection.kept)
   standing_text.keep_links(edit edited, story, splice)
 
   if replaces_mark or (splice.span.size() > 0 and words.has_any(splice.text)) {
-    drop_strays(edit edited, splice.new_span(), tracing.kept)
+    drop_strays(edit edited, splice.new_span(), selection.kept)
   }
 
   edited
@@ -178,7 +178,7 @@ fn without_same_start(text: Str, splice: Splice) -> Splice {
 }
 
 fn replaced(story: Story, splice: Splice) -> Story {
-  if as_revision(story, splice) is some(revised) { return revised }
+  if by_shared_words(story, splice) is some(revised) { return revised }
 
   var edited = story
   for link in story.links {
@@ -196,7 +196,7 @@ fn swallows(replaced: Span, passage: Span) -> Bool {
 
 // If an edited draft is pasted over the old one, links follow the words that the two have in
 // common.
-fn as_revision(story: Story, splice: Splice) -> Story? {
+fn by_shared_words(story: Story, splice: Splice) -> Story? {
   if splices.is_short(splice) { return none }
   segments = diff.words(splice.span.of(story.text), splice.text)
   kept = segments.sum(it => if it.kind == :same { it.text.size } else { 0 })
@@ -279,7 +279,7 @@ fn unlink_new(edit story: Story, paragraphs: Span, moved: [Match]) {
 
 // Links that are right already are left whole. Others go from the blanks on each side too, or
 // they'd spread to what's typed at the sentence's edge.
-fn keep_links(edit story: Story, original: Story, kept: [Match]) {
+fn carry_links(edit story: Story, original: Story, kept: [Match]) {
   claim story.text == old story.text
 
   text = copy story.text
