@@ -1,7 +1,7 @@
 // Of all the ways to pair parts of two texts, finds the best that has them in the same order.
 import ./story { Span }
 
-// Where a word, a sentence or a paragraph was in the old text, and where it is in the new.
+// Where a word, a sentence or a line was in the old text, and where it is in the new.
 pub data Match { before: Span, after: Span }
 
 pub data Candidate { pair: Match, weight: Int }

@@ -149,7 +149,7 @@ pub fn cut(
 
   aside = with_brackets(text, taken)
   next = sequel_at(text, aside.end, later)
-  is_first = begins_sentence(text, taken)
+  is_first = opens_sentence(text, taken)
   phrase = with_commas(text, aside, is_first, next == :comma)
 
   // The next word takes the place of an adjective, and so gets its capital or the right article.
@@ -256,13 +256,16 @@ fn is_closed(rest: Str) -> Bool {
   rest.is_empty() or rest.starts_with("\n") or closing_marks.any(mark => rest.starts_with(mark))
 }
 
-// A line can begin in the middle of a sentence, and so can what follows "Inc.".
-fn begins_sentence(text: Str, span: Span) -> Bool {
-  if not grammar.starts_sentence(text, span.start) { return false }
+// A line can begin in the middle of a sentence, and so can what follows "Inc.". So this asks more
+// than `grammar.starts_sentence_or_line` does, and goes by the span's own first letter too.
+fn opens_sentence(text: Str, span: Span) -> Bool {
+  if not grammar.starts_sentence_or_line(text, span.start) { return false }
   initial = glyphs.as_seen(glyphs.first_letter(span.of(text)).of(span.of(text)))
-  line = prose.paragraph_at(text, span.start)
+  line = prose.line_at(text, span.start)
   if words.has_any(text[line.start..span.start]) { return not initial.chars.any(unicode.is_lower) }
-  initial.chars.any(unicode.is_upper) or line.start == 0 or not prose.runs_on(text, line.start - 1)
+  initial.chars.any(unicode.is_upper)
+    or line.start == 0
+    or not prose.line_lacks_stop(text, line.start - 1)
 }
 
 // Takes a phrase out, with the blanks on one side of it or on both.
@@ -320,20 +323,22 @@ fn word_before(text: Str, at: Size) -> Span? {
 fn before_blanks(text: Str, at: Size) -> Size {
   claim are_marks(text, result, at)
 
-  line = unicode.split_suffix_where(text[..at], is_blank).0
-  above = unicode.split_suffix_where(line.strip_suffix("\n") else return line.size, is_blank).0
+  line = unicode.split_suffix_where(text[..at], is_plain_blank).0
+  above =
+    unicode.split_suffix_where(line.strip_suffix("\n") else return line.size, is_plain_blank).0
   if above.is_empty() or above.ends_with("\n") { line.size } else { above.size }
 }
 
 fn after_blanks(text: Str, at: Size) -> Size {
   claim are_marks(text, at, result)
 
-  rest = unicode.split_prefix_where(text[at..], is_blank).1
-  below = unicode.split_prefix_where(rest.strip_prefix("\n") else rest, is_blank).1
+  rest = unicode.split_prefix_where(text[at..], is_plain_blank).1
+  below = unicode.split_prefix_where(rest.strip_prefix("\n") else rest, is_plain_blank).1
   text.size - (if below.is_empty() or below.starts_with("\n") { rest.size } else { below.size })
 }
 
-fn is_blank(c: Char) -> Bool { c is ' ' | '\t' | '\u{a0}' or glyphs.is_unseen(c) }
+// A cut takes no other space, such as a thin one, though `glyphs.trim_start` passes over them all.
+fn is_plain_blank(c: Char) -> Bool { c is ' ' | '\t' | '\u{a0}' or glyphs.is_unseen(c) }
 
 fn is_joiner(c: Char) -> Bool { c is '-' | '’' | '\'' }
 

@@ -35,7 +35,7 @@ pub fn compare(
   var later = Side { text: after, unmatched: [pasted] }
   var kept = List<Match>()
 
-  // Paragraphs go first, since they tell apart the copies of a sentence that's repeated.
+  // Lines go first, since they tell apart the copies of a sentence that's repeated.
   for unit in prose.Unit.all {
     earlier.divide(unit)
     later.divide(unit)
@@ -100,11 +100,11 @@ fn set_aside(edit earlier: Side, edit later: Side, matches: [Match]) {
 
 // Each pair of sentences that have most of their words in common. One counts for more than a kept
 // sentence, since it's only followed if it stays, and for nearly two if they're very alike. It
-// counts for one more if their paragraphs have a kept sentence in common.
+// counts for one more if their lines have a kept sentence in common.
 fn alike(earlier: Side, later: Side, kept: [Match]) -> List<Candidate> {
   var candidates = List<Candidate>()
-  related = Set.of(kept.map(it => (earlier.paragraph(it.before), later.paragraph(it.after))))
-  new_paragraphs = later.unmatched.map(span => later.paragraph(span))
+  related = Set.of(kept.map(it => (earlier.line_start(it.before), later.line_start(it.after))))
+  new_lines = later.unmatched.map(span => later.line_start(span))
   news = later.vocabularies()
   var places = Map<Text, List<Int>>()
   for i, (_, new_words) in news {
@@ -117,11 +117,11 @@ fn alike(earlier: Side, later: Side, kept: [Match]) -> List<Candidate> {
       for i in places.get(word) else [] { shared[i] += 1 }
     }
 
-    old_paragraph = earlier.paragraph(before)
+    old_line = earlier.line_start(before)
     for i, (after, new_words) in news {
       size = max(old_words.size, new_words.size)
       if shared[i] * 2 <= size { continue }
-      bonus = if related.has((old_paragraph, new_paragraphs[i])) { kept_weight } else { 0 }
+      bonus = if related.has((old_line, new_lines[i])) { kept_weight } else { 0 }
       weight = (2 * kept_weight - 1) * shared[i] / size + bonus
       candidates.push(Candidate { pair: Match { before, after }, weight })
     }
@@ -130,8 +130,7 @@ fn alike(earlier: Side, later: Side, kept: [Match]) -> List<Candidate> {
   candidates
 }
 
-// Where the paragraph that a sentence is in begins.
-fn Side.paragraph(self, sentence: Span) -> Size { prose.paragraph_at(@text, sentence.start).start }
+fn Side.line_start(self, sentence: Span) -> Size { prose.line_at(@text, sentence.start).start }
 
 fn Side.vocabularies(self) -> List<(Span, Set<Text>)> {
   @unmatched.map(span => (span, vocabulary(span.of(@text))))

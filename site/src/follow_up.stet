@@ -5,7 +5,7 @@ import ./desk
 import ./editor
 import ./notebook
 
-pub live can_start = not notebook.is_blank(desk.draft.text)
+pub live can_start = not notebook.is_empty_story(desk.draft.text)
 
 pub view FollowUp() {
   <p class="follow-up">

@@ -45,11 +45,13 @@ pub fn first_letter(text: Str) -> Span {
 }
 
 // These two drop blanks, and the unseen characters among them.
-pub fn trim_start(text: Str) -> Str { unicode.split_prefix_where(text, is_blank).1 }
+pub fn trim_start(text: Str) -> Str { unicode.split_prefix_where(text, is_space_or_unseen).1 }
 
-pub fn trim_end(text: Str) -> Str { unicode.split_suffix_where(text, is_blank).0 }
+pub fn trim_end(text: Str) -> Str { unicode.split_suffix_where(text, is_space_or_unseen).0 }
 
-fn is_blank(c: Char) -> Bool { c.is_space() or is_unseen(c) }
+pub fn shows_nothing(text: Str) -> Bool { trim_start(text).is_empty() }
+
+fn is_space_or_unseen(c: Char) -> Bool { c.is_space() or is_unseen(c) }
 
 // Widens a span over the unseen characters on each side.
 pub fn widened(text: Str, span: Span) -> Span {

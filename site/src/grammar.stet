@@ -112,7 +112,7 @@ fn article_before(text: Str, at: Size) -> Size? {
   start = unicode.split_suffix_where(try text[..at].strip_suffix(" "), glyphs.is_in_word).0.size
   match glyphs.as_seen(text[start..at]) {
     "a " | "an " | "An " => start
-    "A " if starts_sentence(text, start) => start
+    "A " if starts_sentence_or_line(text, start) => start
     else => none
   }
 }
@@ -129,7 +129,8 @@ fn article_for(phrase: Str) -> Str {
   if vowel_sounds.has(first) { "an" } else { "a" }
 }
 
-pub fn starts_sentence(text: Str, at: Size) -> Bool {
+// Whether no word comes before a place in its sentence, or in its line if the sentence is wrapped.
+pub fn starts_sentence_or_line(text: Str, at: Size) -> Bool {
   letter = text.size - glyphs.skip_unseen(text[at..]).size
   words.split(text[prose.sentence_in_line_at(text, letter).start..letter]).is_empty()
 }
@@ -138,7 +139,7 @@ pub fn starts_sentence(text: Str, at: Size) -> Bool {
 fn with_capital_at(text: Str, at: Size, phrase: Str) -> Text {
   claim result.bytes.ends_with(after_first_letter(phrase))
 
-  if starts_sentence(text, at) { capitalized(phrase) } else { phrase }
+  if starts_sentence_or_line(text, at) { capitalized(phrase) } else { phrase }
 }
 
 // Of a ligature's letters, only the first gets a capital.

@@ -107,14 +107,15 @@ pub fn Notebook.count(self, source: SourceId) -> Int {
   clues.count(@story, @workplace, source, published: @printed(source).details)
 }
 
-// A blank story can't be published.
-pub fn is_blank(text: Str) -> Bool {
+// Such a story can't be published. Unlike `glyphs.shows_nothing`, this passes over a byte order
+// mark too.
+pub fn is_empty_story(text: Str) -> Bool {
   text.chars.all(c => glyphs.is_unseen(c) or unicode.trim("{c}").is_empty())
 }
 
 pub fn Notebook.start_follow_up(edit self) {
   claim identical(self, Notebook { ..old self, story: @story, published: @published })
-  claim if is_blank(old @story.text) {
+  claim if is_empty_story(old @story.text) {
     identical(self, old self)
   } else {
     @published == old @published + [old @story] and @story.text.is_empty()
@@ -125,7 +126,7 @@ pub fn Notebook.start_follow_up(edit self) {
     if (old self).count(source) returns was and @count(source) returns now { now == was }
   }
 
-  if is_blank(@story.text) { return }
+  if is_empty_story(@story.text) { return }
   @published.push(replace(edit @story, Story("")))
   prove every source: SourceId {
     is_no_larger(old self, self, source) and is_no_larger(self, old self, source)
@@ -137,9 +138,10 @@ pub fn Notebook.start_follow_up(edit self) {
 // Adds a story that ran elsewhere, with no links.
 pub fn Notebook.add_published(edit self, text: Str) {
   claim identical(self, Notebook { ..old self, published: @published })
-  claim @published == if is_blank(text) { old @published } else { old @published + [Story(text)] }
+  claim @published
+    == if is_empty_story(text) { old @published } else { old @published + [Story(text)] }
 
-  if not is_blank(text) { @published.push(Story(text)) }
+  if not is_empty_story(text) { @published.push(Story(text)) }
 }
 
 pub fn Notebook.remove_published(edit self, index: Size) {

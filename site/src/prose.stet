@@ -1,9 +1,19 @@
-// Finds the paragraph or the sentence round a place in a text.
+// Divides a text into units. The page can't always know where a sentence ends, so each job has the
+// unit whose mistakes do it the least harm.
+// - A line ends at a line break. Drafts are compared line by line.
+// - A paragraph ends at a blank line, and so does a quotation.
+// - A sentence runs on past one line break, and past "U.S.". It's what a click picks, and where an
+//   unlinked pronoun looks for its source.
+// - A sentence in a line ends at any line break too, as a headline does. Cards use it to give
+//   capitals, and pasting to find light edits.
+// - A stretch also ends at "U.S." before a capital. It's the least that "Someone else" marks.
+// - A piece ends at almost any stop, even an ellipsis or one before lower case. It's the least that
+//   a pasted draft is searched for, word for word.
 import unicode
 import ./glyphs
 import ./story { Span }
 
-pub fn paragraph_at(text: Str, at: Size) -> Span {
+pub fn line_at(text: Str, at: Size) -> Span {
   claim result.start <= at <= result.end <= text.size
   claim every i in result.start..result.end { text[i] != '\n' }
 
@@ -12,30 +22,27 @@ pub fn paragraph_at(text: Str, at: Size) -> Span {
   Span { start, end }
 }
 
-// All the lines round a place, as far as a blank one on each side.
-pub fn between_blank_lines(text: Str, at: Size) -> Span {
-  var span = paragraph_at(text, at)
+pub fn paragraph_at(text: Str, at: Size) -> Span {
+  var span = line_at(text, at)
   while span.start > 0 {
-    above = paragraph_at(text, span.start - 1)
-    if is_blank(above.of(text)) { break }
+    above = line_at(text, span.start - 1)
+    if glyphs.shows_nothing(above.of(text)) { break }
     span = Span { ..span, start: above.start }
   }
 
   while span.end < text.size {
-    below = paragraph_at(text, span.end + 1)
-    if is_blank(below.of(text)) { break }
+    below = line_at(text, span.end + 1)
+    if glyphs.shows_nothing(below.of(text)) { break }
     span = Span { ..span, end: below.end }
   }
 
   span
 }
 
-fn is_blank(line: Str) -> Bool { glyphs.trim_start(line).is_empty() }
-
 // Whether there's a line of only blanks between two of a text's line breaks.
 pub fn has_blank_line(text: Str) -> Bool {
   lines = text.split('\n').list()
-  lines.size > 2 and lines[1..lines.size - 1].any(is_blank)
+  lines.size > 2 and lines[1..lines.size - 1].any(glyphs.shows_nothing)
 }
 
 // A sentence runs on past one line break, since pasted text is often wrapped.
@@ -61,29 +68,42 @@ fn wrap_at(text: Str, at: Size) -> Span? {
   if ends_sentence(before, after) { none } else { gap }
 }
 
-// Cards and pasting take a line to begin a sentence, as it does under a headline.
+// Whether a place is at the start of a line that no sentence runs on to.
+pub fn begins_unwrapped_line(text: Str, at: Size) -> Bool {
+  end = glyphs.trim_end(text[..at]).size
+  text[end..at].has('\n') and wrap_at(text, at) is none
+}
+
+// Whether the line at a place has words that no stop ends. Unlike `wrap_at`, this doesn't read the
+// next line, so a stop ends a sentence even before lower case, or as "Jan." before a number.
+pub fn line_lacks_stop(text: Str, at: Size) -> Bool {
+  line = glyphs.trim_end(line_at(text, at).of(text))
+  not line.is_empty() and not ends_sentence(line, "")
+}
+
 pub fn sentence_in_line_at(text: Str, at: Size) -> Span {
-  claim paragraph_at(text, at).contains(result)
+  claim line_at(text, at).contains(result)
 
-  part_at(text, at, ends_sentence)
+  between_ends(text, at, ends_sentence)
 }
 
-// As much of the sentence round a place as can't really be another. It's never more than a line.
+// As much of the sentence round a place as can't really be another.
 pub fn stretch_at(text: Str, at: Size) -> Span {
-  part_at(text, at, (before, after) => ends_sentence(before, after) or may_end(before, after))
+  between_ends(text, at, (before, after) => ends_sentence(before, after) or may_end(before, after))
 }
 
-// A caret just after a part, or in the spaces that follow, is still in it.
-fn part_at(text: Str, at: Size, is_end: fn(Str, Str) -> Bool) -> Span {
-  claim paragraph_at(text, at).contains(result)
+// The text round a place as far as an end on each side, or its line's. A caret just after an end,
+// or in the spaces that follow, goes with the text before it.
+fn between_ends(text: Str, at: Size, is_end: fn(Str, Str) -> Bool) -> Span {
+  claim line_at(text, at).contains(result)
 
-  paragraph = paragraph_at(text, at)
-  first = at - glyphs.skip_unseen(text[paragraph.start..at]).size
-  var start = first + last_part_start(text[first..paragraph.end], at - first, is_end)
+  line = line_at(text, at)
+  first = at - glyphs.skip_unseen(text[line.start..at]).size
+  var start = first + start_after_last_end(text[first..line.end], at - first, is_end)
   loop {
-    length = first_part_size(text[start..paragraph.end], is_end)
-    next = paragraph.end - glyphs.trim_start(text[start + length..paragraph.end]).size
-    if at < next or next == paragraph.end { return Span { start, end: start + length } }
+    length = size_to_first_end(text[start..line.end], is_end)
+    next = line.end - glyphs.trim_start(text[start + length..line.end]).size
+    if at < next or next == line.end { return Span { start, end: start + length } }
     start = next
   }
 }
@@ -105,7 +125,7 @@ pub fn whole_sentences(text: Str, span: Span) -> List<Span> {
 
     // A quotation's first sentence is whole without the mark before it.
     opening = unicode.split_suffix_where(text[..start], c => c is '“' | '‘' | '"' | '\'' | '(').0
-    if could_part(text, opening.size) and could_part(text, start + size) {
+    if could_be_boundary(text, opening.size) and could_be_boundary(text, start + size) {
       found.push(Span { start: 0, end: size }.shifted(start - span.start))
     }
 
@@ -115,9 +135,10 @@ pub fn whole_sentences(text: Str, span: Span) -> List<Span> {
   found
 }
 
-// Whether one sentence could end at a place, and another begin. There needn't be a space, since
-// one that has been moved can land hard against its neighbor.
-fn could_part(text: Str, at: Size) -> Bool {
+// Whether one sentence could end at a place, and another begin. She chose the place by cutting
+// there, so an ellipsis will do. There needn't be a space, since a sentence that has been moved can
+// land hard against its neighbor.
+fn could_be_boundary(text: Str, at: Size) -> Bool {
   (before, after) = (glyphs.trim_end(text[..at]), glyphs.trim_start(text[at..]))
   gap = text[before.size..text.size - after.size]
   if before.is_empty() or after.is_empty() or has_blank_line(gap) { return true }
@@ -139,33 +160,32 @@ pub fn with_blanks(text: Str, span: Span) -> Span {
   }
 }
 
-// Ways to divide a text, from the coarsest. A sentence runs on past "U.S.", or into lower case,
-// though it may really have ended there. A piece ends wherever a sentence could.
-pub type Unit = paragraph | sentence | piece
+// Ways to divide a draft. Each is for dividing what the one before it gives.
+pub type Unit = line | sentence_in_line | piece
 
-// Divides a span as if it were the whole text, and leaves out the blanks between the parts.
+// Divides a span as if it were the whole text, and leaves out the blanks between the units.
 pub fn divide(text: Str, span: Span, unit: Unit) -> List<Span> {
-  var parts = List<Span>(), rest = glyphs.trim_start(span.of(text))
+  var units = List<Span>(), rest = glyphs.trim_start(span.of(text))
   while not rest.is_empty() {
     size = match unit {
-      :paragraph => rest.cut('\n').0.trim_end().size
-      :sentence => first_part_size(rest, ends_sentence)
+      :line => rest.cut('\n').0.trim_end().size
+      :sentence_in_line => size_to_first_end(rest, ends_sentence)
       :piece => first_piece_size(rest)
     }
 
     start = span.end - rest.size
-    parts.push(Span { start, end: start + size })
+    units.push(Span { start, end: start + size })
     rest = glyphs.trim_start(rest[size..])
   }
 
-  parts
+  units
 }
 
 // A title alone isn't a piece, and nor is the "she asked" after a quotation.
 fn first_piece_size(text: Str) -> Size {
   for at, byte in text.bytes {
     if byte != ' ' { continue }
-    (bare, closing) = unicode.split_suffix_where(text[..at], c => c is ')' | ']' | '”' | '"' | '’')
+    (bare, closing) = unicode.split_suffix_where(text[..at], closes_piece)
     is_stopped = [".", "!", "?", "…"].any(stop => bare.ends_with(stop)) and bare.has(' ')
     if is_stopped and (closing.is_empty() or not starts_in_lower_case(text[at..])) { return at }
   }
@@ -173,7 +193,11 @@ fn first_piece_size(text: Str) -> Size {
   text.size
 }
 
-fn first_part_size(text: Str, is_end: fn(Str, Str) -> Bool) -> Size {
+// This isn't `is_closing_mark`, which has "'" and the signs for footnotes, and leaves "]" to be
+// read with its "[". So "it.[1]" ends a sentence, but doesn't end a piece inside one.
+fn closes_piece(c: Char) -> Bool { c is ')' | ']' | '”' | '"' | '’' }
+
+fn size_to_first_end(text: Str, is_end: fn(Str, Str) -> Bool) -> Size {
   for at in 0..text.size {
     if is_space_at(text, at) and is_end(text[..at], text[at..]) {
       return glyphs.trim_end(text[..at]).size
@@ -183,9 +207,9 @@ fn first_part_size(text: Str, is_end: fn(Str, Str) -> Bool) -> Size {
   glyphs.trim_end(text).size
 }
 
-// Where the last part that begins by a place does. A line may hold a whole story, so this works
-// back from the place.
-fn last_part_start(line: Str, place: Size, is_end: fn(Str, Str) -> Bool) -> Size {
+// Where the text goes on after the last end before a place. A line may hold a whole story, so this
+// works back from the place.
+fn start_after_last_end(line: Str, place: Size, is_end: fn(Str, Str) -> Bool) -> Size {
   claim result <= place
 
   for at in reverse 0..place {
@@ -197,7 +221,7 @@ fn last_part_start(line: Str, place: Size, is_end: fn(Str, Str) -> Bool) -> Size
   0
 }
 
-// The no-break spaces begin with the last two of these bytes.
+// The no-break and thin spaces begin with the last two of these bytes. U+3000 and U+1680 don't.
 fn is_space_at(text: Str, at: Size) -> Bool {
   text[at] is ' ' | '\t'
     or (text[at] is 0xc2 | 0xe2 and text[at..].first_chars(1).chars.any(c => c.is_space()))
@@ -264,18 +288,6 @@ fn is_closing_mark(c: Char) -> Bool {
 fn last_word(text: Str) -> Text {
   inside = unicode.split_suffix_where(text, c => c == ')' or glyphs.is_unseen(c)).0
   glyphs.as_seen(unicode.split_suffix_where(inside, c => c == '.' or glyphs.is_in_word(c)).1)
-}
-
-// Whether a sentence seems to go on past a line break.
-pub fn runs_on(text: Str, line_break: Size) -> Bool {
-  line = glyphs.trim_end(paragraph_at(text, line_break).of(text))
-  not line.is_empty() and not ends_sentence(line, "")
-}
-
-// Whether a place is at the start of a line that no sentence runs on to.
-pub fn begins_paragraph(text: Str, at: Size) -> Bool {
-  end = glyphs.trim_end(text[..at]).size
-  text[end..at].has('\n') and wrap_at(text, at) is none
 }
 
 fn starts_in_lower_case(text: Str) -> Bool {

@@ -25,7 +25,7 @@ test "every place in a text has a sentence" (pieces: List<Text>) {
   }
 }
 
-test "a text is divided into paragraphs, sentences or pieces, without their blanks" {
+test "a text is divided into lines, sentences or pieces, without their blanks" {
   text = " Dr. Hale left the U.S. “Why?” she asked. \n\nNo.  Never. "
   whole = Span { start: 0, end: text.size }
   expect Unit.all.map(unit => divide(text, whole, unit).map(it => it.of(text)).join("|")) == [
@@ -33,4 +33,21 @@ test "a text is divided into paragraphs, sentences or pieces, without their blan
     "Dr. Hale left the U.S. “Why?” she asked.|No.|Never.",
     "Dr. Hale left the U.S.|“Why?” she asked.|No.  Never.",
   ]
+}
+
+test "a paragraph has all the lines between two blank ones" {
+  text = "One\n \u{200b}\nTwo\nThree\n\nFour"
+  at = text.find_bytes("Three") else panic("no such part")
+  expect line_at(text, at).of(text) == "Three" and paragraph_at(text, at).of(text) == "Two\nThree"
+}
+
+test "a sentence can be wrapped after a stop, though its line doesn't lack one" {
+  text = each("It ended.\nin time", "It ended on Jan.\n5")
+  at = text.find('\n') else panic("there's no line break")
+  expect wrap_at(text, at) is not none and not line_lacks_stop(text, at)
+}
+
+test "a piece and a sentence have their own closing marks" {
+  text = "It ended.{each("[1]", "'", "†")} So it did."
+  expect size_to_first_end(text, ends_sentence) < text.size and first_piece_size(text) == text.size
 }

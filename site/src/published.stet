@@ -62,7 +62,7 @@ view AddDialog(on.close) {
       </p>
       <footer>
         <button type="button" on.click={on.close()}>"Cancel"</button>
-        <button class="primary" disabled={notebook.is_blank(@text)}>"Add the story"</button>
+        <button class="primary" disabled={notebook.is_empty_story(@text)}>"Add the story"</button>
       </footer>
     </form>
   </dialog.Dialog>

@@ -11,14 +11,14 @@ type State = open | seems_closed | repeated
 data Opening { mark: Mark, state: State = :open }
 
 // `openings` has those that no mark has plainly closed, from the outermost. `found` has each
-// stretch that's known to be quoted, with the mark that opened it.
+// span that's known to be quoted, with the mark that opened it.
 data Reading { openings: List<Opening> = [], found: List<(Mark, Size)> = [] }
 
 // A quotation that runs over several paragraphs opens again in each, so a blank line ends it.
 pub fn has(text: Str, at: Size) -> Bool {
-  block = prose.between_blank_lines(text, at)
+  paragraph = prose.paragraph_at(text, at)
   var reading = Reading {}
-  for mark in quote_marks.find(text, block) {
+  for mark in quote_marks.find(text, paragraph) {
     match mark.role {
       :opens => reading.open(text, mark)
       :closes => reading.close(text, mark)
@@ -27,7 +27,7 @@ pub fn has(text: Str, at: Size) -> Bool {
     }
   }
 
-  next = quote_marks.mark_at(text, text.size - glyphs.trim_start(text[block.end..]).size)
+  next = quote_marks.mark_at(text, text.size - glyphs.trim_start(text[paragraph.end..]).size)
   reading.found.any(((opening, end)) => opening.at < at <= end)
     or reading.openings.any(
       it => it.mark.at < at and (it.state == :open or next?.is_double == it.mark.is_double)
@@ -37,7 +37,7 @@ pub fn has(text: Str, at: Size) -> Bool {
 fn Reading.open(edit self, text: Str, mark: Mark) {
   if @openings.find_last_where(it => it.mark.is_double == mark.is_double) is some(i)
       and @openings[i].state == :open
-      and prose.begins_paragraph(text, mark.at) {
+      and prose.begins_unwrapped_line(text, mark.at) {
     @end(i, mark, :repeated)
   }
 

@@ -27,7 +27,7 @@ pub fn of(before: Str, splice: Splice, after: Str) -> Revision {
   if not is_paste_over_text(splice) { return Revision {} }
 
   (replaced, pasted) = (whole_lines(before, splice.span), whole_lines(after, splice.new_span()))
-  compared = drafts.compare(before, replaced, after, pasted, finest: :sentence)
+  compared = drafts.compare(before, replaced, after, pasted, finest: :sentence_in_line)
   is_same = Set.of(compared.edited.filter(it => it.before.of(before) == it.after.of(after)))
   kept = compared.kept + is_same.keys()
   changed = compared.edited.filter(it => not is_same.has(it))
@@ -44,8 +44,8 @@ pub fn of(before: Str, splice: Splice, after: Str) -> Revision {
     })
   })
 
-  olds = prose.divide(before, replaced, :paragraph)
-  news = prose.divide(after, pasted, :paragraph)
+  olds = prose.divide(before, replaced, :line)
+  news = prose.divide(after, pasted, :line)
   added_lines = insertions(news, origins(before, olds, after, news, kept), olds.size)
     .filter(span => not changed.any(it => it.after.overlaps(span)))
   edited_and_moved = compared.edited_and_moved.filter(
@@ -55,10 +55,7 @@ pub fn of(before: Str, splice: Splice, after: Str) -> Revision {
 }
 
 fn whole_lines(text: Str, span: Span) -> Span {
-  Span {
-    start: prose.paragraph_at(text, span.start).start,
-    end: prose.paragraph_at(text, span.end).end,
-  }
+  Span { start: prose.line_at(text, span.start).start, end: prose.line_at(text, span.end).end }
 }
 
 // The words that are still in order, and any that's once in each version, wherever it has gone.
@@ -92,7 +89,7 @@ fn is_beside_cut(before: Str, after: Str, sentence: Match, removed: [Span]) -> B
   })
 }
 
-// For each new paragraph, which of the old ones it is, if it's unchanged.
+// For each new line, which of the old ones it is, if it's unchanged.
 fn origins(before: Str, olds: [Span], after: Str, news: [Span], kept: [Match]) -> List<Int?> {
   old_starts = Map.of(kept, it => (it.after.start, it.before.start))
   news.map(span => {
@@ -102,16 +99,16 @@ fn origins(before: Str, olds: [Span], after: Str, news: [Span], kept: [Match]) -
   })
 }
 
-// The runs of changed paragraphs that can't be a rewrite, since the unchanged paragraph on each
+// The runs of changed lines that can't be a rewrite, since the unchanged line on each
 // side has lost no neighbor there.
-fn insertions(paragraphs: [Span], numbers: [Int?], old_count: Int) -> List<Span> {
-  // What lies beyond either end counts as an unchanged paragraph.
+fn insertions(lines: [Span], numbers: [Int?], old_count: Int) -> List<Span> {
+  // What lies beyond either end counts as an unchanged line.
   standing = Set.of(numbers.filter_map(it => it) + [-1, old_count])
   var runs = List<Span>(), first = 0, previous = -1
   for i, number in numbers + [some(old_count)] {
     next = number else continue
     if first < i and standing.has(previous + 1) and standing.has(next - 1) {
-      runs.push(Span { start: paragraphs[first].start, end: paragraphs[i - 1].end })
+      runs.push(Span { start: lines[first].start, end: lines[i - 1].end })
     }
 
     first = i + 1

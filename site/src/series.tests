@@ -24,7 +24,7 @@ test "a published story is read with today's head counts and wording" {
 }
 
 test "a blank story can't be published" {
-  text = each("", " \n", "\u{a0}\u{200b}")
+  text = each("", " \n", "\u{a0}\u{200b}", "\u{feff}")
   var book = in_hospital([], Story(text))
   book.start_follow_up()
   book.add_published(text)

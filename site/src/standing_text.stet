@@ -11,7 +11,7 @@ pub fn touched(before: Str, splice: Splice) -> Span {
   claim result.contains(splice.span)
   claim if splice.span.size() == 0 or splice.text.char_count() <= 1 { result == splice.span }
 
-  // It never reaches into another paragraph.
+  // It never reaches into another line.
   claim every at in result.start..result.end { splice.span.has(at) or before[at] != '\n' }
 
   if not revision.is_paste_over_text(splice) { return splice.span }

@@ -1,7 +1,7 @@
 // A story's text, and the links that say whom its passages are about.
 import json { Json }
 
-// A stretch of text, by byte offsets. `end` is just past its last byte.
+// Some of a text, by byte offsets. `end` is just past its last byte.
 pub data Span is Json { start: Size, end: Size } where start <= end
 
 pub fn Span.overlaps(self, other: Span) -> Bool {
