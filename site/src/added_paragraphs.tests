@@ -1,7 +1,7 @@
 // What becomes of a paragraph that a pasted draft adds.
 import test_tabs { css, open_tab }
-import ./drawn_stories { Paragraph, pasted_between, places, story_of, subjects }
-import ./helpers { passages, source_a, source_b }
+import ./drawn_stories { Paragraph, pasted_between, places, story_of }
+import ./helpers { passages, source_a, source_b, subjects }
 import ./page_helpers { counts, paste_draft, questions }
 import ./pasting_helpers { in_order, paragraph, redrafted, sample }
 import ./story { Story }

@@ -1,5 +1,5 @@
 import ./example
-import ./helpers { linked, source_a }
+import ./helpers { about_a }
 
 fn assessed(notebook: Notebook, source: SourceId) -> Assessment {
   assess(notebook, mentions.find(notebook.story.text, notebook.workplace), notebook.printed(source))
@@ -19,7 +19,7 @@ test "the example's driver has a count and a limit of his own" {
 fn follow_up(text: Str) -> Notebook {
   var book = example.open()
   book.start_follow_up()
-  Notebook { ..book, story: linked(text, [(text, source_a)]) }
+  Notebook { ..book, story: about_a(text) }
 }
 
 test "published details come first, and one that's repeated in the draft is one step" {

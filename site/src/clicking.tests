@@ -1,7 +1,6 @@
 // Which words a click picks, for the link buttons to act on.
 import test_tabs { css }
-import ./drawn_stories { subjects }
-import ./helpers { infirmary, linked, source_a, span_of }
+import ./helpers { infirmary, linked, source_a, span_of, subjects }
 import ./page_helpers { click_detail, counts, open_book }
 import ./picking
 import ./story { Span, Story }

@@ -1,11 +1,11 @@
 // The cards that cut a detail, as the page shows and applies them.
 import test_tabs { BrowserTab, css }
-import ./helpers { infirmary, linked, source_a }
+import ./helpers { about_a, infirmary }
 import ./page_helpers { card_counts, counts, open_book }
 
 with test_tabs
 
-fn open_draft(text: Str) -> BrowserTab { open_book(infirmary(linked(text, [(text, source_a)]))) }
+fn open_draft(text: Str) -> BrowserTab { open_book(infirmary(about_a(text))) }
 
 // Uses the card that shows a count, and returns the draft that it leaves.
 fn use_card(tab: BrowserTab, count: Str) -> Text {

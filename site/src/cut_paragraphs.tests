@@ -1,12 +1,10 @@
 // What becomes of a lightly edited sentence when a pasted draft cuts or adds text around it.
 import test_tabs { css, open_tab }
-import ./drawn_stories {
-  Linking, Paragraph, Sentence, Words, pasted_between, places, story_of, subjects,
-}
-import ./helpers { linked, passages, source_a, source_b, span_of }
+import ./drawn_stories { Linking, Paragraph, Sentence, Words, pasted_between, places, story_of }
+import ./helpers { linked, passages, source_a, source_b, span_of, subjects }
 import ./page_helpers { counts, paste_draft, questions, select_paragraph }
 import ./pasting_helpers { in_order, paragraph, redrafted, replaced, sample }
-import ./story { Span, Story, Subject }
+import ./story { Span, Story }
 
 test "an edited paragraph doesn't take the link of the one that's cut before it" with test_tabs {
   draft = in_order([1, 2, 3, 4, 5, 7]).replace("other work", "a new job")

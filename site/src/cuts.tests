@@ -1,6 +1,6 @@
 import ./clues
 import ./crowd { Topic }
-import ./helpers { infirmary, linked, passages, source_a, source_b }
+import ./helpers { about_a, infirmary, linked, passages, source_a, source_b }
 import ./rewording { Reworded }
 import ./story { Story }
 import ./workplace { Wording }
@@ -11,8 +11,6 @@ const joined = Topic.column(3)
 
 fn staff() -> Workplace { infirmary(Story("")).workplace }
 
-fn whole(text: Str) -> Story { linked(text, [(text, source_a)]) }
-
 // Says nothing of Source A under these topics.
 fn without(story: Story, topics: [Topic], place: Workplace) -> Reworded {
   plan = topics.filter_map(topic => rewording.options(place, topic).last())
@@ -20,12 +18,12 @@ fn without(story: Story, topics: [Topic], place: Workplace) -> Reworded {
 }
 
 fn tidied(text: Str) -> Text {
-  without(whole(text), [department, joined], staff()).story.text
+  without(about_a(text), [department, joined], staff()).story.text
 }
 
 test "each of the seven prepositions goes, with any \"the\"" {
   lead = each("in", "on", "at", "from", "of", "with", "since", "IN") + each(" ", " the ", "\nthe\n")
-  after = without(whole("A nurse {lead}oncology spoke."), [department], staff())
+  after = without(about_a("A nurse {lead}oncology spoke."), [department], staff())
   expect after.story.text == "A nurse spoke."
   expect after.changes.map(it => (it.before, it.after)) == [("{lead}oncology", "")]
 }
@@ -43,7 +41,7 @@ test "a preposition isn't taken from another paragraph, or from another detail" 
   expect tidied("What went on\n\nOncology closed.") == "What went on\n\nClosed."
   var place = staff()
   place.set_wording(role, Wording { phrase: "head of", kinds: ["nurse"] })
-  story = whole("The head of oncology spoke.")
+  story = about_a("The head of oncology spoke.")
   expect without(story, [department], place).story.text == "The head of spoke."
   expect without(story, [role, department], place).story.text == "The employee spoke."
 }
@@ -64,7 +62,7 @@ test "it stays before each of the nouns, and before any phrase of the first colu
     "employees",
   )
   blank = each(" ", "\n")
-  expect without(whole("One of the oncology{blank}{noun} left."), [department], place).story.text
+  expect without(about_a("One of the oncology{blank}{noun} left."), [department], place).story.text
     == "One of the{blank}{noun} left."
 }
 
@@ -72,12 +70,15 @@ test "it goes before a word that's only like one, or that's past a stop" {
   var place = staff()
   place.set_wording(role, Wording { phrase: "care worker", kinds: ["nurse", "porter"] })
   rest = each(" cares.", " care about it.", " wardens know.", ". Staff left.", "\n\nStaff left.")
-  expect without(whole("Two in oncology{rest}"), [department], place).story.text == "Two{rest}"
+  expect without(about_a("Two in oncology{rest}"), [department], place).story.text == "Two{rest}"
 }
 
 test "it stays before a noun that's reworded, or that's someone else" {
-  expect without(whole("One of the oncology nurses left."), [role, department], staff()).story.text
-    == "One of the employees left."
+  expect without(
+    about_a("One of the oncology nurses left."),
+    [role, department],
+    staff(),
+  ).story.text == "One of the employees left."
   story = linked("She told one of the oncology porters.", [
     ("oncology", source_a),
     ("porters", :someone_else),
@@ -166,7 +167,7 @@ test tidied {
 test "a noun that's cut too keeps no preposition" {
   var place = staff()
   if edit place.columns.get(1) is some(column) { column.catch_all = "" }
-  expect without(whole("One of the oncology nurses left."), [role, department], place).story.text
+  expect without(about_a("One of the oncology nurses left."), [role, department], place).story.text
     == "One left."
 }
 
@@ -177,7 +178,7 @@ test "a cut doesn't change what \"her\" becomes" {
     ("I told her last spring.", "I told the source."),
     ("I met her oncology team.", "I met the source’s team."),
   )
-  expect without(whole(text), [:gender, department, joined], staff()).story.text == left
+  expect without(about_a(text), [:gender, department, joined], staff()).story.text == left
 }
 
 test "the word that gets the capital keeps exactly its links" {
@@ -187,7 +188,7 @@ test "the word that gets the capital keeps exactly its links" {
   after = without(story, [department], staff()).story
   expect after.text == "Porters told a nurse."
   expect passages(after, source_a) == ["a nurse"] and passages(after, subject) == ["Porters"]
-  expect passages(without(whole(text), [department], staff()).story, source_a) == [after.text]
+  expect passages(without(about_a(text), [department], staff()).story, source_a) == [after.text]
 }
 
 test "a cut before a word that the card also changes lists only its own words and article" {
@@ -198,13 +199,13 @@ test "a cut before a word that the card also changes lists only its own words an
     ("An oncology 2019 ward shut.", "A ward shut.", "An oncology>A|2019>"),
     ("An oncology ward shut.", "A ward shut.", "An oncology ward>A ward"),
   )
-  after = without(whole(text), [role, department, joined], staff())
+  after = without(about_a(text), [role, department, joined], staff())
   expect after.story.text == left
   expect after.changes.map(it => "{it.before}>{it.after}").join("|") == listed
 }
 
 test "a word that's been reworded gets the capital too" {
-  after = without(whole("In oncology, a nurse saw it."), [role, department], staff())
+  after = without(about_a("In oncology, a nurse saw it."), [role, department], staff())
   expect after.story.text == "An employee saw it."
   expect after.changes.map(it => (it.before, it.after))
     == [("In oncology", ""), ("a nurse", "an employee")]

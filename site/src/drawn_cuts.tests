@@ -1,5 +1,5 @@
 // What must hold of every card, on drafts that are drawn from scraps.
-import ./helpers { infirmary, linked, source_a }
+import ./helpers { about_a, infirmary }
 import ./suggestions { Suggestion }
 import ./words
 
@@ -50,7 +50,7 @@ fn text_of(pieces: [Piece], has_gaps: Bool = false) -> Text {
 
 // With a limit of 27, a card has to drop every detail.
 fn cards(text: Str, limit: u8) -> List<Suggestion> {
-  book = infirmary(linked(text, [(text, source_a)]))
+  book = infirmary(about_a(text))
   suggestions.find(book.story, book.workplace, 0, limit)
 }
 

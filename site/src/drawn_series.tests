@@ -1,13 +1,7 @@
 // Series for generated tests, and a slow model that asks each of the hospital's staff in turn.
-import ./helpers { hospital, linked, source_a, source_b }
+import ./helpers { hospital, in_hospital, source_a, source_b }
 import ./notebook { Notebook }
 import ./story { Span, Story }
-
-pub fn in_hospital(published: List<Story>, story: Story) -> Notebook {
-  Notebook { ..notebook.blank(), story, workplace: hospital(), published }
-}
-
-pub fn about_a(text: Str) -> Story { linked(text, [(text, source_a)]) }
 
 pub table Line | text: Str                 | is_pronoun: Bool {
   manager      | "A manager spoke."        | false

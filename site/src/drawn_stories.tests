@@ -53,12 +53,6 @@ pub fn story_of(paragraphs: [Text], linkings: [Linking]) -> Story {
   story
 }
 
-// Whom each byte of a span is about.
-pub fn subjects(story: Story, span: Span) -> List<List<Subject>> {
-  everyone: List<Subject> = [source_a, source_b, :someone_else]
-  List.filled_by(span.size(), i => everyone.filter(it => story.is_about(span.start + i, it)))
-}
-
 // Pastes over all of a story but `head` bytes at its start and `tail` at its end, which the draft
 // has too. An edge that's inside a character moves outward.
 pub fn pasted_between(story: Story, draft: Str, head: Size, tail: Size) -> Story {

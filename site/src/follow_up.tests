@@ -1,6 +1,5 @@
 import test_tabs { BrowserTab, css, open_tab }
-import ./drawn_series { about_a }
-import ./helpers { example_published }
+import ./helpers { about_a, example_published }
 import ./page_helpers {
   card_counts, choose, counts, headline, open_book, questions, start_follow_up, write_for_a,
 }

@@ -1,8 +1,6 @@
 // The suggestions for a draft, once other stories have been published.
-import ./drawn_series {
-  Line, Lines, Series, about_a, book_from, in_hospital, is_true_of, model_count, said,
-}
-import ./helpers { linked, source_a, source_b }
+import ./drawn_series { Line, Lines, Series, book_from, is_true_of, model_count, said }
+import ./helpers { about_a, in_hospital, linked, source_a, source_b }
 import ./notebook { Notebook }
 import ./suggestions { Suggestion }
 import ./verdict { Limit }

@@ -1,5 +1,5 @@
 import test_tabs { css }
-import ./helpers { book_of, example_about, linked, source_a }
+import ./helpers { about_a, book_of, example_about, linked, source_a }
 import ./mentions
 import ./notebook { Notebook }
 import ./page_helpers { headline, open_book }
@@ -34,7 +34,7 @@ const titles: List<(Text, Gender, Text)> = [
 test "each title gives its gender, and has a rewording that doesn't" {
   (title, gender, neutral) = each(titles)
   text = "The {title} spoke."
-  book = book_of(linked(text, [(text, source_a)]), 1, [("clerk", 3, 4)])
+  book = book_of(about_a(text), 1, [("clerk", 3, 4)])
   expect book.count(0) == if gender == :woman { 3 } else { 4 }
   expect suggestions.find(book.story, book.workplace, 0, 5).map(it => (it.story.text, it.count))
     == [("The {neutral} spoke.", 7)]
@@ -43,18 +43,18 @@ test "each title gives its gender, and has a rewording that doesn't" {
 test "a title that's also a kind of staff gives both details" {
   (title, gender, _) = each(titles)
   text = "The {title} spoke."
-  book = book_of(linked(text, [(text, source_a)]), 1, [(title, 1, 2), ("clerk", 30, 40)])
+  book = book_of(about_a(text), 1, [(title, 1, 2), ("clerk", 30, 40)])
   expect book.count(0) == if gender == :woman { 1 } else { 2 }
 }
 
 test "a wife or a daughter is too often someone else to give a gender" {
   text = "The {each("wife", "wives", "daughter", "daughters")} spoke."
-  expect book_of(linked(text, [(text, source_a)]), 1, [("clerk", 3, 4)]).count(0) == 7
+  expect book_of(about_a(text), 1, [("clerk", 3, 4)]).count(0) == 7
 }
 
 // A story that's all Source A's, where 3 women and 4 men work, and a phrase that she has added.
 fn with_phrase(text: Str, phrase: Str, gender: Gender) -> Notebook {
-  var book = book_of(linked(text, [(text, source_a)]), 1, [("clerk", 2, 3), ("host", 1, 1)])
+  var book = book_of(about_a(text), 1, [("clerk", 2, 3), ("host", 1, 1)])
   book.workplace.set_wording(:gender, Wording { phrase, kinds: [gender.name] })
   book
 }

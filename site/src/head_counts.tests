@@ -1,5 +1,5 @@
 import test_tabs { BrowserTab, css, open_tab, role, wait }
-import ./helpers { infirmary, linked, source_a }
+import ./helpers { about_a, infirmary }
 import ./page_helpers { card_counts, headline, open_book }
 
 with test_tabs
@@ -65,7 +65,7 @@ test "so does a limit, which stays as it was" {
 
 test "the largest limit and the largest head count are accepted" {
   text = "A nurse saw it."
-  tab = open_book(infirmary(linked(text, [(text, source_a)])))
+  tab = open_book(infirmary(about_a(text)))
   enter(tab, "Limit", "100000")
   expect tab.is_visible("Too few people fit") and card_counts(tab).is_empty()
   expect tab.has_text(css(".suggestions"), "the whole staff is only 28.")

@@ -16,10 +16,18 @@ pub fn linked(text: Str, passages: [(Str, Subject)]) -> Story {
   story
 }
 
+pub fn about_a(text: Str) -> Story { linked(text, [(text, source_a)]) }
+
 // The text of each link to a subject, in the story's order.
 pub fn passages(story: Story, subject: Subject) -> List<Text> {
   links = story.links.filter(link => link.subject == subject).sorted_by(link => link.span.start)
   links.map(link => Text(link.span.of(story.text)))
+}
+
+// Whom each byte of a span is about.
+pub fn subjects(story: Story, span: Span) -> List<List<Subject>> {
+  everyone: List<Subject> = [source_a, source_b, :someone_else]
+  List.filled_by(span.size(), i => everyone.filter(it => story.is_about(span.start + i, it)))
 }
 
 pub const source_a = Subject.source(0)
@@ -46,6 +54,10 @@ pub fn hospital() -> Workplace {
   }
 
   place
+}
+
+pub fn in_hospital(published: List<Story>, story: Story) -> Notebook {
+  Notebook { ..notebook.blank(), story, workplace: hospital(), published }
 }
 
 // A new story with 28 staff, of whom 17 are nurses. Only Role has words that fit everyone.

@@ -1,7 +1,6 @@
 // What becomes of published stories as sources go, and as the work is saved, replaced or erased.
 import json
 import test_tabs { css, open_tab, role }
-import ./drawn_series { about_a }
 import ./example
 import ./helpers { example_published }
 import ./page_helpers {

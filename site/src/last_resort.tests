@@ -1,7 +1,7 @@
 // The suggestion that's offered when the search finds none.
 import ./clues
 import ./crowd
-import ./helpers { book_of, hospital, linked, passages, source_a, source_b }
+import ./helpers { about_a, book_of, hospital, linked, passages, source_a, source_b }
 import ./mentions
 import ./story { Span, Story, Subject }
 import ./suggestions
@@ -39,7 +39,7 @@ test "a gap is left where a cut would give the source the next word's detail" {
 
 test "a gap is left where the neutral word is itself too rare a kind" {
   text = "The waitress spoke."
-  book = book_of(linked(text, [(text, source_a)]), 1, [("server", 2, 2), ("cook", 1, 30)])
+  book = book_of(about_a(text), 1, [("server", 2, 2), ("cook", 1, 30)])
   expect [3, 4]
       .flat_map(limit => suggestions.find(book.story, book.workplace, 0, limit))
       .map(it => (it.story.text, it.count))

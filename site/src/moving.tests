@@ -1,16 +1,14 @@
 // What becomes of links when text is dragged, or is cut and pasted.
 import test_tabs { BrowserTab, css, open_tab }
 import ./clipping { Clipping }
-import ./drawn_stories { subjects }
-import ./helpers { infirmary, linked, passages, source_a, source_b, span_of }
+import ./helpers { about_a, infirmary, linked, passages, source_a, source_b, span_of, subjects }
 import ./page_helpers {
   counts, open_book, point_at_words, put_caret_before, questions, select_paragraph, select_words,
 }
-import ./pasting_helpers { paragraph, sample }
+import ./pasting_helpers { paragraph, pasted_with, sample }
 import ./picking
 import ./prose
 import ./story { Span, Story, Subject }
-import ./typing
 import ./words
 
 fn open_example() -> BrowserTab {
@@ -92,17 +90,12 @@ test "a sentence that's cut keeps its link, though another is dragged before it'
   expect counts(tab) == ["Source A 17", "Source B 11"]
 }
 
-fn edited(story: Story, span: Span, text: Str, edit clipping: Clipping) -> Story {
-  whole = story.text[..span.start] + text + story.text[span.end..]
-  typing.follow(story, whole, span, span.start + text.size, edit clipping)
-}
-
 // Cuts some words, and pastes them after others.
 fn moved(story: Story, part: Str, lead: Str) -> Story {
   var clipping = Clipping {}
-  rest = edited(story, span_of(story.text, part), "", edit clipping)
+  rest = pasted_with(story, span_of(story.text, part), "", edit clipping)
   at = span_of(rest.text, lead).end
-  edited(rest, Span { start: at, end: at }, part, edit clipping)
+  pasted_with(rest, Span { start: at, end: at }, part, edit clipping)
 }
 
 const nurse = "A nurse saw it. Nobody came."
@@ -208,7 +201,7 @@ test "wherever a linked sentence is moved, it and every other word keep exactly 
   if subjects(story, span).all(it => it.is_empty()) { return }
   var clipping = Clipping {}
   cut = if move.takes_blanks { prose.with_blanks(story.text, span) } else { span }
-  rest = edited(story, cut, "", edit clipping)
+  rest = pasted_with(story, cut, "", edit clipping)
 
   at = rest.text.first_bytes(move.place % (rest.text.size + 1)).size
   over = if move.is_over_word {
@@ -219,7 +212,7 @@ test "wherever a linked sentence is moved, it and every other word keep exactly 
 
   place = over else Span { start: at, end: at }
   pasted = "{move.lead.text}{text}{move.tail.text}"
-  after = edited(rest, place, pasted, edit clipping)
+  after = pasted_with(rest, place, pasted, edit clipping)
   landed = Span { start: 0, end: text.size }.shifted(place.start + move.lead.text.size)
   expect subjects(after, landed) == subjects(story, span)
   if over is none {
@@ -264,7 +257,7 @@ test "any text can be clicked in, and any part of it moved, without losing its s
 ) {
   set_time_limit(120s)
   text = drawn.map(it => scraps[it % scraps.size]).join("")
-  story = linked(text, [(text, source_a)])
+  story = about_a(text)
   start = text.first_bytes(from % (text.size + 1)).size
   cut = Span { start, end: start + text[start..].first_bytes(to).size }
   if picking.passage(Story(text), Span { start, end: start }, :someone_else) is some(span) {
@@ -272,9 +265,9 @@ test "any text can be clicked in, and any part of it moved, without losing its s
   }
 
   var clipping = Clipping {}
-  rest = edited(story, cut, "", edit clipping)
+  rest = pasted_with(story, cut, "", edit clipping)
   part = cut.of(text).trim()
-  after = edited(rest, Span { start: 0, end: 0 }, "{lead.text}{part}", edit clipping)
+  after = pasted_with(rest, Span { start: 0, end: 0 }, "{lead.text}{part}", edit clipping)
   if part.size >= 8 and not part.is_blank() {
     expect after.is_all_about(span_of(after.text, part), source_a)
   }

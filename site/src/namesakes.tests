@@ -1,5 +1,5 @@
 // A phrase under Wording can have the same name as a kind of staff.
-import ./helpers { book_of, linked, source_a }
+import ./helpers { about_a, book_of }
 import ./notebook { Notebook }
 import ./suggestions
 import ./workplace { Wording }
@@ -15,7 +15,7 @@ const names: List<List<Text>> = [
 // Two people are of the kind, and the phrase is for 31 managers and clerks.
 fn with_namesake(text: Str, kind: Text, phrase: Text) -> Notebook {
   rows: List<(Text, u8, u8)> = [("manager", 1, 0), (kind, 1, 1), ("clerk", 10, 20), ("cook", 9, 9)]
-  var book = book_of(linked(text, [(text, source_a)]), 1, rows)
+  var book = book_of(about_a(text), 1, rows)
   book.workplace.set_wording(:column(1), Wording { phrase, kinds: ["manager", "clerk"] })
   book
 }

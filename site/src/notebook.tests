@@ -1,7 +1,5 @@
-import ./helpers { hospital, linked, source_a, source_b }
+import ./helpers { about_a, hospital, in_hospital, linked, source_a, source_b }
 import ./story { Splice }
-
-fn in_hospital(story: Story) -> Notebook { Notebook { ..blank(), story, workplace: hospital() } }
 
 fn addition(at: Size, text: Str) -> Splice { Splice { span: Span { start: at, end: at }, text } }
 
@@ -18,21 +16,21 @@ spec fn only_adds(book: Notebook, typed: Splice) -> Bool {
 }
 
 test "a word that's typed in a source's passage is counted" {
-  book = in_hospital(linked("A manager spoke.", [("A manager spoke.", source_a)]))
+  book = in_hospital([], about_a("A manager spoke."))
   typed = addition(2, "female ")
   expect book.count(0) == 7 and after(book, typed).count(0) == 2
   claim only_adds(book, typed)
 }
 
 test "text that changes a detail isn't only added, and can raise the count" {
-  book = in_hospital(linked("A female manager.", [("A female manager.", source_a)]))
+  book = in_hospital([], about_a("A female manager."))
   typed = addition(9, "assistant ")
   expect book.count(0) == 2 and after(book, typed).count(0) == 3
   claim not only_adds(book, typed)
 }
 
 test "so can text that parts a pronoun from the source who comes later in its sentence" {
-  book = in_hospital(linked("As she left, a manager spoke.", [("a manager", source_a)]))
+  book = in_hospital([], linked("As she left, a manager spoke.", [("a manager", source_a)]))
   typed = addition(12, "\n\n")
   expect book.count(0) == 2 and after(book, typed).count(0) == 7
   claim not only_adds(book, typed)
@@ -65,7 +63,7 @@ test "a sentence that's added before or after any other changes no detail, and r
   added: Sentence,
 ) {
   set_time_limit(120s)
-  var book = in_hospital(Story(lines.map(it => Text(it.sentence.text)).join("")))
+  var book = in_hospital([], Story(lines.map(it => Text(it.sentence.text)).join("")))
   var starts: List<Size> = [0]
   for i, line in lines {
     text = line.sentence.text

@@ -1,7 +1,7 @@
 // What becomes of links when some or all of a story is selected and pasted over.
 import ./clipping { Clipping }
 import ./drawn_stories { places }
-import ./helpers { linked, passages, source_a, source_b, span_of }
+import ./helpers { linked, passages, source_a, source_b, span_of, subjects }
 import ./pasting_helpers { in_order, paragraph, pasted, redrafted, replaced, sample }
 import ./story { Span, Story, Subject }
 import ./typing
@@ -77,9 +77,9 @@ test "with every paragraph edited, any two can swap or one can move, and each wo
   texts = order.map(number => paragraph(number).replace_first(" ", " new "))
   revised = redrafted(sample, texts.join("\n\n"))
   for i, place in places(texts) {
-    was = drawn_stories.subjects(sample, span_of(sample.text, paragraph(order[i])))[0]
+    was = subjects(sample, span_of(sample.text, paragraph(order[i])))[0]
     for word in words.within(revised.text, place) {
-      now = drawn_stories.subjects(revised, word.span)[0]
+      now = subjects(revised, word.span)[0]
 
       // A new word may be asked about where the old ones are someone else's.
       expect now == was or (word.lower == "new" and was == [:someone_else] and now.is_empty())
@@ -235,13 +235,6 @@ fn story_of(lines: [Line]) -> Story {
   story
 }
 
-// Whom each byte of some words is about.
-fn subjects(story: Story, words: Str) -> List<List<Subject>> {
-  span = span_of(story.text, words)
-  everyone: List<Subject> = [source_a, source_b, :someone_else]
-  List.filled_by(span.size(), i => everyone.filter(it => story.is_about(span.start + i, it)))
-}
-
 test "pasting any run of sentences back in any order changes nobody's links" (
   drawn: List<Line>,
   left_before: u8,
@@ -255,7 +248,9 @@ test "pasting any run of sentences back in any order changes nobody's links" (
   shuffled = lines[from..to].sorted_by(line => line.new_place)
   revised = pasted(story, selected, written(shuffled, it => it.ends_paragraph))
   for line in lines {
-    expect subjects(revised, line.sentence.text) == subjects(story, line.sentence.text)
+    text = line.sentence.text
+    expect subjects(revised, span_of(revised.text, text))
+      == subjects(story, span_of(story.text, text))
   }
 
   // Each sentence has a word in any link that it has, so a link without one is a stray.

@@ -4,10 +4,16 @@ import ./helpers { span_of }
 import ./story { Span, Story }
 import ./typing
 
-pub fn pasted(story: Story, selected: Span, text: Str) -> Story {
-  var clipping = Clipping {}
+// Puts text in the selection's place, on a page that remembers what was last cut.
+pub fn pasted_with(story: Story, selected: Span, text: Str, edit clipping: Clipping) -> Story {
   whole = story.text[..selected.start] + text + story.text[selected.end..]
   typing.follow(story, whole, selected, selected.start + text.size, edit clipping)
+}
+
+// The same, when nothing has been cut.
+pub fn pasted(story: Story, selected: Span, text: Str) -> Story {
+  var clipping = Clipping {}
+  pasted_with(story, selected, text, edit clipping)
 }
 
 pub fn redrafted(story: Story, text: Str) -> Story {

@@ -1,6 +1,5 @@
 import test_tabs { css, open_tab, role }
-import ./drawn_series { about_a }
-import ./helpers { example_published }
+import ./helpers { about_a, example_published }
 import ./page_helpers { card_counts, counts, open_book, paste_in_story, questions, start_follow_up }
 import ./story { Story }
 

@@ -1,12 +1,12 @@
 // What a card does to the words in a quotation, and to those after one.
 import test_tabs
-import ./helpers { book_of, infirmary, linked, source_a }
+import ./helpers { about_a, book_of, infirmary }
 import ./page_helpers { card_counts, open_book }
 import ./suggestions
 
 // The draft that's left by the card that shows a count.
 fn left_by(count: Int, text: Str) -> Text? {
-  book = infirmary(linked(text, [(text, source_a)]))
+  book = infirmary(about_a(text))
   suggestions.find(book.story, book.workplace, 0, 5)
     .first_where(it => it.count == count)?.story.text
 }
@@ -24,7 +24,7 @@ test "a gap replaces a detail in a quotation, however that's wrapped or marked" 
 
 test "new words in a wrapped quotation are in square brackets" with test_tabs {
   text = "“I saw the charts.\nI was a nurse in oncology then.\n\n“It was wrong.”"
-  tab = open_book(infirmary(linked(text, [(text, source_a)])))
+  tab = open_book(infirmary(about_a(text)))
   expect card_counts(tab) == ["17", "14"]
   tab.click("Use this: [an employee]")
   expect tab.value("Story") == text.replace("a nurse", "[an employee]")
@@ -121,7 +121,7 @@ fn draft(paragraphs: [Paragraph], said: Str, told: Str) -> Text {
 
 // Uses the card that drops every detail under Department, or under Role.
 fn reworded(text: Str, column: Int, kind: Text) -> Text {
-  book = book_of(linked(text, [(text, source_a)]), column, [(kind, 1, 0), ("other", 9, 9)])
+  book = book_of(about_a(text), column, [(kind, 1, 0), ("other", 9, 9)])
   suggestions.find(book.story, book.workplace, 0, 5).first()?.story.text else text
 }
 

@@ -1,5 +1,5 @@
 import ./clues
-import ./helpers { hospital, linked, passages, source_a }
+import ./helpers { about_a, hospital, linked, passages, source_a }
 
 fn vaguest(topic: Topic) -> Broadening {
   options(hospital(), topic).last() else panic("every topic can be dropped")
@@ -21,7 +21,7 @@ test "every mention of the source is reworded, and nobody else's" {
 
 test "a wording only replaces phrases that it's broader than" {
   text = "A nurse, or a manager, or an administrator."
-  after = reworded(linked(text, [(text, source_a)]), options(hospital(), :column(1))[..1])
+  after = reworded(about_a(text), options(hospital(), :column(1))[..1])
   expect after.story.text == "A nurse, or an administrator, or an administrator."
 }
 

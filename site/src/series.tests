@@ -1,5 +1,5 @@
-import ./drawn_series { Lines, Series, about_a, book_from, in_hospital, model_count, said }
-import ./helpers { linked, source_a, source_b }
+import ./drawn_series { Lines, Series, book_from, model_count, said }
+import ./helpers { about_a, in_hospital, linked, source_a, source_b }
 import ./workplace { Wording }
 
 test "a count combines every published story and the draft" {

@@ -1,5 +1,4 @@
-import ./drawn_stories { subjects }
-import ./helpers { linked, passages, source_a, source_b, span_of }
+import ./helpers { linked, passages, source_a, source_b, span_of, subjects }
 import ./pasting_helpers { pasted }
 import ./story { Subject }
 import ./words

@@ -1,10 +1,10 @@
-import ./drawn_stories { places, subjects }
-import ./helpers { hospital, linked, source_a, source_b, span_of }
+import ./drawn_stories { places }
+import ./helpers { about_a, hospital, linked, source_a, source_b, span_of, subjects }
 import ./story { Subject }
 import ./workplace { Column, Row, Wording }
 
 fn suggested(text: Str, place: Workplace, limit: Limit) -> List<(Text, Int)> {
-  find(linked(text, [(text, source_a)]), place, 0, limit).map(it => (it.story.text, it.count))
+  find(about_a(text), place, 0, limit).map(it => (it.story.text, it.count))
 }
 
 const telling = "A manager said she joined last spring."
@@ -185,7 +185,7 @@ test "any story's count matches the model, and a low one has a way out if it cou
 ) {
   set_time_limit(120s)
   text = "Then {pieces.map(piece => piece.text).join(" ")}"
-  story = linked(text, [(text, source_a)])
+  story = about_a(text)
   count = crowd.count(hospital().groups(), clues.details_about(story, hospital(), 0))
   expect count == model_count(pieces)
   expect find(story, hospital(), 0, limit).is_empty() == (count > limit or not is_possible(pieces))

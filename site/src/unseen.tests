@@ -4,7 +4,7 @@ import random
 import test_tabs { css, open_tab }
 import ./clues
 import ./example
-import ./helpers { book_of, infirmary, linked, passages, source_a, source_b }
+import ./helpers { about_a, book_of, infirmary, linked, passages, source_a, source_b }
 import ./mentions
 import ./page_helpers { card_counts, counts, headline, open_backup_in, open_book, paste_draft }
 import ./pasting_helpers { in_order, paragraph, pasted, redrafted, replaced, sample }
@@ -32,7 +32,7 @@ test "a character that doesn't show hides no detail, and is reworded with it" wi
 test "a ligature is read as its letters, and those in other words stay" with test_tabs {
   text = "A ﬁnance oﬃcer saw the ﬁles."
   rows: List<(Text, u8, u8)> = [("finance officer", 1, 1), ("clerk", 20, 18)]
-  tab = open_book(book_of(linked(text, [(text, source_a)]), 1, rows))
+  tab = open_book(book_of(about_a(text), 1, rows))
   expect headline(tab) == "2 of 40 fit Source A" and card_counts(tab) == ["40"]
   tab.click(css(".suggestions li button"))
   expect tab.value("Story") == "An employee saw the ﬁles."
@@ -222,7 +222,7 @@ test "a draft that's edited as well as disguised keeps its links, whole or in pa
 test "a wording that was saved before words were read as they look keeps its kinds" with test_tabs {
   text = "A trucker spoke."
   rows: List<(Text, u8, u8)> = [("dri\u{ad}vers", 1, 2), ("ﬂeet oﬃcer", 4, 0), ("clerk", 20, 18)]
-  var book = book_of(linked(text, [(text, source_a)]), 1, rows)
+  var book = book_of(about_a(text), 1, rows)
   if edit book.workplace.columns.get(1) is some(role) {
     role.wordings = [Wording { phrase: "trucker", kinds: ["dri ver", "ﬂeet oﬃcer", "gone"] }]
   }

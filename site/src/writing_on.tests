@@ -1,6 +1,6 @@
 // What's written after a dash, an ellipsis or a blank line mustn't change a detail before it.
 import test_tabs
-import ./helpers { book_of, infirmary, linked, source_a }
+import ./helpers { about_a, book_of, infirmary }
 import ./mentions { Mention }
 import ./notebook { Notebook }
 import ./page_helpers { counts, open_book }
@@ -8,7 +8,7 @@ import ./story { Story }
 import ./workplace { Wording }
 
 fn with_assistants(text: Str) -> Notebook {
-  book_of(linked(text, [(text, source_a)]), 1, [("assistant", 1, 0), ("assistant manager", 20, 0)])
+  book_of(about_a(text), 1, [("assistant", 1, 0), ("assistant manager", 20, 0)])
 }
 
 test "an assistant doesn't become an assistant manager" {
@@ -32,7 +32,7 @@ test "the warning stays as she writes on past a dash" with test_tabs {
 
 test "a phrase is still read across a hyphen, a line break or a bracket" {
   text = "A nurse on the night{each("-shift", "–shift", "\nshift", " [shift]")} saw it."
-  expect infirmary(linked(text, [(text, source_a)])).count(0) == 2
+  expect infirmary(about_a(text)).count(0) == 2
 }
 
 // The rest draws a table's phrases, and a story from the same few words.
@@ -86,5 +86,5 @@ test "words after a dash, an ellipsis or a blank line never change an earlier de
 test "a phrase that has a hyphen, a dash or an ellipsis there itself is read across one" {
   kind = "night{each("-", "–", " - ", " – ", "--", "… ")}shift"
   text = "the night{each(" - ", " – ", " -- ", "… ", " […] ", " ", "-")}shift"
-  expect book_of(linked(text, [(text, source_a)]), 1, [(kind, 1, 0), ("day", 9, 0)]).count(0) == 1
+  expect book_of(about_a(text), 1, [(kind, 1, 0), ("day", 9, 0)]).count(0) == 1
 }
