@@ -1,6 +1,7 @@
 // What becomes of a paragraph that a pasted draft adds.
 import test_tabs { css, open_tab }
-import ./drawn_stories { Paragraph, pasted_between, places, story_of }
+import ./drawn_links { as_paragraphs, places, story_of }
+import ./drawn_stories { Paragraph, pasted_between }
 import ./helpers { passages, source_a, source_b, subjects }
 import ./page_helpers { counts, paste_draft, questions }
 import ./pasting_helpers { in_order, paragraph, redrafted, sample }
@@ -111,7 +112,7 @@ test "whatever paragraphs are added, and whatever is selected, only the old ones
   first_added = entries.find_where(it => it.is_added) else return
   last_added = entries.find_last_where(it => it.is_added) else return
   (old_texts, new_texts) = (olds.map(it => it.text()), entries.map(it => it.paragraph.text()))
-  story = story_of(old_texts, olds.map(it => it.linking))
+  story = story_of(as_paragraphs(olds.map(it => it.passage())))
 
   // The selection takes in each place where a paragraph is added, and any amount more.
   same_head = new_texts[..first_added].join("\n\n").size

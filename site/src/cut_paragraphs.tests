@@ -1,6 +1,7 @@
 // What becomes of a lightly edited sentence when a pasted draft cuts or adds text around it.
 import test_tabs { css, open_tab }
-import ./drawn_stories { Linking, Paragraph, Sentence, Words, pasted_between, places, story_of }
+import ./drawn_links { Linking, Passage, as_paragraphs, places, story_of }
+import ./drawn_stories { Paragraph, Sentence, Words, pasted_between }
 import ./helpers { linked, passages, source_a, source_b, span_of, subjects }
 import ./page_helpers { counts, paste_draft, questions, select_paragraph }
 import ./pasting_helpers { in_order, paragraph, redrafted, replaced, sample }
@@ -155,10 +156,10 @@ test "whatever is cut or added around a lightly edited sentence, its words keep 
 ) {
   (old_words, new_words) = (draft.old_words(), draft.new_words())
   (was, now) = (draft.paragraph(old_words), draft.paragraph(new_words))
-  var olds = others.map(it => it.text()), linkings = others.map(it => it.linking)
-  place = Int(own_place) % (olds.size + 1)
-  olds.insert(place, was)
-  linkings.insert(place, draft.linking)
+  var paragraphs = others.map(it => it.passage())
+  place = Int(own_place) % (paragraphs.size + 1)
+  paragraphs.insert(place, Passage { text: was, linking: draft.linking })
+  olds = paragraphs.map(it => it.text)
   var news = copy olds
   news[place] = now
   match around {
@@ -169,7 +170,7 @@ test "whatever is cut or added around a lightly edited sentence, its words keep 
     :much_cut_and_added => news = ["Nothing else was left of it. ".repeat(9).trim(), now]
   }
 
-  var story = story_of(olds, linkings)
+  var story = story_of(as_paragraphs(paragraphs))
   old_spans =
     List.filled_by(old_words.size, i => word_span(old_words, i, places(olds)[place].start))
   for i, tag in draft.tags[..min(draft.tags.size, old_spans.size)] {

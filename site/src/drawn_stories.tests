@@ -1,7 +1,7 @@
 // Stories for generated tests. They have few words, so their paragraphs often begin and end alike.
-import ./helpers { source_a, source_b }
+import ./drawn_links { Linking, Passage }
 import ./pasting_helpers { pasted }
-import ./story { Span, Story, Subject }
+import ./story { Span, Story }
 
 pub type Word = the | a | manager | driver | said | she | logs | were | cold
 pub type Words = List<Word> where it.size <= 5
@@ -14,44 +14,13 @@ pub fn Sentence.text(self) -> Text {
   if @is_quoted { "“{text}”" } else { text }
 }
 
-pub type Linking = unlinked | to_a | to_b | to_both | to_someone_else | first_word | run_on
-
 pub data Paragraph { first: Sentence, second: Sentence?, linking: Linking }
 
 pub fn Paragraph.text(self) -> Text {
   if @second is some(second) { "{@first.text()} {second.text()}" } else { @first.text() }
 }
 
-// Where each of these paragraphs is, once they're joined.
-pub fn places(paragraphs: [Text]) -> List<Span> {
-  var spans = List<Span>(), start = 0
-  for text in paragraphs {
-    spans.push(Span { start, end: start + text.size })
-    start += text.size + 2
-  }
-
-  spans
-}
-
-pub fn story_of(paragraphs: [Text], linkings: [Linking]) -> Story {
-  var story = Story(paragraphs.join("\n\n"))
-  for i, whole in places(paragraphs) {
-    opening = Span { ..whole, end: whole.start + paragraphs[i].cut(' ').0.size }
-    links: List<(Span, Subject)> = match linkings[i] {
-      :unlinked => []
-      :to_a => [(whole, source_a)]
-      :to_b => [(whole, source_b)]
-      :to_both => [(whole, source_a), (whole, source_b)]
-      :to_someone_else => [(whole, :someone_else)]
-      :first_word => [(whole, source_a), (opening, :someone_else)]
-      :run_on => [(Span { start: 0, end: whole.end }, source_a)]
-    }
-
-    for (span, subject) in links { story.link(span, subject) }
-  }
-
-  story
-}
+pub fn Paragraph.passage(self) -> Passage { Passage { text: @text(), linking: @linking } }
 
 // Pastes over all of a story but `head` bytes at its start and `tail` at its end, which the draft
 // has too. An edge that's inside a character moves outward.

@@ -1,6 +1,7 @@
 // What becomes of links when text is dragged, or is cut and pasted.
 import test_tabs { BrowserTab, css, open_tab }
 import ./clipping { Clipping }
+import ./drawn_links { Linking, Passage, story_of }
 import ./helpers { about_a, infirmary, linked, passages, source_a, source_b, span_of, subjects }
 import ./page_helpers {
   counts, open_book, point_at_words, put_caret_before, questions, select_paragraph, select_words,
@@ -8,7 +9,7 @@ import ./page_helpers {
 import ./pasting_helpers { paragraph, pasted_with, sample }
 import ./picking
 import ./prose
-import ./story { Span, Story, Subject }
+import ./story { Span, Story }
 import ./words
 
 fn open_example() -> BrowserTab {
@@ -151,32 +152,14 @@ const sentences: List<Text> = [
 
 const gaps: List<Text> = [" ", "\n", "\n\n", "\u{a0}", "  "]
 
-type Linking = unlinked | to_a | to_b | to_both | to_someone_else | first_word | run_on
-
 data Line { sentence: u8, gap: u8, linking: Linking }
 type Lines = List<Line> where it.size <= 5
 
-fn story_of(lines: [Line]) -> (Story, List<Text>) {
-  distinct = Map.of(lines, it => (sentences[it.sentence % sentences.size], it))
-  var story = Story(distinct.map((text, it) => text + gaps[it.gap % gaps.size]).join(""))
-  for text, it in distinct {
-    whole = span_of(story.text, text)
-    links: List<(Span, Subject)> = match it.linking {
-      :unlinked => []
-      :to_a => [(whole, source_a)]
-      :to_b => [(whole, source_b)]
-      :to_both => [(whole, source_a), (whole, source_b)]
-      :to_someone_else => [(whole, :someone_else)]
-      :first_word => [
-        (Span { ..whole, end: whole.start + words.split(text)[0].span.end }, source_b),
-      ]
-      :run_on => [(Span { start: 0, end: whole.end }, source_a)]
-    }
-
-    for (span, subject) in links { story.link(span, subject) }
-  }
-
-  (story, distinct.keys())
+// No sentence comes twice, so each can be found by its text.
+fn written(lines: [Line]) -> List<Passage> {
+  Map
+    .of(lines, it => (sentences[it.sentence % sentences.size], it))
+    .map((text, it) => Passage { text, linking: it.linking, gap: gaps[it.gap % gaps.size] })
 }
 
 // A browser may take the blanks beside what's moved, and add others where it lands.
@@ -194,7 +177,8 @@ test "wherever a linked sentence is moved, it and every other word keep exactly 
   move: Move,
 ) {
   set_time_limit(120s)
-  (story, texts) = story_of(lines)
+  drawn = written(lines)
+  (story, texts) = (story_of(drawn), drawn.map(it => it.text))
   if texts.is_empty() { return }
   text = texts[chosen % texts.size]
   span = span_of(story.text, text)
@@ -230,7 +214,8 @@ test "however often sentences are moved among the others, none changes its links
   moves: List<(u8, u8)>,
 ) {
   set_time_limit(120s)
-  (original, texts) = story_of(lines.filter(it => it.linking != :unlinked))
+  drawn = written(lines.filter(it => it.linking != :unlinked))
+  (original, texts) = (story_of(drawn), drawn.map(it => it.text))
   var story = original
   for (from, to) in moves {
     if texts.is_empty() or from % texts.size == to % texts.size { return }

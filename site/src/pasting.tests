@@ -1,9 +1,9 @@
 // What becomes of links when some or all of a story is selected and pasted over.
 import ./clipping { Clipping }
-import ./drawn_stories { places }
+import ./drawn_links { Linking, Passage, places, story_of, text_of, without_last_gap }
 import ./helpers { linked, passages, source_a, source_b, span_of, subjects }
 import ./pasting_helpers { in_order, paragraph, pasted, redrafted, replaced, sample }
-import ./story { Span, Story, Subject }
+import ./story { Span, Story }
 import ./typing
 import ./words
 
@@ -196,8 +196,6 @@ table Sentence | text: Str {
   short        | "Not so."
 }
 
-type Linking = unlinked | to_a | to_b | to_both | to_someone_else | split | first_word | run_on
-
 data Line {
   sentence: Sentence,
   linking: Linking,
@@ -206,33 +204,12 @@ data Line {
   ends_paragraph: Bool,
 }
 
-fn written(lines: [Line], ends_paragraph: fn(Line) -> Bool) -> Text {
-  lines
-    .map(it => it.sentence.text + (if ends_paragraph(it) { "\n\n" } else { " " }))
-    .join("")
-    .trim()
-}
-
-fn story_of(lines: [Line]) -> Story {
-  var story = Story(written(lines, it => it.ended_paragraph))
-  for line in lines {
-    whole = span_of(story.text, line.sentence.text)
-    opening = Span { ..whole, end: whole.start + line.sentence.text.cut(' ').0.size }
-    links: List<(Span, Subject)> = match line.linking {
-      :unlinked => []
-      :to_a => [(whole, source_a)]
-      :to_b => [(whole, source_b)]
-      :to_both => [(whole, source_a), (whole, source_b)]
-      :to_someone_else => [(whole, :someone_else)]
-      :split => [(whole, source_a), (opening, :someone_else)]
-      :first_word => [(opening, source_b)]
-      :run_on => [(Span { start: 0, end: whole.end }, source_a)]
-    }
-
-    for (span, subject) in links { story.link(span, subject) }
-  }
-
-  story
+fn written(lines: [Line], ends_paragraph: fn(Line) -> Bool) -> List<Passage> {
+  without_last_gap(lines.map(it => Passage {
+    text: it.sentence.text,
+    linking: it.linking,
+    gap: if ends_paragraph(it) { "\n\n" } else { " " },
+  }))
 }
 
 test "pasting any run of sentences back in any order changes nobody's links" (
@@ -243,10 +220,10 @@ test "pasting any run of sentences back in any order changes nobody's links" (
   lines = Map.of(drawn, line => (line.sentence, line)).values()
   (from, to) = (Int(left_before) % 3, lines.size - left_after % 3)
   if from >= to { return }
-  story = story_of(lines)
-  selected = span_of(story.text, written(lines[from..to], it => it.ended_paragraph))
+  story = story_of(written(lines, it => it.ended_paragraph))
+  selected = span_of(story.text, text_of(written(lines[from..to], it => it.ended_paragraph)))
   shuffled = lines[from..to].sorted_by(line => line.new_place)
-  revised = pasted(story, selected, written(shuffled, it => it.ends_paragraph))
+  revised = pasted(story, selected, text_of(written(shuffled, it => it.ends_paragraph)))
   for line in lines {
     text = line.sentence.text
     expect subjects(revised, span_of(revised.text, text))

@@ -1,6 +1,6 @@
+import ./drawn_links { Linking, Passage, story_of, text_of }
 import ./helpers { linked, passages, source_a, source_b, span_of, subjects }
 import ./pasting_helpers { pasted }
-import ./story { Subject }
 import ./words
 
 test "pasting over one copy of a sentence leaves the other copy's link alone" {
@@ -28,29 +28,18 @@ table Sentence | text: Str {
   other        | "Nobody knew why."
 }
 
-table Linking     | subjects: List<Subject> {
-  unlinked        | []
-  to_a            | [source_a]
-  to_both         | [source_a, source_b]
-  to_someone_else | [:someone_else]
-}
-
 data Line { sentence: Sentence, linking: Linking, ends_paragraph: Bool }
 type Lines = List<Line> where it.size <= 3
 
-fn written(lines: [Line]) -> Text {
-  lines.map(it => it.sentence.text + (if it.ends_paragraph { "\n\n" } else { " " })).join("")
-}
-
-fn story_of(lines: [Line]) -> Story {
-  var story = Story(written(lines))
-  for i, line in lines {
-    span = Span { start: 0, end: line.sentence.text.size }.shifted(written(lines[..i]).size)
-    for subject in line.linking.subjects { story.link(span, subject) }
+fn Line.passage(self) -> Passage {
+  Passage {
+    text: @sentence.text,
+    linking: @linking,
+    gap: if @ends_paragraph { "\n\n" } else { " " },
   }
-
-  story
 }
+
+fn written(lines: [Line]) -> Text { text_of(lines.map(it => it.passage())) }
 
 test "whatever is pasted over some sentences, the others' words keep exactly their links" (
   head: Lines,
@@ -58,7 +47,7 @@ test "whatever is pasted over some sentences, the others' words keep exactly the
   tail: Lines,
   draft: Lines,
 ) {
-  story = story_of(head + selected + tail)
+  story = story_of((head + selected + tail).map(it => it.passage()))
   span = Span { start: written(head).size, end: written(head + selected).size }
   edited = pasted(story, span, written(draft))
   for word in words.split(written(head)) {

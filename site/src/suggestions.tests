@@ -1,4 +1,4 @@
-import ./drawn_stories { places }
+import ./drawn_links { places }
 import ./helpers { about_a, hospital, linked, source_a, source_b, span_of, subjects }
 import ./story { Subject }
 import ./workplace { Column, Row, Wording }
