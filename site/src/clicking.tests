@@ -1,9 +1,10 @@
 // Which words a click picks, for the link buttons to act on.
 import test_tabs { css }
+import ./drawn_links { Passage, spans_of, story_of }
 import ./helpers { infirmary, linked, source_a, span_of, subjects }
 import ./page_helpers { click_detail, counts, open_book }
 import ./picking
-import ./story { Span, Story }
+import ./story { Span }
 
 test "to mark a spokesman's sentence leaves the source's next one theirs" with test_tabs {
   set_time_limit(120s)
@@ -78,21 +79,12 @@ table Gap | text: Str {
 data Sentence { opening: Opening, ending: Ending, gap: Gap, is_linked: Bool }
 type Sentences = List<Sentence> where it.size <= 4
 
-fn story_of(sentences: [Sentence]) -> (Story, List<Span>) {
-  var text = "", spans = List<Span>()
-  for it in sentences {
-    start = text.size
-    text.add("{it.opening.text} {it.ending.text}")
-    spans.push(Span { start, end: text.size })
-    text.add(it.gap.text)
+fn Sentence.passage(self) -> Passage {
+  Passage {
+    text: "{@opening.text} {@ending.text}",
+    linking: if @is_linked { :to_a } else { :unlinked },
+    gap: @gap.text,
   }
-
-  var story = Story(text)
-  for i, span in spans {
-    if sentences[i].is_linked { story.link(span, source_a) }
-  }
-
-  (story, spans)
 }
 
 fn carets_in(text: Str, span: Span) -> List<Span> {
@@ -105,7 +97,8 @@ test "a click marks all of its sentence, and takes no other sentence from a sour
   sentences: Sentences,
 ) {
   set_time_limit(120s)
-  (story, spans) = story_of(sentences)
+  passages = sentences.map(it => it.passage())
+  (story, spans) = (story_of(passages), spans_of(passages))
   for span in spans {
     for caret in carets_in(story.text, span) {
       var marked = copy story
@@ -124,7 +117,8 @@ test "where the sentences' ends are clear, a click picks just one for any button
   drawn: Sentences,
 ) {
   set_time_limit(120s)
-  (story, spans) = story_of(drawn.filter(it => it.ending.is_clear or it.gap == :blank))
+  passages = drawn.filter(it => it.ending.is_clear or it.gap == :blank).map(it => it.passage())
+  (story, spans) = (story_of(passages), spans_of(passages))
   for span in spans {
     for caret in carets_in(story.text, span) {
       expect picking.passage(story, caret, source_a) == span

@@ -1,5 +1,5 @@
 // The ways in which a generated test links a passage, and the story that its passages make.
-import ./helpers { source_a, source_b }
+import ./helpers { source_a, source_b, span_of }
 import ./story { Span, Story, Subject }
 import ./words
 
@@ -70,4 +70,14 @@ pub fn as_paragraphs(passages: [Passage]) -> List<Passage> {
 // Where each of these paragraphs is, once they're joined.
 pub fn places(paragraphs: [Text]) -> List<Span> {
   spans_of(as_paragraphs(paragraphs.map(text => Passage { text })))
+}
+
+// A text in which only the first copy of some words is linked.
+pub fn linked_in_part(text: Str, part: Str, linking: Linking, gap: Str) -> List<Passage> {
+  span = span_of(text, part)
+  [
+    Passage { text: text[..span.start] },
+    Passage { text: part, linking },
+    Passage { text: text[span.end..], gap },
+  ]
 }

@@ -1,7 +1,7 @@
 // Series for generated tests, and a slow model that asks each of the hospital's staff in turn.
-import ./helpers { hospital, in_hospital, source_a, source_b }
+import ./drawn_links { Linking, Passage, as_paragraphs, story_of }
+import ./helpers { hospital, in_hospital }
 import ./notebook { Notebook }
-import ./story { Span, Story }
 
 pub table Line | text: Str                 | is_pronoun: Bool {
   manager      | "A manager spoke."        | false
@@ -13,26 +13,23 @@ pub table Line | text: Str                 | is_pronoun: Bool {
   he           | "Then he left."           | true
 }
 
-pub type Linking = unlinked | to_a | also_to_a | to_b
-pub type Lines = List<(Line, Linking)> where it.size <= 3
+// The model only knows of lines that are all one source's. It counts Source A, who has two rows.
+pub table Tie | linking: Linking {
+  unlinked    | :unlinked
+  to_a        | :to_a
+  also_to_a   | :to_a
+  to_b        | :to_b
+}
+
+pub type Lines = List<(Line, Tie)> where it.size <= 3
 pub type Series = List<Lines> where it.size <= 3
 
-fn story_of(lines: Lines) -> Story {
-  var story = Story(lines.map(it => Text(it.0.text)).join("\n\n")), start = 0
-  for (line, linking) in lines {
-    span = Span { start, end: start + line.text.size }
-    if linking != :unlinked {
-      story.link(span, if linking == :to_b { source_b } else { source_a })
-    }
-
-    start = span.end + 2
-  }
-
-  story
+fn written(lines: Lines) -> List<Passage> {
+  as_paragraphs(lines.map(((line, tie)) => Passage { text: line.text, linking: tie.linking }))
 }
 
 pub fn book_from(published: Series, draft: Lines) -> Notebook {
-  in_hospital(published.map(story_of), story_of(draft))
+  in_hospital(published.map(lines => story_of(written(lines))), story_of(written(draft)))
 }
 
 // What the stories say about Source A.
@@ -40,9 +37,9 @@ pub fn said(stories: [Lines]) -> List<Line> {
   var found = List<Line>()
   for lines in stories {
     var is_about_a = false
-    for (line, linking) in lines {
-      if linking != :unlinked { is_about_a = linking != :to_b }
-      if is_about_a and (linking != :unlinked or line.is_pronoun) { found.push(line) }
+    for (line, tie) in lines {
+      if tie != :unlinked { is_about_a = tie != :to_b }
+      if is_about_a and (tie != :unlinked or line.is_pronoun) { found.push(line) }
     }
   }
 

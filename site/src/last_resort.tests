@@ -1,9 +1,10 @@
 // The suggestion that's offered when the search finds none.
 import ./clues
 import ./crowd
+import ./drawn_links { Linking, Passage, story_of }
 import ./helpers { about_a, book_of, hospital, linked, passages, source_a, source_b }
 import ./mentions
-import ./story { Span, Story, Subject }
+import ./story { Story }
 import ./suggestions
 
 fn offered(story: Story) -> List<(Text, Int)> {
@@ -81,31 +82,33 @@ table Ending | text: Str {
   line       | ".\n"
 }
 
-type Linking = unlinked | still_unlinked | to_a | to_b | to_both | to_someone_else | end_to_a
-type Scraps = List<(Scrap, Ending, Linking)> where it.size <= 7
+// Two rows leave a scrap unlinked, since only an unlinked pronoun can change hands. The last links
+// just a scrap's end, and the punctuation after it.
+table Tie         | linking: Linking {
+  unlinked        | :unlinked
+  still_unlinked  | :unlinked
+  to_a            | :to_a
+  to_b            | :to_b
+  to_both         | :to_both
+  to_someone_else | :to_someone_else
+  end_to_a        | :to_a
+}
 
-fn story_of(scraps: Scraps) -> Story {
-  var text = "", links = List<(Span, Subject)>()
-  for i, (scrap, ending, linking) in scraps {
-    start = text.size
-    text.add(scrap.text.replace("#", "{i}"))
-    (span, end) = (Span { start, end: text.size }, text.size)
-    text.add(ending.text)
-    added: List<(Span, Subject)> = match linking {
-      :unlinked | :still_unlinked => []
-      :to_a => [(span, source_a)]
-      :to_b => [(span, source_b)]
-      :to_both => [(span, source_a), (span, source_b)]
-      :to_someone_else => [(span, :someone_else)]
-      :end_to_a => [(Span { start: end - 3, end: text.size }, source_a)]
+type Scraps = List<(Scrap, Ending, Tie)> where it.size <= 7
+
+fn written(scraps: Scraps) -> List<Passage> {
+  var all = List<Passage>()
+  for i, (scrap, ending, tie) in scraps {
+    text = scrap.text.replace("#", "{i}")
+    if tie == :end_to_a {
+      all.push(Passage { text: text[..text.size - 3] })
+      all.push(Passage { text: text[text.size - 3..] + ending.text, linking: tie.linking })
+    } else {
+      all.push(Passage { text, linking: tie.linking, gap: ending.text })
     }
-
-    links.append(added)
   }
 
-  var story = Story(text)
-  for (span, subject) in links { story.link(span, subject) }
-  story
+  all
 }
 
 // For each pronoun, whether it counts toward Source A, counts toward Source B, and is asked about.
@@ -126,7 +129,7 @@ test "a warned source whose details don't clash has a card, which is exact and m
   limit: SmallLimit,
 ) {
   set_time_limit(120s)
-  (story, place) = (story_of(scraps), hospital())
+  (story, place) = (story_of(written(scraps)), hospital())
   details = clues.details_about(story, place, 0)
   cards = suggestions.find(story, place, 0, limit)
   expect cards.is_empty()

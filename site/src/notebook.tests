@@ -1,4 +1,5 @@
-import ./helpers { about_a, hospital, in_hospital, linked, source_a, source_b }
+import ./drawn_links { Linking, Passage, story_of }
+import ./helpers { about_a, hospital, in_hospital, linked, source_a }
 import ./story { Splice }
 
 fn addition(at: Size, text: Str) -> Splice { Splice { span: Span { start: at, end: at }, text } }
@@ -45,16 +46,17 @@ table Sentence | text: Str {
   he           | "They took his badge.\n"
 }
 
-table Linking     | subjects: List<Subject> {
-  unlinked        | []
-  to_a            | [source_a]
-  to_b            | [source_b]
-  to_both         | [source_a, source_b]
-  to_someone_else | [:someone_else]
-}
-
 data Line { sentence: Sentence, linking: Linking, is_only_its_end_linked: Bool }
 type Lines = List<Line> where it.size <= 6
+
+fn Line.passages(self) -> List<Passage> {
+  text = @sentence.text.trim()
+  start = if @is_only_its_end_linked { text.find_last(' ') else 0 } else { 0 }
+  [
+    Passage { text: text[..start] },
+    Passage { text: text[start..], linking: @linking, gap: @sentence.text[text.size..] },
+  ]
+}
 
 // The proof has a condition, and this shows that ordinary writing meets it.
 test "a sentence that's added before or after any other changes no detail, and raises no count" (
@@ -63,16 +65,8 @@ test "a sentence that's added before or after any other changes no detail, and r
   added: Sentence,
 ) {
   set_time_limit(120s)
-  var book = in_hospital([], Story(lines.map(it => Text(it.sentence.text)).join("")))
-  var starts: List<Size> = [0]
-  for i, line in lines {
-    text = line.sentence.text
-    start = if line.is_only_its_end_linked { text.trim().find_last(' ') else 0 } else { 0 }
-    span = Span { start, end: text.trim().size }.shifted(starts[i])
-    for subject in line.linking.subjects { book.link(span, subject) }
-    starts.push(starts[i] + text.size)
-  }
-
+  book = in_hospital([], story_of(lines.flat_map(it => it.passages())))
+  starts = List.filled_by(lines.size + 1, i => lines[..i].sum(it => it.sentence.text.size))
   typed = addition(starts[place % starts.size], added.text)
   claim only_adds(book, typed)
   for source in [0, 1] {

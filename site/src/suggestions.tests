@@ -1,6 +1,5 @@
-import ./drawn_links { places }
-import ./helpers { about_a, hospital, linked, source_a, source_b, span_of, subjects }
-import ./story { Subject }
+import ./drawn_links { Linking, linked_in_part, places, story_of, without_last_gap }
+import ./helpers { about_a, hospital, linked, source_a, source_b, subjects }
 import ./workplace { Column, Row, Wording }
 
 fn suggested(text: Str, place: Workplace, limit: Limit) -> List<(Text, Int)> {
@@ -192,14 +191,14 @@ test "any story's count matches the model, and a low one has a way out if it cou
 }
 
 // These draw stories about several people. Source A is always the woman who joined last spring.
-table Line    | text: Str                                | passage: Str       | subject: Subject? {
-  whole       | "A manager said she knew."               | "A manager said"   | source_a
-  quoted      | "“As a female manager, I knew.”"         | "a female"         | source_a
-  only_a_date | "It began last spring."                  | "last spring"      | source_a
-  pronoun     | "She kept her notes."                    | ""                 | none
-  other       | "A nurse who joined last spring agreed." | "A nurse who"      | source_b
-  spokeswoman | "A manager said she was unaware."        | "manager said she" | :someone_else
-  loose       | "Managers were hired last spring."       | ""                 | none
+table Line    | text: Str                                | passage: Str       | linking: Linking {
+  whole       | "A manager said she knew."               | "A manager said"   | :to_a
+  quoted      | "“As a female manager, I knew.”"         | "a female"         | :to_a
+  only_a_date | "It began last spring."                  | "last spring"      | :to_a
+  pronoun     | "She kept her notes."                    | ""                 | :unlinked
+  other       | "A nurse who joined last spring agreed." | "A nurse who"      | :to_b
+  spokeswoman | "A manager said she was unaware."        | "manager said she" | :to_someone_else
+  loose       | "Managers were hired last spring."       | ""                 | :unlinked
 }
 
 type Lines = List<Line> where it.size <= 5
@@ -210,18 +209,14 @@ test "a suggestion leaves other people's paragraphs alone, and counts each prono
 ) {
   set_time_limit(120s)
   texts = lines.map(line => Text(line.text))
-  var story = Story(texts.join("\n\n"))
-  for i, place in places(texts) {
-    subject = lines[i].subject else continue
-    story.link(span_of(texts[i], lines[i].passage).shifted(place.start), subject)
-  }
-
+  paragraphs = lines.flat_map(it => linked_in_part(it.text, it.passage, it.linking, "\n\n"))
+  story = story_of(without_last_gap(paragraphs))
   for suggestion in find(story, hospital(), 0, limit) {
     new_texts = suggestion.story.text.split_text("\n\n").map(it => Text(it))
     var was_source_last = false
     for i, line in lines {
-      if line.subject is some(:source(source)) { was_source_last = source == 0 }
-      if line.subject == source_a or (line == :pronoun and was_source_last) {
+      if line.linking is :to_a | :to_b { was_source_last = line.linking == :to_a }
+      if line.linking == :to_a or (line == :pronoun and was_source_last) {
         // The hospital has 44 women.
         if new_texts[i].lower_ascii().contains("she ") { expect suggestion.count <= 44 }
       } else {
@@ -233,24 +228,13 @@ test "a suggestion leaves other people's paragraphs alone, and counts each prono
 }
 
 // Each line that's linked by only its date loses that link if the date is cut.
-table Report  | text: Str                            | passage: Str       | sources: List<SourceId> {
-  first       | "A manager said she knew."           | "manager said she" | [0]
-  second      | "A nurse agreed."                    | "A nurse agreed."  | [1]
-  date        | "It began last spring."              | "last spring"      | [0]
-  shared_date | "It began last spring."              | "last spring"      | [0, 1]
-  late_date   | "As she said, it began last spring." | "last spring"      | [0, 1]
-  pronoun     | "Then she hid."                      | ""                 | []
-}
-
-fn story_of(reports: [Report]) -> Story {
-  texts = reports.map(it => Text(it.text))
-  var story = Story(texts.join("\n\n"))
-  for i, place in places(texts) {
-    span = span_of(texts[i], reports[i].passage).shifted(place.start)
-    for source in reports[i].sources { story.link(span, :source(source)) }
-  }
-
-  story
+table Report  | text: Str                            | passage: Str       | linking: Linking {
+  first       | "A manager said she knew."           | "manager said she" | :to_a
+  second      | "A nurse agreed."                    | "A nurse agreed."  | :to_b
+  date        | "It began last spring."              | "last spring"      | :to_a
+  shared_date | "It began last spring."              | "last spring"      | :to_both
+  late_date   | "As she said, it began last spring." | "last spring"      | :to_both
+  pronoun     | "Then she hid."                      | ""                 | :unlinked
 }
 
 // For each paragraph that has a pronoun, the sources whom it counts toward.
@@ -267,7 +251,9 @@ fn pronouns_by_paragraph(story: Story) -> Map<Int, List<Int>> {
 
 test "each pronoun that a suggestion leaves counts toward the same sources as before" {
   set_time_limit(120s)
-  story = story_of([each(Report.all), each(Report.all), each(Report.all)])
+  reports = [each(Report.all), each(Report.all), each(Report.all)]
+  paragraphs = reports.flat_map(it => linked_in_part(it.text, it.passage, it.linking, "\n\n"))
+  story = story_of(without_last_gap(paragraphs))
   before = pronouns_by_paragraph(story)
   for suggestion in find(story, hospital(), 0, each(1, 13)) {
     for paragraph, sources in pronouns_by_paragraph(suggestion.story) {

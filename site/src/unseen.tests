@@ -3,12 +3,13 @@ import json
 import random
 import test_tabs { css, open_tab }
 import ./clues
+import ./drawn_links { Linking, Passage, story_of }
 import ./example
 import ./helpers { about_a, book_of, infirmary, linked, passages, source_a, source_b }
 import ./mentions
 import ./page_helpers { card_counts, counts, headline, open_backup_in, open_book, paste_draft }
 import ./pasting_helpers { in_order, paragraph, pasted, redrafted, replaced, sample }
-import ./story { Span, Story, Subject }
+import ./story { Span, Story }
 import ./suggestions
 import ./words
 import ./workplace { Column, Row, Wording, Workplace }
@@ -115,45 +116,34 @@ fn office(seed: u8) -> Workplace {
 }
 
 // The second part of each line is its passage.
-const lines: List<(Text, Text, Text, Subject?)> = [
-  ("", "A finance officer said she’d go.", " ", source_a),
-  ("So ", "an officer, a female finance officer", " left. ", source_a),
-  ("It was an Alaska ", "finance officer", ". ", source_a),
-  ("", "First floor fitters saw her inbox.", " ", source_a),
-  ("It’s on the ", "first floor", ", in a wing. ", source_a),
-  ("“I don't like 'finance officers',” ", "the first floor woman", " said. ", source_a),
-  ("", "“I'm a finance officer,” she said.", "\n", source_a),
-  ("", "Two midwives in IT spoke.", " ", source_b),
-  ("“Why?” first asked Mr. Hale, ", "an RN", " in A wing. ", source_b),
-  ("", "One of the 6:30 staff is an hourly boss.", "\n\n", source_b),
-  ("", "He is a finance officer.", " ", :someone_else),
-  ("", "On the first floor, officials saw a midwife (in IT).", " ", source_b),
-  (
-    "",
-    "One, on the first floor, of the first floor staff left, on the first\nfloor.",
-    " ",
-    source_a,
-  ),
-  ("She came first\n\nFloor tiles fell. ", "", "", none),
-  ("“Why?” first she asked. ", "", "", none),
+const lines: List<(Text, Text, Text, Linking)> = [
+  ("", "A finance officer said she’d go.", " ", :to_a),
+  ("So ", "an officer, a female finance officer", " left. ", :to_a),
+  ("It was an Alaska ", "finance officer", ". ", :to_a),
+  ("", "First floor fitters saw her inbox.", " ", :to_a),
+  ("It’s on the ", "first floor", ", in a wing. ", :to_a),
+  ("“I don't like 'finance officers',” ", "the first floor woman", " said. ", :to_a),
+  ("", "“I'm a finance officer,” she said.", "\n", :to_a),
+  ("", "Two midwives in IT spoke.", " ", :to_b),
+  ("“Why?” first asked Mr. Hale, ", "an RN", " in A wing. ", :to_b),
+  ("", "One of the 6:30 staff is an hourly boss.", "\n\n", :to_b),
+  ("", "He is a finance officer.", " ", :to_someone_else),
+  ("", "On the first floor, officials saw a midwife (in IT).", " ", :to_b),
+  ("", "One, on the first floor, of the first floor staff left, on the first\nfloor.", " ", :to_a),
+  ("She came first\n\nFloor tiles fell. ", "", "", :unlinked),
+  ("“Why?” first she asked. ", "", "", :unlinked),
 ]
 
 type Picks = List<u8> where it.size <= 4
 
-fn story_of(picks: [u8], seed: u8) -> Story {
-  var text = "", passages = List<(Span, Subject)>()
-  for pick in picks {
-    (before, passage, after, subject) = lines[Int(pick) % lines.size]
-    text.add(disguised(before, seed))
-    start = text.size
-    text.add(disguised(passage, seed))
-    if subject is some(it) { passages.push((Span { start, end: text.size }, it)) }
-    text.add(disguised(after, seed))
-  }
-
-  var story = Story(text)
-  for (span, subject) in passages { story.link(span, subject) }
-  story
+fn disguised_story(picks: [u8], seed: u8) -> Story {
+  story_of(picks.flat_map(pick => {
+    (before, passage, after, linking) = lines[Int(pick) % lines.size]
+    [
+      Passage { text: disguised(before, seed) },
+      Passage { text: disguised(passage, seed), linking, gap: disguised(after, seed) },
+    ]
+  }))
 }
 
 // Each source's count and mentions, and the mentions that are asked about.
@@ -178,8 +168,8 @@ test "a disguised story, table or wording has the plain one's counts and cards" 
   table_seed: u8,
 ) {
   set_time_limit(120s)
-  (plain, plain_place) = (story_of(picks, 0), office(0))
-  (story, place) = (story_of(picks, story_seed), office(table_seed))
+  (plain, plain_place) = (disguised_story(picks, 0), office(0))
+  (story, place) = (disguised_story(picks, story_seed), office(table_seed))
   expect reading(story, place) == reading(plain, plain_place)
   expect cards(story, place, 0) == cards(plain, plain_place, 0)
   expect cards(story, place, 1) == cards(plain, plain_place, 1)
@@ -187,7 +177,7 @@ test "a disguised story, table or wording has the plain one's counts and cards" 
 
 test "an unseen character that's typed anywhere changes no count" (picks: Picks) {
   set_time_limit(120s)
-  (story, place) = (story_of(picks, 0), office(0))
+  (story, place) = (disguised_story(picks, 0), office(0))
   wanted = reading(story, place)
   for at in 0..=story.text.size {
     if not story.text.is_boundary(at) { continue }
@@ -202,9 +192,9 @@ test "a draft that's only disguised, or no longer is, changes no count" (
   draft_seed: u8,
 ) {
   set_time_limit(120s)
-  story = story_of(picks, seed)
+  story = disguised_story(picks, seed)
   draft = redrafted(story, disguised(undisguised(story.text), draft_seed))
-  expect reading(draft, office(0)) == reading(story_of(picks, 0), office(0))
+  expect reading(draft, office(0)) == reading(disguised_story(picks, 0), office(0))
 }
 
 test "a draft that's edited as well as disguised keeps its links, whole or in part" (seed: u8) {
