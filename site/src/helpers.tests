@@ -1,3 +1,4 @@
+// What most tests share: ways to build and read a story, and two small workplaces.
 import ./example
 import ./notebook { Notebook }
 import ./story { Span, Splice, Story, Subject }

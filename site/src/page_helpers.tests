@@ -1,3 +1,4 @@
+// Steps and questions for the tests that open the page.
 import json
 import test_tabs { BrowserTab, css, open_blank_tab }
 import ./notebook { Notebook }

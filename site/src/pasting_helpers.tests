@@ -1,3 +1,4 @@
+// Ways to paste into a story, and the example story by its paragraphs.
 import ./clipping { Clipping }
 import ./example
 import ./helpers { span_of }
