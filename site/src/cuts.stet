@@ -19,18 +19,21 @@ pub type Sequel =
 // `words` has the detail, and its preposition if that goes too.
 pub data Cut { words: Span, splice: Splice, sequel: Sequel }
 
-pub type Edit = put(Splice) | cut(Cut)
+pub type Edit =
+  | put(Splice)      // New words, or a gap, take the detail's place.
+  | cut(Cut)         // Nothing does.
+  | move_up(Splice)  // The next word does, and so gets its capital or the right article.
 
 pub fn Edit.splice(self) -> Splice {
   match self {
-    :put(splice) => splice
+    :put(splice) | :move_up(splice) => splice
     :cut(cut) => cut.splice
   }
 }
 
 pub fn Edit.applied_to(self, story: Story) -> Story {
   match self {
-    :put(splice) => story.spliced(splice)
+    :put(splice) | :move_up(splice) => story.spliced(splice)
     :cut(cut) => story.shortened(cut.splice)
   }
 }
@@ -75,7 +78,9 @@ pub spec fn keeps_near(text: Str, old_words: Span, mentioned: [Mention], made: E
     and if glyphs.widened(text, old_words) returns detail {
       match made {
         :put(splice) => grammar.marks_any_quotation(text, detail, splice)
-          and (grammar.keeps_to(text, detail, splice) or keeps_to_brackets(text, detail, splice))
+          and grammar.keeps_to(text, detail, splice)
+        :move_up(splice) =>
+          keeps_to_brackets(text, detail, splice) and not grammar.needs_brackets(text, detail)
         :cut(cut) => adds_only_preposition(text, detail, cut.words)
           and spares(mentioned, cut.words.start, detail.start)
           and takes_no_other_word(text, cut.words, cut.splice)
@@ -138,39 +143,51 @@ pub fn cut(
   claim keeps_near(text, old_words, mentioned, result) and result.splice().span.contains(old_words)
 
   detail = glyphs.widened(text, old_words)
-  is_describing = if sequel_at(text, detail.end, later) is some(it) {
-    it == :described
-  } else {
-    is_before_noun
-  }
-
+  is_describing = sequel_at(text, detail.end, later).map(it => it == :described) else is_before_noun
   taken = if is_describing { detail } else { with_preposition(text, detail, mentioned) }
   if grammar.needs_brackets(text, taken) { return :put(Splice { span: detail, text: grammar.gap }) }
 
+  reach = Reach(text, detail, taken, later)
+  if reach.is_adjective(text) and grammar.move_up(text, reach.aside) is some(splice) {
+    return :move_up(splice)
+  }
+
+  splice = close_up(text, reach.phrase, reach.is_first)
+  :cut(Cut { words: taken, splice, sequel: reach.sequel(is_describing) })
+}
+
+// How much a cut takes. Each span has the one before it.
+data Reach {
+  detail: Span,
+  taken: Span,     // With its preposition.
+  aside: Span,     // With the round brackets that would be left empty.
+  phrase: Span,    // With the commas that only set it apart.
+  is_first: Bool,  // Whether it opens its sentence.
+  next: Sequel?,   // That of a cut just after it.
+}
+
+fn Reach.new(text: Str, detail: Span, taken: Span, later: Edit?) -> Reach {
   aside = with_brackets(text, taken)
   next = sequel_at(text, aside.end, later)
   is_first = opens_sentence(text, taken)
   phrase = with_commas(text, aside, is_first, next == :comma)
+  Reach { detail, taken, aside, phrase, is_first, next }
+}
 
-  // The next word takes the place of an adjective, and so gets its capital or the right article.
-  is_adjective = if is_first {
-    phrase == detail and next is not some(:comma | :aside)
-  } else {
-    taken == detail and grammar.has_article(text, aside)
+// Whether the detail has a capital or an article that belongs to the next word, as in "Female
+// nurses" or "an oncology nurse".
+fn Reach.is_adjective(self, text: Str) -> Bool {
+  if @is_first {
+    return @phrase == @detail and @next is not some(:comma | :aside)
   }
 
-  if is_adjective and grammar.move_up(text, aside) is some(splice) { return :put(splice) }
-  sequel: Sequel = if phrase.start < aside.start or next == :comma {
-    :comma
-  } else if aside != detail or next == :aside {
-    :aside
-  } else if is_describing {
-    :described
-  } else {
-    :other
-  }
+  @taken == @detail and grammar.has_article(text, @aside)
+}
 
-  :cut(Cut { words: taken, splice: close_up(text, phrase, is_first), sequel })
+fn Reach.sequel(self, is_describing: Bool) -> Sequel {
+  if @phrase.start < @aside.start or @next == :comma { return :comma }
+  if @aside != @detail or @next == :aside { return :aside }
+  if is_describing { :described } else { :other }
 }
 
 spec fn spares(mentioned: [Mention], start: Int, end: Int) -> Bool {

@@ -149,7 +149,7 @@ spec fn has_all_taken(text: Str, span: Span, made: Edit, struck: Span) -> Bool {
   opaque
   text.size <= Size.max_items() and struck.end >= span.end and match made {
     :cut(cut) => struck.start == cut.words.start
-    :put(splice) => struck.start == splice.span.start
+    :put(splice) | :move_up(splice) => struck.start == splice.span.start
       or (struck.start == span.start
         and text.slice(splice.span.start, span.start) is some(lead)
         and if glyphs.as_seen(lead) returns seen { splice.text.starts_with(seen) })
@@ -259,18 +259,18 @@ fn listing(text: Str, span: Span, made: Edit, untouched: Size) -> (Span, Text) {
   proved require span.end <= untouched and made.splice().span.contains(span)
   claim result.0.end <= untouched and has_all_taken(text, span, made, result.0)
 
-  splice = match made {
-    :cut(cut) => return (Span { ..cut.words, end: span.end }, "")
-    :put(put) => put
+  match made {
+    :cut(cut) => (Span { ..cut.words, end: span.end }, "")
+    :put(splice) | :move_up(splice) if splice.span.end <= untouched => (splice.span, splice.text)
+    :put(splice) => (Span { ..splice.span, end: span.end }, splice.text)
+
+    // The word that moves up isn't as the draft has it, so only a change of article is listed.
+    :move_up(splice) => {
+      article = glyphs.as_seen(text[splice.span.start..span.start])
+      if splice.text.starts_with(article) { return (span, "") }
+      (Span { ..splice.span, end: span.end }, splice.text.cut(' ').0)
+    }
   }
-
-  if splice.span.end <= untouched { return (splice.span, splice.text) }
-  own = Span { ..splice.span, end: span.end }
-  if not words.has_any(text[span.end..splice.span.end]) { return (own, splice.text) }
-
-  // A cut has moved the next word up. That word stays, so only a change of article is listed.
-  if splice.text.starts_with(glyphs.as_seen(text[own.start..span.start])) { return (span, "") }
-  (own, if splice.text.cut(' ') is (article, some(_)) { article } else { "" })
 }
 
 fn words_of(draft: Str, span: Span) -> Str {
