@@ -34,6 +34,16 @@ pub fn Suggestion.shown_count(self) -> Text {
 
 data Plan { steps: List<Broadening>, count: Int }
 
+// What every plan is tried on. `mentioned` has the source's mentions in `story`, which is the
+// draft.
+data Search {
+  story: read Story,
+  workplace: read Workplace,
+  source: SourceId,
+  mentioned: [Mention],
+  published: [Detail],
+}
+
 // The search only proposes. Each count comes from rewording the story and reading it again, so it
 // allows for a new phrase that happens to form a detail with the words beside it. `story` is the
 // draft, and each count takes in the source's `published` details too.
@@ -46,7 +56,8 @@ pub fn find(
 ) -> List<Suggestion> {
   spec every_mention = mentions.find(story.text, workplace)
   spec own = clues.about(story, every_mention, source)
-  spec last_resort = without_details(story, workplace, source, own, limit, published)
+  spec asked = Search { story, workplace, source, mentioned: own, published }
+  spec last_resort = asked.without_details(limit)
   spec said = clues.details(own, known: published)
   spec count_now = crowd.fitting_all(workplace.groups(), said)
   spec is_one_person = crowd.could_be_one_person(said)
@@ -82,7 +93,7 @@ pub fn find(
   claim result.is_empty() or is_one_person
 
   // Otherwise a crowd that's too small gets a suggestion, if dropping every detail would do.
-  claim if without_details(story, workplace, source, own, limit, published) returns last
+  claim if asked.without_details(limit) returns last
       and is_one_person
       and count_now <= limit
       and last.count > limit {
@@ -100,6 +111,7 @@ pub fn find(
 
   lone = clues.details(mentioned.filter(mention => stands_alone(mention, mentioned)))
   out = crowd.already_out(groups, published, details)
+  search = Search { story, workplace, source, mentioned, published }
   var found = List<Suggestion>(), misses = 0
   for plan in plans(workplace, clues.details(mentioned), limit, published, out) {
     invariant every suggestion in found { changes_only_news(suggestion, own, out) }
@@ -119,7 +131,7 @@ pub fn find(
     }
 
     if found.any(other => is_as_gentle(other.plan, plan.steps)) { continue }
-    tried = Suggestion(story, workplace, source, mentioned, plan.steps, published)
+    tried = search.reworded(plan.steps)
     if limit < tried.count <= Plan(plan.steps, groups, lone, published).count
         and tried.keeps_pronouns(story, all_mentions, workplace) {
       proof sparing(tried, mentioned, out)
@@ -134,100 +146,64 @@ pub fn find(
   if not found.is_empty() { return found.sorted_by(suggestion => -suggestion.count) }
 
   // Dropping every detail is the last resort, in case the search has cut off all that would work.
-  last = without_details(story, workplace, source, mentioned, limit, published)
+  last = search.without_details(limit)
   if last.count > limit { [last] } else { [] }
 }
 
 // The usual words and cuts come first. But they can give a new detail, as "server" may for
 // "waitress", or join a pronoun that's nobody's to a source's sentence. Gaps are then left instead.
-fn without_details(
-  story: Story,
-  workplace: Workplace,
-  source: SourceId,
-  mentioned: [Mention],
-  limit: Limit,
-  published: [Detail],
-) -> Suggestion {
-  claim every mention in mentioned { rewording.broadened(mention.detail, result.plan) is none }
-  claim result.keeps_pronouns(story, mentions.find(story.text, workplace), workplace)
-  claim changes_only(result, mentioned, story, workplace)
-  claim result.count == clues.count(result.story, workplace, source, published: published)
-  claim result.count <= crowd.fitting_all(workplace.groups(), published)
+fn Search.without_details(self, limit: Limit) -> Suggestion {
+  claim every mention in @mentioned { rewording.broadened(mention.detail, result.plan) is none }
+  claim result.keeps_pronouns(@story, mentions.find(@story.text, @workplace), @workplace)
+  claim changes_only(result, @mentioned, @story, @workplace)
+  claim result.count == clues.count(result.story, @workplace, @source, published: @published)
+  claim result.count <= crowd.fitting_all(@workplace.groups(), @published)
 
   // There are no gaps and no new links unless the usual words fall short without them.
-  spec plan = rewording.dropping_all(workplace, clues.details(mentioned))
-  spec plain = Suggestion(story, workplace, source, mentioned, plan, published)
+  spec plain = @reworded(rewording.dropping_all(@workplace, clues.details(@mentioned)))
   claim if plain.count > limit
-      and plain.keeps_pronouns(story, mentions.find(story.text, workplace), workplace) {
+      and plain.keeps_pronouns(@story, mentions.find(@story.text, @workplace), @workplace) {
     result == plain
   }
 
-  (found, details) = (mentions.find(story.text, workplace), clues.details(mentioned))
-  usual = with_pronoun_links(
-    story,
-    workplace,
-    source,
-    mentioned,
-    rewording.dropping_all(workplace, details),
-    published,
-  )
-  if usual.count > limit and usual.keeps_pronouns(story, found, workplace) { return usual }
+  (found, details) = (mentions.find(@story.text, @workplace), clues.details(@mentioned))
+  usual = @with_pronoun_links(rewording.dropping_all(@workplace, details))
+  if usual.count > limit and usual.keeps_pronouns(@story, found, @workplace) { return usual }
 
-  gaps = with_pronoun_links(
-    story,
-    workplace,
-    source,
-    mentioned,
-    rewording.omitting_all(details),
-    published,
-  )
-  if not gaps.keeps_pronouns(story, found, workplace) {
+  gaps = @with_pronoun_links(rewording.omitting_all(details))
+  if not gaps.keeps_pronouns(@story, found, @workplace) {
     panic("a gap makes no pronoun and joins no sentences, so links hold each one that it moves")
   }
 
   gaps
 }
 
-fn with_pronoun_links(
-  story: Story,
-  workplace: Workplace,
-  source: SourceId,
-  mentioned: [Mention],
-  plan: List<Broadening>,
-  published: [Detail],
-) -> Suggestion {
-  claim result.plan == plan and changes_only(result, mentioned, story, workplace)
-  claim result.count == clues.count(result.story, workplace, source, published: published)
-  claim result.count <= crowd.fitting_all(workplace.groups(), published)
+fn Search.with_pronoun_links(self, plan: List<Broadening>) -> Suggestion {
+  claim result.plan == plan and changes_only(result, @mentioned, @story, @workplace)
+  claim result.count == clues.count(result.story, @workplace, @source, published: @published)
+  claim result.count <= crowd.fitting_all(@workplace.groups(), @published)
 
-  found = mentions.find(story.text, workplace)
-  var it = Suggestion(story, workplace, source, mentioned, plan, published)
-  if it.keeps_pronouns(story, found, workplace) { return it }
+  found = mentions.find(@story.text, @workplace)
+  var it = @reworded(plan)
+  if it.keeps_pronouns(@story, found, @workplace) { return it }
   before = it.left_of(found).filter(mention => mention.is_pronoun())
-  after = mentions.find(it.story.text, workplace).filter(mention => mention.is_pronoun())
-  it.pronoun_links = pronoun_links.add(edit it.story, after, story, before)
-  it.count = clues.count(it.story, workplace, source, published: published)
+  after = mentions.find(it.story.text, @workplace).filter(mention => mention.is_pronoun())
+  it.pronoun_links = pronoun_links.add(edit it.story, after, @story, before)
+  it.count = clues.count(it.story, @workplace, @source, published: @published)
   it
 }
 
-fn Suggestion.new(
-  story: Story,
-  workplace: Workplace,
-  source: SourceId,
-  mentioned: [Mention],
-  plan: List<Broadening>,
-  published: [Detail],
-) -> Suggestion {
+fn Search.reworded(self, plan: List<Broadening>) -> Suggestion {
   claim result.plan == plan
-    and result.story == rewording.apply(story, workplace, mentioned, plan).story
-  claim result.replaced == rewording.apply(story, workplace, mentioned, plan).replaced
-  claim changes_only(result, mentioned, story, workplace) and result.pronoun_links.is_empty()
-  claim follows_plan(result, mentioned)
-  claim result.count == clues.count(result.story, workplace, source, published: published)
-  claim result.count <= crowd.fitting_all(workplace.groups(), published)
+    and result.story == rewording.apply(@story, @workplace, @mentioned, plan).story
+  claim result.replaced == rewording.apply(@story, @workplace, @mentioned, plan).replaced
+  claim changes_only(result, @mentioned, @story, @workplace) and result.pronoun_links.is_empty()
+  claim follows_plan(result, @mentioned)
+  claim result.count == clues.count(result.story, @workplace, @source, published: @published)
+  claim result.count <= crowd.fitting_all(@workplace.groups(), @published)
 
-  reworded = rewording.apply(story, workplace, mentioned, plan)
-  count = clues.count(reworded.story, workplace, source, published: published)
+  reworded = rewording.apply(@story, @workplace, @mentioned, plan)
+  count = clues.count(reworded.story, @workplace, @source, published: @published)
   Suggestion {
     plan,
     story: reworded.story,
