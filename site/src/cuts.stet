@@ -71,7 +71,7 @@ pub fn ended_phrase(text: Str, span: Span, later: Edit?) -> Bool {
 
 // An edit takes no word but these, a cut's preposition, and the article and the next word that
 // `grammar.keeps_to` allows. If it takes any from a quotation, it leaves square brackets.
-pub spec fn keeps_near(text: Str, old_words: Span, mentioned: [Mention], made: Edit) -> Bool {
+pub spec fn keeps_to_detail(text: Str, old_words: Span, mentioned: [Mention], made: Edit) -> Bool {
   opaque
   text.size <= Size.max_items()
     and old_words.lies_in(text)
@@ -82,7 +82,7 @@ pub spec fn keeps_near(text: Str, old_words: Span, mentioned: [Mention], made: E
         :move_up(splice) =>
           keeps_to_brackets(text, detail, splice) and not grammar.needs_brackets(text, detail)
         :cut(cut) => adds_only_preposition(text, detail, cut.words)
-          and spares(mentioned, cut.words.start, detail.start)
+          and has_no_mention(mentioned, cut.words.start, detail.start)
           and takes_no_other_word(text, cut.words, cut.splice)
           and not grammar.needs_brackets(text, cut.words)
       }
@@ -140,7 +140,8 @@ pub fn cut(
   later: Edit?,
 ) -> Edit {
   require old_words.lies_in(text)
-  claim keeps_near(text, old_words, mentioned, result) and result.splice().span.contains(old_words)
+  claim keeps_to_detail(text, old_words, mentioned, result)
+    and result.splice().span.contains(old_words)
 
   detail = glyphs.widened(text, old_words)
   is_describing = sequel_at(text, detail.end, later).map(it => it == :described) else is_before_noun
@@ -190,7 +191,7 @@ fn Reach.sequel(self, is_describing: Bool) -> Sequel {
   if is_describing { :described } else { :other }
 }
 
-spec fn spares(mentioned: [Mention], start: Int, end: Int) -> Bool {
+spec fn has_no_mention(mentioned: [Mention], start: Int, end: Int) -> Bool {
   every at in start..end {
     every mention in mentioned { not mention.span.has(at) }
   }
@@ -198,7 +199,7 @@ spec fn spares(mentioned: [Mention], start: Int, end: Int) -> Bool {
 
 fn with_preposition(text: Str, detail: Span, mentioned: [Mention]) -> Span {
   claim adds_only_preposition(text, detail, result)
-    and spares(mentioned, result.start, detail.start)
+    and has_no_mention(mentioned, result.start, detail.start)
 
   last = word_before(text, detail.start) else return detail
   first = if spelling(last.of(text)) == "the" {

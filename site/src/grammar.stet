@@ -13,7 +13,7 @@ pub const gap = "[…]"
 // someone's mouth.
 pub fn replace(text: Str, old_words: Span, phrase: Str) -> Splice {
   require old_words.lies_in(text)
-  claim keeps_near(text, old_words, result)
+  claim keeps_to_widened(text, old_words, result)
   claim marks_any_quotation(text, glyphs.widened(text, old_words), result)
 
   span = glyphs.widened(text, old_words)
@@ -35,7 +35,7 @@ fn is_spoken(text: Str, at: Size) -> Bool {
 // and never joins two sentences.
 pub fn omit(text: Str, old_words: Span) -> Splice {
   require old_words.lies_in(text)
-  claim keeps_near(text, old_words, result)
+  claim keeps_to_widened(text, old_words, result)
   claim marks_any_quotation(text, glyphs.widened(text, old_words), result)
 
   is_in_one_sentence = prose.sentence_at(text, old_words.start).contains(old_words)
@@ -46,7 +46,7 @@ pub fn omit(text: Str, old_words: Span) -> Splice {
 }
 
 // The unseen characters on each side of some words go with them.
-pub spec fn keeps_near(text: Str, old_words: Span, splice: Splice) -> Bool {
+pub spec fn keeps_to_widened(text: Str, old_words: Span, splice: Splice) -> Bool {
   text.size <= Size.max_items()
     and old_words.lies_in(text)
     and splice.span.contains(old_words)

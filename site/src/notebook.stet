@@ -160,11 +160,11 @@ spec fn is_no_larger(before: Notebook, after: Notebook, source: SourceId) -> Boo
 // Nothing has changed but the links in one story.
 spec fn relinks_only(place: Place, before: Notebook, after: Notebook) -> Bool {
   identical(after, Notebook { ..before, story: after.story, published: after.published })
-    and changes_only(place, before, after)
+    and keeps_other_stories(place, before, after)
     and after.story_at(place).text == before.story_at(place).text
 }
 
-spec fn changes_only(place: Place, before: Notebook, after: Notebook) -> Bool {
+spec fn keeps_other_stories(place: Place, before: Notebook, after: Notebook) -> Bool {
   after.published.size == before.published.size
     and (place == :draft or after.story == before.story)
     and every i, story in after.published { place == :published(i) or story == before.published[i] }

@@ -106,7 +106,7 @@ fn column_of(workplace: Workplace, topic: Topic) -> read Column? {
 
 // Nothing has changed but these mentions, one at a time. `Story.apply` and `Story.shortened` then
 // say that the other words keep their links, and which links the new ones have.
-pub spec fn changes_only(
+pub spec fn changes_only_mentions(
   mentioned: [Mention],
   original: Story,
   reworded: Story,
@@ -124,12 +124,12 @@ spec fn version(original: Story, steps: [Step], count: Int) -> Story {
 spec fn rewords_only(mentioned: [Mention], original: Story, step: Step) -> Bool {
   is_all_mentioned(step.span, mentioned)
     and is_same_up_to(step.span.end, original.text, step.before.text)
-    and cuts.keeps_near(step.before.text, step.span, mentioned, step.made)
+    and cuts.keeps_to_detail(step.before.text, step.span, mentioned, step.made)
     and step.after == step.made.applied_to(step.before)
 }
 
 // Each step's words are struck out, though one line does for those that differ only by capitals or
-// a leading article. `cuts.keeps_near` says that a cut takes no other words.
+// a leading article. `cuts.keeps_to_detail` says that a cut takes no other words.
 pub spec fn shows_all(changes: [Change], steps: [Step]) -> Bool {
   opaque
   every step in steps {
@@ -187,7 +187,7 @@ pub fn apply(
   mentioned: [Mention],
   plan: [Broadening],
 ) -> Reworded {
-  claim changes_only(mentioned, story, result.story, result.steps)
+  claim changes_only_mentions(mentioned, story, result.story, result.steps)
   claim result.replaced == result.steps.map(step => step.span)
   claim shows_all(result.changes, result.steps)
   claim strikes_out_only(story.text, result.changes)
@@ -210,7 +210,7 @@ pub fn apply(
     invariant is_same_up_to(untouched, story.text, reworded.text)
 
     // Each pass adds one step, or changes nothing.
-    invariant changes_only(mentioned, story, reworded, steps)
+    invariant changes_only_mentions(mentioned, story, reworded, steps)
     invariant changes.size == steps.size
       and every i, it in steps { changes[i].before == words_in(it.before.text, it.struck) }
     invariant every it in steps { has_all_taken(it.before.text, it.span, it.made, it.struck) }

@@ -84,7 +84,7 @@ pub fn find(
 
   // Only the source's own mentions are reworded, and no other words but pronouns are linked anew.
   // The suggestion lists just what it takes out, and marks what it takes from a quotation.
-  claim every suggestion in result { changes_only(suggestion, own, story, workplace) }
+  claim every suggestion in result { does_as_listed(suggestion, own, story, workplace) }
 
   // Even they are left alone unless there's no other suggestion.
   claim every suggestion in result { suggestion.pronoun_links.is_empty() or result.size == 1 }
@@ -124,7 +124,7 @@ pub fn find(
     }
 
     invariant every suggestion in found { allows_for_all(suggestion, own, groups) }
-    invariant every suggestion in found { changes_only(suggestion, own, story, workplace) }
+    invariant every suggestion in found { does_as_listed(suggestion, own, story, workplace) }
     invariant every suggestion in found { suggestion.pronoun_links.is_empty() }
     invariant every suggestion in found {
       suggestion.keeps_pronouns(story, all_mentions, workplace)
@@ -155,7 +155,7 @@ pub fn find(
 fn Search.without_details(self, limit: Limit) -> Suggestion {
   claim every mention in @mentioned { rewording.broadened(mention.detail, result.plan) is none }
   claim result.keeps_pronouns(@story, mentions.find(@story.text, @workplace), @workplace)
-  claim changes_only(result, @mentioned, @story, @workplace)
+  claim does_as_listed(result, @mentioned, @story, @workplace)
   claim result.count == clues.count(result.story, @workplace, @source, published: @published)
   claim result.count <= crowd.fitting_all(@workplace.groups(), @published)
 
@@ -179,7 +179,7 @@ fn Search.without_details(self, limit: Limit) -> Suggestion {
 }
 
 fn Search.with_pronoun_links(self, plan: List<Broadening>) -> Suggestion {
-  claim result.plan == plan and changes_only(result, @mentioned, @story, @workplace)
+  claim result.plan == plan and does_as_listed(result, @mentioned, @story, @workplace)
   claim result.count == clues.count(result.story, @workplace, @source, published: @published)
   claim result.count <= crowd.fitting_all(@workplace.groups(), @published)
 
@@ -197,7 +197,7 @@ fn Search.reworded(self, plan: List<Broadening>) -> Suggestion {
   claim result.plan == plan
     and result.story == rewording.apply(@story, @workplace, @mentioned, plan).story
   claim result.replaced == rewording.apply(@story, @workplace, @mentioned, plan).replaced
-  claim changes_only(result, @mentioned, @story, @workplace) and result.pronoun_links.is_empty()
+  claim does_as_listed(result, @mentioned, @story, @workplace) and result.pronoun_links.is_empty()
   claim follows_plan(result, @mentioned)
   claim result.count == clues.count(result.story, @workplace, @source, published: @published)
   claim result.count <= crowd.fitting_all(@workplace.groups(), @published)
@@ -232,7 +232,8 @@ fn Suggestion.left_of(self, found: [Mention]) -> List<Mention> {
   found.filter(mention => not @replaced.any(span => span.overlaps(mention.span)))
 }
 
-spec fn changes_only(
+// It rewords only these mentions, lists just what it takes out, and links only pronouns anew.
+spec fn does_as_listed(
   suggestion: Suggestion,
   mentioned: [Mention],
   story: Story,
@@ -240,7 +241,7 @@ spec fn changes_only(
 ) -> Bool {
   opaque
   reworded = rewording.apply(story, workplace, mentioned, suggestion.plan)
-  rewording.changes_only(mentioned, story, reworded.story, reworded.steps)
+  rewording.changes_only_mentions(mentioned, story, reworded.story, reworded.steps)
     and rewording.shows_all(suggestion.changes, reworded.steps)
     and rewording.strikes_out_only(story.text, suggestion.changes)
     and pronoun_links.is_same_apart_from(suggestion.pronoun_links, suggestion.story, reworded.story)
@@ -268,7 +269,7 @@ spec fn follows_plan(suggestion: Suggestion, mentioned: [Mention]) -> Bool {
 }
 
 proof fn sparing(suggestion: Suggestion, mentioned: [Mention], out: [Detail]) {
-  require follows_plan(suggestion, mentioned) and spares(suggestion.plan, out)
+  require follows_plan(suggestion, mentioned) and every_step_spares(suggestion.plan, out)
   claim changes_only_news(suggestion, mentioned, out)
 }
 
@@ -295,13 +296,13 @@ fn plans(
   published: [Detail],
   spared: List<Detail>,
 ) -> List<Plan> {
-  claim every plan in result { spares(plan.steps, spared) }
+  claim every plan in result { every_step_spares(plan.steps, spared) }
 
   groups = workplace.groups()
   var open: List<Plan> = [Plan([], groups, details, published)], working = List<Plan>()
   for topic in Set.of(details.map(detail => detail.topic)) {
-    invariant every plan in open { spares(plan.steps, spared) }
-    invariant every plan in working { spares(plan.steps, spared) }
+    invariant every plan in open { every_step_spares(plan.steps, spared) }
+    invariant every plan in working { every_step_spares(plan.steps, spared) }
 
     options = rewording.options(workplace, topic)
       .map(option => Broadening { ..option, spared })
@@ -310,7 +311,7 @@ fn plans(
     longer = open.flat_map(
       plan => options.map(option => Plan(copy plan.steps + [option], groups, details, published))
     )
-    prove every plan in longer { spares(plan.steps, spared) }
+    prove every plan in longer { every_step_spares(plan.steps, spared) }
     working.append(longer.filter(plan => plan.count > limit))
     open.append(longer.filter(plan => plan.count <= limit))
     open.sort_by(plan => (-plan.count, plan.steps.size))
@@ -320,7 +321,7 @@ fn plans(
   working.sorted_by(plan => (plan.steps.size, plan.breadth()))
 }
 
-spec fn spares(plan: [Broadening], spared: [Detail]) -> Bool {
+spec fn every_step_spares(plan: [Broadening], spared: [Detail]) -> Bool {
   every step in plan { step.spared == spared }
 }
 

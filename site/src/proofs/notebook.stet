@@ -37,7 +37,7 @@ proof fn saying_more(before: Notebook, after: Notebook, source: SourceId) {
 }
 
 proof fn changing_one_story(before: Notebook, after: Notebook, place: Place, source: SourceId) {
-  require identical(before.workplace, after.workplace) and changes_only(place, before, after)
+  require identical(before.workplace, after.workplace) and keeps_other_stories(place, before, after)
   require if place is :published(index) { index < before.published.size }
   claim if clues.keeps_details(
     before.story_at(place),
