@@ -24,8 +24,17 @@ pub type Tracing {
   lines: Revision,
   replaces_mark: Bool,
 }
+  claim is_result_of(@original, @splice, @text)
+
+pub spec fn is_result_of(original: Story, splice: Splice, text: Str) -> Bool {
+  splice.span.end <= original.text.size
+    and text == original.text[..splice.span.start] + splice.text + original.text[splice.span.end..]
+}
 
 pub fn Tracing.new(original: Story, splice: Splice, text: Str) -> Tracing {
+  proved require is_result_of(original, splice, text)
+  claim result.original == original and result.splice == splice and result.text == text
+
   Tracing {
     original,
     splice,
@@ -38,9 +47,7 @@ pub fn Tracing.new(original: Story, splice: Splice, text: Str) -> Tracing {
 
 // Drafts are compared as they look, or a word that has gained a soft hyphen would be a new word.
 pub fn traced_as_seen(story: Story, splice: Splice, text: Str) -> Story {
-  proved require splice.span.end <= story.text.size
-  proved require text
-    == story.text[..splice.span.start] + splice.text + story.text[splice.span.end..]
+  proved require is_result_of(story, splice, text)
   claim result.text == text
   claim standing_text.keeps_words_linked(story, splice, result)
 
@@ -58,9 +65,7 @@ pub fn traced_as_seen(story: Story, splice: Splice, text: Str) -> Story {
 }
 
 fn traced(story: Story, splice: Splice, text: Str) -> Story {
-  proved require splice.span.end <= story.text.size
-  proved require text
-    == story.text[..splice.span.start] + splice.text + story.text[splice.span.end..]
+  proved require is_result_of(story, splice, text)
   claim result.text == text
   claim standing_text.keeps_words_linked(story, splice, result)
 
@@ -98,7 +103,7 @@ pub fn Tracing.guess(self) -> Story {
 
 // Overrules a guess wherever the text hasn't changed, since its links are then known.
 pub fn Tracing.settle(self, edit story: Story) {
-  proved require story.text.size == @original.text.size - @splice.span.size() + @splice.text.size
+  proved require story.text == @text
   claim story.text == old story.text
   claim standing_text.keeps_words_linked(@original, @splice, story)
 

@@ -3,7 +3,7 @@ import ./clipping { Clipping, has_links_of, has_sources_of }
 import ./splices
 import ./standing_text
 import ./story { Span, Splice, Story, Subject, place_after }
-import ./tracing { Tracing, traced_as_seen }
+import ./tracing { Tracing, is_result_of, traced_as_seen }
 
 // `selected` is what was selected before the edit. The caret settles where an edit was made when
 // the text alone can't, as with a doubled letter.
@@ -65,6 +65,8 @@ pub fn follow(
 // but part of a sentence gives way to the same words if they stood there already. A whole sentence
 // gives way to nothing.
 fn with_cut_pasted(story: Story, splice: Splice, text: Str, cut: Clipping) -> Story {
+  proved require is_result_of(story, splice, text)
+
   tracing: Tracing? = if is_addition(story, splice) { none } else { Tracing(story, splice, text) }
   var edited = tracing?.guess() else story.spliced(splice)
   cut.restore_links(edit edited, splice.span.start)
