@@ -4,13 +4,14 @@ import widgets/tabs
 import widgets/toasts
 import widgets/tooltips
 import ./columns { Columns }
+import ./count_problems { CountProblems }
 import ./crowd_panel { CrowdPanel }
 import ./desk { Pane }
 import ./editor { Editor }
 import ./file_menu { FileMenu }
 import ./follow_up { FollowUp, PublishedNote }
 import ./guidance { NextStep, SmallPrint }
-import ./head_counts { CountProblems, HeadCounts }
+import ./head_counts { HeadCounts }
 import ./link_bar { LinkBar }
 import ./loose_list { LooseList }
 import ./notebook

@@ -1,6 +1,7 @@
 // Shows how many people fit what the story says about one source, and how it came to that.
 import icons { Icon }
 import ./assessment { Assessment, Step }
+import ./count_problems { CountField }
 import ./crowd_picture { CrowdPicture }
 import ./desk
 import ./notebook { source_name }
@@ -27,7 +28,7 @@ pub view CrowdPanel(shown: Assessment) {
       "Warn me at"
       <input
         inputmode="numeric"
-        aria-label="Limit"
+        aria-label={CountField.limit.label()}
         key={shown.source}
         value={shown.limit}
         on.change={desk.set_limit(shown.source, value)}

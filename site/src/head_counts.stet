@@ -1,10 +1,10 @@
 // The table in which the reporter enters the kinds of staff, and how many there are of each.
 import fields
 import icons { Icon }
-import notices { Notices }
 import extra/data_table
 import widgets/combobox
 import ./columns { AddColumn }
+import ./count_problems { CountField }
 import ./crowd
 import ./desk
 import ./retyping
@@ -64,28 +64,6 @@ pub view HeadCounts() {
   </div>
 }
 
-// A field says only that its text "isn't valid". Notices that this doesn't draw are shown as usual.
-// It goes in the page's frame, since she may have left the cell for another pane.
-pub view CountProblems() {
-  <Notices class="alert warning count-problems">
-    view show(notice) {
-      (field, _) = notice.text.cut(':')
-      if notice.kind == :invalid and numbers_for(field) is some(numbers) {
-        <div>
-          <p>"{field}: Enter a whole number {numbers}."</p>
-          <notices.Buttons notice={notice}/>
-        </div>
-      }
-    }
-  </Notices>
-}
-
-fn numbers_for(field: Str) -> Str? {
-  if field == "Limit" { return "from 1 to 100,000, such as 5" }
-  if not Tally.all.any(it => field.starts_with("{it.label}, row")) { return none }
-  "from 0 to 1,000,000, such as 20"
-}
-
 fn add_row(row: Row) {
   var id = 0
   saved.change(it => id = it.workplace.add_row(row))
@@ -102,7 +80,7 @@ view Cell(line: Line, field: Str) {
       class="tally"
       class.fits={fits_shown_source(row, tally)}
       inputmode="numeric"
-      aria-label="{tally.label}, row {line.number}"
+      aria-label={CountField.head_count(tally, line.number).label()}
       value={some(row.count(tally))}
       on.change={set_count(line.id, tally, value else 0)}
     />

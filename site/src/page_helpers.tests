@@ -1,6 +1,6 @@
 // Steps and questions for the tests that open the page.
 import json
-import test_tabs { BrowserTab, css, open_blank_tab }
+import test_tabs { BrowserTab, css, open_blank_tab, open_tab }
 import ./notebook { Notebook }
 
 // Opens the page in a browser that has saved this text.
@@ -89,4 +89,15 @@ pub fn open_backup_in(tab: BrowserTab, contents: [u8]) {
   tab.add_file("notes.json", "application/json", contents)
   choose(tab, "Open a backup…")
   tab.drop_files(css(".drop-zone"), ["notes.json"])
+}
+
+pub fn open_table() -> BrowserTab {
+  tab = open_tab("/")
+  tab.click("Head counts")
+  tab
+}
+
+pub fn enter(tab: BrowserTab, field: Str, text: Str) {
+  tab.type(field, text)
+  tab.press("tab")
 }

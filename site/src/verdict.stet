@@ -1,7 +1,10 @@
 // What the page says about a count. No case stands for "safe", because no count can show that.
 
+pub const min_limit = 1
+pub const max_limit = 100_000
+
 // The reporter is warned when this many people fit, or fewer.
-pub type Limit = Int where 1 <= it <= 100_000, "Choose a number from 1 to 100,000."
+pub type Limit = Int where min_limit <= it <= max_limit
 
 pub table Verdict | is_warning: Bool | title: Str                           | advice: Str {
   no_head_counts  | true             | "No head counts yet"                 | "Enter the kinds of staff at the workplace, so that there’s a crowd to count."

@@ -4,7 +4,10 @@ import ./crowd { Group, Topic }
 import ./glyphs
 import ./words
 
-pub type HeadCount = Int where 0 <= it <= 1_000_000, "Enter a whole number from 0 to 1,000,000."
+pub const min_head_count = 0
+pub const max_head_count = 1_000_000
+
+pub type HeadCount = Int where min_head_count <= it <= max_head_count
 
 pub type Gender = woman | man
 
