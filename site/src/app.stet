@@ -3,7 +3,6 @@ import widgets/dialog
 import widgets/tabs
 import widgets/toasts
 import widgets/tooltips
-import ./columns { Columns }
 import ./count_problems { CountProblems }
 import ./crowd_panel { CrowdPanel }
 import ./desk { Pane }
@@ -23,6 +22,7 @@ import ./suggestions { Suggestion }
 import ./undo_buttons { UndoButtons }
 import ./unread_work { UnreadNotice }
 import ./wording_dialog { WordingDialog }
+import ./wording_tab { WordingTab }
 
 // Erasing is the one step that Undo can't take back.
 claim before saved.erase() { dialog.confirm returned true }
@@ -67,7 +67,7 @@ view Work() {
         :story => { <NextStep/><PublishedNote/><LinkBar/><Editor/><FollowUp/> }
         :published => <PublishedStories/>
         :head_counts => <HeadCounts/>
-        :wording => <Columns/>
+        :wording => <WordingTab/>
       }
     </tabs.Panel>
   </div>

@@ -3,12 +3,12 @@ import fields
 import icons { Icon }
 import extra/data_table
 import widgets/combobox
-import ./columns { AddColumn }
 import ./count_problems { CountField }
 import ./crowd
 import ./desk
 import ./retyping
 import ./saved
+import ./wording_tab { AddColumn }
 import ./words
 import ./workplace { HeadCount, Row, Tally }
 

@@ -77,7 +77,7 @@ fn notices(tab: BrowserTab) -> Text { tab.texts(css(".toasts")).join("") }
 
 fn meanings(tab: BrowserTab) -> List<Text> {
   tab.click("Wording")
-  lines = tab.texts(css(".column-list li"))
+  lines = tab.texts(css(".wording-tab li"))
   tab.click("Head counts")
   lines
 }

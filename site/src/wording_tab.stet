@@ -1,4 +1,5 @@
-// The head counts' columns and gender, each with the other ways that a story might put its kinds.
+// The Wording tab has a card for each column of the head counts and one for gender, with the other
+// ways that a story might put their kinds.
 import icons { Icon }
 import unicode
 import ./crowd { Detail, Topic }
@@ -8,8 +9,8 @@ import ./wording_dialog
 import ./words
 import ./workplace { Column, Wording }
 
-pub view Columns() {
-  <div class="column-list" tabindex="-1">
+pub view WordingTab() {
+  <div class="wording-tab" tabindex="-1">
     <p class="hint">
       "The page knows English pronouns, words such as “woman” and “father”, and the kinds in your head counts. Any other phrase goes uncounted until you add it here."
     </p>

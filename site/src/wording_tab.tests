@@ -16,7 +16,7 @@ fn pick(tab: BrowserTab, kind: Str) {
 }
 
 test "each phrase shows what it means, and how many it's true of" {
-  expect open_wording().texts(css(".column-list li")) == [
+  expect open_wording().texts(css(".wording-tab li")) == [
     "supervisor manager or shift lead 33 people",
     "hourly worker packer or driver 126 people",
     "trucker driver 34 people",
@@ -97,7 +97,7 @@ fn add_bride() -> BrowserTab {
 test "her phrase for a woman counts, after a reload and in a backup too, and is reworded" {
   tab = add_bride()
   expect headline(tab) == "1 of 159 fits Source A"
-  expect tab.texts(css(".column-list li")).last() == "bride a woman 62 people"
+  expect tab.texts(css(".wording-tab li")).last() == "bride a woman 62 people"
   tab.reload()
   expect headline(tab) == "1 of 159 fits Source A"
   choose(tab, "Download a backup")
@@ -152,11 +152,11 @@ test "a kind outranks a phrase with its name, which says so, until the kind goes
   tab.click("About Source A")
   expect headline(tab) == "2 of 161 fit Source A" and tab.is_visible("Too few people fit")
   tab.click("Wording")
-  expect tab.texts(css(".column-list li"))[0]
+  expect tab.texts(css(".wording-tab li"))[0]
     == "supervisor now means only the kind “supervisor”, and not manager or shift lead 2 people"
   tab.click("Head counts")
   tab.click("Remove row 14")
   expect headline(tab) == "33 of 159 fit Source A"
   tab.click("Wording")
-  expect tab.texts(css(".column-list li"))[0] == "supervisor manager or shift lead 33 people"
+  expect tab.texts(css(".wording-tab li"))[0] == "supervisor manager or shift lead 33 people"
 }

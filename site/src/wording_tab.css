@@ -1,4 +1,4 @@
-.column-list {
+.wording-tab {
   display: grid;
   grid-template-columns: minmax(0, 1fr);
   gap: 0.75rem;
