@@ -1,6 +1,6 @@
 import test_tabs { css, open_tab, role }
 import ./helpers { infirmary }
-import ./page_helpers { counts, headline, open_book }
+import ./page_helpers { card_counts, counts, enter, headline, open_book, write_for_a }
 import ./story { Story }
 
 with test_tabs
@@ -14,6 +14,29 @@ test "the example opens on the manager's shrinking crowd" {
   expect tab.count(css(".person")) == 159
   expect tab.count(css(".person.fits")) == 1 and tab.count(css(".person.partly-fits")) == 13
   expect tab.has_text(css("figcaption"), "Pale ones fit the first detail but not all")
+}
+
+test "README.md's first story runs as it's shown" {
+  set_time_limit(120s)
+  tab = open_tab("/")
+  for label in ["Start your own", "Head counts"] { tab.click(label) }
+  for i, cells in [
+    ["nurse", "oncology", "2", "1"],
+    ["nurse", "intensive care", "9", "3"],
+    ["porter", "oncology", "4", "7"],
+  ] {
+    tab.click("Add a row")
+    for j, column in ["Role", "Department", "Women", "Men"] {
+      enter(tab, "{column}, row {i + 1}", cells[j])
+    }
+  }
+
+  tab.click("Your story")
+  write_for_a(tab, "A nurse in oncology saw the charts.")
+  expect headline(tab) == "3 of 26 fit Source A" and tab.is_visible("Too few people fit")
+  expect tab.value("Limit") == "5" and card_counts(tab) == ["15", "14"]
+  tab.click("Use this: cut in oncology")
+  expect tab.value("Story") == "A nurse saw the charts." and counts(tab) == ["Source A 15"]
 }
 
 test "each source has its own count and limit, and a count at the limit is a warning" {
